@@ -1,0 +1,3 @@
+// Links unlabeled detections across successive frames into tracks.
+
+pub module
