@@ -1,0 +1,111 @@
+// A reading says what became of each detection in a run of frames. Everything that the package
+// returns is one, so the rules that tracks obey are stated here, on the type.
+
+// Names a detection by its frame and its position in that frame, both counted from 0.
+pub data DetectionId { frame: Size, index: Size }
+
+pub type TrackId = Size
+
+// The track that a detection belongs to, or none if it's noise.
+pub type Label = TrackId?
+
+pub type Reading {
+  pub readonly first_frame: Size,
+  pub readonly max_missed: Size,
+  // Each track's detections, oldest first.
+  pub readonly tracks: Map<TrackId, List<DetectionId>>,
+  pub readonly noise: List<DetectionId>,
+  // The same facts by detection: a list for each frame from first_frame on.
+  pub readonly labels: List<List<Label>>,
+}
+  // Each detection is in exactly one track or in noise, and nothing else is in either.
+  claim every id: DetectionId {
+    @times_listed(id) == if @has(id) { 1 } else { 0 }
+  }
+
+  // It's listed where its label says.
+  claim every id in @noise { @has(id) and @label(id) is none }
+  claim every track, ids in @tracks {
+    every id in ids { @has(id) and @label(id) == track }
+  }
+
+  // No track takes two detections from one frame, or bridges too many missed frames.
+  claim every _, ids in @tracks { is_track(ids, @max_missed) }
+
+internal fn Reading.new(first_frame: Size, max_missed: Size) -> Reading {
+  Reading { first_frame, max_missed, tracks: Map(), noise: [], labels: [] }
+}
+
+// The first frame after those that this reading covers.
+pub fn Reading.end_frame(self) -> Int { @first_frame + @labels.size }
+
+// Adds the next frame, given a label for each of its detections. A label that hasn't been used
+// before starts a track. It panics on a label that would break a track's rules.
+internal fn Reading.add_frame(edit self, labels: [Label]) {
+  claim @labels == old @labels + [labels]
+  claim @first_frame == old @first_frame and @max_missed == old @max_missed
+  claim @extends(old self)
+
+  spec before = self
+  @labels.push([])
+  for label in labels {
+    invariant @extends(before)
+
+    @add_detection(label)
+  }
+}
+
+fn Reading.add_detection(edit self, label: Label) {
+  require @labels.size > 0
+
+  edit labels = @labels[@labels.size - 1]
+  id = DetectionId { frame: @first_frame + @labels.size - 1, index: labels.size }
+  labels.push(label)
+
+  track = label else return @noise.push(id)
+  edit ids = @tracks.get_or_insert(track, [])
+  if ids.last() is some(last) and not can_link(last.frame, id.frame, @max_missed) {
+    panic("a track can't take a detection from this frame")
+  }
+
+  ids.push(id)
+}
+
+// Whether a track that was last seen in one frame may next be seen in the other.
+pub fn can_link(last_seen: Size, frame: Size, max_missed: Size) -> Bool {
+  0 <= frame - last_seen - 1 <= max_missed
+}
+
+// The claims are written in terms of these definitions, which are never compiled.
+
+pub spec fn Reading.has(self, id: DetectionId) -> Bool {
+  0 <= id.frame - @first_frame < @labels.size and id.index < @labels[id.frame - @first_frame].size
+}
+
+pub spec fn Reading.label(self, id: DetectionId) -> Label {
+  if @has(id) { @labels[id.frame - @first_frame][id.index] } else { none }
+}
+
+pub spec fn Reading.times_listed(self, id: DetectionId) -> Int {
+  @tracks.values().sum(ids => ids.count(each => each == id)) + @noise.count(each => each == id)
+}
+
+// Whether everything that an earlier reading said still stands: tracks and noise only grew, at
+// their ends.
+pub spec fn Reading.extends(self, earlier: Reading) -> Bool {
+  begins_with(@noise, earlier.noise) and every track, ids in earlier.tracks {
+    @tracks.has(track) and begins_with(@tracks[track], ids)
+  }
+}
+
+spec fn begins_with(ids: [DetectionId], start: [DetectionId]) -> Bool {
+  start.size <= ids.size and every at in 0..start.size { ids[at] == start[at] }
+}
+
+pub spec fn is_track(ids: [DetectionId], max_missed: Int) -> Bool {
+  ids.size > 0
+    and (every later in 0..ids.size {
+      every at in 0..later { ids[at].frame < ids[later].frame }
+    })
+    and every at in 1..ids.size { ids[at].frame - ids[at - 1].frame - 1 <= max_missed }
+}
