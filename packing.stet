@@ -1,0 +1,107 @@
+// A weighted set packing problem. Each candidate uses some items and has a gain, and a packing is a
+// choice of candidates in which no item is used twice. For the tracker, the candidates are possible
+// histories, and the items are detections and settled tracks.
+
+import graph { UnionFind }
+
+pub type Problem {
+  pub readonly item_count: Size,
+  pub readonly candidates: List<Candidate>,
+  // Every candidate's items, end to end.
+  items: List<u32>,
+}
+
+// A candidate's position changes when a problem is split, but its name doesn't.
+pub type Candidate { pub readonly name: Size, pub readonly gain: F64, start: Size, end: Size }
+
+// The names of some candidates that share no item, and their total gain.
+pub data Packing { names: List<Size> = [], gain: F64 = 0.0 }
+
+pub fn Problem.new(item_count: Size) -> Problem {
+  Problem { item_count, candidates: [], items: [] }
+}
+
+// Adds a candidate. Its items have to be different from each other.
+pub fn Problem.add(edit self, name: Size, gain: F64, items: [u32]) {
+  require gain > 0.0, items.size > 0
+
+  start = @items.size
+  @items.extend(items)
+  @candidates.push(Candidate { name, gain, start, end: @items.size })
+}
+
+pub fn Problem.items_of(self, candidate: Candidate) -> [u32] {
+  from self
+
+  @items[candidate.start..candidate.end]
+}
+
+// The work that it takes to read the problem once.
+pub fn Problem.size(self) -> Size { @items.size }
+
+// Splits the candidates at the positions that `keep` accepts into clusters, smallest first. No two
+// clusters share an item, so each can be solved alone. Each numbers its own items from 0.
+pub fn Problem.clusters(self, keep: fn(Size) -> Bool) -> List<Problem> {
+  var kept = List<Candidate>(), groups = UnionFind.new()
+  for at, candidate in @candidates {
+    if not keep(at) { continue }
+    kept.push(candidate)
+    items = @items_of(candidate)
+    for item in items[1..] { _ = groups.union(items[0], item) }
+  }
+
+  var clusters = List<Problem>()
+  var cluster_of = List<Size?>.filled(@item_count, none)
+  var renumbered = List<u32?>.filled(@item_count, none)
+  for candidate in kept {
+    items = @items_of(candidate)
+    group = groups.find(items[0])
+    position = cluster_of[group] else clusters.size
+    if position == clusters.size {
+      cluster_of[group] = position
+      clusters.push(Problem.new(0))
+    }
+
+    edit cluster = clusters[position]
+    start = cluster.items.size
+    for item in items {
+      number = renumbered[item] else u32(cluster.item_count)
+      if number == cluster.item_count {
+        renumbered[item] = number
+        cluster.item_count += 1
+      }
+
+      cluster.items.push(number)
+    }
+
+    cluster.candidates.push(Candidate { ..candidate, start, end: cluster.items.size })
+  }
+
+  clusters.sort_by_int(cluster => cluster.size())
+  clusters
+}
+
+// Goes through the candidates at these positions, and takes each one whose items aren't marked in
+// `is_used`, marking them.
+pub fn Problem.pack_greedily(self, order: [Size], edit is_used: [Bool]) -> Packing {
+  var packing = Packing {}
+  for at in order {
+    candidate = @candidates[at]
+    if @uses_any(candidate, is_used) { continue }
+    for item in @items_of(candidate) { is_used[item] = true }
+    packing.names.push(candidate.name)
+    packing.gain += candidate.gain
+  }
+
+  packing
+}
+
+pub fn Problem.uses_any(self, candidate: Candidate, is_used: [Bool]) -> Bool {
+  @items_of(candidate).any(item => is_used[item])
+}
+
+// Adds a packing that uses none of this one's items.
+pub fn Packing.add(edit self, other: Packing) {
+  @names.extend(other.names)
+  @gain += other.gain
+}
