@@ -1,0 +1,237 @@
+// Solves the linear relaxation of a packing problem, in which a candidate may be taken in part. In
+// tracking its answer is usually whole already. Otherwise it guides the search, and bounds what the
+// search can find.
+//
+// This is the revised primal simplex method. It stores the inverse of the basis as sparse columns,
+// because a basis here is close to a forest, and its inverse is mostly zeros.
+
+import random
+import ./packing { Problem }
+
+// The lists have an entry for each candidate.
+pub data Relaxation {
+  // How much of it is taken, from about 0 to about 1.
+  shares: List<F64>,
+  // No packing gains more than this.
+  bound: F64,
+  // No packing that has the candidate gains more than the bound less this.
+  penalties: List<F64>,
+}
+
+// Each item's supply is raised above 1 by a different amount of about this size. That breaks the
+// ties that would have the method go round in circles.
+const perturbation = 1e-7
+
+// A profit below this part of the largest gain is taken for rounding error.
+const profit_tolerance = 1e-13
+
+// Dividing by less than this would swamp the inverse with rounding error.
+const smallest_pivot = 1e-7
+
+// An entry below this is what's left of a zero after rounding.
+const smallest_entry = 1e-11
+
+// Each pivot brings in the most profitable of this many neighboring candidates.
+const block_size = 32
+
+// Subtracts the steps that it takes from `steps_left`. If they run out, it stops early, and its
+// bound and penalties are looser but still true.
+pub fn relax(problem: Problem, edit steps_left: Int) -> Relaxation {
+  largest_gain = problem.candidates.max_by(candidate => candidate.gain)?.gain else 0.0
+  var basis = Basis.new(problem.item_count)
+  while steps_left > 0 {
+    if not basis.improve(problem, largest_gain * profit_tolerance, edit steps_left) { break }
+  }
+
+  var shares = List.filled(problem.candidates.size, 0.0)
+  for slot, occupant in basis.occupants {
+    if occupant is some(at) { shares[at] = basis.amounts[slot] }
+  }
+
+  prices = covering_prices(problem, basis.prices)
+  Relaxation {
+    shares,
+    bound: prices.sum(),
+    penalties: problem.candidates.map(
+      each => total_price(prices, problem.items_of(each)) - each.gain
+    ),
+  }
+}
+
+// Raises prices until none is negative and no candidate gains more than its items cost. Then no
+// packing gains more than all the items cost, so the bound holds however the prices were found.
+fn covering_prices(problem: Problem, estimates: [F64]) -> List<F64> {
+  var prices = estimates.map(price => max(price, 0.0))
+  for candidate in problem.candidates {
+    items = problem.items_of(candidate)
+    profit = candidate.gain - total_price(prices, items)
+    if profit > 0.0 { prices[items[0]] += profit }
+  }
+
+  prices
+}
+
+fn total_price(prices: [F64], items: [u32]) -> F64 { items.sum(item => prices[item]) }
+
+// A basis has as many slots as there are items. Each holds a candidate, or some item's unused
+// supply.
+type Basis {
+  // By slot: the candidate's position if it holds one, and how much of it.
+  occupants: List<Size?>,
+  amounts: List<F64>,
+  // By item: its dual value, and its column of the inverse.
+  prices: List<F64>,
+  inverse: List<List<Entry>>,
+  // By slot: the items whose columns have an entry there. It may have repeats, and items whose
+  // entries have since become zero.
+  users: List<List<u32>>,
+  // How fast each slot's amount falls as the entering variable rises.
+  direction: Accumulator,
+  // Scratch space, by slot. It's all false between calls.
+  is_updated: List<Bool>,
+}
+
+data Entry { slot: u32, value: F64 }
+
+// Starts with nothing taken.
+fn Basis.new(size: Size) -> Basis {
+  var rng = random.new(0)
+  Basis {
+    occupants: List<Size?>.filled(size, none),
+    amounts: List.filled_by(size, _ => 1.0 + perturbation * (1.0 + rng.float())),
+    prices: List.filled(size, 0.0),
+    inverse: List.filled_by(size, item => [Entry { slot: u32(item), value: 1.0 }].list()),
+    users: List.filled_by(size, item => [u32(item)].list()),
+    direction: Accumulator { values: List.filled(size, 0.0), slots: [] },
+    is_updated: List.filled(size, false),
+  }
+}
+
+// Makes one pass over the variables, bringing in profitable ones. Returns whether it brought in
+// any.
+fn Basis.improve(edit self, problem: Problem, tolerance: F64, edit steps_left: Int) -> Bool {
+  var has_improved = false
+  steps_left -= problem.size()
+  for start in 0..problem.candidates.size by block_size {
+    var best: Size? = none, best_profit = tolerance
+    for at in start..min(start + block_size, problem.candidates.size) {
+      candidate = problem.candidates[at]
+      profit = candidate.gain - total_price(@prices, problem.items_of(candidate))
+      if profit > best_profit { (best, best_profit) = (at, profit) }
+    }
+
+    at = best else continue
+    items = problem.items_of(problem.candidates[at])
+    if @pivot(at, items, best_profit, edit steps_left) { has_improved = true }
+    if steps_left <= 0 { return has_improved }
+  }
+
+  // It pays to leave some of an item unused if its price is negative.
+  for item in 0..@prices.size {
+    profit = -@prices[item]
+    if profit > tolerance and @pivot(none, [u32(item)], profit, edit steps_left) {
+      has_improved = true
+    }
+
+    if steps_left <= 0 { break }
+  }
+
+  has_improved
+}
+
+// Takes as much as it can of a variable that uses these items, in place of the first one that this
+// drives to zero. Returns false if rounding error has left no safe slot for it.
+fn Basis.pivot(
+  edit self,
+  entering: Size?,
+  items: [u32],
+  profit: F64,
+  edit steps_left: Int,
+) -> Bool {
+  @direction.clear()
+  for item in items {
+    for entry in @inverse[item] { @direction.add(entry) }
+  }
+
+  @direction.drop_zeros()
+  leaving = @leaving_slot() else return false
+  amount = @amounts[leaving] / @direction.values[leaving]
+  for slot in @direction.slots {
+    @amounts[slot] = max(@amounts[slot] - amount * @direction.values[slot], 0.0)
+  }
+
+  @amounts[leaving] = amount
+  @occupants[leaving] = entering
+
+  var users = @users[leaving].take()
+  users.sort()
+  users.dedup()
+  for item in users {
+    steps_left -= @inverse[item].size + @direction.slots.size
+    entry = @inverse[item].first_where(entry => entry.slot == leaving) else continue
+    factor = entry.value / @direction.values[leaving]
+    @update_column(item, leaving, factor)
+    @prices[item] += factor * profit
+    @users[leaving].push(item)
+  }
+
+  true
+}
+
+fn Basis.leaving_slot(self) -> u32? {
+  var leaving: u32? = none, least = F64.infinity()
+  for slot in @direction.slots {
+    rate = @direction.values[slot]
+    if rate > smallest_pivot and @amounts[slot] / rate < least {
+      (leaving, least) = (slot, @amounts[slot] / rate)
+    }
+  }
+
+  leaving
+}
+
+// Subtracts a multiple of the direction from an item's column, and puts the multiplier in the slot
+// that's changing hands.
+fn Basis.update_column(edit self, item: u32, leaving: u32, factor: F64) {
+  edit column = @inverse[item]
+  var kept = 0
+  for at in 0..column.size {
+    slot = column[at].slot
+    rate = @direction.values[slot]
+    value = if slot == leaving { factor } else { column[at].value - factor * rate }
+    @is_updated[slot] = rate != 0.0
+    column[kept] = Entry { slot, value }
+    kept += Int(value.abs() > smallest_entry)
+  }
+
+  column.truncate(kept)
+  for slot in @direction.slots {
+    if replace(edit @is_updated[slot], false) { continue }
+    column.push(Entry { slot, value: -factor * @direction.values[slot] })
+    @users[slot].push(item)
+  }
+}
+
+// A sparse vector that's stored in full, beside a list of the slots that aren't zero.
+type Accumulator { values: List<F64>, slots: List<u32> }
+
+fn Accumulator.clear(edit self) {
+  for slot in @slots { @values[slot] = 0.0 }
+  @slots.clear()
+}
+
+fn Accumulator.add(edit self, entry: Entry) {
+  if @values[entry.slot] == 0.0 { @slots.push(entry.slot) }
+
+  // A sum that cancels is kept just off zero until drop_zeros, so that no slot is listed twice.
+  sum = @values[entry.slot] + entry.value
+  @values[entry.slot] = if sum == 0.0 { smallest_entry } else { sum }
+}
+
+fn Accumulator.drop_zeros(edit self) {
+  for slot in @slots {
+    if @values[slot].abs() <= smallest_entry { @values[slot] = 0.0 }
+  }
+
+  @slots.retain(slot => @values[slot] != 0.0)
+}
