@@ -105,3 +105,7 @@ pub fn Packing.add(edit self, other: Packing) {
   @names.extend(other.names)
   @gain += other.gain
 }
+
+pub fn Packing.keep_better(edit self, take other: Packing) {
+  if other.gain > @gain { self = other }
+}

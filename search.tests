@@ -1,0 +1,54 @@
+import ./sample_problems { greatest_gain, problem_of, random_problem }
+
+const ample_effort = 1_000_000
+
+fn expect_valid(problem: Problem, packing: Packing) {
+  chosen = packing.names.map(name => problem.candidates[name])
+  items = chosen.flat_map(candidate => copy problem.items_of(candidate))
+  expect Set.of(items).size == items.size
+  expect (chosen.sum(candidate => candidate.gain) - packing.gain).abs() < 1e-9
+}
+
+test "it finds the greatest gain" {
+  problem = random_problem(each(0..1500))
+  answer = best_packing(problem, ample_effort)
+  expect_valid(problem, answer.packing)
+  expect answer.is_best and (answer.packing.gain - greatest_gain(problem)).abs() < 1e-9
+}
+
+test "a search that's cut short still packs, and only says that it's best when it is" {
+  problem = random_problem(each(0..60))
+  for cluster in problem.clusters(_ => true) {
+    for steps_left in [0, 100, 400, 1600, 6400] {
+      var search = Search { steps_left }
+      packing = search.pack_cluster(cluster, 0.0)
+      expect_valid(problem, packing)
+      expect search.gave_up or (packing.gain - greatest_gain(cluster)).abs() < 1e-9
+    }
+  }
+}
+
+test "with no effort it says that it gave up" {
+  problem = problem_of(4, [(2.0, [0, 1]), (3.0, [1, 2]), (2.0, [2, 3])])
+  expect best_packing(problem, 0)
+    == Answer { packing: Packing { names: [1], gain: 3.0 }, is_best: false }
+}
+
+test "candidates that use the same items can be told apart" {
+  cluster = problem_of(2, [(1.0, [0, 1]), (1.0, [1, 0])])
+  expect branches(cluster, [0.5, 0.5], [0, 1]) == [[1], [0]]
+}
+
+// A search that didn't split its problem would try 2^40 combinations.
+test "separate rings of rivals are solved one at a time" {
+  var candidates = List<(F64, List<u32>)>()
+  for ring in 0..40 {
+    first = u32(ring * 3)
+    for side in 0..3 {
+      candidates.push((2.0, [first + u32(side), first + u32((side + 1) % 3)]))
+    }
+  }
+
+  answer = best_packing(problem_of(120, candidates), 1000)
+  expect answer.packing.gain == 80.0 and answer.is_best
+}
