@@ -1,0 +1,54 @@
+import ./sample_costs { Line, Motion }
+
+const max_missed = 1
+
+// The tree of a track that starts at position 0 in frame 0, after these further frames.
+fn tree_after(frames: [List<F64>]) -> Tree<Motion> {
+  first = Frame<F64> { number: 0, detections: [0.0], noise_costs: [5.0] }
+  var tree = plant(Line {}, first, 0) else panic("a track can start anywhere")
+  for at, detections in frames {
+    noise_costs = detections.map(_ => 5.0)
+    frame = Frame<F64> { number: at + 1, detections, noise_costs }
+    tree.grow(growth_of(tree, Line {}, frame, max_missed))
+  }
+
+  tree
+}
+
+// Each history as its open detections, where "2b" is the second detection of frame 2.
+fn histories(tree: Tree<Motion>) -> List<Text> {
+  List.filled_by(tree.nodes.size, at => {
+    var names = List<Text>()
+    tree.each_open_detection(at, id => names.push("{id.frame}{Char(u8('a' + id.index))}"))
+    names.reversed().join(" ")
+  })
+}
+
+test "a history grows for each link that's allowed" {
+  expect histories(tree_after([[4.0, -2.0, 50.0], [8.0], [0.0]]))
+    == ["0a", "0a 1a", "0a 1b", "0a 1a 2a"]
+}
+
+test "a history may skip as many frames as are allowed, and no more" {
+  expect histories(tree_after([[], [0.0]])) == ["0a", "0a 2a"]
+  expect histories(tree_after([[], [], [0.0]])) == ["0a"]
+}
+
+test "a history pays for its misses until it has to have ended" {
+  expect tree_after([]).savings(0, max_missed) == [-1.0]
+  expect tree_after([[]]).savings(1, max_missed) == [-3.0]
+  expect tree_after([[], [4.0]]).savings(2, max_missed) == [-4.0, 1.0]
+}
+
+test "settling a frame drops the histories that disagree" {
+  var tree = tree_after([[1.0, -1.0], [0.0]])
+  tree.settle_link(7, DetectionId { frame: 0, index: 0 })
+  expect histories(tree) == ["", "1a", "1b", "2a", "1a 2a", "1b 2a"]
+
+  var skipping = copy tree
+  skipping.settle_gap(1)
+  expect histories(skipping) == ["", "2a"]
+
+  tree.settle_link(7, DetectionId { frame: 1, index: 1 })
+  expect histories(tree) == ["", "2a"] and tree.root() == DetectionId { frame: 1, index: 1 }
+}
