@@ -1,3 +1,105 @@
-// Links unlabeled detections across successive frames into tracks.
+// Links unlabeled detections across successive frames into tracks, by track-oriented multiple
+// hypothesis tracking. It keeps rival readings alive for a few frames before it commits to one.
+//
+// Describe your detections with a type that meets Costs. Then call `link` if you have all the
+// frames, or feed them to a Tracker as they come.
 
 pub module
+
+import ./costs as costs_module
+import ./forest { Forest, grow }
+import ./reading as reading_module
+
+pub trait Costs = costs_module.Costs
+pub type BadCost = costs_module.BadCost
+pub type CostKind = costs_module.CostKind
+pub type DetectionId = reading_module.DetectionId
+pub type Label = reading_module.Label
+pub type Reading = reading_module.Reading
+pub type TrackId = reading_module.TrackId
+
+pub data Settings {
+  // A frame is settled once this many more have come. A new track has to repay the cost of starting
+  // it within that time. With 0, each frame is settled as it arrives.
+  delay: Size = 3,
+  // The most frames in a row that a track may go unseen and then continue.
+  max_missed: Size = 2,
+  // The search of each group of rival histories stops after about as long as it would take to read
+  // them this many times.
+  search_effort: Size = 1000,
+}
+
+// Whether a reading is known to be the cheapest of those that agree with what was settled before.
+// One that isn't still keeps every rule about tracks.
+pub type Certainty =
+  | cheapest
+  // The search reached Settings.search_effort.
+  | search_cut_short
+
+pub type Tracker<C: Costs> {
+  pub readonly settings: Settings,
+  // The tracks and the noise in the frames that are settled. They only ever grow.
+  pub readonly settled: Reading,
+  // The labels that are cheapest so far, for each frame after those.
+  open: List<List<Label>>,
+  costs: C,
+  forest: Forest<C.State>,
+}
+
+pub fn Tracker.new(take costs: C, settings: Settings = Settings {}) -> Tracker<C> {
+  Tracker {
+    settings,
+    settled: Reading.new(0, settings.max_missed),
+    open: [],
+    costs,
+    forest: Forest.new(settings.max_missed),
+  }
+}
+
+// Takes the next frame, which may be empty, reconsiders all the frames that are open, and settles
+// the oldest if its delay is over. If a cost is bad, nothing changes.
+pub fn Tracker.add_frame(edit self, detections: [C.Detection]) -> Certainty fails BadCost {
+  grow(edit @forest, @costs, detections)
+  @open.push(List<Label>.filled(detections.size, none))
+  is_cheapest = @forest.relabel(edit @open, @settings.search_effort)
+
+  if @open.size > @settings.delay {
+    oldest = @open.remove(0)
+    @settled.add_frame(oldest)
+    @forest.settle(oldest)
+  }
+
+  if is_cheapest { :cheapest } else { :search_cut_short }
+}
+
+// The tracks and the noise in the frames that aren't settled, which any later frame may change. A
+// track whose id is also in `settled` continues that one. Other ids may change too.
+pub fn Tracker.tentative(self) -> Reading {
+  var reading = Reading.new(@settled.end_frame(), @settings.max_missed)
+  for labels in @open { reading.add_frame(labels) }
+  reading
+}
+
+// The settled and the tentative tracks joined together, which is the answer if no more frames come.
+// It copies all that's settled, so while frames are coming, read `settled` and `tentative` instead.
+pub fn Tracker.reading(self) -> Reading {
+  var reading = copy @settled
+  for labels in @open { reading.add_frame(labels) }
+  reading
+}
+
+// Links a whole recording. The certainty is `:cheapest` if it was for every frame, and otherwise
+// the first that wasn't.
+pub fn link<C: Costs>(
+  frames: [List<C.Detection>],
+  take costs: C,
+  settings: Settings = Settings {},
+) -> (Reading, Certainty) fails BadCost {
+  var tracker = Tracker<C>.new(costs, settings), certainty = Certainty.cheapest
+  for frame in frames {
+    of_frame = tracker.add_frame(frame)
+    if certainty is :cheapest { certainty = of_frame }
+  }
+
+  (tracker.reading(), certainty)
+}

@@ -77,9 +77,25 @@ pub fn Tree.grow(edit self, take growth: Growth<State>) {
   @nodes.append(take growth.sprouts)
 }
 
+// The histories that could be in a cheapest reading, with what each gains over choosing none. One
+// that gains no more than a beginning of itself is left out, since that needs fewer detections.
+pub fn Tree.worthwhile_histories(self, newest_frame: Size, max_missed: Size) -> List<(Size, F64)> {
+  savings = @savings(newest_frame, max_missed)
+  baseline = if @track is none { 0.0 } else { savings[0] }
+  var histories = List<(Size, F64)>(), best_gains = List<F64>()
+  for at, node in @nodes {
+    gain = savings[at] - baseline
+    to_beat = if node.parent is some(parent) { best_gains[parent] } else { 0.0 }
+    best_gains.push(max(gain, to_beat))
+    if gain > to_beat { histories.push((at, gain)) }
+  }
+
+  histories
+}
+
 // What each history saves up to the end of this frame, compared with leaving its detections as
 // noise.
-pub fn Tree.savings(self, newest_frame: Size, max_missed: Size) -> List<F64> {
+fn Tree.savings(self, newest_frame: Size, max_missed: Size) -> List<F64> {
   var savings = @savings_of_links()
   for at, node in @nodes {
     // A track that may yet be seen again has either ended or gone unseen, whichever is cheaper.

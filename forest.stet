@@ -1,0 +1,133 @@
+// The trees of all the tracks that are alive or might be, and the choice of one history from each.
+
+import ./costs { BadCost, Costs, checked }
+import ./packing { Problem }
+import ./reading { DetectionId, Label, TrackId, can_link }
+import ./search { best_packing }
+import ./tree { Frame, Tree, growth_of, plant }
+
+pub type Forest<State: Owned> {
+  max_missed: Size,
+  // These are in the order of their tracks' first detections, which is also that of their ids.
+  trees: List<Tree<State>> = [],
+  // The frames that are open are first_open..frame_count.
+  first_open: Size = 0,
+  frame_count: Size = 0,
+  next_track: TrackId = 0,
+}
+
+// A node of one of the trees.
+data History { tree: Size, node: Size }
+
+pub fn Forest.new(max_missed: Size) -> Forest<State> { Forest { max_missed } }
+
+// Opens the next frame.
+pub fn grow<C: Costs>(edit forest: Forest<C.State>, costs: C, detections: [C.Detection])
+    fails BadCost {
+  claim if fails { identical(forest, old forest) }
+
+  number = forest.frame_count
+  noise_costs = List.filled_by(
+    detections.size,
+    index => checked(costs.noise_cost(detections[index]), :noise, DetectionId {
+      frame: number,
+      index,
+    }),
+  )
+  frame = Frame { number, detections, noise_costs }
+  growths = forest.trees.map(tree => growth_of(tree, costs, frame, forest.max_missed))
+  var seedlings = List<Tree<C.State>>()
+  for index in 0..detections.size {
+    if take plant(costs, frame, index) is some(tree) { seedlings.push(tree) }
+  }
+
+  for at, growth in take growths { forest.trees[at].grow(growth) }
+  forest.trees.append(seedlings)
+  forest.frame_count += 1
+}
+
+// Searches for the cheapest set of histories that share no detection, and gives the detections of
+// the open frames their labels from it. Returns false if the search gave up before it was sure.
+pub fn Forest.relabel(self, edit labels: [List<Label>], effort: Size) -> Bool {
+  claim every at, frame in labels { frame.size == (old labels)[at].size }
+
+  (problem, histories) = @packing_problem(labels.map(frame => frame.size))
+  answer = best_packing(problem, effort)
+
+  for edit frame in labels { frame.fill(none) }
+  var next_track = @next_track
+  for name in answer.packing.names.sorted() {
+    tree = @trees[histories[name].tree]
+    track = tree.track else next_track
+    if tree.track is none { next_track += 1 }
+    tree.each_open_detection(histories[name].node, id => {
+      labels[id.frame - @first_open][id.index] = track
+    })
+  }
+
+  answer.is_best
+}
+
+// The items are the open detections and then the trees. A candidate's gain is what its history
+// saves over choosing nothing, which leaves its detections as noise and a settled track at its
+// root. Its name is its position in the list of histories.
+fn Forest.packing_problem(self, frame_sizes: [Size]) -> (Problem, List<History>) {
+  var first_items = List<Size>(), detection_count = 0
+  for size in frame_sizes {
+    first_items.push(detection_count)
+    detection_count += size
+  }
+
+  var problem = Problem.new(detection_count + @trees.size)
+  var histories = List<History>(), items = List<u32>()
+  for at, tree in @trees {
+    for (node, gain) in tree.worthwhile_histories(@frame_count - 1, @max_missed) {
+      items.clear()
+
+      // Histories of a track that isn't settled already compete for its first detection.
+      if tree.track is not none { items.push(u32(detection_count + at)) }
+      tree.each_open_detection(node, id => {
+        items.push(u32(first_items[id.frame - @first_open] + id.index))
+      })
+
+      problem.add(histories.size, gain, items)
+      histories.push(History { tree: at, node })
+    }
+  }
+
+  (problem, histories)
+}
+
+// Commits to the labels that `relabel` gave the oldest open frame, and drops every history that
+// disagrees with them.
+pub fn Forest.settle(edit self, labels: [Label]) {
+  frame = @first_open
+  var taken = Map<TrackId, DetectionId>()
+  for index, label in labels {
+    if label is some(track) { taken[track] = DetectionId { frame, index } }
+  }
+
+  first_new_track = @next_track
+  for edit tree in @trees {
+    root = tree.root()
+    if tree.track is some(track) {
+      if taken.get(track) is some(id) {
+        tree.settle_link(track, id)
+      } else {
+        tree.settle_gap(frame)
+      }
+    } else if root.frame == frame
+        and labels[root.index] is some(track)
+        and track >= first_new_track {
+      tree.settle_link(track, root)
+      @next_track += 1
+    }
+  }
+
+  // A track is over once no open frame is in its reach, and a start that wasn't chosen is dropped.
+  @first_open += 1
+  @trees.retain(
+    tree => tree.root().frame >= @first_open
+      or (tree.track is not none and can_link(tree.root().frame, @first_open, @max_missed))
+  )
+}

@@ -1,0 +1,61 @@
+import ./sample_costs { Line }
+
+fn id(frame: Size, index: Size) -> DetectionId { DetectionId { frame, index } }
+
+// The positions along each track.
+fn paths(
+  frames: [List<F64>],
+  settings: Settings = Settings {},
+  line: Line = Line {},
+) -> List<List<F64>> {
+  (reading, certainty) = link(frames, line, settings)
+  expect certainty == :cheapest
+  reading.tracks.map((_, ids) => ids.map(each => frames[each.frame][each.index]))
+}
+
+test "tracks that cross keep their headings, and a stray point is noise" {
+  frames: List<List<F64>> = [[0.0, 13.0], [10.0, 3.0], [6.0, 7.0, 90.0], [4.0, 9.0], [12.0, 1.0]]
+  expect paths(frames) == [[0.0, 3.0, 6.0, 9.0, 12.0], [13.0, 10.0, 7.0, 4.0, 1.0]]
+  expect link(frames, Line {}).0.noise == [id(2, 2)]
+}
+
+test "waiting a frame avoids a link that only looks best at first" {
+  frames: List<List<F64>> = [[0.0], [-1.0, 4.0], [8.0], [12.0]]
+  eager = Line { start: 4.0 }
+  expect paths(frames, Settings { delay: 0 }, eager)[0] == [0.0, -1.0]
+  expect paths(frames, Settings { delay: 1 }, eager)[0] == [0.0, 4.0, 8.0, 12.0]
+}
+
+test "a gap is bridged up to the limit, even if it's longer than the delay" {
+  frames: List<List<F64>> = [[0.0], [1.0], [2.0], [], [], [], [6.0], [7.0], [8.0]]
+  line = Line { miss: 0.5 }
+  delay = each(1, 2, 9)
+  expect paths(frames, Settings { delay, max_missed: 3 }, line) == [[0.0, 1.0, 2.0, 6.0, 7.0, 8.0]]
+  expect paths(frames, Settings { delay, max_missed: 2 }, line)
+    == [[0.0, 1.0, 2.0], [6.0, 7.0, 8.0]]
+}
+
+test "a frame is tentative until its delay is over" {
+  var tracker = Tracker<Line>.new(Line {}, Settings { delay: 2 })
+  _ = tracker.add_frame([0.0, 50.0])
+  expect tracker.tentative().noise == [id(0, 0), id(0, 1)]
+
+  _ = tracker.add_frame([1.0])
+  expect tracker.settled.end_frame() == 0
+  expect tracker.tentative().tracks[0] == [id(0, 0), id(1, 0)]
+
+  _ = tracker.add_frame([2.0])
+  expect tracker.settled.tracks[0] == [id(0, 0)] and tracker.settled.noise == [id(0, 1)]
+  expect tracker.tentative().tracks[0] == [id(1, 0), id(2, 0)] and tracker.tentative().noise == []
+  expect tracker.reading().tracks[0] == [id(0, 0), id(1, 0), id(2, 0)]
+}
+
+test "no frames, or empty ones, give no tracks" {
+  expect paths([]).is_empty() and paths([[], [], [], [], []]).is_empty()
+}
+
+test "the largest settings overflow nothing" {
+  most = 1 << 56
+  settings = Settings { delay: most, max_missed: most, search_effort: most }
+  expect paths([[0.0, 1.0], [], [0.0]], settings) == [[0.0, 0.0]]
+}
