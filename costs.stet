@@ -33,25 +33,41 @@ pub trait Costs: Owned {
 
   // The cost of leaving this detection out of every track.
   noise_cost(self, detection: Self.Detection) -> F64
+
+  // These two are optional, and make large frames much quicker. `position` places a detection along
+  // any one axis, and `reach` gives the lowest and the highest position at which a track could be
+  // seen next. No link outside that range is tried.
+  position(self, detection: Self.Detection) -> F64 { 0.0 }
+  reach(self, state: Self.State, missed: Size) -> (F64, F64) { (-F64.infinity(), F64.infinity()) }
 }
 
 // This is low enough that no sum of costs can overflow.
-pub const max_cost = 1e100
+const max_cost = 1e100
 
-pub type CostKind = starting | continuing | missing | ending | noise
+// The members of Costs that return numbers.
+pub type NumberSource =
+  | start_cost
+  | continue_cost
+  | miss_cost
+  | end_cost
+  | noise_cost
+  | position
+  | reach
 
-// A cost wasn't a number from -max_cost to max_cost. For missing and ending, the detection is the
-// track's last one.
-pub data BadCost { kind: CostKind, detection: DetectionId, cost: F64 }
+// A member of Costs returned NaN, or a cost outside -1e100 to 1e100. If it was only given a state,
+// the detection is that track's last one.
+pub data BadNumber { source: NumberSource, detection: DetectionId, number: F64 }
 
-BadCost is Shown {
+BadNumber is Shown {
   fn text(self) -> Text {
     place = "detection {@detection.index} of frame {@detection.frame}"
-    "the {@kind.name} cost for {place} is {@cost}, but has to be from -1e100 to 1e100"
+    limit = if @number.is_nan() { "" } else { ", but a cost has to be from -1e100 to 1e100" }
+    "{@source.name} returned {@number} for {place}{limit}"
   }
 }
 
-pub fn checked(cost: F64, kind: CostKind, detection: DetectionId) -> F64 fails BadCost {
-  if not -max_cost <= cost <= max_cost { fail BadCost { kind, detection, cost } }
-  cost
+pub fn checked(number: F64, source: NumberSource, detection: DetectionId) -> F64 fails BadNumber {
+  limit = if source is :position | :reach { F64.infinity() } else { max_cost }
+  if not -limit <= number <= limit { fail BadNumber { source, detection, number } }
+  number
 }

@@ -1,10 +1,11 @@
 // The trees of all the tracks that are alive or might be, and the choice of one history from each.
 
-import ./costs { BadCost, Costs, checked }
+import ./costs { BadNumber, Costs }
+import ./frame { prepare }
 import ./packing { Problem }
 import ./reading { DetectionId, Label, TrackId, can_link }
 import ./search { best_packing }
-import ./tree { Frame, Tree, growth_of, plant }
+import ./tree { Tree, growth_of, plant }
 
 pub type Forest<State: Owned> {
   max_missed: Size,
@@ -23,18 +24,10 @@ pub fn Forest.new(max_missed: Size) -> Forest<State> { Forest { max_missed } }
 
 // Opens the next frame.
 pub fn grow<C: Costs>(edit forest: Forest<C.State>, costs: C, detections: [C.Detection])
-    fails BadCost {
+    fails BadNumber {
   claim if fails { identical(forest, old forest) }
 
-  number = forest.frame_count
-  noise_costs = List.filled_by(
-    detections.size,
-    index => checked(costs.noise_cost(detections[index]), :noise, DetectionId {
-      frame: number,
-      index,
-    }),
-  )
-  frame = Frame { number, detections, noise_costs }
+  frame = prepare(costs, forest.frame_count, detections)
   growths = forest.trees.map(tree => growth_of(tree, costs, frame, forest.max_missed))
   var seedlings = List<Tree<C.State>>()
   for index in 0..detections.size {

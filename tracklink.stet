@@ -11,8 +11,8 @@ import ./forest { Forest, grow }
 import ./reading as reading_module
 
 pub trait Costs = costs_module.Costs
-pub type BadCost = costs_module.BadCost
-pub type CostKind = costs_module.CostKind
+pub type BadNumber = costs_module.BadNumber
+pub type NumberSource = costs_module.NumberSource
 pub type DetectionId = reading_module.DetectionId
 pub type Label = reading_module.Label
 pub type Reading = reading_module.Reading
@@ -57,8 +57,8 @@ pub fn Tracker.new(take costs: C, settings: Settings = Settings {}) -> Tracker<C
 }
 
 // Takes the next frame, which may be empty, reconsiders all the frames that are open, and settles
-// the oldest if its delay is over. If a cost is bad, nothing changes.
-pub fn Tracker.add_frame(edit self, detections: [C.Detection]) -> Certainty fails BadCost {
+// the oldest if its delay is over. If a number is bad, nothing changes.
+pub fn Tracker.add_frame(edit self, detections: [C.Detection]) -> Certainty fails BadNumber {
   grow(edit @forest, @costs, detections)
   @open.push(List<Label>.filled(detections.size, none))
   is_cheapest = @forest.relabel(edit @open, @settings.search_effort)
@@ -94,7 +94,7 @@ pub fn link<C: Costs>(
   frames: [List<C.Detection>],
   take costs: C,
   settings: Settings = Settings {},
-) -> (Reading, Certainty) fails BadCost {
+) -> (Reading, Certainty) fails BadNumber {
   var tracker = Tracker<C>.new(costs, settings), certainty = Certainty.cheapest
   for frame in frames {
     of_frame = tracker.add_frame(frame)

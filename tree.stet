@@ -1,6 +1,7 @@
 // The possible histories of one track.
 
-import ./costs { BadCost, Costs, checked }
+import ./costs { BadNumber, Costs, checked }
+import ./frame { Frame }
 import ./reading { DetectionId, TrackId, can_link }
 
 // Each node stands for the history that leads from the root to it, and takes no detection after
@@ -24,18 +25,15 @@ pub data Node<State: Owned> {
   end_cost: F64,
 }
 
-// A new frame, with the noise cost of each detection.
-pub data Frame<Detection> { number: Size, detections: [Detection], noise_costs: [F64] }
-
 // What a frame adds to a tree. It's worked out before anything changes, since a cost may be bad.
 pub type Growth<State: Owned> { missed_costs: List<F64>, sprouts: List<Node<State>> }
 
 // The tree of the track that a detection would start, if it can start one.
 pub fn plant<C: Costs>(costs: C, frame: Frame<C.Detection>, index: Size) -> Tree<C.State>? {
   detection = DetectionId { frame: frame.number, index }
-  cost = checked(try costs.start_cost(frame.detections[index]), :starting, detection)
+  cost = checked(try costs.start_cost(frame.detections[index]), :start_cost, detection)
   state = costs.first_state(frame.detections[index])
-  end_cost = checked(costs.end_cost(state), :ending, detection)
+  end_cost = checked(costs.end_cost(state), :end_cost, detection)
   root = Node { parent: none, detection, state, saving: frame.noise_costs[index] - cost, end_cost }
   Tree { track: none, nodes: [root] }
 }
@@ -52,17 +50,24 @@ pub fn growth_of<C: Costs>(
     var missed_cost = node.missed_cost
     if can_link(node.detection.frame, frame.number, max_missed) {
       missed = Size(frame.number - node.detection.frame - 1)
-      for index, candidate in frame.detections {
+      (low, high) = costs.reach(node.state, missed)
+      for place in frame.between(
+        checked(low, :reach, node.detection),
+        checked(high, :reach, node.detection),
+      ) {
+        index = place.index
+        candidate = frame.detections[index]
         detection = DetectionId { frame: frame.number, index }
         cost = costs.continue_cost(node.state, candidate, missed) else continue
-        saving = frame.noise_costs[index] - checked(cost, :continuing, detection) - node.missed_cost
+        saving =
+          frame.noise_costs[index] - checked(cost, :continue_cost, detection) - node.missed_cost
         state = costs.next_state(node.state, candidate, missed)
-        end_cost = checked(costs.end_cost(state), :ending, detection)
+        end_cost = checked(costs.end_cost(state), :end_cost, detection)
         growth.sprouts.push(Node { parent, detection, state, saving, end_cost })
       }
 
       if missed < max_missed {
-        missed_cost += checked(costs.miss_cost(node.state, missed), :missing, node.detection)
+        missed_cost += checked(costs.miss_cost(node.state, missed), :miss_cost, node.detection)
       }
     }
 

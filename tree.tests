@@ -1,14 +1,14 @@
+import ./frame { prepare }
 import ./sample_costs { Line, Motion }
 
 const max_missed = 1
 
 // The tree of a track that starts at position 0 in frame 0, after these further frames.
 fn tree_after(frames: [List<F64>]) -> Tree<Motion> {
-  first = Frame<F64> { number: 0, detections: [0.0], noise_costs: [5.0] }
+  first = prepare(Line {}, 0, [0.0])
   var tree = plant(Line {}, first, 0) else panic("a track can start anywhere")
   for at, detections in frames {
-    noise_costs = detections.map(_ => 5.0)
-    frame = Frame<F64> { number: at + 1, detections, noise_costs }
+    frame = prepare(Line {}, at + 1, detections)
     tree.grow(growth_of(tree, Line {}, frame, max_missed))
   }
 

@@ -68,6 +68,14 @@ pub Bubbles is Costs {
   fn miss_cost(self, _last: Estimate, _missed: Size) -> F64 { -@miss_chance.ln() }
   fn end_cost(self, _last: Estimate) -> F64 { -@end_chance.ln() }
   fn noise_cost(self, _point: Point) -> F64 { -@noise_density.ln() }
+
+  fn position(self, point: Point) -> F64 { point.x }
+
+  fn reach(self, last: Estimate, missed: Size) -> (F64, F64) {
+    guess = @predict(last, missed + 1)
+    radius = gate * @error_variance(guess).sqrt()
+    (guess.position.x - radius, guess.position.x + radius)
+  }
 }
 
 fn Bubbles.predict(self, last: Estimate, frames: Int) -> Estimate {

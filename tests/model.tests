@@ -32,6 +32,11 @@ Arbitrary is Costs {
   fn miss_cost(self, state: Int, missed: Size) -> F64 { F64(draw(state, 3 + missed, 5) - 1) }
   fn end_cost(self, state: Int) -> F64 { F64(draw(state, 2, 7) - 1) }
   fn noise_cost(self, detection: Int) -> F64 { F64(draw(detection, 3, 7) - 1) }
+  fn position(self, detection: Int) -> F64 { F64(draw(detection, 4, 4)) }
+
+  fn reach(self, state: Int, missed: Size) -> (F64, F64) {
+    (F64(draw(state, 100 + missed, 4) - 2), F64(draw(state, 200 + missed, 6) + 1))
+  }
 }
 
 data Model { frames: List<List<Int>>, max_missed: Size }
@@ -43,7 +48,8 @@ fn Model.track_cost(self, track: [DetectionId]) -> F64? {
   var state = costs.first_state(@detection(track[0])), last_seen = track[0].frame
   for id in track[1..] {
     missed = try Size.of(id.frame - last_seen - 1)
-    if missed > @max_missed { return none }
+    (low, high) = costs.reach(state, missed)
+    if missed > @max_missed or not low <= costs.position(@detection(id)) <= high { return none }
     total += cost_of_misses(state, missed) + try costs.continue_cost(state, @detection(id), missed)
     (state, last_seen) = (costs.next_state(state, @detection(id), missed), id.frame)
   }

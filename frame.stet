@@ -1,0 +1,35 @@
+// A new frame, prepared so that every history can look for its next detection in it.
+
+import ./costs { BadNumber, Costs, checked }
+import ./reading { DetectionId }
+
+pub type Frame<Detection> {
+  pub readonly number: Size,
+  pub readonly detections: [Detection],
+  pub readonly noise_costs: List<F64>,
+  // In order of position.
+  places: List<Place>,
+}
+
+pub data Place { position: F64, index: Size }
+
+pub fn prepare<C: Costs>(costs: C, number: Size, detections: [C.Detection]) -> Frame<C.Detection>
+    fails BadNumber {
+  from detections
+
+  var noise_costs = List<F64>(), places = List<Place>()
+  for index, detection in detections {
+    id = DetectionId { frame: number, index }
+    noise_costs.push(checked(costs.noise_cost(detection), :noise_cost, id))
+    places.push(Place { position: checked(costs.position(detection), :position, id), index })
+  }
+
+  places.sort_by(place => place.position)
+  Frame { number, detections, noise_costs, places }
+}
+
+// The detections whose positions are from low to high, including both.
+pub fn Frame.between(self, low: F64, high: F64) -> [Place] {
+  rest = @places[@places.partition_point(place => place.position < low)..]
+  rest[..rest.partition_point(place => place.position <= high)]
+}

@@ -1,0 +1,69 @@
+import tracklink { BadNumber, NumberSource, Costs, DetectionId, Tracker, link }
+
+// Each detection can spoil one kind of number.
+data Spoiler { source: NumberSource? = none, number: F64 = 0.0 }
+
+fn Spoiler.number_for(self, source: NumberSource, usual: F64) -> F64 {
+  if @source == source { @number } else { usual }
+}
+
+data Spoilable {}
+
+Spoilable is Costs {
+  fn first_state(self, detection: Spoiler) -> Spoiler { detection }
+  fn next_state(self, _last: Spoiler, detection: Spoiler, _missed: Size) -> Spoiler { detection }
+  fn start_cost(self, detection: Spoiler) -> F64? { detection.number_for(:start_cost, 2.0) }
+
+  fn continue_cost(self, _last: Spoiler, detection: Spoiler, _missed: Size) -> F64? {
+    detection.number_for(:continue_cost, 1.0)
+  }
+
+  fn miss_cost(self, last: Spoiler, _missed: Size) -> F64 { last.number_for(:miss_cost, 1.0) }
+  fn end_cost(self, last: Spoiler) -> F64 { last.number_for(:end_cost, 1.0) }
+  fn noise_cost(self, detection: Spoiler) -> F64 { detection.number_for(:noise_cost, 3.0) }
+  fn position(self, detection: Spoiler) -> F64 { detection.number_for(:position, 0.0) }
+
+  fn reach(self, last: Spoiler, _missed: Size) -> (F64, F64) {
+    (-1.0, last.number_for(:reach, 1.0))
+  }
+}
+
+const good = Spoiler {}
+
+test "NaN and costs that are out of range are refused, and named" {
+  source = each(NumberSource.all)
+  number = each(0.0 / 0.0, F64.infinity(), -F64.infinity(), 1.1e100, -1.1e100)
+  frames: List<List<Spoiler>> = [[good], [good, Spoiler { source, number }], [good]]
+  if source is :position | :reach and not number.is_nan() {
+    expect link(frames, Spoilable {}) succeeds
+    return
+  }
+
+  expect link(frames, Spoilable {}) fails bad
+    and bad.source == source
+    and bad.detection == DetectionId { frame: 1, index: 1 }
+}
+
+test "the largest costs are accepted" {
+  large = Spoiler { source: each(NumberSource.all), number: each(1e100, -1e100) }
+  expect link([[large, good], [good, large], [large], [], [large]], Spoilable {}) succeeds
+}
+
+test "after a frame is refused, tracking goes on as if it had never come" {
+  bad = Spoiler {
+    source: each(:start_cost, :continue_cost, :end_cost, :noise_cost),
+    number: 0.0 / 0.0,
+  }
+
+  frames: List<List<Spoiler>> = [[good], [good, good], [], [good], [good, good], [good]]
+  var tracker = Tracker<Spoilable>.new(Spoilable {})
+  for at, frame in frames {
+    if at > 0 { expect tracker.add_frame([good, bad]) fails BadNumber { .. } }
+    _ = tracker.add_frame(frame)
+  }
+
+  expect tracker.reading().labels == link(frames, Spoilable {}).0.labels
+}
+
+expect "{BadNumber { source: :noise_cost, detection: DetectionId { frame: 4, index: 2 }, number: F64.infinity() }}"
+  == "noise_cost returned Infinity for detection 2 of frame 4, but a cost has to be from -1e100 to 1e100"
