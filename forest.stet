@@ -9,18 +9,28 @@ import ./tree { Tree, growth_of, plant }
 
 pub type Forest<State: Owned> {
   max_missed: Size,
+  max_branches: Size,
   // These are in the order of their tracks' first detections, which is also that of their ids.
   trees: List<Tree<State>> = [],
   // The frames that are open are first_open..frame_count.
   first_open: Size = 0,
   frame_count: Size = 0,
   next_track: TrackId = 0,
+  // The latest frame in which a tree had more than max_branches ways to grow.
+  last_trimmed: Size? = none,
 }
 
 // A node of one of the trees.
 data History { tree: Size, node: Size }
 
-pub fn Forest.new(max_missed: Size) -> Forest<State> { Forest { max_missed } }
+pub fn Forest.new(max_missed: Size, max_branches: Size) -> Forest<State> {
+  Forest { max_missed, max_branches }
+}
+
+// Whether the trees have every possible history of the open frames.
+pub fn Forest.is_complete(self) -> Bool {
+  not (@last_trimmed is some(frame) and frame >= @first_open)
+}
 
 // Opens the next frame.
 pub fn grow<C: Costs>(edit forest: Forest<C.State>, costs: C, detections: [C.Detection])
@@ -28,12 +38,14 @@ pub fn grow<C: Costs>(edit forest: Forest<C.State>, costs: C, detections: [C.Det
   claim if fails { identical(forest, old forest) }
 
   frame = prepare(costs, forest.frame_count, detections)
-  growths = forest.trees.map(tree => growth_of(tree, costs, frame, forest.max_missed))
+  growths =
+    forest.trees.map(tree => growth_of(tree, costs, frame, forest.max_missed, forest.max_branches))
   var seedlings = List<Tree<C.State>>()
   for index in 0..detections.size {
     if take plant(costs, frame, index) is some(tree) { seedlings.push(tree) }
   }
 
+  if growths.any(growth => growth.is_trimmed) { forest.last_trimmed = frame.number }
   for at, growth in take growths { forest.trees[at].grow(growth) }
   forest.trees.append(seedlings)
   forest.frame_count += 1
@@ -41,19 +53,21 @@ pub fn grow<C: Costs>(edit forest: Forest<C.State>, costs: C, detections: [C.Det
 
 // Searches for the cheapest set of histories that share no detection, and gives the detections of
 // the open frames their labels from it. Returns false if the search gave up before it was sure.
-pub fn Forest.relabel(self, edit labels: [List<Label>], effort: Size) -> Bool {
+pub fn Forest.relabel(edit self, edit labels: [List<Label>], effort: Size) -> Bool {
   claim every at, frame in labels { frame.size == (old labels)[at].size }
 
   (problem, histories) = @packing_problem(labels.map(frame => frame.size))
   answer = best_packing(problem, effort)
 
   for edit frame in labels { frame.fill(none) }
+  for edit tree in @trees { tree.chosen = 0 }
   var next_track = @next_track
   for name in answer.packing.names.sorted() {
-    tree = @trees[histories[name].tree]
+    edit tree = @trees[histories[name].tree]
+    tree.chosen = histories[name].node
     track = tree.track else next_track
     if tree.track is none { next_track += 1 }
-    tree.each_open_detection(histories[name].node, id => {
+    tree.each_open_detection(tree.chosen, id => {
       labels[id.frame - @first_open][id.index] = track
     })
   }

@@ -24,6 +24,9 @@ pub data Settings {
   delay: Size = 3,
   // The most frames in a row that a track may go unseen and then continue.
   max_missed: Size = 2,
+  // The most new histories that one track may grow in one frame. If there are more, it keeps the
+  // most promising.
+  max_branches: Size = 200,
   // The search of each group of rival histories stops after about as long as it would take to read
   // them this many times.
   search_effort: Size = 1000,
@@ -33,6 +36,8 @@ pub data Settings {
 // One that isn't still keeps every rule about tracks.
 pub type Certainty =
   | cheapest
+  // Histories were dropped because of Settings.max_branches.
+  | histories_dropped
   // The search reached Settings.search_effort.
   | search_cut_short
 
@@ -52,7 +57,7 @@ pub fn Tracker.new(take costs: C, settings: Settings = Settings {}) -> Tracker<C
     settled: Reading.new(0, settings.max_missed),
     open: [],
     costs,
-    forest: Forest.new(settings.max_missed),
+    forest: Forest.new(settings.max_missed, settings.max_branches),
   }
 }
 
@@ -61,7 +66,8 @@ pub fn Tracker.new(take costs: C, settings: Settings = Settings {}) -> Tracker<C
 pub fn Tracker.add_frame(edit self, detections: [C.Detection]) -> Certainty fails BadNumber {
   grow(edit @forest, @costs, detections)
   @open.push(List<Label>.filled(detections.size, none))
-  is_cheapest = @forest.relabel(edit @open, @settings.search_effort)
+  has_finished = @forest.relabel(edit @open, @settings.search_effort)
+  is_complete = @forest.is_complete()
 
   if @open.size > @settings.delay {
     oldest = @open.remove(0)
@@ -69,7 +75,13 @@ pub fn Tracker.add_frame(edit self, detections: [C.Detection]) -> Certainty fail
     @forest.settle(oldest)
   }
 
-  if is_cheapest { :cheapest } else { :search_cut_short }
+  if not has_finished {
+    :search_cut_short
+  } else if is_complete {
+    :cheapest
+  } else {
+    :histories_dropped
+  }
 }
 
 // The tracks and the noise in the frames that aren't settled, which any later frame may change. A

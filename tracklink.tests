@@ -56,6 +56,28 @@ test "no frames, or empty ones, give no tracks" {
 
 test "the largest settings overflow nothing" {
   most = 1 << 56
-  settings = Settings { delay: most, max_missed: most, search_effort: most }
+  settings = Settings { delay: most, max_missed: most, max_branches: most, search_effort: most }
   expect paths([[0.0, 1.0], [], [0.0]], settings) == [[0.0, 0.0]]
+}
+
+test "dropped histories are reported until their frame is settled" {
+  var tracker = Tracker<Line>.new(Line {}, Settings { delay: 1, max_missed: 0, max_branches: 2 })
+  frames: List<List<F64>> = [[0.0], [0.0, 1.0, 2.0], [], []]
+  expect frames.map(frame => tracker.add_frame(frame))
+    == [:cheapest, :histories_dropped, :histories_dropped, :cheapest]
+  expect link(frames, Line {}, tracker.settings).1 == :histories_dropped
+}
+
+test "a search that's cut short is reported" {
+  // The best single link, from 4 to 3, leaves nothing in reach of 0.
+  frames: List<List<F64>> = [[0.0, 4.0], [3.0, 8.0]]
+  expect link(frames, Line {}, Settings { search_effort: 0 }).1 == :search_cut_short
+  expect paths(frames) == [[0.0, 3.0], [4.0, 8.0]]
+}
+
+test "a long delay doesn't lose a track whose neighbor has the better detections" {
+  frames = List.filled_by(30, at => [0.0, 1.0 + 0.2 * F64(at % 2)].list())
+  (reading, certainty) = link(frames, Line {}, Settings { delay: 20, max_branches: 8 })
+  expect certainty == :histories_dropped
+  expect reading.tracks.size == 2 and reading.noise.is_empty()
 }

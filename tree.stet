@@ -11,6 +11,8 @@ pub type Tree<State: Owned> {
   // the root is a detection that might start a track.
   pub readonly track: TrackId?,
   pub readonly nodes: List<Node<State>>,
+  // The history that the last search chose, or the root if it chose none.
+  pub chosen: Size = 0,
 }
 
 pub data Node<State: Owned> {
@@ -25,8 +27,15 @@ pub data Node<State: Owned> {
   end_cost: F64,
 }
 
-// What a frame adds to a tree. It's worked out before anything changes, since a cost may be bad.
-pub type Growth<State: Owned> { missed_costs: List<F64>, sprouts: List<Node<State>> }
+// What a frame adds to a tree. It's worked out before anything changes, since a number may be bad.
+pub type Growth<State: Owned> {
+  missed_costs: List<F64>,
+  sprouts: List<Node<State>>,
+  pub readonly is_trimmed: Bool,
+}
+
+// A way for a node to take the detection at this index in a new frame.
+data Link { parent: Size, index: Size, saving: F64 }
 
 // The tree of the track that a detection would start, if it can start one.
 pub fn plant<C: Costs>(costs: C, frame: Frame<C.Detection>, index: Size) -> Tree<C.State>? {
@@ -44,38 +53,77 @@ pub fn growth_of<C: Costs>(
   costs: C,
   frame: Frame<C.Detection>,
   max_missed: Size,
+  max_branches: Size,
 ) -> Growth<C.State> {
-  var growth = Growth<C.State> { missed_costs: [], sprouts: [] }
-  for parent, node in tree.nodes {
-    var missed_cost = node.missed_cost
-    if can_link(node.detection.frame, frame.number, max_missed) {
-      missed = Size(frame.number - node.detection.frame - 1)
-      (low, high) = costs.reach(node.state, missed)
-      for place in frame.between(
-        checked(low, :reach, node.detection),
-        checked(high, :reach, node.detection),
-      ) {
-        index = place.index
-        candidate = frame.detections[index]
-        detection = DetectionId { frame: frame.number, index }
-        cost = costs.continue_cost(node.state, candidate, missed) else continue
-        saving =
-          frame.noise_costs[index] - checked(cost, :continue_cost, detection) - node.missed_cost
-        state = costs.next_state(node.state, candidate, missed)
-        end_cost = checked(costs.end_cost(state), :end_cost, detection)
-        growth.sprouts.push(Node { parent, detection, state, saving, end_cost })
-      }
-
-      if missed < max_missed {
-        missed_cost += checked(costs.miss_cost(node.state, missed), :miss_cost, node.detection)
-      }
+  var links = List<Link>(), missed_costs = tree.nodes.map(node => node.missed_cost)
+  for at, node in tree.nodes {
+    if not can_link(node.detection.frame, frame.number, max_missed) { continue }
+    add_links(edit links, at, node, costs, frame)
+    missed = node.missed_before(frame.number)
+    if missed < max_missed {
+      missed_costs[at] += checked(costs.miss_cost(node.state, missed), :miss_cost, node.detection)
     }
-
-    growth.missed_costs.push(missed_cost)
   }
 
-  growth
+  is_trimmed = links.size > max_branches
+  if is_trimmed { tree.keep_most_promising(edit links, max_branches) }
+  sprouts = links.map(link => sprout(tree.nodes[link.parent], link, costs, frame))
+  Growth { missed_costs, sprouts, is_trimmed }
 }
+
+fn add_links<C: Costs>(
+  edit links: List<Link>,
+  parent: Size,
+  node: Node<C.State>,
+  costs: C,
+  frame: Frame<C.Detection>,
+) {
+  missed = node.missed_before(frame.number)
+  reach = costs.reach(node.state, missed)
+  low = checked(reach.0, :reach, node.detection)
+  high = checked(reach.1, :reach, node.detection)
+  for place in frame.between(low, high) {
+    index = place.index
+    cost = costs.continue_cost(node.state, frame.detections[index], missed) else continue
+    link_cost = checked(cost, :continue_cost, DetectionId { frame: frame.number, index })
+    links.push(Link {
+      parent,
+      index,
+      saving: frame.noise_costs[index] - link_cost - node.missed_cost,
+    })
+  }
+}
+
+// Keeps the links whose histories save most. Up to half of the places go first to the history that
+// was last chosen, since those that look better alone may all need a detection that a rival has
+// won.
+fn Tree.keep_most_promising(self, edit links: List<Link>, count: Size) {
+  savings = @savings_of_links()
+  links.sort_by(link => -(savings[link.parent] + link.saving))
+
+  var reserved = min(links.count(link => link.parent == @chosen), count.ceil_div(2))
+  var unreserved = count - reserved
+  links.retain(link => {
+    edit places = if link.parent == @chosen and reserved > 0 { reserved } else { unreserved }
+    places -= 1
+    places >= 0
+  })
+}
+
+fn sprout<C: Costs>(
+  parent: Node<C.State>,
+  link: Link,
+  costs: C,
+  frame: Frame<C.Detection>,
+) -> Node<C.State> {
+  detection = DetectionId { frame: frame.number, index: link.index }
+  missed = parent.missed_before(frame.number)
+  state = costs.next_state(parent.state, frame.detections[link.index], missed)
+  end_cost = checked(costs.end_cost(state), :end_cost, detection)
+  Node { parent: link.parent, detection, state, saving: link.saving, end_cost }
+}
+
+fn Node.missed_before(self, frame: Size) -> Size { frame - @detection.frame - 1 }
 
 pub fn Tree.grow(edit self, take growth: Growth<State>) {
   for at, cost in growth.missed_costs { @nodes[at].missed_cost = cost }
@@ -163,4 +211,6 @@ fn Tree.keep_descendants(
       moved_to.push(none)
     }
   }
+
+  @chosen = moved_to[@chosen] else panic("what's settled comes from the chosen history")
 }

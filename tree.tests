@@ -9,7 +9,7 @@ fn tree_after(frames: [List<F64>]) -> Tree<Motion> {
   var tree = plant(Line {}, first, 0) else panic("a track can start anywhere")
   for at, detections in frames {
     frame = prepare(Line {}, at + 1, detections)
-    tree.grow(growth_of(tree, Line {}, frame, max_missed))
+    tree.grow(growth_of(tree, Line {}, frame, max_missed, 100))
   }
 
   tree
@@ -46,9 +46,22 @@ test "settling a frame drops the histories that disagree" {
   expect histories(tree) == ["", "1a", "1b", "2a", "1a 2a", "1b 2a"]
 
   var skipping = copy tree
+  skipping.chosen = 3
   skipping.settle_gap(1)
   expect histories(skipping) == ["", "2a"]
 
+  tree.chosen = 5
   tree.settle_link(7, DetectionId { frame: 1, index: 1 })
+  expect tree.chosen == 1
   expect histories(tree) == ["", "2a"] and tree.root() == DetectionId { frame: 1, index: 1 }
+}
+
+test "a tree keeps its most promising links, and some of the chosen history's" {
+  var tree = tree_after([[0.0, 4.0]])
+  frame = prepare(Line {}, 2, [0.0, 1.0, 2.0, 4.5])
+  tree.chosen = 2
+  growth = growth_of(tree, Line {}, frame, max_missed, 3)
+  expect growth.is_trimmed
+  tree.grow(growth)
+  expect histories(tree)[3..] == ["0a 1a 2a", "0a 1a 2b", "0a 1b 2d"]
 }

@@ -139,7 +139,7 @@ fn random_frame(edit rng: random.Rng, max_size: Int) -> List<Int> {
 }
 
 test "each frame gives the cheapest reading that agrees with what was settled" {
-  settings = Settings { delay: each(0..=3), max_missed: each(0..=3) }
+  settings = Settings { delay: each(0..=3), max_missed: each(0..=3), max_branches: each(2, 200) }
   var rng = random.new(each(0..12) * 100 + settings.delay * 10 + settings.max_missed)
   var tracker = Tracker<Arbitrary>.new(Arbitrary {}, settings)
   var model = Model { frames: [], max_missed: settings.max_missed }
@@ -147,17 +147,25 @@ test "each frame gives the cheapest reading that agrees with what was settled" {
     frame = random_frame(edit rng, if settings.delay < 2 { 3 } else { 2 })
     settled_before = copy tracker.settled
     model.frames.push(frame)
-    expect tracker.add_frame(frame) == :cheapest
-
+    certainty = tracker.add_frame(frame)
     model.expect_rules(tracker, settled_before)
+    if settings.max_branches == 2 and certainty == :histories_dropped { continue }
+
+    expect certainty == :cheapest
     reading = tracker.reading()
     expect model.total_cost(reading.tracks.values(), reading.noise)
       == model.least_cost_after(settled_before)
   }
 }
 
-test "the rules hold in a crowd, however little effort is allowed" {
-  settings = Settings { delay: each(0, 2), max_missed: each(0, 2), search_effort: each(0, 1, 10) }
+test "the rules hold in a crowd, however low the limits are" {
+  settings = Settings {
+    delay: each(0, 2),
+    max_missed: each(0, 2),
+    max_branches: each(0, 1, 5, 200),
+    search_effort: each(0, 1, 10),
+  }
+
   var rng = random.new(each(0..3))
   var tracker = Tracker<Arbitrary>.new(Arbitrary {}, settings)
   var model = Model { frames: [], max_missed: settings.max_missed }
