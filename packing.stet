@@ -7,6 +7,8 @@ import graph { UnionFind }
 pub type Problem {
   pub readonly item_count: Size,
   pub readonly candidates: List<Candidate>,
+  // If this is a cluster of a larger problem, each item's number there.
+  pub readonly outer_items: List<u32> = [],
   // Every candidate's items, end to end.
   items: List<u32>,
 }
@@ -69,6 +71,7 @@ pub fn Problem.clusters(self, keep: fn(Size) -> Bool) -> List<Problem> {
       if number == cluster.item_count {
         renumbered[item] = number
         cluster.item_count += 1
+        cluster.outer_items.push(item)
       }
 
       cluster.items.push(number)

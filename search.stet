@@ -13,8 +13,8 @@ const gain_tolerance = 1e-12
 // A small cluster gets as many steps as one of this size, since they cost little.
 const smallest_budgeted_size = 10_000
 
-// The relaxation takes all of a candidate whose share is above this.
-const whole_share = 0.999
+// The relaxation leaves a trace of noise in its shares, which is less than this.
+const share_precision = 0.001
 
 // The search of each cluster may take about as long as reading it `effort` times.
 pub fn best_packing(problem: Problem, effort: Size) -> Answer {
@@ -23,15 +23,76 @@ pub fn best_packing(problem: Problem, effort: Size) -> Answer {
     // A budget that's too large for an Int could never be spent anyway.
     steps_left = Int(effort).saturating_mul(max(cluster.size(), smallest_budgeted_size))
     var search = Search { steps_left }
-    answer.packing.add(search.pack_cluster(cluster, 0.0))
+    answer.packing.add(search.pack_by_regions(cluster))
     if search.gave_up { answer.is_best = false }
   }
 
   answer
 }
 
-// Its methods return the best packing if that gains more than `to_beat`, and otherwise any packing.
+// A method that takes `to_beat` may return any packing if none gains more than that.
 type Search { steps_left: Int, gave_up: Bool = false }
+
+// A large cluster has doubts in many places, and branching on all of them together takes too long.
+// So this starts with only the candidates that the relaxation uses, which fall into small regions,
+// and packs each alone. It lets in other candidates until none could help.
+fn Search.pack_by_regions(edit self, cluster: Problem) -> Packing {
+  if cluster.candidates is [only] { return Packing { names: [only.name], gain: only.gain } }
+
+  relaxation = relax(cluster, edit @steps_left)
+  var best = rounded(cluster, relaxation)
+  var is_admitted = relaxation.shares.map(share => share > share_precision)
+
+  // A region only grows, so it's known by its first candidate and its size.
+  var solved = Map<(Size, Size), Packing>()
+  while room_above(best.gain, relaxation.bound) > 0.0 and not @has_to_give_up() {
+    @steps_left -= cluster.size()
+    regions = cluster.clusters(at => is_admitted[at])
+    var packing = Packing {}, gains = List<F64>()
+    for region in regions {
+      key = (region.candidates[0].name, region.candidates.size)
+      part = solved.get_or_insert_by(key, () => @pack_cluster(region, 0.0))
+      packing.add(part)
+      gains.push(part.gain)
+    }
+
+    best.keep_better(packing)
+    helpers =
+      possible_helpers(cluster, relaxation, regions, gains).filter(at => not is_admitted[at])
+    if helpers.is_empty() { break }
+    for at in helpers { is_admitted[at] = true }
+  }
+
+  best
+}
+
+// The positions of the candidates that might improve on the regions' best gains. A region's best
+// falls short of its items' prices by some amount. A candidate from outside can do no more than
+// make up the shortfalls of the regions that it touches, so it's no help unless its penalty is less
+// than those. An item that's in no region falls short by its whole price.
+fn possible_helpers(
+  cluster: Problem,
+  relaxation: Relaxation,
+  regions: [Problem],
+  gains: [F64],
+) -> List<Size> {
+  // A region is represented by its first item.
+  var region_of = List.filled_by(cluster.item_count, item => u32(item))
+  var shortfalls = copy relaxation.prices
+  for at, region in regions {
+    first = region.outer_items[0]
+    for item in region.outer_items { region_of[item] = first }
+    bound = region.outer_items.sum(item => relaxation.prices[item])
+    shortfalls[first] = max(room_above(gains[at], bound), 0.0)
+  }
+
+  var touched = List<u32>()
+  positions(cluster).filter(at => {
+    touched.clear()
+    for item in cluster.items_of(cluster.candidates[at]) { touched.push_unique(region_of[item]) }
+    relaxation.penalties[at] < touched.sum(region => shortfalls[region])
+  })
+}
 
 // Packs the candidates that are marked in `keep`.
 fn Search.pack_subset(edit self, problem: Problem, to_beat: F64, keep: [Bool]) -> Packing {
@@ -47,18 +108,13 @@ fn Search.pack_subset(edit self, problem: Problem, to_beat: F64, keep: [Bool]) -
   packing
 }
 
+// Branches until no packing that's left could be better.
 fn Search.pack_cluster(edit self, cluster: Problem, to_beat: F64) -> Packing {
   if cluster.candidates is [only] { return Packing { names: [only.name], gain: only.gain } }
 
   relaxation = relax(cluster, edit @steps_left)
-  order = most_promising_first(cluster, relaxation)
-  var is_used = List.filled(cluster.item_count, false)
-  var best = cluster.pack_greedily(order, edit is_used)
-  if room_above(max(to_beat, best.gain), relaxation) <= 0.0 { return best }
-  if @has_to_give_up() { return best }
-
-  best.keep_better(@pack_around_whole_shares(cluster, relaxation))
-  room = room_above(max(to_beat, best.gain), relaxation)
+  var best = rounded(cluster, relaxation)
+  room = room_above(max(to_beat, best.gain), relaxation.bound)
   if room <= 0.0 or @has_to_give_up() { return best }
 
   // A candidate is only in a better packing if its penalty leaves room for that. If this rules
@@ -69,8 +125,8 @@ fn Search.pack_cluster(edit self, cluster: Problem, to_beat: F64) -> Packing {
     return best
   }
 
-  for ruled_out in branches(cluster, relaxation.shares, order) {
-    if room_above(max(to_beat, best.gain), relaxation) <= 0.0 or @has_to_give_up() { break }
+  for ruled_out in branches(cluster, relaxation.shares) {
+    if room_above(max(to_beat, best.gain), relaxation.bound) <= 0.0 or @has_to_give_up() { break }
     var keep = copy is_live
     for at in ruled_out { keep[at] = false }
     best.keep_better(@pack_subset(cluster, max(to_beat, best.gain), keep))
@@ -86,37 +142,27 @@ fn Search.has_to_give_up(edit self) -> Bool {
   @gave_up
 }
 
-// Takes the candidates that the relaxation is sure of, and searches the gaps between them. That's
-// quick, and often finds the best packing, though it can't show that it has.
-fn Search.pack_around_whole_shares(edit self, cluster: Problem, relaxation: Relaxation) -> Packing {
-  whole = positions(cluster).filter(at => relaxation.shares[at] > whole_share)
-  if whole.is_empty() { return Packing {} }
-
-  var is_used = List.filled(cluster.item_count, false)
-  var packing = cluster.pack_greedily(whole, edit is_used)
-  is_free = cluster.candidates.map(candidate => not cluster.uses_any(candidate, is_used))
-  packing.add(@pack_subset(cluster, 0.0, is_free))
-  packing
-}
-
 // How much more than this gain a packing might have, not counting rounding error.
-fn room_above(gain: F64, relaxation: Relaxation) -> F64 {
-  relaxation.bound * (1.0 - gain_tolerance) - gain
-}
+fn room_above(gain: F64, bound: F64) -> F64 { bound * (1.0 - gain_tolerance) - gain }
 
-fn most_promising_first(cluster: Problem, relaxation: Relaxation) -> List<Size> {
-  // Shares are rounded because the relaxation leaves a trace of noise in them.
-  positions(cluster)
-    .sorted_by(at => (-(relaxation.shares[at] * 1000.0).round(), -cluster.candidates[at].gain))
+// Packs greedily, starting with the candidates that the relaxation takes most of.
+fn rounded(cluster: Problem, relaxation: Relaxation) -> Packing {
+  order = positions(cluster).sorted_by(
+    at => (-(relaxation.shares[at] / share_precision).round(), -cluster.candidates[at].gain)
+  )
+  var is_used = List.filled(cluster.item_count, false)
+  cluster.pack_greedily(order, edit is_used)
 }
 
 // Divides the users of one contested item into two groups, neither of them empty. A packing has at
 // most one of those candidates, so it does without one group or the other.
-fn branches(cluster: Problem, shares: [F64], order: [Size]) -> [List<Size>; 2] {
+fn branches(cluster: Problem, shares: [F64]) -> [List<Size>; 2] {
   doubtful =
     positions(cluster).min_by(at => (shares[at] - 0.5).abs()) else panic("a cluster has candidates")
   items = cluster.items_of(cluster.candidates[doubtful])
-  rival = order.first_where(at => at != doubtful and items.any(item => uses(cluster, at, item)))
+  rival = positions(cluster)
+      .filter(at => at != doubtful and items.any(item => uses(cluster, at, item)))
+      .max_by(at => shares[at])
     else panic("a cluster is connected")
   contested =
     items.first_where(item => uses(cluster, rival, item)) else panic("rivals share an item")

@@ -21,7 +21,7 @@ test "a search that's cut short still packs, and only says that it's best when i
   for cluster in problem.clusters(_ => true) {
     for steps_left in [0, 100, 400, 1600, 6400] {
       var search = Search { steps_left }
-      packing = search.pack_cluster(cluster, 0.0)
+      packing = search.pack_by_regions(cluster)
       expect_valid(problem, packing)
       expect search.gave_up or (packing.gain - greatest_gain(cluster)).abs() < 1e-9
     }
@@ -36,17 +36,20 @@ test "with no effort it says that it gave up" {
 
 test "candidates that use the same items can be told apart" {
   cluster = problem_of(2, [(1.0, [0, 1]), (1.0, [1, 0])])
-  expect branches(cluster, [0.5, 0.5], [0, 1]) == [[1], [0]]
+  expect branches(cluster, [0.5, 0.5]) == [[1], [0]]
 }
 
 // A search that didn't split its problem would try 2^40 combinations.
-test "separate rings of rivals are solved one at a time" {
+test "rings of rivals are solved one at a time, even if they're weakly joined" {
+  are_joined = each(false, true)
   var candidates = List<(F64, List<u32>)>()
   for ring in 0..40 {
     first = u32(ring * 3)
     for side in 0..3 {
       candidates.push((2.0, [first + u32(side), first + u32((side + 1) % 3)]))
     }
+
+    if are_joined and ring > 0 { candidates.push((0.1, [first - 1, first, first + 1])) }
   }
 
   answer = best_packing(problem_of(120, candidates), 1000)

@@ -8,14 +8,15 @@
 import random
 import ./packing { Problem }
 
-// The lists have an entry for each candidate.
+// Any packing's gain is the bound, less its candidates' penalties, less the prices of the items
+// that it leaves unused. No price or penalty is negative.
 pub data Relaxation {
-  // How much of it is taken, from about 0 to about 1.
-  shares: List<F64>,
-  // No packing gains more than this.
   bound: F64,
-  // No packing that has the candidate gains more than the bound less this.
+  // By item.
+  prices: List<F64>,
+  // By candidate. A share is how much of it is taken, from about 0 to about 1.
   penalties: List<F64>,
+  shares: List<F64>,
 }
 
 // Each item's supply is raised above 1 by a different amount of about this size. That breaks the
@@ -51,6 +52,7 @@ pub fn relax(problem: Problem, edit steps_left: Int) -> Relaxation {
   prices = covering_prices(problem, basis.prices)
   Relaxation {
     shares,
+    prices,
     bound: prices.sum(),
     penalties: problem.candidates.map(
       each => total_price(prices, problem.items_of(each)) - each.gain
