@@ -32,7 +32,8 @@ const smallest_pivot = 1e-7
 // An entry below this is what's left of a zero after rounding.
 const smallest_entry = 1e-11
 
-// Each pivot brings in the most profitable of this many neighboring candidates.
+// A pass brings in at most one of this many neighboring candidates, since neighbors tend to be
+// alike.
 const block_size = 32
 
 // Subtracts the steps that it takes from `steps_left`. If they run out, it stops early, and its
@@ -114,17 +115,14 @@ fn Basis.new(size: Size) -> Basis {
 fn Basis.improve(edit self, problem: Problem, tolerance: F64, edit steps_left: Int) -> Bool {
   var has_improved = false
   steps_left -= problem.size()
-  for start in 0..problem.candidates.size by block_size {
-    var best: Size? = none, best_profit = tolerance
-    for at in start..min(start + block_size, problem.candidates.size) {
-      candidate = problem.candidates[at]
-      profit = candidate.gain - total_price(@prices, problem.items_of(candidate))
-      if profit > best_profit { (best, best_profit) = (at, profit) }
-    }
+  for (at, first_appeal) in @shortlist(problem, tolerance) {
+    // Earlier pivots change the prices, and may have made this one a poor choice.
+    candidate = problem.candidates[at]
+    items = problem.items_of(candidate)
+    if @appeal(candidate.gain, items, tolerance) < first_appeal * 0.7 { continue }
 
-    at = best else continue
-    items = problem.items_of(problem.candidates[at])
-    if @pivot(at, items, best_profit, edit steps_left) { has_improved = true }
+    profit = candidate.gain - total_price(@prices, items)
+    if @pivot(at, items, profit, edit steps_left) { has_improved = true }
     if steps_left <= 0 { return has_improved }
   }
 
@@ -139,6 +137,33 @@ fn Basis.improve(edit self, problem: Problem, tolerance: F64, edit steps_left: I
   }
 
   has_improved
+}
+
+// The better half of the blocks' most appealing candidates, best first, each with its appeal.
+fn Basis.shortlist(self, problem: Problem, tolerance: F64) -> List<(Size, F64)> {
+  var winners = List<(Size, F64)>()
+  for start in 0..problem.candidates.size by block_size {
+    var best = 0, best_appeal = 0.0
+    for at in start..min(start + block_size, problem.candidates.size) {
+      candidate = problem.candidates[at]
+      appeal = @appeal(candidate.gain, problem.items_of(candidate), tolerance)
+      if appeal > best_appeal { (best, best_appeal) = (at, appeal) }
+    }
+
+    if best_appeal > 0.0 { winners.push((best, best_appeal)) }
+  }
+
+  winners.sort_by(((_, appeal)) => -appeal)
+  winners.truncate(winners.size.ceil_div(2))
+  winners
+}
+
+// A candidate's profit, discounted by how many slots it would disturb, or 0 if it has none. This is
+// a cheap stand-in for the steepest-edge rule, and it keeps the inverse sparse.
+fn Basis.appeal(self, gain: F64, items: [u32], tolerance: F64) -> F64 {
+  profit = gain - total_price(@prices, items)
+  if profit <= tolerance { return 0.0 }
+  profit / F64(items.sum(item => @inverse[item].size)).sqrt()
 }
 
 // Takes as much as it can of a variable that uses these items, in place of the first one that this
