@@ -55,6 +55,19 @@ internal fn Reading.add_frame(edit self, labels: [Label]) {
   }
 }
 
+internal fn Reading.add_frames(edit self, frames: [List<Label>]) {
+  claim @labels == old @labels + frames
+  claim @first_frame == old @first_frame and @max_missed == old @max_missed
+  claim @extends(old self)
+
+  spec before = self
+  for labels in frames {
+    invariant @extends(before)
+
+    @add_frame(labels)
+  }
+}
+
 fn Reading.add_detection(edit self, label: Label) {
   require @labels.size > 0
 

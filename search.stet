@@ -109,6 +109,7 @@ fn Search.pack_subset(edit self, problem: Problem, to_beat: F64, keep: [Bool]) -
 }
 
 // Branches until no packing that's left could be better.
+// allow(may-not-terminate): each level has fewer candidates than the last, and spends some steps.
 fn Search.pack_cluster(edit self, cluster: Problem, to_beat: F64) -> Packing {
   if cluster.candidates is [only] { return Packing { names: [only.name], gain: only.gain } }
 

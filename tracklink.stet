@@ -50,8 +50,19 @@ pub type Tracker<C: Costs> {
   costs: C,
   forest: Forest<C.State>,
 }
+  claim @settled.first_frame == 0 and @settled.max_missed == @settings.max_missed
+
+  // A frame is settled exactly when its delay is over.
+  claim @open.size == min(@settled.labels.size + @open.size, @settings.delay)
+
+  // A settled link is never withdrawn, and settled noise stays noise.
+  claim every pub method {
+    @settled.extends(old @settled) and @settings == old @settings
+  }
 
 pub fn Tracker.new(take costs: C, settings: Settings = Settings {}) -> Tracker<C> {
+  claim result.settings == settings and result.frame_sizes().is_empty()
+
   Tracker {
     settings,
     settled: Reading.new(0, settings.max_missed),
@@ -64,6 +75,11 @@ pub fn Tracker.new(take costs: C, settings: Settings = Settings {}) -> Tracker<C
 // Takes the next frame, which may be empty, reconsiders all the frames that are open, and settles
 // the oldest if its delay is over. If a number is bad, nothing changes.
 pub fn Tracker.add_frame(edit self, detections: [C.Detection]) -> Certainty fails BadNumber {
+  claim if fails { identical(self, old self) }
+  claim if succeeds {
+    @frame_sizes() == (old self).frame_sizes() + [detections.size]
+  }
+
   grow(edit @forest, @costs, detections)
   @open.push(List<Label>.filled(detections.size, none))
   has_finished = @forest.relabel(edit @open, @settings.search_effort)
@@ -87,16 +103,26 @@ pub fn Tracker.add_frame(edit self, detections: [C.Detection]) -> Certainty fail
 // The tracks and the noise in the frames that aren't settled, which any later frame may change. A
 // track whose id is also in `settled` continues that one. Other ids may change too.
 pub fn Tracker.tentative(self) -> Reading {
+  claim result.first_frame == @settled.labels.size and result.labels == @open
+  claim result.max_missed == @settings.max_missed
+  claim every id: DetectionId {
+    @settled.times_listed(id) + result.times_listed(id) == times_given(@frame_sizes(), id)
+  }
+
   var reading = Reading.new(@settled.end_frame(), @settings.max_missed)
-  for labels in @open { reading.add_frame(labels) }
+  reading.add_frames(@open)
   reading
 }
 
 // The settled and the tentative tracks joined together, which is the answer if no more frames come.
 // It copies all that's settled, so while frames are coming, read `settled` and `tentative` instead.
 pub fn Tracker.reading(self) -> Reading {
+  claim result.labels == @settled.labels + @open
+  claim result.extends(@settled) and result.max_missed == @settings.max_missed
+  claim every id: DetectionId { result.times_listed(id) == times_given(@frame_sizes(), id) }
+
   var reading = copy @settled
-  for labels in @open { reading.add_frame(labels) }
+  reading.add_frames(@open)
   reading
 }
 
@@ -107,11 +133,32 @@ pub fn link<C: Costs>(
   take costs: C,
   settings: Settings = Settings {},
 ) -> (Reading, Certainty) fails BadNumber {
+  spec sizes = frames.map(frame => frame.size)
+
+  claim if succeeds { result.0.max_missed == settings.max_missed }
+  claim if succeeds {
+    every id: DetectionId { result.0.times_listed(id) == times_given(sizes, id) }
+  }
+
   var tracker = Tracker<C>.new(costs, settings), certainty = Certainty.cheapest
-  for frame in frames {
+  for at, frame in frames {
+    invariant tracker.settings == settings and tracker.frame_sizes() == sizes[..at]
+
     of_frame = tracker.add_frame(frame)
     if certainty is :cheapest { certainty = of_frame }
   }
 
   (tracker.reading(), certainty)
+}
+
+// The claims are written in terms of these definitions, which are never compiled.
+
+// How many detections each frame so far has had.
+pub spec fn Tracker.frame_sizes(self) -> [Int] {
+  (@settled.labels + @open).map(frame => frame.size)
+}
+
+// 1 if frames of these sizes have such a detection, and otherwise 0.
+pub spec fn times_given(frame_sizes: [Int], id: DetectionId) -> Int {
+  if id.frame < frame_sizes.size and id.index < frame_sizes[id.frame] { 1 } else { 0 }
 }
