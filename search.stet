@@ -1,7 +1,7 @@
 // Finds the packing with the greatest gain, by branch and bound. After each step it splits what's
 // left into clusters, so that doubts in different places add to the work and don't multiply it.
 
-import ./packing { Candidate, Packing, Problem }
+import ./packing { Packing, Problem }
 import ./simplex { Relaxation, relax }
 
 // `is_best` is false if the search gave up before it could rule out a better packing.
@@ -40,7 +40,13 @@ fn Search.pack_by_regions(edit self, cluster: Problem) -> Packing {
   if cluster.candidates is [only] { return Packing { names: [only.name], gain: only.gain } }
 
   relaxation = relax(cluster, edit @steps_left)
-  var best = rounded(cluster, relaxation)
+  var best = rounded(cluster, relaxation.shares)
+
+  // A relaxation that was stopped early can be a worse guide than none.
+  if @steps_left <= 0 {
+    best.keep_better(rounded(cluster, relaxation.shares.map(_ => 0.0)))
+  }
+
   var is_admitted = relaxation.shares.map(share => share > share_precision)
 
   // A region only grows, so it's known by its first candidate and its size.
@@ -114,7 +120,7 @@ fn Search.pack_cluster(edit self, cluster: Problem, to_beat: F64) -> Packing {
   if cluster.candidates is [only] { return Packing { names: [only.name], gain: only.gain } }
 
   relaxation = relax(cluster, edit @steps_left)
-  var best = rounded(cluster, relaxation)
+  var best = rounded(cluster, relaxation.shares)
   room = room_above(max(to_beat, best.gain), relaxation.bound)
   if room <= 0.0 or @has_to_give_up() { return best }
 
@@ -146,11 +152,10 @@ fn Search.has_to_give_up(edit self) -> Bool {
 // How much more than this gain a packing might have, not counting rounding error.
 fn room_above(gain: F64, bound: F64) -> F64 { bound * (1.0 - gain_tolerance) - gain }
 
-// Packs greedily, starting with the candidates that the relaxation takes most of.
-fn rounded(cluster: Problem, relaxation: Relaxation) -> Packing {
-  order = positions(cluster).sorted_by(
-    at => (-(relaxation.shares[at] / share_precision).round(), -cluster.candidates[at].gain)
-  )
+// Packs greedily, starting with the largest shares, and among equal shares the greatest gains.
+fn rounded(cluster: Problem, shares: [F64]) -> Packing {
+  order = positions(cluster)
+    .sorted_by(at => (-(shares[at] / share_precision).round(), -cluster.candidates[at].gain))
   var is_used = List.filled(cluster.item_count, false)
   cluster.pack_greedily(order, edit is_used)
 }
