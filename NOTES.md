@@ -6,6 +6,9 @@
 - **Does a track pay for ending when the frames run out?** Decided: no, since it's the recording
   that ended. A track that's missing from the last frames pays for those misses or for ending,
   whichever is less.
+- **What if the cheapest set takes too long to find?** SPEC.md gives no limit, but the problem is
+  NP-hard. Decided: two settings bound the work, and the caller is told whenever one was reached.
+  Raise both to always get the exact answer.
 
 ## Rules that must always hold
 1. Each of my detections belongs to exactly one track or to noise.
@@ -14,3 +17,18 @@
 4. No track bridges more missed frames than I allow.
 5. Of the readings that agree with what's settled, I get the cheapest, or I'm told that I may not have.
 6. A frame that's refused changes nothing.
+
+## Other rules
+- Settling a frame decides its detections, and nothing else. Whether an unseen track was missed or
+  had ended stays open for `max_missed` frames, even if that's longer than the delay.
+- Tracks are numbered from 0, in the order of their first detections.
+- A track may have just one detection, if that's cheaper than noise, or if the links that it was
+  started for were given up after its start was settled.
+- If a track is no cheaper than leaving its detections as noise, they're noise. Other ties go either
+  way, but the same input always gives the same answer.
+- NaN from any member of Costs refuses the frame, and so does a cost outside -1e100 to 1e100, since
+  sums of those could overflow. A start or a link is ruled out by none, and not by infinity.
+- A track's `miss_cost` is first asked for in the frame after its last detection, so a bad one
+  refuses that frame, and every one that's offered in its place.
+- `:histories_dropped` is reported for each frame until the one that they were dropped from is
+  settled. If the search was cut short as well, it's `:search_cut_short`.

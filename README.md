@@ -1,4 +1,105 @@
 # tracklink
 
-Links unlabeled detections across successive frames into tracks, keeping rival readings alive for a
-few frames before committing to one. SPEC.md describes it.
+Links unlabeled detections across successive frames into tracks: cells under a microscope, bubbles
+in a pipe, pitches in a recording. It grows a tree of possible histories for each track, searches
+for the cheapest set that share no detection, and settles a frame once it's a few frames old. This
+is track-oriented multiple hypothesis tracking, with N-scan pruning.
+
+Add it to a program with `stet add DIR local/tracklink`, where DIR is this folder.
+
+```stet
+import local/tracklink { Costs, Settings, link }
+
+// A detection is a pitch in semitones, and a track remembers only its last one.
+data Voices {}
+
+Voices is Costs {
+  fn first_state(self, pitch: F64) -> F64 { pitch }
+  fn next_state(self, _last: F64, pitch: F64, _missed: Size) -> F64 { pitch }
+
+  fn start_cost(self, _pitch: F64) -> F64? { 6.0 }
+
+  fn continue_cost(self, last: F64, pitch: F64, _missed: Size) -> F64? {
+    leap = (pitch - last).abs()
+    if leap > 3.0 { none } else { leap }
+  }
+
+  fn miss_cost(self, _last: F64, _missed: Size) -> F64 { 1.0 }
+  fn end_cost(self, _last: F64) -> F64 { 2.0 }
+  fn noise_cost(self, _pitch: F64) -> F64 { 4.0 }
+}
+
+fn main() {
+  frames: List<List<F64>> = [[60.0, 67.0], [68.0, 61.0, 90.0], [62.0], [69.0, 62.0]]
+  (reading, certainty) = link(frames, Voices {}, Settings { delay: 2, max_missed: 1 })
+  if certainty is not :cheapest { Log.line("the tracks are approximate: {certainty.name}") }
+
+  for track, ids in reading.tracks {
+    Console.print("track {track}: {ids.map(id => frames[id.frame][id.index])}")
+  }
+
+  Console.print("noise: {reading.noise.map(id => frames[id.frame][id.index])}")
+}
+```
+```text
+track 0: [60, 61, 62, 62]
+track 1: [67, 68, 69]
+noise: [90]
+```
+
+For frames that arrive one at a time, make a `Tracker<Voices>.new(Voices {}, settings)`.
+
+| Use | To |
+|-|-|
+| `tracker.add_frame(detections)` | Take the next frame, and get a `Certainty` |
+| `tracker.settled` | Read the tracks and the noise that will never change, apart from growing |
+| `tracker.tentative()` | Get those of the last `delay` frames. A track whose id is also in `settled` continues that one |
+| `tracker.reading()` | Get both joined together, which is the answer once the frames end |
+
+Each of the last three is a `Reading`. It has `tracks`, `noise`, and `labels`, which gives each
+detection's track by frame. demo/ tracks a film of bubbles both ways, with costs from a Kalman filter
+that you can copy. Build it with `stet build demo/main.stet -o tmp/demo`, and run `tmp/demo`.
+
+## Choosing costs and settings
+costs.stet describes each cost. A track costs its start, its links, the misses between them and its
+end, and each detection that's in no track costs its noise.
+
+- **A track has to repay its start within `delay` frames,** by saving on noise. If everything comes
+  back as noise, lower `start_cost`, or raise `noise_cost` or `delay`.
+- **Rule out far-fetched links** by returning none from `continue_cost`. With hundreds of detections
+  in a frame, give `position` and `reach` too, so that most pairs are never looked at.
+- **Totals are compared to about 12 digits,** so a cost that stands for "never" should be nearer 1e6
+  than 1e18.
+
+| Setting | Default | Meaning |
+|-|-|-|
+| `delay` | 3 | How many more frames come before one is settled. The work grows steeply with it |
+| `max_missed` | 2 | The most frames in a row that a track may go unseen and then continue |
+| `max_branches` | 200 | The most histories that one track may grow in one frame |
+| `search_effort` | 1000 | How long the search may take, as a multiple of the time to read the histories |
+
+Finding the cheapest set is NP-hard, so the last two bound the work. If either is reached, you still
+get tracks that keep the rules below, and the certainty is `:histories_dropped` or
+`:search_cut_short` in place of `:cheapest`.
+
+With the demo's costs and these defaults, a frame of 1,000 bubbles takes about 10 ms on one core, and
+one of 100,000 about 2 s, both solved exactly. A scene so crowded that every link is in doubt takes
+about 0.5 s for 1,000, and is approximate. A tracker keeps all that it has settled.
+
+## What's proved
+These hold for every call that returns. Those about a tracker are proved with the demo's costs as the
+sample type.
+- Each detection that you gave is listed exactly once, in one track or in noise, and nothing else is
+  listed. That's so of `link`, of `reading()`, and of `settled` and `tentative()` taken together.
+- A settled link is never withdrawn, and settled noise stays noise. `reading()` keeps them too.
+- A frame is settled exactly when `delay` more have come.
+- A frame that's refused with `BadNumber` leaves the tracker as it was.
+
+**Checked on every link:** no track takes two detections from one frame, or bridges more than
+`max_missed` frames. It's proved that no `Reading` breaks these rules, but that's because a link that
+did would panic as it was added. That the search never proposes one is only tested, and so is the gap
+between a settled track and its continuation in `tentative()`.
+
+**Only tested:** that a reading marked `:cheapest` is the cheapest of those that agree with what was
+settled before, against a model that tries every one; and that nothing panics. test/scale.stet runs
+large, crowded and tied input.
