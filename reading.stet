@@ -46,13 +46,8 @@ internal fn Reading.add_frame(edit self, labels: [Label]) {
   claim @first_frame == old @first_frame and @max_missed == old @max_missed
   claim @extends(old self)
 
-  spec before = self
   @labels.push([])
-  for label in labels {
-    invariant @extends(before)
-
-    @add_detection(label)
-  }
+  for label in labels { @add_detection(label) }
 }
 
 internal fn Reading.add_frames(edit self, frames: [List<Label>]) {
