@@ -31,7 +31,7 @@ Voices is Costs {
 
 fn main() {
   frames: List<List<F64>> = [[60.0, 67.0], [68.0, 61.0, 90.0], [62.0], [69.0, 62.0]]
-  (reading, certainty) = link(frames, Voices {}, Settings { delay: 2, max_missed: 1 })
+  (reading, certainty) = link(frames, Voices {}, Settings { delay: 3, max_missed: 1 })
   if certainty is not :cheapest { Log.line("the tracks are approximate: {certainty.name}") }
 
   for track, ids in reading.tracks {
