@@ -5,6 +5,7 @@ import ./frame { prepare }
 import ./packing { Problem }
 import ./reading { DetectionId, Label, TrackId, can_link }
 import ./search { best_packing }
+import ./total { Total }
 import ./tree { Tree, growth_of, plant }
 
 pub type Forest<State: Owned> {
@@ -20,6 +21,19 @@ pub type Forest<State: Owned> {
   last_trimmed: Size? = none,
 }
 
+// Whether a reading is known to be the cheapest of those that agree with what was settled before.
+// One that isn't still keeps every rule about tracks. If several doubts apply, it's the last of
+// them.
+pub type Certainty =
+  | cheapest
+  // The costs span too many digits to add up exactly, so a close choice may have gone the wrong
+  // way.
+  | costs_rounded
+  // Histories were dropped because of Settings.max_branches.
+  | histories_dropped
+  // The search reached Settings.search_effort.
+  | search_cut_short
+
 // A node of one of the trees.
 data History { tree: Size, node: Size }
 
@@ -28,9 +42,7 @@ pub fn Forest.new(max_missed: Size, max_branches: Size) -> Forest<State> {
 }
 
 // Whether the trees have every possible history of the open frames.
-pub fn Forest.is_complete(self) -> Bool {
-  not (@last_trimmed is some(frame) and frame >= @first_open)
-}
+fn Forest.is_complete(self) -> Bool { not (@last_trimmed is some(frame) and frame >= @first_open) }
 
 // Opens the next frame.
 pub fn grow<C: Costs>(edit forest: Forest<C.State>, costs: C, detections: [C.Detection])
@@ -52,8 +64,8 @@ pub fn grow<C: Costs>(edit forest: Forest<C.State>, costs: C, detections: [C.Det
 }
 
 // Searches for the cheapest set of histories that share no detection, and gives the detections of
-// the open frames their labels from it. Returns false if the search gave up before it was sure.
-pub fn Forest.relabel(edit self, edit labels: [List<Label>], effort: Size) -> Bool {
+// the open frames their labels from it.
+pub fn Forest.relabel(edit self, edit labels: [List<Label>], effort: Size) -> Certainty {
   claim every at, frame in labels { frame.size == (old labels)[at].size }
 
   (problem, histories) = @packing_problem(labels.map(frame => frame.size))
@@ -62,7 +74,7 @@ pub fn Forest.relabel(edit self, edit labels: [List<Label>], effort: Size) -> Bo
   for edit frame in labels { frame.fill(none) }
   for edit tree in @trees { tree.chosen = 0 }
   var next_track = @next_track
-  for name in answer.packing.names.sorted() {
+  for name in answer.names.sorted() {
     edit tree = @trees[histories[name].tree]
     tree.chosen = histories[name].node
     track = tree.track else next_track
@@ -72,20 +84,28 @@ pub fn Forest.relabel(edit self, edit labels: [List<Label>], effort: Size) -> Bo
     })
   }
 
-  answer.is_best
+  if answer.gave_up {
+    :search_cut_short
+  } else if not @is_complete() {
+    :histories_dropped
+  } else if answer.is_rounded {
+    :costs_rounded
+  } else {
+    :cheapest
+  }
 }
 
 // The items are the open detections and then the trees. A candidate's gain is what its history
 // saves over choosing nothing, which leaves its detections as noise and a settled track at its
 // root. Its name is its position in the list of histories.
-fn Forest.packing_problem(self, frame_sizes: [Size]) -> (Problem, List<History>) {
+fn Forest.packing_problem(self, frame_sizes: [Size]) -> (Problem<Total>, List<History>) {
   var first_items = List<Size>(), detection_count = 0
   for size in frame_sizes {
     first_items.push(detection_count)
     detection_count += size
   }
 
-  var problem = Problem.new(detection_count + @trees.size)
+  var problem = Problem<Total>.new(detection_count + @trees.size)
   var histories = List<History>(), items = List<u32>()
   for at, tree in @trees {
     for (node, gain) in tree.worthwhile_histories(@frame_count - 1, @max_missed) {
@@ -97,7 +117,7 @@ fn Forest.packing_problem(self, frame_sizes: [Size]) -> (Problem, List<History>)
         items.push(u32(first_items[id.frame - @first_open] + id.index))
       })
 
-      problem.add(histories.size, gain, items)
+      problem.add(histories.size, Total(gain), items)
       histories.push(History { tree: at, node })
     }
   }

@@ -4,9 +4,10 @@
 
 import graph { UnionFind }
 
-pub type Problem {
+// The tracker gives its gains as Totals, and the search works on them as whole numbers.
+pub type Problem<Gain: Plain> {
   pub readonly item_count: Size,
-  pub readonly candidates: List<Candidate>,
+  pub readonly candidates: List<Candidate<Gain>>,
   // If this is a cluster of a larger problem, each item's number there.
   pub readonly outer_items: List<u32> = [],
   // Every candidate's items, end to end.
@@ -14,25 +15,30 @@ pub type Problem {
 }
 
 // A candidate's position changes when a problem is split, but its name doesn't.
-pub type Candidate { pub readonly name: Size, pub readonly gain: F64, start: Size, end: Size }
+pub type Candidate<Gain: Plain> {
+  pub readonly name: Size,
+  pub readonly gain: Gain,
+  start: Size,
+  end: Size,
+}
 
 // The names of some candidates that share no item, and their total gain.
-pub data Packing { names: List<Size> = [], gain: F64 = 0.0 }
+pub data Packing { names: List<Size> = [], gain: i128 = 0 }
 
-pub fn Problem.new(item_count: Size) -> Problem {
+pub fn Problem.new(item_count: Size) -> Problem<Gain> {
   Problem { item_count, candidates: [], items: [] }
 }
 
-// Adds a candidate. Its items have to be different from each other.
-pub fn Problem.add(edit self, name: Size, gain: F64, items: [u32]) {
-  require gain > 0.0, items.size > 0
+// Adds a candidate. Its gain has to be positive, and its items different from each other.
+pub fn Problem.add(edit self, name: Size, gain: Gain, items: [u32]) {
+  require items.size > 0
 
   start = @items.size
   @items.extend(items)
   @candidates.push(Candidate { name, gain, start, end: @items.size })
 }
 
-pub fn Problem.items_of(self, candidate: Candidate) -> [u32] {
+pub fn Problem.items_of(self, candidate: Candidate<Gain>) -> [u32] {
   from self
 
   @items[candidate.start..candidate.end]
@@ -43,8 +49,8 @@ pub fn Problem.size(self) -> Size { @items.size }
 
 // Splits the candidates at the positions that `keep` accepts into clusters, smallest first. No two
 // clusters share an item, so each can be solved alone. Each numbers its own items from 0.
-pub fn Problem.clusters(self, keep: fn(Size) -> Bool) -> List<Problem> {
-  var kept = List<Candidate>(), groups = UnionFind.new()
+pub fn Problem.clusters(self, keep: fn(Size) -> Bool) -> List<Problem<Gain>> {
+  var kept = List<Candidate<Gain>>(), groups = UnionFind.new()
   for at, candidate in @candidates {
     if not keep(at) { continue }
     kept.push(candidate)
@@ -52,7 +58,7 @@ pub fn Problem.clusters(self, keep: fn(Size) -> Bool) -> List<Problem> {
     for item in items[1..] { _ = groups.union(items[0], item) }
   }
 
-  var clusters = List<Problem>()
+  var clusters = List<Problem<Gain>>()
   var cluster_of = List<Size?>.filled(@item_count, none)
   var renumbered = List<u32?>.filled(@item_count, none)
   for candidate in kept {
@@ -84,14 +90,32 @@ pub fn Problem.clusters(self, keep: fn(Size) -> Bool) -> List<Problem> {
   clusters
 }
 
+pub fn with_gains<Old: Plain, New: Plain>(
+  take problem: Problem<Old>,
+  convert: fn(Old) -> New,
+) -> Problem<New> {
+  Problem { item_count, candidates, outer_items, items } = take problem
+  Problem {
+    item_count,
+    outer_items,
+    items,
+    candidates: candidates.map(each => Candidate {
+      name: each.name,
+      gain: convert(each.gain),
+      start: each.start,
+      end: each.end,
+    }),
+  }
+}
+
 // Goes through the candidates at these positions, and takes each one whose items aren't marked in
 // `is_used`, marking them.
-pub fn Problem.pack_greedily(self, order: [Size], edit is_used: [Bool]) -> Packing {
+pub fn pack_greedily(problem: Problem<i128>, order: [Size], edit is_used: [Bool]) -> Packing {
   var packing = Packing {}
   for at in order {
-    candidate = @candidates[at]
-    if @uses_any(candidate, is_used) { continue }
-    for item in @items_of(candidate) { is_used[item] = true }
+    candidate = problem.candidates[at]
+    if problem.uses_any(candidate, is_used) { continue }
+    for item in problem.items_of(candidate) { is_used[item] = true }
     packing.names.push(candidate.name)
     packing.gain += candidate.gain
   }
@@ -99,7 +123,7 @@ pub fn Problem.pack_greedily(self, order: [Size], edit is_used: [Bool]) -> Packi
   packing
 }
 
-pub fn Problem.uses_any(self, candidate: Candidate, is_used: [Bool]) -> Bool {
+pub fn Problem.uses_any(self, candidate: Candidate<Gain>, is_used: [Bool]) -> Bool {
   @items_of(candidate).any(item => is_used[item])
 }
 

@@ -1,6 +1,6 @@
-import ./sample_problems { greatest_gain, problem_of, random_problem }
+import ./sample_problems { greatest_gain, problem_of, random_problem, whole }
 
-fn chain() -> Problem {
+fn chain() -> Problem<i128> {
   problem_of(6, [(2.0, [5, 1]), (3.0, [1, 2]), (2.0, [2, 3]), (1.0, [4])])
 }
 
@@ -19,11 +19,12 @@ test "leaving a candidate out can split a cluster" {
 test "solving each cluster solves the problem" {
   problem = random_problem(each(0..40))
   total = problem.clusters(_ => true).sum(cluster => greatest_gain(cluster))
-  expect (total - greatest_gain(problem)).abs() < 1e-9
+  expect total == greatest_gain(problem)
 }
 
 test "greedy packing skips a candidate whose item is taken" {
   var is_used = List.filled(6, false)
-  expect chain().pack_greedily([1, 0, 3], edit is_used) == Packing { names: [1, 3], gain: 4.0 }
+  expect pack_greedily(chain(), [1, 0, 3], edit is_used)
+    == Packing { names: [1, 3], gain: whole(4.0) }
   expect is_used == [false, true, true, false, true, false]
 }

@@ -1,14 +1,13 @@
 // Finds the packing with the greatest gain, by branch and bound. After each step it splits what's
 // left into clusters, so that doubts in different places add to the work and don't multiply it.
 
-import ./packing { Packing, Problem }
+import ./packing { Packing, Problem, pack_greedily, with_gains }
 import ./simplex { Relaxation, relax }
+import ./total { Total }
 
-// `is_best` is false if the search gave up before it could rule out a better packing.
-pub data Answer { packing: Packing, is_best: Bool }
-
-// Gains that differ by less than this part of their size count as equal.
-const gain_tolerance = 1e-12
+// The names of some candidates that share no item. No others gain more, unless the search gave up
+// before it could rule that out, or some gains had to be rounded.
+pub data Answer { names: List<Size> = [], gave_up: Bool = false, is_rounded: Bool = false }
 
 // A small cluster gets as many steps as one of this size, since they cost little.
 const smallest_budgeted_size = 10_000
@@ -17,29 +16,61 @@ const smallest_budgeted_size = 10_000
 const share_precision = 0.001
 
 // The search of each cluster may take about as long as reading it `effort` times.
-pub fn best_packing(problem: Problem, effort: Size) -> Answer {
-  var answer = Answer { packing: Packing {}, is_best: true }
-  for cluster in problem.clusters(_ => true) {
+pub fn best_packing(problem: Problem<Total>, effort: Size) -> Answer {
+  var answer = Answer {}
+  for given in take problem.clusters(_ => true) {
+    if given.candidates is [only] {
+      answer.names.push(only.name)
+      continue
+    }
+
+    (cluster, is_exact) = in_whole_numbers(given)
+
     // A budget that's too large for an Int could never be spent anyway.
     steps_left = Int(effort).saturating_mul(max(cluster.size(), smallest_budgeted_size))
-    var search = Search { steps_left }
-    answer.packing.add(search.pack_by_regions(cluster))
-    if search.gave_up { answer.is_best = false }
+    var search = Search { steps_left, grain: grain_of(cluster) }
+    answer.names.extend(search.pack_by_regions(cluster).names)
+    if search.gave_up { answer.gave_up = true }
+    if not is_exact { answer.is_rounded = true }
   }
 
   answer
 }
 
-// A method that takes `to_beat` may return any packing if none gains more than that.
-type Search { steps_left: Int, gave_up: Bool = false }
+// Scales the gains by a power of two, and says whether that left them exact. The top bits are kept
+// clear so that all the items' prices can be added up, and the bottom ones so that rounding those
+// prices adds far less than a grain to their sum.
+fn in_whole_numbers(take cluster: Problem<Total>) -> (Problem<i128>, Bool) {
+  top_bits = cluster.item_count.bit_width() + 2
+  bottom_bits = cluster.item_count.bit_width() + 6
+  largest = cluster.candidates.max_by(candidate => candidate.gain.high)?.gain.high else 0.0
+  exponent = largest.frexp().1 - (127 - top_bits - bottom_bits)
+  var are_exact = true
+  scaled = with_gains(cluster, gain => {
+    (units, is_exact) = gain.in_units(exponent)
+    if not is_exact { are_exact = false }
+    max(units, 1) << bottom_bits
+  })
+
+  (scaled, are_exact)
+}
+
+// The largest power of two that divides every gain.
+fn grain_of(problem: Problem<i128>) -> i128 {
+  var bits = i128(0)
+  for candidate in problem.candidates { bits |= candidate.gain }
+  bits & -bits
+}
+
+// Every packing's gain is a multiple of the grain. A method that takes `to_beat` may return any
+// packing if none gains more than that.
+type Search { steps_left: Int, grain: i128, gave_up: Bool = false }
 
 // A large cluster has doubts in many places, and branching on all of them together takes too long.
 // So this starts with only the candidates that the relaxation uses, which fall into small regions,
 // and packs each alone. It lets in other candidates until none could help.
-fn Search.pack_by_regions(edit self, cluster: Problem) -> Packing {
-  if cluster.candidates is [only] { return Packing { names: [only.name], gain: only.gain } }
-
-  relaxation = relax(cluster, edit @steps_left)
+fn Search.pack_by_regions(edit self, cluster: Problem<i128>) -> Packing {
+  relaxation = relax(cluster, @grain, edit @steps_left)
   var best = rounded(cluster, relaxation.shares)
 
   // A relaxation that was stopped early can be a worse guide than none.
@@ -51,20 +82,20 @@ fn Search.pack_by_regions(edit self, cluster: Problem) -> Packing {
 
   // A region only grows, so it's known by its first candidate and its size.
   var solved = Map<(Size, Size), Packing>()
-  while room_above(best.gain, relaxation.bound) > 0.0 and not @has_to_give_up() {
+  while @room_above(best.gain, relaxation.bound) > 0 and not @has_to_give_up() {
     @steps_left -= cluster.size()
     regions = cluster.clusters(at => is_admitted[at])
-    var packing = Packing {}, gains = List<F64>()
+    var packing = Packing {}, gains = List<i128>()
     for region in regions {
       key = (region.candidates[0].name, region.candidates.size)
-      part = solved.get_or_insert_by(key, () => @pack_cluster(region, 0.0))
+      part = solved.get_or_insert_by(key, () => @pack_cluster(region, 0))
       packing.add(part)
       gains.push(part.gain)
     }
 
     best.keep_better(packing)
     helpers =
-      possible_helpers(cluster, relaxation, regions, gains).filter(at => not is_admitted[at])
+      @possible_helpers(cluster, relaxation, regions, gains).filter(at => not is_admitted[at])
     if helpers.is_empty() { break }
     for at in helpers { is_admitted[at] = true }
   }
@@ -76,20 +107,24 @@ fn Search.pack_by_regions(edit self, cluster: Problem) -> Packing {
 // falls short of its items' prices by some amount. A candidate from outside can do no more than
 // make up the shortfalls of the regions that it touches, so it's no help unless its penalty is less
 // than those. An item that's in no region falls short by its whole price.
-fn possible_helpers(
-  cluster: Problem,
+fn Search.possible_helpers(
+  self,
+  cluster: Problem<i128>,
   relaxation: Relaxation,
-  regions: [Problem],
-  gains: [F64],
+  regions: [Problem<i128>],
+  gains: [i128],
 ) -> List<Size> {
   // A region is represented by its first item.
   var region_of = List.filled_by(cluster.item_count, item => u32(item))
-  var shortfalls = copy relaxation.prices
+
+  // Shortfalls that come to less than a grain in all can't make a better packing.
+  allowance = (@grain - 1) / cluster.item_count
+  var shortfalls = relaxation.prices.map(price => max(price - allowance, 0))
   for at, region in regions {
     first = region.outer_items[0]
     for item in region.outer_items { region_of[item] = first }
-    bound = region.outer_items.sum(item => relaxation.prices[item])
-    shortfalls[first] = max(room_above(gains[at], bound), 0.0)
+    bound = region.outer_items.sum(item => relaxation.prices[item] - allowance)
+    shortfalls[first] = max(bound - gains[at], 0)
   }
 
   var touched = List<u32>()
@@ -101,13 +136,13 @@ fn possible_helpers(
 }
 
 // Packs the candidates that are marked in `keep`.
-fn Search.pack_subset(edit self, problem: Problem, to_beat: F64, keep: [Bool]) -> Packing {
+fn Search.pack_subset(edit self, problem: Problem<i128>, to_beat: i128, keep: [Bool]) -> Packing {
   @steps_left -= problem.size()
   clusters = problem.clusters(at => keep[at])
   var packing = Packing {}
   for at, cluster in clusters {
     // Only the last cluster, which is the largest, can know how much is needed of it.
-    needed = if at == clusters.size - 1 { to_beat - packing.gain } else { 0.0 }
+    needed = if at == clusters.size - 1 { to_beat - packing.gain } else { 0 }
     packing.add(@pack_cluster(cluster, needed))
   }
 
@@ -116,13 +151,13 @@ fn Search.pack_subset(edit self, problem: Problem, to_beat: F64, keep: [Bool]) -
 
 // Branches until no packing that's left could be better.
 // allow(may-not-terminate): each level has fewer candidates than the last, and spends some steps.
-fn Search.pack_cluster(edit self, cluster: Problem, to_beat: F64) -> Packing {
+fn Search.pack_cluster(edit self, cluster: Problem<i128>, to_beat: i128) -> Packing {
   if cluster.candidates is [only] { return Packing { names: [only.name], gain: only.gain } }
 
-  relaxation = relax(cluster, edit @steps_left)
+  relaxation = relax(cluster, @grain, edit @steps_left)
   var best = rounded(cluster, relaxation.shares)
-  room = room_above(max(to_beat, best.gain), relaxation.bound)
-  if room <= 0.0 or @has_to_give_up() { return best }
+  room = @room_above(max(to_beat, best.gain), relaxation.bound)
+  if room <= 0 or @has_to_give_up() { return best }
 
   // A candidate is only in a better packing if its penalty leaves room for that. If this rules
   // many out, the cluster may fall apart, so it's worth starting again without a branch.
@@ -133,7 +168,7 @@ fn Search.pack_cluster(edit self, cluster: Problem, to_beat: F64) -> Packing {
   }
 
   for ruled_out in branches(cluster, relaxation.shares) {
-    if room_above(max(to_beat, best.gain), relaxation.bound) <= 0.0 or @has_to_give_up() { break }
+    if @room_above(max(to_beat, best.gain), relaxation.bound) <= 0 or @has_to_give_up() { break }
     var keep = copy is_live
     for at in ruled_out { keep[at] = false }
     best.keep_better(@pack_subset(cluster, max(to_beat, best.gain), keep))
@@ -149,20 +184,20 @@ fn Search.has_to_give_up(edit self) -> Bool {
   @gave_up
 }
 
-// How much more than this gain a packing might have, not counting rounding error.
-fn room_above(gain: F64, bound: F64) -> F64 { bound * (1.0 - gain_tolerance) - gain }
+// A packing can only beat this gain if it falls short of the bound by less than this.
+fn Search.room_above(self, gain: i128, bound: i128) -> i128 { bound - gain - @grain + 1 }
 
 // Packs greedily, starting with the largest shares, and among equal shares the greatest gains.
-fn rounded(cluster: Problem, shares: [F64]) -> Packing {
+fn rounded(cluster: Problem<i128>, shares: [F64]) -> Packing {
   order = positions(cluster)
     .sorted_by(at => (-(shares[at] / share_precision).round(), -cluster.candidates[at].gain))
   var is_used = List.filled(cluster.item_count, false)
-  cluster.pack_greedily(order, edit is_used)
+  pack_greedily(cluster, order, edit is_used)
 }
 
 // Divides the users of one contested item into two groups, neither of them empty. A packing has at
 // most one of those candidates, so it does without one group or the other.
-fn branches(cluster: Problem, shares: [F64]) -> [List<Size>; 2] {
+fn branches(cluster: Problem<i128>, shares: [F64]) -> [List<Size>; 2] {
   doubtful =
     positions(cluster).min_by(at => (shares[at] - 0.5).abs()) else panic("a cluster has candidates")
   items = cluster.items_of(cluster.candidates[doubtful])
@@ -190,10 +225,10 @@ fn branches(cluster: Problem, shares: [F64]) -> [List<Size>; 2] {
   [like_rival, like_doubtful]
 }
 
-fn uses(cluster: Problem, at: Size, item: u32) -> Bool {
+fn uses(cluster: Problem<i128>, at: Size, item: u32) -> Bool {
   cluster.items_of(cluster.candidates[at]).has(item)
 }
 
-fn positions(cluster: Problem) -> List<Size> {
+fn positions(cluster: Problem<i128>) -> List<Size> {
   List.filled_by(cluster.candidates.size, at => Size(at))
 }

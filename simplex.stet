@@ -4,18 +4,21 @@
 //
 // This is the revised primal simplex method. It stores the inverse of the basis as sparse columns,
 // because a basis here is close to a forest, and its inverse is mostly zeros.
+//
+// The method runs on floats, which have too few digits to tell close gains apart. So it goes in
+// rounds, each of which corrects the last one's prices, and those are kept as whole numbers.
 
 import random
-import ./packing { Problem }
+import ./packing { Candidate, Problem }
 
 // Any packing's gain is the bound, less its candidates' penalties, less the prices of the items
 // that it leaves unused. No price or penalty is negative.
 pub data Relaxation {
-  bound: F64,
+  bound: i128,
   // By item.
-  prices: List<F64>,
+  prices: List<i128>,
   // By candidate. A share is how much of it is taken, from about 0 to about 1.
-  penalties: List<F64>,
+  penalties: List<i128>,
   shares: List<F64>,
 }
 
@@ -23,7 +26,7 @@ pub data Relaxation {
 // ties that would have the method go round in circles.
 const perturbation = 1e-7
 
-// A profit below this part of the largest gain is taken for rounding error.
+// A profit below this part of what a round has to correct is taken for rounding error.
 const profit_tolerance = 1e-13
 
 // Dividing by less than this would swamp the inverse with rounding error.
@@ -36,53 +39,75 @@ const smallest_entry = 1e-11
 // alike.
 const block_size = 32
 
+// A round corrects some 40 bits of the prices, which have 127.
+const max_rounds = 5
+
+// Makes the bound tight to less than `grain`, the least by which two packings' gains can differ.
 // Subtracts the steps that it takes from `steps_left`. If they run out, it stops early, and its
 // bound and penalties are looser but still true.
-pub fn relax(problem: Problem, edit steps_left: Int) -> Relaxation {
-  largest_gain = problem.candidates.max_by(candidate => candidate.gain)?.gain else 0.0
-  var basis = Basis.new(problem.item_count)
-  while steps_left > 0 {
-    if not basis.improve(problem, largest_gain * profit_tolerance, edit steps_left) { break }
+pub fn relax(problem: Problem<i128>, grain: i128, edit steps_left: Int) -> Relaxation {
+  largest_gain = problem.candidates.max_by(candidate => candidate.gain)?.gain else 0
+  allowed_error = F64(grain) / (4.0 * F64(problem.item_count))
+  var basis = Basis.new(problem.item_count), estimates = List.filled(problem.item_count, i128(0))
+  for _ in 0..max_rounds {
+    if steps_left <= 0 { break }
+    error = basis.start_round(problem, estimates)
+    if error <= allowed_error { break }
+    while steps_left > 0 {
+      if not basis.improve(problem, error * profit_tolerance, edit steps_left) { break }
+    }
+
+    // No item is worth more than the largest gain, or less than nothing.
+    for item, correction in basis.prices {
+      change = correction.clamp(-F64(largest_gain), F64(largest_gain)).round()
+      estimates[item] = (estimates[item] + i128(change)).clamp(0, largest_gain)
+    }
   }
 
   var shares = List.filled(problem.candidates.size, 0.0)
   for slot, occupant in basis.occupants {
-    if occupant is some(at) { shares[at] = basis.amounts[slot] }
+    if occupant is :candidate(at) { shares[at] = basis.amounts[slot] }
   }
 
-  prices = covering_prices(problem, basis.prices)
+  prices = covering_prices(problem, estimates)
   Relaxation {
     shares,
     prices,
     bound: prices.sum(),
-    penalties: problem.candidates.map(
-      each => total_price(prices, problem.items_of(each)) - each.gain
-    ),
+    penalties: problem.candidates.map(each => penalty(problem, each, prices)),
   }
 }
 
-// Raises prices until none is negative and no candidate gains more than its items cost. Then no
-// packing gains more than all the items cost, so the bound holds however the prices were found.
-fn covering_prices(problem: Problem, estimates: [F64]) -> List<F64> {
-  var prices = estimates.map(price => max(price, 0.0))
+// Raises prices until no candidate gains more than its items cost. Then no packing gains more than
+// all the items cost, so the bound holds however the prices were found.
+fn covering_prices(problem: Problem<i128>, take estimates: List<i128>) -> List<i128> {
+  var prices = take estimates
   for candidate in problem.candidates {
-    items = problem.items_of(candidate)
-    profit = candidate.gain - total_price(prices, items)
-    if profit > 0.0 { prices[items[0]] += profit }
+    profit = -penalty(problem, candidate, prices)
+    if profit > 0 { prices[problem.items_of(candidate)[0]] += profit }
   }
 
   prices
 }
 
+fn penalty(problem: Problem<i128>, candidate: Candidate<i128>, prices: [i128]) -> i128 {
+  problem.items_of(candidate).sum(item => prices[item]) - candidate.gain
+}
+
 fn total_price(prices: [F64], items: [u32]) -> F64 { items.sum(item => prices[item]) }
 
-// A basis has as many slots as there are items. Each holds a candidate, or some item's unused
-// supply.
+// A candidate by its position, or an item's unused supply.
+type Variable = candidate(Size) | unused(u32)
+
+// A basis has as many slots as there are items. Each holds a variable.
 type Basis {
-  // By slot: the candidate's position if it holds one, and how much of it.
-  occupants: List<Size?>,
+  // By candidate, and by item for leaving it unused: the profit at the last round's prices.
+  gains: List<F64> = [],
+  unused_gains: List<F64> = [],
+  // By slot: its variable, and how much of it.
+  occupants: List<Variable>,
   amounts: List<F64>,
-  // By item: its dual value, and its column of the inverse.
+  // By item: its dual value for those gains, and its column of the inverse.
   prices: List<F64>,
   inverse: List<List<Entry>>,
   // By slot: the items whose columns have an entry there. It may have repeats, and items whose
@@ -100,7 +125,7 @@ data Entry { slot: u32, value: F64 }
 fn Basis.new(size: Size) -> Basis {
   var rng = random.new(0)
   Basis {
-    occupants: List<Size?>.filled(size, none),
+    occupants: List.filled_by(size, item => Variable.unused(u32(item))),
     amounts: List.filled_by(size, _ => 1.0 + perturbation * (1.0 + rng.float())),
     prices: List.filled(size, 0.0),
     inverse: List.filled_by(size, item => [Entry { slot: u32(item), value: 1.0 }].list()),
@@ -110,26 +135,39 @@ fn Basis.new(size: Size) -> Basis {
   }
 }
 
+// Takes these prices as given, so that the basis only has to find what they're out by. Returns the
+// largest error in them: a variable's profit, or a loss on one that's in the basis.
+fn Basis.start_round(edit self, problem: Problem<i128>, estimates: [i128]) -> F64 {
+  @gains = problem.candidates.map(each => -F64(penalty(problem, each, estimates)))
+  @unused_gains = estimates.map(price => -F64(price))
+  slot_gains = @occupants.map(variable => match variable {
+    :candidate(at) => @gains[at]
+    :unused(item) => @unused_gains[item]
+  })
+
+  @prices = @inverse.map(column => column.sum(entry => entry.value * slot_gains[entry.slot]))
+  max(@gains.max() else 0.0, -(slot_gains.min() else 0.0))
+}
+
 // Makes one pass over the variables, bringing in profitable ones. Returns whether it brought in
 // any.
-fn Basis.improve(edit self, problem: Problem, tolerance: F64, edit steps_left: Int) -> Bool {
+fn Basis.improve(edit self, problem: Problem<i128>, tolerance: F64, edit steps_left: Int) -> Bool {
   var has_improved = false
   steps_left -= problem.size()
   for (at, first_appeal) in @shortlist(problem, tolerance) {
     // Earlier pivots change the prices, and may have made this one a poor choice.
-    candidate = problem.candidates[at]
-    items = problem.items_of(candidate)
-    if @appeal(candidate.gain, items, tolerance) < first_appeal * 0.7 { continue }
+    items = problem.items_of(problem.candidates[at])
+    if @appeal(@gains[at], items, tolerance) < first_appeal * 0.7 { continue }
 
-    profit = candidate.gain - total_price(@prices, items)
-    if @pivot(at, items, profit, edit steps_left) { has_improved = true }
+    profit = @gains[at] - total_price(@prices, items)
+    if @pivot(:candidate(at), items, profit, edit steps_left) { has_improved = true }
     if steps_left <= 0 { return has_improved }
   }
 
   // It pays to leave some of an item unused if its price is negative.
   for item in 0..@prices.size {
-    profit = -@prices[item]
-    if profit > tolerance and @pivot(none, [u32(item)], profit, edit steps_left) {
+    profit = @unused_gains[item] - @prices[item]
+    if profit > tolerance and @pivot(:unused(u32(item)), [u32(item)], profit, edit steps_left) {
       has_improved = true
     }
 
@@ -140,13 +178,12 @@ fn Basis.improve(edit self, problem: Problem, tolerance: F64, edit steps_left: I
 }
 
 // The better half of the blocks' most appealing candidates, best first, each with its appeal.
-fn Basis.shortlist(self, problem: Problem, tolerance: F64) -> List<(Size, F64)> {
+fn Basis.shortlist(self, problem: Problem<i128>, tolerance: F64) -> List<(Size, F64)> {
   var winners = List<(Size, F64)>()
   for start in 0..problem.candidates.size by block_size {
     var best = 0, best_appeal = 0.0
     for at in start..min(start + block_size, problem.candidates.size) {
-      candidate = problem.candidates[at]
-      appeal = @appeal(candidate.gain, problem.items_of(candidate), tolerance)
+      appeal = @appeal(@gains[at], problem.items_of(problem.candidates[at]), tolerance)
       if appeal > best_appeal { (best, best_appeal) = (at, appeal) }
     }
 
@@ -170,7 +207,7 @@ fn Basis.appeal(self, gain: F64, items: [u32], tolerance: F64) -> F64 {
 // drives to zero. Returns false if rounding error has left no safe slot for it.
 fn Basis.pivot(
   edit self,
-  entering: Size?,
+  entering: Variable,
   items: [u32],
   profit: F64,
   edit steps_left: Int,

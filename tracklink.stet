@@ -7,11 +7,12 @@
 pub module
 
 import ./costs as costs_module
-import ./forest { Forest, grow }
+import ./forest as forest_module { Forest, grow }
 import ./reading as reading_module
 
 pub trait Costs = costs_module.Costs
 pub type BadNumber = costs_module.BadNumber
+pub type Certainty = forest_module.Certainty
 pub type NumberSource = costs_module.NumberSource
 pub type DetectionId = reading_module.DetectionId
 pub type Label = reading_module.Label
@@ -31,15 +32,6 @@ pub data Settings {
   // them this many times.
   search_effort: Size = 1000,
 }
-
-// Whether a reading is known to be the cheapest of those that agree with what was settled before.
-// One that isn't still keeps every rule about tracks.
-pub type Certainty =
-  | cheapest
-  // Histories were dropped because of Settings.max_branches.
-  | histories_dropped
-  // The search reached Settings.search_effort.
-  | search_cut_short
 
 pub type Tracker<C: Costs> {
   pub readonly settings: Settings,
@@ -82,8 +74,7 @@ pub fn Tracker.add_frame(edit self, detections: [C.Detection]) -> Certainty fail
 
   grow(edit @forest, @costs, detections)
   @open.push(List<Label>.filled(detections.size, none))
-  has_finished = @forest.relabel(edit @open, @settings.search_effort)
-  is_complete = @forest.is_complete()
+  certainty = @forest.relabel(edit @open, @settings.search_effort)
 
   if @open.size > @settings.delay {
     oldest = @open.remove(0)
@@ -91,13 +82,7 @@ pub fn Tracker.add_frame(edit self, detections: [C.Detection]) -> Certainty fail
     @forest.settle(oldest)
   }
 
-  if not has_finished {
-    :search_cut_short
-  } else if is_complete {
-    :cheapest
-  } else {
-    :histories_dropped
-  }
+  certainty
 }
 
 // The tracks and the noise in the frames that aren't settled, which any later frame may change. A
@@ -127,7 +112,7 @@ pub fn Tracker.reading(self) -> Reading {
 }
 
 // Links a whole recording. The certainty is `:cheapest` if it was for every frame, and otherwise
-// the first that wasn't.
+// the first that wasn't, though `:costs_rounded` gives way to a limit that's reached later.
 pub fn link<C: Costs>(
   frames: [List<C.Detection>],
   take costs: C,
@@ -145,7 +130,9 @@ pub fn link<C: Costs>(
     invariant tracker.settings == settings and tracker.frame_sizes() == sizes[..at]
 
     of_frame = tracker.add_frame(frame)
-    if certainty is :cheapest { certainty = of_frame }
+    if certainty is :cheapest | :costs_rounded and of_frame is not :cheapest {
+      certainty = of_frame
+    }
   }
 
   (tracker.reading(), certainty)
