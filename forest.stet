@@ -68,7 +68,7 @@ pub fn grow<C: Costs>(edit forest: Forest<C.State>, costs: C, detections: [C.Det
 pub fn Forest.relabel(edit self, edit labels: [List<Label>], effort: Size) -> Certainty {
   claim every at, frame in labels { frame.size == (old labels)[at].size }
 
-  (problem, histories) = @packing_problem(labels.map(frame => frame.size))
+  (problem, histories, has_doubtful_gain) = @packing_problem(labels.map(frame => frame.size))
   answer = best_packing(problem, effort)
 
   for edit frame in labels { frame.fill(none) }
@@ -88,17 +88,16 @@ pub fn Forest.relabel(edit self, edit labels: [List<Label>], effort: Size) -> Ce
     :search_cut_short
   } else if not @is_complete() {
     :histories_dropped
-  } else if answer.is_rounded {
+  } else if answer.is_rounded or has_doubtful_gain {
     :costs_rounded
   } else {
     :cheapest
   }
 }
 
-// The items are the open detections and then the trees. A candidate's gain is what its history
-// saves over choosing nothing, which leaves its detections as noise and a settled track at its
-// root. Its name is its position in the list of histories.
-fn Forest.packing_problem(self, frame_sizes: [Size]) -> (Problem<Total>, List<History>) {
+// The items are the open detections and then the trees, and a candidate's name is its position in
+// the list of histories. It also says whether rounding has left any history's gain in doubt.
+fn Forest.packing_problem(self, frame_sizes: [Size]) -> (Problem<Total>, List<History>, Bool) {
   var first_items = List<Size>(), detection_count = 0
   for size in frame_sizes {
     first_items.push(detection_count)
@@ -106,9 +105,11 @@ fn Forest.packing_problem(self, frame_sizes: [Size]) -> (Problem<Total>, List<Hi
   }
 
   var problem = Problem<Total>.new(detection_count + @trees.size)
-  var histories = List<History>(), items = List<u32>()
+  var histories = List<History>(), items = List<u32>(), has_doubtful_gain = false
   for at, tree in @trees {
-    for (node, gain) in tree.worthwhile_histories(@frame_count - 1, @max_missed) {
+    gains = tree.gains(@frame_count - 1, @max_missed)
+    if gains.any(gain => gain.is_doubtful_gain()) { has_doubtful_gain = true }
+    for node in tree.worthwhile_histories(gains) {
       items.clear()
 
       // Histories of a track that isn't settled already compete for its first detection.
@@ -117,12 +118,12 @@ fn Forest.packing_problem(self, frame_sizes: [Size]) -> (Problem<Total>, List<Hi
         items.push(u32(first_items[id.frame - @first_open] + id.index))
       })
 
-      problem.add(histories.size, Total(gain), items)
+      problem.add(histories.size, gains[node], items)
       histories.push(History { tree: at, node })
     }
   }
 
-  (problem, histories)
+  (problem, histories, has_doubtful_gain)
 }
 
 // Commits to the labels that `relabel` gave the oldest open frame, and drops every history that

@@ -81,3 +81,23 @@ test "a long delay doesn't lose a track whose neighbor has the better detections
   expect certainty == :histories_dropped
   expect reading.tracks.size == 2 and reading.noise.is_empty()
 }
+
+test "small costs still decide beside a huge one" {
+  frames: List<List<F64>> = [[0.0, 3.0], [4.0, 1.0], [2.0, 5.0]]
+  line = Line { noise: each(1e12, 1e18, 1e25) }
+  expect paths(frames, line: line) == [[0.0, 1.0, 2.0], [3.0, 4.0, 5.0]]
+}
+
+test "costs that are too far apart to compare are reported, but don't hide a limit" {
+  var frames: List<List<F64>> = [[0.0, 3.0], [4.0, 1.0]]
+  settings = Settings { max_branches: 2 }
+  expect link(frames, Line { noise: 1e100 }, settings).1 == :costs_rounded
+
+  frames.push([2.0, 5.0])
+  expect link(frames, Line { noise: 1e100 }, settings).1 == :histories_dropped
+}
+
+test "a huge cost that's never paid leaves no doubt" {
+  frames: List<List<F64>> = [[0.1, 3.3], [4.1, 1.2], [2.3, 5.1]]
+  expect paths(frames, line: Line { start: 1e100, end: 1e50 }).is_empty()
+}

@@ -3,6 +3,7 @@
 import ./costs { BadNumber, Costs, checked }
 import ./frame { Frame }
 import ./reading { DetectionId, TrackId, can_link }
+import ./total { Total }
 
 // Each node stands for the history that leads from the root to it, and takes no detection after
 // that. The root is nodes[0], and a parent comes before its children.
@@ -21,21 +22,22 @@ pub data Node<State: Owned> {
   state: State,
   // What taking the detection saves, compared with leaving it as noise. That counts the cost of
   // starting, or of continuing and the misses before it. It's 0 once the detection is settled.
-  saving: F64,
+  saving: Total,
   // The cost of all the frames that have been missed since the detection.
-  missed_cost: F64 = 0.0,
+  missed_cost: Total = Total(0.0),
   end_cost: F64,
 }
 
 // What a frame adds to a tree. It's worked out before anything changes, since a number may be bad.
 pub type Growth<State: Owned> {
-  missed_costs: List<F64>,
+  missed_costs: List<Total>,
   sprouts: List<Node<State>>,
   pub readonly is_trimmed: Bool,
 }
 
-// A way for a node to take the detection at this index in a new frame.
-data Link { parent: Size, index: Size, saving: F64 }
+// A way for a node to take the detection at this index in a new frame. Its rough saving is only for
+// ranking it.
+data Link { parent: Size, index: Size, cost: F64, rough_saving: F64 }
 
 // The tree of the track that a detection would start, if it can start one.
 pub fn plant<C: Costs>(costs: C, frame: Frame<C.Detection>, index: Size) -> Tree<C.State>? {
@@ -43,7 +45,8 @@ pub fn plant<C: Costs>(costs: C, frame: Frame<C.Detection>, index: Size) -> Tree
   cost = checked(try costs.start_cost(frame.detections[index]), :start_cost, detection)
   state = costs.first_state(frame.detections[index])
   end_cost = checked(costs.end_cost(state), :end_cost, detection)
-  root = Node { parent: none, detection, state, saving: frame.noise_costs[index] - cost, end_cost }
+  saving = Total(frame.noise_costs[index]).minus(Total(cost))
+  root = Node { parent: none, detection, state, saving, end_cost }
   Tree { track: none, nodes: [root] }
 }
 
@@ -61,7 +64,8 @@ pub fn growth_of<C: Costs>(
     add_links(edit links, at, node, costs, frame)
     missed = node.missed_before(frame.number)
     if missed < max_missed {
-      missed_costs[at] += checked(costs.miss_cost(node.state, missed), :miss_cost, node.detection)
+      cost = checked(costs.miss_cost(node.state, missed), :miss_cost, node.detection)
+      missed_costs[at] = node.missed_cost.plus(Total(cost))
     }
   }
 
@@ -89,7 +93,8 @@ fn add_links<C: Costs>(
     links.push(Link {
       parent,
       index,
-      saving: frame.noise_costs[index] - link_cost - node.missed_cost,
+      cost: link_cost,
+      rough_saving: frame.noise_costs[index] - link_cost - node.missed_cost.high,
     })
   }
 }
@@ -99,7 +104,7 @@ fn add_links<C: Costs>(
 // won.
 fn Tree.keep_most_promising(self, edit links: List<Link>, count: Size) {
   savings = @savings_of_links()
-  links.sort_by(link => -(savings[link.parent] + link.saving))
+  links.sort_by(link => -(savings[link.parent].high + link.rough_saving))
 
   var reserved = min(links.count(link => link.parent == @chosen), count.ceil_div(2))
   var unreserved = count - reserved
@@ -120,7 +125,8 @@ fn sprout<C: Costs>(
   missed = parent.missed_before(frame.number)
   state = costs.next_state(parent.state, frame.detections[link.index], missed)
   end_cost = checked(costs.end_cost(state), :end_cost, detection)
-  Node { parent: link.parent, detection, state, saving: link.saving, end_cost }
+  saving = Total(frame.noise_costs[link.index]).minus(Total(link.cost)).minus(parent.missed_cost)
+  Node { parent: link.parent, detection, state, saving, end_cost }
 }
 
 fn Node.missed_before(self, frame: Size) -> Size { frame - @detection.frame - 1 }
@@ -130,17 +136,27 @@ pub fn Tree.grow(edit self, take growth: Growth<State>) {
   @nodes.append(take growth.sprouts)
 }
 
-// The histories that could be in a cheapest reading, with what each gains over choosing none. One
-// that gains no more than a beginning of itself is left out, since that needs fewer detections.
-pub fn Tree.worthwhile_histories(self, newest_frame: Size, max_missed: Size) -> List<(Size, F64)> {
-  savings = @savings(newest_frame, max_missed)
-  baseline = if @track is none { 0.0 } else { savings[0] }
-  var histories = List<(Size, F64)>(), best_gains = List<F64>()
+// What each history gains up to the end of this frame over choosing none, which leaves its open
+// detections as noise and a settled track at its root.
+pub fn Tree.gains(self, newest_frame: Size, max_missed: Size) -> List<Total> {
+  var gains = @savings(newest_frame, max_missed)
+  if @track is not none {
+    baseline = gains[0]
+    for edit gain in gains { gain = gain.minus(baseline) }
+  }
+
+  gains
+}
+
+// The histories that could be in a cheapest reading. One that gains no more than a beginning of
+// itself is left out, since that needs fewer detections.
+pub fn Tree.worthwhile_histories(self, gains: [Total]) -> List<Size> {
+  var histories = List<Size>(), best_gains = List<Total>()
   for at, node in @nodes {
-    gain = savings[at] - baseline
-    to_beat = if node.parent is some(parent) { best_gains[parent] } else { 0.0 }
-    best_gains.push(max(gain, to_beat))
-    if gain > to_beat { histories.push((at, gain)) }
+    to_beat = if node.parent is some(parent) { best_gains[parent] } else { Total(0.0) }
+    is_worthwhile = gains[at].exceeds(to_beat)
+    best_gains.push(if is_worthwhile { gains[at] } else { to_beat })
+    if is_worthwhile { histories.push(at) }
   }
 
   histories
@@ -148,21 +164,24 @@ pub fn Tree.worthwhile_histories(self, newest_frame: Size, max_missed: Size) -> 
 
 // What each history saves up to the end of this frame, compared with leaving its detections as
 // noise.
-fn Tree.savings(self, newest_frame: Size, max_missed: Size) -> List<F64> {
+fn Tree.savings(self, newest_frame: Size, max_missed: Size) -> List<Total> {
   var savings = @savings_of_links()
   for at, node in @nodes {
     // A track that may yet be seen again has either ended or gone unseen, whichever is cheaper.
     may_return = can_link(node.detection.frame, newest_frame + 1, max_missed)
-    savings[at] -= if may_return { min(node.missed_cost, node.end_cost) } else { node.end_cost }
+    ending = Total(node.end_cost)
+    savings[at] =
+      savings[at].minus(if may_return { node.missed_cost.least(ending) } else { ending })
   }
 
   savings
 }
 
-fn Tree.savings_of_links(self) -> List<F64> {
-  var savings = List<F64>()
+fn Tree.savings_of_links(self) -> List<Total> {
+  var savings = List<Total>()
+  savings.reserve(@nodes.size)
   for node in @nodes {
-    savings.push(node.saving + if node.parent is some(parent) { savings[parent] } else { 0.0 })
+    savings.push(if node.parent is some(at) { savings[at].plus(node.saving) } else { node.saving })
   }
 
   savings
@@ -186,7 +205,7 @@ pub fn Tree.each_open_detection(self, history: Size, visit: fn(DetectionId)) {
 pub fn Tree.settle_link(edit self, track: TrackId, detection: DetectionId) {
   @track = track
   @keep_descendants(node => node.detection == detection, _ => true)
-  @nodes[0].saving = 0.0
+  @nodes[0].saving = Total(0.0)
 }
 
 // Commits to a track's taking nothing from the oldest open frame. Whether it was missed or had

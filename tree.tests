@@ -35,9 +35,9 @@ test "a history may skip as many frames as are allowed, and no more" {
 }
 
 test "a history pays for its misses until it has to have ended" {
-  expect tree_after([]).savings(0, max_missed) == [-1.0]
-  expect tree_after([[]]).savings(1, max_missed) == [-3.0]
-  expect tree_after([[], [4.0]]).savings(2, max_missed) == [-4.0, 1.0]
+  expect tree_after([]).savings(0, max_missed) == [Total(-1.0)]
+  expect tree_after([[]]).savings(1, max_missed) == [Total(-3.0)]
+  expect tree_after([[], [4.0]]).savings(2, max_missed) == [Total(-4.0), Total(1.0)]
 }
 
 test "settling a frame drops the histories that disagree" {
