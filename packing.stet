@@ -50,10 +50,10 @@ pub fn Problem.size(self) -> Size { @items.size }
 // Splits the candidates at the positions that `keep` accepts into clusters, smallest first. No two
 // clusters share an item, so each can be solved alone. Each numbers its own items from 0.
 pub fn Problem.clusters(self, keep: fn(Size) -> Bool) -> List<Problem<Gain>> {
-  var kept = List<Candidate<Gain>>(), groups = UnionFind.new()
+  var kept = List<Size>(), groups = UnionFind.new()
   for at, candidate in @candidates {
     if not keep(at) { continue }
-    kept.push(candidate)
+    kept.push(at)
     items = @items_of(candidate)
     for item in items[1..] { _ = groups.union(items[0], item) }
   }
@@ -61,7 +61,8 @@ pub fn Problem.clusters(self, keep: fn(Size) -> Bool) -> List<Problem<Gain>> {
   var clusters = List<Problem<Gain>>()
   var cluster_of = List<Size?>.filled(@item_count, none)
   var renumbered = List<u32?>.filled(@item_count, none)
-  for candidate in kept {
+  for at in kept {
+    candidate = @candidates[at]
     items = @items_of(candidate)
     group = groups.find(items[0])
     position = cluster_of[group] else clusters.size

@@ -189,8 +189,13 @@ fn Search.room_above(self, gain: i128, bound: i128) -> i128 { bound - gain - @gr
 
 // Packs greedily, starting with the largest shares, and among equal shares the greatest gains.
 fn rounded(cluster: Problem<i128>, shares: [F64]) -> Packing {
-  order = positions(cluster)
-    .sorted_by(at => (-(shares[at] / share_precision).round(), -cluster.candidates[at].gain))
+  ranks = shares.map(share => -(share / share_precision + 0.5).to_int_clamped())
+  var order = positions(cluster)
+  order.sort_with((a, b) => {
+    if ranks[a] != ranks[b] { return ranks[a] < ranks[b] }
+    cluster.candidates[a].gain > cluster.candidates[b].gain
+  })
+
   var is_used = List.filled(cluster.item_count, false)
   pack_greedily(cluster, order, edit is_used)
 }

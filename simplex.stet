@@ -47,21 +47,22 @@ const max_rounds = 5
 // bound and penalties are looser but still true.
 pub fn relax(problem: Problem<i128>, grain: i128, edit steps_left: Int) -> Relaxation {
   largest_gain = problem.candidates.max_by(candidate => candidate.gain)?.gain else 0
-  allowed_error = F64(grain) / (4.0 * F64(problem.item_count))
-  var basis = Basis.new(problem.item_count), estimates = List.filled(problem.item_count, i128(0))
+  allowed_error = grain / (4 * max(problem.item_count, 1))
+  var basis = Basis.new(problem.item_count), prices = List.filled(problem.item_count, i128(0))
+  var penalties = problem.candidates.map(candidate => -candidate.gain)
   for _ in 0..max_rounds {
-    if steps_left <= 0 { break }
-    error = basis.start_round(problem, estimates)
-    if error <= allowed_error { break }
+    error = basis.error_of(prices, penalties)
+    if steps_left <= 0 or error <= allowed_error { break }
+    basis.start_round(problem, prices, penalties)
     while steps_left > 0 {
-      if not basis.improve(problem, error * profit_tolerance, edit steps_left) { break }
+      if not basis.improve(problem, F64(error) * profit_tolerance, edit steps_left) { break }
     }
 
-    // No item is worth more than the largest gain, or less than nothing.
-    for item, correction in basis.prices {
-      change = correction.clamp(-F64(largest_gain), F64(largest_gain)).round()
-      estimates[item] = (estimates[item] + i128(change)).clamp(0, largest_gain)
-    }
+    // The second correction is for the rounding of the first, and usually saves another round.
+    basis.correct(edit prices, largest_gain)
+    basis.reprice(problem, prices)
+    basis.correct(edit prices, largest_gain)
+    penalties = penalties_at(problem, prices)
   }
 
   var shares = List.filled(problem.candidates.size, 0.0)
@@ -69,25 +70,25 @@ pub fn relax(problem: Problem<i128>, grain: i128, edit steps_left: Int) -> Relax
     if occupant is :candidate(at) { shares[at] = basis.amounts[slot] }
   }
 
-  prices = covering_prices(problem, estimates)
-  Relaxation {
-    shares,
-    prices,
-    bound: prices.sum(),
-    penalties: problem.candidates.map(each => penalty(problem, each, prices)),
+  if penalties.any(each => each < 0) {
+    cover_gains(problem, edit prices)
+    penalties = penalties_at(problem, prices)
   }
+
+  Relaxation { shares, bound: prices.sum(), prices, penalties }
 }
 
 // Raises prices until no candidate gains more than its items cost. Then no packing gains more than
 // all the items cost, so the bound holds however the prices were found.
-fn covering_prices(problem: Problem<i128>, take estimates: List<i128>) -> List<i128> {
-  var prices = take estimates
+fn cover_gains(problem: Problem<i128>, edit prices: [i128]) {
   for candidate in problem.candidates {
     profit = -penalty(problem, candidate, prices)
     if profit > 0 { prices[problem.items_of(candidate)[0]] += profit }
   }
+}
 
-  prices
+fn penalties_at(problem: Problem<i128>, prices: [i128]) -> List<i128> {
+  problem.candidates.map(candidate => penalty(problem, candidate, prices))
 }
 
 fn penalty(problem: Problem<i128>, candidate: Candidate<i128>, prices: [i128]) -> i128 {
@@ -135,18 +136,54 @@ fn Basis.new(size: Size) -> Basis {
   }
 }
 
-// Takes these prices as given, so that the basis only has to find what they're out by. Returns the
-// largest error in them: a variable's profit, or a loss on one that's in the basis.
-fn Basis.start_round(edit self, problem: Problem<i128>, estimates: [i128]) -> F64 {
-  @gains = problem.candidates.map(each => -F64(penalty(problem, each, estimates)))
-  @unused_gains = estimates.map(price => -F64(price))
-  slot_gains = @occupants.map(variable => match variable {
-    :candidate(at) => @gains[at]
-    :unused(item) => @unused_gains[item]
-  })
+// How far these prices are from the basis's own, if that's the best: the most that a candidate
+// would gain at them, or that a variable in the basis loses.
+fn Basis.error_of(self, prices: [i128], penalties: [i128]) -> i128 {
+  var error = -(penalties.min() else 0)
+  for occupant in @occupants {
+    error = max(error, match occupant {
+      :candidate(at) => penalties[at]
+      :unused(item) => prices[item]
+    })
+  }
 
-  @prices = @inverse.map(column => column.sum(entry => entry.value * slot_gains[entry.slot]))
-  max(@gains.max() else 0.0, -(slot_gains.min() else 0.0))
+  error
+}
+
+// Takes these prices as given, so that the basis only has to find what they're out by.
+fn Basis.start_round(edit self, problem: Problem<i128>, prices: [i128], penalties: [i128]) {
+  @gains = penalties.map(each => -roughly(each))
+  @unused_gains = prices.map(price => -roughly(price))
+  @reprice(problem, prices)
+}
+
+// Works out the corrections to these prices at which every variable in the basis breaks even.
+fn Basis.reprice(edit self, problem: Problem<i128>, prices: [i128]) {
+  losses = @occupants.map(variable => roughly(match variable {
+    :candidate(at) => penalty(problem, problem.candidates[at], prices)
+    :unused(item) => prices[item]
+  }))
+
+  for item, column in @inverse {
+    var correction = 0.0
+    for entry in column { correction -= entry.value * losses[entry.slot] }
+    @prices[item] = correction
+  }
+}
+
+// No item is worth more than the largest gain, or less than nothing.
+fn Basis.correct(self, edit prices: [i128], largest_gain: i128) {
+  limit = F64(largest_gain)
+  for item, correction in @prices {
+    prices[item] = (prices[item] + i128(correction.clamp(-limit, limit))).clamp(0, largest_gain)
+  }
+}
+
+// This is much quicker than F64(number), which takes care over the last bit.
+fn roughly(number: i128) -> F64 {
+  low_bits = (1 << 40) - 1
+  high = F64(Int(number >> 80)).ldexp(80)
+  high + F64(Int.wrap(number >> 40) & low_bits).ldexp(40) + F64(Int.wrap(number) & low_bits)
 }
 
 // Makes one pass over the variables, bringing in profitable ones. Returns whether it brought in
