@@ -3,7 +3,7 @@
 import ./costs { BadNumber, Costs }
 import ./frame { prepare }
 import ./packing { Problem }
-import ./reading { DetectionId, Label, TrackId, can_link }
+import ./reading { Label, TrackId, can_link }
 import ./search { best_packing }
 import ./total { Total }
 import ./tree { Tree, growth_of, plant }
@@ -72,15 +72,14 @@ pub fn Forest.relabel(edit self, edit labels: [List<Label>], effort: Size) -> Ce
   answer = best_packing(problem, effort)
 
   for edit frame in labels { frame.fill(none) }
-  for edit tree in @trees { tree.chosen = 0 }
+  for edit tree in @trees { tree.choose(0, none) }
   var next_track = @next_track
   for name in answer.names.sorted() {
     edit tree = @trees[histories[name].tree]
-    tree.chosen = histories[name].node
-    track = tree.track else next_track
-    if tree.track is none { next_track += 1 }
+    tree.choose(histories[name].node, next_track)
+    if not tree.is_settled { next_track += 1 }
     tree.each_open_detection(tree.chosen, id => {
-      labels[id.frame - @first_open][id.index] = track
+      labels[id.frame - @first_open][id.index] = tree.track
     })
   }
 
@@ -113,7 +112,7 @@ fn Forest.packing_problem(self, frame_sizes: [Size]) -> (Problem<Total>, List<Hi
       items.clear()
 
       // Histories of a track that isn't settled already compete for its first detection.
-      if tree.track is not none { items.push(u32(detection_count + at)) }
+      if tree.is_settled { items.push(u32(detection_count + at)) }
       tree.each_open_detection(node, id => {
         items.push(u32(first_items[id.frame - @first_open] + id.index))
       })
@@ -129,33 +128,18 @@ fn Forest.packing_problem(self, frame_sizes: [Size]) -> (Problem<Total>, List<Hi
 // Commits to the labels that `relabel` gave the oldest open frame, and drops every history that
 // disagrees with them.
 pub fn Forest.settle(edit self, labels: [Label]) {
-  frame = @first_open
-  var taken = Map<TrackId, DetectionId>()
-  for index, label in labels {
-    if label is some(track) { taken[track] = DetectionId { frame, index } }
+  for edit tree in @trees {
+    if tree.track is not none and tree.root().frame <= @first_open { tree.settle(@first_open) }
   }
 
-  first_new_track = @next_track
-  for edit tree in @trees {
-    root = tree.root()
-    if tree.track is some(track) {
-      if taken.get(track) is some(id) {
-        tree.settle_link(track, id)
-      } else {
-        tree.settle_gap(frame)
-      }
-    } else if root.frame == frame
-        and labels[root.index] is some(track)
-        and track >= first_new_track {
-      tree.settle_link(track, root)
-      @next_track += 1
-    }
+  for label in labels {
+    if label is some(track) { @next_track = max(@next_track, track + 1) }
   }
 
   // A track is over once no open frame is in its reach, and a start that wasn't chosen is dropped.
   @first_open += 1
   @trees.retain(
     tree => tree.root().frame >= @first_open
-      or (tree.track is not none and can_link(tree.root().frame, @first_open, @max_missed))
+      or (tree.is_settled and can_link(tree.root().frame, @first_open, @max_missed))
   )
 }

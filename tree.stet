@@ -8,12 +8,15 @@ import ./total { Total }
 // Each node stands for the history that leads from the root to it, and takes no detection after
 // that. The root is nodes[0], and a parent comes before its children.
 pub type Tree<State: Owned> {
-  // If the track is settled, the root is its last settled detection. Otherwise this is none, and
-  // the root is a detection that might start a track.
-  pub readonly track: TrackId?,
+  // If the track is settled, the root is its last settled detection. Otherwise the root is a
+  // detection that might start a track.
+  pub readonly is_settled: Bool = false,
+  // Until it's settled, this is the id that the last search gave it, or none if that passed it
+  // over.
+  pub readonly track: TrackId? = none,
   pub readonly nodes: List<Node<State>>,
   // The history that the last search chose, or the root if it chose none.
-  pub chosen: Size = 0,
+  pub readonly chosen: Size = 0,
 }
 
 pub data Node<State: Owned> {
@@ -47,7 +50,7 @@ pub fn plant<C: Costs>(costs: C, frame: Frame<C.Detection>, index: Size) -> Tree
   end_cost = checked(costs.end_cost(state), :end_cost, detection)
   saving = Total(frame.noise_costs[index]).minus(Total(cost))
   root = Node { parent: none, detection, state, saving, end_cost }
-  Tree { track: none, nodes: [root] }
+  Tree { nodes: [root] }
 }
 
 // Works out the ways for each history to take a detection from the next frame, or to miss it.
@@ -140,7 +143,7 @@ pub fn Tree.grow(edit self, take growth: Growth<State>) {
 // detections as noise and a settled track at its root.
 pub fn Tree.gains(self, newest_frame: Size, max_missed: Size) -> List<Total> {
   var gains = @savings(newest_frame, max_missed)
-  if @track is not none {
+  if @is_settled {
     baseline = gains[0]
     for edit gain in gains { gain = gain.minus(baseline) }
   }
@@ -197,39 +200,36 @@ pub fn Tree.each_open_detection(self, history: Size, visit: fn(DetectionId)) {
     at = parent
   }
 
-  if @track is none { visit(@root()) }
+  if not @is_settled { visit(@root()) }
 }
 
-// Commits to a track's taking this detection from the oldest open frame, and drops the histories
-// that disagree.
-pub fn Tree.settle_link(edit self, track: TrackId, detection: DetectionId) {
-  @track = track
-  @keep_descendants(node => node.detection == detection, _ => true)
-  @nodes[0].saving = Total(0.0)
+// Records what a search decided. The track is only for a tree that isn't settled.
+pub fn Tree.choose(edit self, history: Size, track: TrackId?) {
+  @chosen = history
+  if not @is_settled { @track = track }
 }
 
-// Commits to a track's taking nothing from the oldest open frame. Whether it was missed or had
-// ended is left open.
-pub fn Tree.settle_gap(edit self, frame: Size) {
-  @keep_descendants(node => node.parent is none, node => node.detection.frame != frame)
-}
+// Commits to what the chosen history takes from the oldest open frame, and drops the histories that
+// disagree. If that's nothing, whether the track was missed or had ended is left open.
+pub fn Tree.settle(edit self, frame: Size) {
+  var root = @chosen
+  while @nodes[root].detection.frame > frame and @nodes[root].parent is some(parent) {
+    root = parent
+  }
 
-// Makes a node the root, and keeps the histories below it whose nodes are all allowed.
-fn Tree.keep_descendants(
-  edit self,
-  is_root: fn(Node<State>) -> Bool,
-  is_allowed: fn(Node<State>) -> Bool,
-) {
-  var moved_to = List<Size?>()
-  for node in take @nodes.take() {
-    parent = if node.parent is some(at) { moved_to[at] } else { none }
-    if is_root(node) or (parent is not none and is_allowed(node)) {
-      moved_to.push(@nodes.size)
-      @nodes.push(Node { ..node, parent })
-    } else {
-      moved_to.push(none)
+  var moved_to = List<Size?>.filled(@nodes.size, none), kept: Size = 0
+  for at in root..@nodes.size {
+    parent = if @nodes[at].parent is some(was_at) { moved_to[was_at] } else { none }
+    if at == root or (parent is not none and @nodes[at].detection.frame > frame) {
+      @nodes.swap(kept, at)
+      @nodes[kept].parent = parent
+      moved_to[at] = kept
+      kept += 1
     }
   }
 
-  @chosen = moved_to[@chosen] else panic("what's settled comes from the chosen history")
+  @nodes.truncate(kept)
+  @nodes[0].saving = Total(0.0)
+  @is_settled = true
+  @chosen = moved_to[@chosen] else panic("the chosen history agrees with itself")
 }
