@@ -1,12 +1,39 @@
 // Compares the tracker with a model that tries every way of linking the frames. The model works
-// from the documented meaning of the costs, and shares no code with the package.
+// from the documented meaning of the costs, adds them up exactly, and shares no code with the
+// package.
 
+import big { Integer }
 import random
-import tracklink { Costs, DetectionId, Reading, Settings, Tracker }
+import tracklink { Certainty, Costs, DetectionId, Reading, Settings, Tracker }
 
 // Costs with no pattern to exploit. Each depends on a track's whole history, some are negative,
 // many are tied, and some starts and links are ruled out. A detection and a state are just seeds.
-data Arbitrary {}
+data Arbitrary { sizes: Sizes = :whole }
+
+// Each cost starts as a small whole number, and is then given one of these sizes.
+type Sizes =
+  | whole
+  | times(F64)
+  // With any digits after the point.
+  | fractions
+  // This is added to the cost of noise.
+  | dear_noise(F64)
+  // This is added to a fifth of all the costs.
+  | some_dear(F64)
+  // Each is multiplied by its own power of two, with an exponent up to this far from 0.
+  | scattered(Int)
+
+fn Arbitrary.sized(self, whole: Int, seed: Int, is_noise: Bool = false) -> F64 {
+  cost = F64(whole)
+  match @sizes {
+    :whole => cost
+    :times(factor) => cost * factor
+    :fractions => cost + F64(draw(seed, 300, 1000)) / 997.0
+    :dear_noise(extra) => if is_noise { cost + extra } else { cost }
+    :some_dear(extra) => if draw(seed, 301, 5) == 0 { cost + extra } else { cost }
+    :scattered(limit) => cost.ldexp(draw(seed, 302, 2 * limit + 1) - limit)
+  }
+}
 
 fn draw(a: Int, b: Int, count: Int) -> Int {
   var rng = random.stream(a, b)
@@ -21,17 +48,24 @@ Arbitrary is Costs {
   }
 
   fn start_cost(self, detection: Int) -> F64? {
-    if draw(detection, 1, 6) == 0 { none } else { F64(draw(detection, 2, 8) - 1) }
+    if draw(detection, 1, 6) == 0 { none } else { @sized(draw(detection, 2, 8) - 1, detection) }
   }
 
   fn continue_cost(self, state: Int, detection: Int, missed: Size) -> F64? {
     number = draw(state + missed, detection + 1, 10)
-    if number > 7 { none } else { F64(number - 3) }
+    if number > 7 { none } else { @sized(number - 3, state + detection) }
   }
 
-  fn miss_cost(self, state: Int, missed: Size) -> F64 { F64(draw(state, 3 + missed, 5) - 1) }
-  fn end_cost(self, state: Int) -> F64 { F64(draw(state, 2, 7) - 1) }
-  fn noise_cost(self, detection: Int) -> F64 { F64(draw(detection, 3, 7) - 1) }
+  fn miss_cost(self, state: Int, missed: Size) -> F64 {
+    @sized(draw(state, 3 + missed, 5) - 1, state + missed + 1)
+  }
+
+  fn end_cost(self, state: Int) -> F64 { @sized(draw(state, 2, 7) - 1, state) }
+
+  fn noise_cost(self, detection: Int) -> F64 {
+    @sized(draw(detection, 3, 7) - 1, detection + 1, is_noise: true)
+  }
+
   fn position(self, detection: Int) -> F64 { F64(draw(detection, 4, 4)) }
 
   fn reach(self, state: Int, missed: Size) -> (F64, F64) {
@@ -39,28 +73,43 @@ Arbitrary is Costs {
   }
 }
 
-data Model { frames: List<List<Int>>, max_missed: Size }
+data Model { frames: List<List<Int>> = [], max_missed: Size, costs: Arbitrary = Arbitrary {} }
+
+// A cost as a whole number of units that are small enough for any in these tests.
+fn exactly(cost: F64) -> Integer {
+  units = cost.ldexp(500)
+  expect units == units.floor()
+  Integer.from_float(units) else panic("a cost is finite")
+}
+
+fn lesser(a: Integer, b: Integer) -> Integer {
+  if a.compare(b) <= 0 { a } else { b }
+}
 
 // What a track costs as of the last frame, or none if it isn't allowed.
-fn Model.track_cost(self, track: [DetectionId]) -> F64? {
-  costs = Arbitrary {}
-  var total = try costs.start_cost(@detection(track[0]))
-  var state = costs.first_state(@detection(track[0])), last_seen = track[0].frame
+fn Model.track_cost(self, track: [DetectionId]) -> Integer? {
+  var total = exactly(try @costs.start_cost(@detection(track[0])))
+  var state = @costs.first_state(@detection(track[0])), last_seen = track[0].frame
   for id in track[1..] {
     missed = try Size.of(id.frame - last_seen - 1)
-    (low, high) = costs.reach(state, missed)
-    if missed > @max_missed or not low <= costs.position(@detection(id)) <= high { return none }
-    total += cost_of_misses(state, missed) + try costs.continue_cost(state, @detection(id), missed)
-    (state, last_seen) = (costs.next_state(state, @detection(id), missed), id.frame)
+    (low, high) = @costs.reach(state, missed)
+    if missed > @max_missed or not low <= @costs.position(@detection(id)) <= high { return none }
+    link = exactly(try @costs.continue_cost(state, @detection(id), missed))
+    total = total.add(@cost_of_misses(state, missed)).add(link)
+    (state, last_seen) = (@costs.next_state(state, @detection(id), missed), id.frame)
   }
 
   unseen = @frames.size - 1 - last_seen
-  ending = costs.end_cost(state)
-  total + if unseen > @max_missed { ending } else { min(ending, cost_of_misses(state, unseen)) }
+  ending = exactly(@costs.end_cost(state))
+  total.add(
+    if unseen > @max_missed { ending } else { lesser(ending, @cost_of_misses(state, unseen)) }
+  )
 }
 
-fn cost_of_misses(state: Int, count: Int) -> F64 {
-  List.filled_by(count, missed => Arbitrary {}.miss_cost(state, missed)).sum()
+fn Model.cost_of_misses(self, state: Int, count: Int) -> Integer {
+  var total = Integer.from_int(0)
+  for missed in 0..count { total = total.add(exactly(@costs.miss_cost(state, missed))) }
+  total
 }
 
 fn Model.detection(self, id: DetectionId) -> Int { @frames[id.frame][id.index] }
@@ -74,9 +123,17 @@ fn Model.ids(self) -> List<DetectionId> {
   ids
 }
 
-fn Model.total_cost(self, tracks: [List<DetectionId>], noise: [DetectionId]) -> F64 {
-  tracks.sum(track => @track_cost(track) else F64.infinity())
-    + noise.sum(id => Arbitrary {}.noise_cost(@detection(id)))
+fn Model.total_cost(self, tracks: [List<DetectionId>], noise: [DetectionId]) -> Integer {
+  var total = Integer.from_int(0)
+  for track in tracks {
+    total = total.add(@track_cost(track) else panic("a track isn't allowed"))
+  }
+
+  for id in noise {
+    total = total.add(exactly(@costs.noise_cost(@detection(id))))
+  }
+
+  total
 }
 
 // The least total cost, over every way of adding the undecided detections.
@@ -85,7 +142,7 @@ fn Model.least_cost(
   edit tracks: List<List<DetectionId>>,
   edit noise: List<DetectionId>,
   undecided: [DetectionId],
-) -> F64 {
+) -> Integer {
   [id, ..] = undecided else return @total_cost(tracks, noise)
 
   noise.push(id)
@@ -97,7 +154,7 @@ fn Model.least_cost(
     tracks[at].push(id)
     if @track_cost(tracks[at]) is not none {
       var nonempty = tracks.filter(track => not track.is_empty())
-      least = min(least, @least_cost(edit nonempty, edit noise, undecided[1..]))
+      least = lesser(least, @least_cost(edit nonempty, edit noise, undecided[1..]))
     }
 
     tracks[at].pop()
@@ -107,9 +164,68 @@ fn Model.least_cost(
   least
 }
 
-fn Model.least_cost_after(self, settled: Reading) -> F64 {
+fn Model.least_cost_after(self, settled: Reading) -> Integer {
   var tracks = settled.tracks.values(), noise = copy settled.noise
   @least_cost(edit tracks, edit noise, @ids().filter(id => id.frame >= settled.end_frame()))
+}
+
+// That's too slow for more than about eight open detections. This is a second way, which lists what
+// each track could take, and remembers the least cost for each set of detections that's left. A set
+// has a bit for each open detection.
+data Choice { taken: Int, cost: Integer }
+
+// Adds a track's choices: to stop as it is, or to take some of the open detections from `first` on.
+fn Model.add_choices(
+  self,
+  edit choices: List<Choice>,
+  track: List<DetectionId>,
+  taken: Int,
+  open: [DetectionId],
+  first: Size,
+) {
+  choices.push(Choice { taken, cost: @track_cost(track) else return })
+  for at in first..open.size {
+    @add_choices(edit choices, track + [open[at]], taken | (1 << at), open, at + 1)
+  }
+}
+
+fn Model.least_cost_by_sets(self, settled: Reading) -> Integer {
+  open = @ids().filter(id => id.frame >= settled.end_frame())
+  var least = Map.of_pairs([(0, @total_cost([], settled.noise))])
+  for _, track in settled.tracks {
+    var choices = List<Choice>()
+    @add_choices(edit choices, track, 0, open, 0)
+    least = after_choosing(least, choices, 0)
+  }
+
+  for at, id in open {
+    var choices: List<Choice> = [Choice { taken: 1 << at, cost: @total_cost([], [id]) }]
+    @add_choices(edit choices, [id], 1 << at, open, at + 1)
+    least = after_choosing(least, choices, 1 << at)
+  }
+
+  least[(1 << open.size) - 1]
+}
+
+// The least cost of each set after one of the choices is made, which is skipped if the set already
+// has the detection `unless_taken`.
+fn after_choosing(
+  least: Map<Int, Integer>,
+  choices: [Choice],
+  unless_taken: Int,
+) -> Map<Int, Integer> {
+  skipping = [Choice { taken: 0, cost: Integer.from_int(0) }]
+  var next = Map<Int, Integer>()
+  for taken, cost in least {
+    for choice in if (taken & unless_taken) != 0 { skipping[..] } else { choices } {
+      if (taken & choice.taken) != 0 { continue }
+      total = cost.add(choice.cost)
+      edit best = next.get_or_insert(taken | choice.taken, total)
+      if total.compare(best) < 0 { best = total }
+    }
+  }
+
+  next
 }
 
 fn Model.expect_rules(self, tracker: Tracker<Arbitrary>, settled_before: Reading) {
@@ -119,6 +235,7 @@ fn Model.expect_rules(self, tracker: Tracker<Arbitrary>, settled_before: Reading
   expect listed.sorted_by(id => (id.frame, id.index)) == @ids()
   expect tracks.all(track => @track_cost(track) is not none)
   expect reading.tracks.keys() == List.filled_by(tracks.size, id => Size(id))
+  expect tracks.map(track => (track[0].frame, track[0].index)).is_sorted()
 
   settled = tracker.settled
   expect settled.end_frame() == max(@frames.size - tracker.settings.delay, 0)
@@ -155,6 +272,84 @@ test "each frame gives the cheapest reading that agrees with what was settled" {
     reading = tracker.reading()
     expect model.total_cost(reading.tracks.values(), reading.noise)
       == model.least_cost_after(settled_before)
+    expect model.least_cost_by_sets(settled_before)
+      == model.total_cost(reading.tracks.values(), reading.noise)
+  }
+}
+
+// Tracks some frames that leave up to 12 detections open. For each, it gives the certainty and how
+// much more than the cheapest reading the tracker's cost.
+fn excess_costs(sizes: Sizes, seed: Int, search_effort: Size = 1000) -> List<(Certainty, Integer)> {
+  var rng = random.new(seed)
+  settings = Settings { delay: rng.between(0, 3), max_missed: rng.between(0, 2), search_effort }
+  var model = Model { max_missed: settings.max_missed, costs: Arbitrary { sizes } }
+  var tracker = Tracker<Arbitrary>.new(model.costs, settings)
+  most = min(12 / (settings.delay + 1), 8)
+  List.filled_by(settings.delay + 3, _ => {
+    frame = List.filled_by(rng.between(most / 2, most), _ => rng.below(1 << 30))
+    settled_before = copy tracker.settled
+    model.frames.push(frame)
+    certainty = tracker.add_frame(frame)
+    model.expect_rules(tracker, settled_before)
+    reading = tracker.reading()
+
+    // A new track that's no cheaper than noise is left as noise.
+    for id, track in reading.tracks {
+      if settled_before.tracks.has(id) or certainty != :cheapest { continue }
+      expect model.total_cost([track], []).compare(model.total_cost([], track)) < 0
+    }
+
+    cost = model.total_cost(reading.tracks.values(), reading.noise)
+    (certainty, cost.sub(model.least_cost_by_sets(settled_before)))
+  })
+}
+
+test "it's exact in fuller frames, with costs that span up to 28 digits" {
+  sizes = each<Sizes>(
+    :whole,
+    :fractions,
+    :times(0.1),
+    :times(1e-90),
+    :times(1e98),
+    :dear_noise(1e12),
+    :dear_noise(1e18),
+    :dear_noise(1e28),
+    :some_dear(1e12),
+    :some_dear(-1e15),
+    :some_dear(1e28),
+    :scattered(45),
+  )
+  for (certainty, excess) in excess_costs(sizes, each(0..8)) {
+    expect certainty == :cheapest and excess.is_zero()
+  }
+}
+
+test "with costs that are further apart, it's exact or says that it rounded, and is still close" {
+  (sizes, largest) = each<(Sizes, F64)>(
+    (:dear_noise(1e35), 1e35),
+    (:dear_noise(1e100), 1e100),
+    (:some_dear(1e100), 1e100),
+    (:some_dear(-1e100), 1e100),
+    (:scattered(70), 1e22),
+    (:scattered(320), 1e97),
+  )
+  for (certainty, excess) in excess_costs(sizes, each(0..8)) {
+    expect excess.is_zero() or certainty == :costs_rounded
+    expect excess.compare(exactly(largest * 1e-28)) < 0
+  }
+}
+
+test "with any costs and effort, a reading that's marked as the cheapest is" (seed: Int) {
+  var rng = random.new(seed)
+  huge = F64(rng.between(-9, 9)) * 10.0.powi(rng.between(0, 40))
+  all_sizes: List<Sizes> = [
+    :fractions,
+    :dear_noise(huge),
+    :some_dear(huge),
+    :scattered(rng.below(90)),
+  ]
+  for (certainty, excess) in excess_costs(all_sizes[rng.below(4)], seed, 1000 * rng.below(2)) {
+    expect excess.is_zero() or certainty != :cheapest
   }
 }
 
