@@ -16,6 +16,9 @@ pub data Place { position: F64, index: Size }
 pub fn prepare<C: Costs>(costs: C, number: Size, detections: [C.Detection]) -> Frame<C.Detection>
     fails BadNumber {
   from detections
+  claim if succeeds {
+    result.number == number and identical(result.detections, detections)
+  }
 
   var noise_costs = List<F64>(), places = List<Place>()
   for index, detection in detections {

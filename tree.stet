@@ -18,6 +18,8 @@ pub type Tree<State: Owned> {
   // The history that the last search chose, or the root if it chose none.
   pub readonly chosen: Size = 0,
 }
+  claim @chosen < @nodes.size and is_tree(@nodes)
+  claim if @is_settled { @track is not none }
 
 pub data Node<State: Owned> {
   parent: Size?,
@@ -44,6 +46,13 @@ data Link { parent: Size, index: Size, cost: F64, rough_saving: F64 }
 
 // The tree of the track that a detection would start, if it can start one.
 pub fn plant<C: Costs>(costs: C, frame: Frame<C.Detection>, index: Size) -> Tree<C.State>? {
+  claim if succeeds and result is some(tree) {
+    tree.nodes.size == 1
+      and tree.track is none
+      and index < frame.detections.size
+      and tree.root() == DetectionId { frame: frame.number, index }
+  }
+
   detection = DetectionId { frame: frame.number, index }
   cost = checked(try costs.start_cost(frame.detections[index]), :start_cost, detection)
   state = costs.first_state(frame.detections[index])
@@ -61,8 +70,17 @@ pub fn growth_of<C: Costs>(
   max_missed: Size,
   max_branches: Size,
 ) -> Growth<C.State> {
+  claim if succeeds {
+    result.fits(tree.nodes, frame.number, frame.detections.size, max_missed)
+  }
+
   var links = List<Link>(), missed_costs = tree.nodes.map(node => node.missed_cost)
   for at, node in tree.nodes {
+    invariant every link in links {
+      link.parent < at
+        and can_link(tree.nodes[link.parent].detection.frame, frame.number, max_missed)
+    }
+
     if not can_link(node.detection.frame, frame.number, max_missed) { continue }
     add_links(edit links, at, node, costs, frame)
     missed = node.missed_before(frame.number)
@@ -85,6 +103,10 @@ fn add_links<C: Costs>(
   costs: C,
   frame: Frame<C.Detection>,
 ) {
+  claim every link in links {
+    link.parent == parent or any earlier in old links { earlier.parent == link.parent }
+  }
+
   missed = node.missed_before(frame.number)
   reach = costs.reach(node.state, missed)
   low = checked(reach.0, :reach, node.detection)
@@ -106,6 +128,10 @@ fn add_links<C: Costs>(
 // was last chosen, since those that look better alone may all need a detection that a rival has
 // won.
 fn Tree.keep_most_promising(self, edit links: List<Link>, count: Size) {
+  claim every link in links {
+    any earlier in old links { earlier.parent == link.parent }
+  }
+
   savings = @savings_of_links()
   links.sort_by(link => -(savings[link.parent].high + link.rough_saving))
 
@@ -135,6 +161,9 @@ fn sprout<C: Costs>(
 fn Node.missed_before(self, frame: Size) -> Size { frame - @detection.frame - 1 }
 
 pub fn Tree.grow(edit self, take growth: Growth<State>) {
+  proved require growth.is_rooted_in(@nodes)
+  claim @track == old @track and @is_settled == old @is_settled and @root() == (old self).root()
+
   for at, cost in growth.missed_costs { @nodes[at].missed_cost = cost }
   @nodes.append(take growth.sprouts)
 }
@@ -205,6 +234,8 @@ pub fn Tree.each_open_detection(self, history: Size, visit: fn(DetectionId)) {
 
 // Records what a search decided. The track is only for a tree that isn't settled.
 pub fn Tree.choose(edit self, history: Size, track: TrackId?) {
+  require history < @nodes.size
+
   @chosen = history
   if not @is_settled { @track = track }
 }
@@ -212,19 +243,63 @@ pub fn Tree.choose(edit self, history: Size, track: TrackId?) {
 // Commits to what the chosen history takes from the oldest open frame, and drops the histories that
 // disagree. If that's nothing, whether the track was missed or had ended is left open.
 pub fn Tree.settle(edit self, frame: Size) {
+  proved require @track is not none and @root().frame <= frame
+  claim never panics
+  claim @is_settled and @track == old @track
+  claim @root().frame <= frame and takes(old @nodes, old @chosen, @root())
+  claim every at in 1..@nodes.size { @nodes[at].detection.frame > frame }
+  claim every node in @nodes {
+    any was in old @nodes { was.detection == node.detection }
+  }
+
+  claim every max_missed: Size {
+    if has_short_gaps(old @nodes, max_missed) { has_short_gaps(@nodes, max_missed) }
+  }
+
+  spec before = @nodes
   var root = @chosen
   while @nodes[root].detection.frame > frame and @nodes[root].parent is some(parent) {
+    invariant root <= @chosen and last_by(before, root, frame) == last_by(before, @chosen, frame)
+
     root = parent
   }
 
   var moved_to = List<Size?>.filled(@nodes.size, none), kept: Size = 0
+  spec var came_from = List<Size>()
   for at in root..@nodes.size {
+    invariant @nodes.size == before.size
+      and moved_to.size == before.size
+      and kept <= at - root
+      and came_from.size == kept
+    invariant (kept > 0) == (at > root)
+    invariant every later in at..before.size { identical(@nodes[later], before[later]) }
+    invariant every was_at in 0..before.size {
+      (moved_to[was_at] is not none) == (was_at < at and last_by(before, was_at, frame) == root)
+    }
+
+    invariant every was_at in 0..before.size {
+      if moved_to[was_at] is some(now) { now < kept and came_from[now] == was_at }
+    }
+
+    invariant every now in 0..kept {
+      came_from[now] < at and @nodes[now].detection == before[came_from[now]].detection
+    }
+
+    invariant if kept > 0 { came_from[0] == root and @nodes[0].parent is none }
+    invariant every now in 1..kept {
+      @nodes[now].detection.frame > frame
+        and @nodes[now].parent is some(parent)
+        and parent < now
+        and before[came_from[now]].parent == came_from[parent]
+    }
+
     parent = if @nodes[at].parent is some(was_at) { moved_to[was_at] } else { none }
     if at == root or (parent is not none and @nodes[at].detection.frame > frame) {
       @nodes.swap(kept, at)
       @nodes[kept].parent = parent
       moved_to[at] = kept
       kept += 1
+      spec came_from = came_from + [at]
     }
   }
 
@@ -232,4 +307,75 @@ pub fn Tree.settle(edit self, frame: Size) {
   @nodes[0].saving = Total(0.0)
   @is_settled = true
   @chosen = moved_to[@chosen] else panic("the chosen history agrees with itself")
+}
+
+// The claims are written in terms of these definitions, which are never compiled.
+
+// Every node but the first has a parent, which comes before it and is from an earlier frame.
+pub spec fn is_tree<State: Owned>(nodes: [Node<State>]) -> Bool {
+  nodes.size > 0 and nodes[0].parent is none and every at in 1..nodes.size {
+    nodes[at].parent is some(parent)
+      and parent < at
+      and nodes[parent].detection.frame < nodes[at].detection.frame
+  }
+}
+
+pub spec fn has_short_gaps<State: Owned>(nodes: [Node<State>], max_missed: Int) -> Bool {
+  every at in 0..nodes.size {
+    if nodes[at].parent is some(parent) and parent < at {
+      nodes[at].detection.frame - nodes[parent].detection.frame - 1 <= max_missed
+    }
+  }
+}
+
+// Whether a detection is in a history, counting the root's.
+pub spec fn takes<State: Owned>(nodes: [Node<State>], history: Int, id: DetectionId) -> Bool {
+  decreases max(history, 0)
+
+  if not 0 <= history < nodes.size { return false }
+  nodes[history].detection == id
+    or (nodes[history].parent is some(parent) and parent < history and takes(nodes, parent, id))
+}
+
+// The last node of a history that's no later than this frame, or else its root.
+spec fn last_by<State: Owned>(nodes: [Node<State>], history: Int, frame: Int) -> Int {
+  decreases max(history, 0)
+  claim result <= history
+  claim if 0 <= history < nodes.size {
+    0 <= result and takes(nodes, history, nodes[result].detection)
+  }
+
+  if 0 <= history < nodes.size
+      and nodes[history].detection.frame > frame
+      and nodes[history].parent is some(parent)
+      and parent < history {
+    last_by(nodes, parent, frame)
+  } else {
+    history
+  }
+}
+
+pub spec fn Growth.is_rooted_in(self, nodes: [Node<State>]) -> Bool {
+  every node in @sprouts {
+    node.parent is some(parent)
+      and parent < nodes.size
+      and nodes[parent].detection.frame < node.detection.frame
+  }
+}
+
+// Each sprout takes a detection of the new frame, which is in its parent's reach.
+pub spec fn Growth.fits(
+  self,
+  nodes: [Node<State>],
+  frame: Int,
+  frame_size: Int,
+  max_missed: Int,
+) -> Bool {
+  every node in @sprouts {
+    node.detection.frame == frame
+      and node.detection.index < frame_size
+      and node.parent is some(parent)
+      and parent < nodes.size
+      and 0 <= frame - nodes[parent].detection.frame - 1 <= max_missed
+  }
 }
