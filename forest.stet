@@ -1,9 +1,10 @@
 // The trees of all the tracks that are alive or might be, and the choice of one history from each.
 
+import ./choice { Choice }
 import ./costs { BadNumber, Costs }
 import ./frame { prepare }
 import ./packing { Problem }
-import ./reading { Label, TrackId, can_link }
+import ./reading { DetectionId, Label, TrackId, can_link }
 import ./search { best_packing }
 import ./total { Total }
 import ./tree { Tree, growth_of, plant }
@@ -65,25 +66,30 @@ pub fn grow<C: Costs>(edit forest: Forest<C.State>, costs: C, detections: [C.Det
 
 // Searches for the cheapest set of histories that share no detection, and gives the detections of
 // the open frames their labels from it.
-pub fn Forest.relabel(edit self, edit labels: [List<Label>], effort: Size) -> Certainty {
+pub fn Forest.relabel(edit self, edit labels: List<List<Label>>, effort: Size) -> Certainty {
   claim every at, frame in labels { frame.size == (old labels)[at].size }
 
   (problem, histories, has_doubtful_gain) = @packing_problem(labels.map(frame => frame.size))
   answer = best_packing(problem, effort)
 
-  for edit frame in labels { frame.fill(none) }
-  for edit tree in @trees { tree.choose(0, none) }
-  var next_track = @next_track
-  for name in answer.names.sorted() {
-    edit tree = @trees[histories[name].tree]
-    tree.choose(histories[name].node, next_track)
-    if not tree.is_settled { next_track += 1 }
-    tree.each_open_detection(tree.chosen, id => {
-      labels[id.frame - @first_open][id.index] = tree.track
-    })
+  var choice = Choice(@first_open, labels, @trees.size), is_best = not answer.gave_up
+  for name in answer.names {
+    if not choice.offer(@trees, histories[name].tree, histories[name].node) { is_best = false }
   }
 
-  if answer.gave_up {
+  // A search that was cut short may have left room for more.
+  for history in histories { _ = choice.offer(@trees, history.tree, history.node) }
+
+  var next_track = @next_track
+  for at, edit tree in @trees {
+    history = choice.histories[at]
+    tree.choose(history else 0, history.map(_ => next_track))
+    if history is not none and not tree.is_settled { next_track += 1 }
+  }
+
+  labels = choice.owners.map(frame => frame.map(owner => @trees[try owner].track))
+
+  if not is_best {
     :search_cut_short
   } else if not @is_complete() {
     :histories_dropped
@@ -104,7 +110,10 @@ fn Forest.packing_problem(self, frame_sizes: [Size]) -> (Problem<Total>, List<Hi
   }
 
   var problem = Problem<Total>.new(detection_count + @trees.size)
-  var histories = List<History>(), items = List<u32>(), has_doubtful_gain = false
+  var histories = List<History>()
+  var ids = List<DetectionId>()
+  var items = List<u32>()
+  var has_doubtful_gain = false
   for at, tree in @trees {
     gains = tree.gains(@frame_count - 1, @max_missed)
     if gains.any(gain => gain.is_doubtful_gain()) { has_doubtful_gain = true }
@@ -113,9 +122,10 @@ fn Forest.packing_problem(self, frame_sizes: [Size]) -> (Problem<Total>, List<Hi
 
       // Histories of a track that isn't settled already compete for its first detection.
       if tree.is_settled { items.push(u32(detection_count + at)) }
-      tree.each_open_detection(node, id => {
+      tree.list_open_detections(node, edit ids)
+      for id in ids {
         items.push(u32(first_items[id.frame - @first_open] + id.index))
-      })
+      }
 
       problem.add(histories.size, gains[node], items)
       histories.push(History { tree: at, node })

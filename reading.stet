@@ -86,12 +86,19 @@ pub fn can_link(last_seen: Size, frame: Size, max_missed: Size) -> Bool {
 
 // The claims are written in terms of these definitions, which are never compiled.
 
-pub spec fn Reading.has(self, id: DetectionId) -> Bool {
-  0 <= id.frame - @first_frame < @labels.size and id.index < @labels[id.frame - @first_frame].size
+pub spec fn Reading.has(self, id: DetectionId) -> Bool { has_detection(@first_frame, @labels, id) }
+pub spec fn Reading.label(self, id: DetectionId) -> Label { label_in(@first_frame, @labels, id) }
+
+pub spec fn has_detection(first_frame: Int, frames: [List<Label>], id: DetectionId) -> Bool {
+  0 <= id.frame - first_frame < frames.size and id.index < frames[id.frame - first_frame].size
 }
 
-pub spec fn Reading.label(self, id: DetectionId) -> Label {
-  if @has(id) { @labels[id.frame - @first_frame][id.index] } else { none }
+pub spec fn label_in(first_frame: Int, frames: [List<Label>], id: DetectionId) -> Label {
+  if has_detection(first_frame, frames, id) {
+    frames[id.frame - first_frame][id.index]
+  } else {
+    none
+  }
 }
 
 pub spec fn Reading.times_listed(self, id: DetectionId) -> Int {

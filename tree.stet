@@ -221,15 +221,27 @@ fn Tree.savings_of_links(self) -> List<Total> {
 
 pub fn Tree.root(self) -> DetectionId { @nodes[0].detection }
 
-// Visits a history's detections that aren't settled, newest first.
-pub fn Tree.each_open_detection(self, history: Size, visit: fn(DetectionId)) {
+// Replaces the list with a history's detections that aren't settled, newest first.
+pub fn Tree.list_open_detections(self, history: Size, edit ids: List<DetectionId>) {
+  claim every id: DetectionId {
+    ids.has(id) == (takes(@nodes, history, id) and not (@is_settled and id == @root()))
+  }
+
+  ids.clear()
   var at = history
   while @nodes[at].parent is some(parent) {
-    visit(@nodes[at].detection)
+    invariant every id: DetectionId {
+      takes(@nodes, history, id) == (ids.has(id) or takes(@nodes, at, id))
+    }
+
+    invariant every id in ids { id.frame > @root().frame }
+
+    proof root_is_oldest(@nodes, at)
+    ids.push(@nodes[at].detection)
     at = parent
   }
 
-  if not @is_settled { visit(@root()) }
+  if not @is_settled { ids.push(@root()) }
 }
 
 // Records what a search decided. The track is only for a tree that isn't settled.
@@ -377,5 +389,67 @@ pub spec fn Growth.fits(
       and node.parent is some(parent)
       and parent < nodes.size
       and 0 <= frame - nodes[parent].detection.frame - 1 <= max_missed
+  }
+}
+
+// The root is settled if it's from before this frame, and no other node is from before it.
+pub spec fn Tree.has_settled_before(self, frame: Int) -> Bool {
+  @is_settled == (@nodes[0].detection.frame < frame)
+    and every at in 1..@nodes.size { @nodes[at].detection.frame >= frame }
+}
+
+pub proof fn root_is_oldest<State: Owned>(nodes: [Node<State>], at: Int) {
+  require is_tree(nodes), 0 <= at < nodes.size
+  claim at == 0 or nodes[0].detection.frame < nodes[at].detection.frame
+  decreases at
+
+  if nodes[at].parent is some(parent) { root_is_oldest(nodes, parent) }
+}
+
+// A history's detections belong to its nodes, and include the root's.
+pub proof fn history_is_of_nodes<State: Owned>(nodes: [Node<State>], history: Int) {
+  require is_tree(nodes), 0 <= history < nodes.size
+  claim takes(nodes, history, nodes[0].detection)
+  claim every id: DetectionId {
+    if takes(nodes, history, id) {
+      any node in nodes { node.detection == id }
+    }
+  }
+
+  decreases history
+
+  if nodes[history].parent is some(parent) { history_is_of_nodes(nodes, parent) }
+}
+
+// A history has at most one detection from a frame, and each but the root's is in reach of another.
+pub proof fn history_is_a_track<State: Owned>(nodes: [Node<State>], history: Int, max_missed: Int) {
+  require is_tree(nodes), has_short_gaps(nodes, max_missed), 0 <= history < nodes.size
+  claim every id: DetectionId {
+    if takes(nodes, history, id) {
+      nodes[0].detection.frame <= id.frame <= nodes[history].detection.frame
+    }
+  }
+
+  claim every one: DetectionId {
+    every other: DetectionId {
+      if takes(nodes, history, one) and takes(nodes, history, other) and one.frame == other.frame {
+        one == other
+      }
+    }
+  }
+
+  claim every id: DetectionId {
+    if takes(nodes, history, id) and id != nodes[0].detection {
+      any last: DetectionId {
+        takes(nodes, history, last) and 0 <= id.frame - last.frame - 1 <= max_missed
+      }
+    }
+  }
+
+  decreases history
+
+  if nodes[history].parent is some(parent) {
+    history_is_a_track(nodes, parent, max_missed)
+    prove takes(nodes, history, nodes[parent].detection)
   }
 }

@@ -18,9 +18,9 @@ fn tree_after(frames: [List<F64>]) -> Tree<Motion> {
 // Each history as its open detections, where "2b" is the second detection of frame 2.
 fn histories(tree: Tree<Motion>) -> List<Text> {
   List.filled_by(tree.nodes.size, at => {
-    var names = List<Text>()
-    tree.each_open_detection(at, id => names.push("{id.frame}{Char(u8('a' + id.index))}"))
-    names.reversed().join(" ")
+    var ids = List<DetectionId>()
+    tree.list_open_detections(at, edit ids)
+    ids.reversed().map(id => "{id.frame}{Char(u8('a' + id.index))}").join(" ")
   })
 }
 
