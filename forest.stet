@@ -1,26 +1,49 @@
 // The trees of all the tracks that are alive or might be, and the choice of one history from each.
 
-import ./choice { Choice }
+import ./choice { Choice, have_same_sizes }
 import ./costs { BadNumber, Costs }
 import ./frame { prepare }
 import ./packing { Problem }
-import ./reading { DetectionId, Label, TrackId, can_link }
+import ./reading {
+  DetectionId, Label, TrackId, can_link, has_detection, keeps_track_rules, label_in,
+  was_seen_lately,
+}
 import ./search { best_packing }
 import ./total { Total }
-import ./tree { Tree, growth_of, plant }
+import ./tree {
+  Growth, Tree, growth_of, has_short_gaps, history_is_a_track, history_is_of_nodes, plant,
+  root_is_oldest, takes,
+}
 
 pub type Forest<State: Owned> {
-  max_missed: Size,
+  pub readonly max_missed: Size,
   max_branches: Size,
   // These are in the order of their tracks' first detections, which is also that of their ids.
   trees: List<Tree<State>> = [],
   // The frames that are open are first_open..frame_count.
-  first_open: Size = 0,
+  pub readonly first_open: Size = 0,
   frame_count: Size = 0,
   next_track: TrackId = 0,
   // The latest frame in which a tree had more than max_branches ways to grow.
   last_trimmed: Size? = none,
+  // The labels of every frame so far, settled or not.
+  pub readonly labels: ProofOnly<List<List<Label>>> = proof_only([]),
 }
+  claim @first_open <= @frame_count and @frame_count == @labels.size
+  claim keeps_track_rules(0, @labels, @max_missed)
+  claim every tree in @trees { is_sound(tree, @labels, @first_open, @max_missed) }
+
+  // A settled track has at most one tree, and its id is never given out again.
+  claim every later in 0..@trees.size {
+    every at in 0..later {
+      not @trees[at].is_settled
+        or not @trees[later].is_settled
+        or @trees[at].track != @trees[later].track
+    }
+  }
+  claim every id: DetectionId {
+    if id.frame < @first_open and label_in(0, @labels, id) is some(track) { track < @next_track }
+  }
 
 // Whether a reading is known to be the cheapest of those that agree with what was settled before.
 // One that isn't still keeps every rule about tracks. If several doubts apply, it's the last of
@@ -39,6 +62,8 @@ pub type Certainty =
 data History { tree: Size, node: Size }
 
 pub fn Forest.new(max_missed: Size, max_branches: Size) -> Forest<State> {
+  claim result.max_missed == max_missed and result.first_open == 0 and result.labels.is_empty()
+
   Forest { max_missed, max_branches }
 }
 
@@ -49,45 +74,78 @@ fn Forest.is_complete(self) -> Bool { not (@last_trimmed is some(frame) and fram
 pub fn grow<C: Costs>(edit forest: Forest<C.State>, costs: C, detections: [C.Detection])
     fails BadNumber {
   claim if fails { identical(forest, old forest) }
+  claim forest.max_missed == old forest.max_missed and forest.first_open == old forest.first_open
+  claim if succeeds {
+    forest.labels == old forest.labels + [unlabeled(detections.size)]
+  }
 
   frame = prepare(costs, forest.frame_count, detections)
   growths =
     forest.trees.map(tree => growth_of(tree, costs, frame, forest.max_missed, forest.max_branches))
   var seedlings = List<Tree<C.State>>()
   for index in 0..detections.size {
+    invariant every tree in seedlings {
+      tree.nodes.size == 1
+        and tree.track is none
+        and tree.root().frame == frame.number
+        and tree.root().index < index
+    }
+
     if take plant(costs, frame, index) is some(tree) { seedlings.push(tree) }
   }
 
   if growths.any(growth => growth.is_trimmed) { forest.last_trimmed = frame.number }
-  for at, growth in take growths { forest.trees[at].grow(growth) }
+  spec labels = forest.labels + [unlabeled(detections.size)]
+  spec before = forest.trees
+  spec all_growths = growths
+  for at, growth in take growths {
+    invariant forest.trees.size == before.size
+    invariant every later in at..before.size { identical(forest.trees[later], before[later]) }
+    invariant every done in 0..at {
+      is_sound(forest.trees[done], labels, forest.first_open, forest.max_missed)
+        and forest.trees[done].track == before[done].track
+        and forest.trees[done].is_settled == before[done].is_settled
+    }
+
+    forest.trees[at].grow(growth)
+  }
+
   forest.trees.append(seedlings)
   forest.frame_count += 1
+  prove every id: DetectionId { label_in(0, labels, id) == label_in(0, forest.labels, id) }
+  forest.labels = proof_only(labels)
 }
 
 // Searches for the cheapest set of histories that share no detection, and gives the detections of
 // the open frames their labels from it.
 pub fn Forest.relabel(edit self, edit labels: List<List<Label>>, effort: Size) -> Certainty {
-  claim every at, frame in labels { frame.size == (old labels)[at].size }
+  proved require have_same_sizes(labels, @labels[@first_open..])
+  claim have_same_sizes(labels, old labels) and @labels == (old @labels)[..old @first_open] + labels
+  claim @max_missed == old @max_missed and @first_open == old @first_open
+  claim @is_labeled()
 
   (problem, histories, has_doubtful_gain) = @packing_problem(labels.map(frame => frame.size))
   answer = best_packing(problem, effort)
 
   var choice = Choice(@first_open, labels, @trees.size), is_best = not answer.gave_up
   for name in answer.names {
+    invariant choice.is_true_of(@trees)
+      and choice.first_open == @first_open
+      and have_same_sizes(choice.owners, labels)
+
     if not choice.offer(@trees, histories[name].tree, histories[name].node) { is_best = false }
   }
 
   // A search that was cut short may have left room for more.
-  for history in histories { _ = choice.offer(@trees, history.tree, history.node) }
+  for history in histories {
+    invariant choice.is_true_of(@trees)
+      and choice.first_open == @first_open
+      and have_same_sizes(choice.owners, labels)
 
-  var next_track = @next_track
-  for at, edit tree in @trees {
-    history = choice.histories[at]
-    tree.choose(history else 0, history.map(_ => next_track))
-    if history is not none and not tree.is_settled { next_track += 1 }
+    _ = choice.offer(@trees, history.tree, history.node)
   }
 
-  labels = choice.owners.map(frame => frame.map(owner => @trees[try owner].track))
+  labels = @adopt(choice)
 
   if not is_best {
     :search_cut_short
@@ -100,9 +158,82 @@ pub fn Forest.relabel(edit self, edit labels: List<List<Label>>, effort: Size) -
   }
 }
 
+// Records the choice in the trees, numbers the new tracks, and returns the open frames' labels.
+fn Forest.adopt(edit self, choice: Choice) -> List<List<Label>> {
+  proved require choice.is_true_of(@trees) and choice.first_open == @first_open
+  proved require have_same_sizes(choice.owners, @labels[@first_open..])
+  claim have_same_sizes(result, choice.owners)
+    and @labels == (old @labels)[..old @first_open] + result
+  claim @max_missed == old @max_missed and @first_open == old @first_open
+  claim @is_labeled()
+
+  spec before = @trees
+  var next_track = @next_track
+  for at, edit tree in @trees {
+    invariant next_track >= @next_track
+    invariant every later in at..before.size { identical(@trees[later], before[later]) }
+    invariant every done in 0..at {
+      now = @trees[done]
+      identical(now.nodes, before[done].nodes)
+        and now.is_settled == before[done].is_settled
+        and now.chosen == (choice.histories[done] else 0)
+        and if now.is_settled {
+          now.track == before[done].track
+        } else if now.track is some(track) {
+          @next_track <= track < next_track and choice.histories[done] is not none
+        } else {
+          choice.histories[done] is none
+        }
+    }
+
+    invariant have_different_tracks(@trees[..at])
+
+    history = choice.histories[at]
+    tree.choose(history else 0, history.map(_ => next_track))
+    if history is not none and not tree.is_settled { next_track += 1 }
+  }
+
+  labels = choice.owners.map(frame => frame.map(owner => if owner is some(at) {
+    @trees[at].track
+  } else {
+    none
+  }))
+
+  spec all = @labels[..@first_open] + labels
+  prove every id: DetectionId { has_detection(0, all, id) == has_detection(0, @labels, id) }
+  prove every id: DetectionId {
+    if id.frame < @first_open { label_in(0, all, id) == label_in(0, @labels, id) }
+  }
+
+  prove every id: DetectionId {
+    if id.frame >= @first_open {
+      label_in(0, all, id) == if choice.owner(id) is some(at) { @trees[at].track } else { none }
+    }
+  }
+
+  prove every tree in @trees { is_sound(tree, all, @first_open, @max_missed) }
+  prove every tree in @trees { labels_its_history(tree, all) } by {
+    history_is_of_nodes(tree.nodes, tree.chosen)
+  }
+
+  prove every id: DetectionId {
+    if id.frame >= @first_open and label_in(0, all, id) is some(track) {
+      any tree in @trees { tree.track == track and takes(tree.nodes, tree.chosen, id) }
+    }
+  }
+
+  proof histories_keep_track_rules(@trees, @labels, all, @first_open, @max_missed)
+  @labels = proof_only(all)
+  labels
+}
+
 // The items are the open detections and then the trees, and a candidate's name is its position in
 // the list of histories. It also says whether rounding has left any history's gain in doubt.
 fn Forest.packing_problem(self, frame_sizes: [Size]) -> (Problem<Total>, List<History>, Bool) {
+  claim every history in result.1 {
+    history.tree < @trees.size and history.node < @trees[history.tree].nodes.size
+  }
+
   var first_items = List<Size>(), detection_count = 0
   for size in frame_sizes {
     first_items.push(detection_count)
@@ -138,11 +269,32 @@ fn Forest.packing_problem(self, frame_sizes: [Size]) -> (Problem<Total>, List<Hi
 // Commits to the labels that `relabel` gave the oldest open frame, and drops every history that
 // disagrees with them.
 pub fn Forest.settle(edit self, labels: [Label]) {
-  for edit tree in @trees {
+  proved require @is_labeled() and @first_open < @labels.size and labels == @labels[@first_open]
+  claim @labels == old @labels
+    and @max_missed == old @max_missed
+    and @first_open == old @first_open + 1
+
+  spec before = @trees
+  for at, edit tree in @trees {
+    invariant every later in at..before.size { identical(@trees[later], before[later]) }
+    invariant every done in 0..at {
+      now = @trees[done]
+      now.track == before[done].track
+        and if now.is_settled or now.root().frame > @first_open {
+          is_sound(now, @labels, @first_open + 1, @max_missed)
+        }
+    }
+
+    proof root_is_oldest(tree.nodes)
     if tree.track is not none and tree.root().frame <= @first_open { tree.settle(@first_open) }
   }
 
-  for label in labels {
+  for index, label in labels {
+    invariant @next_track >= old @next_track
+    invariant every done in 0..index {
+      if labels[done] is some(track) { track < @next_track }
+    }
+
     if label is some(track) { @next_track = max(@next_track, track + 1) }
   }
 
@@ -152,4 +304,96 @@ pub fn Forest.settle(edit self, labels: [Label]) {
     tree => tree.root().frame >= @first_open
       or (tree.is_settled and can_link(tree.root().frame, @first_open, @max_missed))
   )
+}
+
+// The claims are written in terms of these definitions, which are never compiled.
+
+// The trees' chosen histories are what the labels say, so a frame can be settled.
+pub spec fn Forest.is_labeled(self) -> Bool {
+  have_different_tracks(@trees) and every tree in @trees { labels_its_history(tree, @labels) }
+}
+
+pub spec fn unlabeled(count: Int) -> [Label] { range_list(0, count).map(_ => none) }
+
+// A tree has only real detections and links that are short enough, and a settled one's root is in
+// its track.
+spec fn is_sound<State: Owned>(
+  tree: Tree<State>,
+  labels: [List<Label>],
+  first_open: Int,
+  max_missed: Int,
+) -> Bool {
+  tree.has_settled_before(first_open)
+    and has_short_gaps(tree.nodes, max_missed)
+    and (every node in tree.nodes { has_detection(0, labels, node.detection) })
+    and (not tree.is_settled or label_in(0, labels, tree.nodes[0].detection) == tree.track)
+}
+
+spec fn labels_its_history<State: Owned>(tree: Tree<State>, labels: [List<Label>]) -> Bool {
+  every id: DetectionId {
+    if tree.track is not none and takes(tree.nodes, tree.chosen, id) {
+      label_in(0, labels, id) == tree.track
+    }
+  }
+}
+
+spec fn have_different_tracks<State: Owned>(trees: [Tree<State>]) -> Bool {
+  every later in 0..trees.size {
+    every at in 0..later {
+      trees[at].track is none or trees[at].track != trees[later].track
+    }
+  }
+}
+
+// If the open frames are given new labels that come from the trees' chosen histories, they keep the
+// rules.
+proof fn histories_keep_track_rules<State: Owned>(
+  trees: [Tree<State>],
+  before: [List<Label>],
+  after: [List<Label>],
+  first_open: Int,
+  max_missed: Int,
+) {
+  require keeps_track_rules(0, before, max_missed), have_different_tracks(trees)
+  require every id: DetectionId {
+    if id.frame < first_open { label_in(0, after, id) == label_in(0, before, id) }
+  }
+
+  require every tree in trees {
+    is_sound(tree, after, first_open, max_missed) and labels_its_history(tree, after)
+  }
+
+  require every id: DetectionId {
+    if id.frame >= first_open and label_in(0, after, id) is some(track) {
+      any tree in trees { tree.track == track and takes(tree.nodes, tree.chosen, id) }
+    }
+  }
+
+  require every tree in trees {
+    every id: DetectionId {
+      tree.is_settled
+        or tree.track is none
+        or id.frame >= first_open
+        or label_in(0, after, id) != tree.track
+    }
+  }
+
+  claim keeps_track_rules(0, after, max_missed)
+
+  prove every tree in trees {
+    every id: DetectionId {
+      every earlier: DetectionId {
+        if tree.track is some(track)
+            and takes(tree.nodes, tree.chosen, id)
+            and id.frame >= first_open
+            and label_in(0, after, earlier) == track
+            and earlier != id
+            and earlier.frame <= id.frame {
+          earlier.frame < id.frame and was_seen_lately(0, after, track, id.frame, max_missed)
+        }
+      }
+    }
+  } by {
+    history_is_a_track(tree.nodes, tree.chosen, max_missed)
+  }
 }

@@ -124,3 +124,31 @@ pub spec fn is_track(ids: [DetectionId], max_missed: Int) -> Bool {
     })
     and every at in 1..ids.size { ids[at].frame - ids[at - 1].frame - 1 <= max_missed }
 }
+
+// No track has two detections in one frame, and each of a track's detections but its first is in
+// reach of another.
+pub spec fn keeps_track_rules(first_frame: Int, frames: [List<Label>], max_missed: Int) -> Bool {
+  every id: DetectionId {
+    every earlier: DetectionId {
+      if label_in(first_frame, frames, id) is some(track)
+          and label_in(first_frame, frames, earlier) == track
+          and earlier != id
+          and earlier.frame <= id.frame {
+        earlier.frame < id.frame
+          and was_seen_lately(first_frame, frames, track, id.frame, max_missed)
+      }
+    }
+  }
+}
+
+pub spec fn was_seen_lately(
+  first_frame: Int,
+  frames: [List<Label>],
+  track: TrackId,
+  frame: Int,
+  max_missed: Int,
+) -> Bool {
+  any last: DetectionId {
+    label_in(first_frame, frames, last) == track and 0 <= frame - last.frame - 1 <= max_missed
+  }
+}

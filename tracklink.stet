@@ -44,6 +44,9 @@ pub type Tracker<C: Costs> {
 }
   claim @settled.first_frame == 0 and @settled.max_missed == @settings.max_missed
 
+  claim @forest.labels == @settled.labels + @open
+  claim @forest.first_open == @settled.labels.size and @forest.max_missed == @settings.max_missed
+
   // A frame is settled exactly when its delay is over.
   claim @open.size == min(@settled.labels.size + @open.size, @settings.delay)
 

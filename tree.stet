@@ -162,7 +162,12 @@ fn Node.missed_before(self, frame: Size) -> Size { frame - @detection.frame - 1 
 
 pub fn Tree.grow(edit self, take growth: Growth<State>) {
   proved require growth.is_rooted_in(@nodes)
-  claim @track == old @track and @is_settled == old @is_settled and @root() == (old self).root()
+  claim @track == old @track and @is_settled == old @is_settled
+  claim @nodes.size == old @nodes.size + growth.sprouts.size
+  claim every at, node in @nodes {
+    was = (old @nodes + growth.sprouts)[at]
+    node.parent == was.parent and node.detection == was.detection
+  }
 
   for at, cost in growth.missed_costs { @nodes[at].missed_cost = cost }
   @nodes.append(take growth.sprouts)
@@ -183,6 +188,8 @@ pub fn Tree.gains(self, newest_frame: Size, max_missed: Size) -> List<Total> {
 // The histories that could be in a cheapest reading. One that gains no more than a beginning of
 // itself is left out, since that needs fewer detections.
 pub fn Tree.worthwhile_histories(self, gains: [Total]) -> List<Size> {
+  claim every history in result { history < @nodes.size }
+
   var histories = List<Size>(), best_gains = List<Total>()
   for at, node in @nodes {
     to_beat = if node.parent is some(parent) { best_gains[parent] } else { Total(0.0) }
@@ -236,7 +243,7 @@ pub fn Tree.list_open_detections(self, history: Size, edit ids: List<DetectionId
 
     invariant every id in ids { id.frame > @root().frame }
 
-    proof root_is_oldest(@nodes, at)
+    proof root_is_oldest(@nodes)
     ids.push(@nodes[at].detection)
     at = parent
   }
@@ -247,6 +254,8 @@ pub fn Tree.list_open_detections(self, history: Size, edit ids: List<DetectionId
 // Records what a search decided. The track is only for a tree that isn't settled.
 pub fn Tree.choose(edit self, history: Size, track: TrackId?) {
   require history < @nodes.size
+  claim @chosen == history and @track == if old @is_settled { old @track } else { track }
+  claim @is_settled == old @is_settled and identical(@nodes, old @nodes)
 
   @chosen = history
   if not @is_settled { @track = track }
@@ -398,12 +407,9 @@ pub spec fn Tree.has_settled_before(self, frame: Int) -> Bool {
     and every at in 1..@nodes.size { @nodes[at].detection.frame >= frame }
 }
 
-pub proof fn root_is_oldest<State: Owned>(nodes: [Node<State>], at: Int) {
-  require is_tree(nodes), 0 <= at < nodes.size
-  claim at == 0 or nodes[0].detection.frame < nodes[at].detection.frame
-  decreases at
-
-  if nodes[at].parent is some(parent) { root_is_oldest(nodes, parent) }
+pub proof fn root_is_oldest<State: Owned>(nodes: [Node<State>]) {
+  require is_tree(nodes)
+  claim every at in 1..nodes.size { nodes[0].detection.frame < nodes[at].detection.frame }
 }
 
 // A history's detections belong to its nodes, and include the root's.
