@@ -29,6 +29,10 @@ pub type Reading {
     every id in ids { @has(id) and @label(id) == track }
   }
 
+  claim every id: DetectionId {
+    if @label(id) is some(track) { @tracks.has(track) and @tracks[track].has(id) }
+  }
+
   // No track takes two detections from one frame, or bridges too many missed frames.
   claim every _, ids in @tracks { is_track(ids, @max_missed) }
 
@@ -40,43 +44,53 @@ internal fn Reading.new(first_frame: Size, max_missed: Size) -> Reading {
 pub fn Reading.end_frame(self) -> Int { @first_frame + @labels.size }
 
 // Adds the next frame, given a label for each of its detections. A label that hasn't been used
-// before starts a track. It panics on a label that would break a track's rules.
+// before starts a track.
 internal fn Reading.add_frame(edit self, labels: [Label]) {
+  proved require keeps_track_rules(@first_frame, @labels + [labels], @max_missed)
   claim @labels == old @labels + [labels]
   claim @first_frame == old @first_frame and @max_missed == old @max_missed
   claim @extends(old self)
 
+  spec before = self
   @labels.push([])
-  for label in labels { @add_detection(label) }
+  for index, label in labels {
+    invariant @labels == before.labels + [labels[..index]] and @extends(before)
+    invariant @first_frame == before.first_frame and @max_missed == before.max_missed
+
+    id = DetectionId { frame: @end_frame() - 1, index }
+    proof label_can_be_added(self, before.labels + [labels], id)
+    @add_detection(id, label)
+  }
 }
 
 internal fn Reading.add_frames(edit self, frames: [List<Label>]) {
+  proved require keeps_track_rules(@first_frame, @labels + frames, @max_missed)
   claim @labels == old @labels + frames
   claim @first_frame == old @first_frame and @max_missed == old @max_missed
   claim @extends(old self)
 
   spec before = self
-  for labels in frames {
-    invariant @extends(before)
+  for done, labels in frames {
+    invariant @labels == before.labels + frames[..done] and @extends(before)
+    invariant @first_frame == before.first_frame and @max_missed == before.max_missed
 
+    proof first_frames_keep_track_rules(
+      @first_frame,
+      @labels + [labels],
+      frames[done + 1..],
+      @max_missed,
+    )
     @add_frame(labels)
   }
 }
 
-fn Reading.add_detection(edit self, label: Label) {
-  require @labels.size > 0
+fn Reading.add_detection(edit self, id: DetectionId, label: Label) {
+  proved require @labels.last() is some(labels) and id.index == labels.size
+  proved require id.frame == @first_frame + @labels.size - 1 and @can_take(label, id.frame)
 
-  edit labels = @labels[@labels.size - 1]
-  id = DetectionId { frame: @first_frame + @labels.size - 1, index: labels.size }
-  labels.push(label)
-
+  @labels[@labels.size - 1].push(label)
   track = label else return @noise.push(id)
-  edit ids = @tracks.get_or_insert(track, [])
-  if ids.last() is some(last) and not can_link(last.frame, id.frame, @max_missed) {
-    panic("a track can't take a detection from this frame")
-  }
-
-  ids.push(id)
+  @tracks.get_or_insert(track, []).push(id)
 }
 
 // Whether a track that was last seen in one frame may next be seen in the other.
@@ -150,5 +164,84 @@ pub spec fn was_seen_lately(
 ) -> Bool {
   any last: DetectionId {
     label_in(first_frame, frames, last) == track and 0 <= frame - last.frame - 1 <= max_missed
+  }
+}
+
+// Whether a detection in this frame may have this label, given the track's last detection so far.
+spec fn Reading.can_take(self, label: Label, frame: Int) -> Bool {
+  if label is some(track) and @tracks.has(track) and @tracks[track].last() is some(last) {
+    0 <= frame - last.frame - 1 <= @max_missed
+  } else {
+    true
+  }
+}
+
+// A reading that has all the labels before one detection's can take that one too.
+proof fn label_can_be_added(reading: Reading, frames: [List<Label>], next: DetectionId) {
+  require keeps_track_rules(reading.first_frame, frames, reading.max_missed)
+  require every id: DetectionId {
+    reading.label(id)
+      == if id.frame < next.frame or (id.frame == next.frame and id.index < next.index) {
+        label_in(reading.first_frame, frames, id)
+      } else {
+        none
+      }
+  }
+
+  claim reading.can_take(label_in(reading.first_frame, frames, next), next.frame)
+}
+
+pub proof fn first_frames_keep_track_rules(
+  first_frame: Int,
+  frames: [List<Label>],
+  rest: [List<Label>],
+  max_missed: Int,
+) {
+  require keeps_track_rules(first_frame, frames + rest, max_missed)
+  claim keeps_track_rules(first_frame, frames, max_missed)
+
+  prove every id: DetectionId {
+    label_in(first_frame, frames, id)
+      == if id.frame < first_frame + frames.size {
+        label_in(first_frame, frames + rest, id)
+      } else {
+        none
+      }
+  }
+}
+
+pub proof fn last_frames_keep_track_rules(
+  frames: [List<Label>],
+  rest: [List<Label>],
+  max_missed: Int,
+) {
+  require keeps_track_rules(0, frames + rest, max_missed)
+  claim keeps_track_rules(frames.size, rest, max_missed)
+
+  prove every id: DetectionId {
+    label_in(frames.size, rest, id)
+      == if id.frame >= frames.size { label_in(0, frames + rest, id) } else { none }
+  }
+}
+
+// Every track that's in both readings has a gap between them that's short enough.
+pub spec fn Reading.continues(self, earlier: Reading) -> Bool {
+  every track, ids in @tracks {
+    if earlier.tracks.has(track)
+        and earlier.tracks[track].last() is some(last)
+        and ids.first() is some(next) {
+      0 <= next.frame - last.frame - 1 <= @max_missed
+    }
+  }
+}
+
+pub proof fn later_reading_continues(earlier: Reading, later: Reading) {
+  require earlier.first_frame == 0, later.first_frame == earlier.labels.size
+  require keeps_track_rules(0, earlier.labels + later.labels, later.max_missed)
+  claim later.continues(earlier)
+
+  prove every id: DetectionId {
+    label_in(0, earlier.labels + later.labels, id)
+      == if id.frame < later.first_frame { earlier.label(id) } else { later.label(id) }
   }
 }

@@ -8,7 +8,9 @@ pub module
 
 import ./costs as costs_module
 import ./forest as forest_module { Forest, grow }
-import ./reading as reading_module
+import ./reading as reading_module {
+  first_frames_keep_track_rules, last_frames_keep_track_rules, later_reading_continues,
+}
 
 pub trait Costs = costs_module.Costs
 pub type BadNumber = costs_module.BadNumber
@@ -81,6 +83,7 @@ pub fn Tracker.add_frame(edit self, detections: [C.Detection]) -> Certainty fail
 
   if @open.size > @settings.delay {
     oldest = @open.remove(0)
+    proof first_frames_keep_track_rules(0, @settled.labels + [oldest], @open, @settings.max_missed)
     @settled.add_frame(oldest)
     @forest.settle(oldest)
   }
@@ -92,13 +95,15 @@ pub fn Tracker.add_frame(edit self, detections: [C.Detection]) -> Certainty fail
 // track whose id is also in `settled` continues that one. Other ids may change too.
 pub fn Tracker.tentative(self) -> Reading {
   claim result.first_frame == @settled.labels.size and result.labels == @open
-  claim result.max_missed == @settings.max_missed
+  claim result.max_missed == @settings.max_missed and result.continues(@settled)
   claim every id: DetectionId {
     @settled.times_listed(id) + result.times_listed(id) == times_given(@frame_sizes(), id)
   }
 
   var reading = Reading.new(@settled.end_frame(), @settings.max_missed)
+  proof last_frames_keep_track_rules(@settled.labels, @open, @settings.max_missed)
   reading.add_frames(@open)
+  proof later_reading_continues(@settled, reading)
   reading
 }
 
