@@ -29,7 +29,7 @@ pub fn Choice.new(first_open: Size, frames: [List<Label>], tree_count: Size) -> 
 
 // Takes a history of the tree at this position, unless the tree has one already or a rival has one
 // of its detections. Returns whether it did.
-pub fn Choice.offer<State: Owned>(
+internal fn Choice.offer<State: Owned>(
   edit self,
   trees: [Tree<State>],
   at: Size,

@@ -80,8 +80,16 @@ pub fn grow<C: Costs>(edit forest: Forest<C.State>, costs: C, detections: [C.Det
   }
 
   frame = prepare(costs, forest.frame_count, detections)
-  growths =
-    forest.trees.map(tree => growth_of(tree, costs, frame, forest.max_missed, forest.max_branches))
+  var growths = List<Growth<C.State>>()
+  for at, tree in forest.trees {
+    invariant growths.size == at
+    invariant every done in 0..at {
+      growths[done].fits(forest.trees[done].nodes, frame.number, detections.size, forest.max_missed)
+    }
+
+    growths.push(growth_of(tree, costs, frame, forest.max_missed, forest.max_branches))
+  }
+
   var seedlings = List<Tree<C.State>>()
   for index in 0..detections.size {
     invariant every tree in seedlings {
@@ -118,7 +126,7 @@ pub fn grow<C: Costs>(edit forest: Forest<C.State>, costs: C, detections: [C.Det
 
 // Searches for the cheapest set of histories that share no detection, and gives the detections of
 // the open frames their labels from it.
-pub fn Forest.relabel(edit self, edit labels: List<List<Label>>, effort: Size) -> Certainty {
+internal fn Forest.relabel(edit self, edit labels: List<List<Label>>, effort: Size) -> Certainty {
   proved require have_same_sizes(labels, @labels[@first_open..])
   claim have_same_sizes(labels, old labels) and @labels == (old @labels)[..old @first_open] + labels
   claim @max_missed == old @max_missed and @first_open == old @first_open
@@ -268,7 +276,7 @@ fn Forest.packing_problem(self, frame_sizes: [Size]) -> (Problem<Total>, List<Hi
 
 // Commits to the labels that `relabel` gave the oldest open frame, and drops every history that
 // disagrees with them.
-pub fn Forest.settle(edit self, labels: [Label]) {
+internal fn Forest.settle(edit self, labels: [Label]) {
   proved require @is_labeled() and @first_open < @labels.size and labels == @labels[@first_open]
   claim @labels == old @labels
     and @max_missed == old @max_missed

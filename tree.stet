@@ -160,7 +160,7 @@ fn sprout<C: Costs>(
 
 fn Node.missed_before(self, frame: Size) -> Size { frame - @detection.frame - 1 }
 
-pub fn Tree.grow(edit self, take growth: Growth<State>) {
+internal fn Tree.grow(edit self, take growth: Growth<State>) {
   proved require growth.is_rooted_in(@nodes)
   claim @track == old @track and @is_settled == old @is_settled
   claim @nodes.size == old @nodes.size + growth.sprouts.size
@@ -263,7 +263,7 @@ pub fn Tree.choose(edit self, history: Size, track: TrackId?) {
 
 // Commits to what the chosen history takes from the oldest open frame, and drops the histories that
 // disagree. If that's nothing, whether the track was missed or had ended is left open.
-pub fn Tree.settle(edit self, frame: Size) {
+internal fn Tree.settle(edit self, frame: Size) {
   proved require @track is not none and @root().frame <= frame
   claim never panics
   claim @is_settled and @track == old @track

@@ -1,0 +1,35 @@
+#!/bin/sh
+# Adds the package to a new program, which is README.md's example with a claim of its own. That has
+# to print what README.md says, and the package's proofs have to go through for its costs. A
+# `proved require` on a pub function, for one, would be left for every importer to prove.
+set -eu
+
+package=$PWD
+work=$(mktemp -d)
+trap 'rm -rf "$work"' EXIT
+
+readme_block() { awk -v start="\`\`\`$1" '/^```/ { inside = $0 == start; next } inside' "$package/README.md"; }
+
+stet new "$work/app" tool empty > /dev/null
+cd "$work/app"
+rm -f src/*.tests
+stet add "$package" local/tracklink > /dev/null
+
+readme_block stet > src/main.stet
+readme_block text > expected.txt
+stet run > printed.txt
+diff expected.txt printed.txt
+
+cat >> src/main.stet <<'END'
+
+pub fn tracks_of(frames: [List<F64>]) -> Map<Size, List<tracklink.DetectionId>> {
+  claim if succeeds {
+    every _, ids in result {
+      every at in 1..ids.size { 1 <= ids[at].frame - ids[at - 1].frame <= 2 }
+    }
+  }
+
+  link(frames, Voices {}, Settings { max_missed: 1 }).0.tracks
+}
+END
+stet prove --thorough
