@@ -43,6 +43,9 @@ internal fn Choice.offer<State: Owned>(
   claim @histories
     == if result { (old @histories).with_item_at(at, history) } else { old @histories }
   claim result == not (old self).is_in_the_way(trees, at, history)
+  claim every id: DetectionId {
+    (old self).owner(id) is none or @owner(id) == (old self).owner(id)
+  }
 
   if @histories[at] is not none { return false }
   trees[at].list_open_detections(history, edit @ids)

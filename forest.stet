@@ -11,8 +11,8 @@ import ./reading {
 import ./search { best_packing }
 import ./total { Total }
 import ./tree {
-  Growth, Tree, growth_of, has_short_gaps, history_is_a_track, history_is_of_nodes, plant,
-  root_is_oldest, takes,
+  Growth, begins, saving_alone, Tree, growth_of, has_short_gaps, history_is_a_track,
+  history_is_of_nodes, plant, root_is_oldest, takes,
 }
 
 pub type Forest<State: Owned> {
@@ -79,6 +79,14 @@ pub fn grow<C: Costs>(edit forest: Forest<C.State>, costs: C, detections: [C.Det
     forest.labels == old forest.labels + [unlabeled(detections.size)]
   }
 
+  claim if succeeds {
+    every index, detection in detections {
+      if saving_alone(costs, detection, costs.noise_cost(detection)).exceeds(Total(0.0)) {
+        forest.has_start_that_gains(old forest.labels.size, index)
+      }
+    }
+  }
+
   frame = prepare(costs, forest.frame_count, detections)
   var growths = List<Growth<C.State>>()
   for at, tree in forest.trees {
@@ -97,6 +105,14 @@ pub fn grow<C: Costs>(edit forest: Forest<C.State>, costs: C, detections: [C.Det
         and tree.track is none
         and tree.root().frame == frame.number
         and tree.root().index < index
+    }
+
+    invariant every done in 0..index {
+      if saving_alone(costs, detections[done], frame.noise_costs[done]).exceeds(Total(0.0)) {
+        any tree in seedlings {
+          is_start_that_gains(tree, frame.number, done, forest.max_missed)
+        }
+      }
     }
 
     if take plant(costs, frame, index) is some(tree) { seedlings.push(tree) }
@@ -132,11 +148,28 @@ internal fn Forest.relabel(edit self, edit labels: List<List<Label>>, effort: Si
   claim @max_missed == old @max_missed and @first_open == old @first_open
   claim @is_labeled()
 
+  // A history that would save something is only passed over for another.
+  claim every tree in @trees {
+    every at in 0..tree.nodes.size {
+      if tree.gain(at, @labels.size - 1, @max_missed).exceeds(Total(0.0)) {
+        tree.chosen != 0 or @has_labeled_detection(tree, at)
+      }
+    }
+  }
+
+  claim every index: Size {
+    if (old self).has_start_that_gains(old @labels.size - 1, index)
+        and old @first_open < old @labels.size {
+      index < labels[labels.size - 1].size and labels[labels.size - 1][index] is not none
+    }
+  }
+
   (problem, histories, has_doubtful_gain) = @packing_problem(labels.map(frame => frame.size))
   answer = best_packing(problem, effort)
 
   var choice = Choice(@first_open, labels, @trees.size), is_best = not answer.gave_up
   for name in answer.names {
+    invariant every at, tree in @trees { not tree.is_settled or choice.histories[at] != 0 }
     invariant choice.is_true_of(@trees)
       and choice.first_open == @first_open
       and have_same_sizes(choice.owners, labels)
@@ -145,12 +178,37 @@ internal fn Forest.relabel(edit self, edit labels: List<List<Label>>, effort: Si
   }
 
   // A search that was cut short may have left room for more.
-  for history in histories {
+  for done, history in histories {
+    invariant every each in histories[..done] { choice.is_in_the_way(@trees, each.tree, each.node) }
+    invariant every at, tree in @trees { not tree.is_settled or choice.histories[at] != 0 }
     invariant choice.is_true_of(@trees)
       and choice.first_open == @first_open
       and have_same_sizes(choice.owners, labels)
 
     _ = choice.offer(@trees, history.tree, history.node)
+  }
+
+  spec trees = @trees
+  prove every at, tree in trees {
+    every node in 0..tree.nodes.size {
+      if tree.gain(node, @labels.size - 1, @max_missed).exceeds(Total(0.0)) {
+        choice.is_in_the_way(trees, at, node)
+      }
+    }
+  }
+
+  prove every at, tree in trees {
+    if choice.histories[at] is not none and not tree.is_settled {
+      choice.owner(tree.nodes[0].detection) is not none
+    }
+  } by {
+    history_is_of_nodes(tree.nodes, choice.histories[at] else 0)
+  }
+
+  prove every tree in trees {
+    every node in 0..tree.nodes.size { takes(tree.nodes, node, tree.nodes[0].detection) }
+  } by {
+    history_is_of_nodes(tree.nodes, node)
   }
 
   labels = @adopt(choice)
@@ -174,6 +232,19 @@ fn Forest.adopt(edit self, choice: Choice) -> List<List<Label>> {
     and @labels == (old @labels)[..old @first_open] + result
   claim @max_missed == old @max_missed and @first_open == old @first_open
   claim @is_labeled()
+  claim @trees.size == old @trees.size
+  claim every at, tree in @trees {
+    was = (old @trees)[at]
+    identical(tree.nodes, was.nodes)
+      and tree.is_settled == was.is_settled
+      and tree.chosen == (choice.histories[at] else 0)
+  }
+
+  claim every id: DetectionId {
+    if choice.owner(id) is not none {
+      id.frame >= @first_open and label_in(0, @labels, id) is not none
+    }
+  }
 
   spec before = @trees
   var next_track = @next_track
@@ -239,6 +310,11 @@ fn Forest.adopt(edit self, choice: Choice) -> List<List<Label>> {
 // the list of histories. It also says whether rounding has left any history's gain in doubt.
 fn Forest.packing_problem(self, frame_sizes: [Size]) -> (Problem<Total>, List<History>, Bool) {
   claim every history in result.1 {
+    history.tree < @trees.size and (history.node > 0 or not @trees[history.tree].is_settled)
+  }
+
+  claim every at in 0..@trees.size { @has_gainful_histories(result.1, at) }
+  claim every history in result.1 {
     history.tree < @trees.size and history.node < @trees[history.tree].nodes.size
   }
 
@@ -254,9 +330,22 @@ fn Forest.packing_problem(self, frame_sizes: [Size]) -> (Problem<Total>, List<Hi
   var items = List<u32>()
   var has_doubtful_gain = false
   for at, tree in @trees {
+    invariant every history in histories {
+      history.tree < at
+        and history.node < @trees[history.tree].nodes.size
+        and (history.node > 0 or not @trees[history.tree].is_settled)
+    }
+
+    invariant every done in 0..at { @has_gainful_histories(histories, done) }
+
     gains = tree.gains(@frame_count - 1, @max_missed)
     if gains.any(gain => gain.is_doubtful_gain()) { has_doubtful_gain = true }
-    for node in tree.worthwhile_histories(gains) {
+    worthwhile = tree.worthwhile_histories(gains)
+    spec before = histories
+    for done, node in worthwhile {
+      invariant histories
+        == before + worthwhile[..done].map(each => History { tree: at, node: each })
+
       items.clear()
 
       // Histories of a track that isn't settled already compete for its first detection.
@@ -404,4 +493,42 @@ proof fn histories_keep_track_rules<State: Owned>(
   } by {
     history_is_a_track(tree.nodes, tree.chosen, max_missed)
   }
+}
+
+// Whether the list has a beginning of each of a tree's histories that gains something.
+spec fn Forest.has_gainful_histories(self, histories: [History], at: Int) -> Bool {
+  tree = @trees.get(at) else return true
+  every node in 0..tree.nodes.size {
+    if tree.gain(node, @labels.size - 1, @max_missed).exceeds(Total(0.0)) {
+      any history in histories {
+        history.tree == at and begins(tree.nodes, history.node, node)
+      }
+    }
+  }
+}
+
+// Whether one of a history's open detections is in some track.
+spec fn Forest.has_labeled_detection(self, tree: Tree<State>, history: Int) -> Bool {
+  any id: DetectionId {
+    takes(tree.nodes, history, id)
+      and id.frame >= @first_open
+      and label_in(0, @labels, id) is not none
+  }
+}
+
+// Whether a tree has nothing but this detection, and gains by taking it.
+pub spec fn Forest.has_start_that_gains(self, frame: Int, index: Int) -> Bool {
+  any tree in @trees { is_start_that_gains(tree, frame, index, @max_missed) }
+}
+
+spec fn is_start_that_gains<State: Owned>(
+  tree: Tree<State>,
+  frame: Int,
+  index: Int,
+  max_missed: Int,
+) -> Bool {
+  tree.nodes is [root]
+    and root.detection.frame == frame
+    and root.detection.index == index
+    and tree.gain(0, frame, max_missed).exceeds(Total(0.0))
 }

@@ -20,6 +20,12 @@ pub fn prepare<C: Costs>(costs: C, number: Size, detections: [C.Detection]) -> F
     result.number == number and identical(result.detections, detections)
   }
 
+  claim if succeeds {
+    result.noise_costs.size == detections.size and every index, detection in detections {
+      identical(result.noise_costs[index], costs.noise_cost(detection))
+    }
+  }
+
   var noise_costs = List<F64>(), places = List<Place>()
   for index, detection in detections {
     id = DetectionId { frame: number, index }

@@ -11,6 +11,8 @@ import ./forest as forest_module { Forest, grow }
 import ./reading as reading_module {
   first_frames_keep_track_rules, last_frames_keep_track_rules, later_reading_continues,
 }
+import ./total { Total }
+import ./tree { saving_alone }
 
 pub trait Costs = costs_module.Costs
 pub type BadNumber = costs_module.BadNumber
@@ -75,6 +77,15 @@ pub fn Tracker.add_frame(edit self, detections: [C.Detection]) -> Certainty fail
   claim if fails { identical(self, old self) }
   claim if succeeds {
     @frame_sizes() == (old self).frame_sizes() + [detections.size]
+  }
+
+  // A detection isn't left as noise if it's cheaper as a track of its own.
+  claim if succeeds {
+    every index, detection in detections {
+      if saving_alone(@costs, detection, @costs.noise_cost(detection)).exceeds(Total(0.0)) {
+        (@settled.labels + @open)[(old self).frame_sizes().size][index] is not none
+      }
+    }
   }
 
   grow(edit @forest, @costs, detections)

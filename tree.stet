@@ -53,6 +53,19 @@ pub fn plant<C: Costs>(costs: C, frame: Frame<C.Detection>, index: Size) -> Tree
       and tree.root() == DetectionId { frame: frame.number, index }
   }
 
+  claim if succeeds {
+    (result is none) == (costs.start_cost(frame.detections[index]) is none)
+  }
+
+  claim if succeeds and result is some(tree) {
+    every max_missed: Size {
+      identical(
+        tree.gain(0, frame.number, max_missed),
+        saving_alone(costs, frame.detections[index], frame.noise_costs[index]),
+      )
+    }
+  }
+
   detection = DetectionId { frame: frame.number, index }
   cost = checked(try costs.start_cost(frame.detections[index]), :start_cost, detection)
   state = costs.first_state(frame.detections[index])
@@ -176,10 +189,14 @@ internal fn Tree.grow(edit self, take growth: Growth<State>) {
 // What each history gains up to the end of this frame over choosing none, which leaves its open
 // detections as noise and a settled track at its root.
 pub fn Tree.gains(self, newest_frame: Size, max_missed: Size) -> List<Total> {
+  claim result.size == @nodes.size
+  claim every at, gain in result { identical(gain, @gain(at, newest_frame, max_missed)) }
+
   var gains = @savings(newest_frame, max_missed)
   if @is_settled {
     baseline = gains[0]
     for edit gain in gains { gain = gain.minus(baseline) }
+    gains[0] = Total(0.0)
   }
 
   gains
@@ -189,9 +206,22 @@ pub fn Tree.gains(self, newest_frame: Size, max_missed: Size) -> List<Total> {
 // itself is left out, since that needs fewer detections.
 pub fn Tree.worthwhile_histories(self, gains: [Total]) -> List<Size> {
   claim every history in result { history < @nodes.size }
+  claim if result.has(0) { gains[0].exceeds(Total(0.0)) }
+  claim every at in 0..@nodes.size {
+    if gains[at].exceeds(Total(0.0)) {
+      any history in result { begins(@nodes, history, at) }
+    }
+  }
 
   var histories = List<Size>(), best_gains = List<Total>()
   for at, node in @nodes {
+    invariant best_gains.size == at and every history in histories { history < at }
+    invariant if histories.has(0) { gains[0].exceeds(Total(0.0)) }
+    invariant every done in 0..at {
+      (identical(best_gains[done], Total(0.0)) and not gains[done].exceeds(Total(0.0)))
+        or any history in histories { begins(@nodes, history, done) }
+    }
+
     to_beat = if node.parent is some(parent) { best_gains[parent] } else { Total(0.0) }
     is_worthwhile = gains[at].exceeds(to_beat)
     best_gains.push(if is_worthwhile { gains[at] } else { to_beat })
@@ -204,6 +234,11 @@ pub fn Tree.worthwhile_histories(self, gains: [Total]) -> List<Size> {
 // What each history saves up to the end of this frame, compared with leaving its detections as
 // noise.
 fn Tree.savings(self, newest_frame: Size, max_missed: Size) -> List<Total> {
+  claim result.size == @nodes.size
+  claim every at, saving in result {
+    identical(saving, saving_of(@nodes, at, newest_frame, max_missed))
+  }
+
   var savings = @savings_of_links()
   for at, node in @nodes {
     // A track that may yet be seen again has either ended or gone unseen, whichever is cheaper.
@@ -217,6 +252,9 @@ fn Tree.savings(self, newest_frame: Size, max_missed: Size) -> List<Total> {
 }
 
 fn Tree.savings_of_links(self) -> List<Total> {
+  claim result.size == @nodes.size
+  claim every at, saving in result { identical(saving, saving_of_links(@nodes, at)) }
+
   var savings = List<Total>()
   savings.reserve(@nodes.size)
   for node in @nodes {
@@ -458,4 +496,55 @@ pub proof fn history_is_a_track<State: Owned>(nodes: [Node<State>], history: Int
     history_is_a_track(nodes, parent, max_missed)
     prove takes(nodes, history, nodes[parent].detection)
   }
+}
+
+// Whether all of one history's detections are in another.
+pub spec fn begins<State: Owned>(nodes: [Node<State>], start: Int, history: Int) -> Bool {
+  every id: DetectionId {
+    if takes(nodes, start, id) { takes(nodes, history, id) }
+  }
+}
+
+// What a history gains over choosing none.
+pub spec fn Tree.gain(self, history: Int, newest_frame: Int, max_missed: Int) -> Total {
+  saving = saving_of(@nodes, history, newest_frame, max_missed)
+  if not @is_settled {
+    saving
+  } else if history == 0 {
+    Total(0.0)
+  } else {
+    saving.minus(saving_of(@nodes, 0, newest_frame, max_missed))
+  }
+}
+
+spec fn saving_of<State: Owned>(
+  nodes: [Node<State>],
+  history: Int,
+  newest_frame: Int,
+  max_missed: Int,
+) -> Total {
+  node = nodes.get(history) else return Total(0.0)
+  ending = Total(node.end_cost)
+  may_return = 0 <= newest_frame - node.detection.frame <= max_missed
+  saving_of_links(nodes, history)
+    .minus(if may_return { node.missed_cost.least(ending) } else { ending })
+}
+
+spec fn saving_of_links<State: Owned>(nodes: [Node<State>], history: Int) -> Total {
+  decreases max(history, 0)
+
+  node = nodes.get(history) else return Total(0.0)
+  if node.parent is some(parent) and parent < history {
+    saving_of_links(nodes, parent).plus(node.saving)
+  } else {
+    node.saving
+  }
+}
+
+// What a detection in the newest frame saves as a track of its own, or 0 if it can't start one. The
+// track only pays for ending if that's less than nothing.
+pub spec fn saving_alone<C: Costs>(costs: C, detection: C.Detection, noise_cost: F64) -> Total {
+  start_cost = costs.start_cost(detection) else return Total(0.0)
+  ending = Total(0.0).least(Total(costs.end_cost(costs.first_state(detection))))
+  Total(noise_cost).minus(Total(start_cost)).minus(ending)
 }
