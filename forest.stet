@@ -11,7 +11,7 @@ import ./reading {
 import ./search { best_packing }
 import ./total { Total }
 import ./tree {
-  Growth, begins, saving_alone, Tree, growth_of, has_short_gaps, history_is_a_track,
+  Growth, is_allowed, begins, saving_alone, Tree, growth_of, has_short_gaps, history_is_a_track,
   history_is_of_nodes, plant, root_is_oldest, takes,
 }
 
@@ -87,10 +87,34 @@ pub fn grow<C: Costs>(edit forest: Forest<C.State>, costs: C, detections: [C.Det
     }
   }
 
+  // Unless histories are dropped, each one grows by every link that the costs allow.
+  claim if succeeds and forest.is_complete() {
+    every at, tree in old forest.trees {
+      every parent, node in tree.nodes {
+        every index, detection in detections {
+          if is_allowed(costs, node, old forest.frame_count, detection, forest.max_missed) {
+            forest.has_child(at, parent, DetectionId { frame: old forest.frame_count, index })
+          }
+        }
+      }
+    }
+  }
+
   frame = prepare(costs, forest.frame_count, detections)
   var growths = List<Growth<C.State>>()
   for at, tree in forest.trees {
     invariant growths.size == at
+    invariant every done, growth in growths {
+      every parent, node in forest.trees[done].nodes {
+        every index, detection in detections {
+          if not growth.is_trimmed
+              and is_allowed(costs, node, frame.number, detection, forest.max_missed) {
+            growth.has_sprout(parent, index)
+          }
+        }
+      }
+    }
+
     invariant every done in 0..at {
       growths[done].fits(forest.trees[done].nodes, frame.number, detections.size, forest.max_missed)
     }
@@ -124,6 +148,18 @@ pub fn grow<C: Costs>(edit forest: Forest<C.State>, costs: C, detections: [C.Det
   spec all_growths = growths
   for at, growth in take growths {
     invariant forest.trees.size == before.size
+    invariant every done in 0..at {
+      every parent in 0..before[done].nodes.size {
+        every index in 0..detections.size {
+          if all_growths[done].has_sprout(parent, index) {
+            any node in forest.trees[done].nodes {
+              node.parent == parent and node.detection == DetectionId { frame: frame.number, index }
+            }
+          }
+        }
+      }
+    }
+
     invariant every later in at..before.size { identical(forest.trees[later], before[later]) }
     invariant every done in 0..at {
       is_sound(forest.trees[done], labels, forest.first_open, forest.max_missed)
@@ -147,6 +183,7 @@ internal fn Forest.relabel(edit self, edit labels: List<List<Label>>, effort: Si
   claim have_same_sizes(labels, old labels) and @labels == (old @labels)[..old @first_open] + labels
   claim @max_missed == old @max_missed and @first_open == old @first_open
   claim @is_labeled()
+  claim if result is :cheapest | :costs_rounded { @is_complete() }
 
   // A history that would save something is only passed over for another.
   claim every tree in @trees {
@@ -232,7 +269,7 @@ fn Forest.adopt(edit self, choice: Choice) -> List<List<Label>> {
     and @labels == (old @labels)[..old @first_open] + result
   claim @max_missed == old @max_missed and @first_open == old @first_open
   claim @is_labeled()
-  claim @trees.size == old @trees.size
+  claim @trees.size == old @trees.size and @last_trimmed == old @last_trimmed
   claim every at, tree in @trees {
     was = (old @trees)[at]
     identical(tree.nodes, was.nodes)
@@ -531,4 +568,9 @@ spec fn is_start_that_gains<State: Owned>(
     and root.detection.frame == frame
     and root.detection.index == index
     and tree.gain(0, frame, max_missed).exceeds(Total(0.0))
+}
+
+spec fn Forest.has_child(self, at: Int, parent: Size, id: DetectionId) -> Bool {
+  @trees.get(at) is some(tree)
+    and any node in tree.nodes { node.parent == parent and node.detection == id }
 }

@@ -8,8 +8,11 @@ pub type Frame<Detection> {
   pub readonly detections: [Detection],
   pub readonly noise_costs: List<F64>,
   // In order of position.
-  places: List<Place>,
+  pub readonly places: List<Place>,
 }
+  claim every later in 0..@places.size {
+    every at in 0..later { @places[at].position <= @places[later].position }
+  }
 
 pub data Place { position: F64, index: Size }
 
@@ -26,8 +29,17 @@ pub fn prepare<C: Costs>(costs: C, number: Size, detections: [C.Detection]) -> F
     }
   }
 
+  claim if succeeds { is_placed_by(result, costs) }
+
   var noise_costs = List<F64>(), places = List<Place>()
   for index, detection in detections {
+    invariant places.size == index and noise_costs.size == index
+    invariant every at, place in places {
+      place.index == at
+        and identical(place.position, costs.position(detections[at]))
+        and not place.position.is_nan()
+    }
+
     id = DetectionId { frame: number, index }
     noise_costs.push(checked(costs.noise_cost(detection), :noise_cost, id))
     places.push(Place { position: checked(costs.position(detection), :position, id), index })
@@ -39,6 +51,21 @@ pub fn prepare<C: Costs>(costs: C, number: Size, detections: [C.Detection]) -> F
 
 // The detections whose positions are from low to high, including both.
 pub fn Frame.between(self, low: F64, high: F64) -> [Place] {
+  claim every place in @places {
+    if low <= place.position <= high {
+      any found in result { found.index == place.index }
+    }
+  }
+
   rest = @places[@places.partition_point(place => place.position < low)..]
   rest[..rest.partition_point(place => place.position <= high)]
+}
+
+// Whether every detection has a place, at the position that the costs give it.
+pub spec fn is_placed_by<C: Costs>(frame: Frame<C.Detection>, costs: C) -> Bool {
+  every index, detection in frame.detections {
+    any place in frame.places {
+      place.index == index and identical(place.position, costs.position(detection))
+    }
+  }
 }

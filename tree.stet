@@ -1,7 +1,7 @@
 // The possible histories of one track.
 
 import ./costs { BadNumber, Costs, checked }
-import ./frame { Frame }
+import ./frame { Frame, is_placed_by }
 import ./reading { DetectionId, TrackId, can_link }
 import ./total { Total }
 
@@ -87,11 +87,31 @@ pub fn growth_of<C: Costs>(
     result.fits(tree.nodes, frame.number, frame.detections.size, max_missed)
   }
 
+  claim if succeeds and is_placed_by(frame, costs) and not result.is_trimmed {
+    every at, node in tree.nodes {
+      every index, detection in frame.detections {
+        if is_allowed(costs, node, frame.number, detection, max_missed) {
+          result.has_sprout(at, index)
+        }
+      }
+    }
+  }
+
   var links = List<Link>(), missed_costs = tree.nodes.map(node => node.missed_cost)
   for at, node in tree.nodes {
     invariant every link in links {
       link.parent < at
         and can_link(tree.nodes[link.parent].detection.frame, frame.number, max_missed)
+    }
+
+    invariant if is_placed_by(frame, costs) {
+      every done in 0..at {
+        every index, detection in frame.detections {
+          if is_allowed(costs, tree.nodes[done], frame.number, detection, max_missed) {
+            has_link(links, done, index)
+          }
+        }
+      }
     }
 
     if not can_link(node.detection.frame, frame.number, max_missed) { continue }
@@ -105,7 +125,19 @@ pub fn growth_of<C: Costs>(
 
   is_trimmed = links.size > max_branches
   if is_trimmed { tree.keep_most_promising(edit links, max_branches) }
-  sprouts = links.map(link => sprout(tree.nodes[link.parent], link, costs, frame))
+  var sprouts = List<Node<C.State>>()
+  sprouts.reserve(links.size)
+  for done, link in links {
+    invariant sprouts.size == done
+    invariant every at, node in sprouts {
+      node.parent == links[at].parent
+        and node.detection == DetectionId { frame: frame.number, index: links[at].index }
+        and links[at].index < frame.detections.size
+    }
+
+    sprouts.push(sprout(tree.nodes[link.parent], link, costs, frame))
+  }
+
   Growth { missed_costs, sprouts, is_trimmed }
 }
 
@@ -120,11 +152,28 @@ fn add_links<C: Costs>(
     link.parent == parent or any earlier in old links { earlier.parent == link.parent }
   }
 
+  claim every link in old links { has_link(links, link.parent, link.index) }
+  claim if succeeds and is_placed_by(frame, costs) {
+    every index, detection in frame.detections {
+      if is_allowed(costs, node, frame.number, detection, frame.number) {
+        has_link(links, parent, index)
+      }
+    }
+  }
+
   missed = node.missed_before(frame.number)
   reach = costs.reach(node.state, missed)
   low = checked(reach.0, :reach, node.detection)
   high = checked(reach.1, :reach, node.detection)
-  for place in frame.between(low, high) {
+  places = frame.between(low, high)
+  for done, place in places {
+    invariant every link in old links { has_link(links, link.parent, link.index) }
+    invariant every each in places[..done] {
+      each.index < frame.detections.size
+        and (costs.continue_cost(node.state, frame.detections[each.index], missed) is none
+          or has_link(links, parent, each.index))
+    }
+
     index = place.index
     cost = costs.continue_cost(node.state, frame.detections[index], missed) else continue
     link_cost = checked(cost, :continue_cost, DetectionId { frame: frame.number, index })
@@ -547,4 +596,29 @@ pub spec fn saving_alone<C: Costs>(costs: C, detection: C.Detection, noise_cost:
   start_cost = costs.start_cost(detection) else return Total(0.0)
   ending = Total(0.0).least(Total(costs.end_cost(costs.first_state(detection))))
   Total(noise_cost).minus(Total(start_cost)).minus(ending)
+}
+
+// Whether the costs let a history take a detection from this frame.
+pub spec fn is_allowed<C: Costs>(
+  costs: C,
+  node: Node<C.State>,
+  frame: Size,
+  detection: C.Detection,
+  max_missed: Int,
+) -> Bool {
+  missed = frame - node.detection.frame - 1
+  if not 0 <= missed <= max_missed { return false }
+  (low, high) = costs.reach(node.state, missed)
+  low <= costs.position(detection) <= high
+    and costs.continue_cost(node.state, detection, missed) is not none
+}
+
+spec fn has_link(links: [Link], parent: Int, index: Int) -> Bool {
+  any link in links { link.parent == parent and link.index == index }
+}
+
+pub spec fn Growth.has_sprout(self, parent: Int, index: Int) -> Bool {
+  any node in @sprouts {
+    node.parent is some(at) and at == parent and node.detection.index == index
+  }
 }
