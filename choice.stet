@@ -53,7 +53,6 @@ internal fn Choice.offer<State: Owned>(
 
   spec before = @owners
   for done, id in @ids {
-    invariant have_same_sizes(@owners, before)
     invariant every each: DetectionId {
       label_in(@first_open, @owners, each)
         == if @ids[..done].has(each) { some(at) } else { label_in(@first_open, before, each) }

@@ -124,13 +124,6 @@ pub fn grow<C: Costs>(edit forest: Forest<C.State>, costs: C, detections: [C.Det
 
   var seedlings = List<Tree<C.State>>()
   for index in 0..detections.size {
-    invariant every tree in seedlings {
-      tree.nodes.size == 1
-        and tree.track is none
-        and tree.root().frame == frame.number
-        and tree.root().index < index
-    }
-
     invariant every done in 0..index {
       if saving_alone(costs, detections[done], frame.noise_costs[done]).exceeds(Total(0.0)) {
         any tree in seedlings {
@@ -147,7 +140,6 @@ pub fn grow<C: Costs>(edit forest: Forest<C.State>, costs: C, detections: [C.Det
   spec before = forest.trees
   spec all_growths = growths
   for at, growth in take growths {
-    invariant forest.trees.size == before.size
     invariant every done in 0..at {
       every parent in 0..before[done].nodes.size {
         every index in 0..detections.size {
@@ -160,7 +152,7 @@ pub fn grow<C: Costs>(edit forest: Forest<C.State>, costs: C, detections: [C.Det
       }
     }
 
-    invariant every later in at..before.size { identical(forest.trees[later], before[later]) }
+    // The trees that have grown are sound for the new frame, and belong to the same tracks.
     invariant every done in 0..at {
       is_sound(forest.trees[done], labels, forest.first_open, forest.max_missed)
         and forest.trees[done].track == before[done].track
@@ -172,7 +164,6 @@ pub fn grow<C: Costs>(edit forest: Forest<C.State>, costs: C, detections: [C.Det
 
   forest.trees.append(seedlings)
   forest.frame_count += 1
-  prove every id: DetectionId { label_in(0, labels, id) == label_in(0, forest.labels, id) }
   forest.labels = proof_only(labels)
 }
 
@@ -286,8 +277,6 @@ fn Forest.adopt(edit self, choice: Choice) -> List<List<Label>> {
   spec before = @trees
   var next_track = @next_track
   for at, edit tree in @trees {
-    invariant next_track >= @next_track
-    invariant every later in at..before.size { identical(@trees[later], before[later]) }
     invariant every done in 0..at {
       now = @trees[done]
       identical(now.nodes, before[done].nodes)
@@ -316,7 +305,8 @@ fn Forest.adopt(edit self, choice: Choice) -> List<List<Label>> {
   }))
 
   spec all = @labels[..@first_open] + labels
-  prove every id: DetectionId { has_detection(0, all, id) == has_detection(0, @labels, id) }
+
+  // The settled frames keep their labels, and each open label comes from a chosen history.
   prove every id: DetectionId {
     if id.frame < @first_open { label_in(0, all, id) == label_in(0, @labels, id) }
   }
@@ -330,12 +320,6 @@ fn Forest.adopt(edit self, choice: Choice) -> List<List<Label>> {
   prove every tree in @trees { is_sound(tree, all, @first_open, @max_missed) }
   prove every tree in @trees { labels_its_history(tree, all) } by {
     history_is_of_nodes(tree.nodes, tree.chosen)
-  }
-
-  prove every id: DetectionId {
-    if id.frame >= @first_open and label_in(0, all, id) is some(track) {
-      any tree in @trees { tree.track == track and takes(tree.nodes, tree.chosen, id) }
-    }
   }
 
   proof histories_keep_track_rules(@trees, @labels, all, @first_open, @max_missed)
@@ -419,12 +403,10 @@ internal fn Forest.settle(edit self, labels: [Label]) {
         }
     }
 
-    proof root_is_oldest(tree.nodes)
     if tree.track is not none and tree.root().frame <= @first_open { tree.settle(@first_open) }
   }
 
   for index, label in labels {
-    invariant @next_track >= old @next_track
     invariant every done in 0..index {
       if labels[done] is some(track) { track < @next_track }
     }

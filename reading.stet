@@ -55,7 +55,6 @@ internal fn Reading.add_frame(edit self, labels: [Label]) {
   @labels.push([])
   for index, label in labels {
     invariant @labels == before.labels + [labels[..index]] and @extends(before)
-    invariant @first_frame == before.first_frame and @max_missed == before.max_missed
 
     id = DetectionId { frame: @end_frame() - 1, index }
     proof label_can_be_added(self, before.labels + [labels], id)
@@ -72,14 +71,7 @@ internal fn Reading.add_frames(edit self, frames: [List<Label>]) {
   spec before = self
   for done, labels in frames {
     invariant @labels == before.labels + frames[..done] and @extends(before)
-    invariant @first_frame == before.first_frame and @max_missed == before.max_missed
 
-    proof first_frames_keep_track_rules(
-      @first_frame,
-      @labels + [labels],
-      frames[done + 1..],
-      @max_missed,
-    )
     @add_frame(labels)
   }
 }
@@ -199,15 +191,6 @@ pub proof fn first_frames_keep_track_rules(
 ) {
   require keeps_track_rules(first_frame, frames + rest, max_missed)
   claim keeps_track_rules(first_frame, frames, max_missed)
-
-  prove every id: DetectionId {
-    label_in(first_frame, frames, id)
-      == if id.frame < first_frame + frames.size {
-        label_in(first_frame, frames + rest, id)
-      } else {
-        none
-      }
-  }
 }
 
 pub proof fn last_frames_keep_track_rules(
@@ -217,11 +200,6 @@ pub proof fn last_frames_keep_track_rules(
 ) {
   require keeps_track_rules(0, frames + rest, max_missed)
   claim keeps_track_rules(frames.size, rest, max_missed)
-
-  prove every id: DetectionId {
-    label_in(frames.size, rest, id)
-      == if id.frame >= frames.size { label_in(0, frames + rest, id) } else { none }
-  }
 }
 
 // Every track that's in both readings has a gap between them that's short enough.
@@ -239,9 +217,4 @@ pub proof fn later_reading_continues(earlier: Reading, later: Reading) {
   require earlier.first_frame == 0, later.first_frame == earlier.labels.size
   require keeps_track_rules(0, earlier.labels + later.labels, later.max_missed)
   claim later.continues(earlier)
-
-  prove every id: DetectionId {
-    label_in(0, earlier.labels + later.labels, id)
-      == if id.frame < later.first_frame { earlier.label(id) } else { later.label(id) }
-  }
 }

@@ -167,7 +167,6 @@ fn add_links<C: Costs>(
   high = checked(reach.1, :reach, node.detection)
   places = frame.between(low, high)
   for done, place in places {
-    invariant every link in old links { has_link(links, link.parent, link.index) }
     invariant every each in places[..done] {
       each.index < frame.detections.size
         and (costs.continue_cost(node.state, frame.detections[each.index], missed) is none
@@ -265,7 +264,6 @@ pub fn Tree.worthwhile_histories(self, gains: [Total]) -> List<Size> {
   var histories = List<Size>(), best_gains = List<Total>()
   for at, node in @nodes {
     invariant best_gains.size == at and every history in histories { history < at }
-    invariant if histories.has(0) { gains[0].exceeds(Total(0.0)) }
     invariant every done in 0..at {
       (identical(best_gains[done], Total(0.0)) and not gains[done].exceeds(Total(0.0)))
         or any history in histories { begins(@nodes, history, done) }
@@ -327,8 +325,6 @@ pub fn Tree.list_open_detections(self, history: Size, edit ids: List<DetectionId
     invariant every id: DetectionId {
       takes(@nodes, history, id) == (ids.has(id) or takes(@nodes, at, id))
     }
-
-    invariant every id in ids { id.frame > @root().frame }
 
     proof root_is_oldest(@nodes)
     ids.push(@nodes[at].detection)
@@ -541,10 +537,7 @@ pub proof fn history_is_a_track<State: Owned>(nodes: [Node<State>], history: Int
 
   decreases history
 
-  if nodes[history].parent is some(parent) {
-    history_is_a_track(nodes, parent, max_missed)
-    prove takes(nodes, history, nodes[parent].detection)
-  }
+  if nodes[history].parent is some(parent) { history_is_a_track(nodes, parent, max_missed) }
 }
 
 // Whether all of one history's detections are in another.
