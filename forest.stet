@@ -1,5 +1,7 @@
 // The trees of all the tracks that are alive or might be, and the choice of one history from each.
 
+part proofs/forest
+
 import ./choice { Choice, have_same_sizes }
 import ./costs { BadNumber, Costs }
 import ./frame { prepare }
@@ -11,8 +13,8 @@ import ./reading {
 import ./search { best_packing }
 import ./total { Total }
 import ./tree {
-  Growth, is_allowed, begins, saving_alone, Tree, growth_of, has_short_gaps, history_is_a_track,
-  history_is_of_nodes, plant, root_is_oldest, takes,
+  Growth, Tree, begins, growth_of, has_every_link, has_short_gaps, history_is_a_track,
+  history_is_of_nodes, is_allowed, plant, saving_alone, takes,
 }
 
 pub type Forest<State: Owned> {
@@ -79,6 +81,7 @@ pub fn grow<C: Costs>(edit forest: Forest<C.State>, costs: C, detections: [C.Det
     forest.labels == old forest.labels + [unlabeled(detections.size)]
   }
 
+  // A detection that's cheaper as a track of its own gets a tree that says so.
   claim if succeeds {
     every index, detection in detections {
       if saving_alone(costs, detection, costs.noise_cost(detection)).exceeds(Total(0.0)) {
@@ -105,18 +108,9 @@ pub fn grow<C: Costs>(edit forest: Forest<C.State>, costs: C, detections: [C.Det
   for at, tree in forest.trees {
     invariant growths.size == at
     invariant every done, growth in growths {
-      every parent, node in forest.trees[done].nodes {
-        every index, detection in detections {
-          if not growth.is_trimmed
-              and is_allowed(costs, node, frame.number, detection, forest.max_missed) {
-            growth.has_sprout(parent, index)
-          }
-        }
-      }
-    }
-
-    invariant every done in 0..at {
-      growths[done].fits(forest.trees[done].nodes, frame.number, detections.size, forest.max_missed)
+      nodes = forest.trees[done].nodes
+      growth.fits(nodes, frame.number, detections.size, forest.max_missed)
+        and has_every_link(growth, nodes, costs, frame, forest.max_missed)
     }
 
     growths.push(growth_of(tree, costs, frame, forest.max_missed, forest.max_branches))
@@ -185,6 +179,7 @@ internal fn Forest.relabel(edit self, edit labels: List<List<Label>>, effort: Si
     }
   }
 
+  // So a start that gains something by itself isn't left as noise.
   claim every index: Size {
     if (old self).has_start_that_gains(old @labels.size - 1, index)
         and old @first_open < old @labels.size {
@@ -195,27 +190,10 @@ internal fn Forest.relabel(edit self, edit labels: List<List<Label>>, effort: Si
   (problem, histories, has_doubtful_gain) = @packing_problem(labels.map(frame => frame.size))
   answer = best_packing(problem, effort)
 
-  var choice = Choice(@first_open, labels, @trees.size), is_best = not answer.gave_up
-  for name in answer.names {
-    invariant every at, tree in @trees { not tree.is_settled or choice.histories[at] != 0 }
-    invariant choice.is_true_of(@trees)
-      and choice.first_open == @first_open
-      and have_same_sizes(choice.owners, labels)
+  (choice, is_as_proposed) = @choose(histories, answer.names, labels)
 
-    if not choice.offer(@trees, histories[name].tree, histories[name].node) { is_best = false }
-  }
-
-  // A search that was cut short may have left room for more.
-  for done, history in histories {
-    invariant every each in histories[..done] { choice.is_in_the_way(@trees, each.tree, each.node) }
-    invariant every at, tree in @trees { not tree.is_settled or choice.histories[at] != 0 }
-    invariant choice.is_true_of(@trees)
-      and choice.first_open == @first_open
-      and have_same_sizes(choice.owners, labels)
-
-    _ = choice.offer(@trees, history.tree, history.node)
-  }
-
+  // Each history that gains was blocked. If that was by its own tree's choice and the tree isn't
+  // settled, the root that they share has a label.
   spec trees = @trees
   prove every at, tree in trees {
     every node in 0..tree.nodes.size {
@@ -241,7 +219,7 @@ internal fn Forest.relabel(edit self, edit labels: List<List<Label>>, effort: Si
 
   labels = @adopt(choice)
 
-  if not is_best {
+  if answer.gave_up or not is_as_proposed {
     :search_cut_short
   } else if not @is_complete() {
     :histories_dropped
@@ -252,10 +230,40 @@ internal fn Forest.relabel(edit self, edit labels: List<List<Label>>, effort: Si
   }
 }
 
+// Takes the histories that the search proposed, and then any others that there's room for, which
+// there may be if it was cut short. It also says whether it could take all that were proposed.
+fn Forest.choose(
+  self,
+  histories: [History],
+  proposed: [Size],
+  labels: [List<Label>],
+) -> (Choice, Bool) {
+  proved require @are_candidates(histories)
+  claim @can_adopt(result.0, labels)
+  claim every history in histories { result.0.is_in_the_way(@trees, history.tree, history.node) }
+
+  var choice = Choice(@first_open, labels, @trees.size), is_as_proposed = true
+  for name in proposed {
+    invariant @can_adopt(choice, labels)
+
+    if not choice.offer(@trees, histories[name].tree, histories[name].node) {
+      is_as_proposed = false
+    }
+  }
+
+  for done, history in histories {
+    invariant @can_adopt(choice, labels)
+    invariant every each in histories[..done] { choice.is_in_the_way(@trees, each.tree, each.node) }
+
+    _ = choice.offer(@trees, history.tree, history.node)
+  }
+
+  (choice, is_as_proposed)
+}
+
 // Records the choice in the trees, numbers the new tracks, and returns the open frames' labels.
 fn Forest.adopt(edit self, choice: Choice) -> List<List<Label>> {
-  proved require choice.is_true_of(@trees) and choice.first_open == @first_open
-  proved require have_same_sizes(choice.owners, @labels[@first_open..])
+  proved require @can_adopt(choice, @labels[@first_open..])
   claim have_same_sizes(result, choice.owners)
     and @labels == (old @labels)[..old @first_open] + result
   claim @max_missed == old @max_missed and @first_open == old @first_open
@@ -330,14 +338,8 @@ fn Forest.adopt(edit self, choice: Choice) -> List<List<Label>> {
 // The items are the open detections and then the trees, and a candidate's name is its position in
 // the list of histories. It also says whether rounding has left any history's gain in doubt.
 fn Forest.packing_problem(self, frame_sizes: [Size]) -> (Problem<Total>, List<History>, Bool) {
-  claim every history in result.1 {
-    history.tree < @trees.size and (history.node > 0 or not @trees[history.tree].is_settled)
-  }
-
+  claim @are_candidates(result.1)
   claim every at in 0..@trees.size { @has_gainful_histories(result.1, at) }
-  claim every history in result.1 {
-    history.tree < @trees.size and history.node < @trees[history.tree].nodes.size
-  }
 
   var first_items = List<Size>(), detection_count = 0
   for size in frame_sizes {
@@ -351,12 +353,7 @@ fn Forest.packing_problem(self, frame_sizes: [Size]) -> (Problem<Total>, List<Hi
   var items = List<u32>()
   var has_doubtful_gain = false
   for at, tree in @trees {
-    invariant every history in histories {
-      history.tree < at
-        and history.node < @trees[history.tree].nodes.size
-        and (history.node > 0 or not @trees[history.tree].is_settled)
-    }
-
+    invariant @are_candidates(histories)
     invariant every done in 0..at { @has_gainful_histories(histories, done) }
 
     gains = tree.gains(@frame_count - 1, @max_missed)
@@ -420,139 +417,4 @@ internal fn Forest.settle(edit self, labels: [Label]) {
     tree => tree.root().frame >= @first_open
       or (tree.is_settled and can_link(tree.root().frame, @first_open, @max_missed))
   )
-}
-
-// The claims are written in terms of these definitions, which are never compiled.
-
-// The trees' chosen histories are what the labels say, so a frame can be settled.
-pub spec fn Forest.is_labeled(self) -> Bool {
-  have_different_tracks(@trees) and every tree in @trees { labels_its_history(tree, @labels) }
-}
-
-pub spec fn unlabeled(count: Int) -> [Label] { range_list(0, count).map(_ => none) }
-
-// A tree has only real detections and links that are short enough, and a settled one's root is in
-// its track.
-spec fn is_sound<State: Owned>(
-  tree: Tree<State>,
-  labels: [List<Label>],
-  first_open: Int,
-  max_missed: Int,
-) -> Bool {
-  tree.has_settled_before(first_open)
-    and has_short_gaps(tree.nodes, max_missed)
-    and (every node in tree.nodes { has_detection(0, labels, node.detection) })
-    and (not tree.is_settled or label_in(0, labels, tree.nodes[0].detection) == tree.track)
-}
-
-spec fn labels_its_history<State: Owned>(tree: Tree<State>, labels: [List<Label>]) -> Bool {
-  every id: DetectionId {
-    if tree.track is not none and takes(tree.nodes, tree.chosen, id) {
-      label_in(0, labels, id) == tree.track
-    }
-  }
-}
-
-spec fn have_different_tracks<State: Owned>(trees: [Tree<State>]) -> Bool {
-  every later in 0..trees.size {
-    every at in 0..later {
-      trees[at].track is none or trees[at].track != trees[later].track
-    }
-  }
-}
-
-// If the open frames are given new labels that come from the trees' chosen histories, they keep the
-// rules.
-proof fn histories_keep_track_rules<State: Owned>(
-  trees: [Tree<State>],
-  before: [List<Label>],
-  after: [List<Label>],
-  first_open: Int,
-  max_missed: Int,
-) {
-  require keeps_track_rules(0, before, max_missed), have_different_tracks(trees)
-  require every id: DetectionId {
-    if id.frame < first_open { label_in(0, after, id) == label_in(0, before, id) }
-  }
-
-  require every tree in trees {
-    is_sound(tree, after, first_open, max_missed) and labels_its_history(tree, after)
-  }
-
-  require every id: DetectionId {
-    if id.frame >= first_open and label_in(0, after, id) is some(track) {
-      any tree in trees { tree.track == track and takes(tree.nodes, tree.chosen, id) }
-    }
-  }
-
-  require every tree in trees {
-    every id: DetectionId {
-      tree.is_settled
-        or tree.track is none
-        or id.frame >= first_open
-        or label_in(0, after, id) != tree.track
-    }
-  }
-
-  claim keeps_track_rules(0, after, max_missed)
-
-  prove every tree in trees {
-    every id: DetectionId {
-      every earlier: DetectionId {
-        if tree.track is some(track)
-            and takes(tree.nodes, tree.chosen, id)
-            and id.frame >= first_open
-            and label_in(0, after, earlier) == track
-            and earlier != id
-            and earlier.frame <= id.frame {
-          earlier.frame < id.frame and was_seen_lately(0, after, track, id.frame, max_missed)
-        }
-      }
-    }
-  } by {
-    history_is_a_track(tree.nodes, tree.chosen, max_missed)
-  }
-}
-
-// Whether the list has a beginning of each of a tree's histories that gains something.
-spec fn Forest.has_gainful_histories(self, histories: [History], at: Int) -> Bool {
-  tree = @trees.get(at) else return true
-  every node in 0..tree.nodes.size {
-    if tree.gain(node, @labels.size - 1, @max_missed).exceeds(Total(0.0)) {
-      any history in histories {
-        history.tree == at and begins(tree.nodes, history.node, node)
-      }
-    }
-  }
-}
-
-// Whether one of a history's open detections is in some track.
-spec fn Forest.has_labeled_detection(self, tree: Tree<State>, history: Int) -> Bool {
-  any id: DetectionId {
-    takes(tree.nodes, history, id)
-      and id.frame >= @first_open
-      and label_in(0, @labels, id) is not none
-  }
-}
-
-// Whether a tree has nothing but this detection, and gains by taking it.
-pub spec fn Forest.has_start_that_gains(self, frame: Int, index: Int) -> Bool {
-  any tree in @trees { is_start_that_gains(tree, frame, index, @max_missed) }
-}
-
-spec fn is_start_that_gains<State: Owned>(
-  tree: Tree<State>,
-  frame: Int,
-  index: Int,
-  max_missed: Int,
-) -> Bool {
-  tree.nodes is [root]
-    and root.detection.frame == frame
-    and root.detection.index == index
-    and tree.gain(0, frame, max_missed).exceeds(Total(0.0))
-}
-
-spec fn Forest.has_child(self, at: Int, parent: Size, id: DetectionId) -> Bool {
-  @trees.get(at) is some(tree)
-    and any node in tree.nodes { node.parent == parent and node.detection == id }
 }

@@ -1,6 +1,8 @@
 // A reading says what became of each detection in a run of frames. Everything that the package
 // returns is one, so the rules that tracks obey are stated here, on the type.
 
+part proofs/reading
+
 // Names a detection by its frame and its position in that frame, both counted from 0.
 pub data DetectionId { frame: Size, index: Size }
 
@@ -29,6 +31,7 @@ pub type Reading {
     every id in ids { @has(id) and @label(id) == track }
   }
 
+  // A track has every detection with its label.
   claim every id: DetectionId {
     if @label(id) is some(track) { @tracks.has(track) and @tracks[track].has(id) }
   }
@@ -168,40 +171,6 @@ spec fn Reading.can_take(self, label: Label, frame: Int) -> Bool {
   }
 }
 
-// A reading that has all the labels before one detection's can take that one too.
-proof fn label_can_be_added(reading: Reading, frames: [List<Label>], next: DetectionId) {
-  require keeps_track_rules(reading.first_frame, frames, reading.max_missed)
-  require every id: DetectionId {
-    reading.label(id)
-      == if id.frame < next.frame or (id.frame == next.frame and id.index < next.index) {
-        label_in(reading.first_frame, frames, id)
-      } else {
-        none
-      }
-  }
-
-  claim reading.can_take(label_in(reading.first_frame, frames, next), next.frame)
-}
-
-pub proof fn first_frames_keep_track_rules(
-  first_frame: Int,
-  frames: [List<Label>],
-  rest: [List<Label>],
-  max_missed: Int,
-) {
-  require keeps_track_rules(first_frame, frames + rest, max_missed)
-  claim keeps_track_rules(first_frame, frames, max_missed)
-}
-
-pub proof fn last_frames_keep_track_rules(
-  frames: [List<Label>],
-  rest: [List<Label>],
-  max_missed: Int,
-) {
-  require keeps_track_rules(0, frames + rest, max_missed)
-  claim keeps_track_rules(frames.size, rest, max_missed)
-}
-
 // Every track that's in both readings has a gap between them that's short enough.
 pub spec fn Reading.continues(self, earlier: Reading) -> Bool {
   every track, ids in @tracks {
@@ -211,10 +180,4 @@ pub spec fn Reading.continues(self, earlier: Reading) -> Bool {
       0 <= next.frame - last.frame - 1 <= @max_missed
     }
   }
-}
-
-pub proof fn later_reading_continues(earlier: Reading, later: Reading) {
-  require earlier.first_frame == 0, later.first_frame == earlier.labels.size
-  require keeps_track_rules(0, earlier.labels + later.labels, later.max_missed)
-  claim later.continues(earlier)
 }

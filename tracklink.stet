@@ -48,6 +48,7 @@ pub type Tracker<C: Costs> {
 }
   claim @settled.first_frame == 0 and @settled.max_missed == @settings.max_missed
 
+  // The forest proves that these labels keep the rules about tracks.
   claim @forest.labels == @settled.labels + @open
   claim @forest.first_open == @settled.labels.size and @forest.max_missed == @settings.max_missed
 

@@ -1,0 +1,153 @@
+// The definitions that forest.stet's claims are written in, and the lemma that proves the rules.
+
+part of forest
+
+// The trees' chosen histories are what the labels say, so a frame can be settled.
+pub spec fn Forest.is_labeled(self) -> Bool {
+  have_different_tracks(@trees) and every tree in @trees { labels_its_history(tree, @labels) }
+}
+
+pub spec fn unlabeled(count: Int) -> [Label] { range_list(0, count).map(_ => none) }
+
+// A tree has only real detections and links that are short enough, and a settled one's root is in
+// its track.
+spec fn is_sound<State: Owned>(
+  tree: Tree<State>,
+  labels: [List<Label>],
+  first_open: Int,
+  max_missed: Int,
+) -> Bool {
+  tree.has_settled_before(first_open)
+    and has_short_gaps(tree.nodes, max_missed)
+    and (every node in tree.nodes { has_detection(0, labels, node.detection) })
+    and (not tree.is_settled or label_in(0, labels, tree.nodes[0].detection) == tree.track)
+}
+
+spec fn labels_its_history<State: Owned>(tree: Tree<State>, labels: [List<Label>]) -> Bool {
+  every id: DetectionId {
+    if tree.track is not none and takes(tree.nodes, tree.chosen, id) {
+      label_in(0, labels, id) == tree.track
+    }
+  }
+}
+
+spec fn have_different_tracks<State: Owned>(trees: [Tree<State>]) -> Bool {
+  every later in 0..trees.size {
+    every at in 0..later {
+      trees[at].track is none or trees[at].track != trees[later].track
+    }
+  }
+}
+
+// If the open frames are given new labels that come from the trees' chosen histories, they keep the
+// rules.
+proof fn histories_keep_track_rules<State: Owned>(
+  trees: [Tree<State>],
+  before: [List<Label>],
+  after: [List<Label>],
+  first_open: Int,
+  max_missed: Int,
+) {
+  require keeps_track_rules(0, before, max_missed), have_different_tracks(trees)
+  require every id: DetectionId {
+    if id.frame < first_open { label_in(0, after, id) == label_in(0, before, id) }
+  }
+
+  require every tree in trees {
+    is_sound(tree, after, first_open, max_missed) and labels_its_history(tree, after)
+  }
+
+  require every id: DetectionId {
+    if id.frame >= first_open and label_in(0, after, id) is some(track) {
+      any tree in trees { tree.track == track and takes(tree.nodes, tree.chosen, id) }
+    }
+  }
+
+  require every tree in trees {
+    every id: DetectionId {
+      tree.is_settled
+        or tree.track is none
+        or id.frame >= first_open
+        or label_in(0, after, id) != tree.track
+    }
+  }
+
+  claim keeps_track_rules(0, after, max_missed)
+
+  prove every tree in trees {
+    every id: DetectionId {
+      every earlier: DetectionId {
+        if tree.track is some(track)
+            and takes(tree.nodes, tree.chosen, id)
+            and id.frame >= first_open
+            and label_in(0, after, earlier) == track
+            and earlier != id
+            and earlier.frame <= id.frame {
+          earlier.frame < id.frame and was_seen_lately(0, after, track, id.frame, max_missed)
+        }
+      }
+    }
+  } by {
+    history_is_a_track(tree.nodes, tree.chosen, max_missed)
+  }
+}
+
+// Whether the list has a beginning of each of a tree's histories that gains something.
+spec fn Forest.has_gainful_histories(self, histories: [History], at: Int) -> Bool {
+  tree = @trees.get(at) else return true
+  every node in 0..tree.nodes.size {
+    if tree.gain(node, @labels.size - 1, @max_missed).exceeds(Total(0.0)) {
+      any history in histories {
+        history.tree == at and begins(tree.nodes, history.node, node)
+      }
+    }
+  }
+}
+
+// Whether one of a history's open detections is in some track.
+spec fn Forest.has_labeled_detection(self, tree: Tree<State>, history: Int) -> Bool {
+  any id: DetectionId {
+    takes(tree.nodes, history, id)
+      and id.frame >= @first_open
+      and label_in(0, @labels, id) is not none
+  }
+}
+
+// Whether a tree has nothing but this detection, and gains by taking it.
+pub spec fn Forest.has_start_that_gains(self, frame: Int, index: Int) -> Bool {
+  any tree in @trees { is_start_that_gains(tree, frame, index, @max_missed) }
+}
+
+spec fn is_start_that_gains<State: Owned>(
+  tree: Tree<State>,
+  frame: Int,
+  index: Int,
+  max_missed: Int,
+) -> Bool {
+  tree.nodes is [root]
+    and root.detection.frame == frame
+    and root.detection.index == index
+    and tree.gain(0, frame, max_missed).exceeds(Total(0.0))
+}
+
+spec fn Forest.has_child(self, at: Int, parent: Size, id: DetectionId) -> Bool {
+  @trees.get(at) is some(tree)
+    and any node in tree.nodes { node.parent == parent and node.detection == id }
+}
+
+// Each is a node of one of the trees, and isn't a settled root.
+spec fn Forest.are_candidates(self, histories: [History]) -> Bool {
+  every history in histories {
+    @trees.get(history.tree) is some(tree)
+      and history.node < tree.nodes.size
+      and (history.node > 0 or not tree.is_settled)
+  }
+}
+
+// It's a choice among these trees' candidates, for frames of these sizes.
+spec fn Forest.can_adopt(self, choice: Choice, labels: [List<Label>]) -> Bool {
+  choice.is_true_of(@trees)
+    and choice.first_open == @first_open
+    and have_same_sizes(choice.owners, labels)
+    and every at, tree in @trees { not tree.is_settled or choice.histories[at] != 0 }
+}

@@ -1,0 +1,43 @@
+// The lemmas that carry the rules about tracks from a list of labels to the readings made of it.
+
+part of reading
+
+// A reading that has all the labels before one detection's can take that one too.
+proof fn label_can_be_added(reading: Reading, frames: [List<Label>], next: DetectionId) {
+  require keeps_track_rules(reading.first_frame, frames, reading.max_missed)
+  require every id: DetectionId {
+    reading.label(id)
+      == if id.frame < next.frame or (id.frame == next.frame and id.index < next.index) {
+        label_in(reading.first_frame, frames, id)
+      } else {
+        none
+      }
+  }
+
+  claim reading.can_take(label_in(reading.first_frame, frames, next), next.frame)
+}
+
+pub proof fn first_frames_keep_track_rules(
+  first_frame: Int,
+  frames: [List<Label>],
+  rest: [List<Label>],
+  max_missed: Int,
+) {
+  require keeps_track_rules(first_frame, frames + rest, max_missed)
+  claim keeps_track_rules(first_frame, frames, max_missed)
+}
+
+pub proof fn last_frames_keep_track_rules(
+  frames: [List<Label>],
+  rest: [List<Label>],
+  max_missed: Int,
+) {
+  require keeps_track_rules(0, frames + rest, max_missed)
+  claim keeps_track_rules(frames.size, rest, max_missed)
+}
+
+pub proof fn later_reading_continues(earlier: Reading, later: Reading) {
+  require earlier.first_frame == 0, later.first_frame == earlier.labels.size
+  require keeps_track_rules(0, earlier.labels + later.labels, later.max_missed)
+  claim later.continues(earlier)
+}
