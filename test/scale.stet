@@ -72,5 +72,6 @@ fn main() {
   _ = check_film("a long delay", Film(20, 40, 140.0), 98, Settings { delay: 20 })
   check_row("no link ruled out", 50, 1.0, Ungated {})
   check_row("noise all but forbidden", 20, 1.0, Ungated { noise: 1e9 })
+  check_row("noise 18 digits above the links", 20, 1.0, Ungated { noise: 1e18 })
   check_row("every link tied", 100, 0.0, Ungated {})
 }
