@@ -48,6 +48,13 @@ internal fn Choice.offer<State: Owned>(
   }
 
   if @histories[at] is not none { return false }
+
+  // Looking at its last detection first usually saves listing them all.
+  last = trees[at].nodes[history].detection
+  if last.frame >= @first_open and @owners[last.frame - @first_open][last.index] is not none {
+    return false
+  }
+
   trees[at].list_open_detections(history, edit @ids)
   if @ids.any(id => @owners[id.frame - @first_open][id.index] is not none) { return false }
 

@@ -58,7 +58,7 @@ pub fn Frame.between(self, low: F64, high: F64) -> [Place] {
   }
 
   rest = @places[@places.partition_point(place => place.position < low)..]
-  rest[..rest.partition_point(place => place.position <= high)]
+  rest[..rest.find_where(place => place.position > high) else rest.size]
 }
 
 // Whether every detection has a place, at the position that the costs give it.

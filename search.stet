@@ -189,15 +189,21 @@ fn Search.room_above(self, gain: i128, bound: i128) -> i128 { bound - gain - @gr
 
 // Packs greedily, starting with the largest shares, and among equal shares the greatest gains.
 fn rounded(cluster: Problem<i128>, shares: [F64]) -> Packing {
-  ranks = shares.map(share => -(share / share_precision + 0.5).to_int_clamped())
-  var order = positions(cluster)
-  order.sort_with((a, b) => {
-    if ranks[a] != ranks[b] { return ranks[a] < ranks[b] }
-    cluster.candidates[a].gain > cluster.candidates[b].gain
-  })
+  rank = shares.map(share => (share / share_precision + 0.5).to_int_clamped())
+  var is_used = List.filled(cluster.item_count, false), packing = Packing {}
 
-  var is_used = List.filled(cluster.item_count, false)
-  pack_greedily(cluster, order, edit is_used)
+  // Most candidates have no share, and most of those are blocked by then and needn't be sorted.
+  for has_share in [true, false] {
+    var order = List<Size>()
+    for at, candidate in cluster.candidates {
+      if (rank[at] > 0) == has_share and not cluster.uses_any(candidate, is_used) { order.push(at) }
+    }
+
+    order.sort_by(at => (-rank[at], -cluster.candidates[at].gain))
+    packing.add(pack_greedily(cluster, order, edit is_used))
+  }
+
+  packing
 }
 
 // Divides the users of one contested item into two groups, neither of them empty. A packing has at

@@ -41,7 +41,13 @@ pub fn Total.is_doubtful_gain(self) -> Bool { @error > 0.0 and @high > -2.0 * @e
 
 // About how many units of 2^exponent it is, and whether it's exactly that many.
 pub fn Total.in_units(self, exponent: Int) -> (i128, Bool) {
-  (high, low) = (@high.ldexp(-exponent).round(), @low.ldexp(-exponent).round())
-  is_exact = high.ldexp(exponent) == @high and low.ldexp(exponent) == @low and @error == 0.0
-  (i128(high) + i128(low), is_exact)
+  (high, is_high_exact) = scaled(@high, exponent)
+  (low, is_low_exact) = scaled(@low, exponent)
+  (high + low, is_high_exact and is_low_exact and @error == 0.0)
+}
+
+fn scaled(number: F64, exponent: Int) -> (i128, Bool) {
+  units = number.ldexp(-exponent)
+  whole = units.round_half_even()
+  (i128(whole), whole == units and (units == 0.0) == (number == 0.0))
 }

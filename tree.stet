@@ -258,6 +258,8 @@ pub fn Tree.worthwhile_histories(self, gains: [Total]) -> List<Size> {
   }
 
   var histories = List<Size>(), best_gains = List<Total>()
+  histories.reserve(@nodes.size)
+  best_gains.reserve(@nodes.size)
   for at, node in @nodes {
     invariant best_gains.size == at and every history in histories { history < at }
     invariant every done in 0..at {
