@@ -101,3 +101,16 @@ test "a huge cost that's never paid leaves no doubt" {
   frames: List<List<F64>> = [[0.1, 3.3], [4.1, 1.2], [2.3, 5.1]]
   expect paths(frames, line: Line { start: 1e100, end: 1e50 }).is_empty()
 }
+
+test "rounding is reported even for a track that has no rival" {
+  expect link([[0.0]], Line { noise: 1e60, start: 1.0, end: -1e30 }).1 == :costs_rounded
+}
+
+// Three misses come to a little less than this noise, but to just as much when they're added as
+// floats.
+test "the costs of misses are added exactly" {
+  noise = 0.1 + 0.1 + 0.1
+  line = Line { noise, start: noise, miss: 0.1, end: 0.0 }
+  expect paths([[0.0], [], [], [], [0.0]], Settings { delay: 4, max_missed: 3 }, line)
+    == [[0.0, 0.0]]
+}

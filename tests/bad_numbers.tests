@@ -1,4 +1,4 @@
-import tracklink { BadNumber, NumberSource, Costs, DetectionId, Tracker, link }
+import tracklink { BadNumber, NumberSource, Costs, DetectionId, Settings, Tracker, link }
 
 // Each detection can spoil one kind of number.
 data Spoiler { source: NumberSource? = none, number: F64 = 0.0 }
@@ -47,6 +47,15 @@ test "NaN and costs that are out of range are refused, and named" {
 test "the largest costs are accepted" {
   large = Spoiler { source: each(NumberSource.all), number: each(1e100, -1e100) }
   expect link([[large, good], [good, large], [large], [], [large]], Spoilable {}) succeeds
+}
+
+test "a huge cost leaves no doubt once its frame is settled" {
+  var tracker = Tracker<Spoilable>.new(Spoilable {}, Settings { delay: 0 })
+  for number in [1e100, 1e20, 3.0] {
+    expect tracker.add_frame([Spoiler { source: :noise_cost, number }]) == :cheapest
+  }
+
+  expect tracker.settled.tracks.size == 1 and tracker.settled.noise.is_empty()
 }
 
 test "after a frame is refused, tracking goes on as if it had never come" {
