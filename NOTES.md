@@ -8,7 +8,10 @@
   whichever is less.
 - **What if the cheapest set takes too long to find?** SPEC.md gives no limit, but the problem is
   NP-hard. Decided: two settings bound the work, and the caller is told whenever one was reached.
-  Raise both to always get the exact answer.
+  Raise both to always finish the search.
+- **What if the costs are too far apart to add up exactly?** Any from -1e100 to 1e100 are accepted,
+  and no fixed number of digits holds all of their sums. Decided: rule 5 allows no tolerance, so the
+  caller is told by `:costs_rounded` whenever rounding might have mattered, however little.
 
 ## Rules that must always hold
 1. Each of my detections belongs to exactly one track or to noise.
@@ -24,6 +27,8 @@
 - Tracks are numbered from 0, in the order of their first detections.
 - A track may have just one detection, if that's cheaper than noise, or if the links that it was
   started for were given up after its start was settled.
+- Costs are compared as the floats that they are, so 0.1 and 0.2 together cost a little more than
+  0.3.
 - If a track is no cheaper than leaving its detections as noise, they're noise. Other ties go either
   way, but the same input always gives the same answer.
 - NaN from any member of Costs refuses the frame, and so does a cost outside -1e100 to 1e100, since
@@ -32,3 +37,5 @@
   refuses that frame, and every one that's offered in its place.
 - `:histories_dropped` is reported for each frame until the one that they were dropped from is
   settled. If the search was cut short as well, it's `:search_cut_short`.
+- `:costs_rounded` is only reported if neither limit is. `link` gives the first limit that any frame
+  reached, even if an earlier frame was rounded.

@@ -68,8 +68,11 @@ end, and each detection that's in no track costs its noise.
   back as noise, lower `start_cost`, or raise `noise_cost` or `delay`.
 - **Rule out far-fetched links** by returning none from `continue_cost`. With hundreds of detections
   in a frame, give `position` and `reach` too, so that most pairs are never looked at.
-- **Totals are compared to about 12 digits,** so a cost that stands for "never" should be nearer 1e6
-  than 1e18.
+- **Costs are added and compared exactly,** as long as those of rival tracks span no more than about
+  28 digits, or a few less in a large crowd. That's counted from the first digit of the largest to
+  the last of any, and a fraction such as 0.1 has 17. So 1e18 can stand for "never" beside whole
+  numbers, but beside fractions keep it nearer 1e6. Beyond that, a close choice may go the wrong
+  way, and the certainty is `:costs_rounded`.
 
 | Setting | Default | Meaning |
 |-|-|-|
@@ -87,19 +90,37 @@ one of 100,000 about 2 s, both solved exactly. A scene so crowded that every lin
 about 0.5 s for 1,000, and is approximate. A tracker keeps all that it has settled.
 
 ## What's proved
-These hold for every call that returns. Those about a tracker are proved with the demo's costs as the
-sample type.
+These hold for every call that returns, with any settings, and for any costs whose members depend
+only on their arguments.
 - Each detection that you gave is listed exactly once, in one track or in noise, and nothing else is
   listed. That's so of `link`, of `reading()`, and of `settled` and `tentative()` taken together.
+- No track takes two detections from one frame, or bridges more than `max_missed` frames. That
+  includes the gap between a settled track and its continuation in `tentative()`.
 - A settled link is never withdrawn, and settled noise stays noise. `reading()` keeps them too.
 - A frame is settled exactly when `delay` more have come.
 - A frame that's refused with `BadNumber` leaves the tracker as it was.
+- When a frame is added, none of its detections is left as noise if it's cheaper as a track of its
+  own.
 
-**Checked on every link:** no track takes two detections from one frame, or bridges more than
-`max_missed` frames. It's proved that no `Reading` breaks these rules, but that's because a link that
-did would panic as it was added. That the search never proposes one is only tested, and so is the gap
-between a settled track and its continuation in `tentative()`.
+Two steps on the way to the cheapest reading are proved as well.
+- A new frame extends each history by every link that your costs allow, unless the trees record that
+  histories were dropped.
+- A history that's reckoned to save something is only passed over if its track takes another, or if
+  one of its detections is in a track. That's so even if the search is cut short.
 
-**Only tested:** that a reading marked `:cheapest` is the cheapest of those that agree with what was
-settled before, against a model that tries every one; and that nothing panics. test/scale.stet runs
-large, crowded and tied input.
+Nothing is proved about the search itself. What it proposes goes through a proved step (choice.stet)
+that skips any history whose detections are taken, and the certainty would then be
+`:search_cut_short`. The proofs about savings take the arithmetic in total.stet as given.
+
+**Only tested:**
+- That a reading marked `:cheapest` is exactly the cheapest of those that agree with what was
+  settled before. That covers the search, the sums, the pruning's keeping every history that it
+  should, and the certainty that's reported. tests/model.tests compares it with a model in exact
+  arithmetic, with up to 12 detections open, and costs from 1e-96 to 1e100. There, costs that span
+  28 digits have to give `:cheapest`, and a reading marked `:costs_rounded` has to be within 1e-28
+  of the largest cost.
+- That a frame is refused only for a bad number, and that tracks are numbered in order.
+- That nothing panics. test/scale.stet runs large, crowded and tied input.
+
+test/importer.sh runs the example above in a new program, and proves a claim there that rests on the
+package's.

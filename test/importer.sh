@@ -8,7 +8,9 @@ package=$PWD
 work=$(mktemp -d)
 trap 'rm -rf "$work"' EXIT
 
-readme_block() { awk -v start="\`\`\`$1" '/^```/ { inside = $0 == start; next } inside' "$package/README.md"; }
+readme_block() {
+  awk -v start="\`\`\`$1" '/^```/ { inside = $0 == start; next } inside' "$package/README.md"
+}
 
 stet new "$work/app" tool empty > /dev/null
 cd "$work/app"
