@@ -91,7 +91,8 @@ about 0.5 s for 1,000, and is approximate. A tracker keeps all that it has settl
 
 ## What's proved
 These hold for every call that returns, with any settings, and for any costs whose members depend
-only on their arguments.
+only on their arguments. Costs that use a port, as to log, still work, but your own proofs may then
+be unable to rest on these.
 - Each detection that you gave is listed exactly once, in one track or in noise, and nothing else is
   listed. That's so of `link`, of `reading()`, and of `settled` and `tentative()` taken together.
 - No track takes two detections from one frame, or bridges more than `max_missed` frames. That
