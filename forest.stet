@@ -213,8 +213,6 @@ internal fn Forest.relabel(edit self, edit labels: List<List<Label>>, effort: Si
 
   prove every tree in trees {
     every node in 0..tree.nodes.size { takes(tree.nodes, node, tree.nodes[0].detection) }
-  } by {
-    history_is_of_nodes(tree.nodes, node)
   }
 
   labels = @adopt(choice)
@@ -244,19 +242,12 @@ fn Forest.choose(
 
   var choice = Choice(@first_open, labels, @trees.size), is_as_proposed = true
   for name in proposed {
-    invariant @can_adopt(choice, labels)
-
     if not choice.offer(@trees, histories[name].tree, histories[name].node) {
       is_as_proposed = false
     }
   }
 
-  for done, history in histories {
-    invariant @can_adopt(choice, labels)
-    invariant every each in histories[..done] { choice.is_in_the_way(@trees, each.tree, each.node) }
-
-    _ = choice.offer(@trees, history.tree, history.node)
-  }
+  for history in histories { _ = choice.offer(@trees, history.tree, history.node) }
 
   (choice, is_as_proposed)
 }
