@@ -88,6 +88,12 @@ test "small costs still decide beside a huge one" {
   expect paths(frames, line: line) == [[0.0, 1.0, 2.0], [3.0, 4.0, 5.0]]
 }
 
+test "small costs still decide which histories are kept beside a huge one" {
+  frames: List<List<F64>> = [[0.0], [4.0, 3.0, 1.0]]
+  line = Line { noise: each(1e12, 1e18, 1e25) }
+  expect link(frames, line, Settings { max_branches: 2 }).0.tracks[0] == [id(0, 0), id(1, 2)]
+}
+
 test "costs that are too far apart to compare are reported, but don't hide a limit" {
   var frames: List<List<F64>> = [[0.0, 3.0], [4.0, 1.0]]
   settings = Settings { max_branches: 2 }
