@@ -1,3 +1,4 @@
+import random
 import ./frame { prepare }
 import ./sample_costs { Line, Motion }
 
@@ -65,4 +66,62 @@ test "a tree keeps its most promising links, and some of the chosen history's" {
   expect growth.is_trimmed
   tree.grow(growth)
   expect histories(tree)[3..] == ["0a 1a 2a", "0a 1a 2b", "0a 1b 2d"]
+}
+
+// A detection brings its own costs, which are whole numbers. A state has its history's exact
+// saving.
+data Priced {}
+data Prices { noise: F64, link: F64, miss: F64 }
+data Ledger { miss: F64, saving: i128 }
+
+Priced is Costs {
+  fn first_state(self, prices: Prices) -> Ledger {
+    Ledger { miss: prices.miss, saving: i128(prices.noise) - i128(prices.link) }
+  }
+
+  fn next_state(self, last: Ledger, prices: Prices, missed: Size) -> Ledger {
+    own = @first_state(prices)
+    Ledger { ..own, saving: last.saving - i128(last.miss) * missed + own.saving }
+  }
+
+  fn start_cost(self, prices: Prices) -> F64? { prices.link }
+  fn continue_cost(self, _last: Ledger, prices: Prices, _missed: Size) -> F64? { prices.link }
+  fn miss_cost(self, last: Ledger, _missed: Size) -> F64 { last.miss }
+  fn end_cost(self, _last: Ledger) -> F64 { 0.0 }
+  fn noise_cost(self, prices: Prices) -> F64 { prices.noise }
+}
+
+// Each cost is either small or this huge one.
+fn random_prices(edit rng: random.Rng, huge: F64) -> Prices {
+  costs = List.filled_by(3, _ => if rng.chance(0.4) { huge } else { F64(rng.between(-9, 9)) })
+  Prices { noise: costs[0], link: costs[1], miss: costs[2] }
+}
+
+fn best_first(nodes: [Node<Ledger>]) -> List<Node<Ledger>> {
+  nodes.sorted_by(node => -node.state.saving)
+}
+
+test "the histories that are kept save the most, with costs that span up to 28 digits" (seed: Int) {
+  var rng = random.new(seed)
+  huge = F64(rng.between(-9, 9)) * 10.0.powi(rng.between(0, 27))
+  max_branches: Size = rng.between(0, 8)
+  first = [random_prices(edit rng, huge)]
+  var tree = plant(Priced {}, prepare(Priced {}, 0, first), 0) else panic("it can start")
+  for number in 1..6 {
+    tree.choose(rng.below(tree.nodes.size), 7)
+    detections = List.filled_by(rng.between(0, 5), _ => random_prices(edit rng, huge))
+    frame = prepare(Priced {}, number, detections)
+    possible = best_first(growth_of(tree, Priced {}, frame, 2, 1000).sprouts)
+    growth = growth_of(tree, Priced {}, frame, 2, max_branches)
+    expect growth.is_trimmed == (possible.size > max_branches)
+
+    // The chosen history's best come first, in up to half of the places.
+    of_chosen = possible.filter(node => node.parent == tree.chosen)
+    favored = of_chosen.first_items(max_branches.ceil_div(2))
+    in_turn = (copy favored) + possible.filter(node => not favored.has(node))
+    expect best_first(growth.sprouts).map(node => node.state.saving)
+      == best_first(in_turn.first_items(max_branches)).map(node => node.state.saving)
+
+    tree.grow(growth)
+  }
 }
