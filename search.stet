@@ -43,8 +43,9 @@ pub fn best_packing(problem: Problem<Total>, effort: Size) -> Answer {
 fn in_whole_numbers(take cluster: Problem<Total>) -> (Problem<i128>, Bool) {
   top_bits = cluster.item_count.bit_width() + 2
   bottom_bits = cluster.item_count.bit_width() + 6
-  largest = cluster.candidates.max_by(candidate => candidate.gain.high)?.gain.high else 0.0
-  exponent = largest.frexp().1 - (127 - top_bits - bottom_bits)
+  largest = cluster.candidates.max_by(candidate => candidate.gain.sort_key())?.gain
+    else panic("a cluster has candidates")
+  exponent = largest.exponent() - (127 - top_bits - bottom_bits)
   var are_exact = true
   scaled = with_gains(cluster, gain => {
     (units, is_exact) = gain.in_units(exponent)

@@ -2,8 +2,9 @@
 // lose a cost of 1 beside one of 1e18, and wouldn't say so.
 
 // It stands for high + low, of which high is the nearest float. The true sum is within about
-// `error` of that, and is exactly that if `error` is 0.
-pub type Total { pub readonly high: F64, low: F64, error: F64 }
+// `error` of that, and is exactly that if `error` is 0. The parts are private so that nothing is
+// compared by `high` alone.
+pub type Total { high: F64, low: F64, error: F64 }
 
 pub fn Total.new(cost: F64) -> Total { Total { high: cost, low: 0.0, error: 0.0 } }
 
@@ -15,9 +16,8 @@ pub fn Total.plus(self, other: Total) -> Total {
   Total { high, low, error: @error + other.error + left_by_lows.abs() + left_by_rest.abs() }
 }
 
-pub fn Total.minus(self, other: Total) -> Total {
-  @plus(Total { ..other, high: -other.high, low: -other.low })
-}
+pub fn Total.minus(self, other: Total) -> Total { @plus(other.negated()) }
+pub fn Total.negated(self) -> Total { Total { ..self, high: -@high, low: -@low } }
 
 // The float that's nearest to a + b, and exactly what that leaves over. This is Knuth's TwoSum.
 fn two_sum(a: F64, b: F64) -> (F64, F64) {
@@ -30,6 +30,8 @@ pub fn Total.exceeds(self, other: Total) -> Bool {
   @high > other.high or (@high == other.high and @low > other.low)
 }
 
+pub fn Total.sort_key(self) -> (F64, F64) { (@high, @low) }
+
 // It takes the larger error, since rounding may have decided which is less.
 pub fn Total.least(self, other: Total) -> Total {
   lesser = if @exceeds(other) { other } else { self }
@@ -38,6 +40,9 @@ pub fn Total.least(self, other: Total) -> Total {
 
 // Whether it was rounded, and isn't so far below 0 that it's negative regardless.
 pub fn Total.is_doubtful_gain(self) -> Bool { @error > 0.0 and @high > -2.0 * @error }
+
+// It's less than 2^exponent in size, and at least about half of that.
+pub fn Total.exponent(self) -> Int { @high.frexp().1 }
 
 // About how many units of 2^exponent it is, and whether it's exactly that many.
 pub fn Total.in_units(self, exponent: Int) -> (i128, Bool) {

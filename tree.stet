@@ -42,9 +42,8 @@ pub type Growth<State: Owned> {
   pub readonly is_trimmed: Bool,
 }
 
-// A way for a node to take the detection at this index in a new frame. Its rough saving is only for
-// ranking it.
-data Link { parent: Size, index: Size, cost: F64, rough_saving: F64 }
+// A way for a node to take the detection at this index in a new frame, and what that would save.
+data Link { parent: Size, index: Size, saving: Total }
 
 // The tree of the track that a detection would start, if it can start one.
 pub fn plant<C: Costs>(costs: C, frame: Frame<C.Detection>, index: Size) -> Tree<C.State>? {
@@ -172,12 +171,8 @@ fn add_links<C: Costs>(
     index = place.index
     cost = costs.continue_cost(node.state, frame.detections[index], missed) else continue
     link_cost = checked(cost, :continue_cost, DetectionId { frame: frame.number, index })
-    links.push(Link {
-      parent,
-      index,
-      cost: link_cost,
-      rough_saving: frame.noise_costs[index] - link_cost - node.missed_cost.high,
-    })
+    saving = Total(frame.noise_costs[index]).minus(Total(link_cost)).minus(node.missed_cost)
+    links.push(Link { parent, index, saving })
   }
 }
 
@@ -190,7 +185,7 @@ fn Tree.keep_most_promising(self, edit links: List<Link>, count: Size) {
   }
 
   savings = @savings_of_links()
-  links.sort_by(link => -(savings[link.parent].high + link.rough_saving))
+  links.sort_by(link => savings[link.parent].plus(link.saving).negated().sort_key())
 
   var reserved = min(links.count(link => link.parent == @chosen), count.ceil_div(2))
   var unreserved = count - reserved
@@ -211,8 +206,7 @@ fn sprout<C: Costs>(
   missed = parent.missed_before(frame.number)
   state = costs.next_state(parent.state, frame.detections[link.index], missed)
   end_cost = checked(costs.end_cost(state), :end_cost, detection)
-  saving = Total(frame.noise_costs[link.index]).minus(Total(link.cost)).minus(parent.missed_cost)
-  Node { parent: link.parent, detection, state, saving, end_cost }
+  Node { parent: link.parent, detection, state, saving: link.saving, end_cost }
 }
 
 fn Node.missed_before(self, frame: Size) -> Size { frame - @detection.frame - 1 }

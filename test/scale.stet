@@ -73,5 +73,6 @@ fn main() {
   check_row("no link ruled out", 50, 1.0, Ungated {})
   check_row("noise all but forbidden", 20, 1.0, Ungated { noise: 1e9 })
   check_row("noise 18 digits above the links", 20, 1.0, Ungated { noise: 1e18 })
+  check_row("the same, with more links than a track may keep", 120, 1.0, Ungated { noise: 1e18 })
   check_row("every link tied", 100, 0.0, Ungated {})
 }
