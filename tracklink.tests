@@ -82,6 +82,12 @@ test "a long delay doesn't lose a track whose neighbor has the better detections
   expect reading.tracks.size == 2 and reading.noise.is_empty()
 }
 
+test "a track that's slow to repay its start is found with only one branch" {
+  frames: List<List<F64>> = [[0.0], [1.0], [2.0], [3.0], [4.0]]
+  (reading, _) = link(frames, Line { start: 12.0 }, Settings { max_branches: 1 })
+  expect reading.tracks.size == 1 and reading.noise.is_empty()
+}
+
 test "small costs still decide beside a huge one" {
   frames: List<List<F64>> = [[0.0, 3.0], [4.0, 1.0], [2.0, 5.0]]
   line = Line { noise: each(1e12, 1e18, 1e25) }
