@@ -1,3 +1,4 @@
+import random
 import ./sample_costs { Line }
 
 fn id(frame: Size, index: Size) -> DetectionId { DetectionId { frame, index } }
@@ -86,6 +87,19 @@ test "a track that's slow to repay its start is found with only one branch" {
   frames: List<List<F64>> = [[0.0], [1.0], [2.0], [3.0], [4.0]]
   (reading, _) = link(frames, Line { start: 12.0 }, Settings { max_branches: 1 })
   expect reading.tracks.size == 1 and reading.noise.is_empty()
+}
+
+// Its best history is plain at every step, so there's nothing for more branches to add.
+test "a lone point is tracked the same, however few branches are allowed" (seed: Int) {
+  var rng = random.new(seed)
+  line = Line { start: F64(rng.between(0, 30)) + 0.5, miss: F64(rng.between(0, 3)) }
+  frames = List.filled_by(rng.between(1, 10), at => [F64(at)].list())
+  ample = Settings { delay: rng.between(0, 6), max_missed: rng.between(0, 3) }
+  (reading, certainty) = link(frames, line, ample)
+  expect certainty == :cheapest
+
+  few = Settings { ..ample, max_branches: rng.between(1, 3) }
+  expect link(frames, line, few).0.labels == reading.labels
 }
 
 test "small costs still decide beside a huge one" {

@@ -108,15 +108,16 @@ test "the histories that are kept save the most, with costs that span up to 28 d
   first = [random_prices(edit rng, huge)]
   var tree = plant(Priced {}, prepare(Priced {}, 0, first), 0) else panic("it can start")
   for number in 1..6 {
-    tree.choose(rng.below(tree.nodes.size), 7)
+    chosen: Size? = if rng.chance(0.3) { none } else { rng.below(tree.nodes.size) }
+    tree.choose(chosen else 0, chosen.map(_ => 7))
     detections = List.filled_by(rng.between(0, 5), _ => random_prices(edit rng, huge))
     frame = prepare(Priced {}, number, detections)
     possible = best_first(growth_of(tree, Priced {}, frame, 2, 1000).sprouts)
     growth = growth_of(tree, Priced {}, frame, 2, max_branches)
     expect growth.is_trimmed == (possible.size > max_branches)
 
-    // The chosen history's best come first, in up to half of the places.
-    of_chosen = possible.filter(node => node.parent == tree.chosen)
+    // If a history was chosen, its best come first, in up to half of the places.
+    of_chosen = possible.filter(node => node.parent == chosen)
     favored = of_chosen.first_items(max_branches.ceil_div(2))
     in_turn = (copy favored) + possible.filter(node => not favored.has(node))
     expect best_first(growth.sprouts).map(node => node.state.saving)
