@@ -177,8 +177,8 @@ fn add_links<C: Costs>(
 }
 
 // Keeps the links whose histories save most. Up to half of the places go first to the history that
-// was last chosen, since those that look better alone may all need a detection that a rival has
-// won.
+// was last chosen, if any was, since those that look better alone may all need a detection that a
+// rival has won.
 fn Tree.keep_most_promising(self, edit links: List<Link>, count: Size) {
   claim every link in links {
     any earlier in old links { earlier.parent == link.parent }
@@ -187,10 +187,11 @@ fn Tree.keep_most_promising(self, edit links: List<Link>, count: Size) {
   savings = @savings_of_links()
   links.sort_by(link => savings[link.parent].plus(link.saving).negated().sort_key())
 
-  var reserved = min(links.count(link => link.parent == @chosen), count.ceil_div(2))
+  favorite = @track.map(_ => @chosen)
+  var reserved = min(links.count(link => link.parent == favorite), count.ceil_div(2))
   var unreserved = count - reserved
   links.retain(link => {
-    edit places = if link.parent == @chosen and reserved > 0 { reserved } else { unreserved }
+    edit places = if link.parent == favorite and reserved > 0 { reserved } else { unreserved }
     places -= 1
     places >= 0
   })

@@ -61,7 +61,7 @@ test "settling a frame drops the histories that disagree" {
 test "a tree keeps its most promising links, and some of the chosen history's" {
   var tree = tree_after([[0.0, 4.0]])
   frame = prepare(Line {}, 2, [0.0, 1.0, 2.0, 4.5])
-  tree.chosen = 2
+  tree.choose(2, 7)
   growth = growth_of(tree, Line {}, frame, max_missed, 3)
   expect growth.is_trimmed
   tree.grow(growth)
