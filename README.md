@@ -109,9 +109,10 @@ Two steps on the way to the cheapest reading are proved as well.
 - A history that's reckoned to save something is only passed over if its track takes another, or if
   one of its detections is in a track. That's so even if the search is cut short.
 
-Nothing is proved about the search itself. What it proposes goes through a proved step (choice.stet)
-that skips any history whose detections are taken, and the certainty would then be
-`:search_cut_short`. The proofs about savings take the arithmetic in total.stet as given.
+Nothing is proved about the search itself. That its histories share no detection is checked on every
+call, by a proved step (choice.stet) that can't take one that clashes. Only a bug in the search
+could propose one, and the call would then panic. The proofs about savings take the arithmetic in
+total.stet as given.
 
 **Only tested:**
 - That a reading marked `:cheapest` is exactly the cheapest of those that agree with what was

@@ -189,8 +189,7 @@ internal fn Forest.relabel(edit self, edit labels: List<List<Label>>, effort: Si
 
   (problem, histories, has_doubtful_gain) = @packing_problem(labels.map(frame => frame.size))
   answer = best_packing(problem, effort)
-
-  (choice, is_as_proposed) = @choose(histories, answer.names, labels)
+  choice = @choose(histories, answer.names, labels)
 
   // Each history that gains was blocked. If that was by its own tree's choice and the tree isn't
   // settled, the root that they share has a label.
@@ -217,7 +216,7 @@ internal fn Forest.relabel(edit self, edit labels: List<List<Label>>, effort: Si
 
   labels = @adopt(choice)
 
-  if answer.gave_up or not is_as_proposed {
+  if answer.gave_up {
     :search_cut_short
   } else if not @is_complete() {
     :histories_dropped
@@ -229,27 +228,22 @@ internal fn Forest.relabel(edit self, edit labels: List<List<Label>>, effort: Si
 }
 
 // Takes the histories that the search proposed, and then any others that there's room for, which
-// there may be if it was cut short. It also says whether it could take all that were proposed.
-fn Forest.choose(
-  self,
-  histories: [History],
-  proposed: [Size],
-  labels: [List<Label>],
-) -> (Choice, Bool) {
+// there may be if it was cut short.
+fn Forest.choose(self, histories: [History], proposed: [Size], labels: [List<Label>]) -> Choice {
   proved require @are_candidates(histories)
-  claim @can_adopt(result.0, labels)
-  claim every history in histories { result.0.is_in_the_way(@trees, history.tree, history.node) }
+  claim @can_adopt(result, labels)
+  claim every history in histories { result.is_in_the_way(@trees, history.tree, history.node) }
 
-  var choice = Choice(@first_open, labels, @trees.size), is_as_proposed = true
+  var choice = Choice(@first_open, labels, @trees.size)
   for name in proposed {
     if not choice.offer(@trees, histories[name].tree, histories[name].node) {
-      is_as_proposed = false
+      panic("the search's histories share no tree or detection")
     }
   }
 
   for history in histories { _ = choice.offer(@trees, history.tree, history.node) }
 
-  (choice, is_as_proposed)
+  choice
 }
 
 // Records the choice in the trees, numbers the new tracks, and returns the open frames' labels.
