@@ -1,6 +1,10 @@
 # Notes
 
 ## Open questions about the spec
+- **Should one bad number stop a tracker for good?** A track's `miss_cost` and `reach` are only asked
+  for in the frames after its last detection. So a bad one refuses that frame and every one that's
+  offered in its place, even an empty one, and the caller can only take `reading()` and start again.
+  The alternative is to end that track and say so, which needs a new way to tell the caller.
 - **What does noise cost?** SPEC.md names four costs, and none for noise. If noise were always free,
   positive costs would make everything noise, so the user gives a fifth cost for it.
 - **Does a track pay for ending when the frames run out?** Decided: no, since it's the recording
@@ -33,8 +37,6 @@
   way, but the same input always gives the same answer.
 - NaN from any member of Costs refuses the frame, and so does a cost outside -1e100 to 1e100, since
   sums of those could overflow. A start or a link is ruled out by none, and not by infinity.
-- A track's `miss_cost` is first asked for in the frame after its last detection, so a bad one
-  refuses that frame, and every one that's offered in its place.
 - `:histories_dropped` is reported for each frame until the one that they were dropped from is
   settled. If the search was cut short as well, it's `:search_cut_short`.
 - `:costs_rounded` is only reported if neither limit is. `link` gives the first limit that any frame

@@ -74,5 +74,21 @@ test "after a frame is refused, tracking goes on as if it had never come" {
   expect tracker.reading().labels == link(frames, Spoilable {}).0.labels
 }
 
+// NOTES.md asks the owner whether this should stay so.
+test "a bad number that's only asked of a track refuses every later frame, and loses nothing" {
+  source = each<NumberSource>(:miss_cost, :reach)
+  var tracker = Tracker<Spoilable>.new(Spoilable {})
+  _ = tracker.add_frame([Spoiler { source, number: 0.0 / 0.0 }])
+
+  frames: List<List<Spoiler>> = [[good], [], []]
+  for frame in frames {
+    expect tracker.add_frame(frame) fails bad
+      and bad.source == source
+      and bad.detection == DetectionId { frame: 0, index: 0 }
+  }
+
+  expect tracker.reading().labels == [[0]]
+}
+
 expect "{BadNumber { source: :noise_cost, detection: DetectionId { frame: 4, index: 2 }, number: F64.infinity() }}"
   == "noise_cost returned Infinity for detection 2 of frame 4, but a cost has to be from -1e100 to 1e100"
