@@ -1,10 +1,10 @@
 # Notes
 
 ## Open questions about the spec
-- **Should one bad number stop a tracker for good?** A track's `miss_cost` and `reach` are only asked
-  for in the frames after its last detection. So a bad one refuses that frame and every one that's
-  offered in its place, even an empty one, and the caller can only take `reading()` and start again.
-  The alternative is to end that track and say so, which needs a new way to tell the caller.
+- **Should one bad number stop a tracker for good?** A track's `miss_cost` and `reach` are only
+  asked for in the frames after its last detection. So a bad one refuses that frame and every one
+  that's offered in its place, even an empty one, and the caller can only take `reading()` and start
+  again. The alternative is to end that track and say so, which needs a new way to tell the caller.
 - **What does noise cost?** SPEC.md names four costs, and none for noise. If noise were always free,
   positive costs would make everything noise, so the user gives a fifth cost for it.
 - **Does a track pay for ending when the frames run out?** Decided: no, since it's the recording
@@ -16,6 +16,9 @@
 - **What if the costs are too far apart to add up exactly?** Any from -1e100 to 1e100 are accepted,
   and no fixed number of digits holds all of their sums. Decided: rule 5 allows no tolerance, so the
   caller is told by `:costs_rounded` whenever rounding might have mattered, however little.
+  Tiny costs do that as well as huge ones: a point that moves 0.1 a frame gets it if a link costs its
+  squared error, which is then about 1e-33. The alternative is to ignore doubts below some fraction
+  of the largest cost.
 
 ## Rules that must always hold
 1. Each of my detections belongs to exactly one track or to noise.
@@ -37,6 +40,10 @@
   way, but the same input always gives the same answer.
 - NaN from any member of Costs refuses the frame, and so does a cost outside -1e100 to 1e100, since
   sums of those could overflow. A start or a link is ruled out by none, and not by infinity.
+- When a track has more than `max_branches` links in a frame, half of the places, rounded up, go
+  first to the history that was last chosen, if any was. The rest go to the histories that save
+  most, and among equal ones to the earliest. So a heap of more tied detections than half of
+  `max_branches` may be broken into short tracks.
 - `:histories_dropped` is reported for each frame until the one that they were dropped from is
   settled. If the search was cut short as well, it's `:search_cut_short`.
 - `:costs_rounded` is only reported if neither limit is. `link` gives the first limit that any frame

@@ -80,7 +80,7 @@ end, and each detection that's in no track costs its noise.
 |-|-|-|
 | `delay` | 3 | How many more frames come before one is settled. The work grows steeply with it |
 | `max_missed` | 2 | The most frames in a row that a track may go unseen and then continue |
-| `max_branches` | 200 | The most histories that one track may grow in one frame |
+| `max_branches` | 200 | The most histories that one track may grow in one frame. It keeps those that save most |
 | `search_effort` | 1000 | How long the search may take, as a multiple of the time to read the histories |
 
 Finding the cheapest set is NP-hard, so the last two bound the work. If either is reached, you still
@@ -107,7 +107,8 @@ be unable to rest on these.
 
 Two steps on the way to the cheapest reading are proved as well.
 - A new frame extends each history by every link that your costs allow, unless the trees record that
-  histories were dropped.
+  histories were dropped. It grows no link that `continue_cost` rules out, and gives each new
+  history the state that `first_state` or `next_state` returns.
 - A history that's reckoned to save something is only passed over if its track takes another, or if
   one of its detections is in a track. That's so even if the search is cut short.
 
@@ -123,6 +124,9 @@ total.stet as given.
   arithmetic, with up to 12 detections open, and costs from 1e-96 to 1e100. There, costs that span
   28 digits have to give `:cheapest`, and a reading marked `:costs_rounded` has to be within 1e-28
   of the largest cost.
+- That the tracks which come back use only starts and links that your costs allow, since the proof
+  about growing doesn't follow a history's state through pruning.
+- That histories are only dropped beyond `max_branches`, and that those which save most are kept.
 - That a frame is refused only for a bad number, and that tracks are numbered in order.
 - That nothing panics. test/scale.stet runs large, crowded and tied input.
 

@@ -52,6 +52,7 @@ pub fn plant<C: Costs>(costs: C, frame: Frame<C.Detection>, index: Size) -> Tree
       and tree.track is none
       and index < frame.detections.size
       and tree.root() == DetectionId { frame: frame.number, index }
+      and identical(tree.nodes[0].state, costs.first_state(frame.detections[index]))
   }
 
   claim if succeeds {
@@ -92,11 +93,17 @@ pub fn growth_of<C: Costs>(
     has_every_link(result, tree.nodes, costs, frame, max_missed)
   }
 
+  // No link is grown that `continue_cost` rules out.
+  claim if succeeds {
+    every node in result.sprouts { follows_by(costs, tree.nodes, frame, node) }
+  }
+
   var links = List<Link>(), missed_costs = tree.nodes.map(node => node.missed_cost)
   for at, node in tree.nodes {
     invariant every link in links {
       link.parent < at
         and can_link(tree.nodes[link.parent].detection.frame, frame.number, max_missed)
+        and has_cost(costs, tree.nodes[link.parent], frame, link.index)
     }
 
     invariant if is_placed_by(frame, costs) {
@@ -128,6 +135,7 @@ pub fn growth_of<C: Costs>(
       node.parent == links[at].parent
         and node.detection == DetectionId { frame: frame.number, index: links[at].index }
         and links[at].index < frame.detections.size
+        and follows_by(costs, tree.nodes, frame, node)
     }
 
     sprouts.push(sprout(tree.nodes[link.parent], link, costs, frame))
@@ -144,7 +152,8 @@ fn add_links<C: Costs>(
   frame: Frame<C.Detection>,
 ) {
   claim every link in links {
-    link.parent == parent or any earlier in old links { earlier.parent == link.parent }
+    (link.parent == parent and has_cost(costs, node, frame, link.index))
+      or has_link(old links, link.parent, link.index)
   }
 
   claim every link in old links { has_link(links, link.parent, link.index) }
@@ -180,9 +189,7 @@ fn add_links<C: Costs>(
 // was last chosen, if any was, since those that look better alone may all need a detection that a
 // rival has won.
 fn Tree.keep_most_promising(self, edit links: List<Link>, count: Size) {
-  claim every link in links {
-    any earlier in old links { earlier.parent == link.parent }
-  }
+  claim every link in links { has_link(old links, link.parent, link.index) }
 
   savings = @savings_of_links()
   links.sort_by(link => savings[link.parent].plus(link.saving).negated().sort_key())
@@ -218,7 +225,9 @@ internal fn Tree.grow(edit self, take growth: Growth<State>) {
   claim @nodes.size == old @nodes.size + growth.sprouts.size
   claim every at, node in @nodes {
     was = (old @nodes + growth.sprouts)[at]
-    node.parent == was.parent and node.detection == was.detection
+    node.parent == was.parent
+      and node.detection == was.detection
+      and identical(node.state, was.state)
   }
 
   for at, cost in growth.missed_costs { @nodes[at].missed_cost = cost }

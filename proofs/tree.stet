@@ -193,6 +193,36 @@ pub spec fn is_allowed<C: Costs>(
     and costs.continue_cost(node.state, detection, missed) is not none
 }
 
+// Whether `continue_cost` gives a cost for a history's taking this detection.
+spec fn has_cost<C: Costs>(
+  costs: C,
+  node: Node<C.State>,
+  frame: Frame<C.Detection>,
+  index: Int,
+) -> Bool {
+  missed = frame.number - node.detection.frame - 1
+  0 <= missed
+    and 0 <= index < frame.detections.size
+    and costs.continue_cost(node.state, frame.detections[index], missed) is not none
+}
+
+// Whether a new node's link has a cost, and its state is the one that the costs give it.
+spec fn follows_by<C: Costs>(
+  costs: C,
+  nodes: [Node<C.State>],
+  frame: Frame<C.Detection>,
+  node: Node<C.State>,
+) -> Bool {
+  at = node.parent else return false
+  if at >= nodes.size or not has_cost(costs, nodes[at], frame, node.detection.index) {
+    return false
+  }
+
+  missed = frame.number - nodes[at].detection.frame - 1
+  detection = frame.detections[node.detection.index]
+  identical(node.state, costs.next_state(nodes[at].state, detection, missed))
+}
+
 spec fn has_link(links: [Link], parent: Int, index: Int) -> Bool {
   any link in links { link.parent == parent and link.index == index }
 }
