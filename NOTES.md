@@ -16,9 +16,9 @@
 - **What if the costs are too far apart to add up exactly?** Any from -1e100 to 1e100 are accepted,
   and no fixed number of digits holds all of their sums. Decided: rule 5 allows no tolerance, so the
   caller is told by `:costs_rounded` whenever rounding might have mattered, however little.
-  Tiny costs do that as well as huge ones: a point that moves 0.1 a frame gets it if a link costs its
-  squared error, which is then about 1e-33. The alternative is to ignore doubts below some fraction
-  of the largest cost.
+  Tiny costs do that as well as huge ones: a point that moves 0.1 a frame gets it if a link costs
+  its squared error, which is then about 1e-33. The alternative is to ignore doubts below some
+  fraction of the largest cost.
 
 ## Rules that must always hold
 1. Each of my detections belongs to exactly one track or to noise.

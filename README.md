@@ -80,7 +80,7 @@ end, and each detection that's in no track costs its noise.
 |-|-|-|
 | `delay` | 3 | How many more frames come before one is settled. The work grows steeply with it |
 | `max_missed` | 2 | The most frames in a row that a track may go unseen and then continue |
-| `max_branches` | 200 | The most histories that one track may grow in one frame. It keeps those that save most |
+| `max_branches` | 200 | The most histories that one track may grow in one frame. It keeps the most promising |
 | `search_effort` | 1000 | How long the search may take, as a multiple of the time to read the histories |
 
 Finding the cheapest set is NP-hard, so the last two bound the work. If either is reached, you still
@@ -126,7 +126,7 @@ total.stet as given.
   of the largest cost.
 - That the tracks which come back use only starts and links that your costs allow, since the proof
   about growing doesn't follow a history's state through pruning.
-- That histories are only dropped beyond `max_branches`, and that those which save most are kept.
+- That histories are only dropped beyond `max_branches`, and that the most promising are kept.
 - That a frame is refused only for a bad number, and that tracks are numbered in order.
 - That nothing panics. test/scale.stet runs large, crowded and tied input.
 
