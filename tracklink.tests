@@ -76,6 +76,13 @@ test "a search that's cut short is reported" {
   expect paths(frames) == [[0.0, 3.0], [4.0, 8.0]]
 }
 
+test "a search that's cut short doesn't break up tracks that it had right" {
+  frames = List.filled(7, List.filled(7, 0.0))
+  settings = Settings { delay: 2, max_missed: 0, max_branches: 30, search_effort: 1 }
+  (reading, _) = link(frames, Line { start: 4.0 }, settings)
+  expect reading.tracks.map((_, ids) => ids.size) == [7, 7, 7, 7, 7, 7, 7]
+}
+
 test "a long delay doesn't lose a track whose neighbor has the better detections" {
   frames = List.filled_by(30, at => [0.0, 1.0 + 0.2 * F64(at % 2)].list())
   (reading, certainty) = link(frames, Line {}, Settings { delay: 20, max_branches: 8 })
