@@ -83,6 +83,21 @@ test "a search that's cut short doesn't break up tracks that it had right" {
   expect reading.tracks.map((_, ids) => ids.size) == [7, 7, 7, 7, 7, 7, 7]
 }
 
+// Every link is tied, and each track has room for all the links of the history that it last chose.
+test "points in one place stay whole tracks, however soon the search is cut short" (seed: Int) {
+  var rng = random.new(seed)
+  count = rng.between(1, 10)
+  settings = Settings {
+    delay: rng.between(0, 3),
+    max_missed: rng.between(0, 2),
+    max_branches: 2 * count + rng.below(40),
+    search_effort: rng.below(2),
+  }
+
+  (reading, _) = link(List.filled(7, List.filled(count, 0.0)), Line { start: 4.0 }, settings)
+  expect reading.tracks.map((_, ids) => ids.size) == List.filled(count, 7)
+}
+
 test "a long delay doesn't lose a track whose neighbor has the better detections" {
   frames = List.filled_by(30, at => [0.0, 1.0 + 0.2 * F64(at % 2)].list())
   (reading, certainty) = link(frames, Line {}, Settings { delay: 20, max_branches: 8 })

@@ -372,3 +372,29 @@ test "the rules hold in a crowd, however low the limits are" {
     model.expect_rules(tracker, settled_before)
   }
 }
+
+test "with any limits, a reading is no dearer than the last with the new frame as noise" (
+  seed: Int,
+) {
+  var rng = random.new(seed)
+  settings = Settings {
+    delay: rng.between(0, 3),
+    max_missed: rng.between(0, 2),
+    max_branches: rng.between(0, 30),
+    search_effort: rng.below(2),
+  }
+
+  var tracker = Tracker<Arbitrary>.new(Arbitrary {}, settings)
+  var model = Model { max_missed: settings.max_missed }
+  for number in 0..8 {
+    last = tracker.reading()
+    frame = random_frame(edit rng, 5)
+    model.frames.push(frame)
+    _ = tracker.add_frame(frame)
+
+    reading = tracker.reading()
+    new_ids = model.ids().filter(id => id.frame == number)
+    carried_on = model.total_cost(last.tracks.values(), last.noise + new_ids)
+    expect model.total_cost(reading.tracks.values(), reading.noise).compare(carried_on) <= 0
+  }
+}
