@@ -127,6 +127,7 @@ total.stet as given.
 - That the tracks which come back use only starts and links that your costs allow, since the proof
   about growing doesn't follow a history's state through pruning.
 - That histories are only dropped beyond `max_branches`, and that the most promising are kept.
+- That a limit never makes a reading dearer than the one before it with the new frame as noise.
 - That a frame is refused only for a bad number, and that tracks are numbered in order.
 - That nothing panics. test/scale.stet runs large, crowded and tied input.
 

@@ -188,7 +188,11 @@ internal fn Forest.relabel(edit self, edit labels: List<List<Label>>, effort: Si
   }
 
   (problem, histories, has_doubtful_gain) = @packing_problem(labels.map(frame => frame.size))
-  answer = best_packing(problem, effort)
+  answer = best_packing(problem, effort, name => {
+    history = histories[name]
+    @trees[history.tree].agrees_with_choice(history.node, @frame_count - 1)
+  })
+
   choice = @choose(histories, answer.names, labels)
 
   // Each history that gains was blocked. If that was by its own tree's choice and the tree isn't

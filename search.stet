@@ -15,8 +15,13 @@ const smallest_budgeted_size = 10_000
 // The relaxation leaves a trace of noise in its shares, which is less than this.
 const share_precision = 0.001
 
-// The search of each cluster may take about as long as reading it `effort` times.
-pub fn best_packing(problem: Problem<Total>, effort: Size) -> Answer {
+// The search of each cluster may take about as long as reading it `effort` times. If it gives up,
+// it also tries packing greedily from the candidates whose names `is_fallback` accepts.
+pub fn best_packing(
+  problem: Problem<Total>,
+  effort: Size,
+  is_fallback: fn(Size) -> Bool,
+) -> Answer {
   var answer = Answer {}
   for given in take problem.clusters(_ => true) {
     if given.candidates is [only] {
@@ -29,8 +34,14 @@ pub fn best_packing(problem: Problem<Total>, effort: Size) -> Answer {
     // A budget that's too large for an Int could never be spent anyway.
     steps_left = Int(effort).saturating_mul(max(cluster.size(), smallest_budgeted_size))
     var search = Search { steps_left, grain: grain_of(cluster) }
-    answer.names.extend(search.pack_by_regions(cluster).names)
-    if search.gave_up { answer.gave_up = true }
+    var packing = search.pack_by_regions(cluster)
+    if search.gave_up {
+      shares = cluster.candidates.map(each => if is_fallback(each.name) { 1.0 } else { 0.0 })
+      packing.keep_better(rounded(cluster, shares))
+      answer.gave_up = true
+    }
+
+    answer.names.extend(packing.names)
     if not is_exact { answer.is_rounded = true }
   }
 

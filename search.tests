@@ -13,7 +13,7 @@ fn valid_gain(problem: Problem<i128>, names: [Size]) -> i128 {
 
 fn solve(problem: Problem<i128>, effort: Size) -> Answer {
   totals = with_gains(problem, gain => Total(F64(gain)).plus(Total(F64(gain - i128(F64(gain))))))
-  best_packing(totals, effort)
+  best_packing(totals, effort, _ => false)
 }
 
 // The gain of the search's answer, which it has to be sure of.
@@ -47,6 +47,7 @@ test "it says when a cluster's gains are too far apart, which spoils no other cl
   answer = best_packing(
     with_gains(problem, gain => Total(if gain == whole(2.0) { 1e100 } else { F64(gain) })),
     ample_effort,
+    _ => false,
   )
   expect answer.is_rounded and answer.names.sorted() == [1, 3, 4]
 
@@ -56,6 +57,7 @@ test "it says when a cluster's gains are too far apart, which spoils no other cl
       gain => Total(F64(gain).ldexp(if gain > whole(2.0) { 200 } else { 0 })),
     ),
     ample_effort,
+    _ => false,
   )
   expect apart == Answer { names: [1, 3] }
 }

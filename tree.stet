@@ -336,6 +336,18 @@ pub fn Tree.list_open_detections(self, history: Size, edit ids: List<DetectionId
   if not @is_settled { ids.push(@root()) }
 }
 
+// Whether a history is a beginning of the one that was last chosen, or is all of that and a
+// detection from the newest frame. Those of different trees can only clash in that frame.
+pub fn Tree.agrees_with_choice(self, history: Size, newest_frame: Size) -> Bool {
+  if @track is none { return false }
+  node = @nodes[history]
+  if node.detection.frame == newest_frame { return node.parent == @chosen }
+
+  var at = @chosen
+  while at > history and @nodes[at].parent is some(parent) { at = parent }
+  at == history
+}
+
 // Records what a search decided. The track is only for a tree that isn't settled.
 pub fn Tree.choose(edit self, history: Size, track: TrackId?) {
   require history < @nodes.size
