@@ -1,4 +1,5 @@
 import tracklink { BadNumber, NumberSource, Costs, DetectionId, Settings, Tracker, link }
+import ./voices { Voices, nan, readme_settings }
 
 // Each detection can spoil one kind of number.
 data Spoiler { source: NumberSource? = none, number: F64 = 0.0 }
@@ -92,3 +93,10 @@ test "a bad number that's only asked of a track refuses every later frame, and l
 
 expect "{BadNumber { source: :noise_cost, detection: DetectionId { frame: 4, index: 2 }, number: F64.infinity() }}"
   == "noise_cost returned Infinity for detection 2 of frame 4, but a cost has to be from -1e100 to 1e100"
+
+test "a link's bad number points to the earlier detection as well as the new one" {
+  frames: List<List<F64>> = [[60.0, nan], [61.0], [62.0], [63.0]]
+  expect link(frames, Voices {}, readme_settings) fails bad
+    and "{bad}"
+      == "continue_cost returned NaN for detection 0 of frame 1, after detection 1 of frame 0"
+}
