@@ -1,0 +1,101 @@
+// Draws costs that give a bad number in answer to some of the questions that they may be asked.
+
+import random
+import tracklink { Costs, DetectionId, NumberSource, Settings, link }
+import ./voices { id, nan }
+
+// A detection is just a name for itself. `earlier` is the last detection from an earlier frame in
+// the history that's asked about.
+data Question { source: NumberSource, detection: DetectionId, earlier: DetectionId? = none }
+
+// The last two detections of a history.
+data Trail { last: DetectionId, before: DetectionId? }
+
+data Faulty { faults: Set<Question> }
+
+fn Faulty.answer(self, question: Question, usual: F64) -> F64 {
+  if @faults.has(question) { nan } else { usual }
+}
+
+Faulty is Costs {
+  fn first_state(self, detection: DetectionId) -> Trail { Trail { last: detection, before: none } }
+
+  fn next_state(self, trail: Trail, detection: DetectionId, _missed: Size) -> Trail {
+    Trail { last: detection, before: trail.last }
+  }
+
+  fn start_cost(self, detection: DetectionId) -> F64? {
+    @answer(Question { source: :start_cost, detection }, 2.0)
+  }
+
+  fn continue_cost(self, trail: Trail, detection: DetectionId, _missed: Size) -> F64? {
+    @answer(Question { source: :continue_cost, detection, earlier: trail.last }, 1.0)
+  }
+
+  fn miss_cost(self, trail: Trail, _missed: Size) -> F64 {
+    @answer(Question { source: :miss_cost, detection: trail.last, earlier: trail.last }, 0.5)
+  }
+
+  fn end_cost(self, trail: Trail) -> F64 {
+    @answer(Question { source: :end_cost, detection: trail.last, earlier: trail.before }, 1.0)
+  }
+
+  fn noise_cost(self, detection: DetectionId) -> F64 {
+    @answer(Question { source: :noise_cost, detection }, 3.0)
+  }
+
+  fn position(self, detection: DetectionId) -> F64 {
+    @answer(Question { source: :position, detection }, 0.0)
+  }
+
+  fn reach(self, trail: Trail, _missed: Size) -> (F64, F64) {
+    end = @answer(Question { source: :reach, detection: trail.last, earlier: trail.last }, 0.0)
+    if trail.last.index % 2 == 0 { (end, 0.0) } else { (0.0, end) }
+  }
+}
+
+fn random_frames(edit rng: random.Rng, count: Size) -> List<List<DetectionId>> {
+  List.filled_by(count, frame => List.filled_by(rng.between(0, 3), index => id(frame, index)))
+}
+
+// All that could be asked about these frames, if another came after them.
+fn questions_about(frames: [List<DetectionId>]) -> List<Question> {
+  ids = frames.flat_map(frame => frame)
+  var questions = List<Question>()
+  for detection in ids {
+    for source in NumberSource.all {
+      if source is :start_cost | :end_cost | :noise_cost | :position {
+        questions.push(Question { source, detection })
+      }
+
+      if source is :miss_cost | :reach {
+        questions.push(Question { source, detection, earlier: detection })
+      }
+
+      if source is :continue_cost | :end_cost {
+        for earlier in ids.filter(other => other.frame < detection.frame) {
+          questions.push(Question { source, detection, earlier })
+        }
+      }
+    }
+  }
+
+  questions
+}
+
+test "whichever number is bad, the error names the detections that it was asked about" (seed: Int) {
+  var rng = random.new(seed)
+  var frames = random_frames(edit rng, 4)
+  fault = rng.choice(questions_about(frames)) else return
+  frames.push([])
+
+  // With these settings, every question is asked.
+  settings = Settings { delay: 4, max_missed: 4 }
+  expect link(frames, Faulty { faults: Set.of([fault]) }, settings) fails bad
+    and bad.source == fault.source
+    and bad.detection == fault.detection
+    and frames.flat_map(frame => frame).all(other => {
+      "{bad}".contains("detection {other.index} of frame {other.frame}")
+        == (other == fault.detection or other == fault.earlier)
+    })
+}
