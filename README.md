@@ -68,8 +68,9 @@ end, and each detection that's in no track costs its noise.
   back as noise, lower `start_cost`, or raise `noise_cost` or `delay`.
 - **Rule out far-fetched links** by returning none from `continue_cost`. With hundreds of detections
   in a frame, give `position` and `reach` too, so that most pairs are never looked at.
-- **NaN, or a cost outside -1e100 to 1e100, refuses the frame** with `BadNumber`. If it came from
-  `miss_cost` or `reach`, which are only given a track's state, every later frame is refused too.
+- **NaN, or a cost outside -1e100 to 1e100, refuses the frame** with `BadNumber`. Its `detection`
+  is the one that was asked about, and `earlier` is that history's last one from an earlier frame,
+  if it has any. If it came from `miss_cost` or `reach`, every later frame is refused too.
 - **Costs are added and compared exactly,** as long as those of rival tracks span no more than about
   28 digits, or a few less in a large crowd. That's counted from the first digit of the largest to
   the last of any, and a fraction such as 0.1 has 17. So 1e18 can stand for "never" beside whole

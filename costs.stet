@@ -54,20 +54,34 @@ pub type NumberSource =
   | position
   | reach
 
-// A member of Costs returned NaN, or a cost outside -1e100 to 1e100. If it was only given a state,
-// the detection is that track's last one.
-pub data BadNumber { source: NumberSource, detection: DetectionId, number: F64 }
+// A member of Costs returned NaN, or a cost outside -1e100 to 1e100.
+pub data BadNumber {
+  source: NumberSource,
+  // If the member was only given a state, this is that history's last detection.
+  detection: DetectionId,
+  number: F64,
+  // If it was asked about a history with detections from before the new frame, this is the last of
+  // those. For `miss_cost` and `reach`, it's the same as `detection`.
+  earlier: DetectionId? = none,
+}
 
 BadNumber is Shown {
   fn text(self) -> Text {
-    place = "detection {@detection.index} of frame {@detection.frame}"
+    after = if @earlier is some(id) and id != @detection { ", after {place_of(id)}" } else { "" }
     limit = if @number.is_nan() { "" } else { ", but a cost has to be from -1e100 to 1e100" }
-    "{@source.name} returned {@number} for {place}{limit}"
+    "{@source.name} returned {@number} for {place_of(@detection)}{after}{limit}"
   }
 }
 
-pub fn checked(number: F64, source: NumberSource, detection: DetectionId) -> F64 fails BadNumber {
+fn place_of(id: DetectionId) -> Text { "detection {id.index} of frame {id.frame}" }
+
+pub fn checked(
+  number: F64,
+  source: NumberSource,
+  detection: DetectionId,
+  earlier: DetectionId? = none,
+) -> F64 fails BadNumber {
   limit = if source is :position | :reach { F64.infinity() } else { max_cost }
-  if not -limit <= number <= limit { fail BadNumber { source, detection, number } }
+  if not -limit <= number <= limit { fail BadNumber { source, detection, number, earlier } }
   number
 }

@@ -120,7 +120,8 @@ pub fn growth_of<C: Costs>(
     add_links(edit links, at, node, costs, frame)
     missed = node.missed_before(frame.number)
     if missed < max_missed {
-      cost = checked(costs.miss_cost(node.state, missed), :miss_cost, node.detection)
+      last = node.detection
+      cost = checked(costs.miss_cost(node.state, missed), :miss_cost, last, earlier: last)
       missed_costs[at] = node.missed_cost.plus(Total(cost))
     }
   }
@@ -165,10 +166,11 @@ fn add_links<C: Costs>(
     }
   }
 
+  last = node.detection
   missed = node.missed_before(frame.number)
   reach = costs.reach(node.state, missed)
-  low = checked(reach.0, :reach, node.detection)
-  high = checked(reach.1, :reach, node.detection)
+  low = checked(reach.0, :reach, last, earlier: last)
+  high = checked(reach.1, :reach, last, earlier: last)
   places = frame.between(low, high)
   for done, place in places {
     invariant every each in places[..done] {
@@ -179,7 +181,8 @@ fn add_links<C: Costs>(
 
     index = place.index
     cost = costs.continue_cost(node.state, frame.detections[index], missed) else continue
-    link_cost = checked(cost, :continue_cost, DetectionId { frame: frame.number, index })
+    detection = DetectionId { frame: frame.number, index }
+    link_cost = checked(cost, :continue_cost, detection, earlier: last)
     saving = Total(frame.noise_costs[index]).minus(Total(link_cost)).minus(node.missed_cost)
     links.push(Link { parent, index, saving })
   }
@@ -213,7 +216,7 @@ fn sprout<C: Costs>(
   detection = DetectionId { frame: frame.number, index: link.index }
   missed = parent.missed_before(frame.number)
   state = costs.next_state(parent.state, frame.detections[link.index], missed)
-  end_cost = checked(costs.end_cost(state), :end_cost, detection)
+  end_cost = checked(costs.end_cost(state), :end_cost, detection, earlier: parent.detection)
   Node { parent: link.parent, detection, state, saving: link.saving, end_cost }
 }
 

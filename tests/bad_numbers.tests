@@ -1,5 +1,5 @@
 import tracklink { BadNumber, NumberSource, Costs, DetectionId, Settings, Tracker, link }
-import ./voices { Voices, nan, readme_settings }
+import ./voices { Voices, id, nan, readme_settings }
 
 // Each detection can spoil one kind of number.
 data Spoiler { source: NumberSource? = none, number: F64 = 0.0 }
@@ -97,6 +97,22 @@ expect "{BadNumber { source: :noise_cost, detection: DetectionId { frame: 4, ind
 test "a link's bad number points to the earlier detection as well as the new one" {
   frames: List<List<F64>> = [[60.0, nan], [61.0], [62.0], [63.0]]
   expect link(frames, Voices {}, readme_settings) fails bad
+    and bad.source == :continue_cost
+    and bad.detection == id(1, 0)
+    and bad.earlier == id(0, 1)
     and "{bad}"
       == "continue_cost returned NaN for detection 0 of frame 1, after detection 1 of frame 0"
+}
+
+test "a number that's only about a new detection has no earlier one" {
+  frames: List<List<F64>> = [[60.0, nan], [61.0], [62.0], [63.0]]
+  expect link(frames, Voices { faulty: :noise_cost }, readme_settings) fails bad
+    and bad.source == :noise_cost
+    and bad.detection == id(0, 1)
+    and bad.earlier is none
+}
+
+test "the text names a detection once, even if it's the earlier one too" {
+  bad = BadNumber { source: :miss_cost, detection: id(4, 2), number: nan, earlier: id(4, 2) }
+  expect "{bad}" == "miss_cost returned NaN for detection 2 of frame 4"
 }

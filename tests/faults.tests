@@ -94,6 +94,7 @@ test "whichever number is bad, the error names the detections that it was asked 
   expect link(frames, Faulty { faults: Set.of([fault]) }, settings) fails bad
     and bad.source == fault.source
     and bad.detection == fault.detection
+    and bad.earlier == fault.earlier
     and frames.flat_map(frame => frame).all(other => {
       "{bad}".contains("detection {other.index} of frame {other.frame}")
         == (other == fault.detection or other == fault.earlier)
