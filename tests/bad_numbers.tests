@@ -1,4 +1,5 @@
 import tracklink { BadNumber, NumberSource, Costs, DetectionId, Settings, Tracker, link }
+import ./going_on { add_anyway }
 import ./voices { Voices, id, nan, readme_settings }
 
 // Each detection can spoil one kind of number.
@@ -115,4 +116,14 @@ test "a number that's only about a new detection has no earlier one" {
 test "the text names a detection once, even if it's the earlier one too" {
   bad = BadNumber { source: :miss_cost, detection: id(4, 2), number: nan, earlier: id(4, 2) }
   expect "{bad}" == "miss_cost returned NaN for detection 2 of frame 4"
+}
+
+test "tracking goes on after one bad detection" {
+  (costs, bad_pitch) =
+    each((Voices {}, nan), (Voices { faulty: :miss_cost }, 90.0), (Voices { faulty: :reach }, 90.0))
+  var tracker = Tracker<Voices>.new(costs, readme_settings)
+  var frames: List<List<F64>> = [[60.0, bad_pitch], [61.0], [62.0]]
+  for edit frame in frames { expect add_anyway(edit tracker, edit frame) == :cheapest }
+
+  expect tracker.reading().labels == [[0, none], [0], [0]]
 }

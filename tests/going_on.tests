@@ -1,0 +1,18 @@
+// What a caller does about a refused frame, for tests.
+
+import tracklink { Certainty, Costs, Tracker }
+
+// Acts on each error and offers the frame again, until it's taken. No detection should need acting
+// on twice.
+pub fn add_anyway<C: Costs>(edit tracker: Tracker<C>, edit frame: List<C.Detection>) -> Certainty {
+  detection_count = tracker.reading().labels.sum(labels => labels.size) + frame.size
+  for _ in 0..=detection_count {
+    return tracker.add_frame(frame) catch bad {
+      // There's nothing that a caller can do about an earlier detection.
+      if bad.earlier is none { _ = frame.remove(bad.detection.index) }
+      continue
+    }
+  }
+
+  panic("the frame is still refused")
+}
