@@ -1,7 +1,8 @@
 // Draws costs that give a bad number in answer to some of the questions that they may be asked.
 
 import random
-import tracklink { Costs, DetectionId, NumberSource, Settings, link }
+import tracklink { Costs, DetectionId, NumberSource, Settings, Tracker, link }
+import ./going_on { add_anyway }
 import ./voices { id, nan }
 
 // A detection is just a name for itself. `earlier` is the last detection from an earlier frame in
@@ -99,4 +100,28 @@ test "whichever number is bad, the error names the detections that it was asked 
       "{bad}".contains("detection {other.index} of frame {other.frame}")
         == (other == fault.detection or other == fault.earlier)
     })
+}
+
+test "however many numbers are bad, acting on the errors gets each frame taken" (seed: Int) {
+  var rng = random.new(seed)
+  frames = random_frames(edit rng, 7)
+  chance = rng.float().powi(3)
+  costs = Faulty { faults: Set.of(questions_about(frames).filter(_ => rng.chance(chance))) }
+  settings = Settings {
+    delay: rng.between(0, 3),
+    max_missed: rng.between(0, 4),
+    max_branches: rng.between(0, 30),
+  }
+
+  var tracker = Tracker<Faulty>.new(costs, settings)
+  for number, offered in frames {
+    var frame = copy offered
+    _ = add_anyway(edit tracker, edit frame)
+    expect tracker.reading().labels[number].size == frame.size
+
+    // Only a detection that's bad by itself is left out.
+    expect frame == offered.filter(detection => {
+      not costs.faults.any(fault => fault.detection == detection and fault.earlier is none)
+    })
+  }
 }
