@@ -1,10 +1,6 @@
 # Notes
 
 ## Open questions about the spec
-- **Should one bad number stop a tracker for good?** A track's `miss_cost` and `reach` are only
-  asked for in the frames after its last detection. So a bad one refuses that frame and every one
-  that's offered in its place, even an empty one, and the caller can only take `reading()` and start
-  again. The alternative is to end that track and say so, which needs a new way to tell the caller.
 - **What does noise cost?** SPEC.md names four costs, and none for noise. If noise were always free,
   positive costs would make everything noise, so the user gives a fifth cost for it.
 - **Does a track pay for ending when the frames run out?** Decided: no, since it's the recording
@@ -25,8 +21,13 @@
 2. No track takes two detections from one frame.
 3. A settled link is never withdrawn.
 4. No track bridges more missed frames than I allow.
-5. Of the readings that agree with what's settled, I get the cheapest, or I'm told that I may not have.
-6. A frame that's refused changes nothing.
+5. Of the readings that agree with what's settled and respect what I'd closed before the last frame,
+   I get the cheapest, or I'm told that I may not have.
+6. A frame or a closing that's refused changes nothing.
+7. Whatever numbers my costs return, I can get a frame taken by closing the earlier detections that
+   the errors name, and leaving out the new one when an error names no earlier one.
+8. Once I've closed a detection, nothing that I add later comes straight after it in a track.
+9. Closing never withdraws a settled link or loses a detection.
 
 ## Other rules
 - Settling a frame decides its detections, and nothing else. Whether an unseen track was missed or

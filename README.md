@@ -52,6 +52,7 @@ For frames that arrive one at a time, make a `Tracker<Voices>.new(Voices {}, set
 | Use | To |
 |-|-|
 | `tracker.add_frame(detections)` | Take the next frame, and get a `Certainty` |
+| `tracker.close(id)` | Stop later frames from continuing a detection |
 | `tracker.settled` | Read the tracks and the noise that will never change, apart from growing |
 | `tracker.tentative()` | Get those of the last `delay` frames. A track whose id is also in `settled` continues that one |
 | `tracker.reading()` | Get both joined together, which is the answer once the frames end |
@@ -70,7 +71,7 @@ end, and each detection that's in no track costs its noise.
   in a frame, give `position` and `reach` too, so that most pairs are never looked at.
 - **NaN, or a cost outside -1e100 to 1e100, refuses the frame** with `BadNumber`. Its `detection`
   is the one that was asked about, and `earlier` is that history's last one from an earlier frame,
-  if it has any. If it came from `miss_cost` or `reach`, every later frame is refused too.
+  if it has any.
 - **Costs are added and compared exactly,** as long as those of rival tracks span no more than about
   28 digits, or a few less in a large crowd. That's counted from the first digit of the largest to
   the last of any, and a fraction such as 0.1 has 17. So 1e18 can stand for "never" beside whole

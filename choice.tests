@@ -6,7 +6,7 @@ import ./tree { growth_of, plant }
 fn rivals() -> List<Tree<Motion>> {
   List.filled_by(2, index => {
     var tree = plant(Line {}, prepare(Line {}, 0, [0.0, 2.0]), index) else panic("it can start")
-    tree.grow(growth_of(tree, Line {}, prepare(Line {}, 1, [1.0]), 0, 100))
+    tree.grow(growth_of(tree, Line {}, prepare(Line {}, 1, [1.0]), 0, 100, Map()))
     tree
   })
 }

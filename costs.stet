@@ -67,13 +67,16 @@ pub data BadNumber {
 
 BadNumber is Shown {
   fn text(self) -> Text {
-    after = if @earlier is some(id) and id != @detection { ", after {place_of(id)}" } else { "" }
+    after = if @earlier is some(id) and id != @detection {
+      ", after {id.description()}"
+    } else {
+      ""
+    }
+
     limit = if @number.is_nan() { "" } else { ", but a cost has to be from -1e100 to 1e100" }
-    "{@source.name} returned {@number} for {place_of(@detection)}{after}{limit}"
+    "{@source.name} returned {@number} for {@detection.description()}{after}{limit}"
   }
 }
-
-fn place_of(id: DetectionId) -> Text { "detection {id.index} of frame {id.frame}" }
 
 pub fn checked(
   number: F64,

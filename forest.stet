@@ -13,7 +13,7 @@ import ./reading {
 import ./search { best_packing }
 import ./total { Total }
 import ./tree {
-  Growth, Tree, begins, growth_of, has_every_link, has_short_gaps, history_is_a_track,
+  Closings, Growth, Tree, begins, growth_of, has_every_link, has_short_gaps, history_is_a_track,
   history_is_of_nodes, is_allowed, plant, saving_alone, takes,
 }
 
@@ -28,6 +28,7 @@ pub type Forest<State: Owned> {
   next_track: TrackId = 0,
   // The latest frame in which a tree had more than max_branches ways to grow.
   last_trimmed: Size? = none,
+  pub readonly closed: Closings = Map(),
   // The labels of every frame so far, settled or not.
   pub readonly labels: ProofOnly<List<List<Label>>> = proof_only([]),
 }
@@ -72,6 +73,11 @@ pub fn Forest.new(max_missed: Size, max_branches: Size) -> Forest<State> {
 // Whether the trees have every possible history of the open frames.
 fn Forest.is_complete(self) -> Bool { not (@last_trimmed is some(frame) and frame >= @first_open) }
 
+// Stops any frame that's added from now on from continuing this detection.
+pub fn Forest.close(edit self, id: DetectionId) {
+  if not @closed.has(id) { @closed[id] = @frame_count }
+}
+
 // Opens the next frame.
 pub fn grow<C: Costs>(edit forest: Forest<C.State>, costs: C, detections: [C.Detection])
     fails BadNumber {
@@ -90,12 +96,14 @@ pub fn grow<C: Costs>(edit forest: Forest<C.State>, costs: C, detections: [C.Det
     }
   }
 
-  // Unless histories are dropped, each one grows by every link that the costs allow.
+  // Unless histories are dropped, each one that isn't closed grows by every link that the costs
+  // allow.
   claim if succeeds and forest.is_complete() {
     every at, tree in old forest.trees {
       every parent, node in tree.nodes {
         every index, detection in detections {
-          if is_allowed(costs, node, old forest.frame_count, detection, forest.max_missed) {
+          if is_allowed(costs, node, old forest.frame_count, detection, forest.max_missed)
+              and not forest.closed.has(node.detection) {
             forest.has_child(at, parent, DetectionId { frame: old forest.frame_count, index })
           }
         }
@@ -110,10 +118,12 @@ pub fn grow<C: Costs>(edit forest: Forest<C.State>, costs: C, detections: [C.Det
     invariant every done, growth in growths {
       nodes = forest.trees[done].nodes
       growth.fits(nodes, frame.number, detections.size, forest.max_missed)
-        and has_every_link(growth, nodes, costs, frame, forest.max_missed)
+        and has_every_link(growth, nodes, costs, frame, forest.max_missed, forest.closed)
     }
 
-    growths.push(growth_of(tree, costs, frame, forest.max_missed, forest.max_branches))
+    growths.push(
+      growth_of(tree, costs, frame, forest.max_missed, forest.max_branches, forest.closed)
+    )
   }
 
   var seedlings = List<Tree<C.State>>()
@@ -121,7 +131,7 @@ pub fn grow<C: Costs>(edit forest: Forest<C.State>, costs: C, detections: [C.Det
     invariant every done in 0..index {
       if saving_alone(costs, detections[done], frame.noise_costs[done]).exceeds(Total(0.0)) {
         any tree in seedlings {
-          is_start_that_gains(tree, frame.number, done, forest.max_missed)
+          is_start_that_gains(tree, frame.number, done, forest.max_missed, forest.closed)
         }
       }
     }
@@ -173,7 +183,7 @@ internal fn Forest.relabel(edit self, edit labels: List<List<Label>>, effort: Si
   // A history that would save something is only passed over for another.
   claim every tree in @trees {
     every at in 0..tree.nodes.size {
-      if tree.gain(at, @labels.size - 1, @max_missed).exceeds(Total(0.0)) {
+      if tree.gain(at, @labels.size - 1, @max_missed, @closed).exceeds(Total(0.0)) {
         tree.chosen != 0 or @has_labeled_detection(tree, at)
       }
     }
@@ -200,7 +210,7 @@ internal fn Forest.relabel(edit self, edit labels: List<List<Label>>, effort: Si
   spec trees = @trees
   prove every at, tree in trees {
     every node in 0..tree.nodes.size {
-      if tree.gain(node, @labels.size - 1, @max_missed).exceeds(Total(0.0)) {
+      if tree.gain(node, @labels.size - 1, @max_missed, @closed).exceeds(Total(0.0)) {
         choice.is_in_the_way(trees, at, node)
       }
     }
@@ -345,7 +355,7 @@ fn Forest.packing_problem(self, frame_sizes: [Size]) -> (Problem<Total>, List<Hi
     invariant @are_candidates(histories)
     invariant every done in 0..at { @has_gainful_histories(histories, done) }
 
-    gains = tree.gains(@frame_count - 1, @max_missed)
+    gains = tree.gains(@frame_count - 1, @max_missed, @closed)
     if gains.any(gain => gain.is_doubtful_gain()) { has_doubtful_gain = true }
     worthwhile = tree.worthwhile_histories(gains)
     spec before = histories

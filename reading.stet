@@ -6,6 +6,8 @@ part proofs/reading
 // Names a detection by its frame and its position in that frame, both counted from 0.
 pub data DetectionId { frame: Size, index: Size }
 
+internal fn DetectionId.description(self) -> Text { "detection {@index} of frame {@frame}" }
+
 pub type TrackId = Size
 
 // The track that a detection belongs to, or none if it's noise.

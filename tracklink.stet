@@ -37,6 +37,13 @@ pub data Settings {
   search_effort: Size = 1000,
 }
 
+// A tracker was asked to close a detection that isn't in any frame that it has taken.
+pub data UnknownDetection { detection: DetectionId }
+
+UnknownDetection is Shown {
+  fn text(self) -> Text { "the tracker has no {@detection.description()}" }
+}
+
 pub type Tracker<C: Costs> {
   pub readonly settings: Settings,
   // The tracks and the noise in the frames that are settled. They only ever grow.
@@ -73,7 +80,9 @@ pub fn Tracker.new(take costs: C, settings: Settings = Settings {}) -> Tracker<C
 }
 
 // Takes the next frame, which may be empty, reconsiders all the frames that are open, and settles
-// the oldest if its delay is over. If a number is bad, nothing changes.
+// the oldest if its delay is over. If a number is bad, nothing changes. To go on, close the earlier
+// detection that the error names, or leave out the new one if it names none, and add the frame
+// again.
 pub fn Tracker.add_frame(edit self, detections: [C.Detection]) -> Certainty fails BadNumber {
   claim if fails { identical(self, old self) }
   claim if succeeds {
@@ -101,6 +110,19 @@ pub fn Tracker.add_frame(edit self, detections: [C.Detection]) -> Certainty fail
   }
 
   certainty
+}
+
+// Closes a detection, settled or not, so that none from a frame that's added later comes straight
+// after it in a track. It may still be in a track, which pays its end cost if it stops there. No
+// reading changes until the next frame is added.
+pub fn Tracker.close(edit self, detection: DetectionId) fails UnknownDetection {
+  labels =
+    @settled.labels.get(detection.frame) else @open.get(detection.frame - @settled.end_frame())
+  if not (labels is some(frame) and detection.index < frame.size) {
+    fail UnknownDetection { detection }
+  }
+
+  @forest.close(detection)
 }
 
 // The tracks and the noise in the frames that aren't settled, which any later frame may change. A

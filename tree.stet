@@ -35,6 +35,9 @@ pub data Node<State: Owned> {
   end_cost: F64,
 }
 
+// The detections that the user has closed, each with the first frame that can't continue it.
+pub type Closings = Map<DetectionId, Size>
+
 // What a frame adds to a tree. It's worked out before anything changes, since a number may be bad.
 pub type Growth<State: Owned> {
   missed_costs: List<Total>,
@@ -61,10 +64,13 @@ pub fn plant<C: Costs>(costs: C, frame: Frame<C.Detection>, index: Size) -> Tree
 
   claim if succeeds and result is some(tree) {
     every max_missed: Size {
-      identical(
-        tree.gain(0, frame.number, max_missed),
-        saving_alone(costs, frame.detections[index], frame.noise_costs[index]),
-      )
+      every closed: Closings {
+        closed.has(tree.root())
+          or identical(
+            tree.gain(0, frame.number, max_missed, closed),
+            saving_alone(costs, frame.detections[index], frame.noise_costs[index]),
+          )
+      }
     }
   }
 
@@ -84,13 +90,14 @@ pub fn growth_of<C: Costs>(
   frame: Frame<C.Detection>,
   max_missed: Size,
   max_branches: Size,
+  closed: Closings,
 ) -> Growth<C.State> {
   claim if succeeds {
     result.fits(tree.nodes, frame.number, frame.detections.size, max_missed)
   }
 
   claim if succeeds and is_placed_by(frame, costs) {
-    has_every_link(result, tree.nodes, costs, frame, max_missed)
+    has_every_link(result, tree.nodes, costs, frame, max_missed, closed)
   }
 
   // No link is grown that `continue_cost` rules out.
@@ -109,14 +116,15 @@ pub fn growth_of<C: Costs>(
     invariant if is_placed_by(frame, costs) {
       every done in 0..at {
         every index, detection in frame.detections {
-          if is_allowed(costs, tree.nodes[done], frame.number, detection, max_missed) {
+          if is_allowed(costs, tree.nodes[done], frame.number, detection, max_missed)
+              and not closed.has(tree.nodes[done].detection) {
             has_link(links, done, index)
           }
         }
       }
     }
 
-    if not can_link(node.detection.frame, frame.number, max_missed) { continue }
+    if not node.can_continue(frame.number, max_missed, closed) { continue }
     add_links(edit links, at, node, costs, frame)
     missed = node.missed_before(frame.number)
     if missed < max_missed {
@@ -222,6 +230,11 @@ fn sprout<C: Costs>(
 
 fn Node.missed_before(self, frame: Size) -> Size { frame - @detection.frame - 1 }
 
+// Whether a history may take a detection from this frame, which is one that hasn't been added yet.
+fn Node.can_continue(self, frame: Size, max_missed: Size, closed: Closings) -> Bool {
+  can_link(@detection.frame, frame, max_missed) and not closed.has(@detection)
+}
+
 internal fn Tree.grow(edit self, take growth: Growth<State>) {
   proved require growth.is_rooted_in(@nodes)
   claim @track == old @track and @is_settled == old @is_settled
@@ -239,11 +252,11 @@ internal fn Tree.grow(edit self, take growth: Growth<State>) {
 
 // What each history gains up to the end of this frame over choosing none, which leaves its open
 // detections as noise and a settled track at its root.
-pub fn Tree.gains(self, newest_frame: Size, max_missed: Size) -> List<Total> {
+pub fn Tree.gains(self, newest_frame: Size, max_missed: Size, closed: Closings) -> List<Total> {
   claim result.size == @nodes.size
-  claim every at, gain in result { identical(gain, @gain(at, newest_frame, max_missed)) }
+  claim every at, gain in result { identical(gain, @gain(at, newest_frame, max_missed, closed)) }
 
-  var gains = @savings(newest_frame, max_missed)
+  var gains = @savings(newest_frame, max_missed, closed)
   if @is_settled {
     baseline = gains[0]
     for edit gain in gains { gain = gain.minus(baseline) }
@@ -285,16 +298,16 @@ pub fn Tree.worthwhile_histories(self, gains: [Total]) -> List<Size> {
 
 // What each history saves up to the end of this frame, compared with leaving its detections as
 // noise.
-fn Tree.savings(self, newest_frame: Size, max_missed: Size) -> List<Total> {
+fn Tree.savings(self, newest_frame: Size, max_missed: Size, closed: Closings) -> List<Total> {
   claim result.size == @nodes.size
   claim every at, saving in result {
-    identical(saving, saving_of(@nodes, at, newest_frame, max_missed))
+    identical(saving, saving_of(@nodes, at, newest_frame, max_missed, closed))
   }
 
   var savings = @savings_of_links()
   for at, node in @nodes {
     // A track that may yet be seen again has either ended or gone unseen, whichever is cheaper.
-    may_return = can_link(node.detection.frame, newest_frame + 1, max_missed)
+    may_return = node.can_continue(newest_frame + 1, max_missed, closed)
     ending = Total(node.end_cost)
     savings[at] =
       savings[at].minus(if may_return { node.missed_cost.least(ending) } else { ending })

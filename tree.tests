@@ -10,7 +10,7 @@ fn tree_after(frames: [List<F64>]) -> Tree<Motion> {
   var tree = plant(Line {}, first, 0) else panic("a track can start anywhere")
   for at, detections in frames {
     frame = prepare(Line {}, at + 1, detections)
-    tree.grow(growth_of(tree, Line {}, frame, max_missed, 100))
+    tree.grow(growth_of(tree, Line {}, frame, max_missed, 100, Map()))
   }
 
   tree
@@ -36,9 +36,9 @@ test "a history may skip as many frames as are allowed, and no more" {
 }
 
 test "a history pays for its misses until it has to have ended" {
-  expect tree_after([]).savings(0, max_missed) == [Total(-1.0)]
-  expect tree_after([[]]).savings(1, max_missed) == [Total(-3.0)]
-  expect tree_after([[], [4.0]]).savings(2, max_missed) == [Total(-4.0), Total(1.0)]
+  expect tree_after([]).savings(0, max_missed, Map()) == [Total(-1.0)]
+  expect tree_after([[]]).savings(1, max_missed, Map()) == [Total(-3.0)]
+  expect tree_after([[], [4.0]]).savings(2, max_missed, Map()) == [Total(-4.0), Total(1.0)]
 }
 
 test "settling a frame drops the histories that disagree" {
@@ -62,7 +62,7 @@ test "a tree keeps its most promising links, and some of the chosen history's" {
   var tree = tree_after([[0.0, 4.0]])
   frame = prepare(Line {}, 2, [0.0, 1.0, 2.0, 4.5])
   tree.choose(2, 7)
-  growth = growth_of(tree, Line {}, frame, max_missed, 3)
+  growth = growth_of(tree, Line {}, frame, max_missed, 3, Map())
   expect growth.is_trimmed
   tree.grow(growth)
   expect histories(tree)[3..] == ["0a 1a 2a", "0a 1a 2b", "0a 1b 2d"]
@@ -112,8 +112,8 @@ test "the histories that are kept save the most, with costs that span up to 28 d
     tree.choose(chosen else 0, chosen.map(_ => 7))
     detections = List.filled_by(rng.between(0, 5), _ => random_prices(edit rng, huge))
     frame = prepare(Priced {}, number, detections)
-    possible = best_first(growth_of(tree, Priced {}, frame, 2, 1000).sprouts)
-    growth = growth_of(tree, Priced {}, frame, 2, max_branches)
+    possible = best_first(growth_of(tree, Priced {}, frame, 2, 1000, Map()).sprouts)
+    growth = growth_of(tree, Priced {}, frame, 2, max_branches, Map())
     expect growth.is_trimmed == (possible.size > max_branches)
 
     // If a history was chosen, its best come first, in up to half of the places.

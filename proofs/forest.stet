@@ -96,7 +96,7 @@ proof fn histories_keep_track_rules<State: Owned>(
 spec fn Forest.has_gainful_histories(self, histories: [History], at: Int) -> Bool {
   tree = @trees.get(at) else return true
   every node in 0..tree.nodes.size {
-    if tree.gain(node, @labels.size - 1, @max_missed).exceeds(Total(0.0)) {
+    if tree.gain(node, @labels.size - 1, @max_missed, @closed).exceeds(Total(0.0)) {
       any history in histories {
         history.tree == at and begins(tree.nodes, history.node, node)
       }
@@ -115,7 +115,9 @@ spec fn Forest.has_labeled_detection(self, tree: Tree<State>, history: Int) -> B
 
 // Whether a tree has nothing but this detection, and gains by taking it.
 pub spec fn Forest.has_start_that_gains(self, frame: Int, index: Int) -> Bool {
-  any tree in @trees { is_start_that_gains(tree, frame, index, @max_missed) }
+  any tree in @trees {
+    is_start_that_gains(tree, frame, index, @max_missed, @closed)
+  }
 }
 
 spec fn is_start_that_gains<State: Owned>(
@@ -123,11 +125,12 @@ spec fn is_start_that_gains<State: Owned>(
   frame: Int,
   index: Int,
   max_missed: Int,
+  closed: Closings,
 ) -> Bool {
   tree.nodes is [root]
     and root.detection.frame == frame
     and root.detection.index == index
-    and tree.gain(0, frame, max_missed).exceeds(Total(0.0))
+    and tree.gain(0, frame, max_missed, closed).exceeds(Total(0.0))
 }
 
 spec fn Forest.has_child(self, at: Int, parent: Size, id: DetectionId) -> Bool {

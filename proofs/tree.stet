@@ -135,14 +135,20 @@ pub spec fn begins<State: Owned>(nodes: [Node<State>], start: Int, history: Int)
 }
 
 // What a history gains over choosing none.
-pub spec fn Tree.gain(self, history: Int, newest_frame: Int, max_missed: Int) -> Total {
-  saving = saving_of(@nodes, history, newest_frame, max_missed)
+pub spec fn Tree.gain(
+  self,
+  history: Int,
+  newest_frame: Int,
+  max_missed: Int,
+  closed: Closings,
+) -> Total {
+  saving = saving_of(@nodes, history, newest_frame, max_missed, closed)
   if not @is_settled {
     saving
   } else if history == 0 {
     Total(0.0)
   } else {
-    saving.minus(saving_of(@nodes, 0, newest_frame, max_missed))
+    saving.minus(saving_of(@nodes, 0, newest_frame, max_missed, closed))
   }
 }
 
@@ -151,10 +157,12 @@ spec fn saving_of<State: Owned>(
   history: Int,
   newest_frame: Int,
   max_missed: Int,
+  closed: Closings,
 ) -> Total {
   node = nodes.get(history) else return Total(0.0)
   ending = Total(node.end_cost)
-  may_return = 0 <= newest_frame - node.detection.frame <= max_missed
+  may_return =
+    0 <= newest_frame - node.detection.frame <= max_missed and not closed.has(node.detection)
   saving_of_links(nodes, history)
     .minus(if may_return { node.missed_cost.least(ending) } else { ending })
 }
@@ -233,17 +241,20 @@ pub spec fn Growth.has_sprout(self, parent: Int, index: Int) -> Bool {
   }
 }
 
-// Unless it was trimmed, it has a sprout for each link that the costs allow.
+// Unless it was trimmed, it has a sprout for each link that the costs allow from a detection that
+// isn't closed.
 pub spec fn has_every_link<C: Costs>(
   growth: Growth<C.State>,
   nodes: [Node<C.State>],
   costs: C,
   frame: Frame<C.Detection>,
   max_missed: Int,
+  closed: Closings,
 ) -> Bool {
   growth.is_trimmed or every at, node in nodes {
     every index, detection in frame.detections {
-      if is_allowed(costs, node, frame.number, detection, max_missed) {
+      if is_allowed(costs, node, frame.number, detection, max_missed)
+          and not closed.has(node.detection) {
         growth.has_sprout(at, index)
       }
     }

@@ -76,8 +76,7 @@ test "after a frame is refused, tracking goes on as if it had never come" {
   expect tracker.reading().labels == link(frames, Spoilable {}).0.labels
 }
 
-// NOTES.md asks the owner whether this should stay so.
-test "a bad number that's only asked of a track refuses every later frame, and loses nothing" {
+test "a track's bad number refuses every frame while nothing is closed, and loses nothing" {
   source = each<NumberSource>(:miss_cost, :reach)
   var tracker = Tracker<Spoilable>.new(Spoilable {})
   _ = tracker.add_frame([Spoiler { source, number: 0.0 / 0.0 }])

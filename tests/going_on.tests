@@ -8,8 +8,11 @@ pub fn add_anyway<C: Costs>(edit tracker: Tracker<C>, edit frame: List<C.Detecti
   detection_count = tracker.reading().labels.sum(labels => labels.size) + frame.size
   for _ in 0..=detection_count {
     return tracker.add_frame(frame) catch bad {
-      // There's nothing that a caller can do about an earlier detection.
-      if bad.earlier is none { _ = frame.remove(bad.detection.index) }
+      match bad.earlier {
+        some(earlier) => tracker.close(earlier)
+        none => _ = frame.remove(bad.detection.index)
+      }
+
       continue
     }
   }
