@@ -1,4 +1,5 @@
-import tracklink { Settings, Tracker, UnknownDetection }
+import random
+import tracklink { Costs, DetectionId, Settings, Tracker, UnknownDetection }
 import ./voices { Voices, id, nan, readme_settings }
 
 fn add(edit tracker: Tracker<Voices>, frames: [List<F64>]) {
@@ -89,3 +90,51 @@ test "closing a detection that the tracker doesn't have is an error, and changes
 }
 
 expect "{UnknownDetection { detection: id(5, 0) }}" == "the tracker has no detection 0 of frame 5"
+
+// Detections are their own ids. It's a mistake to ask how a history could go on in a frame from
+// the one that's planned for closing its last detection.
+data Watchful { closed_at: Map<DetectionId, Int> }
+
+fn Watchful.expect_open(self, last: DetectionId, missed: Size) {
+  expect last.frame + missed + 1 < @closed_at[last]
+}
+
+Watchful is Costs {
+  fn first_state(self, detection: DetectionId) -> DetectionId { detection }
+  fn next_state(self, _last: DetectionId, next: DetectionId, _missed: Size) -> DetectionId { next }
+  fn start_cost(self, _detection: DetectionId) -> F64? { 2.0 }
+  fn end_cost(self, _last: DetectionId) -> F64 { 1.0 }
+  fn noise_cost(self, _detection: DetectionId) -> F64 { 3.0 }
+
+  fn continue_cost(self, last: DetectionId, _detection: DetectionId, missed: Size) -> F64? {
+    @expect_open(last, missed)
+    1.0
+  }
+
+  fn miss_cost(self, last: DetectionId, missed: Size) -> F64 {
+    @expect_open(last, missed)
+    0.5
+  }
+
+  fn reach(self, last: DetectionId, missed: Size) -> (F64, F64) {
+    @expect_open(last, missed)
+    (0.0, 0.0)
+  }
+}
+
+test "the costs are never asked again about a history that stops at a closed detection" (
+  seed: Int,
+) {
+  var rng = random.new(seed)
+  frames = List.filled_by(7, frame => List.filled_by(rng.between(0, 3), index => id(frame, index)))
+  closed_at = Map.of(frames.flat_map(frame => frame), one => (one, one.frame + rng.between(1, 5)))
+  settings = Settings { delay: rng.between(0, 3), max_missed: rng.between(0, 4) }
+  var tracker = Tracker<Watchful>.new(Watchful { closed_at }, settings)
+  for number, frame in frames {
+    for detection, at in closed_at {
+      if at == number { tracker.close(detection) }
+    }
+
+    expect tracker.add_frame(frame) succeeds
+  }
+}

@@ -4,7 +4,7 @@
 
 import big { Integer }
 import random
-import tracklink { Certainty, Costs, DetectionId, Reading, Settings, Tracker }
+import tracklink { Certainty, Costs, DetectionId, Reading, Settings, Tracker, UnknownDetection }
 
 // Costs with no pattern to exploit. Each depends on a track's whole history, some are negative,
 // many are tied, and some starts and links are ruled out. A detection and a state are just seeds.
@@ -73,7 +73,19 @@ Arbitrary is Costs {
   }
 }
 
-data Model { frames: List<List<Int>> = [], max_missed: Size, costs: Arbitrary = Arbitrary {} }
+data Model {
+  frames: List<List<Int>> = [],
+  max_missed: Size,
+  costs: Arbitrary = Arbitrary {},
+  closings: List<Closing> = [],
+}
+
+// A detection was closed when there were this many frames.
+data Closing { detection: DetectionId, frame_count: Size }
+
+fn Model.was_closed_before(self, detection: DetectionId, frame: Int) -> Bool {
+  @closings.any(closing => closing.detection == detection and closing.frame_count <= frame)
+}
 
 // A cost as a whole number of units that are small enough for any in these tests.
 fn exactly(cost: F64) -> Integer {
@@ -89,21 +101,21 @@ fn lesser(a: Integer, b: Integer) -> Integer {
 // What a track costs as of the last frame, or none if it isn't allowed.
 fn Model.track_cost(self, track: [DetectionId]) -> Integer? {
   var total = exactly(try @costs.start_cost(@detection(track[0])))
-  var state = @costs.first_state(@detection(track[0])), last_seen = track[0].frame
+  var state = @costs.first_state(@detection(track[0])), last = track[0]
   for id in track[1..] {
-    missed = try Size.of(id.frame - last_seen - 1)
+    if @was_closed_before(last, id.frame) { return none }
+    missed = try Size.of(id.frame - last.frame - 1)
     (low, high) = @costs.reach(state, missed)
     if missed > @max_missed or not low <= @costs.position(@detection(id)) <= high { return none }
     link = exactly(try @costs.continue_cost(state, @detection(id), missed))
     total = total.add(@cost_of_misses(state, missed)).add(link)
-    (state, last_seen) = (@costs.next_state(state, @detection(id), missed), id.frame)
+    (state, last) = (@costs.next_state(state, @detection(id), missed), id)
   }
 
-  unseen = @frames.size - 1 - last_seen
+  unseen = @frames.size - 1 - last.frame
+  has_ended = unseen > @max_missed or @was_closed_before(last, @frames.size - 1)
   ending = exactly(@costs.end_cost(state))
-  total.add(
-    if unseen > @max_missed { ending } else { lesser(ending, @cost_of_misses(state, unseen)) }
-  )
+  total.add(if has_ended { ending } else { lesser(ending, @cost_of_misses(state, unseen)) })
 }
 
 fn Model.cost_of_misses(self, state: Int, count: Int) -> Integer {
@@ -255,6 +267,24 @@ fn random_frame(edit rng: random.Rng, max_size: Int) -> List<Int> {
   List.filled_by(rng.between(0, max_size), _ => rng.below(1 << 30))
 }
 
+// Closes a few recent detections, which may be settled, too old to matter or closed already, and
+// tries some that don't exist. None of that may change a reading.
+fn Model.close_some(edit self, edit tracker: Tracker<Arbitrary>, edit rng: random.Rng) {
+  before = (tracker.settled, tracker.tentative(), tracker.reading())
+  for _ in 0..rng.between(0, 5) {
+    frame = max(@frames.size - rng.between(0, 5), 0)
+    detection = DetectionId { frame, index: rng.below(4) }
+    if @ids().has(detection) {
+      tracker.close(detection)
+      @closings.push(Closing { detection, frame_count: @frames.size })
+    } else {
+      expect tracker.close(detection) fails UnknownDetection { .. }
+    }
+  }
+
+  expect (tracker.settled, tracker.tentative(), tracker.reading()) == before
+}
+
 test "each frame gives the cheapest reading that agrees with what was settled" {
   settings = Settings { delay: each(0..=3), max_missed: each(0..=3), max_branches: each(2, 200) }
   var rng = random.new(each(0..12) * 100 + settings.delay * 10 + settings.max_missed)
@@ -274,6 +304,24 @@ test "each frame gives the cheapest reading that agrees with what was settled" {
       == model.least_cost_after(settled_before)
     expect model.least_cost_by_sets(settled_before)
       == model.total_cost(reading.tracks.values(), reading.noise)
+  }
+}
+
+test "each frame gives the cheapest reading that respects what was closed" (seed: Int) {
+  var rng = random.new(seed)
+  settings = Settings { delay: rng.between(0, 3), max_missed: rng.between(0, 3) }
+  var tracker = Tracker<Arbitrary>.new(Arbitrary {}, settings)
+  var model = Model { max_missed: settings.max_missed }
+  for _ in 0..8 {
+    model.close_some(edit tracker, edit rng)
+    frame = random_frame(edit rng, if settings.delay < 3 { 3 } else { 2 })
+    settled_before = copy tracker.settled
+    model.frames.push(frame)
+    expect tracker.add_frame(frame) == :cheapest
+    model.expect_rules(tracker, settled_before)
+    reading = tracker.reading()
+    expect model.total_cost(reading.tracks.values(), reading.noise)
+      == model.least_cost_by_sets(settled_before)
   }
 }
 
@@ -364,7 +412,9 @@ test "the rules hold in a crowd, however low the limits are" {
   var rng = random.new(each(0..3))
   var tracker = Tracker<Arbitrary>.new(Arbitrary {}, settings)
   var model = Model { frames: [], max_missed: settings.max_missed }
+  closes = each(false, true)
   for _ in 0..12 {
+    if closes { model.close_some(edit tracker, edit rng) }
     frame = random_frame(edit rng, 8)
     settled_before = copy tracker.settled
     model.frames.push(frame)
@@ -386,7 +436,9 @@ test "with any limits, a reading is no dearer than the last with the new frame a
 
   var tracker = Tracker<Arbitrary>.new(Arbitrary {}, settings)
   var model = Model { max_missed: settings.max_missed }
+  closes = each(false, true)
   for number in 0..8 {
+    if closes { model.close_some(edit tracker, edit rng) }
     last = tracker.reading()
     frame = random_frame(edit rng, 5)
     model.frames.push(frame)
