@@ -35,6 +35,7 @@ pub type Forest<State: Owned> {
   claim @first_open <= @frame_count and @frame_count == @labels.size
   claim keeps_track_rules(0, @labels, @max_missed)
   claim every tree in @trees { is_sound(tree, @labels, @first_open, @max_missed) }
+  claim every id, frame in @closed { id.frame < frame <= @frame_count }
 
   // A settled track has at most one tree, and its id is never given out again.
   claim every later in 0..@trees.size {
@@ -74,7 +75,9 @@ pub fn Forest.new(max_missed: Size, max_branches: Size) -> Forest<State> {
 fn Forest.is_complete(self) -> Bool { not (@last_trimmed is some(frame) and frame >= @first_open) }
 
 // Stops any frame that's added from now on from continuing this detection.
-pub fn Forest.close(edit self, id: DetectionId) {
+internal fn Forest.close(edit self, id: DetectionId) {
+  proved require id.frame < @labels.size
+
   if not @closed.has(id) { @closed[id] = @frame_count }
 }
 
