@@ -67,6 +67,7 @@ data History { tree: Size, node: Size }
 
 pub fn Forest.new(max_missed: Size, max_branches: Size) -> Forest<State> {
   claim result.max_missed == max_missed and result.first_open == 0 and result.labels.is_empty()
+  claim result.closed.is_empty()
 
   Forest { max_missed, max_branches }
 }
@@ -86,6 +87,15 @@ pub fn grow<C: Costs>(edit forest: Forest<C.State>, costs: C, detections: [C.Det
     fails BadNumber {
   claim if fails { identical(forest, old forest) }
   claim forest.max_missed == old forest.max_missed and forest.first_open == old forest.first_open
+  claim identical(forest.closed, old forest.closed)
+  claim if fails bad {
+    if bad.earlier is some(id) {
+      has_detection(0, forest.labels, id) and not forest.closed.has(id)
+    } else {
+      bad.detection.frame == forest.labels.size and bad.detection.index < detections.size
+    }
+  }
+
   claim if succeeds {
     forest.labels == old forest.labels + [unlabeled(detections.size)]
   }
@@ -180,6 +190,7 @@ internal fn Forest.relabel(edit self, edit labels: List<List<Label>>, effort: Si
   proved require have_same_sizes(labels, @labels[@first_open..])
   claim have_same_sizes(labels, old labels) and @labels == (old @labels)[..old @first_open] + labels
   claim @max_missed == old @max_missed and @first_open == old @first_open
+  claim identical(@closed, old @closed)
   claim @is_labeled()
   claim if result is :cheapest | :costs_rounded { @is_complete() }
 
@@ -269,6 +280,7 @@ fn Forest.adopt(edit self, choice: Choice) -> List<List<Label>> {
   claim have_same_sizes(result, choice.owners)
     and @labels == (old @labels)[..old @first_open] + result
   claim @max_missed == old @max_missed and @first_open == old @first_open
+  claim identical(@closed, old @closed)
   claim @is_labeled()
   claim @trees.size == old @trees.size and @last_trimmed == old @last_trimmed
   claim every at, tree in @trees {
@@ -390,6 +402,7 @@ internal fn Forest.settle(edit self, labels: [Label]) {
   claim @labels == old @labels
     and @max_missed == old @max_missed
     and @first_open == old @first_open + 1
+    and identical(@closed, old @closed)
 
   spec before = @trees
   for at, edit tree in @trees {

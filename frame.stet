@@ -30,6 +30,9 @@ pub fn prepare<C: Costs>(costs: C, number: Size, detections: [C.Detection]) -> F
   }
 
   claim if succeeds { is_placed_by(result, costs) }
+  claim if fails bad {
+    bad.earlier is none and bad.detection.frame == number and bad.detection.index < detections.size
+  }
 
   var noise_costs = List<F64>(), places = List<Place>()
   for index, detection in detections {

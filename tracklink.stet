@@ -69,6 +69,7 @@ pub type Tracker<C: Costs> {
 
 pub fn Tracker.new(take costs: C, settings: Settings = Settings {}) -> Tracker<C> {
   claim result.settings == settings and result.frame_sizes().is_empty()
+  claim every id: DetectionId { result.closed_from(id) is none }
 
   Tracker {
     settings,
@@ -87,6 +88,17 @@ pub fn Tracker.add_frame(edit self, detections: [C.Detection]) -> Certainty fail
   claim if fails { identical(self, old self) }
   claim if succeeds {
     @frame_sizes() == (old self).frame_sizes() + [detections.size]
+  }
+
+  claim every id: DetectionId { @closed_from(id) == (old self).closed_from(id) }
+
+  // An error always leaves something to do: there's a detection to close, or one to leave out.
+  claim if fails bad {
+    if bad.earlier is some(id) {
+      times_given(@frame_sizes(), id) == 1 and @closed_from(id) is none
+    } else {
+      bad.detection.frame == @frame_sizes().size and bad.detection.index < detections.size
+    }
   }
 
   // A detection isn't left as noise if it's cheaper as a track of its own.
@@ -116,6 +128,17 @@ pub fn Tracker.add_frame(edit self, detections: [C.Detection]) -> Certainty fail
 // after it in a track. It may still be in a track, which pays its end cost if it stops there. No
 // reading changes until the next frame is added.
 pub fn Tracker.close(edit self, detection: DetectionId) fails UnknownDetection {
+  claim fails == (times_given(@frame_sizes(), detection) == 0)
+  claim if fails or (old self).closed_from(detection) is not none { identical(self, old self) }
+  claim identical(@settled, old @settled) and @open == old @open
+  claim if succeeds and (old self).closed_from(detection) is none {
+    @closed_from(detection) == @frame_sizes().size
+  }
+
+  claim every id: DetectionId {
+    id == detection or @closed_from(id) == (old self).closed_from(id)
+  }
+
   labels =
     @settled.labels.get(detection.frame) else @open.get(detection.frame - @settled.end_frame())
   if not (labels is some(frame) and detection.index < frame.size) {
@@ -186,6 +209,9 @@ pub fn link<C: Costs>(
 pub spec fn Tracker.frame_sizes(self) -> [Int] {
   (@settled.labels + @open).map(frame => frame.size)
 }
+
+// How many frames there were when a detection was first closed, or none if it never was.
+pub spec fn Tracker.closed_from(self, id: DetectionId) -> Size? { @forest.closed.get(id) }
 
 // 1 if frames of these sizes have such a detection, and otherwise 0.
 pub spec fn times_given(frame_sizes: [Int], id: DetectionId) -> Int {

@@ -50,6 +50,10 @@ data Link { parent: Size, index: Size, saving: Total }
 
 // The tree of the track that a detection would start, if it can start one.
 pub fn plant<C: Costs>(costs: C, frame: Frame<C.Detection>, index: Size) -> Tree<C.State>? {
+  claim if fails bad {
+    bad.earlier is none and bad.detection == DetectionId { frame: frame.number, index }
+  }
+
   claim if succeeds and result is some(tree) {
     tree.nodes.size == 1
       and tree.track is none
@@ -100,6 +104,12 @@ pub fn growth_of<C: Costs>(
     has_every_link(result, tree.nodes, costs, frame, max_missed, closed)
   }
 
+  claim if fails bad {
+    bad.earlier is some(id)
+      and not closed.has(id)
+      and any node in tree.nodes { node.detection == id }
+  }
+
   // No link is grown that `continue_cost` rules out.
   claim if succeeds {
     every node in result.sprouts { follows_by(costs, tree.nodes, frame, node) }
@@ -110,6 +120,7 @@ pub fn growth_of<C: Costs>(
     invariant every link in links {
       link.parent < at
         and can_link(tree.nodes[link.parent].detection.frame, frame.number, max_missed)
+        and not closed.has(tree.nodes[link.parent].detection)
         and has_cost(costs, tree.nodes[link.parent], frame, link.index)
     }
 
@@ -165,6 +176,7 @@ fn add_links<C: Costs>(
       or has_link(old links, link.parent, link.index)
   }
 
+  claim if fails bad { bad.earlier == node.detection }
   claim every link in old links { has_link(links, link.parent, link.index) }
   claim if succeeds and is_placed_by(frame, costs) {
     every index, detection in frame.detections {
