@@ -7,14 +7,14 @@ import ./costs { BadNumber, Costs }
 import ./frame { prepare }
 import ./packing { Problem }
 import ./reading {
-  DetectionId, Label, TrackId, can_link, has_detection, keeps_track_rules, label_in,
-  was_seen_lately,
+  Closings, DetectionId, Label, TrackId, can_link, has_detection, keeps_track_rules, label_in,
+  respects_closings, was_seen_lately,
 }
 import ./search { best_packing }
 import ./total { Total }
 import ./tree {
-  Closings, Growth, Tree, begins, growth_of, has_every_link, has_short_gaps, history_is_a_track,
-  history_is_of_nodes, is_allowed, plant, saving_alone, takes,
+  Growth, Tree, begins, growth_of, has_every_link, has_no_closed_link, history_respects_closings,
+  has_short_gaps, history_is_a_track, history_is_of_nodes, is_allowed, plant, saving_alone, takes,
 }
 
 pub type Forest<State: Owned> {
@@ -33,8 +33,8 @@ pub type Forest<State: Owned> {
   pub readonly labels: ProofOnly<List<List<Label>>> = proof_only([]),
 }
   claim @first_open <= @frame_count and @frame_count == @labels.size
-  claim keeps_track_rules(0, @labels, @max_missed)
-  claim every tree in @trees { is_sound(tree, @labels, @first_open, @max_missed) }
+  claim keeps_track_rules(0, @labels, @max_missed) and respects_closings(@labels, @closed)
+  claim every tree in @trees { is_sound(tree, @labels, @first_open, @max_missed, @closed) }
   claim every id, frame in @closed { id.frame < frame <= @frame_count }
 
   // A settled track has at most one tree, and its id is never given out again.
@@ -130,7 +130,7 @@ pub fn grow<C: Costs>(edit forest: Forest<C.State>, costs: C, detections: [C.Det
     invariant growths.size == at
     invariant every done, growth in growths {
       nodes = forest.trees[done].nodes
-      growth.fits(nodes, frame.number, detections.size, forest.max_missed)
+      growth.fits(nodes, frame.number, detections.size, forest.max_missed, forest.closed)
         and has_every_link(growth, nodes, costs, frame, forest.max_missed, forest.closed)
     }
 
@@ -171,7 +171,7 @@ pub fn grow<C: Costs>(edit forest: Forest<C.State>, costs: C, detections: [C.Det
 
     // The trees that have grown are sound for the new frame, and belong to the same tracks.
     invariant every done in 0..at {
-      is_sound(forest.trees[done], labels, forest.first_open, forest.max_missed)
+      is_sound(forest.trees[done], labels, forest.first_open, forest.max_missed, forest.closed)
         and forest.trees[done].track == before[done].track
         and forest.trees[done].is_settled == before[done].is_settled
     }
@@ -339,12 +339,12 @@ fn Forest.adopt(edit self, choice: Choice) -> List<List<Label>> {
     }
   }
 
-  prove every tree in @trees { is_sound(tree, all, @first_open, @max_missed) }
+  prove every tree in @trees { is_sound(tree, all, @first_open, @max_missed, @closed) }
   prove every tree in @trees { labels_its_history(tree, all) } by {
     history_is_of_nodes(tree.nodes, tree.chosen)
   }
 
-  proof histories_keep_track_rules(@trees, @labels, all, @first_open, @max_missed)
+  proof histories_keep_track_rules(@trees, @labels, all, @first_open, @max_missed, @closed)
   @labels = proof_only(all)
   labels
 }
@@ -411,7 +411,7 @@ internal fn Forest.settle(edit self, labels: [Label]) {
       now = @trees[done]
       now.track == before[done].track
         and if now.is_settled or now.root().frame > @first_open {
-          is_sound(now, @labels, @first_open + 1, @max_missed)
+          is_sound(now, @labels, @first_open + 1, @max_missed, @closed)
         }
     }
 

@@ -13,6 +13,9 @@ pub type TrackId = Size
 // The track that a detection belongs to, or none if it's noise.
 pub type Label = TrackId?
 
+// The detections that the user has closed, each with the first frame that can't continue it.
+pub type Closings = Map<DetectionId, Size>
+
 pub type Reading {
   pub readonly first_frame: Size,
   pub readonly max_missed: Size,
@@ -161,6 +164,23 @@ pub spec fn was_seen_lately(
 ) -> Bool {
   any last: DetectionId {
     label_in(first_frame, frames, last) == track and 0 <= frame - last.frame - 1 <= max_missed
+  }
+}
+
+// If a track has a closed detection and one that was added after the closing, it has another
+// between them that was added before.
+pub spec fn respects_closings(frames: [List<Label>], closed: Closings) -> Bool {
+  every id: DetectionId {
+    every later: DetectionId {
+      if closed.get(id) is some(frame)
+          and label_in(0, frames, id) is some(track)
+          and label_in(0, frames, later) == track
+          and later.frame >= frame {
+        any next: DetectionId {
+          label_in(0, frames, next) == track and id.frame < next.frame < frame
+        }
+      }
+    }
   }
 }
 

@@ -10,6 +10,7 @@ import ./costs as costs_module
 import ./forest as forest_module { Forest, grow }
 import ./reading as reading_module {
   first_frames_keep_track_rules, last_frames_keep_track_rules, later_reading_continues,
+  tracks_respect_closings,
 }
 import ./total { Total }
 import ./tree { saving_alone }
@@ -171,8 +172,16 @@ pub fn Tracker.reading(self) -> Reading {
   claim result.extends(@settled) and result.max_missed == @settings.max_missed
   claim every id: DetectionId { result.times_listed(id) == times_given(@frame_sizes(), id) }
 
+  // Nothing that was added after a detection was closed comes straight after it in a track.
+  claim every _, ids in result.tracks {
+    every at in 1..ids.size {
+      if @closed_from(ids[at - 1]) is some(frame) { ids[at].frame < frame }
+    }
+  }
+
   var reading = copy @settled
   reading.add_frames(@open)
+  proof tracks_respect_closings(reading, @forest.closed)
   reading
 }
 

@@ -4,7 +4,7 @@ part proofs/tree
 
 import ./costs { BadNumber, Costs, checked }
 import ./frame { Frame, is_placed_by }
-import ./reading { DetectionId, TrackId, can_link }
+import ./reading { Closings, DetectionId, TrackId, can_link }
 import ./total { Total }
 
 // Each node stands for the history that leads from the root to it, and takes no detection after
@@ -34,9 +34,6 @@ pub data Node<State: Owned> {
   missed_cost: Total = Total(0.0),
   end_cost: F64,
 }
-
-// The detections that the user has closed, each with the first frame that can't continue it.
-pub type Closings = Map<DetectionId, Size>
 
 // What a frame adds to a tree. It's worked out before anything changes, since a number may be bad.
 pub type Growth<State: Owned> {
@@ -97,7 +94,7 @@ pub fn growth_of<C: Costs>(
   closed: Closings,
 ) -> Growth<C.State> {
   claim if succeeds {
-    result.fits(tree.nodes, frame.number, frame.detections.size, max_missed)
+    result.fits(tree.nodes, frame.number, frame.detections.size, max_missed, closed)
   }
 
   claim if succeeds and is_placed_by(frame, costs) {
@@ -402,7 +399,16 @@ internal fn Tree.settle(edit self, frame: Size) {
     if has_short_gaps(old @nodes, max_missed) { has_short_gaps(@nodes, max_missed) }
   }
 
+  claim every closed: Closings {
+    if has_no_closed_link(old @nodes, closed) { has_no_closed_link(@nodes, closed) }
+  }
+
+  claim every id: DetectionId {
+    if takes(old @nodes, old @chosen, id) and id.frame <= frame { id.frame <= @root().frame }
+  }
+
   spec before = @nodes
+  proof last_by_is_latest(before, @chosen, frame)
   var root = @chosen
   while @nodes[root].detection.frame > frame and @nodes[root].parent is some(parent) {
     invariant root <= @chosen and last_by(before, root, frame) == last_by(before, @chosen, frame)

@@ -4,29 +4,50 @@ part of forest
 
 // The trees' chosen histories are what the labels say, so a frame can be settled.
 pub spec fn Forest.is_labeled(self) -> Bool {
-  have_different_tracks(@trees) and every tree in @trees { labels_its_history(tree, @labels) }
+  have_different_tracks(@trees) and every tree in @trees {
+    labels_its_history(tree, @labels) and labels_nothing_else(tree, @labels, @first_open)
+  }
 }
 
 pub spec fn unlabeled(count: Int) -> [Label] { range_list(0, count).map(_ => none) }
 
-// A tree has only real detections and links that are short enough, and a settled one's root is in
-// its track.
+// A tree has only real detections, and links that are short enough and respect what's closed. A
+// settled one's root is the last settled detection of its track.
 spec fn is_sound<State: Owned>(
   tree: Tree<State>,
   labels: [List<Label>],
   first_open: Int,
   max_missed: Int,
+  closed: Closings,
 ) -> Bool {
   tree.has_settled_before(first_open)
     and has_short_gaps(tree.nodes, max_missed)
+    and has_no_closed_link(tree.nodes, closed)
     and (every node in tree.nodes { has_detection(0, labels, node.detection) })
     and (not tree.is_settled or label_in(0, labels, tree.nodes[0].detection) == tree.track)
+    and every id: DetectionId {
+      if tree.is_settled and id.frame < first_open and label_in(0, labels, id) == tree.track {
+        id.frame <= tree.nodes[0].detection.frame
+      }
+    }
 }
 
 spec fn labels_its_history<State: Owned>(tree: Tree<State>, labels: [List<Label>]) -> Bool {
   every id: DetectionId {
     if tree.track is not none and takes(tree.nodes, tree.chosen, id) {
       label_in(0, labels, id) == tree.track
+    }
+  }
+}
+
+spec fn labels_nothing_else<State: Owned>(
+  tree: Tree<State>,
+  labels: [List<Label>],
+  first_open: Int,
+) -> Bool {
+  every id: DetectionId {
+    if tree.track is not none and id.frame >= first_open and label_in(0, labels, id) == tree.track {
+      takes(tree.nodes, tree.chosen, id)
     }
   }
 }
@@ -40,21 +61,23 @@ spec fn have_different_tracks<State: Owned>(trees: [Tree<State>]) -> Bool {
 }
 
 // If the open frames are given new labels that come from the trees' chosen histories, they keep the
-// rules.
+// rules, and respect what's closed.
 proof fn histories_keep_track_rules<State: Owned>(
   trees: [Tree<State>],
   before: [List<Label>],
   after: [List<Label>],
   first_open: Int,
   max_missed: Int,
+  closed: Closings,
 ) {
   require keeps_track_rules(0, before, max_missed), have_different_tracks(trees)
+  require respects_closings(before, closed), every id, frame in closed { id.frame < frame }
   require every id: DetectionId {
     if id.frame < first_open { label_in(0, after, id) == label_in(0, before, id) }
   }
 
   require every tree in trees {
-    is_sound(tree, after, first_open, max_missed) and labels_its_history(tree, after)
+    is_sound(tree, after, first_open, max_missed, closed) and labels_its_history(tree, after)
   }
 
   require every id: DetectionId {
@@ -72,7 +95,7 @@ proof fn histories_keep_track_rules<State: Owned>(
     }
   }
 
-  claim keeps_track_rules(0, after, max_missed)
+  claim keeps_track_rules(0, after, max_missed) and respects_closings(after, closed)
 
   prove every tree in trees {
     every id: DetectionId {
@@ -89,6 +112,28 @@ proof fn histories_keep_track_rules<State: Owned>(
     }
   } by {
     history_is_a_track(tree.nodes, tree.chosen, max_missed)
+  }
+
+  // A closed detection with an open one after it is either in the chosen history, or before its
+  // root.
+  prove every tree in trees {
+    every id: DetectionId {
+      every later: DetectionId {
+        if tree.track is some(track)
+            and takes(tree.nodes, tree.chosen, later)
+            and closed.get(id) is some(frame)
+            and label_in(0, after, id) == track
+            and later.frame >= frame {
+          any next: DetectionId {
+            label_in(0, after, next) == track and id.frame < next.frame < frame
+          }
+        }
+      }
+    }
+  } by {
+    history_is_a_track(tree.nodes, tree.chosen, max_missed)
+    history_is_of_nodes(tree.nodes, tree.chosen)
+    history_respects_closings(tree.nodes, tree.chosen, closed)
   }
 }
 

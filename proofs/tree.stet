@@ -19,6 +19,17 @@ pub spec fn has_short_gaps<State: Owned>(nodes: [Node<State>], max_missed: Int) 
   }
 }
 
+// No link leads from a closed detection to a frame that was added after it was closed.
+pub spec fn has_no_closed_link<State: Owned>(nodes: [Node<State>], closed: Closings) -> Bool {
+  every at in 0..nodes.size {
+    if nodes[at].parent is some(parent)
+        and parent < at
+        and closed.get(nodes[parent].detection) is some(frame) {
+      nodes[at].detection.frame < frame
+    }
+  }
+}
+
 // Whether a detection is in a history, counting the root's.
 pub spec fn takes<State: Owned>(nodes: [Node<State>], history: Int, id: DetectionId) -> Bool {
   decreases max(history, 0)
@@ -54,13 +65,14 @@ pub spec fn Growth.is_rooted_in(self, nodes: [Node<State>]) -> Bool {
   }
 }
 
-// Each sprout takes a detection of the new frame, which is in its parent's reach.
+// Each sprout takes a detection of the new frame, which is in reach of a parent that isn't closed.
 pub spec fn Growth.fits(
   self,
   nodes: [Node<State>],
   frame: Int,
   frame_size: Int,
   max_missed: Int,
+  closed: Closings,
 ) -> Bool {
   every node in @sprouts {
     node.detection.frame == frame
@@ -68,6 +80,7 @@ pub spec fn Growth.fits(
       and node.parent is some(parent)
       and parent < nodes.size
       and 0 <= frame - nodes[parent].detection.frame - 1 <= max_missed
+      and not closed.has(nodes[parent].detection)
   }
 }
 
@@ -80,6 +93,19 @@ pub spec fn Tree.has_settled_before(self, frame: Int) -> Bool {
 pub proof fn root_is_oldest<State: Owned>(nodes: [Node<State>]) {
   require is_tree(nodes)
   claim every at in 1..nodes.size { nodes[0].detection.frame < nodes[at].detection.frame }
+}
+
+proof fn last_by_is_latest<State: Owned>(nodes: [Node<State>], history: Int, frame: Int) {
+  require is_tree(nodes), 0 <= history < nodes.size
+  claim every id: DetectionId {
+    if takes(nodes, history, id) and id.frame <= frame {
+      id.frame <= nodes[last_by(nodes, history, frame)].detection.frame
+    }
+  }
+
+  decreases history
+
+  if nodes[history].parent is some(parent) { last_by_is_latest(nodes, parent, frame) }
 }
 
 // A history's detections belong to its nodes, and include the root's.
@@ -125,6 +151,28 @@ pub proof fn history_is_a_track<State: Owned>(nodes: [Node<State>], history: Int
   decreases history
 
   if nodes[history].parent is some(parent) { history_is_a_track(nodes, parent, max_missed) }
+}
+
+// A history that goes on from a closed detection does so in a frame from before the closing.
+pub proof fn history_respects_closings<State: Owned>(
+  nodes: [Node<State>],
+  history: Int,
+  closed: Closings,
+) {
+  require is_tree(nodes), has_no_closed_link(nodes, closed), 0 <= history < nodes.size
+  claim every id: DetectionId {
+    if takes(nodes, history, id)
+        and id != nodes[history].detection
+        and closed.get(id) is some(frame) {
+      any next: DetectionId {
+        takes(nodes, history, next) and id.frame < next.frame < frame
+      }
+    }
+  }
+
+  decreases history
+
+  if nodes[history].parent is some(parent) { history_respects_closings(nodes, parent, closed) }
 }
 
 // Whether all of one history's detections are in another.
