@@ -46,7 +46,7 @@
   most, and among equal ones to the earliest. So a heap of more tied detections than half of
   `max_branches` may be broken into short tracks.
 - Whatever limit is reached, a reading is no dearer than the one before it with the new frame as
-  noise, apart from any rounding.
+  noise, apart from any rounding. Both are priced with the detections that have since been closed.
 - `:histories_dropped` is reported for each frame until the one that they were dropped from is
   settled. If the search was cut short as well, it's `:search_cut_short`.
 - `:costs_rounded` is only reported if neither limit is. `link` gives the first limit that any frame

@@ -61,6 +61,47 @@ Each of the last three is a `Reading`. It has `tracks`, `noise`, and `labels`, w
 detection's track by frame. demo/ tracks a film of bubbles both ways, with costs from a Kalman filter
 that you can copy. Build it with `stet build demo/main.stet -o tmp/demo`, and run `tmp/demo`.
 
+## Going on after a refusal
+A frame that's refused with `BadNumber` changes nothing, and no track is ended unless you ask. The
+error's `detection` is the one that was asked about. If the history in question has detections from
+earlier frames, `earlier` is the last of those. That's so for `continue_cost`, `miss_cost`, `reach`,
+and `end_cost` after a link. Whatever your costs return, this gets a frame taken:
+
+```stet
+// Leaves in `frame` the detections that were taken, which is what their ids count.
+pub fn add_anyway(
+  edit tracker: tracklink.Tracker<Voices>,
+  edit frame: List<F64>,
+) -> tracklink.Certainty {
+  loop {
+    return tracker.add_frame(frame) catch bad {
+      Log.line("{bad}")
+      match bad.earlier {
+        some(earlier) => tracker.close(earlier)
+        none => _ = frame.remove(bad.detection.index)
+      }
+
+      continue
+    }
+  }
+}
+```
+
+A link's bad number may be the fault of either detection. If it's the new one's, this closes every
+good detection that's in reach of it. So if you can tell that a detection is bad by itself, have
+`noise_cost` return NaN for it, and it's left out as it arrives. `link` stops at the first error.
+
+You can close any detection that the tracker has taken, settled or not:
+- None from a frame that's added afterwards comes straight after it in a track. Links from it to
+  frames that were already added stay possible.
+- It can still be in a track, or be noise. A track that stops at it pays its end cost, and can't
+  count as merely unseen. While it isn't settled, a track may also pass it by.
+- No `continue_cost`, `miss_cost` or `reach` is asked again about a history that stops at it.
+- No reading changes until the next frame is added. From then on, `:cheapest` means the cheapest of
+  the readings that respect it.
+- Closing it twice, or when it's too old to be continued, does nothing. Closing one that the tracker
+  doesn't have, such as one from a refused frame, fails with `UnknownDetection`.
+
 ## Choosing costs and settings
 costs.stet describes each cost. A track costs its start, its links, the misses between them and its
 end, and each detection that's in no track costs its noise.
@@ -69,9 +110,7 @@ end, and each detection that's in no track costs its noise.
   back as noise, lower `start_cost`, or raise `noise_cost` or `delay`.
 - **Rule out far-fetched links** by returning none from `continue_cost`. With hundreds of detections
   in a frame, give `position` and `reach` too, so that most pairs are never looked at.
-- **NaN, or a cost outside -1e100 to 1e100, refuses the frame** with `BadNumber`. Its `detection`
-  is the one that was asked about, and `earlier` is that history's last one from an earlier frame,
-  if it has any.
+- **NaN, or a cost outside -1e100 to 1e100, refuses the frame** with `BadNumber`.
 - **Costs are added and compared exactly,** as long as those of rival tracks span no more than about
   28 digits, or a few less in a large crowd. That's counted from the first digit of the largest to
   the last of any, and a fraction such as 0.1 has 17. So 1e18 can stand for "never" beside whole
@@ -103,14 +142,21 @@ be unable to rest on these.
   includes the gap between a settled track and its continuation in `tentative()`.
 - A settled link is never withdrawn, and settled noise stays noise. `reading()` keeps them too.
 - A frame is settled exactly when `delay` more have come.
-- A frame that's refused with `BadNumber` leaves the tracker as it was.
+- A frame that's refused with `BadNumber` leaves the tracker as it was. The error's earlier detection
+  is one that the tracker has and that isn't closed. If it has none, it names one of the new frame.
+  So there's always something to close or leave out, and that can't go on for ever.
+- Once you've closed a detection, none that you add later comes straight after it in a track of
+  `reading()`, which is `settled` and `tentative()` joined together.
+- Closing changes no reading. It fails just when the tracker doesn't have the detection. If it
+  fails, or the detection was closed already, it leaves the tracker as it was.
 - When a frame is added, none of its detections is left as noise if it's cheaper as a track of its
   own.
 
 Two steps on the way to the cheapest reading are proved as well.
-- A new frame extends each history by every link that your costs allow, unless the trees record that
-  histories were dropped. It grows no link that `continue_cost` rules out, and gives each new
-  history the state that `first_state` or `next_state` returns.
+- A new frame extends each history that doesn't stop at a closed detection by every link that your
+  costs allow, unless the trees record that histories were dropped. It grows no link that
+  `continue_cost` rules out, and gives each new history the state that `first_state` or `next_state`
+  returns.
 - A history that's reckoned to save something is only passed over if its track takes another, or if
   one of its detections is in a track. That's so even if the search is cut short.
 
@@ -121,17 +167,20 @@ total.stet as given.
 
 **Only tested:**
 - That a reading marked `:cheapest` is exactly the cheapest of those that agree with what was
-  settled before. That covers the search, the sums, the pruning's keeping every history that it
-  should, and the certainty that's reported. tests/model.tests compares it with a model in exact
-  arithmetic, with up to 12 detections open, and costs from 1e-96 to 1e100. There, costs that span
-  28 digits have to give `:cheapest`, and a reading marked `:costs_rounded` has to be within 1e-28
-  of the largest cost.
+  settled before and respect what's closed. That covers the search, the sums, the pruning's keeping
+  every history that it should, and the certainty that's reported. tests/model.tests compares it
+  with a model in exact arithmetic, with up to 12 detections open, and costs from 1e-96 to 1e100.
+  There, costs that span 28 digits have to give `:cheapest`, and a reading marked `:costs_rounded`
+  has to be within 1e-28 of the largest cost.
 - That the tracks which come back use only starts and links that your costs allow, since the proof
   about growing doesn't follow a history's state through pruning.
 - That histories are only dropped beyond `max_branches`, and that the most promising are kept.
 - That a limit never makes a reading dearer than the one before it with the new frame as noise.
-- That a frame is refused only for a bad number, and that tracks are numbered in order.
+- That a frame is refused only for a bad number, and that the error names the very detections that
+  were asked about.
+- That your costs are asked nothing more about a history that stops at a closed detection.
+- That tracks are numbered in order.
 - That nothing panics. test/scale.stet runs large, crowded and tied input.
 
-test/importer.sh runs the example above in a new program, and proves a claim there that rests on the
-package's.
+test/importer.sh runs the examples above in a new program, and proves a claim there that rests on
+the package's.

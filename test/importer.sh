@@ -1,7 +1,7 @@
 #!/bin/sh
-# Adds the package to a new program, which is README.md's example with a claim of its own. That has
-# to print what README.md says, and the package's proofs have to go through for its costs. A
-# `proved require` on a pub function, for one, would be left for every importer to prove.
+# Adds the package to a new program, which is README.md's examples with a claim and a test of its
+# own. That has to print what README.md says, and the package's proofs have to go through for its
+# costs. A `proved require` on a pub function, for one, would be left for every importer to prove.
 set -eu
 
 package=$PWD
@@ -33,5 +33,13 @@ pub fn tracks_of(frames: [List<F64>]) -> Map<Size, List<tracklink.DetectionId>> 
 
   link(frames, Voices {}, Settings { max_missed: 1 }).0.tracks
 }
+
+test "add_anyway gets past a NaN" {
+  var tracker = tracklink.Tracker<Voices>.new(Voices {}, Settings { max_missed: 1 })
+  var frames: List<List<F64>> = [[60.0, 0.0 / 0.0], [61.0], [62.0], [63.0]]
+  for edit frame in frames { expect add_anyway(edit tracker, edit frame) == :cheapest }
+  expect tracker.reading().labels == [[0, none], [0], [0], [0]]
+}
 END
+stet test
 stet prove --thorough
