@@ -1,20 +1,7 @@
 # Notes
 
 ## Open questions about the spec
-- **What does noise cost?** SPEC.md names four costs, and none for noise. If noise were always free,
-  positive costs would make everything noise, so the user gives a fifth cost for it.
-- **Does a track pay for ending when the frames run out?** Decided: no, since it's the recording
-  that ended. A track that's missing from the last frames pays for those misses or for ending,
-  whichever is less.
-- **What if the cheapest set takes too long to find?** SPEC.md gives no limit, but the problem is
-  NP-hard. Decided: two settings bound the work, and the caller is told whenever one was reached.
-  Raise both to always finish the search.
-- **What if the costs are too far apart to add up exactly?** Any from -1e100 to 1e100 are accepted,
-  and no fixed number of digits holds all of their sums. Decided: rule 5 allows no tolerance, so the
-  caller is told by `:costs_rounded` whenever rounding might have mattered, however little.
-  Tiny costs do that as well as huge ones: a point that moves 0.1 a frame gets it if a link costs
-  its squared error, which is then about 1e-33. The alternative is to ignore doubts below some
-  fraction of the largest cost.
+None.
 
 ## Rules that must always hold
 1. Each of my detections belongs to exactly one track or to noise.
@@ -30,6 +17,17 @@
 9. Closing never withdraws a settled link or loses a detection.
 
 ## Other rules
+- Noise has a cost of its own, beside SPEC.md's four. If it were free, positive costs would make
+  everything noise.
+- A track doesn't pay for ending when the frames run out, since it's the recording that ended. One
+  that's missing from the last frames pays for those misses or for ending, whichever is less, unless
+  its last detection is closed.
+- The search is bounded by two settings, and the caller is told whenever one was reached. Raising
+  both far enough always finishes it.
+- Rule 5 allows no tolerance. The caller is told by `:costs_rounded` whenever rounding might have
+  mattered, however small the doubt.
+- A bad number refuses the frame, and never ends a track or closes a detection by itself. If a frame
+  has several, the error gives only one.
 - Settling a frame decides its detections, and nothing else. Whether an unseen track was missed or
   had ended stays open for `max_missed` frames, even if that's longer than the delay.
 - Tracks are numbered from 0, in the order of their first detections.

@@ -115,7 +115,10 @@ end, and each detection that's in no track costs its noise.
   28 digits, or a few less in a large crowd. That's counted from the first digit of the largest to
   the last of any, and a fraction such as 0.1 has 17. So 1e18 can stand for "never" beside whole
   numbers, but beside fractions keep it nearer 1e6. Beyond that, a close choice may go the wrong
-  way, and the certainty is `:costs_rounded`.
+  way, and the certainty is `:costs_rounded`, however small the doubt.
+- **Tiny costs cause `:costs_rounded` too.** The squared error of a near-perfect prediction may be
+  1e-33 and not 0, which is too far below a start cost of 6. To avoid that, round such a cost to the
+  precision that matters to you, as in `(cost * 1e6).round() / 1e6`.
 
 | Setting | Default | Meaning |
 |-|-|-|
@@ -127,6 +130,10 @@ end, and each detection that's in no track costs its noise.
 Finding the cheapest set is NP-hard, so the last two bound the work. If either is reached, you still
 get tracks that keep the rules below, and the certainty is `:histories_dropped` or
 `:search_cut_short` in place of `:cheapest`.
+
+A heap of more tied detections than half of `max_branches`, which is 100 by default, may break into
+short tracks, with one of those two certainties. Set `max_branches` to at least twice the number of
+detections that can be in one place.
 
 With the demo's costs and these defaults, a frame of 1,000 bubbles takes about 10 ms on one core, and
 one of 100,000 about 2 s, both solved exactly. A scene so crowded that every link is in doubt takes

@@ -1,5 +1,5 @@
 import random
-import ./sample_costs { Line }
+import ./sample_costs { Line, Motion }
 
 fn id(frame: Size, index: Size) -> DetectionId { DetectionId { frame, index } }
 
@@ -161,4 +161,31 @@ test "the costs of misses are added exactly" {
   line = Line { noise, start: noise, miss: 0.1, end: 0.0 }
   expect paths([[0.0], [], [], [], [0.0]], Settings { delay: 4, max_missed: 3 }, line)
     == [[0.0, 0.0]]
+}
+
+// A link costs the square of Line's error, which may be rounded as README.md suggests.
+data Squared { is_rounded: Bool, line: Line = Line {} }
+
+Squared is Costs {
+  fn first_state(self, position: F64) -> Motion { @line.first_state(position) }
+
+  fn next_state(self, motion: Motion, position: F64, missed: Size) -> Motion {
+    @line.next_state(motion, position, missed)
+  }
+
+  fn continue_cost(self, motion: Motion, position: F64, missed: Size) -> F64? {
+    cost = (try @line.continue_cost(motion, position, missed)).powi(2)
+    if @is_rounded { (cost * 1e6).round() / 1e6 } else { cost }
+  }
+
+  fn start_cost(self, _position: F64) -> F64? { @line.start }
+  fn miss_cost(self, _motion: Motion, _missed: Size) -> F64 { @line.miss }
+  fn end_cost(self, _motion: Motion) -> F64 { @line.end }
+  fn noise_cost(self, _position: F64) -> F64 { @line.noise }
+}
+
+test "the tiny costs of near-perfect predictions are reported, unless they're rounded away" {
+  frames = List.filled_by(20, at => [0.1 * F64(at), 1.0 + 0.3 * F64(at)].list())
+  expect link(frames, Squared { is_rounded: false }).1 == :costs_rounded
+  expect link(frames, Squared { is_rounded: true }).1 == :cheapest
 }
