@@ -187,7 +187,7 @@ total.stet as given.
   were asked about.
 - That your costs are asked nothing more about a history that stops at a closed detection.
 - That tracks are numbered in order.
-- That nothing panics. test/scale.stet runs large, crowded and tied input.
+- That nothing panics. test/scale.stet runs large, crowded and tied input, and many closings.
 
 test/importer.sh runs the examples above in a new program, and proves a claim there that rests on
 the package's.

@@ -1,6 +1,7 @@
 // Runs the package at real sizes, and on the kinds of input that are hardest for its search.
 
-import tracklink { Certainty, Costs, Reading, Settings, link }
+import tracklink { Certainty, Costs, DetectionId, Reading, Settings, Tracker, link }
+import ../demo/bubbles { Bubbles }
 import ../demo/film { Film }
 
 data Failed { check: Text }
@@ -62,11 +63,33 @@ fn check_row(name: Str, count: Size, spacing: F64, costs: Ungated) {
   }
 }
 
+// Closes every detection so far after the first half of a film, which cuts each track in two there.
+fn check_closing(name: Str, film: Film) {
+  cut = film.frames.size / 2
+  start = Clock.monotonic()
+  var tracker = Tracker<Bubbles>.new(film.costs)
+  for frame in film.frames[..cut] { _ = tracker.add_frame(frame) }
+  for frame, points in film.frames[..cut] {
+    for index in 0..points.size { tracker.close(DetectionId { frame, index }) }
+  }
+
+  for frame in film.frames[cut..] { _ = tracker.add_frame(frame) }
+  Console.print("{name}: {(Clock.monotonic() - start) / film.frames.size} a frame")
+
+  reading = tracker.reading()
+  marks = film.mark(reading)
+  crossings = reading.tracks.count((_, ids) => ids[0].frame < cut <= ids[ids.size - 1].frame)
+  if crossings > 0 or marks.found * 100 < marks.real * 80 {
+    fail Failed { check: "{name}: {crossings} tracks cross the cut, with {marks}" }
+  }
+}
+
 fn main() {
   if check_film("10,000 bubbles", Film(10_000, 10, 3000.0), 97) != :cheapest {
     fail Failed { check: "10,000 bubbles weren't solved exactly" }
   }
 
+  check_closing("50,000 closings", Film(10_000, 10, 3000.0))
   _ = check_film("20,000 frames", Film(10, 20_000, 100.0), 98)
   _ = check_film("a dense crowd", Film(500, 10, 200.0), 80)
   _ = check_film("a long delay", Film(20, 40, 140.0), 98, Settings { delay: 20 })
