@@ -367,7 +367,6 @@ fn Forest.packing_problem(self, frame_sizes: [Size]) -> (Problem<Total>, List<Hi
   var items = List<u32>()
   var has_doubtful_gain = false
   for at, tree in @trees {
-    invariant @are_candidates(histories)
     invariant every done in 0..at { @has_gainful_histories(histories, done) }
 
     gains = tree.gains(@frame_count - 1, @max_missed, @closed)

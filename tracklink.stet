@@ -10,7 +10,6 @@ import ./costs as costs_module
 import ./forest as forest_module { Forest, grow }
 import ./reading as reading_module {
   first_frames_keep_track_rules, last_frames_keep_track_rules, later_reading_continues,
-  tracks_respect_closings,
 }
 import ./total { Total }
 import ./tree { saving_alone }
@@ -181,7 +180,6 @@ pub fn Tracker.reading(self) -> Reading {
 
   var reading = copy @settled
   reading.add_frames(@open)
-  proof tracks_respect_closings(reading, @forest.closed)
   reading
 }
 

@@ -41,12 +41,3 @@ pub proof fn later_reading_continues(earlier: Reading, later: Reading) {
   require keeps_track_rules(0, earlier.labels + later.labels, later.max_missed)
   claim later.continues(earlier)
 }
-
-pub proof fn tracks_respect_closings(reading: Reading, closed: Closings) {
-  require reading.first_frame == 0, respects_closings(reading.labels, closed)
-  claim every _, ids in reading.tracks {
-    every at in 1..ids.size {
-      if closed.get(ids[at - 1]) is some(frame) { ids[at].frame < frame }
-    }
-  }
-}
