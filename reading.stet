@@ -16,6 +16,10 @@ pub type Label = TrackId?
 // The detections that the user has closed, each with the first frame that can't continue it.
 pub type Closings = Map<DetectionId, Size>
 
+// A track's ending in two new ones, which are first seen in this frame. `last` is its last
+// detection.
+pub data Division { mother: TrackId, last: DetectionId, daughters: [TrackId; 2], frame: Size }
+
 pub type Reading {
   pub readonly first_frame: Size,
   pub readonly max_missed: Size,
@@ -24,6 +28,10 @@ pub type Reading {
   pub readonly noise: List<DetectionId>,
   // The same facts by detection: a list for each frame from first_frame on.
   pub readonly labels: List<List<Label>>,
+  // The divisions whose daughters are first seen in these frames, by daughter and by mother. If all
+  // of a mother is from before first_frame, she isn't in `tracks`.
+  pub readonly mothers: Map<TrackId, TrackId>,
+  pub readonly daughters: Map<TrackId, [TrackId; 2]>,
 }
   // Each detection is in exactly one track or in noise, and nothing else is in either.
   claim every id: DetectionId {
@@ -45,7 +53,15 @@ pub type Reading {
   claim every _, ids in @tracks { is_track(ids, @max_missed) }
 
 internal fn Reading.new(first_frame: Size, max_missed: Size) -> Reading {
-  Reading { first_frame, max_missed, tracks: Map(), noise: [], labels: [] }
+  Reading {
+    first_frame,
+    max_missed,
+    tracks: Map(),
+    noise: [],
+    labels: [],
+    mothers: Map(),
+    daughters: Map(),
+  }
 }
 
 // The first frame after those that this reading covers.
@@ -90,7 +106,28 @@ fn Reading.add_detection(edit self, id: DetectionId, label: Label) {
 
   @labels[@labels.size - 1].push(label)
   track = label else return @noise.push(id)
+  if @daughters.has(track) { panic("a track ends when it divides") }
   @tracks.get_or_insert(track, []).push(id)
+}
+
+// Records divisions among the frames that have been added.
+internal fn Reading.add_divisions(edit self, divisions: [Division]) {
+  for division in divisions {
+    if not @has_room_for(division) { panic("a division joins the ends of its tracks") }
+    @daughters[division.mother] = division.daughters
+    for daughter in division.daughters { @mothers[daughter] = division.mother }
+  }
+}
+
+// Whether the tracks end and begin where a division says, and no other has taken those ends.
+fn Reading.has_room_for(self, division: Division) -> Bool {
+  last = @tracks.get(division.mother)?.last()
+  (last == division.last or (last is none and division.last.frame < @first_frame))
+    and not @daughters.has(division.mother)
+    and division.daughters[0] != division.daughters[1]
+    and division.daughters.all(daughter => {
+      @tracks.get(daughter)?.first()?.frame == division.frame and not @mothers.has(daughter)
+    })
 }
 
 // Whether a track that was last seen in one frame may next be seen in the other.
