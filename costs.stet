@@ -36,9 +36,35 @@ pub trait Costs: Owned {
 
   // These two are optional, and make large frames much quicker. `position` places a detection along
   // any one axis, and `reach` gives the lowest and the highest position at which a track could be
-  // seen next. No link outside that range is tried.
+  // seen next. No link or daughter outside that range is tried.
   position(self, detection: Self.Detection) -> F64 { 0.0 }
   reach(self, state: Self.State, missed: Size) -> (F64, F64) { (-F64.infinity(), F64.infinity()) }
+
+  // The rest are optional too. Give the first two of them to let a track end by dividing into two
+  // new ones. The state and `missed` are the mother's.
+
+  // Whether this detection could be the first of one of her daughters. Only pairs of those are
+  // tried, so rule out all that you can.
+  could_be_daughter(self, mother: Self.State, detection: Self.Detection, missed: Size) -> Bool {
+    false
+  }
+
+  // The cost of dividing into these two, which are in the frame's order, or none if that's out of
+  // the question. It takes the place of her end cost and of both their start costs.
+  division_cost(
+    self,
+    mother: Self.State,
+    first: Self.Detection,
+    second: Self.Detection,
+    missed: Size,
+  ) -> F64? {
+    none
+  }
+
+  // The state of a daughter whose only detection is this one.
+  daughter_state(self, mother: Self.State, detection: Self.Detection, missed: Size) -> Self.State {
+    @first_state(detection)
+  }
 }
 
 // This is low enough that no sum of costs can overflow.
@@ -53,6 +79,7 @@ pub type NumberSource =
   | noise_cost
   | position
   | reach
+  | division_cost
 
 // A member of Costs returned NaN, or a cost outside -1e100 to 1e100.
 pub data BadNumber {
@@ -63,10 +90,13 @@ pub data BadNumber {
   // If it was asked about a history with detections from before the new frame, this is the last of
   // those. For `miss_cost` and `reach`, it's the same as `detection`.
   earlier: DetectionId? = none,
+  // For `division_cost`, `detection` is the first of the pair, and this is the second.
+  sister: DetectionId? = none,
 }
 
 BadNumber is Shown {
   fn text(self) -> Text {
+    sister = if @sister is some(id) { " and {id.description()}" } else { "" }
     after = if @earlier is some(id) and id != @detection {
       ", after {id.description()}"
     } else {
@@ -74,7 +104,7 @@ BadNumber is Shown {
     }
 
     limit = if @number.is_nan() { "" } else { ", but a cost has to be from -1e100 to 1e100" }
-    "{@source.name} returned {@number} for {@detection.description()}{after}{limit}"
+    "{@source.name} returned {@number} for {@detection.description()}{sister}{after}{limit}"
   }
 }
 
@@ -83,8 +113,12 @@ pub fn checked(
   source: NumberSource,
   detection: DetectionId,
   earlier: DetectionId? = none,
+  sister: DetectionId? = none,
 ) -> F64 fails BadNumber {
   limit = if source is :position | :reach { F64.infinity() } else { max_cost }
-  if not -limit <= number <= limit { fail BadNumber { source, detection, number, earlier } }
+  if not -limit <= number <= limit {
+    fail BadNumber { source, detection, number, earlier, sister }
+  }
+
   number
 }

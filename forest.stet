@@ -13,8 +13,9 @@ import ./reading {
 import ./search { best_packing }
 import ./total { Total }
 import ./tree {
-  Growth, Tree, begins, growth_of, has_every_link, has_no_closed_link, history_respects_closings,
-  has_short_gaps, history_is_a_track, history_is_of_nodes, is_allowed, plant, saving_alone, takes,
+  Growth, History, Tree, begins, growth_of, has_every_link, has_no_closed_link,
+  history_respects_closings, has_short_gaps, history_is_a_track, history_is_of_nodes, is_allowed,
+  plant, saving_alone, takes,
 }
 
 pub type Forest<State: Owned> {
@@ -61,9 +62,6 @@ pub type Certainty =
   | histories_dropped
   // The search reached Settings.search_effort.
   | search_cut_short
-
-// A node of one of the trees.
-data History { tree: Size, node: Size }
 
 pub fn Forest.new(max_missed: Size, max_branches: Size) -> Forest<State> {
   claim result.max_missed == max_missed and result.first_open == 0 and result.labels.is_empty()

@@ -3,13 +3,15 @@
 import ./costs { Costs }
 
 // Points that move along a line at a steady speed. A link costs the distance from where the track
-// was heading.
+// was heading. If there's a cost of dividing, the distance from a mother to the middle of her
+// daughters is added to it.
 pub data Line {
   gate: F64 = 5.0,
   start: F64 = 6.0,
   miss: F64 = 2.0,
   end: F64 = 3.0,
   noise: F64 = 5.0,
+  division: F64? = none,
 }
 
 pub data Motion { position: F64, speed: F64? }
@@ -34,4 +36,12 @@ pub Line is Costs {
   fn miss_cost(self, _motion: Motion, _missed: Size) -> F64 { @miss }
   fn end_cost(self, _motion: Motion) -> F64 { @end }
   fn noise_cost(self, _position: F64) -> F64 { @noise }
+
+  fn could_be_daughter(self, mother: Motion, position: F64, _missed: Size) -> Bool {
+    @division is not none and (position - mother.position).abs() <= @gate
+  }
+
+  fn division_cost(self, mother: Motion, first: F64, second: F64, _missed: Size) -> F64? {
+    (try @division) + (mother.position - (first + second) / 2.0).abs()
+  }
 }

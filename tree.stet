@@ -13,6 +13,8 @@ pub type Tree<State: Owned> {
   // If the track is settled, the root is its last settled detection. Otherwise the root is a
   // detection that might start a track.
   pub readonly is_settled: Bool = false,
+  // Whether it isn't settled, and can only start as one of the daughters of a division.
+  pub readonly is_daughter: Bool = false,
   // Until it's settled, this is the id that the last search gave it, or none if that passed it
   // over.
   pub readonly track: TrackId? = none,
@@ -21,14 +23,18 @@ pub type Tree<State: Owned> {
   pub readonly chosen: Size = 0,
 }
   claim @chosen < @nodes.size and is_tree(@nodes)
-  claim if @is_settled { @track is not none }
+  claim if @is_settled { @track is not none and not @is_daughter }
+
+// A node of one of a forest's trees.
+pub data History { tree: Size, node: Size }
 
 pub data Node<State: Owned> {
   parent: Size?,
   detection: DetectionId,
   state: State,
   // What taking the detection saves, compared with leaving it as noise. That counts the cost of
-  // starting, or of continuing and the misses before it. It's 0 once the detection is settled.
+  // starting, or of continuing and the misses before it. It's 0 once the detection is settled,
+  // and for a daughter's first, whose saving is counted with the division.
   saving: Total,
   // The cost of all the frames that have been missed since the detection.
   missed_cost: Total = Total(0.0),
@@ -40,10 +46,15 @@ pub type Growth<State: Owned> {
   missed_costs: List<Total>,
   sprouts: List<Node<State>>,
   pub readonly is_trimmed: Bool,
+  // In order of parent.
+  pub possible_daughters: List<PossibleDaughter>,
 }
 
 // A way for a node to take the detection at this index in a new frame, and what that would save.
-data Link { parent: Size, index: Size, saving: Total }
+pub data Link { parent: Size, index: Size, saving: Total }
+
+// The detection at this index in a new frame could be a node's daughter.
+pub data PossibleDaughter { parent: Size, index: Size }
 
 // The tree of the track that a detection would start, if it can start one.
 pub fn plant<C: Costs>(costs: C, frame: Frame<C.Detection>, index: Size) -> Tree<C.State>? {
@@ -84,6 +95,21 @@ pub fn plant<C: Costs>(costs: C, frame: Frame<C.Detection>, index: Size) -> Tree
   Tree { nodes: [root] }
 }
 
+// The tree of the track that a detection would start as this history's daughter.
+pub fn plant_daughter<C: Costs>(
+  costs: C,
+  frame: Frame<C.Detection>,
+  index: Size,
+  mother: Node<C.State>,
+) -> Tree<C.State> {
+  detection = DetectionId { frame: frame.number, index }
+  missed = mother.missed_before(frame.number)
+  state = costs.daughter_state(mother.state, frame.detections[index], missed)
+  end_cost = checked(costs.end_cost(state), :end_cost, detection, earlier: mother.detection)
+  root = Node { parent: none, detection, state, saving: Total(0.0), end_cost }
+  Tree { is_daughter: true, nodes: [root] }
+}
+
 // Works out the ways for each history to take a detection from the next frame, or to miss it.
 pub fn growth_of<C: Costs>(
   tree: Tree<C.State>,
@@ -113,6 +139,7 @@ pub fn growth_of<C: Costs>(
   }
 
   var links = List<Link>(), missed_costs = tree.nodes.map(node => node.missed_cost)
+  var possible_daughters = List<PossibleDaughter>()
   for at, node in tree.nodes {
     invariant every link in links {
       link.parent < at
@@ -133,7 +160,7 @@ pub fn growth_of<C: Costs>(
     }
 
     if not node.can_continue(frame.number, max_missed, closed) { continue }
-    add_links(edit links, at, node, costs, frame)
+    add_links(edit links, edit possible_daughters, at, node, costs, frame)
     missed = node.missed_before(frame.number)
     if missed < max_missed {
       last = node.detection
@@ -158,11 +185,13 @@ pub fn growth_of<C: Costs>(
     sprouts.push(sprout(tree.nodes[link.parent], link, costs, frame))
   }
 
-  Growth { missed_costs, sprouts, is_trimmed }
+  Growth { missed_costs, sprouts, is_trimmed, possible_daughters }
 }
 
+// Adds what a history could do with each detection that's in its reach.
 fn add_links<C: Costs>(
   edit links: List<Link>,
+  edit possible_daughters: List<PossibleDaughter>,
   parent: Size,
   node: Node<C.State>,
   costs: C,
@@ -197,6 +226,10 @@ fn add_links<C: Costs>(
     }
 
     index = place.index
+    if costs.could_be_daughter(node.state, frame.detections[index], missed) {
+      possible_daughters.push(PossibleDaughter { parent, index })
+    }
+
     cost = costs.continue_cost(node.state, frame.detections[index], missed) else continue
     detection = DetectionId { frame: frame.number, index }
     link_cost = checked(cost, :continue_cost, detection, earlier: last)
@@ -208,13 +241,13 @@ fn add_links<C: Costs>(
 // Keeps the links whose histories save most. Up to half of the places go first to the history that
 // was last chosen, if any was, since those that look better alone may all need a detection that a
 // rival has won.
-fn Tree.keep_most_promising(self, edit links: List<Link>, count: Size) {
+pub fn Tree.keep_most_promising(self, edit links: List<Link>, count: Size) {
   claim every link in links { has_link(old links, link.parent, link.index) }
 
   savings = @savings_of_links()
   links.sort_by(link => savings[link.parent].plus(link.saving).negated().sort_key())
 
-  favorite = @track.map(_ => @chosen)
+  favorite = @favorite()
   var reserved = min(links.count(link => link.parent == favorite), count.ceil_div(2))
   var unreserved = count - reserved
   links.retain(link => {
@@ -223,6 +256,9 @@ fn Tree.keep_most_promising(self, edit links: List<Link>, count: Size) {
     places >= 0
   })
 }
+
+// The history that the last search chose, if it chose the track.
+pub fn Tree.favorite(self) -> Size? { @track.map(_ => @chosen) }
 
 fn sprout<C: Costs>(
   parent: Node<C.State>,
@@ -237,7 +273,7 @@ fn sprout<C: Costs>(
   Node { parent: link.parent, detection, state, saving: link.saving, end_cost }
 }
 
-fn Node.missed_before(self, frame: Size) -> Size { frame - @detection.frame - 1 }
+pub fn Node.missed_before(self, frame: Size) -> Size { frame - @detection.frame - 1 }
 
 // Whether a history may take a detection from this frame, which is one that hasn't been added yet.
 fn Node.can_continue(self, frame: Size, max_missed: Size, closed: Closings) -> Bool {
@@ -325,7 +361,7 @@ fn Tree.savings(self, newest_frame: Size, max_missed: Size, closed: Closings) ->
   savings
 }
 
-fn Tree.savings_of_links(self) -> List<Total> {
+pub fn Tree.savings_of_links(self) -> List<Total> {
   claim result.size == @nodes.size
   claim every at, saving in result { identical(saving, saving_of_links(@nodes, at)) }
 

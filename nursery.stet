@@ -1,0 +1,147 @@
+// The divisions that a new frame makes possible, and the trees of their daughters.
+
+import ./costs { BadNumber, Costs, checked }
+import ./frame { Frame }
+import ./reading { DetectionId }
+import ./total { Total }
+import ./tree { History, Link, Node, PossibleDaughter, Tree, plant_daughter }
+
+// A way for a history to end by dividing. Each daughter has a tree of her own, which is shared by
+// all the forks of that history that have her, since her state doesn't depend on her sister.
+pub data Fork {
+  mother: History,
+  // The mother's last detection, and the frame in which the daughters are first seen.
+  last: DetectionId,
+  frame: Size,
+  // The positions of their trees, in the frame's order.
+  daughters: [Size; 2],
+  // What dividing saves, compared with leaving both first detections as noise. That counts the
+  // misses before it.
+  saving: Total,
+}
+
+// How many more links and divisions may be kept in this frame, and how many more pairs tried.
+pub data Allowance { links: Size, divisions: Size, pairs: Int }
+
+// The pairs go up as the square of the possible daughters, so even trying them needs a limit.
+const pairs_per_branch = 100
+
+pub fn Allowance.new(max_branches: Size) -> Allowance {
+  Allowance { links: max_branches, divisions: max_branches, pairs: max_branches * pairs_per_branch }
+}
+
+// It's filled before anything else changes, since a number may be bad. Until the daughters join a
+// forest, the forks give their positions here.
+pub type Nursery<State: Owned> {
+  pub readonly forks: List<Fork> = [],
+  pub readonly daughters: List<Tree<State>> = [],
+  pub readonly is_trimmed: Bool = false,
+}
+
+pub fn Nursery.new() -> Nursery<State> { Nursery {} }
+
+// The divisions that the costs allow. Each is a link whose index is a position in `pairs`, so that
+// they're trimmed just as links are.
+data Pairing { links: List<Link> = [], pairs: List<[Size; 2]> = [], is_trimmed: Bool = false }
+
+// Adds the most promising ways for the tree at this position to divide.
+pub fn add_forks<C: Costs>(
+  edit nursery: Nursery<C.State>,
+  at: Size,
+  tree: Tree<C.State>,
+  possible: [PossibleDaughter],
+  costs: C,
+  frame: Frame<C.Detection>,
+  edit allowance: Allowance,
+) fails BadNumber {
+  if possible.size < 2 { return }
+
+  var pairing = try_pairs(tree, possible, costs, frame, edit allowance.pairs)
+  if pairing.is_trimmed or pairing.links.size > allowance.divisions {
+    nursery.is_trimmed = true
+    tree.keep_most_promising(edit pairing.links, allowance.divisions)
+  }
+
+  allowance.divisions -= pairing.links.size
+  var planted = Map<PossibleDaughter, Size>()
+  for link in pairing.links {
+    mother = tree.nodes[link.parent]
+    var daughters: [Size; 2] = [0, 0]
+    for side, index in pairing.pairs[link.index] {
+      daughters[side] = planted.get_or_insert(
+        PossibleDaughter { parent: link.parent, index },
+        nursery.daughters.size,
+      )
+      if daughters[side] == nursery.daughters.size {
+        nursery.daughters.push(plant_daughter(costs, frame, index, mother))
+      }
+    }
+
+    nursery.forks.push(Fork {
+      mother: History { tree: at, node: link.parent },
+      last: mother.detection,
+      frame: frame.number,
+      daughters,
+      saving: link.saving,
+    })
+  }
+}
+
+// Asks about each pair of a history's possible daughters, as long as any tries are left. It starts
+// with the history that was last chosen, and goes on to those that save most.
+fn try_pairs<C: Costs>(
+  tree: Tree<C.State>,
+  possible: [PossibleDaughter],
+  costs: C,
+  frame: Frame<C.Detection>,
+  edit tries_left: Int,
+) -> Pairing fails BadNumber {
+  savings = tree.savings_of_links()
+  var broods = possible.chunks_by(each => each.parent)
+  broods.sort_by(brood => {
+    parent = brood[0].parent
+    (parent != tree.favorite(), savings[parent].negated().sort_key())
+  })
+
+  var pairing = Pairing {}
+  for brood in broods {
+    parent = brood[0].parent
+    indexes = brood.map(each => each.index).sorted()
+    for later, second in indexes {
+      for first in indexes[..later] {
+        if tries_left == 0 { return Pairing { ..pairing, is_trimmed: true } }
+        tries_left -= 1
+        saving = saving_of_pair(tree.nodes[parent], first, second, costs, frame) else continue
+        pairing.links.push(Link { parent, index: pairing.pairs.size, saving })
+        pairing.pairs.push([first, second])
+      }
+    }
+  }
+
+  pairing
+}
+
+// What a history saves by dividing into the detections at these indexes, if it may.
+fn saving_of_pair<C: Costs>(
+  mother: Node<C.State>,
+  first: Size,
+  second: Size,
+  costs: C,
+  frame: Frame<C.Detection>,
+) -> Total? fails BadNumber {
+  missed = mother.missed_before(frame.number)
+  cost = checked(
+    try costs.division_cost(
+      mother.state,
+      frame.detections[first],
+      frame.detections[second],
+      missed,
+    ),
+    :division_cost,
+    DetectionId { frame: frame.number, index: first },
+    earlier: mother.detection,
+    sister: DetectionId { frame: frame.number, index: second },
+  )
+  as_noise = Total(frame.noise_costs[first]).plus(Total(frame.noise_costs[second]))
+  as_noise.minus(Total(cost)).minus(mother.missed_cost)
+}
