@@ -1,7 +1,9 @@
 # Notes
 
 ## Open questions about the spec
-None.
+- In the cases of the ticket on dividing, does "within 5" leave out a pitch that's exactly 5 away?
+  Case 8 needs it to. Otherwise 58 could divide into 58 and 63, and that NaN refuses the last frame,
+  like any other. The tests of case 8 show both, and the other cases are the same either way.
 
 ## Rules that must always hold
 1. Each of my detections belongs to exactly one track or to noise.

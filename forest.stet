@@ -4,11 +4,15 @@ part proofs/forest
 
 import ./choice { Choice, have_same_sizes }
 import ./costs { BadNumber, Costs }
+import ./families { Families, Proposal, add_families }
 import ./frame { prepare }
+import ./items { Items }
+import ./fork { Fork, settle_forks }
+import ./nursery { Allowance, Nursery, add_forks }
 import ./packing { Problem }
 import ./reading {
-  Closings, DetectionId, Label, TrackId, can_link, has_detection, keeps_track_rules, label_in,
-  respects_closings, was_seen_lately,
+  Closings, DetectionId, Division, Label, TrackId, can_link, has_detection, keeps_track_rules,
+  label_in, respects_closings, was_seen_lately,
 }
 import ./search { best_packing }
 import ./total { Total }
@@ -23,6 +27,10 @@ pub type Forest<State: Owned> {
   max_branches: Size,
   // These are in the order of their tracks' first detections, which is also that of their ids.
   trees: List<Tree<State>> = [],
+  // The ways for their histories to divide in the open frames, in order of frame.
+  forks: List<Fork> = [],
+  // Those that the last search chose.
+  pub readonly divisions: List<Division> = [],
   // The frames that are open are first_open..frame_count.
   pub readonly first_open: Size = 0,
   frame_count: Size = 0,
@@ -123,7 +131,7 @@ pub fn grow<C: Costs>(edit forest: Forest<C.State>, costs: C, detections: [C.Det
   }
 
   frame = prepare(costs, forest.frame_count, detections)
-  var growths = List<Growth<C.State>>()
+  var growths = List<Growth<C.State>>(), nursery = Nursery<C.State>.new()
   for at, tree in forest.trees {
     invariant growths.size == at
     invariant every done, growth in growths {
@@ -132,9 +140,18 @@ pub fn grow<C: Costs>(edit forest: Forest<C.State>, costs: C, detections: [C.Det
         and has_every_link(growth, nodes, costs, frame, forest.max_missed, forest.closed)
     }
 
-    growths.push(
-      growth_of(tree, costs, frame, forest.max_missed, forest.max_branches, forest.closed)
+    var allowance = Allowance(forest.max_branches)
+    var growth = growth_of(tree, costs, frame, forest.max_missed, allowance.links, forest.closed)
+    add_forks(
+      edit nursery,
+      at,
+      tree,
+      growth.possible_daughters.take(),
+      costs,
+      frame,
+      edit allowance,
     )
+    growths.push(growth)
   }
 
   var seedlings = List<Tree<C.State>>()
@@ -150,7 +167,11 @@ pub fn grow<C: Costs>(edit forest: Forest<C.State>, costs: C, detections: [C.Det
     if take plant(costs, frame, index) is some(tree) { seedlings.push(tree) }
   }
 
-  if growths.any(growth => growth.is_trimmed) { forest.last_trimmed = frame.number }
+  if nursery.is_trimmed or growths.any(growth => growth.is_trimmed) {
+    forest.last_trimmed = frame.number
+  }
+
+  forks = nursery.move_out(edit seedlings, forest.trees.size)
   spec labels = forest.labels + [unlabeled(detections.size)]
   spec before = forest.trees
   spec all_growths = growths
@@ -178,6 +199,7 @@ pub fn grow<C: Costs>(edit forest: Forest<C.State>, costs: C, detections: [C.Det
   }
 
   forest.trees.append(seedlings)
+  forest.forks.append(forks)
   forest.frame_count += 1
   forest.labels = proof_only(labels)
 }
@@ -209,13 +231,16 @@ internal fn Forest.relabel(edit self, edit labels: List<List<Label>>, effort: Si
     }
   }
 
-  (problem, histories, has_doubtful_gain) = @packing_problem(labels.map(frame => frame.size))
-  answer = best_packing(problem, effort, name => {
-    history = histories[name]
-    @trees[history.tree].agrees_with_choice(history.node, @frame_count - 1)
-  })
-
-  choice = @choose(histories, answer.names, labels)
+  newest = @frame_count - 1
+  var items = Items(@first_open, labels.map(frame => frame.size), @trees.size)
+  var problem = Problem<Total>.new(items.count(with_births: not @forks.is_empty()))
+  (histories, has_doubtful_gain) = @add_histories(edit problem, edit items)
+  families = add_families(edit problem, edit items, @trees, @forks, newest, @max_missed, @closed)
+  answer =
+    best_packing(problem, effort, name => families.is_fallback(name, histories, @trees, newest))
+  var proposal = families.proposal(answer.names, @trees)
+  proposal.histories.append(answer.names.filter_map(name => histories.get(name)))
+  choice = @choose(histories, proposal, labels)
 
   // Each history that gains was blocked. If that was by its own tree's choice and the tree isn't
   // settled, the root that they share has a label.
@@ -241,12 +266,13 @@ internal fn Forest.relabel(edit self, edit labels: List<List<Label>>, effort: Si
   }
 
   labels = @adopt(choice)
+  @divisions = proposal.forks.map(fork => fork.as_division(@trees))
 
   if answer.gave_up {
     :search_cut_short
   } else if not @is_complete() {
     :histories_dropped
-  } else if answer.is_rounded or has_doubtful_gain {
+  } else if answer.is_rounded or has_doubtful_gain or families.has_doubtful_gain {
     :costs_rounded
   } else {
     :cheapest
@@ -255,14 +281,14 @@ internal fn Forest.relabel(edit self, edit labels: List<List<Label>>, effort: Si
 
 // Takes the histories that the search proposed, and then any others that there's room for, which
 // there may be if it was cut short.
-fn Forest.choose(self, histories: [History], proposed: [Size], labels: [List<Label>]) -> Choice {
+fn Forest.choose(self, histories: [History], proposal: Proposal, labels: [List<Label>]) -> Choice {
   proved require @are_candidates(histories)
   claim @can_adopt(result, labels)
   claim every history in histories { result.is_in_the_way(@trees, history.tree, history.node) }
 
   var choice = Choice(@first_open, labels, @trees.size)
-  for name in proposed {
-    if not choice.offer(@trees, histories[name].tree, histories[name].node) {
+  for history in proposal.histories + proposal.forks.map(fork => fork.mother) {
+    if not choice.offer(@trees, history.tree, history.node) {
       panic("the search's histories share no tree or detection")
     }
   }
@@ -347,26 +373,23 @@ fn Forest.adopt(edit self, choice: Choice) -> List<List<Label>> {
   labels
 }
 
-// The items are the open detections and then the trees, and a candidate's name is its position in
-// the list of histories. It also says whether rounding has left any history's gain in doubt.
-fn Forest.packing_problem(self, frame_sizes: [Size]) -> (Problem<Total>, List<History>, Bool) {
-  claim @are_candidates(result.1)
-  claim every at in 0..@trees.size { @has_gainful_histories(result.1, at) }
+// Adds the candidates of the trees that aren't daughters to an empty problem. Each one's name is
+// its position in the list of histories. It also says whether rounding has left any gain in doubt.
+fn Forest.add_histories(
+  self,
+  edit problem: Problem<Total>,
+  edit items: Items,
+) -> (List<History>, Bool) {
+  claim @are_candidates(result.0)
+  claim every at in 0..@trees.size { @has_gainful_histories(result.0, at) }
 
-  var first_items = List<Size>(), detection_count = 0
-  for size in frame_sizes {
-    first_items.push(detection_count)
-    detection_count += size
-  }
-
-  var problem = Problem<Total>.new(detection_count + @trees.size)
   var histories = List<History>()
-  var ids = List<DetectionId>()
-  var items = List<u32>()
+  var used = List<u32>()
   var has_doubtful_gain = false
   for at, tree in @trees {
     invariant every done in 0..at { @has_gainful_histories(histories, done) }
 
+    if tree.is_daughter { continue }
     gains = tree.gains(@frame_count - 1, @max_missed, @closed)
     if gains.any(gain => gain.is_doubtful_gain()) { has_doubtful_gain = true }
     worthwhile = tree.worthwhile_histories(gains)
@@ -375,21 +398,13 @@ fn Forest.packing_problem(self, frame_sizes: [Size]) -> (Problem<Total>, List<Hi
       invariant histories
         == before + worthwhile[..done].map(each => History { tree: at, node: each })
 
-      items.clear()
-
-      // Histories of a track that isn't settled already compete for its first detection.
-      if tree.is_settled { items.push(u32(detection_count + at)) }
-      tree.list_open_detections(node, edit ids)
-      for id in ids {
-        items.push(u32(first_items[id.frame - @first_open] + id.index))
-      }
-
-      problem.add(histories.size, gains[node], items)
+      items.list(tree, at, node, edit used)
+      problem.add(histories.size, gains[node], used)
       histories.push(History { tree: at, node })
     }
   }
 
-  (problem, histories, has_doubtful_gain)
+  (histories, has_doubtful_gain)
 }
 
 // Commits to the labels that `relabel` gave the oldest open frame, and drops every history that
@@ -401,6 +416,7 @@ internal fn Forest.settle(edit self, labels: [Label]) {
     and @first_open == old @first_open + 1
     and identical(@closed, old @closed)
 
+  var node_moves = Map<Size, List<Size?>>()
   spec before = @trees
   for at, edit tree in @trees {
     invariant every later in at..before.size { identical(@trees[later], before[later]) }
@@ -412,7 +428,10 @@ internal fn Forest.settle(edit self, labels: [Label]) {
         }
     }
 
-    if tree.track is not none and tree.root().frame <= @first_open { tree.settle(@first_open) }
+    if tree.track is not none and tree.root().frame <= @first_open {
+      moved_to = tree.settle(@first_open)
+      if not @forks.is_empty() { node_moves[at] = moved_to }
+    }
   }
 
   for index, label in labels {
@@ -425,8 +444,16 @@ internal fn Forest.settle(edit self, labels: [Label]) {
 
   // A track is over once no open frame is in its reach, and a start that wasn't chosen is dropped.
   @first_open += 1
-  @trees.retain(
-    tree => tree.root().frame >= @first_open
+  var is_kept = @trees.map(tree => {
+    (tree.root().frame >= @first_open and not tree.is_daughter)
       or (tree.is_settled and can_link(tree.root().frame, @first_open, @max_missed))
-  )
+  })
+
+  @forks = settle_forks(@forks, @trees, @first_open, node_moves, edit is_kept)
+  @divisions.retain(division => division.frame >= @first_open)
+  var at = -1
+  @trees.retain(_ => {
+    at += 1
+    is_kept[at]
+  })
 }

@@ -1,24 +1,12 @@
 // The divisions that a new frame makes possible, and the trees of their daughters.
 
+import arrays
 import ./costs { BadNumber, Costs, checked }
+import ./fork { Fork }
 import ./frame { Frame }
 import ./reading { DetectionId }
 import ./total { Total }
 import ./tree { History, Link, Node, PossibleDaughter, Tree, plant_daughter }
-
-// A way for a history to end by dividing. Each daughter has a tree of her own, which is shared by
-// all the forks of that history that have her, since her state doesn't depend on her sister.
-pub data Fork {
-  mother: History,
-  // The mother's last detection, and the frame in which the daughters are first seen.
-  last: DetectionId,
-  frame: Size,
-  // The positions of their trees, in the frame's order.
-  daughters: [Size; 2],
-  // What dividing saves, compared with leaving both first detections as noise. That counts the
-  // misses before it.
-  saving: Total,
-}
 
 // How many more links and divisions may be kept in this frame, and how many more pairs tried.
 pub data Allowance { links: Size, divisions: Size, pairs: Int }
@@ -39,6 +27,26 @@ pub type Nursery<State: Owned> {
 }
 
 pub fn Nursery.new() -> Nursery<State> { Nursery {} }
+
+// Puts the daughters among the new frame's other trees, in the frame's order. Returns the forks,
+// given that the first of those trees will be at this position.
+pub fn Nursery.move_out(take self, edit seedlings: List<Tree<State>>, first: Size) -> List<Fork> {
+  if @forks.is_empty() { return [] }
+
+  Nursery { forks, daughters, .. } = take self
+  start = seedlings.size
+  seedlings.append(daughters)
+  var order = List.filled_by(seedlings.size, at => Size(at))
+  order.sort_by_int(at => seedlings[at].root().index)
+  seedlings.sort_by_int(tree => tree.root().index)
+
+  var moved_to = List<Size>.filled(order.size, 0)
+  for now, was in order { moved_to[was] = first + now }
+  forks.map(fork => Fork {
+    ..fork,
+    daughters: arrays.map(fork.daughters, at => moved_to[start + at]),
+  })
+}
 
 // The divisions that the costs allow. Each is a link whose index is a position in `pairs`, so that
 // they're trimmed just as links are.

@@ -118,6 +118,7 @@ pub fn Tracker.add_frame(edit self, detections: [C.Detection]) -> Certainty fail
     oldest = @open.remove(0)
     proof first_frames_keep_track_rules(0, @settled.labels + [oldest], @open, @settings.max_missed)
     @settled.add_frame(oldest)
+    @settled.add_divisions(@forest.divisions.filter(each => each.frame == @forest.first_open))
     @forest.settle(oldest)
   }
 
@@ -160,6 +161,7 @@ pub fn Tracker.tentative(self) -> Reading {
   var reading = Reading.new(@settled.end_frame(), @settings.max_missed)
   proof last_frames_keep_track_rules(@settled.labels, @open, @settings.max_missed)
   reading.add_frames(@open)
+  reading.add_divisions(@forest.divisions)
   proof later_reading_continues(@settled, reading)
   reading
 }
@@ -180,6 +182,7 @@ pub fn Tracker.reading(self) -> Reading {
 
   var reading = copy @settled
   reading.add_frames(@open)
+  reading.add_divisions(@forest.divisions)
   reading
 }
 

@@ -295,20 +295,60 @@ internal fn Tree.grow(edit self, take growth: Growth<State>) {
   @nodes.append(take growth.sprouts)
 }
 
+// Whether the track's first detection is decided apart from its histories: by settling, or by a
+// division.
+pub fn Tree.is_root_given(self) -> Bool { @is_settled or @is_daughter }
+
 // What each history gains up to the end of this frame over choosing none, which leaves its open
-// detections as noise and a settled track at its root.
+// detections as noise, and a settled track or a daughter at its root.
 pub fn Tree.gains(self, newest_frame: Size, max_missed: Size, closed: Closings) -> List<Total> {
   claim result.size == @nodes.size
   claim every at, gain in result { identical(gain, @gain(at, newest_frame, max_missed, closed)) }
 
   var gains = @savings(newest_frame, max_missed, closed)
-  if @is_settled {
+  if @is_root_given() {
     baseline = gains[0]
     for edit gain in gains { gain = gain.minus(baseline) }
     gains[0] = Total(0.0)
   }
 
   gains
+}
+
+// What a history would gain if there were nothing to pay after its last detection.
+pub fn Tree.gain_before_ending(
+  self,
+  history: Size,
+  newest_frame: Size,
+  max_missed: Size,
+  closed: Closings,
+) -> Total {
+  saving = @saving_up_to(history)
+  if not @is_root_given() { return saving }
+  saving.plus(@nodes[0].cost_of_stopping(newest_frame, max_missed, closed))
+}
+
+// What a history's links save, and its start.
+pub fn Tree.saving_up_to(self, history: Size) -> Total {
+  var at = history, saving = @nodes[history].saving
+  while @nodes[at].parent is some(parent) {
+    saving = saving.plus(@nodes[parent].saving)
+    at = parent
+  }
+
+  saving
+}
+
+// The beginning of a history that gains most, which may be all of it, and its gain. It's none if
+// nothing is gained.
+pub fn Tree.best_beginning(self, history: Size, gains: [Total]) -> (Size?, Total) {
+  var best: Size? = none, best_gain = Total(0.0), next: Size? = history
+  while next is some(at) {
+    if gains[at].exceeds(best_gain) { (best, best_gain) = (at, gains[at]) }
+    next = @nodes[at].parent
+  }
+
+  (best, best_gain)
 }
 
 // The histories that could be in a cheapest reading. One that gains no more than a beginning of
@@ -351,14 +391,21 @@ fn Tree.savings(self, newest_frame: Size, max_missed: Size, closed: Closings) ->
 
   var savings = @savings_of_links()
   for at, node in @nodes {
-    // A track that may yet be seen again has either ended or gone unseen, whichever is cheaper.
-    may_return = node.can_continue(newest_frame + 1, max_missed, closed)
-    ending = Total(node.end_cost)
-    savings[at] =
-      savings[at].minus(if may_return { node.missed_cost.least(ending) } else { ending })
+    savings[at] = savings[at].minus(node.cost_of_stopping(newest_frame, max_missed, closed))
   }
 
   savings
+}
+
+// A track that may yet be seen again has either ended or gone unseen, whichever is cheaper.
+pub fn Node.cost_of_stopping(
+  self,
+  newest_frame: Size,
+  max_missed: Size,
+  closed: Closings,
+) -> Total {
+  may_return = @can_continue(newest_frame + 1, max_missed, closed)
+  if may_return { @missed_cost.least(Total(@end_cost)) } else { Total(@end_cost) }
 }
 
 pub fn Tree.savings_of_links(self) -> List<Total> {
@@ -420,8 +467,9 @@ pub fn Tree.choose(edit self, history: Size, track: TrackId?) {
 }
 
 // Commits to what the chosen history takes from the oldest open frame, and drops the histories that
-// disagree. If that's nothing, whether the track was missed or had ended is left open.
-internal fn Tree.settle(edit self, frame: Size) {
+// disagree. If that's nothing, whether the track was missed or had ended is left open. Returns
+// each node's new position, or none if it was dropped.
+internal fn Tree.settle(edit self, frame: Size) -> List<Size?> {
   proved require @track is not none and @root().frame <= frame
   claim never panics
   claim @is_settled and @track == old @track
@@ -494,5 +542,7 @@ internal fn Tree.settle(edit self, frame: Size) {
   @nodes.truncate(kept)
   @nodes[0].saving = Total(0.0)
   @is_settled = true
+  @is_daughter = false
   @chosen = moved_to[@chosen] else panic("the chosen history agrees with itself")
+  moved_to
 }

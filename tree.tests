@@ -44,16 +44,16 @@ test "a history pays for its misses until it has to have ended" {
 test "settling a frame drops the histories that disagree" {
   var tree = tree_after([[1.0, -1.0], [0.0]])
   tree.choose(4, 7)
-  tree.settle(0)
+  _ = tree.settle(0)
   expect histories(tree) == ["", "1a", "1b", "2a", "1a 2a", "1b 2a"]
 
   var skipping = copy tree
   skipping.choose(3, none)
-  skipping.settle(1)
+  _ = skipping.settle(1)
   expect histories(skipping) == ["", "2a"]
 
   tree.choose(5, none)
-  tree.settle(1)
+  _ = tree.settle(1)
   expect tree.chosen == 1 and tree.track == 7
   expect histories(tree) == ["", "2a"] and tree.root() == DetectionId { frame: 1, index: 1 }
 }

@@ -191,7 +191,7 @@ pub spec fn Tree.gain(
   closed: Closings,
 ) -> Total {
   saving = saving_of(@nodes, history, newest_frame, max_missed, closed)
-  if not @is_settled {
+  if not (@is_settled or @is_daughter) {
     saving
   } else if history == 0 {
     Total(0.0)

@@ -1,0 +1,76 @@
+// The divisions that are still possible, which tie a forest's trees together into families.
+
+import arrays
+import ./reading { DetectionId, Division, TrackId }
+import ./total { Total }
+import ./tree { History, Tree }
+
+// A way for a history to end by dividing. Each daughter has a tree of her own, which is shared by
+// all the forks of that history that have her, since her state doesn't depend on her sister.
+pub data Fork {
+  mother: History,
+  // The mother's last detection, and the frame in which the daughters are first seen.
+  last: DetectionId,
+  frame: Size,
+  // The positions of their trees, in the frame's order.
+  daughters: [Size; 2],
+  // What dividing saves, compared with leaving both first detections as noise. That counts the
+  // misses before it.
+  saving: Total,
+}
+
+// Whether the last search chose it.
+pub fn Fork.is_chosen<State: Owned>(self, trees: [Tree<State>]) -> Bool {
+  @daughters.all(at => trees[at].track is not none)
+}
+
+pub fn Fork.as_division<State: Owned>(self, trees: [Tree<State>]) -> Division {
+  Division {
+    mother: track_of(trees[@mother.tree]),
+    last: @last,
+    daughters: arrays.map(@daughters, at => track_of(trees[at])),
+    frame: @frame,
+  }
+}
+
+fn track_of<State: Owned>(tree: Tree<State>) -> TrackId {
+  tree.track else panic("a chosen fork's trees are chosen")
+}
+
+// Gives the forks that are left once the trees have settled the frame before `first_open`, which
+// moved their nodes. `is_kept` has to mark the trees that would stay if nothing divided, and no
+// daughters. This unmarks each mother whose division is now settled, and marks the daughters who
+// can still be born. The positions in the answer are those among the marked trees.
+pub fn settle_forks<State: Owned>(
+  forks: [Fork],
+  trees: [Tree<State>],
+  first_open: Size,
+  node_moves: Map<Size, List<Size?>>,
+  edit is_kept: [Bool],
+) -> List<Fork> {
+  var left = List<Fork>()
+  for fork in forks {
+    History { tree, node } = fork.mother
+    if fork.frame < first_open {
+      if fork.is_chosen(trees) { is_kept[tree] = false }
+    } else if is_kept[tree] {
+      moved = if node_moves.get(tree) is some(moves) { moves[node] else continue } else { node }
+      left.push(Fork { ..fork, mother: History { tree, node: moved } })
+      for at in fork.daughters { is_kept[at] = true }
+    }
+  }
+
+  if left.is_empty() { return [] }
+
+  var positions = List<Size>(), count = 0
+  for each_is_kept in is_kept {
+    positions.push(count)
+    count += Int(each_is_kept)
+  }
+
+  left.map(fork => Fork {
+    ..fork,
+    mother: History { ..fork.mother, tree: positions[fork.mother.tree] },
+    daughters: arrays.map(fork.daughters, at => positions[at]),
+  })
+}

@@ -1,0 +1,193 @@
+import tracklink { Costs, Reading, Settings, Tracker, link }
+import ./voices { Voices, id, nan, readme_settings }
+
+// The costs of README.md's first example, with divisions.
+data Dividing {
+  // Whether a pitch that's exactly 5 from the mother's is within 5 of it.
+  is_five_within: Bool,
+  highest_start: F64 = 1000.0,
+  may_newborn_divide: Bool = true,
+  // Dividing into a pair that has this pitch costs NaN.
+  bad_pitch: F64? = none,
+}
+
+data Voice { last: F64, is_newborn: Bool = false }
+
+const plain = Voices {}
+
+Dividing is Costs {
+  fn first_state(self, pitch: F64) -> Voice { Voice { last: pitch } }
+  fn next_state(self, _voice: Voice, pitch: F64, _missed: Size) -> Voice { Voice { last: pitch } }
+
+  fn start_cost(self, pitch: F64) -> F64? {
+    if pitch > @highest_start { none } else { plain.start_cost(pitch) }
+  }
+
+  fn continue_cost(self, voice: Voice, pitch: F64, missed: Size) -> F64? {
+    plain.continue_cost(voice.last, pitch, missed)
+  }
+
+  fn miss_cost(self, voice: Voice, missed: Size) -> F64 { plain.miss_cost(voice.last, missed) }
+  fn end_cost(self, voice: Voice) -> F64 { plain.end_cost(voice.last) }
+  fn noise_cost(self, pitch: F64) -> F64 { plain.noise_cost(pitch) }
+
+  fn could_be_daughter(self, mother: Voice, pitch: F64, _missed: Size) -> Bool {
+    leap = (pitch - mother.last).abs()
+    (leap < 5.0 or (leap == 5.0 and @is_five_within))
+      and (@may_newborn_divide or not mother.is_newborn)
+  }
+
+  fn division_cost(self, mother: Voice, first: F64, second: F64, _missed: Size) -> F64? {
+    if @bad_pitch == first or @bad_pitch == second { return nan }
+    3.0 + (mother.last - (first + second) / 2.0).abs()
+  }
+
+  fn daughter_state(self, _mother: Voice, pitch: F64, _missed: Size) -> Voice {
+    Voice { last: pitch, is_newborn: true }
+  }
+}
+
+fn dividing() -> Dividing { Dividing { is_five_within: each(false, true) } }
+
+const hasty = Settings { ..readme_settings, delay: 1 }
+const parting: List<List<F64>> = [[60.0], [60.0], [58.0, 63.0], [57.0, 64.0]]
+
+fn add(edit tracker: Tracker<Dividing>, frames: [List<F64>]) {
+  for frame in frames { expect tracker.add_frame(frame) == :cheapest }
+}
+
+fn tracker_after(
+  frames: [List<F64>],
+  costs: Dividing,
+  settings: Settings = readme_settings,
+) -> Tracker<Dividing> {
+  var tracker = Tracker<Dividing>.new(costs, settings)
+  add(edit tracker, frames)
+  tracker
+}
+
+// Each track's pitches, its mother and its daughters.
+fn described(reading: Reading, frames: [List<F64>]) -> List<Text> {
+  reading.tracks.map((track, ids) => {
+    mother = if reading.mothers.get(track) is some(one) { " from {one}" } else { "" }
+    daughters = if reading.daughters.get(track) is some(two) { " into {two}" } else { "" }
+    "{track}: {ids.map(each => frames[each.frame][each.index])}{mother}{daughters}"
+  })
+}
+
+fn tracks_of(
+  frames: [List<F64>],
+  costs: Dividing,
+  settings: Settings = readme_settings,
+) -> List<Text> {
+  (reading, certainty) = link(frames, costs, settings)
+  expect certainty == :cheapest
+  described(reading, frames)
+}
+
+test "a track divides, even where its daughters couldn't start" {
+  expect tracks_of(parting, Dividing { ..dividing(), highest_start: each(1000.0, 60.0) })
+    == ["0: [60, 60] into [1, 2]", "1: [58, 57] from 0", "2: [63, 64] from 0"]
+}
+
+test "nothing divides with costs that say nothing of it" {
+  (reading, certainty) = link(parting, Voices {}, readme_settings)
+  expect certainty == :cheapest
+  expect described(reading, parting) == ["0: [60, 60, 58, 57]", "1: [63, 64]"]
+}
+
+test "a division is tentative until its daughters' frame is settled" {
+  var tracker = tracker_after(parting[..3], dividing(), hasty)
+  expect described(tracker.settled, parting) == ["0: [60, 60]"]
+  expect described(tracker.tentative(), parting) == ["1: [58] from 0", "2: [63] from 0"]
+  expect tracker.tentative().daughters[0] == [1, 2]
+
+  add(edit tracker, parting[3..])
+  expect described(tracker.settled, parting)
+    == ["0: [60, 60] into [1, 2]", "1: [58] from 0", "2: [63] from 0"]
+  expect described(tracker.tentative(), parting) == ["1: [57]", "2: [64]"]
+  expect tracker.tentative().daughters.is_empty()
+}
+
+test "a daughter may divide at once, unless her state says that she's too young" {
+  frames: List<List<F64>> = [[60.0], [56.0, 64.0], [54.0, 59.0, 64.0], [54.0, 59.0, 64.0]]
+  expect tracks_of(frames, dividing()) == [
+    "0: [60] into [1, 2]",
+    "1: [56] from 0 into [3, 4]",
+    "2: [64, 64, 64] from 0",
+    "3: [54, 54] from 1",
+    "4: [59, 59] from 1",
+  ]
+  expect tracks_of(frames, Dividing { ..dividing(), may_newborn_divide: false })
+    == ["0: [60] into [1, 2]", "1: [56, 54, 54] from 0", "2: [64, 64, 64] from 0", "3: [59, 59]"]
+}
+
+test "a division bridges as many missed frames as a link may" {
+  var frames: List<List<F64>> = [[60.0], [60.0], [60.0], [], [58.0, 63.0], [58.0, 63.0]]
+  expect tracks_of(frames, dividing(), hasty)
+    == ["0: [60, 60, 60] into [1, 2]", "1: [58, 58] from 0", "2: [63, 63] from 0"]
+
+  frames.insert(3, [])
+  expect tracks_of(frames, dividing(), hasty) == ["0: [60, 60, 60]", "1: [58, 58]", "2: [63, 63]"]
+}
+
+test "a division may be withdrawn until it's settled" {
+  frames: List<List<F64>> = [[60.0], [60.0], [59.0, 62.0], [59.0], [59.0]]
+  var tracker = tracker_after(frames[..4], dividing())
+  expect described(tracker.reading(), frames)
+    == ["0: [60, 60] into [1, 2]", "1: [59, 59] from 0", "2: [62] from 0"]
+
+  add(edit tracker, frames[4..])
+  expect described(tracker.reading(), frames) == ["0: [60, 60, 59, 59, 59]"]
+  expect tracker.reading().noise == [id(2, 1)]
+
+  expect tracks_of(frames, dividing(), hasty)
+    == ["0: [60, 60] into [1, 2]", "1: [59, 59, 59] from 0", "2: [62] from 0"]
+}
+
+test "daughters are numbered like any other tracks" {
+  frames: List<List<F64>> = [[60.0], [60.0], [57.0, 60.0, 63.0], [57.0, 60.0, 63.0]]
+  expect tracks_of(frames, dividing())
+    == ["0: [60, 60] into [1, 3]", "1: [57, 57] from 0", "2: [60, 60]", "3: [63, 63] from 0"]
+}
+
+test "a track can't divide at a closed detection, unless the frame was already added" {
+  var tracker = tracker_after(parting[..2], dividing())
+  tracker.close(id(1, 0))
+  add(edit tracker, parting[2..])
+  expect described(tracker.reading(), parting)
+    == ["0: [60] into [1, 2]", "1: [58, 57] from 0", "2: [63, 64] from 0"]
+  expect tracker.reading().noise == [id(1, 0)]
+
+  tracker = tracker_after(parting[..3], dividing())
+  tracker.close(id(1, 0))
+  add(edit tracker, parting[3..])
+  expect tracker.reading() == tracker_after(parting, dividing()).reading()
+}
+
+test "a division's bad number names the mother and both daughters, and closing gets past it" {
+  frames: List<List<F64>> = [[60.0], [58.0, 63.0], [58.0, 63.0]]
+  var tracker = tracker_after(frames[..1], Dividing { is_five_within: false, bad_pitch: 63.0 })
+  before = tracker.reading()
+  expect tracker.add_frame(frames[1]) fails bad
+    and bad.source == :division_cost
+    and bad.detection == id(1, 0)
+    and bad.sister == id(1, 1)
+    and bad.earlier == id(0, 0)
+    and "{bad}"
+      == "division_cost returned NaN for detection 0 of frame 1 and detection 1 of frame 1, "
+        + "after detection 0 of frame 0"
+  expect tracker.reading() == before
+
+  tracker.close(id(0, 0))
+  add(edit tracker, frames[1..])
+  expect described(tracker.reading(), frames) == ["0: [58, 58]", "1: [63, 63]"]
+  expect tracker.reading().noise == [id(0, 0)]
+}
+
+test "if 63 could be a daughter of 58, that division's bad number refuses the next frame too" {
+  var tracker = tracker_after([[60.0]], Dividing { is_five_within: true, bad_pitch: 63.0 })
+  tracker.close(id(0, 0))
+  add(edit tracker, [[58.0, 63.0]])
+  expect tracker.add_frame([58.0, 63.0]) fails bad and bad.earlier == id(1, 0)
+}
