@@ -7,8 +7,9 @@ import random
 import tracklink { Certainty, Costs, DetectionId, Reading, Settings, Tracker, UnknownDetection }
 
 // Costs with no pattern to exploit. Each depends on a track's whole history, some are negative,
-// many are tied, and some starts and links are ruled out. A detection and a state are just seeds.
-data Arbitrary { sizes: Sizes = :whole }
+// many are tied, and some starts, links and divisions are ruled out. A detection and a state are
+// just seeds.
+data Arbitrary { sizes: Sizes = :whole, divides: Bool = false }
 
 // Each cost starts as a small whole number, and is then given one of these sizes.
 type Sizes =
@@ -71,6 +72,20 @@ Arbitrary is Costs {
   fn reach(self, state: Int, missed: Size) -> (F64, F64) {
     (F64(draw(state, 100 + missed, 4) - 2), F64(draw(state, 200 + missed, 6) + 1))
   }
+
+  fn could_be_daughter(self, mother: Int, detection: Int, missed: Size) -> Bool {
+    @divides and draw(mother + missed, detection + 2, 3) > 0
+  }
+
+  fn division_cost(self, mother: Int, first: Int, second: Int, missed: Size) -> F64? {
+    seed = mother + missed + first
+    number = draw(seed, second + 3, 12)
+    if number > 9 { none } else { @sized(number - 3, seed + 2 * second) }
+  }
+
+  fn daughter_state(self, mother: Int, detection: Int, missed: Size) -> Int {
+    draw(mother + missed, detection + 4, 1 << 30)
+  }
 }
 
 data Model {
@@ -98,24 +113,81 @@ fn lesser(a: Integer, b: Integer) -> Integer {
   if a.compare(b) <= 0 { a } else { b }
 }
 
-// What a track costs as of the last frame, or none if it isn't allowed.
-fn Model.track_cost(self, track: [DetectionId]) -> Integer? {
-  var total = exactly(try @costs.start_cost(@detection(track[0])))
-  var state = @costs.first_state(@detection(track[0])), last = track[0]
-  for id in track[1..] {
-    if @was_closed_before(last, id.frame) { return none }
-    missed = try Size.of(id.frame - last.frame - 1)
-    (low, high) = @costs.reach(state, missed)
-    if missed > @max_missed or not low <= @costs.position(@detection(id)) <= high { return none }
-    link = exactly(try @costs.continue_cost(state, @detection(id), missed))
-    total = total.add(@cost_of_misses(state, missed)).add(link)
-    (state, last) = (@costs.next_state(state, @detection(id), missed), id)
+// A mother is a position in the list of tracks, and comes before her daughters.
+data Track { ids: List<DetectionId>, mother: Size? }
+
+fn tracks_of(reading: Reading) -> List<Track> {
+  reading.tracks.map((track, ids) => Track { ids, mother: reading.mothers.get(track) })
+}
+
+fn daughters_of(tracks: [Track], mother: Size) -> List<Size> {
+  List.filled_by(tracks.size, at => Size(at)).filter(at => tracks[at].mother == mother)
+}
+
+// Where a track has got to, and what it has cost so far. Each step gives none if it isn't allowed.
+data Tip { state: Int, last: DetectionId, cost: Integer }
+
+fn Model.started(self, id: DetectionId) -> Tip? {
+  cost = exactly(try @costs.start_cost(@detection(id)))
+  Tip { state: @costs.first_state(@detection(id)), last: id, cost }
+}
+
+// How many frames are missed, if this detection may come straight after the tip.
+fn Model.missed_between(self, tip: Tip, id: DetectionId) -> Size? {
+  if @was_closed_before(tip.last, id.frame) { return none }
+  missed = try Size.of(id.frame - tip.last.frame - 1)
+  (low, high) = @costs.reach(tip.state, missed)
+  if missed > @max_missed or not low <= @costs.position(@detection(id)) <= high { return none }
+  missed
+}
+
+fn Model.continued(self, tip: Tip, id: DetectionId) -> Tip? {
+  missed = try @missed_between(tip, id)
+  link = exactly(try @costs.continue_cost(tip.state, @detection(id), missed))
+  cost = tip.cost.add(@cost_of_misses(tip.state, missed)).add(link)
+  Tip { state: @costs.next_state(tip.state, @detection(id), missed), last: id, cost }
+}
+
+fn Model.born(self, mother: Tip, id: DetectionId) -> Tip? {
+  missed = try @missed_between(mother, id)
+  if not @costs.could_be_daughter(mother.state, @detection(id), missed) { return none }
+  state = @costs.daughter_state(mother.state, @detection(id), missed)
+  Tip { state, last: id, cost: Integer.from_int(0) }
+}
+
+fn Model.cost_if_divided(self, tip: Tip, first: DetectionId, second: DetectionId) -> Integer? {
+  if first.frame != second.frame or first.index >= second.index { return none }
+  missed = try @missed_between(tip, first)
+  cost = try @costs.division_cost(tip.state, @detection(first), @detection(second), missed)
+  tip.cost.add(@cost_of_misses(tip.state, missed)).add(exactly(cost))
+}
+
+fn Model.cost_if_stopped(self, tip: Tip) -> Integer {
+  unseen = @frames.size - 1 - tip.last.frame
+  has_ended = unseen > @max_missed or @was_closed_before(tip.last, @frames.size - 1)
+  ending = exactly(@costs.end_cost(tip.state))
+  tip.cost.add(if has_ended { ending } else { lesser(ending, @cost_of_misses(tip.state, unseen)) })
+}
+
+fn Model.tip_of(self, tracks: [Track], at: Size) -> Tip? {
+  Track { ids, mother } = tracks[at]
+  var tip = try match mother {
+    some(earlier) => @born(try @tip_of(tracks[..at], earlier), ids[0])
+    none => @started(ids[0])
   }
 
-  unseen = @frames.size - 1 - last.frame
-  has_ended = unseen > @max_missed or @was_closed_before(last, @frames.size - 1)
-  ending = exactly(@costs.end_cost(state))
-  total.add(if has_ended { ending } else { lesser(ending, @cost_of_misses(state, unseen)) })
+  for id in ids[1..] { tip = try @continued(tip, id) }
+  tip
+}
+
+// What a track costs as of the last frame, or none if it isn't allowed.
+fn Model.track_cost(self, tracks: [Track], at: Size) -> Integer? {
+  tip = try @tip_of(tracks, at)
+  match daughters_of(tracks, at) {
+    [] => @cost_if_stopped(tip)
+    [first, second] => @cost_if_divided(tip, tracks[first].ids[0], tracks[second].ids[0])
+    else => none
+  }
 }
 
 fn Model.cost_of_misses(self, state: Int, count: Int) -> Integer {
@@ -135,12 +207,8 @@ fn Model.ids(self) -> List<DetectionId> {
   ids
 }
 
-fn Model.total_cost(self, tracks: [List<DetectionId>], noise: [DetectionId]) -> Integer {
+fn Model.noise_cost(self, noise: [DetectionId]) -> Integer {
   var total = Integer.from_int(0)
-  for track in tracks {
-    total = total.add(@track_cost(track) else panic("a track isn't allowed"))
-  }
-
   for id in noise {
     total = total.add(exactly(@costs.noise_cost(@detection(id))))
   }
@@ -148,71 +216,118 @@ fn Model.total_cost(self, tracks: [List<DetectionId>], noise: [DetectionId]) -> 
   total
 }
 
-// The least total cost, over every way of adding the undecided detections.
-fn Model.least_cost(
-  self,
-  edit tracks: List<List<DetectionId>>,
-  edit noise: List<DetectionId>,
-  undecided: [DetectionId],
-) -> Integer {
-  [id, ..] = undecided else return @total_cost(tracks, noise)
+fn Model.total_cost(self, tracks: [Track], noise: [DetectionId]) -> Integer? {
+  var total = @noise_cost(noise)
+  for at in 0..tracks.size { total = total.add(try @track_cost(tracks, at)) }
+  total
+}
 
-  noise.push(id)
-  var least = @least_cost(edit tracks, edit noise, undecided[1..])
-  noise.pop()
+fn Model.cost_of(self, reading: Reading) -> Integer {
+  @total_cost(tracks_of(reading), reading.noise) else panic("a track isn't allowed")
+}
 
-  tracks.push([])
-  for at in 0..tracks.size {
-    tracks[at].push(id)
-    if @track_cost(tracks[at]) is not none {
-      var nonempty = tracks.filter(track => not track.is_empty())
-      least = lesser(least, @least_cost(edit nonempty, edit noise, undecided[1..]))
-    }
-
-    tracks[at].pop()
+// How much more a track and its descendants cost than their detections would as noise.
+fn Model.excess_over_noise(self, tracks: [Track], at: Size) -> Integer {
+  cost = @track_cost(tracks, at) else panic("a track isn't allowed")
+  var excess = cost.sub(@noise_cost(tracks[at].ids))
+  for daughter in daughters_of(tracks, at) {
+    excess = excess.add(@excess_over_noise(tracks, daughter))
   }
 
-  tracks.pop()
+  excess
+}
+
+// Lowers `least` to the least total cost, over every way of adding the undecided detections.
+fn Model.find_least_cost(
+  self,
+  edit least: Integer?,
+  edit tracks: List<Track>,
+  edit noise: List<DetectionId>,
+  undecided: [DetectionId],
+) {
+  [id, ..] = undecided else {
+    cost = @total_cost(tracks, noise) else return
+    least = lesser(cost, least else cost)
+    return
+  }
+
+  noise.push(id)
+  @find_least_cost(edit least, edit tracks, edit noise, undecided[1..])
+  noise.pop()
+
+  count = tracks.size
+  for at in 0..count {
+    if not daughters_of(tracks, at).is_empty() { continue }
+    tracks[at].ids.push(id)
+    if @tip_of(tracks, at) is not none {
+      @find_least_cost(edit least, edit tracks, edit noise, undecided[1..])
+    }
+
+    tracks[at].ids.pop()
+  }
+
+  for at in 0..=count {
+    tracks.push(Track { ids: [id], mother: if at < count { at } else { none } })
+    if @tip_of(tracks, count) is not none {
+      @find_least_cost(edit least, edit tracks, edit noise, undecided[1..])
+    }
+
+    tracks.pop()
+  }
+}
+
+fn Model.least_cost_after(self, settled: Reading) -> Integer? {
+  var least: Integer? = none, tracks = tracks_of(settled), noise = copy settled.noise
+  open = @ids().filter(id => id.frame >= settled.end_frame())
+  @find_least_cost(edit least, edit tracks, edit noise, open)
   least
 }
 
-fn Model.least_cost_after(self, settled: Reading) -> Integer {
-  var tracks = settled.tracks.values(), noise = copy settled.noise
-  @least_cost(edit tracks, edit noise, @ids().filter(id => id.frame >= settled.end_frame()))
-}
-
 // That's too slow for more than about eight open detections. This is a second way, which lists what
-// each track could take, and remembers the least cost for each set of detections that's left. A set
-// has a bit for each open detection.
+// each family could take, and remembers the least cost for each set of detections that's left. A
+// set has a bit for each open detection.
 data Choice { taken: Int, cost: Integer }
 
-// Adds a track's choices: to stop as it is, or to take some of the open detections from `first` on.
-fn Model.add_choices(
-  self,
-  edit choices: List<Choice>,
-  track: List<DetectionId>,
-  taken: Int,
-  open: [DetectionId],
-  first: Size,
-) {
-  choices.push(Choice { taken, cost: @track_cost(track) else return })
-  for at in first..open.size {
-    @add_choices(edit choices, track + [open[at]], taken | (1 << at), open, at + 1)
+// A track's choices: to stop as it is, to go on to an open detection, or to divide into two.
+fn Model.choices_after(self, tip: Tip, taken: Int, open: [DetectionId]) -> List<Choice> {
+  var choices: List<Choice> = [Choice { taken, cost: @cost_if_stopped(tip) }]
+  var daughters = List<(DetectionId, List<Choice>)>()
+  for at, id in open {
+    if @continued(tip, id) is some(next) {
+      choices.append(@choices_after(next, taken | (1 << at), open))
+    }
+
+    second_choices = @choices_after(@born(tip, id) else continue, 1 << at, open)
+    for (first, first_choices) in daughters {
+      mother = Map.of_pairs([(taken, @cost_if_divided(tip, first, id) else continue)])
+      for set, cost in after_choosing(after_choosing(mother, first_choices, 0), second_choices, 0) {
+        choices.push(Choice { taken: set, cost })
+      }
+    }
+
+    daughters.push((id, second_choices))
   }
+
+  choices
 }
 
 fn Model.least_cost_by_sets(self, settled: Reading) -> Integer {
   open = @ids().filter(id => id.frame >= settled.end_frame())
-  var least = Map.of_pairs([(0, @total_cost([], settled.noise))])
-  for _, track in settled.tracks {
-    var choices = List<Choice>()
-    @add_choices(edit choices, track, 0, open, 0)
+  tracks = tracks_of(settled)
+  var least = Map.of_pairs([(0, @noise_cost(settled.noise))])
+  for at in 0..tracks.size {
+    choices: List<Choice> = if daughters_of(tracks, at).is_empty() {
+      @choices_after(@tip_of(tracks, at) else panic("a track isn't allowed"), 0, open)
+    } else {
+      [Choice { taken: 0, cost: @track_cost(tracks, at) else panic("a division isn't allowed") }]
+    }
+
     least = after_choosing(least, choices, 0)
   }
 
   for at, id in open {
-    var choices: List<Choice> = [Choice { taken: 1 << at, cost: @total_cost([], [id]) }]
-    @add_choices(edit choices, [id], 1 << at, open, at + 1)
+    var choices: List<Choice> = [Choice { taken: 1 << at, cost: @noise_cost([id]) }]
+    if @started(id) is some(tip) { choices.append(@choices_after(tip, 1 << at, open)) }
     least = after_choosing(least, choices, 1 << at)
   }
 
@@ -245,7 +360,7 @@ fn Model.expect_rules(self, tracker: Tracker<Arbitrary>, settled_before: Reading
   tracks = reading.tracks.values()
   listed = tracks.flat_map(track => track) + reading.noise
   expect listed.sorted_by(id => (id.frame, id.index)) == @ids()
-  expect tracks.all(track => @track_cost(track) is not none)
+  expect @total_cost(tracks_of(reading), reading.noise) is not none
   expect reading.tracks.keys() == List.filled_by(tracks.size, id => Size(id))
   expect tracks.map(track => (track[0].frame, track[0].index)).is_sorted()
 
@@ -260,7 +375,24 @@ fn Model.expect_rules(self, tracker: Tracker<Arbitrary>, settled_before: Reading
       == (settled.tracks.get(id) else [])
     expect track.filter(each => each.frame >= settled.end_frame())
       == (tentative.tracks.get(id) else [])
+
+    // A division is given both ways, by the reading that has the daughters' frame.
+    daughters = daughters_of(tracks_of(reading), id)
+    expect (reading.daughters.get(id)?.list() else []) == daughters
+    are_settled = daughters.any(daughter => settled.tracks.has(daughter))
+    (giver, other) = if are_settled { (settled, tentative) } else { (tentative, settled) }
+    expect giver.daughters.get(id) == reading.daughters.get(id) and not other.daughters.has(id)
+    expect daughters.all(each => giver.mothers.get(each) == id and not other.mothers.has(each))
   }
+
+  expect settled.mothers.size + tentative.mothers.size == reading.mothers.size
+  for id, _ in settled_before.tracks {
+    expect reading.mothers.get(id) == settled_before.mothers.get(id)
+  }
+}
+
+fn with_or_without_divisions(sizes: Sizes = :whole) -> Arbitrary {
+  Arbitrary { sizes, divides: each(false, true) }
 }
 
 fn random_frame(edit rng: random.Rng, max_size: Int) -> List<Int> {
@@ -288,8 +420,8 @@ fn Model.close_some(edit self, edit tracker: Tracker<Arbitrary>, edit rng: rando
 test "each frame gives the cheapest reading that agrees with what was settled" {
   settings = Settings { delay: each(0..=3), max_missed: each(0..=3), max_branches: each(2, 200) }
   var rng = random.new(each(0..12) * 100 + settings.delay * 10 + settings.max_missed)
-  var tracker = Tracker<Arbitrary>.new(Arbitrary {}, settings)
-  var model = Model { frames: [], max_missed: settings.max_missed }
+  var model = Model { max_missed: settings.max_missed, costs: with_or_without_divisions() }
+  var tracker = Tracker<Arbitrary>.new(model.costs, settings)
   for _ in 0..8 {
     frame = random_frame(edit rng, if settings.delay < 2 { 3 } else { 2 })
     settled_before = copy tracker.settled
@@ -300,18 +432,16 @@ test "each frame gives the cheapest reading that agrees with what was settled" {
 
     expect certainty == :cheapest
     reading = tracker.reading()
-    expect model.total_cost(reading.tracks.values(), reading.noise)
-      == model.least_cost_after(settled_before)
-    expect model.least_cost_by_sets(settled_before)
-      == model.total_cost(reading.tracks.values(), reading.noise)
+    expect model.cost_of(reading) == model.least_cost_after(settled_before)
+    expect model.least_cost_by_sets(settled_before) == model.cost_of(reading)
   }
 }
 
 test "each frame gives the cheapest reading that respects what was closed" (seed: Int) {
   var rng = random.new(seed)
   settings = Settings { delay: rng.between(0, 3), max_missed: rng.between(0, 3) }
-  var tracker = Tracker<Arbitrary>.new(Arbitrary {}, settings)
-  var model = Model { max_missed: settings.max_missed }
+  var model = Model { max_missed: settings.max_missed, costs: with_or_without_divisions() }
+  var tracker = Tracker<Arbitrary>.new(model.costs, settings)
   for _ in 0..8 {
     model.close_some(edit tracker, edit rng)
     frame = random_frame(edit rng, if settings.delay < 3 { 3 } else { 2 })
@@ -320,8 +450,7 @@ test "each frame gives the cheapest reading that respects what was closed" (seed
     expect tracker.add_frame(frame) == :cheapest
     model.expect_rules(tracker, settled_before)
     reading = tracker.reading()
-    expect model.total_cost(reading.tracks.values(), reading.noise)
-      == model.least_cost_by_sets(settled_before)
+    expect model.cost_of(reading) == model.least_cost_by_sets(settled_before)
   }
 }
 
@@ -330,7 +459,7 @@ test "each frame gives the cheapest reading that respects what was closed" (seed
 fn excess_costs(sizes: Sizes, seed: Int, search_effort: Size = 1000) -> List<(Certainty, Integer)> {
   var rng = random.new(seed)
   settings = Settings { delay: rng.between(0, 3), max_missed: rng.between(0, 2), search_effort }
-  var model = Model { max_missed: settings.max_missed, costs: Arbitrary { sizes } }
+  var model = Model { max_missed: settings.max_missed, costs: with_or_without_divisions(sizes) }
   var tracker = Tracker<Arbitrary>.new(model.costs, settings)
   most = min(12 / (settings.delay + 1), 8)
   List.filled_by(settings.delay + 3, _ => {
@@ -341,13 +470,15 @@ fn excess_costs(sizes: Sizes, seed: Int, search_effort: Size = 1000) -> List<(Ce
     model.expect_rules(tracker, settled_before)
     reading = tracker.reading()
 
-    // A new track that's no cheaper than noise is left as noise.
-    for id, track in reading.tracks {
-      if settled_before.tracks.has(id) or certainty != :cheapest { continue }
-      expect model.total_cost([track], []).compare(model.total_cost([], track)) < 0
+    // A new track or family that's no cheaper than noise is left as noise.
+    tracks = tracks_of(reading)
+    for id, track in tracks {
+      is_new = not settled_before.tracks.has(id) and track.mother is none
+      if not is_new or certainty != :cheapest { continue }
+      expect model.excess_over_noise(tracks, id).compare(Integer.from_int(0)) < 0
     }
 
-    cost = model.total_cost(reading.tracks.values(), reading.noise)
+    cost = model.cost_of(reading)
     (certainty, cost.sub(model.least_cost_by_sets(settled_before)))
   })
 }
@@ -410,8 +541,8 @@ test "the rules hold in a crowd, however low the limits are" {
   }
 
   var rng = random.new(each(0..3))
-  var tracker = Tracker<Arbitrary>.new(Arbitrary {}, settings)
-  var model = Model { frames: [], max_missed: settings.max_missed }
+  var model = Model { max_missed: settings.max_missed, costs: with_or_without_divisions() }
+  var tracker = Tracker<Arbitrary>.new(model.costs, settings)
   closes = each(false, true)
   for _ in 0..12 {
     if closes { model.close_some(edit tracker, edit rng) }
@@ -434,8 +565,8 @@ test "with any limits, a reading is no dearer than the last with the new frame a
     search_effort: rng.below(2),
   }
 
-  var tracker = Tracker<Arbitrary>.new(Arbitrary {}, settings)
-  var model = Model { max_missed: settings.max_missed }
+  var model = Model { max_missed: settings.max_missed, costs: with_or_without_divisions() }
+  var tracker = Tracker<Arbitrary>.new(model.costs, settings)
   closes = each(false, true)
   for number in 0..8 {
     if closes { model.close_some(edit tracker, edit rng) }
@@ -446,7 +577,7 @@ test "with any limits, a reading is no dearer than the last with the new frame a
 
     reading = tracker.reading()
     new_ids = model.ids().filter(id => id.frame == number)
-    carried_on = model.total_cost(last.tracks.values(), last.noise + new_ids)
-    expect model.total_cost(reading.tracks.values(), reading.noise).compare(carried_on) <= 0
+    carried_on = model.cost_of(last).add(model.noise_cost(new_ids))
+    expect model.cost_of(reading).compare(carried_on) <= 0
   }
 }
