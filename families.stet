@@ -11,7 +11,7 @@ import ./fork { Fork }
 import ./items { Items }
 import ./packing { Problem }
 import ./reading { Closings }
-import ./total { Total }
+import ./total { Total, greatest_or_zero }
 import ./tree { History, Tree }
 
 // The candidates that are about divisions. Their names follow on from the problem's others.
@@ -53,7 +53,7 @@ pub fn add_families<State: Owned>(
     for at in [fork.mother.tree, fork.daughters[0], fork.daughters[1]] {
       if outlooks.has(at) { continue }
       gains = trees[at].gains(newest_frame, max_missed, closed)
-      outlooks[at] = Outlook { best: greatest(gains), gains }
+      outlooks[at] = Outlook { best: greatest_or_zero(gains), gains }
     }
   }
 
@@ -110,15 +110,6 @@ pub fn add_families<State: Owned>(
   }
 
   families
-}
-
-fn greatest(gains: [Total]) -> Total {
-  var best = Total(0.0)
-  for gain in gains {
-    if gain.exceeds(best) { best = gain }
-  }
-
-  best
 }
 
 fn with_daughters(gain: Total, fork: Fork, gain_of: fn(Size) -> Total) -> Total {

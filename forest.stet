@@ -5,10 +5,10 @@ part proofs/forest
 import ./choice { Choice, have_same_sizes }
 import ./costs { BadNumber, Costs }
 import ./families { Families, Proposal, add_families }
-import ./frame { prepare }
+import ./frame { Frame, prepare }
 import ./items { Items }
-import ./fork { Fork, settle_forks }
-import ./nursery { Allowance, Nursery, add_forks }
+import ./fork { Fork, settle_forks, unchosen_daughters }
+import ./nursery { Allowance, Nursery, growth_within }
 import ./packing { Problem }
 import ./reading {
   Closings, DetectionId, Division, Label, TrackId, can_link, has_detection, keeps_track_rules,
@@ -17,9 +17,8 @@ import ./reading {
 import ./search { best_packing }
 import ./total { Total }
 import ./tree {
-  Growth, History, Tree, begins, growth_of, has_every_link, has_no_closed_link,
-  history_respects_closings, has_short_gaps, history_is_a_track, history_is_of_nodes, is_allowed,
-  plant, saving_alone, takes,
+  Growth, History, Tree, begins, has_every_link, has_no_closed_link, history_respects_closings,
+  has_short_gaps, history_is_a_track, history_is_of_nodes, is_allowed, plant, saving_alone, takes,
 }
 
 pub type Forest<State: Owned> {
@@ -35,7 +34,7 @@ pub type Forest<State: Owned> {
   pub readonly first_open: Size = 0,
   frame_count: Size = 0,
   next_track: TrackId = 0,
-  // The latest frame in which a tree had more than max_branches ways to grow.
+  // The latest frame in which a tree had more ways to grow or to divide than max_branches allows.
   last_trimmed: Size? = none,
   pub readonly closed: Closings = Map(),
   // The labels of every frame so far, settled or not.
@@ -132,6 +131,7 @@ pub fn grow<C: Costs>(edit forest: Forest<C.State>, costs: C, detections: [C.Det
 
   frame = prepare(costs, forest.frame_count, detections)
   var growths = List<Growth<C.State>>(), nursery = Nursery<C.State>.new()
+  var shared = growths_of_unchosen_daughters(forest, edit nursery, costs, frame)
   for at, tree in forest.trees {
     invariant growths.size == at
     invariant every done, growth in growths {
@@ -141,17 +141,18 @@ pub fn grow<C: Costs>(edit forest: Forest<C.State>, costs: C, detections: [C.Det
     }
 
     var allowance = Allowance(forest.max_branches)
-    var growth = growth_of(tree, costs, frame, forest.max_missed, allowance.links, forest.closed)
-    add_forks(
-      edit nursery,
-      at,
-      tree,
-      growth.possible_daughters.take(),
-      costs,
-      frame,
-      edit allowance,
+    growths.push(
+      shared.swap_remove(at) else growth_within(
+        edit allowance,
+        edit nursery,
+        at,
+        tree,
+        costs,
+        frame,
+        forest.max_missed,
+        forest.closed,
+      )
     )
-    growths.push(growth)
   }
 
   var seedlings = List<Tree<C.State>>()
@@ -202,6 +203,34 @@ pub fn grow<C: Costs>(edit forest: Forest<C.State>, costs: C, detections: [C.Det
   forest.forks.append(forks)
   forest.frame_count += 1
   forest.labels = proof_only(labels)
+}
+
+// By position. Those who descend from the same track share one allowance, or each generation would
+// multiply the work. The chosen ones needn't, since there are no more of them than detections.
+fn growths_of_unchosen_daughters<C: Costs>(
+  forest: Forest<C.State>,
+  edit nursery: Nursery<C.State>,
+  costs: C,
+  frame: Frame<C.Detection>,
+) -> Map<Size, Growth<C.State>> fails BadNumber {
+  var growths = Map<Size, Growth<C.State>>()
+  for group in unchosen_daughters(forest.forks, forest.trees) {
+    var allowance = Allowance(forest.max_branches)
+    for at in group {
+      growths[at] = growth_within(
+        edit allowance,
+        edit nursery,
+        at,
+        forest.trees[at],
+        costs,
+        frame,
+        forest.max_missed,
+        forest.closed,
+      )
+    }
+  }
+
+  growths
 }
 
 // Searches for the cheapest set of histories that share no detection, and gives the detections of

@@ -4,9 +4,9 @@ import arrays
 import ./costs { BadNumber, Costs, checked }
 import ./fork { Fork }
 import ./frame { Frame }
-import ./reading { DetectionId }
+import ./reading { Closings, DetectionId }
 import ./total { Total }
-import ./tree { History, Link, Node, PossibleDaughter, Tree, plant_daughter }
+import ./tree { Growth, History, Link, Node, PossibleDaughter, Tree, growth_of, plant_daughter }
 
 // How many more links and divisions may be kept in this frame, and how many more pairs tried.
 pub data Allowance { links: Size, divisions: Size, pairs: Int }
@@ -52,8 +52,26 @@ pub fn Nursery.move_out(take self, edit seedlings: List<Tree<State>>, first: Siz
 // they're trimmed just as links are.
 data Pairing { links: List<Link> = [], pairs: List<[Size; 2]> = [], is_trimmed: Bool = false }
 
+// Works out how the tree at this position grows in a new frame, and adds its divisions to the
+// nursery. Both come out of the allowance.
+pub fn growth_within<C: Costs>(
+  edit allowance: Allowance,
+  edit nursery: Nursery<C.State>,
+  at: Size,
+  tree: Tree<C.State>,
+  costs: C,
+  frame: Frame<C.Detection>,
+  max_missed: Size,
+  closed: Closings,
+) -> Growth<C.State> fails BadNumber {
+  var growth = growth_of(tree, costs, frame, max_missed, allowance.links, closed)
+  allowance.links -= growth.link_count()
+  add_forks(edit nursery, at, tree, growth.possible_daughters.take(), costs, frame, edit allowance)
+  growth
+}
+
 // Adds the most promising ways for the tree at this position to divide.
-pub fn add_forks<C: Costs>(
+fn add_forks<C: Costs>(
   edit nursery: Nursery<C.State>,
   at: Size,
   tree: Tree<C.State>,

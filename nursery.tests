@@ -1,6 +1,6 @@
 import ./frame { prepare }
 import ./sample_costs { Line, Motion }
-import ./tree { growth_of, plant }
+import ./tree { plant }
 
 const line = Line { division: 1.0 }
 
@@ -12,10 +12,8 @@ fn mother() -> Tree<Motion> {
 }
 
 fn nursery_of(tree: Tree<Motion>, points: [F64], take allowance: Allowance) -> Nursery<Motion> {
-  frame = prepare(line, 2, points)
-  possible = growth_of(tree, line, frame, 1, 100, Map()).possible_daughters
   var nursery = Nursery<Motion>.new()
-  add_forks(edit nursery, 7, tree, possible, line, frame, edit allowance)
+  _ = growth_within(edit allowance, edit nursery, 7, tree, line, prepare(line, 2, points), 1, Map())
   nursery
 }
 

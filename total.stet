@@ -38,6 +38,15 @@ pub fn Total.least(self, other: Total) -> Total {
   Total { ..lesser, error: max(@error, other.error) }
 }
 
+pub fn greatest_or_zero(totals: [Total]) -> Total {
+  var greatest = Total(0.0)
+  for total in totals {
+    if total.exceeds(greatest) { greatest = total }
+  }
+
+  greatest
+}
+
 // Whether it was rounded, and isn't so far below 0 that it's negative regardless.
 pub fn Total.is_doubtful_gain(self) -> Bool { @error > 0.0 and @high > -2.0 * @error }
 

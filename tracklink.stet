@@ -29,8 +29,8 @@ pub data Settings {
   delay: Size = 3,
   // The most frames in a row that a track may go unseen and then continue.
   max_missed: Size = 2,
-  // The most new histories that one track may grow in one frame. If there are more, it keeps the
-  // most promising.
+  // The most new histories that one track may grow in one frame, and the most ways to divide. If
+  // there are more, it keeps the most promising. It tries 100 times this many pairs of daughters.
   max_branches: Size = 200,
   // The search of each group of rival histories stops after about as long as it would take to read
   // them this many times.

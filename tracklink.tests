@@ -59,6 +59,7 @@ test "the largest settings overflow nothing" {
   most = 1 << 56
   settings = Settings { delay: most, max_missed: most, max_branches: most, search_effort: most }
   expect paths([[0.0, 1.0], [], [0.0]], settings) == [[0.0, 0.0]]
+  expect paths([[0.0], [], [-1.0, 1.0]], settings, Line { division: 1.0 }) == [[0.0], [-1.0], [1.0]]
 }
 
 test "dropped histories are reported until their frame is settled" {
@@ -96,6 +97,51 @@ test "points in one place stay whole tracks, however soon the search is cut shor
 
   (reading, _) = link(List.filled(7, List.filled(count, 0.0)), Line { start: 4.0 }, settings)
   expect reading.tracks.map((_, ids) => ids.size) == List.filled(count, 7)
+}
+
+// Dividing would save more than a link does, if the mothers weren't rivals for the daughters.
+test "divisions don't crowd out the links of points in one place" (seed: Int) {
+  var rng = random.new(seed)
+  count = rng.between(1, 8)
+  settings = Settings {
+    delay: rng.between(0, 3),
+    max_missed: rng.between(0, 2),
+    max_branches: 2 * count + rng.below(20),
+    search_effort: rng.below(2),
+  }
+
+  line = Line { start: 4.0, division: 4.5 }
+  (reading, _) = link(List.filled(6, List.filled(count, 0.0)), line, settings)
+  expect reading.tracks.map((_, ids) => ids.size) == List.filled(count, 6)
+}
+
+test "dropped divisions are reported until their frame is settled" {
+  settings = Settings { delay: 1, max_missed: 0, max_branches: each(5, 6) }
+  var tracker = Tracker<Line>.new(Line { division: 1.0 }, settings)
+  frames: List<List<F64>> = [[0.0], [0.0, 1.0, 2.0, 3.0], [], []]
+  doubt: Certainty = if settings.max_branches == 5 { :histories_dropped } else { :cheapest }
+  expect frames.map(frame => tracker.add_frame(frame)) == [:cheapest, doubt, doubt, :cheapest]
+}
+
+test "daughters who were chosen each have their own branches" {
+  frames: List<List<F64>> = [[0.0], [0.0], [-4.0, 4.0], [-8.0, 8.0], [-12.0, 12.0], [-16.0, 16.0]]
+  (reading, _) = link(frames, Line { division: 1.0 }, Settings { max_branches: 1 })
+  expect reading.labels == [[0], [0], [1, 2], [1, 2], [1, 2], [1, 2]]
+}
+
+test "the most promising daughters go on, although it takes them some frames to pay" {
+  frames: List<List<F64>> = [[0.0], [0.0], [-4.0, 4.0], [-8.0, 8.0], [-12.0, 12.0], [-16.0, 16.0]]
+  line = Line { start: 9.0, division: 8.0 }
+  (reading, _) = link([[0.0].list()] + frames, line, Settings { max_branches: 2 })
+  expect reading.daughters[0] == [1, 2] and reading.noise.is_empty()
+}
+
+test "a long delay doesn't let the generations multiply the work" {
+  frames = List.filled(16, [0.0, 0.5, 1.0].list())
+  (reading, certainty) =
+    link(frames, Line { division: 4.5 }, Settings { delay: 16, max_branches: 8, search_effort: 10 })
+  expect certainty is :histories_dropped | :search_cut_short
+  expect reading.tracks.size == 3 and reading.noise.is_empty()
 }
 
 test "a long delay doesn't lose a track whose neighbor has the better detections" {

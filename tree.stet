@@ -50,6 +50,8 @@ pub type Growth<State: Owned> {
   pub possible_daughters: List<PossibleDaughter>,
 }
 
+pub fn Growth.link_count(self) -> Size { @sprouts.size }
+
 // A way for a node to take the detection at this index in a new frame, and what that would save.
 pub data Link { parent: Size, index: Size, saving: Total }
 
