@@ -28,12 +28,24 @@ Spoilable is Costs {
   fn reach(self, last: Spoiler, _missed: Size) -> (F64, F64) {
     (-1.0, last.number_for(:reach, 1.0))
   }
+
+  fn could_be_daughter(self, _mother: Spoiler, _detection: Spoiler, _missed: Size) -> Bool { true }
+
+  fn division_cost(
+    self,
+    _mother: Spoiler,
+    _first: Spoiler,
+    second: Spoiler,
+    _missed: Size,
+  ) -> F64? {
+    if second.source == :division_cost { second.number } else { none }
+  }
 }
 
 const good = Spoiler {}
 
 test "NaN and costs that are out of range are refused, and named" {
-  source = each(NumberSource.all.filter(source => source != :division_cost))
+  source = each(NumberSource.all)
   number = each(0.0 / 0.0, F64.infinity(), -F64.infinity(), 1.1e100, -1.1e100)
   frames: List<List<Spoiler>> = [[good], [good, Spoiler { source, number }], [good]]
   if source is :position | :reach and not number.is_nan() {
@@ -43,7 +55,7 @@ test "NaN and costs that are out of range are refused, and named" {
 
   expect link(frames, Spoilable {}) fails bad
     and bad.source == source
-    and bad.detection == DetectionId { frame: 1, index: 1 }
+    and (if source is :division_cost { bad.sister } else { bad.detection }) == id(1, 1)
 }
 
 test "the largest costs are accepted" {
@@ -62,7 +74,7 @@ test "a huge cost leaves no doubt once its frame is settled" {
 
 test "after a frame is refused, tracking goes on as if it had never come" {
   bad = Spoiler {
-    source: each(:start_cost, :continue_cost, :end_cost, :noise_cost),
+    source: each(:start_cost, :continue_cost, :end_cost, :noise_cost, :division_cost),
     number: 0.0 / 0.0,
   }
 

@@ -93,7 +93,7 @@ expect "{UnknownDetection { detection: id(5, 0) }}" == "the tracker has no detec
 
 // Detections are their own ids. It's a mistake to ask how a history could go on in a frame from
 // the one that's planned for closing its last detection.
-data Watchful { closed_at: Map<DetectionId, Int> }
+data Watchful { closed_at: Map<DetectionId, Int>, divides: Bool }
 
 fn Watchful.expect_open(self, last: DetectionId, missed: Size) {
   expect last.frame + missed + 1 < @closed_at[last]
@@ -120,6 +120,27 @@ Watchful is Costs {
     @expect_open(last, missed)
     (0.0, 0.0)
   }
+
+  fn could_be_daughter(self, last: DetectionId, _detection: DetectionId, missed: Size) -> Bool {
+    @expect_open(last, missed)
+    @divides
+  }
+
+  fn division_cost(
+    self,
+    last: DetectionId,
+    _first: DetectionId,
+    _second: DetectionId,
+    missed: Size,
+  ) -> F64? {
+    @expect_open(last, missed)
+    2.0
+  }
+
+  fn daughter_state(self, last: DetectionId, detection: DetectionId, missed: Size) -> DetectionId {
+    @expect_open(last, missed)
+    detection
+  }
 }
 
 test "the costs are never asked again about a history that stops at a closed detection" (
@@ -129,7 +150,7 @@ test "the costs are never asked again about a history that stops at a closed det
   frames = List.filled_by(7, frame => List.filled_by(rng.between(0, 3), index => id(frame, index)))
   closed_at = Map.of(frames.flat_map(frame => frame), one => (one, one.frame + rng.between(1, 5)))
   settings = Settings { delay: rng.between(0, 3), max_missed: rng.between(0, 4) }
-  var tracker = Tracker<Watchful>.new(Watchful { closed_at }, settings)
+  var tracker = Tracker<Watchful>.new(Watchful { closed_at, divides: each(false, true) }, settings)
   for number, frame in frames {
     for detection, at in closed_at {
       if at == number { tracker.close(detection) }

@@ -1,4 +1,5 @@
 import tracklink { Costs, Reading, Settings, Tracker, link }
+import ./going_on { add_anyway }
 import ./voices { Voices, id, nan, readme_settings }
 
 // The costs of README.md's first example, with divisions.
@@ -9,6 +10,8 @@ data Dividing {
   may_newborn_divide: Bool = true,
   // Dividing into a pair that has this pitch costs NaN.
   bad_pitch: F64? = none,
+  // A newborn's end cost is NaN.
+  is_newborn_bad: Bool = false,
 }
 
 data Voice { last: F64, is_newborn: Bool = false }
@@ -28,7 +31,11 @@ Dividing is Costs {
   }
 
   fn miss_cost(self, voice: Voice, missed: Size) -> F64 { plain.miss_cost(voice.last, missed) }
-  fn end_cost(self, voice: Voice) -> F64 { plain.end_cost(voice.last) }
+
+  fn end_cost(self, voice: Voice) -> F64 {
+    if @is_newborn_bad and voice.is_newborn { nan } else { plain.end_cost(voice.last) }
+  }
+
   fn noise_cost(self, pitch: F64) -> F64 { plain.noise_cost(pitch) }
 
   fn could_be_daughter(self, mother: Voice, pitch: F64, _missed: Size) -> Bool {
@@ -190,4 +197,15 @@ test "if 63 could be a daughter of 58, that division's bad number refuses the ne
   tracker.close(id(0, 0))
   add(edit tracker, [[58.0, 63.0]])
   expect tracker.add_frame([58.0, 63.0]) fails bad and bad.earlier == id(1, 0)
+}
+
+test "a bad end cost for a newborn names her mother, so she isn't left out" {
+  var tracker = tracker_after([[60.0]], Dividing { ..dividing(), is_newborn_bad: true })
+  var frame: List<F64> = [58.0, 63.0]
+  expect tracker.add_frame(frame) fails bad
+    and bad.source == :end_cost
+    and bad.detection == id(1, 0)
+    and bad.earlier == id(0, 0)
+
+  expect add_anyway(edit tracker, edit frame) == :cheapest and frame.size == 2
 }

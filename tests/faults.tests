@@ -7,12 +7,17 @@ import ./voices { id, nan }
 
 // A detection is just a name for itself. `earlier` is the last detection from an earlier frame in
 // the history that's asked about.
-data Question { source: NumberSource, detection: DetectionId, earlier: DetectionId? = none }
+data Question {
+  source: NumberSource,
+  detection: DetectionId,
+  earlier: DetectionId? = none,
+  sister: DetectionId? = none,
+}
 
 // The last two detections of a history.
 data Trail { last: DetectionId, before: DetectionId? }
 
-data Faulty { faults: Set<Question> }
+data Faulty { faults: Set<Question>, divides: Bool }
 
 fn Faulty.answer(self, question: Question, usual: F64) -> F64 {
   if @faults.has(question) { nan } else { usual }
@@ -53,6 +58,27 @@ Faulty is Costs {
     end = @answer(Question { source: :reach, detection: trail.last, earlier: trail.last }, 0.0)
     if trail.last.index % 2 == 0 { (end, 0.0) } else { (0.0, end) }
   }
+
+  fn could_be_daughter(self, _mother: Trail, _detection: DetectionId, _missed: Size) -> Bool {
+    @divides
+  }
+
+  fn division_cost(
+    self,
+    mother: Trail,
+    first: DetectionId,
+    second: DetectionId,
+    _missed: Size,
+  ) -> F64? {
+    @answer(
+      Question { source: :division_cost, detection: first, earlier: mother.last, sister: second },
+      2.0,
+    )
+  }
+
+  fn daughter_state(self, mother: Trail, detection: DetectionId, _missed: Size) -> Trail {
+    Trail { last: detection, before: mother.last }
+  }
 }
 
 fn random_frames(edit rng: random.Rng, count: Size) -> List<List<DetectionId>> {
@@ -60,7 +86,7 @@ fn random_frames(edit rng: random.Rng, count: Size) -> List<List<DetectionId>> {
 }
 
 // All that could be asked about these frames, if another came after them.
-fn questions_about(frames: [List<DetectionId>]) -> List<Question> {
+fn questions_about(frames: [List<DetectionId>], divides: Bool) -> List<Question> {
   ids = frames.flat_map(frame => frame)
   var questions = List<Question>()
   for detection in ids {
@@ -78,6 +104,14 @@ fn questions_about(frames: [List<DetectionId>]) -> List<Question> {
           questions.push(Question { source, detection, earlier })
         }
       }
+
+      if source is :division_cost and divides {
+        for earlier in ids.filter(other => other.frame < detection.frame) {
+          for sister in frames[detection.frame][detection.index + 1..] {
+            questions.push(Question { source, detection, earlier, sister })
+          }
+        }
+      }
     }
   }
 
@@ -87,18 +121,20 @@ fn questions_about(frames: [List<DetectionId>]) -> List<Question> {
 test "whichever number is bad, the error names the detections that it was asked about" (seed: Int) {
   var rng = random.new(seed)
   var frames = random_frames(edit rng, 4)
-  fault = rng.choice(questions_about(frames)) else return
+  divides = each(false, true)
+  fault = rng.choice(questions_about(frames, divides)) else return
   frames.push([])
 
   // With these settings, every question is asked.
   settings = Settings { delay: 4, max_missed: 4 }
-  expect link(frames, Faulty { faults: Set.of([fault]) }, settings) fails bad
+  expect link(frames, Faulty { faults: Set.of([fault]), divides }, settings) fails bad
     and bad.source == fault.source
     and bad.detection == fault.detection
     and bad.earlier == fault.earlier
+    and bad.sister == fault.sister
     and frames.flat_map(frame => frame).all(other => {
       "{bad}".contains("detection {other.index} of frame {other.frame}")
-        == (other == fault.detection or other == fault.earlier)
+        == (other == fault.detection or other == fault.earlier or other == fault.sister)
     })
 }
 
@@ -106,7 +142,9 @@ test "however many numbers are bad, acting on the errors gets each frame taken" 
   var rng = random.new(seed)
   frames = random_frames(edit rng, 7)
   chance = rng.float().powi(3)
-  costs = Faulty { faults: Set.of(questions_about(frames).filter(_ => rng.chance(chance))) }
+  divides = each(false, true)
+  faults = Set.of(questions_about(frames, divides).filter(_ => rng.chance(chance)))
+  costs = Faulty { faults, divides }
   settings = Settings {
     delay: rng.between(0, 3),
     max_missed: rng.between(0, 4),
