@@ -123,7 +123,7 @@ fn Families.add(
   gain: Total,
   items: [u32],
 ) {
-  problem.add(@first_name + @candidates.size, gain, items)
+  problem.add(@first_name + @candidates.size, gain, items, is_usual: candidate is :stay_unborn(_))
   @candidates.push(candidate)
 }
 

@@ -18,6 +18,8 @@ pub type Problem<Gain: Plain> {
 pub type Candidate<Gain: Plain> {
   pub readonly name: Size,
   pub readonly gain: Gain,
+  // A hint that it's usually taken, and that most of its gain is the price of its last item.
+  pub readonly is_usual: Bool,
   start: Size,
   end: Size,
 }
@@ -30,12 +32,12 @@ pub fn Problem.new(item_count: Size) -> Problem<Gain> {
 }
 
 // Adds a candidate. Its gain has to be positive, and its items different from each other.
-pub fn Problem.add(edit self, name: Size, gain: Gain, items: [u32]) {
+pub fn Problem.add(edit self, name: Size, gain: Gain, items: [u32], is_usual: Bool = false) {
   require items.size > 0
 
   start = @items.size
   @items.extend(items)
-  @candidates.push(Candidate { name, gain, start, end: @items.size })
+  @candidates.push(Candidate { name, gain, is_usual, start, end: @items.size })
 }
 
 pub fn Problem.items_of(self, candidate: Candidate<Gain>) -> [u32] {
@@ -103,6 +105,7 @@ pub fn with_gains<Old: Plain, New: Plain>(
     candidates: candidates.map(each => Candidate {
       name: each.name,
       gain: convert(each.gain),
+      is_usual: each.is_usual,
       start: each.start,
       end: each.end,
     }),

@@ -49,6 +49,7 @@ pub fn relax(problem: Problem<i128>, grain: i128, edit steps_left: Int) -> Relax
   largest_gain = problem.candidates.max_by(candidate => candidate.gain)?.gain else 0
   allowed_error = grain / (4 * max(problem.item_count, 1))
   var basis = Basis.new(problem.item_count), prices = List.filled(problem.item_count, i128(0))
+  basis.take_usual(problem, edit steps_left)
   var penalties = problem.candidates.map(candidate => -candidate.gain)
   for _ in 0..max_rounds {
     error = basis.error_of(prices, penalties)
@@ -133,6 +134,24 @@ fn Basis.new(size: Size) -> Basis {
     users: List.filled_by(size, item => [u32(item)].list()),
     direction: Accumulator { values: List.filled(size, 0.0), slots: [] },
     is_updated: List.filled(size, false),
+  }
+}
+
+// Takes the usual candidates into a new basis. Each one's last item is given the least supply, so
+// that the price goes there. If that's left to chance, the inverse gets far denser.
+fn Basis.take_usual(edit self, problem: Problem<i128>, edit steps_left: Int) {
+  for candidate in problem.candidates {
+    if not candidate.is_usual { continue }
+    items = problem.items_of(candidate)
+    scarcest = items.min_by(item => @amounts[item]) else panic("a candidate has items")
+    @amounts.swap(scarcest, items[items.size - 1])
+  }
+
+  // The amounts are only the supplies until the first pivot.
+  for at, candidate in problem.candidates {
+    if candidate.is_usual {
+      _ = @pivot(:candidate(at), problem.items_of(candidate), 0.0, edit steps_left)
+    }
   }
 }
 

@@ -51,3 +51,13 @@ test "the bound and the penalties are true however soon the steps run out" {
     expect best_with_it <= relaxation.bound - relaxation.penalties[at]
   }
 }
+
+test "hints about what's usually taken don't change the bound, even if they're wrong" {
+  problem = random_problem(each(0..100))
+  var hinted = Problem<i128>.new(problem.item_count)
+  for at, candidate in problem.candidates {
+    hinted.add(candidate.name, candidate.gain, problem.items_of(candidate), is_usual: at % 3 == 0)
+  }
+
+  expect (relax_fully(hinted).bound - relax_fully(problem).bound).abs() < grain
+}
