@@ -52,3 +52,10 @@ test "if not all pairs may be tried, the chosen history's go first, and then the
   expect forks(nursery).sorted() == in_turn.first_items(allowance.pairs).sorted()
   expect nursery.is_trimmed == (allowance.pairs < 3)
 }
+
+test "links, divisions and the pairs that are tried come out of the allowance" {
+  var allowance = Allowance(10), nursery = Nursery<Motion>.new()
+  frame = prepare(line, 2, [-2.0, -4.0])
+  _ = growth_within(edit allowance, edit nursery, 7, mother(), line, frame, 1, Map())
+  expect allowance == Allowance { links: 6, divisions: 8, pairs: 998 }
+}

@@ -1,0 +1,73 @@
+import ./sample_costs { Line, Motion }
+import ./sample_families { choose_division, family_after }
+
+// The problem has one other candidate, which stands for the first track's stopping at once.
+fn families_of(trees: [Tree<Motion>], forks: [Fork], frames: [List<F64>]) -> Families {
+  var items = Items(0, [Size(1)] + frames.map(frame => frame.size), trees.size)
+  var problem = Problem<Total>.new(items.count(with_births: true))
+  problem.add(0, Total(1.0), [0])
+  add_families(edit problem, edit items, trees, forks, frames.size, 0, Map())
+}
+
+// The candidates, in the order of their names, by the positions of their trees.
+fn Families.described(self) -> List<Text> {
+  ["0 stops"].map(text => copy text) + @candidates.map(candidate => match candidate {
+    :divide(split) => "{split.fork.mother.tree} into {split.fork.daughters}"
+    :go_on(history, _) => "{history.tree} goes on"
+    :stay_unborn(at) => "{at} unborn"
+  })
+}
+
+fn Families.proposal_of(self, taken: [Str], trees: [Tree<Motion>]) -> Proposal {
+  names: List<Size> =
+    taken.map(text => @described().find_where(each => each == text) else panic("it's there"))
+  @proposal(names, trees)
+}
+
+// Trees 1 and 2 may go on to frame 2, and tree 3 may not.
+const parting: List<List<F64>> = [[-4.0, 4.0, 0.0], [-8.0, 8.0]]
+
+test "the fallback has the chosen division, its daughters' links, and the others' staying unborn" {
+  var (trees, forks) = family_after(parting, Line { division: 1.0 })
+  choose_division(edit trees, [1, 3])
+
+  families = families_of(trees, forks, parting)
+  var fallback = List<Text>()
+  for name, text in families.described() {
+    if families.is_fallback(name, [History { tree: 0, node: 0 }], trees, 2) { fallback.push(text) }
+  }
+
+  expect fallback.sorted() == ["0 into [1, 3]", "1 goes on", "2 unborn"]
+}
+
+test "a daughter who isn't born doesn't go on" {
+  (trees, forks) = family_after(parting, Line { division: 1.0 })
+  taken = ["0 into [1, 3]", "1 goes on", "2 goes on"]
+  proposal = families_of(trees, forks, parting).proposal_of(taken, trees)
+  expect proposal.forks.map(fork => fork.daughters) == [[1, 3]]
+  expect proposal.histories == [History { tree: 1, node: 1 }, History { tree: 3, node: 0 }]
+}
+
+// With one daughter going on, the family saves 20, and costs 10 and the division.
+test "a family that's no cheaper than noise isn't proposed" {
+  division = each(9.0, 10.0, 11.0)
+  (trees, forks) = family_after(parting, Line { division })
+  proposal = families_of(trees, forks, parting).proposal_of(["0 into [1, 2]", "1 goes on"], trees)
+  expect proposal.forks.size == Int(division < 10.0)
+  expect proposal.histories.size == 2 * proposal.forks.size
+}
+
+test "a mother whose division doesn't pay keeps what she'd gain without it" {
+  (trees, forks) = family_after(parting, Line { start: 1.0, division: 11.0 })
+  proposal = families_of(trees, forks, parting).proposal_of(["0 into [1, 2]"], trees)
+  expect proposal.forks.is_empty() and proposal.histories == [History { tree: 0, node: 0 }]
+}
+
+test "rounding is reported, whether it's of a division's gain or of a daughter's" {
+  (line, frames) = each<(Line, List<List<F64>>)>(
+    (Line { noise: 1e60, start: 1.0, division: 1e30 }, [[-4.0, 4.0]]),
+    (Line { noise: 1e60, end: 1e30, division: 1e100 }, parting),
+  )
+  (trees, forks) = family_after(frames, line)
+  expect families_of(trees, forks, frames).has_doubtful_gain
+}
