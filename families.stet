@@ -26,17 +26,17 @@ pub type Families {
 
 type Candidate = divide(Split) | go_on(History, Total) | stay_unborn(Size)
 
-// A fork, and what it gains if both daughters stop at once. It has to beat the mother's stopping at
-// the best beginning of her history, or none if no beginning gains anything.
-data Split { fork: Fork, gain: Total, beginning: Size?, to_beat: Total }
+// A fork and its position, and what it gains if both daughters stop at once. It has to beat the
+// mother's stopping at the best beginning of her history, or none if no beginning gains anything.
+data Split { position: Size, fork: Fork, gain: Total, beginning: Size?, to_beat: Total }
 
 // What each history of a tree gains, and the most that it and its descendants could if they had no
 // rivals.
 data Outlook { gains: List<Total>, best: Total }
 
-// The divisions that the search chose, and the daughters' histories that don't end in one. If a
-// mother turns out to be better off not dividing, her history is among those.
-pub data Proposal { forks: List<Fork> = [], histories: List<History> = [] }
+// The positions of the forks that the search chose, and the daughters' histories that don't end in
+// one. If a mother turns out to be better off not dividing, her history is among those.
+pub data Proposal { forks: List<Size> = [], histories: List<History> = [] }
 
 // Adds the candidates to the problem. The forks have to be in order of frame.
 pub fn add_families<State: Owned>(
@@ -61,7 +61,7 @@ pub fn add_families<State: Owned>(
 
   // The latest come first, so that a daughter's best is known by the time that her mother needs it.
   var splits = List<Split>()
-  for fork in reverse forks {
+  for position, fork in reverse forks {
     mother = trees[fork.mother.tree]
     var gain = mother.gain_before_ending(fork.mother.node, newest_frame, max_missed, closed)
     gain = gain.plus(fork.saving)
@@ -73,7 +73,10 @@ pub fn add_families<State: Owned>(
     if at_best.is_doubtful_gain() { has_doubtful_gain = true }
     edit outlook = outlooks[fork.mother.tree]
     (beginning, to_beat) = mother.best_beginning(fork.mother.node, outlook.gains)
-    if at_best.exceeds(to_beat) { splits.push(Split { fork, gain, beginning, to_beat }) }
+    if at_best.exceeds(to_beat) {
+      splits.push(Split { position, fork, gain, beginning, to_beat })
+    }
+
     if at_best.exceeds(outlook.best) { outlook.best = at_best }
   }
 
@@ -166,12 +169,12 @@ pub fn Families.proposal<State: Owned>(self, names: [Size], trees: [Tree<State>]
   }
 
   // A division that doesn't pay can be in the answer if it's tied, or if the search was cut short.
-  var paying = List<Fork>()
+  var paying = List<Split>()
   for split in reverse splits {
     mother = split.fork.mother.tree
     gain = with_daughters(split.gain, split.fork, at => gains.get(at) else Total(0.0))
     if gain.exceeds(split.to_beat) {
-      paying.push(split.fork)
+      paying.push(split)
       gains[mother] = gain
     } else if split.beginning is some(node) {
       (stops[mother], gains[mother]) = (node, split.to_beat)
@@ -179,10 +182,11 @@ pub fn Families.proposal<State: Owned>(self, names: [Size], trees: [Tree<State>]
   }
 
   var proposal = Proposal {}, born = Set<Size>()
-  for fork in reverse paying {
+  for split in reverse paying {
+    fork = split.fork
     mother = fork.mother.tree
     if trees[mother].is_daughter and not born.has(mother) { continue }
-    proposal.forks.push(fork)
+    proposal.forks.push(split.position)
     born.extend(fork.daughters)
     stops.swap_remove(mother)
     for at in fork.daughters { _ = stops.get_or_insert(at, 0) }

@@ -44,7 +44,7 @@ test "a daughter who isn't born doesn't go on" {
   (trees, forks) = family_after(parting, Line { division: 1.0 })
   taken = ["0 into [1, 3]", "1 goes on", "2 goes on"]
   proposal = families_of(trees, forks, parting).proposal_of(taken, trees)
-  expect proposal.forks.map(fork => fork.daughters) == [[1, 3]]
+  expect proposal.forks.map(at => forks[at].daughters) == [[1, 3]]
   expect proposal.histories == [History { tree: 1, node: 1 }, History { tree: 3, node: 0 }]
 }
 

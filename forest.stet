@@ -4,11 +4,11 @@ part proofs/forest
 
 import ./choice { Choice, have_same_sizes }
 import ./costs { BadNumber, Costs }
-import ./families { Families, Proposal, add_families }
-import ./frame { Frame, prepare }
+import ./families { add_families }
+import ./frame { Frame, is_placed_by, prepare }
 import ./items { Items }
 import ./fork { Fork, settle_forks, unchosen_daughters }
-import ./nursery { Allowance, Nursery, growth_within }
+import ./nursery { Allowance, Nursery, growth_within, is_seedling }
 import ./packing { Problem }
 import ./reading {
   Closings, DetectionId, Division, Label, TrackId, can_link, has_detection, keeps_track_rules,
@@ -44,6 +44,13 @@ pub type Forest<State: Owned> {
   claim keeps_track_rules(0, @labels, @max_missed) and respects_closings(@labels, @closed)
   claim every tree in @trees { is_sound(tree, @labels, @first_open, @max_missed, @closed) }
   claim every id, frame in @closed { id.frame < frame <= @frame_count }
+
+  claim every fork in @forks {
+    is_timely(fork.last, fork.frame, @first_open, @frame_count, @max_missed, @closed)
+  }
+  claim every division in @divisions {
+    is_timely(division.last, division.frame, @first_open, @frame_count, @max_missed, @closed)
+  }
 
   // A settled track has at most one tree, and its id is never given out again.
   claim every later in 0..@trees.size {
@@ -130,33 +137,11 @@ pub fn grow<C: Costs>(edit forest: Forest<C.State>, costs: C, detections: [C.Det
   }
 
   frame = prepare(costs, forest.frame_count, detections)
-  var growths = List<Growth<C.State>>(), nursery = Nursery<C.State>.new()
-  var shared = growths_of_unchosen_daughters(forest, edit nursery, costs, frame)
-  for at, tree in forest.trees {
-    invariant growths.size == at
-    invariant every done, growth in growths {
-      nodes = forest.trees[done].nodes
-      growth.fits(nodes, frame.number, detections.size, forest.max_missed, forest.closed)
-        and has_every_link(growth, nodes, costs, frame, forest.max_missed, forest.closed)
-    }
-
-    var allowance = Allowance(forest.max_branches)
-    growths.push(
-      shared.swap_remove(at) else growth_within(
-        edit allowance,
-        edit nursery,
-        at,
-        tree,
-        costs,
-        frame,
-        forest.max_missed,
-        forest.closed,
-      )
-    )
-  }
-
+  var nursery = Nursery<C.State>.new()
+  growths = growths_of(forest, edit nursery, costs, frame)
   var seedlings = List<Tree<C.State>>()
   for index in 0..detections.size {
+    invariant every tree in seedlings { is_seedling(tree, frame.number, detections.size) }
     invariant every done in 0..index {
       if saving_alone(costs, detections[done], frame.noise_costs[done]).exceeds(Total(0.0)) {
         any tree in seedlings {
@@ -205,6 +190,55 @@ pub fn grow<C: Costs>(edit forest: Forest<C.State>, costs: C, detections: [C.Det
   forest.labels = proof_only(labels)
 }
 
+// Works out how each tree grows in a new frame, and adds their divisions to the nursery.
+fn growths_of<C: Costs>(
+  forest: Forest<C.State>,
+  edit nursery: Nursery<C.State>,
+  costs: C,
+  frame: Frame<C.Detection>,
+) -> List<Growth<C.State>> fails BadNumber {
+  proved require is_placed_by(frame, costs)
+  claim if succeeds {
+    result.size == forest.trees.size
+      and every at, growth in result { is_growth_of(growth, forest, at, costs, frame) }
+  }
+
+  claim if fails bad {
+    bad.earlier is some(id) and has_detection(0, forest.labels, id) and not forest.closed.has(id)
+  }
+
+  claim if succeeds
+      and (old nursery).fits(
+        frame.number, frame.detections.size, forest.max_missed, forest.closed,
+      ) {
+    nursery.fits(frame.number, frame.detections.size, forest.max_missed, forest.closed)
+  }
+
+  var growths = List<Growth<C.State>>()
+  var shared = growths_of_unchosen_daughters(forest, edit nursery, costs, frame)
+  for at, tree in forest.trees {
+    invariant growths.size == at
+    invariant every done, growth in growths { is_growth_of(growth, forest, done, costs, frame) }
+    invariant every later, growth in shared { is_growth_of(growth, forest, later, costs, frame) }
+
+    var allowance = Allowance(forest.max_branches)
+    growths.push(
+      shared.swap_remove(at) else growth_within(
+        edit allowance,
+        edit nursery,
+        at,
+        tree,
+        costs,
+        frame,
+        forest.max_missed,
+        forest.closed,
+      )
+    )
+  }
+
+  growths
+}
+
 // By position. Those who descend from the same track share one allowance, or each generation would
 // multiply the work. The chosen ones needn't, since there are no more of them than detections.
 fn growths_of_unchosen_daughters<C: Costs>(
@@ -213,6 +247,22 @@ fn growths_of_unchosen_daughters<C: Costs>(
   costs: C,
   frame: Frame<C.Detection>,
 ) -> Map<Size, Growth<C.State>> fails BadNumber {
+  proved require is_placed_by(frame, costs)
+  claim if succeeds {
+    every at, growth in result { is_growth_of(growth, forest, at, costs, frame) }
+  }
+
+  claim if fails bad {
+    bad.earlier is some(id) and has_detection(0, forest.labels, id) and not forest.closed.has(id)
+  }
+
+  claim if succeeds
+      and (old nursery).fits(
+        frame.number, frame.detections.size, forest.max_missed, forest.closed,
+      ) {
+    nursery.fits(frame.number, frame.detections.size, forest.max_missed, forest.closed)
+  }
+
   var growths = Map<Size, Growth<C.State>>()
   for group in unchosen_daughters(forest.forks, forest.trees) {
     var allowance = Allowance(forest.max_branches)
@@ -243,11 +293,13 @@ internal fn Forest.relabel(edit self, edit labels: List<List<Label>>, effort: Si
   claim @is_labeled()
   claim if result is :cheapest | :costs_rounded { @is_complete() }
 
-  // A history that would save something is only passed over for another.
+  // A history that would save something is only passed over for another or for a division, unless
+  // it's of a daughter who isn't born.
   claim every tree in @trees {
     every at in 0..tree.nodes.size {
-      if tree.gain(at, @labels.size - 1, @max_missed, @closed).exceeds(Total(0.0)) {
-        tree.chosen != 0 or @has_labeled_detection(tree, at)
+      if tree.gain(at, @labels.size - 1, @max_missed, @closed).exceeds(Total(0.0))
+          and not (tree.is_daughter and tree.track is none) {
+        tree.chosen != 0 or @has_labeled_detection(tree, at) or @divides(tree)
       }
     }
   }
@@ -269,14 +321,16 @@ internal fn Forest.relabel(edit self, edit labels: List<List<Label>>, effort: Si
     best_packing(problem, effort, name => families.is_fallback(name, histories, @trees, newest))
   var proposal = families.proposal(answer.names, @trees)
   proposal.histories.append(answer.names.filter_map(name => histories.get(name)))
-  choice = @choose(histories, proposal, labels)
+  forks = proposal.forks.map(at => @forks[at])
+  choice = @choose(histories, proposal.histories, forks, labels)
 
   // Each history that gains was blocked. If that was by its own tree's choice and the tree isn't
   // settled, the root that they share has a label.
   spec trees = @trees
   prove every at, tree in trees {
     every node in 0..tree.nodes.size {
-      if tree.gain(node, @labels.size - 1, @max_missed, @closed).exceeds(Total(0.0)) {
+      if tree.gain(node, @labels.size - 1, @max_missed, @closed).exceeds(Total(0.0))
+          and not tree.is_daughter {
         choice.is_in_the_way(trees, at, node)
       }
     }
@@ -295,7 +349,7 @@ internal fn Forest.relabel(edit self, edit labels: List<List<Label>>, effort: Si
   }
 
   labels = @adopt(choice)
-  @divisions = proposal.forks.map(fork => fork.as_division(@trees))
+  @divisions = forks.map(fork => fork.as_division(@trees))
 
   if answer.gave_up {
     :search_cut_short
@@ -308,17 +362,33 @@ internal fn Forest.relabel(edit self, edit labels: List<List<Label>>, effort: Si
   }
 }
 
-// Takes the histories that the search proposed, and then any others that there's room for, which
-// there may be if it was cut short.
-fn Forest.choose(self, histories: [History], proposal: Proposal, labels: [List<Label>]) -> Choice {
+// Takes the histories that the search proposed and those that lead to its forks, and then any
+// others that there's room for, which there may be if it was cut short.
+fn Forest.choose(
+  self,
+  histories: [History],
+  proposed: [History],
+  forks: [Fork],
+  labels: [List<Label>],
+) -> Choice {
   proved require @are_candidates(histories)
   claim @can_adopt(result, labels)
   claim every history in histories { result.is_in_the_way(@trees, history.tree, history.node) }
 
+  // A settled track's root is only taken so that it can divide there.
+  claim every at, tree in @trees {
+    if tree.is_settled and result.histories[at] == 0 {
+      any fork in forks { fork.mother.tree == at }
+    }
+  }
+
   var choice = Choice(@first_open, labels, @trees.size)
-  for history in proposal.histories + proposal.forks.map(fork => fork.mother) {
-    if not choice.offer(@trees, history.tree, history.node) {
-      panic("the search's histories share no tree or detection")
+  for done, history in proposed + forks.map(fork => fork.mother) {
+    tree = @trees[history.tree]
+    is_candidate = history.node < tree.nodes.size
+      and (history.node > 0 or not tree.is_settled or done >= proposed.size)
+    if not (is_candidate and choice.offer(@trees, history.tree, history.node)) {
+      panic("the search's histories are candidates, and share no tree or detection")
     }
   }
 
@@ -340,6 +410,7 @@ fn Forest.adopt(edit self, choice: Choice) -> List<List<Label>> {
     was = (old @trees)[at]
     identical(tree.nodes, was.nodes)
       and tree.is_settled == was.is_settled
+      and tree.is_daughter == was.is_daughter
       and tree.chosen == (choice.histories[at] else 0)
   }
 
@@ -356,6 +427,7 @@ fn Forest.adopt(edit self, choice: Choice) -> List<List<Label>> {
       now = @trees[done]
       identical(now.nodes, before[done].nodes)
         and now.is_settled == before[done].is_settled
+        and now.is_daughter == before[done].is_daughter
         and now.chosen == (choice.histories[done] else 0)
         and if now.is_settled {
           now.track == before[done].track
@@ -474,15 +546,17 @@ internal fn Forest.settle(edit self, labels: [Label]) {
   // A track is over once no open frame is in its reach, and a start that wasn't chosen is dropped.
   @first_open += 1
   var is_kept = @trees.map(tree => {
-    (tree.root().frame >= @first_open and not tree.is_daughter)
+    tree.root().frame >= @first_open
       or (tree.is_settled and can_link(tree.root().frame, @first_open, @max_missed))
   })
 
   @forks = settle_forks(@forks, @trees, @first_open, node_moves, edit is_kept)
   @divisions.retain(division => division.frame >= @first_open)
-  var at = -1
-  @trees.retain(_ => {
-    at += 1
-    is_kept[at]
+  spec settled = @trees
+  var done = 0
+  @trees.retain(tree => {
+    prove done < settled.size and identical(tree, settled[done])
+    done += 1
+    is_kept[done - 1]
   })
 }

@@ -66,9 +66,9 @@ pub fn unchosen_daughters<State: Owned>(forks: [Fork], trees: [Tree<State>]) -> 
 data Descent { ancestor: Size, saving: Total }
 
 // Gives the forks that are left once the trees have settled the frame before `first_open`, which
-// moved their nodes. `is_kept` has to mark the trees that would stay if nothing divided, and no
-// daughters. This unmarks each mother whose division is now settled, and marks the daughters who
-// can still be born. The positions in the answer are those among the marked trees.
+// moved their nodes. Of the trees that are marked in `is_kept`, it unmarks each mother whose
+// division is now settled, and each daughter who can no longer be born. The positions in the answer
+// are those among the trees that are still marked.
 pub fn settle_forks<State: Owned>(
   forks: [Fork],
   trees: [Tree<State>],
@@ -76,24 +76,39 @@ pub fn settle_forks<State: Owned>(
   node_moves: Map<Size, List<Size?>>,
   edit is_kept: [Bool],
 ) -> List<Fork> {
-  var left = List<Fork>()
+  claim every at, now in is_kept {
+    if now { (old is_kept)[at] }
+  }
+
+  claim every fork in result {
+    fork.frame >= first_open
+      and any was in forks { was.last == fork.last and was.frame == fork.frame }
+  }
+
+  if forks.is_empty() { return [] }
+
+  var left = List<Fork>(), may_live = trees.map(tree => not tree.is_daughter)
   for fork in forks {
+    invariant every kept in left {
+      kept.frame >= first_open
+        and any was in forks { was.last == kept.last and was.frame == kept.frame }
+    }
+
     History { tree, node } = fork.mother
     if fork.frame < first_open {
-      if fork.is_chosen(trees) { is_kept[tree] = false }
-    } else if is_kept[tree] {
+      if fork.is_chosen(trees) { may_live[tree] = false }
+    } else if is_kept[tree] and may_live[tree] {
       moved = if node_moves.get(tree) is some(moves) { moves[node] else continue } else { node }
       left.push(Fork { ..fork, mother: History { tree, node: moved } })
-      for at in fork.daughters { is_kept[at] = true }
+      for at in fork.daughters { may_live[at] = true }
     }
   }
 
-  if left.is_empty() { return [] }
-
   var positions = List<Size>(), count = 0
-  for each_is_kept in is_kept {
+  for at, edit mark in is_kept {
+    mark = mark and may_live[at]
     positions.push(count)
-    count += Int(each_is_kept)
+    count += Int(mark)
   }
 
   left.map(fork => Fork {

@@ -1,12 +1,16 @@
 // The divisions that a new frame makes possible, and the trees of their daughters.
 
+part proofs/nursery
+
 import arrays
 import ./costs { BadNumber, Costs, checked }
 import ./fork { Fork }
-import ./frame { Frame }
+import ./frame { Frame, is_placed_by }
 import ./reading { Closings, DetectionId }
 import ./total { Total }
-import ./tree { Growth, History, Link, Node, PossibleDaughter, Tree, growth_of, plant_daughter }
+import ./tree {
+  Growth, History, Link, Node, PossibleDaughter, Tree, growth_of, has_every_link, plant_daughter,
+}
 
 // How many more links and divisions may be kept in this frame, and how many more pairs tried.
 pub data Allowance { links: Size, divisions: Size, pairs: Int }
@@ -31,6 +35,19 @@ pub fn Nursery.new() -> Nursery<State> { Nursery {} }
 // Puts the daughters among the new frame's other trees, in the frame's order. Returns the forks,
 // given that the first of those trees will be at this position.
 pub fn Nursery.move_out(take self, edit seedlings: List<Tree<State>>, first: Size) -> List<Fork> {
+  claim every tree in old seedlings {
+    any now in seedlings { identical(now, tree) }
+  }
+
+  claim every tree in seedlings {
+    (any was in old seedlings { identical(was, tree) })
+      or any was in old @daughters { identical(was, tree) }
+  }
+
+  claim every fork in result {
+    any was in old @forks { was.last == fork.last and was.frame == fork.frame }
+  }
+
   if @forks.is_empty() { return [] }
 
   Nursery { forks, daughters, .. } = take self
@@ -64,6 +81,25 @@ pub fn growth_within<C: Costs>(
   max_missed: Size,
   closed: Closings,
 ) -> Growth<C.State> fails BadNumber {
+  claim if succeeds {
+    result.fits(tree.nodes, frame.number, frame.detections.size, max_missed, closed)
+  }
+
+  claim if succeeds and is_placed_by(frame, costs) {
+    has_every_link(result, tree.nodes, costs, frame, max_missed, closed)
+  }
+
+  claim if succeeds
+      and (old nursery).fits(frame.number, frame.detections.size, max_missed, closed) {
+    nursery.fits(frame.number, frame.detections.size, max_missed, closed)
+  }
+
+  claim if fails bad {
+    bad.earlier is some(id)
+      and not closed.has(id)
+      and any node in tree.nodes { node.detection == id }
+  }
+
   var growth = growth_of(tree, costs, frame, max_missed, allowance.links, closed)
   allowance.links -= growth.link_count()
   add_forks(edit nursery, at, tree, growth.possible_daughters.take(), costs, frame, edit allowance)
@@ -80,6 +116,20 @@ fn add_forks<C: Costs>(
   frame: Frame<C.Detection>,
   edit allowance: Allowance,
 ) fails BadNumber {
+  claim if fails bad {
+    bad.earlier is some(id) and may_be_mother(tree, possible, id)
+  }
+
+  claim every daughter in nursery.daughters {
+    is_seedling(daughter, frame.number, frame.detections.size)
+      or any was in old nursery.daughters { identical(was, daughter) }
+  }
+
+  claim every fork in nursery.forks {
+    (fork.frame == frame.number and may_be_mother(tree, possible, fork.last))
+      or any was in old nursery.forks { identical(was, fork) }
+  }
+
   if possible.size < 2 { return }
 
   var pairing = try_pairs(tree, possible, costs, frame, edit allowance.pairs)
@@ -122,6 +172,16 @@ fn try_pairs<C: Costs>(
   frame: Frame<C.Detection>,
   edit tries_left: Int,
 ) -> Pairing fails BadNumber {
+  claim if fails bad {
+    bad.earlier is some(id) and may_be_mother(tree, possible, id)
+  }
+
+  claim if succeeds {
+    every link in result.links {
+      any each in possible { each.parent == link.parent }
+    }
+  }
+
   savings = tree.savings_of_links()
   var broods = possible.chunks_by(each => each.parent)
   broods.sort_by(brood => {

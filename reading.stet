@@ -52,6 +52,27 @@ pub type Reading {
   // No track takes two detections from one frame, or bridges too many missed frames.
   claim every _, ids in @tracks { is_track(ids, @max_missed) }
 
+  // A track has at most one mother, and no daughters or exactly two.
+  claim every daughter, mother in @mothers {
+    @daughters.has(mother)
+      and (@daughters[mother][0] == daughter or @daughters[mother][1] == daughter)
+  }
+  claim every mother, pair in @daughters {
+    pair[0] != pair[1] and @mothers.get(pair[0]) == mother and @mothers.get(pair[1]) == mother
+  }
+
+  // They begin in one frame, after her last detection and within the missed frames that are
+  // allowed.
+  claim every mother, pair in @daughters {
+    first_seen(@tracks, pair[0]) is some(frame)
+      and first_seen(@tracks, pair[1]) == frame
+      and if last_of(@tracks, mother) is some(last) {
+        0 <= frame - last.frame - 1 <= @max_missed
+      } else {
+        @first_frame > 0
+      }
+  }
+
 internal fn Reading.new(first_frame: Size, max_missed: Size) -> Reading {
   Reading {
     first_frame,
@@ -73,12 +94,13 @@ internal fn Reading.add_frame(edit self, labels: [Label]) {
   proved require keeps_track_rules(@first_frame, @labels + [labels], @max_missed)
   claim @labels == old @labels + [labels]
   claim @first_frame == old @first_frame and @max_missed == old @max_missed
-  claim @extends(old self)
+  claim @extends(old self) and @has_divisions_of(old self)
 
   spec before = self
   @labels.push([])
   for index, label in labels {
     invariant @labels == before.labels + [labels[..index]] and @extends(before)
+    invariant @has_divisions_of(before)
 
     id = DetectionId { frame: @end_frame() - 1, index }
     proof label_can_be_added(self, before.labels + [labels], id)
@@ -90,11 +112,12 @@ internal fn Reading.add_frames(edit self, frames: [List<Label>]) {
   proved require keeps_track_rules(@first_frame, @labels + frames, @max_missed)
   claim @labels == old @labels + frames
   claim @first_frame == old @first_frame and @max_missed == old @max_missed
-  claim @extends(old self)
+  claim @extends(old self) and @has_divisions_of(old self)
 
   spec before = self
   for done, labels in frames {
     invariant @labels == before.labels + frames[..done] and @extends(before)
+    invariant @has_divisions_of(before)
 
     @add_frame(labels)
   }
@@ -112,10 +135,32 @@ fn Reading.add_detection(edit self, id: DetectionId, label: Label) {
 
 // Records divisions among the frames that have been added.
 internal fn Reading.add_divisions(edit self, divisions: [Division]) {
-  for division in divisions {
+  proved require every division in divisions {
+    can_link(division.last.frame, division.frame, @max_missed)
+  }
+
+  claim @has_tracks_of(old self)
+  claim @adds_divisions_to(old self, divisions)
+
+  // Only a track that begins in one of their frames gets a mother.
+  claim every track: TrackId {
+    @mothers.get(track) == (old @mothers).get(track)
+      or any division in divisions { first_seen(@tracks, track) == division.frame }
+  }
+
+  spec before = self
+  for done, division in divisions {
+    invariant @has_tracks_of(before)
+    invariant @adds_divisions_to(before, divisions[..done])
+    invariant every track: TrackId {
+      @mothers.get(track) == before.mothers.get(track)
+        or any each in divisions { first_seen(@tracks, track) == each.frame }
+    }
+
     if not @has_room_for(division) { panic("a division joins the ends of its tracks") }
     @daughters[division.mother] = division.daughters
-    for daughter in division.daughters { @mothers[daughter] = division.mother }
+    @mothers[division.daughters[0]] = division.mother
+    @mothers[division.daughters[1]] = division.mother
   }
 }
 
@@ -157,10 +202,72 @@ pub spec fn Reading.times_listed(self, id: DetectionId) -> Int {
 }
 
 // Whether everything that an earlier reading said still stands: tracks and noise only grew, at
-// their ends.
+// their ends, its divisions are still there, and none of its tracks has gained, lost or changed its
+// mother.
 pub spec fn Reading.extends(self, earlier: Reading) -> Bool {
-  begins_with(@noise, earlier.noise) and every track, ids in earlier.tracks {
-    @tracks.has(track) and begins_with(@tracks[track], ids)
+  begins_with(@noise, earlier.noise)
+    and (every track, ids in earlier.tracks {
+      @tracks.has(track)
+        and begins_with(@tracks[track], ids)
+        and @mothers.get(track) == earlier.mothers.get(track)
+    })
+    and every mother, pair in earlier.daughters { @daughters.get(mother) == pair }
+}
+
+// The frame of a track's first detection.
+pub spec fn first_seen(tracks: Map<TrackId, List<DetectionId>>, track: TrackId) -> Size? {
+  if tracks.has(track) and tracks[track].size > 0 { tracks[track][0].frame } else { none }
+}
+
+pub spec fn last_of(tracks: Map<TrackId, List<DetectionId>>, track: TrackId) -> DetectionId? {
+  if tracks.has(track) and tracks[track].size > 0 {
+    tracks[track][tracks[track].size - 1]
+  } else {
+    none
+  }
+}
+
+// Whether it has the same divisions as an earlier reading, between the same ends of their tracks.
+internal spec fn Reading.has_divisions_of(self, earlier: Reading) -> Bool {
+  identical(@mothers, earlier.mothers)
+    and identical(@daughters, earlier.daughters)
+    and every mother, pair in @daughters {
+      last_of(@tracks, mother) == last_of(earlier.tracks, mother)
+        and first_seen(@tracks, pair[0]) == first_seen(earlier.tracks, pair[0])
+    }
+}
+
+// Whether it's the same as another reading, apart from divisions.
+internal spec fn Reading.has_tracks_of(self, other: Reading) -> Bool {
+  @first_frame == other.first_frame
+    and @max_missed == other.max_missed
+    and identical(@tracks, other.tracks)
+    and @noise == other.noise
+    and @labels == other.labels
+}
+
+// Whether it has an earlier reading's divisions and these new ones, and no others.
+internal spec fn Reading.adds_divisions_to(self, earlier: Reading, divisions: [Division]) -> Bool {
+  (every mother, pair in earlier.daughters { @daughters.get(mother) == pair })
+    and (every division in divisions {
+      not earlier.daughters.has(division.mother)
+        and @daughters.get(division.mother) == division.daughters
+        and first_seen(@tracks, division.daughters[0]) == division.frame
+        and if last_of(@tracks, division.mother) is some(last) { last == division.last }
+    })
+    and every mother, _ in @daughters {
+      earlier.daughters.has(mother) or any division in divisions { division.mother == mother }
+    }
+}
+
+// No daughter is from a frame that was added after her mother's last detection was closed.
+internal spec fn Reading.divides_before(self, closed: Closings) -> Bool {
+  every mother, pair in @daughters {
+    if last_of(@tracks, mother) is some(last)
+        and closed.get(last) is some(closing)
+        and first_seen(@tracks, pair[0]) is some(frame) {
+      frame < closing
+    }
   }
 }
 

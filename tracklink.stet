@@ -9,7 +9,8 @@ pub module
 import ./costs as costs_module
 import ./forest as forest_module { Forest, grow }
 import ./reading as reading_module {
-  first_frames_keep_track_rules, last_frames_keep_track_rules, later_reading_continues,
+  first_frames_keep_track_rules, first_seen, last_frames_keep_track_rules, last_of,
+  later_reading_continues,
 }
 import ./total { Total }
 import ./tree { saving_alone }
@@ -46,7 +47,7 @@ UnknownDetection is Shown {
 
 pub type Tracker<C: Costs> {
   pub readonly settings: Settings,
-  // The tracks and the noise in the frames that are settled. They only ever grow.
+  // The tracks, the divisions and the noise in the frames that are settled. They only ever grow.
   pub readonly settled: Reading,
   // The labels that are cheapest so far, for each frame after those.
   open: List<List<Label>>,
@@ -59,10 +60,14 @@ pub type Tracker<C: Costs> {
   claim @forest.labels == @settled.labels + @open
   claim @forest.first_open == @settled.labels.size and @forest.max_missed == @settings.max_missed
 
+  // The settled divisions respect what's closed, as the forest proves of the open ones.
+  claim @settled.divides_before(@forest.closed)
+
   // A frame is settled exactly when its delay is over.
   claim @open.size == min(@settled.labels.size + @open.size, @settings.delay)
 
-  // A settled link is never withdrawn, and settled noise stays noise.
+  // A settled link or division is never withdrawn, a settled track keeps its mother or its lack of
+  // one, and settled noise stays noise.
   claim every pub method {
     @settled.extends(old @settled) and @settings == old @settings
   }
@@ -126,8 +131,8 @@ pub fn Tracker.add_frame(edit self, detections: [C.Detection]) -> Certainty fail
 }
 
 // Closes a detection, settled or not, so that none from a frame that's added later comes straight
-// after it in a track. It may still be in a track, which pays its end cost if it stops there. No
-// reading changes until the next frame is added.
+// after it, in its track or as its daughter. It may still be in a track, which pays its end cost if
+// it stops there. No reading changes until the next frame is added.
 pub fn Tracker.close(edit self, detection: DetectionId) fails UnknownDetection {
   claim fails == (times_given(@frame_sizes(), detection) == 0)
   claim if fails or (old self).closed_from(detection) is not none { identical(self, old self) }
@@ -149,14 +154,17 @@ pub fn Tracker.close(edit self, detection: DetectionId) fails UnknownDetection {
   @forest.close(detection)
 }
 
-// The tracks and the noise in the frames that aren't settled, which any later frame may change. A
-// track whose id is also in `settled` continues that one. Other ids may change too.
+// The tracks, the divisions and the noise in the frames that aren't settled, which any later frame
+// may change. A track whose id is also in `settled` continues that one, and a mother may be only
+// there. Other ids may change too.
 pub fn Tracker.tentative(self) -> Reading {
   claim result.first_frame == @settled.labels.size and result.labels == @open
   claim result.max_missed == @settings.max_missed and result.continues(@settled)
   claim every id: DetectionId {
     @settled.times_listed(id) + result.times_listed(id) == times_given(@frame_sizes(), id)
   }
+
+  claim every mother: TrackId { result.daughters.get(mother) == @open_daughters(mother) }
 
   var reading = Reading.new(@settled.end_frame(), @settings.max_missed)
   proof last_frames_keep_track_rules(@settled.labels, @open, @settings.max_missed)
@@ -180,9 +188,27 @@ pub fn Tracker.reading(self) -> Reading {
     }
   }
 
+  // Nor does it begin a daughter of a track that ends there.
+  claim every daughter, mother in result.mothers {
+    if last_of(result.tracks, mother) is some(last) and @closed_from(last) is some(frame) {
+      first_seen(result.tracks, daughter) is some(first) and first < frame
+    }
+  }
+
+  // Each division is either settled or tentative, and none of those is left out.
+  claim result.first_frame == 0 and every mother: TrackId {
+    if @settled.daughters.get(mother) is some(pair) {
+      result.daughters.get(mother) == pair and @open_daughters(mother) is none
+    } else {
+      result.daughters.get(mother) == @open_daughters(mother)
+    }
+  }
+
   var reading = copy @settled
   reading.add_frames(@open)
+  prove reading.divides_before(@forest.closed)
   reading.add_divisions(@forest.divisions)
+  prove reading.divides_before(@forest.closed)
   reading
 }
 
@@ -195,7 +221,10 @@ pub fn link<C: Costs>(
 ) -> (Reading, Certainty) fails BadNumber {
   spec sizes = frames.map(frame => frame.size)
 
-  claim if succeeds { result.0.max_missed == settings.max_missed }
+  claim if succeeds {
+    result.0.first_frame == 0 and result.0.max_missed == settings.max_missed
+  }
+
   claim if succeeds {
     every id: DetectionId { result.0.times_listed(id) == times_given(sizes, id) }
   }
@@ -222,6 +251,12 @@ pub spec fn Tracker.frame_sizes(self) -> [Int] {
 
 // How many frames there were when a detection was first closed, or none if it never was.
 pub spec fn Tracker.closed_from(self, id: DetectionId) -> Size? { @forest.closed.get(id) }
+
+// A track's daughters, if she divides in a frame that isn't settled.
+pub spec fn Tracker.open_daughters(self, mother: TrackId) -> [TrackId; 2]? {
+  at = @forest.divisions.find_where(division => division.mother == mother) else return none
+  @forest.divisions[at].daughters
+}
 
 // 1 if frames of these sizes have such a detection, and otherwise 0.
 pub spec fn times_given(frame_sizes: [Int], id: DetectionId) -> Int {

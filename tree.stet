@@ -104,6 +104,14 @@ pub fn plant_daughter<C: Costs>(
   index: Size,
   mother: Node<C.State>,
 ) -> Tree<C.State> {
+  claim if fails bad { bad.earlier == mother.detection }
+  claim if succeeds {
+    result.nodes.size == 1
+      and result.track is none
+      and index < frame.detections.size
+      and result.root() == DetectionId { frame: frame.number, index }
+  }
+
   detection = DetectionId { frame: frame.number, index }
   missed = mother.missed_before(frame.number)
   state = costs.daughter_state(mother.state, frame.detections[index], missed)
@@ -135,6 +143,12 @@ pub fn growth_of<C: Costs>(
       and any node in tree.nodes { node.detection == id }
   }
 
+  claim if succeeds {
+    every each in result.possible_daughters {
+      may_go_on(tree.nodes, each.parent, frame.number, max_missed, closed)
+    }
+  }
+
   // No link is grown that `continue_cost` rules out.
   claim if succeeds {
     every node in result.sprouts { follows_by(costs, tree.nodes, frame, node) }
@@ -148,6 +162,10 @@ pub fn growth_of<C: Costs>(
         and can_link(tree.nodes[link.parent].detection.frame, frame.number, max_missed)
         and not closed.has(tree.nodes[link.parent].detection)
         and has_cost(costs, tree.nodes[link.parent], frame, link.index)
+    }
+
+    invariant every each in possible_daughters {
+      may_go_on(tree.nodes, each.parent, frame.number, max_missed, closed)
     }
 
     invariant if is_placed_by(frame, costs) {
@@ -202,6 +220,10 @@ fn add_links<C: Costs>(
   claim every link in links {
     (link.parent == parent and has_cost(costs, node, frame, link.index))
       or has_link(old links, link.parent, link.index)
+  }
+
+  claim every each in possible_daughters {
+    each.parent == parent or (old possible_daughters).has(each)
   }
 
   claim if fails bad { bad.earlier == node.detection }
@@ -462,7 +484,8 @@ pub fn Tree.agrees_with_choice(self, history: Size, newest_frame: Size) -> Bool 
 pub fn Tree.choose(edit self, history: Size, track: TrackId?) {
   require history < @nodes.size
   claim @chosen == history and @track == if old @is_settled { old @track } else { track }
-  claim @is_settled == old @is_settled and identical(@nodes, old @nodes)
+  claim @is_settled == old @is_settled and @is_daughter == old @is_daughter
+  claim identical(@nodes, old @nodes)
 
   @chosen = history
   if not @is_settled { @track = track }

@@ -140,13 +140,33 @@ proof fn histories_keep_track_rules<State: Owned>(
 // Whether the list has a beginning of each of a tree's histories that gains something.
 spec fn Forest.has_gainful_histories(self, histories: [History], at: Int) -> Bool {
   tree = @trees.get(at) else return true
-  every node in 0..tree.nodes.size {
+  tree.is_daughter or every node in 0..tree.nodes.size {
     if tree.gain(node, @labels.size - 1, @max_missed, @closed).exceeds(Total(0.0)) {
       any history in histories {
         history.tree == at and begins(tree.nodes, history.node, node)
       }
     }
   }
+}
+
+// Whether the last search chose to end a settled track by dividing.
+spec fn Forest.divides(self, tree: Tree<State>) -> Bool {
+  tree.is_settled and any division in @divisions { division.mother == tree.track }
+}
+
+// Daughters are first seen in an open frame that's in reach of their mother's last detection, and
+// that was added before any closing of it.
+spec fn is_timely(
+  last: DetectionId,
+  frame: Int,
+  first_open: Int,
+  frame_count: Int,
+  max_missed: Int,
+  closed: Closings,
+) -> Bool {
+  first_open <= frame < frame_count
+    and 0 <= frame - last.frame - 1 <= max_missed
+    and if closed.get(last) is some(closing) { frame < closing }
 }
 
 // Whether one of a history's open detections is in some track.
@@ -197,5 +217,17 @@ spec fn Forest.can_adopt(self, choice: Choice, labels: [List<Label>]) -> Bool {
   choice.is_true_of(@trees)
     and choice.first_open == @first_open
     and have_same_sizes(choice.owners, labels)
-    and every at, tree in @trees { not tree.is_settled or choice.histories[at] != 0 }
+}
+
+// A growth fits its tree, and has every link unless it was trimmed.
+spec fn is_growth_of<C: Costs>(
+  growth: Growth<C.State>,
+  forest: Forest<C.State>,
+  at: Int,
+  costs: C,
+  frame: Frame<C.Detection>,
+) -> Bool {
+  tree = forest.trees.get(at) else return false
+  growth.fits(tree.nodes, frame.number, frame.detections.size, forest.max_missed, forest.closed)
+    and has_every_link(growth, tree.nodes, costs, frame, forest.max_missed, forest.closed)
 }

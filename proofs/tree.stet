@@ -84,6 +84,19 @@ pub spec fn Growth.fits(
   }
 }
 
+// Whether this frame is in reach of a node that isn't closed.
+pub spec fn may_go_on<State: Owned>(
+  nodes: [Node<State>],
+  at: Int,
+  frame: Int,
+  max_missed: Int,
+  closed: Closings,
+) -> Bool {
+  0 <= at < nodes.size
+    and 0 <= frame - nodes[at].detection.frame - 1 <= max_missed
+    and not closed.has(nodes[at].detection)
+}
+
 // The root is settled if it's from before this frame, and no other node is from before it.
 pub spec fn Tree.has_settled_before(self, frame: Int) -> Bool {
   @is_settled == (@nodes[0].detection.frame < frame)
