@@ -61,11 +61,86 @@ Each of the last three is a `Reading`. It has `tracks`, `noise`, and `labels`, w
 detection's track by frame. demo/ tracks a film of bubbles both ways, with costs from a Kalman filter
 that you can copy. Build it with `stet build demo/main.stet -o tmp/demo`, and run `tmp/demo`.
 
+## Tracks that divide
+A track may end by dividing into two new ones, its daughters, if your costs have both
+`could_be_daughter` and `division_cost`. A reading's `mothers` gives each daughter's mother, and its
+`daughters` gives each mother's two.
+
+```stet
+import local/tracklink { Costs, Reading, Settings, link }
+
+// A detection is a place along a channel.
+data Cells {}
+
+Cells is Costs {
+  fn first_state(self, place: F64) -> F64 { place }
+  fn next_state(self, _last: F64, place: F64, _missed: Size) -> F64 { place }
+  fn start_cost(self, _place: F64) -> F64? { 6.0 }
+  fn miss_cost(self, _last: F64, _missed: Size) -> F64 { 1.0 }
+  fn end_cost(self, _last: F64) -> F64 { 2.0 }
+  fn noise_cost(self, _place: F64) -> F64 { 4.0 }
+
+  fn continue_cost(self, last: F64, place: F64, _missed: Size) -> F64? {
+    if (place - last).abs() > 3.0 { none } else { (place - last).abs() }
+  }
+
+  fn could_be_daughter(self, mother: F64, place: F64, _missed: Size) -> Bool {
+    (place - mother).abs() < 5.0
+  }
+
+  fn division_cost(self, mother: F64, first: F64, second: F64, _missed: Size) -> F64? {
+    3.0 + (mother - (first + second) / 2.0).abs()
+  }
+}
+
+fn print_family(frames: [List<F64>], reading: Reading, track: Size, indent: Str) {
+  places = reading.tracks[track].map(id => frames[id.frame][id.index])
+  Console.print("{indent}track {track}: {places}")
+  daughters = reading.daughters.get(track) else return
+  for daughter in daughters { print_family(frames, reading, daughter, "{indent}  ") }
+}
+
+fn main() {
+  frames: List<List<F64>> = [[60.0], [56.0, 64.0], [54.0, 59.0, 64.0], [54.0, 59.0, 64.0]]
+  (reading, certainty) = link(frames, Cells {}, Settings { delay: 3, max_missed: 1 })
+  if certainty is not :cheapest { Log.line("the tracks are approximate: {certainty.name}") }
+
+  for track, _ in reading.tracks {
+    if not reading.mothers.has(track) { print_family(frames, reading, track, "") }
+  }
+}
+```
+```text
+track 0: [60]
+  track 1: [56]
+    track 3: [54, 54]
+    track 4: [59, 59]
+  track 2: [64, 64, 64]
+```
+
+- Both daughters are first seen in one frame, with at most `max_missed` missed since their mother.
+  Each is a track like any other, and may divide in turn.
+- A division's cost takes the place of the mother's end and of both daughters' starts. Misses before
+  it are paid for once. A family is weighed against noise as a whole.
+- If you give `reach`, it has to take in the daughters too.
+- A daughter starts with `first_state`, unless you give `daughter_state`. With that she can inherit
+  from her mother, or know that she's too young to divide, which saves a lot of work.
+- A division is settled with the frame where the daughters are first seen, and until then it may be
+  withdrawn. It's in `settled` or in `tentative()`, whichever has that frame, and `reading()` has
+  them all. So a mother in `tentative()` may be a track that's only in `settled`.
+
+demo/cells/ follows films of 1,000 cells, of which one in fifty divides in each frame, and has costs
+that you can copy. Build it with `stet build demo/cells/main.stet -o tmp/cells`, and run
+`tmp/cells`. With the default settings and well-spaced cells, it takes about 35 ms a frame on one
+core, and finds 760 of 806 real divisions and 26 false ones. With nine times as many to the area, it
+takes about 100 ms. Where relatives crowd together, it reaches `max_branches`, and says so.
+
 ## Going on after a refusal
 A frame that's refused with `BadNumber` changes nothing, and no track is ended unless you ask. The
 error's `detection` is the one that was asked about. If the history in question has detections from
 earlier frames, `earlier` is the last of those. That's so for `continue_cost`, `miss_cost`, `reach`,
-and `end_cost` after a link. Whatever your costs return, this gets a frame taken:
+`division_cost`, and `end_cost` after a link or a division. For `division_cost`, `detection` and
+`sister` are the pair. Whatever your costs return, this gets a frame taken:
 
 ```stet
 // Leaves in `frame` the detections that were taken, which is what their ids count.
@@ -87,16 +162,17 @@ pub fn add_anyway(
 }
 ```
 
-A link's bad number may be the fault of either detection. If it's the new one's, this closes every
-good detection that's in reach of it. So if you can tell that a detection is bad by itself, have
-`noise_cost` return NaN for it, and it's left out as it arrives. `link` stops at the first error.
+A link's or a division's bad number may be any of its detections' fault. If it's a new one's, this
+closes every good detection that's in reach of it. So if you can tell that a detection is bad by
+itself, have `noise_cost` return NaN for it, and it's left out as it arrives. `link` stops at the
+first error.
 
 You can close any detection that the tracker has taken, settled or not:
-- None from a frame that's added afterwards comes straight after it in a track. Links from it to
-  frames that were already added stay possible.
+- None from a frame that's added afterwards comes straight after it, in its track or as its
+  daughter. Links and divisions from it to frames that were already added stay possible.
 - It can still be in a track, or be noise. A track that stops at it pays its end cost, and can't
   count as merely unseen. While it isn't settled, a track may also pass it by.
-- No `continue_cost`, `miss_cost` or `reach` is asked again about a history that stops at it.
+- Your costs are asked nothing more about a history that stops at it.
 - No reading changes until the next frame is added. From then on, `:cheapest` means the cheapest of
   the readings that respect it.
 - Closing it twice, or when it's too old to be continued, does nothing. Closing one that the tracker
@@ -124,12 +200,15 @@ end, and each detection that's in no track costs its noise.
 |-|-|-|
 | `delay` | 3 | How many more frames come before one is settled. The work grows steeply with it |
 | `max_missed` | 2 | The most frames in a row that a track may go unseen and then continue |
-| `max_branches` | 200 | The most histories that one track may grow in one frame. It keeps the most promising |
+| `max_branches` | 200 | The most links that one track may grow in one frame, and the most divisions. It keeps the most promising |
 | `search_effort` | 1000 | How long the search may take, as a multiple of the time to read the histories |
 
 Finding the cheapest set is NP-hard, so the last two bound the work. If either is reached, you still
 get tracks that keep the rules below, and the certainty is `:histories_dropped` or
 `:search_cut_short` in place of `:cheapest`.
+
+A track tries at most 100 times `max_branches` pairs of daughters in a frame. Its possible daughters
+who weren't in the last reading, and theirs, count as one more track for these limits.
 
 A heap of more tied detections than half of `max_branches`, which is 100 by default, may break into
 short tracks, with one of those two certainties. Set `max_branches` to at least twice the number of
@@ -148,12 +227,18 @@ be unable to rest on these.
 - No track takes two detections from one frame, or bridges more than `max_missed` frames. That
   includes the gap between a settled track and its continuation in `tentative()`.
 - A settled link is never withdrawn, and settled noise stays noise. `reading()` keeps them too.
+- A track has at most one mother, and no daughters or exactly two. They begin in one frame, after
+  her last detection and with at most `max_missed` frames between. That's so of `link`, `reading()`
+  and `settled`, and `tentative()` gives just the other divisions of `reading()`.
+- A settled division is never withdrawn, and a track whose beginning is settled never gains, loses
+  or changes its mother, in `settled` or in `reading()`.
 - A frame is settled exactly when `delay` more have come.
 - A frame that's refused with `BadNumber` leaves the tracker as it was. The error's earlier detection
   is one that the tracker has and that isn't closed. If it has none, it names one of the new frame.
   So there's always something to close or leave out, and that can't go on for ever.
 - Once you've closed a detection, none that you add later comes straight after it in a track of
-  `reading()`, which is `settled` and `tentative()` joined together.
+  `reading()`, which is `settled` and `tentative()` joined together. Nor does one begin a daughter
+  of a track that ends there.
 - Closing changes no reading. It fails just when the tracker doesn't have the detection. If it
   fails, or the detection was closed already, it leaves the tracker as it was.
 - When a frame is added, none of its detections is left as noise if it's cheaper as a track of its
@@ -162,25 +247,30 @@ be unable to rest on these.
 Two steps on the way to the cheapest reading are proved as well.
 - A new frame extends each history that doesn't stop at a closed detection by every link that your
   costs allow, unless the trees record that histories were dropped. It grows no link that
-  `continue_cost` rules out, and gives each new history the state that `first_state` or `next_state`
-  returns.
-- A history that's reckoned to save something is only passed over if its track takes another, or if
-  one of its detections is in a track. That's so even if the search is cut short.
+  `continue_cost` rules out, and gives each start and link the state that `first_state` or
+  `next_state` returns.
+- A history that's reckoned to save something is only passed over if its track takes another or
+  divides, if one of its detections is in a track, or if it's that of a daughter who isn't born.
+  That's so even if the search is cut short.
 
 Nothing is proved about the search itself. That its histories share no detection is checked on every
 call, by a proved step (choice.stet) that can't take one that clashes. Only a bug in the search
-could propose one, and the call would then panic. The proofs about savings take the arithmetic in
-total.stet as given.
+could propose one, and the call would then panic. The rule about mothers and daughters is checked on
+every call too, in part: a reading panics unless each division joins the last detection of one track
+to the first ones of two others, and no other division has those ends. The proofs about savings take
+the arithmetic in total.stet as given.
 
 **Only tested:**
 - That a reading marked `:cheapest` is exactly the cheapest of those that agree with what was
-  settled before and respect what's closed. That covers the search, the sums, the pruning's keeping
-  every history that it should, and the certainty that's reported. tests/model.tests compares it
-  with a model in exact arithmetic, with up to 12 detections open, and costs from 1e-96 to 1e100.
-  There, costs that span 28 digits have to give `:cheapest`, and a reading marked `:costs_rounded`
-  has to be within 1e-28 of the largest cost.
-- That the tracks which come back use only starts and links that your costs allow, since the proof
-  about growing doesn't follow a history's state through pruning.
+  settled before and respect what's closed, divisions included. That covers the search, the sums,
+  trying every division, the pruning's keeping every history that it should, and the certainty
+  that's reported. tests/model.tests compares it with a model in exact arithmetic, with up to 12
+  detections open, and costs from 1e-96 to 1e100. There, costs that span 28 digits have to give
+  `:cheapest`, and a reading marked `:costs_rounded` has to be within 1e-28 of the largest cost.
+- That the tracks which come back use only starts, links and divisions that your costs allow, and
+  that a daughter gets her state from `daughter_state`. The proof about growing doesn't follow a
+  history's state through pruning.
+- That each division which is chosen is given by the readings, and is settled with its frame.
 - That histories are only dropped beyond `max_branches`, and that the most promising are kept.
 - That a limit never makes a reading dearer than the one before it with the new frame as noise.
 - That a frame is refused only for a bad number, and that the error names the very detections that
@@ -188,6 +278,7 @@ total.stet as given.
 - That your costs are asked nothing more about a history that stops at a closed detection.
 - That tracks are numbered in order.
 - That nothing panics. test/scale.stet runs large, crowded and tied input, and many closings.
+  test/dividing.stet does the same for divisions.
 
-test/importer.sh runs the examples above in a new program, and proves a claim there that rests on
+test/importer.sh runs the examples above in a new program, and proves claims there that rest on
 the package's.

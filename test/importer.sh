@@ -1,5 +1,5 @@
 #!/bin/sh
-# Adds the package to a new program, which is README.md's examples with a claim and a test of its
+# Adds the package to a new program, which is README.md's examples with claims and a test of its
 # own. That has to print what README.md says, and the package's proofs have to go through for its
 # costs. A `proved require` on a pub function, for one, would be left for every importer to prove.
 set -eu
@@ -8,8 +8,13 @@ package=$PWD
 work=$(mktemp -d)
 trap 'rm -rf "$work"' EXIT
 
+# Prints the blocks in a language, from the section on dividing if the second argument is 1, and
+# otherwise from the rest.
 readme_block() {
-  awk -v start="\`\`\`$1" '/^```/ { inside = $0 == start; next } inside' "$package/README.md"
+  awk -v start="\`\`\`$1" -v wanted="${2:-0}" '
+    /^## / { divides = $0 == "## Tracks that divide" }
+    /^```/ { inside = $0 == start; next }
+    inside && divides == wanted' "$package/README.md"
 }
 
 stet new "$work/app" tool empty > /dev/null
@@ -42,4 +47,24 @@ test "add_anyway gets past a NaN" {
 }
 END
 stet test
+stet prove --thorough
+
+readme_block stet 1 > src/main.stet
+readme_block text 1 > expected.txt
+stet run > printed.txt
+diff expected.txt printed.txt
+
+cat >> src/main.stet <<'END'
+
+pub fn families_of(frames: [List<F64>]) -> Reading {
+  claim if succeeds {
+    every mother, pair in result.daughters {
+      ids = result.tracks[mother]
+      1 <= result.tracks[pair[1]][0].frame - ids[ids.size - 1].frame <= 2
+    }
+  }
+
+  link(frames, Cells {}, Settings { max_missed: 1 }).0
+}
+END
 stet prove --thorough
