@@ -218,6 +218,8 @@ fn growths_of<C: Costs>(
   var shared = growths_of_unchosen_daughters(forest, edit nursery, costs, frame)
   for at, tree in forest.trees {
     invariant growths.size == at
+
+    // Each growth is that of the tree at its position, whichever allowance it came out of.
     invariant every done, growth in growths { is_growth_of(growth, forest, done, costs, frame) }
     invariant every later, growth in shared { is_growth_of(growth, forest, later, costs, frame) }
 

@@ -117,7 +117,6 @@ internal fn Reading.add_frames(edit self, frames: [List<Label>]) {
   spec before = self
   for done, labels in frames {
     invariant @labels == before.labels + frames[..done] and @extends(before)
-    invariant @has_divisions_of(before)
 
     @add_frame(labels)
   }

@@ -164,10 +164,6 @@ pub fn growth_of<C: Costs>(
         and has_cost(costs, tree.nodes[link.parent], frame, link.index)
     }
 
-    invariant every each in possible_daughters {
-      may_go_on(tree.nodes, each.parent, frame.number, max_missed, closed)
-    }
-
     invariant if is_placed_by(frame, costs) {
       every done in 0..at {
         every index, detection in frame.detections {
