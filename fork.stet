@@ -1,6 +1,5 @@
 // The divisions that are still possible, which tie a forest's trees together into families.
 
-import arrays
 import ./reading { DetectionId, Division, TrackId }
 import ./total { Total, greatest_or_zero }
 import ./tree { History, Tree }
@@ -28,7 +27,7 @@ pub fn Fork.as_division<State: Owned>(self, trees: [Tree<State>]) -> Division {
   Division {
     mother: track_of(trees[@mother.tree]),
     last: @last,
-    daughters: arrays.map(@daughters, at => track_of(trees[at])),
+    daughters: [track_of(trees[@daughters[0]]), track_of(trees[@daughters[1]])],
     frame: @frame,
   }
 }
@@ -114,6 +113,6 @@ pub fn settle_forks<State: Owned>(
   left.map(fork => Fork {
     ..fork,
     mother: History { ..fork.mother, tree: positions[fork.mother.tree] },
-    daughters: arrays.map(fork.daughters, at => positions[at]),
+    daughters: [positions[fork.daughters[0]], positions[fork.daughters[1]]],
   })
 }

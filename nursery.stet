@@ -2,7 +2,6 @@
 
 part proofs/nursery
 
-import arrays
 import ./costs { BadNumber, Costs, checked }
 import ./fork { Fork }
 import ./frame { Frame, is_placed_by }
@@ -61,7 +60,7 @@ pub fn Nursery.move_out(take self, edit seedlings: List<Tree<State>>, first: Siz
   for now, was in order { moved_to[was] = first + now }
   forks.map(fork => Fork {
     ..fork,
-    daughters: arrays.map(fork.daughters, at => moved_to[start + at]),
+    daughters: [moved_to[start + fork.daughters[0]], moved_to[start + fork.daughters[1]]],
   })
 }
 
