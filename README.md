@@ -133,7 +133,8 @@ demo/cells/ follows films of 1,000 cells, of which one in fifty divides in each 
 that you can copy. Build it with `stet build demo/cells/main.stet -o tmp/cells`, and run
 `tmp/cells`. With the default settings and well-spaced cells, it takes about 35 ms a frame on one
 core, and finds 760 of 806 real divisions and 26 false ones. With nine times as many to the area, it
-takes about 100 ms. Where relatives crowd together, it reaches `max_branches`, and says so.
+takes about 100 ms. In both films, some families come to crowd together so much that
+`max_branches` is reached, and the certainty is then `:histories_dropped`.
 
 ## Going on after a refusal
 A frame that's refused with `BadNumber` changes nothing, and no track is ended unless you ask. The
@@ -214,7 +215,7 @@ A heap of more tied detections than half of `max_branches`, which is 100 by defa
 short tracks, with one of those two certainties. Set `max_branches` to at least twice the number of
 detections that can be in one place.
 
-With the demo's costs and these defaults, a frame of 1,000 bubbles takes about 10 ms on one core, and
+With the bubbles' costs and these defaults, a frame of 1,000 takes about 10 ms on one core, and
 one of 100,000 about 2 s, both solved exactly. A scene so crowded that every link is in doubt takes
 about 0.5 s for 1,000, and is approximate. A tracker keeps all that it has settled.
 
