@@ -4,7 +4,8 @@ import ./voices { Voices, id, nan, readme_settings }
 
 // The costs of README.md's first example, with divisions.
 data Dividing {
-  // Whether a pitch that's exactly 5 from the mother's is within 5 of it.
+  // Whether a pitch that's exactly 5 from the mother's could be her daughter. In README.md and in
+  // the owner's cases, it can't.
   is_five_within: Bool,
   highest_start: F64 = 1000.0,
   may_newborn_divide: Bool = true,
