@@ -88,6 +88,45 @@ internal fn Reading.new(first_frame: Size, max_missed: Size) -> Reading {
 // The first frame after those that this reading covers.
 pub fn Reading.end_frame(self) -> Int { @first_frame + @labels.size }
 
+// A new reading, in which each track with fewer detections than this is noise. The others keep
+// their numbers. A division is left out if the mother or either daughter is.
+pub fn Reading.without_short_tracks(self, least_length: Size) -> Reading {
+  daughters = @daughters.filter((mother, pair) => {
+    not @is_short(mother, least_length) and not pair.any(each => @is_short(each, least_length))
+  })
+
+  labels = @labels.map(frame => frame.map(label => {
+    if label is some(track) and @is_short(track, least_length) { none } else { label }
+  }))
+
+  Reading {
+    first_frame: @first_frame,
+    max_missed: @max_missed,
+    tracks: @tracks.filter((_, ids) => ids.size >= least_length),
+    noise: noise_in(@first_frame, labels),
+    labels,
+    mothers: @mothers.filter((_, mother) => daughters.has(mother)),
+    daughters,
+  }
+}
+
+// A mother from before first_frame isn't one of this reading's tracks, so she isn't short.
+fn Reading.is_short(self, track: TrackId, least_length: Size) -> Bool {
+  @tracks.get(track) is some(ids) and ids.size < least_length
+}
+
+// The detections that have no track, by frame and then in the frame's order.
+fn noise_in(first_frame: Size, frames: [List<Label>]) -> List<DetectionId> {
+  var noise = List<DetectionId>()
+  for done, labels in frames {
+    for index, label in labels {
+      if label is none { noise.push(DetectionId { frame: first_frame + done, index }) }
+    }
+  }
+
+  noise
+}
+
 // Adds the next frame, given a label for each of its detections. A label that hasn't been used
 // before starts a track.
 internal fn Reading.add_frame(edit self, labels: [Label]) {

@@ -210,3 +210,55 @@ test "a bad end cost for a newborn names her mother, so she isn't left out" {
 
   expect add_anyway(edit tracker, edit frame) == :cheapest and frame.size == 2
 }
+
+fn long_tracks_of(frames: [List<F64>], least_length: Size) -> List<Text> {
+  reading = tracker_after(frames, Dividing { is_five_within: false }).reading()
+  described(reading.without_short_tracks(least_length), frames)
+}
+
+test "a family of long tracks stays when a short track is left out" {
+  frames: List<List<F64>> = List.filled(3, [40.0, 60.0].list())
+    + [[60.0].list(), [58.0, 63.0].list()]
+    + List.filled(3, [57.0, 64.0].list())
+  family: List<Text> = [
+    "1: [60, 60, 60, 60] into [2, 3]",
+    "2: [58, 57, 57, 57] from 1",
+    "3: [63, 64, 64, 64] from 1",
+  ]
+  expect long_tracks_of(frames, 0) == ["0: [40, 40, 40]"] + family
+  expect long_tracks_of(frames, 4) == family
+
+  reading = tracker_after(frames, Dividing { is_five_within: false }).reading()
+  expect reading.without_short_tracks(4).noise == [id(0, 0), id(1, 0), id(2, 0)]
+}
+
+test "a short daughter is left out with her division, and her mother and sister stay" {
+  frames: List<List<F64>> = [[60.0], [60.0], [60.0], [58.0, 63.0], [57.0, 64.0], [57.0]]
+  expect long_tracks_of(frames, 2)
+    == ["0: [60, 60, 60] into [1, 2]", "1: [58, 57, 57] from 0", "2: [63, 64] from 0"]
+  expect long_tracks_of(frames, 3) == ["0: [60, 60, 60]", "1: [58, 57, 57]"]
+}
+
+test "a short mother is left out with her division, and her daughters stay" {
+  frames: List<List<F64>> = parting + [[57.0, 64.0].list()]
+  expect long_tracks_of(frames, 2)[0] == "0: [60, 60] into [1, 2]"
+  expect long_tracks_of(frames, 3) == ["1: [58, 57, 57]", "2: [63, 64, 64]"]
+}
+
+test "a tentative division stays with its daughters, if all of their mother is settled" {
+  costs = Dividing { is_five_within: false }
+  tentative = tracker_after(parting, costs, Settings { ..readme_settings, delay: 2 }).tentative()
+  expect described(tentative, parting) == ["1: [58, 57] from 0", "2: [63, 64] from 0"]
+  expect tentative.without_short_tracks(each(0, 1, 2)) == tentative
+
+  long = tentative.without_short_tracks(3)
+  expect long.mothers.is_empty() and long.daughters.is_empty()
+}
+
+test "a tentative division is left out if too little of its mother is tentative" {
+  tentative = tracker_after(parting, Dividing { is_five_within: false }).tentative()
+  expect described(tentative, parting)[0] == "0: [60] into [1, 2]"
+
+  long = tentative.without_short_tracks(2)
+  expect described(long, parting) == ["1: [58, 57]", "2: [63, 64]"] and long.daughters.is_empty()
+}
