@@ -581,3 +581,58 @@ test "with any limits, a reading is no dearer than the last with the new frame a
     expect model.cost_of(reading).compare(carried_on) <= 0
   }
 }
+
+// Works a detection at a time, and counts a track's length from the labels.
+fn expect_short_tracks_left_out(first: Reading, least_length: Size) {
+  all_labels = first.labels.flat_map(labels => labels)
+  short = Set.of(
+    first.tracks.keys().filter(track => all_labels.count(label => label == track) < least_length)
+  )
+
+  long = first.without_short_tracks(least_length)
+  expect long.first_frame == first.first_frame and long.max_missed == first.max_missed
+  expect long.labels.map(labels => labels.size) == first.labels.map(labels => labels.size)
+
+  var tracks = Map<Size, List<DetectionId>>(), noise = List<DetectionId>()
+  for done, labels in first.labels {
+    for index, label in labels {
+      id = DetectionId { frame: first.first_frame + done, index }
+      if label is some(track) and not short.has(track) {
+        tracks.get_or_insert(track, []).push(id)
+        expect long.labels[done][index] == track
+      } else {
+        noise.push(id)
+        expect long.labels[done][index] is none
+      }
+    }
+  }
+
+  expect long.tracks.entry_list() == tracks.entry_list() and long.noise == noise
+
+  var mothers = Map<Size, Size>(), daughters = Map<Size, [Size; 2]>()
+  for mother, pair in first.daughters {
+    if short.has(mother) or short.has(pair[0]) or short.has(pair[1]) { continue }
+    daughters[mother] = pair
+    for daughter in pair { mothers[daughter] = mother }
+  }
+
+  expect long.mothers == mothers and long.daughters == daughters
+}
+
+test "short tracks are left out of any reading, in one step or in two" (seed: Int) {
+  var rng = random.new(seed)
+  settings = Settings { delay: rng.between(0, 4), max_missed: rng.between(0, 2), max_branches: 8 }
+  var tracker = Tracker<Arbitrary>.new(Arbitrary { divides: rng.below(4) > 0 }, settings)
+  for _ in 0..rng.between(0, 12) { _ = tracker.add_frame(random_frame(edit rng, 5)) }
+
+  for first in [tracker.settled, tracker.tentative(), tracker.reading()] {
+    expect first.without_short_tracks(0) == first and first.without_short_tracks(1) == first
+    for least_length in 0..=5 {
+      expect_short_tracks_left_out(first, least_length)
+
+      other = rng.between(0, 5)
+      expect first.without_short_tracks(least_length).without_short_tracks(other)
+        == first.without_short_tracks(max(least_length, other))
+    }
+  }
+}
