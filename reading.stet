@@ -44,6 +44,9 @@ pub type Reading {
     every id in ids { @has(id) and @label(id) == track }
   }
 
+  // Noise is listed by frame, and then in the frame's order.
+  claim is_in_order(@noise)
+
   // A track has every detection with its label.
   claim every id: DetectionId {
     if @label(id) is some(track) { @tracks.has(track) and @tracks[track].has(id) }
@@ -91,21 +94,101 @@ pub fn Reading.end_frame(self) -> Int { @first_frame + @labels.size }
 // A new reading, in which each track with fewer detections than this is noise. The others keep
 // their numbers. A division is left out if the mother or either daughter is.
 pub fn Reading.without_short_tracks(self, least_length: Size) -> Reading {
+  // It has the same frames, and the same detections, each listed once.
+  claim result.first_frame == @first_frame and result.max_missed == @max_missed
+  claim result.labels.size == @labels.size
+  claim every id: DetectionId { result.times_listed(id) == @times_listed(id) }
+
+  // A track that's long enough is never left out or changed, and a short one becomes noise.
+  claim every track, ids in @tracks {
+    if ids.size >= least_length {
+      result.tracks.get(track) == ids
+    } else {
+      not result.tracks.has(track) and every id in ids { result.noise.has(id) }
+    }
+  }
+
+  // It has no link and no division that this one lacks.
+  claim every track, ids in result.tracks { @tracks.get(track) == ids }
+  claim every mother, pair in result.daughters { @daughters.get(mother) == pair }
+  claim every daughter, mother in result.mothers { @mothers.get(daughter) == mother }
+
+  // A division stays just if none of its tracks is left out.
+  claim every mother, pair in @daughters {
+    result.daughters.has(mother)
+      == (result.tracks.has(pair[0])
+        and result.tracks.has(pair[1])
+        and result.tracks.has(mother) == @tracks.has(mother))
+  }
+
+  claim if least_length <= 1 { result == self }
+
+  tracks = @tracks.filter((_, ids) => ids.size >= least_length)
+  prove every track: TrackId {
+    tracks.get(track) == if @is_short(track, least_length) { none } else { @tracks.get(track) }
+  }
+
+  prove every track: TrackId {
+    @is_short(track, least_length)
+      or (first_seen(tracks, track) == first_seen(@tracks, track)
+        and last_of(tracks, track) == last_of(@tracks, track))
+  }
+
   daughters = @daughters.filter((mother, pair) => {
     not @is_short(mother, least_length) and not pair.any(each => @is_short(each, least_length))
   })
+
+  prove every mother, pair in daughters {
+    not @is_short(mother, least_length)
+      and not @is_short(pair[0], least_length)
+      and not @is_short(pair[1], least_length)
+  }
+
+  mothers = @mothers.filter((_, mother) => daughters.has(mother))
+  prove every mother, pair in daughters { @daughters.get(mother) == pair }
+  prove every daughter, mother in @mothers {
+    if daughters.has(mother) { mothers.get(daughter) == mother }
+  }
+
+  prove every mother, pair in daughters {
+    mothers.get(pair[0]) == mother and mothers.get(pair[1]) == mother
+  }
+
+  prove if least_length <= 1 {
+    every track: TrackId { not @is_short(track, least_length) }
+  }
+
+  prove if least_length <= 1 { daughters == @daughters }
 
   labels = @labels.map(frame => frame.map(label => {
     if label is some(track) and @is_short(track, least_length) { none } else { label }
   }))
 
+  noise = noise_in(@first_frame, labels)
+  prove every id: DetectionId { has_detection(@first_frame, labels, id) == @has(id) }
+  prove every id: DetectionId {
+    noise.has(id) == (@has(id) and label_in(@first_frame, labels, id) is none)
+  }
+
+  prove every _, ids in @tracks {
+    if ids.size < least_length {
+      every id in ids { noise.has(id) }
+    }
+  }
+
+  prove if least_length <= 1 { noise == @noise } by {
+    prove every id: DetectionId { label_in(@first_frame, labels, id) == @label(id) }
+    noise_is_in_labels(self)
+    same_members_sorted(noise, @noise, (a, b) => is_before(a, b.frame, b.index))
+  }
+
   Reading {
     first_frame: @first_frame,
     max_missed: @max_missed,
-    tracks: @tracks.filter((_, ids) => ids.size >= least_length),
-    noise: noise_in(@first_frame, labels),
+    tracks,
+    noise,
     labels,
-    mothers: @mothers.filter((_, mother) => daughters.has(mother)),
+    mothers,
     daughters,
   }
 }
@@ -117,9 +200,23 @@ fn Reading.is_short(self, track: TrackId, least_length: Size) -> Bool {
 
 // The detections that have no track, by frame and then in the frame's order.
 fn noise_in(first_frame: Size, frames: [List<Label>]) -> List<DetectionId> {
+  claim is_in_order(result)
+  claim every id: DetectionId {
+    result.count(each => each == id)
+      == if has_detection(first_frame, frames, id) and label_in(first_frame, frames, id) is none {
+        1
+      } else {
+        0
+      }
+  }
+
   var noise = List<DetectionId>()
   for done, labels in frames {
+    invariant lists_noise_before(noise, first_frame, frames, first_frame + done, 0)
+
     for index, label in labels {
+      invariant lists_noise_before(noise, first_frame, frames, first_frame + done, index)
+
       if label is none { noise.push(DetectionId { frame: first_frame + done, index }) }
     }
   }
@@ -307,6 +404,37 @@ internal spec fn Reading.divides_before(self, closed: Closings) -> Bool {
       frame < closing
     }
   }
+}
+
+pub spec fn is_in_order(ids: [DetectionId]) -> Bool {
+  every later in 0..ids.size {
+    every at in 0..later { is_before(ids[at], ids[later].frame, ids[later].index) }
+  }
+}
+
+pub spec fn is_before(id: DetectionId, frame: Int, index: Int) -> Bool {
+  id.frame < frame or (id.frame == frame and id.index < index)
+}
+
+spec fn lists_noise_before(
+  noise: [DetectionId],
+  first_frame: Int,
+  frames: [List<Label>],
+  frame: Int,
+  index: Int,
+) -> Bool {
+  is_in_order(noise)
+    and (every id in noise { is_before(id, frame, index) })
+    and every id: DetectionId {
+      noise.count(each => each == id)
+        == if is_before(id, frame, index)
+            and has_detection(first_frame, frames, id)
+            and label_in(first_frame, frames, id) is none {
+              1
+            } else {
+              0
+            }
+    }
 }
 
 spec fn begins_with(ids: [DetectionId], start: [DetectionId]) -> Bool {

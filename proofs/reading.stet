@@ -41,3 +41,10 @@ pub proof fn later_reading_continues(earlier: Reading, later: Reading) {
   require keeps_track_rules(0, earlier.labels + later.labels, later.max_missed)
   claim later.continues(earlier)
 }
+
+// A detection with no track is in none, so the one place where it's listed is the noise.
+proof fn noise_is_in_labels(reading: Reading) {
+  claim every id: DetectionId {
+    reading.noise.has(id) == (reading.has(id) and reading.label(id) is none)
+  }
+}
