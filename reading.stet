@@ -123,97 +123,97 @@ pub fn Reading.without_short_tracks(self, least_length: Size) -> Reading {
 
   claim if least_length <= 1 { result == self }
 
-  tracks = @tracks.filter((_, ids) => ids.size >= least_length)
-  prove every track: TrackId {
-    tracks.get(track) == if @is_short(track, least_length) { none } else { @tracks.get(track) }
+  var reading = copy self
+  reading.drop_divisions_of_short_tracks(least_length)
+  reading.drop_short_tracks(least_length)
+  proof noise_is_in_labels(reading)
+
+  // No track is empty, so with 0 or 1 none is short, and the same labels give the same noise.
+  prove if least_length <= 1 { reading == self } by {
+    prove every track: TrackId { not is_short(@tracks, track, least_length) }
+    prove reading.daughters == @daughters
+    prove reading.mothers == @mothers
+    prove reading.labels == @labels
+    labels_decide_noise(reading, self)
   }
 
-  prove every track: TrackId {
-    @is_short(track, least_length)
-      or (first_seen(tracks, track) == first_seen(@tracks, track)
-        and last_of(tracks, track) == last_of(@tracks, track))
-  }
-
-  daughters = @daughters.filter((mother, pair) => {
-    not @is_short(mother, least_length) and not pair.any(each => @is_short(each, least_length))
-  })
-
-  prove every mother, pair in daughters {
-    not @is_short(mother, least_length)
-      and not @is_short(pair[0], least_length)
-      and not @is_short(pair[1], least_length)
-  }
-
-  mothers = @mothers.filter((_, mother) => daughters.has(mother))
-  prove every mother, pair in daughters { @daughters.get(mother) == pair }
-  prove every daughter, mother in @mothers {
-    if daughters.has(mother) { mothers.get(daughter) == mother }
-  }
-
-  prove every mother, pair in daughters {
-    mothers.get(pair[0]) == mother and mothers.get(pair[1]) == mother
-  }
-
-  prove if least_length <= 1 {
-    every track: TrackId { not @is_short(track, least_length) }
-  }
-
-  prove if least_length <= 1 { daughters == @daughters }
-
-  labels = @labels.map(frame => frame.map(label => {
-    if label is some(track) and @is_short(track, least_length) { none } else { label }
-  }))
-
-  noise = noise_in(@first_frame, labels)
-  prove every id: DetectionId { has_detection(@first_frame, labels, id) == @has(id) }
-  prove every id: DetectionId {
-    noise.has(id) == (@has(id) and label_in(@first_frame, labels, id) is none)
-  }
-
-  prove every _, ids in @tracks {
-    if ids.size < least_length {
-      every id in ids { noise.has(id) }
-    }
-  }
-
-  prove if least_length <= 1 { noise == @noise } by {
-    prove every id: DetectionId { label_in(@first_frame, labels, id) == @label(id) }
-    noise_is_in_labels(self)
-    same_members_sorted(noise, @noise, (a, b) => is_before(a, b.frame, b.index))
-  }
-
-  Reading {
-    first_frame: @first_frame,
-    max_missed: @max_missed,
-    tracks,
-    noise,
-    labels,
-    mothers,
-    daughters,
-  }
+  reading
 }
 
-// A mother from before first_frame isn't one of this reading's tracks, so she isn't short.
-fn Reading.is_short(self, track: TrackId, least_length: Size) -> Bool {
-  @tracks.get(track) is some(ids) and ids.size < least_length
+fn Reading.drop_divisions_of_short_tracks(edit self, least_length: Size) {
+  claim @has_tracks_of(old self)
+  claim every mother, pair in @daughters { (old @daughters).get(mother) == pair }
+  claim every mother, pair in old @daughters {
+    @daughters.has(mother) == not has_short(@tracks, mother, pair, least_length)
+  }
+
+  @daughters.retain((mother, pair) => not has_short(@tracks, mother, pair, least_length))
+  @mothers.retain((_, mother) => @daughters.has(mother))
+
+  // Each division that stays is still given both ways.
+  prove every daughter, mother in old @mothers {
+    if @daughters.has(mother) { @mothers.get(daughter) == mother }
+  }
+
+  prove every mother, pair in @daughters { (old @daughters).get(mother) == pair }
+}
+
+fn Reading.drop_short_tracks(edit self, least_length: Size) {
+  proved require every mother, pair in @daughters {
+    not has_short(@tracks, mother, pair, least_length)
+  }
+
+  claim @first_frame == old @first_frame and @max_missed == old @max_missed
+  claim identical(@mothers, old @mothers) and identical(@daughters, old @daughters)
+  claim @labels.size == old @labels.size
+    and every id: DetectionId { @has(id) == (old self).has(id) }
+  claim every track: TrackId {
+    @tracks.get(track)
+      == if is_short(old @tracks, track, least_length) { none } else { (old @tracks).get(track) }
+  }
+
+  claim every id: DetectionId {
+    @label(id)
+      == if (old self).label(id) is some(track) and not is_short(old @tracks, track, least_length) {
+        track
+      } else {
+        none
+      }
+  }
+
+  @labels = @labels.map(frame => frame.map(label => {
+    if label is some(track) and is_short(@tracks, track, least_length) { none } else { label }
+  }))
+
+  @noise = noise_in(@first_frame, @labels)
+  @tracks.retain((_, ids) => ids.size >= least_length)
+}
+
+// A mother from before a reading's frames isn't one of its tracks, so she isn't short.
+fn is_short(tracks: Map<TrackId, List<DetectionId>>, track: TrackId, least_length: Size) -> Bool {
+  tracks.get(track) is some(ids) and ids.size < least_length
+}
+
+fn has_short(
+  tracks: Map<TrackId, List<DetectionId>>,
+  mother: TrackId,
+  pair: [TrackId; 2],
+  least_length: Size,
+) -> Bool {
+  is_short(tracks, mother, least_length)
+    or is_short(tracks, pair[0], least_length)
+    or is_short(tracks, pair[1], least_length)
 }
 
 // The detections that have no track, by frame and then in the frame's order.
 fn noise_in(first_frame: Size, frames: [List<Label>]) -> List<DetectionId> {
   claim is_in_order(result)
   claim every id: DetectionId {
-    result.count(each => each == id)
-      == if has_detection(first_frame, frames, id) and label_in(first_frame, frames, id) is none {
-        1
-      } else {
-        0
-      }
+    result.count(each => each == id) == if is_noise_in(first_frame, frames, id) { 1 } else { 0 }
   }
 
   var noise = List<DetectionId>()
   for done, labels in frames {
-    invariant lists_noise_before(noise, first_frame, frames, first_frame + done, 0)
-
     for index, label in labels {
       invariant lists_noise_before(noise, first_frame, frames, first_frame + done, index)
 
@@ -416,25 +416,8 @@ pub spec fn is_before(id: DetectionId, frame: Int, index: Int) -> Bool {
   id.frame < frame or (id.frame == frame and id.index < index)
 }
 
-spec fn lists_noise_before(
-  noise: [DetectionId],
-  first_frame: Int,
-  frames: [List<Label>],
-  frame: Int,
-  index: Int,
-) -> Bool {
-  is_in_order(noise)
-    and (every id in noise { is_before(id, frame, index) })
-    and every id: DetectionId {
-      noise.count(each => each == id)
-        == if is_before(id, frame, index)
-            and has_detection(first_frame, frames, id)
-            and label_in(first_frame, frames, id) is none {
-              1
-            } else {
-              0
-            }
-    }
+spec fn is_noise_in(first_frame: Int, frames: [List<Label>], id: DetectionId) -> Bool {
+  has_detection(first_frame, frames, id) and label_in(first_frame, frames, id) is none
 }
 
 spec fn begins_with(ids: [DetectionId], start: [DetectionId]) -> Bool {

@@ -48,3 +48,29 @@ proof fn noise_is_in_labels(reading: Reading) {
     reading.noise.has(id) == (reading.has(id) and reading.label(id) is none)
   }
 }
+
+proof fn labels_decide_noise(a: Reading, b: Reading) {
+  require a.first_frame == b.first_frame, a.labels == b.labels
+  claim a.noise == b.noise
+
+  noise_is_in_labels(a)
+  noise_is_in_labels(b)
+  same_members_sorted(a.noise, b.noise, (id, next) => is_before(id, next.frame, next.index))
+}
+
+// Whether a list has just the noise that comes before this place in the frames, once each and in
+// order.
+spec fn lists_noise_before(
+  noise: [DetectionId],
+  first_frame: Int,
+  frames: [List<Label>],
+  frame: Int,
+  index: Int,
+) -> Bool {
+  is_in_order(noise)
+    and (every id in noise { is_before(id, frame, index) })
+    and every id: DetectionId {
+      noise.count(each => each == id)
+        == if is_before(id, frame, index) and is_noise_in(first_frame, frames, id) { 1 } else { 0 }
+    }
+}
