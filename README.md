@@ -136,6 +136,27 @@ core, and finds 760 of 806 real divisions and 26 false ones. With nine times as 
 takes about 100 ms. In both films, some families come to crowd together so much that
 `max_branches` is reached, and the certainty is then `:histories_dropped`.
 
+## Leaving out short tracks
+`reading.without_short_tracks(least_length)` gives a new reading, in which each track with fewer
+detections than that is noise. The first reading and its tracker don't change, and your costs aren't
+asked anything. A million detections take from about 10 to 150 ms.
+
+```stet
+pub fn lengths_of_long_tracks(reading: tracklink.Reading) -> List<Text> {
+  long = reading.without_short_tracks(4)
+  long.tracks.map((track, ids) => "track {track}: {ids.size}")
+}
+```
+
+For the first example, that's just `track 0: 4`, and 67, 68 and 69 join the noise.
+
+- The tracks that stay keep their numbers, so there may be gaps.
+- Missed frames don't count, and nor do detections outside that reading. So a track may be short in
+  `settled` or in `tentative()`, and long enough in `reading()`.
+- **If a mother or either daughter is short, their division is left out too,** since a track has no
+  daughters or exactly two. The others stay if they're long enough, and you can still look up their
+  family in the first reading. A mother who's only in `settled` isn't short in `tentative()`.
+
 ## Going on after a refusal
 A frame that's refused with `BadNumber` changes nothing, and no track is ended unless you ask. The
 error's `detection` is the one that was asked about. If the history in question has detections from
@@ -245,6 +266,16 @@ be unable to rest on these.
 - When a frame is added, none of its detections is left as noise if it's cheaper as a track of its
   own.
 
+These hold of `without_short_tracks`, for any reading and any least length.
+- A track that's long enough keeps its number and exactly its detections. A short one is gone, and
+  its detections are noise.
+- The new reading has the same frames and the same detections, each listed once, where its label
+  says. It has no link and no division that the old one lacks.
+- Its noise is listed by frame and then in the frame's order, as every reading's is.
+- A division stays just if none of its tracks is left out. So a track still has at most one mother,
+  and no daughters or exactly two, who are both in the new reading.
+- A least length of 0 or 1 gives an equal reading.
+
 Two steps on the way to the cheapest reading are proved as well.
 - A new frame extends each history that doesn't stop at a closed detection by every link that your
   costs allow, unless the trees record that histories were dropped. It grows no link that
@@ -277,9 +308,10 @@ the arithmetic in total.stet as given.
 - That a frame is refused only for a bad number, and that the error names the very detections that
   were asked about.
 - That your costs are asked nothing more about a history that stops at a closed detection.
-- That tracks are numbered in order.
+- That tracks are numbered in order, and stay in that order when short ones are left out.
 - That nothing panics. test/scale.stet runs large, crowded and tied input, and many closings.
-  test/dividing.stet does the same for divisions.
+  test/dividing.stet does the same for divisions, and test/short_tracks.stet times leaving short
+  tracks out of a million detections.
 
 test/importer.sh runs the examples above in a new program, and proves claims there that rest on
 the package's.

@@ -39,6 +39,12 @@ pub fn tracks_of(frames: [List<F64>]) -> Map<Size, List<tracklink.DetectionId>> 
   link(frames, Voices {}, Settings { max_missed: 1 }).0.tracks
 }
 
+test "the first example has one track of four" {
+  frames: List<List<F64>> = [[60.0, 67.0], [68.0, 61.0, 90.0], [62.0], [69.0, 62.0]]
+  (reading, _) = link(frames, Voices {}, Settings { delay: 3, max_missed: 1 })
+  expect lengths_of_long_tracks(reading) == ["track 0: 4"]
+}
+
 test "add_anyway gets past a NaN" {
   var tracker = tracklink.Tracker<Voices>.new(Voices {}, Settings { max_missed: 1 })
   var frames: List<List<F64>> = [[60.0, 0.0 / 0.0], [61.0], [62.0], [63.0]]
@@ -65,6 +71,18 @@ pub fn families_of(frames: [List<F64>]) -> Reading {
   }
 
   link(frames, Cells {}, Settings { max_missed: 1 }).0
+}
+
+pub fn long_families_of(frames: [List<F64>]) -> Reading {
+  claim if succeeds {
+    every mother, pair in result.daughters {
+      result.tracks[mother].size >= 4
+        and result.tracks[pair[0]].size >= 4
+        and result.tracks[pair[1]].size >= 4
+    }
+  }
+
+  families_of(frames).without_short_tracks(4)
 }
 END
 stet prove --thorough
