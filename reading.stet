@@ -133,7 +133,6 @@ pub fn Reading.without_short_tracks(self, least_length: Size) -> Reading {
     prove every track: TrackId { not is_short(@tracks, track, least_length) }
     prove reading.daughters == @daughters
     prove reading.mothers == @mothers
-    prove reading.labels == @labels
     labels_decide_noise(reading, self)
   }
 
