@@ -6,7 +6,7 @@
   any other, and the new reading leaves out the whole division. So a track that stays keeps its
   number and its detections, but may lose its mother or its daughters there. The first reading still
   has them, under the same numbers. The other choice is to keep short relatives, but on a film of
-  100 cells like the demo's, 39 of the 43 tracks with under five detections are mothers or daughters.
+  100 cells like the demo's, 39 of the 43 tracks under five detections are mothers or daughters.
 
 ## Rules that must always hold
 1. Each of my detections belongs to exactly one track or to noise.
@@ -26,8 +26,8 @@
 11. A settled division is never withdrawn, and a track whose beginning is settled never gains, loses
     or changes its mother.
 12. Leaving out short tracks never leaves out or changes a track that's long enough.
-13. The reading without short tracks has the same detections as the old one, each listed once, and no
-    link that the old one lacks.
+13. The reading without short tracks has the same detections as the old one, each listed once, and
+    no link that the old one lacks.
 
 Rules 3, 5 and 11 are about what a tracker or `link` gives me. Leaving out short tracks changes none
 of that. It makes a separate reading, which may lack links and divisions that were settled.
