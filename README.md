@@ -261,8 +261,10 @@ be unable to rest on these.
 - Once you've closed a detection, none that you add later comes straight after it in a track of
   `reading()`, which is `settled` and `tentative()` joined together. Nor does one begin a daughter
   of a track that ends there.
-- Closing changes no reading. It fails just when the tracker doesn't have the detection. If it
-  fails, or the detection was closed already, it leaves the tracker as it was.
+- Closing changes no reading. That's proved of tracks, noise and settled divisions, and only tested
+  of tentative divisions.
+- Closing fails if the tracker doesn't have the detection, and never otherwise. If it fails, or the
+  detection was closed already, it leaves the tracker as it was.
 - When a frame is added, none of its detections is left as noise if it's cheaper as a track of its
   own.
 
@@ -272,25 +274,27 @@ These hold of `without_short_tracks`, for any reading and any least length.
 - The new reading has the same frames and the same detections, each listed once, where its label
   says. It has no link and no division that the old one lacks.
 - Its noise is listed by frame and then in the frame's order, as every reading's is.
-- A division stays just if none of its tracks is left out. So a track still has at most one mother,
-  and no daughters or exactly two, who are both in the new reading.
+- A division is left out if the mother or either daughter is, and otherwise it stays. So a long
+  track may lose its mother or its daughters. It still has at most one mother, and no daughters or
+  exactly two, who are both in the new reading.
 - A least length of 0 or 1 gives an equal reading.
 
-Two steps on the way to the cheapest reading are proved as well.
+It isn't proved that you get the cheapest reading, but two steps on the way are. A history is one
+way that a track might have gone.
 - A new frame extends each history that doesn't stop at a closed detection by every link that your
-  costs allow, unless the trees record that histories were dropped. It grows no link that
+  costs allow, unless the tracker records that histories were dropped. It grows no link that
   `continue_cost` rules out, and gives each start and link the state that `first_state` or
   `next_state` returns.
-- A history that's reckoned to save something is only passed over if its track takes another or
-  divides, if one of its detections is in a track, or if it's that of a daughter who isn't born.
+- A history that the tracker finds cheaper than noise is only passed over if its track takes another
+  or divides, if one of its detections is in a track, or if it's that of a daughter who isn't born.
   That's so even if the search is cut short.
 
 Nothing is proved about the search itself. That its histories share no detection is checked on every
 call, by a proved step (choice.stet) that can't take one that clashes. Only a bug in the search
 could propose one, and the call would then panic. The rule about mothers and daughters is checked on
 every call too, in part: a reading panics unless each division joins the last detection of one track
-to the first ones of two others, and no other division has those ends. The proofs about savings take
-the arithmetic in total.stet as given.
+to the first ones of two others, and no other division has those ends. The proofs about what's
+cheaper take the arithmetic in total.stet as given.
 
 **Only tested:**
 - That a reading marked `:cheapest` is exactly the cheapest of those that agree with what was
