@@ -76,3 +76,53 @@ at the end of the sixth, and add that by the loop of README.md's `add_anyway`.
 "Closing changes no reading" was only proved of the labels and of `settled`. In a scratch copy where
 closing throws away every tentative division, `stet prove tracklink.stet` still passes. The program
 keeps them, and tests/model.tests checks that. The other sentences match their claims.
+
+## 2027-01-09, at 94938cd
+A second look at the same code. I found no new kind of bug, but a much smaller case of bug 1 above,
+and three things for the owner. Both bugs above are still open. Settings are the defaults unless
+they're given.
+
+### Bugs
+**1. Two voices in unison are enough to lose one, if the delay is long.** Take README.md's first
+costs with a start cost of 50, a `delay` of 15, and `[60, 60]` for 60 frames.
+
+- The right answer is two tracks of 60, which costs 100. Each repays its start within the delay, as
+  README.md asks, and `max_branches` is 100 times the heap, where README.md says that twice is enough.
+- It gives **one track, and the other 60 detections as noise**, which costs 290, with
+  `:histories_dropped`. A start of 70 with a delay of 20 does the same. `[60, 61]` comes back whole,
+  and so does the unison with a start of 30 and a delay of 10.
+
+### For the owner to decide
+- **A very large cost for "never" wrecks even a lone point.** `end_cost` and `noise_cost` can't be
+  none, and the error for infinity gives 1e100 as the limit, so a user may well try that. Take
+  README.md's first costs and `[60]` for 100 frames, which should be one track that costs 6. With an
+  end cost of 1e100, or of 3.4e38, it gives 2 tracks and 64 noise detections, which cost 334. With a
+  noise cost of 1e100, it gives 97 tracks. An end cost of 1e34 is still right. The certainty is
+  `:costs_rounded`, and the error is within README.md's 1e-28 of the largest cost. But its advice
+  only warns that "a close choice may go the wrong way". Should it say that any choice may?
+- **A dozen neighbors that divide together lose most of their divisions.** Take README.md's costs
+  for dividing, and cells at 60, 64 and so on to 104 for four frames. Then replace each by two, 4 to
+  either side, for six frames. All 12 divisions cost 108. It finds 4, which costs 132, with
+  `:search_cut_short`. Ten times the effort finds 9, and a hundred times finds all in 26 s. Yet a
+  `delay` of 1 finds all at once, as `:cheapest`, which README.md wouldn't lead anyone to try. It
+  happens without shared places too: 3.5 apart, and 3 to either side, it finds 9 of 12.
+- **Nothing warns of the memory that divisions take.** With the same costs, and a `reach` of 5.5 to
+  either side, a row of 10,000 cells that stand still 3 apart took 7.3 GB within six frames, and 30 s
+  for one of them. A row of 1,000 took 820 MB, against 135 MB with costs that don't divide. The
+  tracks were right.
+
+### What else I tried, and found nothing wrong with
+- One setting at a time on both demos' films: `delay` up to 15, `max_missed` up to 100,
+  `max_branches` from 1 and `search_effort` from 0. Raising one never made the marks much worse. But
+  200 crowded cells didn't finish 40 frames in a minute with a delay of 10.
+- About 5,000 drawn films of a few cells, against the same with no limits. The defaults were at most
+  6.5 dearer. Twelve didn't finish in 8 s with no limits, but the four smallest did within 16 s.
+- About 800 rows built from a known answer. The worst were divisions that were lost as above.
+- Streams of up to 400,000 frames, and a melody with a `max_missed` of 100,000. Closing, and reading
+  `settled` and `tentative()` after each of 200,000 frames, didn't slow down as it went.
+- In a program that imports the package: text as detections, states that own lists, costs that hold
+  a map, comparing readings, and copying a tracker halfway through a film.
+- 2,300 films with costs that answer at random on every call, with divisions, NaNs, low limits and
+  `add_anyway`. Every frame was taken, and nothing panicked.
+- README.md's cure for bad detections, a `noise_cost` of NaN. With 100,000 bubbles, 10,000 bad ones
+  take 4 s and 50,000 take 22 s, against 0.3 s with none.
