@@ -211,9 +211,17 @@ test "a bad end cost for a newborn names her mother, so she isn't left out" {
   expect add_anyway(edit tracker, edit frame) == :cheapest and frame.size == 2
 }
 
+const readme_costs = Dividing { is_five_within: false }
+
+fn reading_of(frames: [List<F64>]) -> Reading { tracker_after(frames, readme_costs).reading() }
+
 fn long_tracks_of(frames: [List<F64>], least_length: Size) -> List<Text> {
-  reading = tracker_after(frames, Dividing { is_five_within: false }).reading()
-  described(reading.without_short_tracks(least_length), frames)
+  described(reading_of(frames).without_short_tracks(least_length), frames)
+}
+
+fn expect_only_noise(reading: Reading, count: Size) {
+  expect reading.tracks.is_empty() and reading.noise.size == count
+  expect reading.mothers.is_empty() and reading.daughters.is_empty()
 }
 
 test "a family of long tracks stays when a short track is left out" {
@@ -227,38 +235,68 @@ test "a family of long tracks stays when a short track is left out" {
   ]
   expect long_tracks_of(frames, 0) == ["0: [40, 40, 40]"] + family
   expect long_tracks_of(frames, 4) == family
-
-  reading = tracker_after(frames, Dividing { is_five_within: false }).reading()
-  expect reading.without_short_tracks(4).noise == [id(0, 0), id(1, 0), id(2, 0)]
+  expect reading_of(frames).without_short_tracks(4).noise == [id(0, 0), id(1, 0), id(2, 0)]
 }
 
-test "a short daughter is left out with her division, and her mother and sister stay" {
+test "a short daughter stays with her mother and sister, and goes when they do" {
   frames: List<List<F64>> = [[60.0], [60.0], [60.0], [58.0, 63.0], [57.0, 64.0], [57.0]]
-  expect long_tracks_of(frames, 2)
+  reading = reading_of(frames)
+  expect described(reading, frames)
     == ["0: [60, 60, 60] into [1, 2]", "1: [58, 57, 57] from 0", "2: [63, 64] from 0"]
-  expect long_tracks_of(frames, 3) == ["0: [60, 60, 60]", "1: [58, 57, 57]"]
+  expect reading.without_short_tracks(each(2, 3)) == reading
+  expect_only_noise(reading.without_short_tracks(4), 8)
 }
 
-test "a short mother is left out with her division, and her daughters stay" {
+test "a short mother stays with her daughters" {
   frames: List<List<F64>> = parting + [[57.0, 64.0].list()]
-  expect long_tracks_of(frames, 2)[0] == "0: [60, 60] into [1, 2]"
-  expect long_tracks_of(frames, 3) == ["1: [58, 57, 57]", "2: [63, 64, 64]"]
+  expect long_tracks_of(frames, each(2, 3))
+    == ["0: [60, 60] into [1, 2]", "1: [58, 57, 57] from 0", "2: [63, 64, 64] from 0"]
 }
 
-test "a tentative division stays with its daughters, if all of their mother is settled" {
-  costs = Dividing { is_five_within: false }
-  tentative = tracker_after(parting, costs, Settings { ..readme_settings, delay: 2 }).tentative()
-  expect described(tentative, parting) == ["1: [58, 57] from 0", "2: [63, 64] from 0"]
-  expect tentative.without_short_tracks(each(0, 1, 2)) == tentative
-
-  long = tentative.without_short_tracks(3)
-  expect long.mothers.is_empty() and long.daughters.is_empty()
+test "a long track keeps her mother, her sister and her sister's daughters" {
+  reading = reading_of([[60.0], [56.0, 64.0], [54.0, 59.0, 64.0], [54.0, 59.0, 64.0]])
+  expect reading.tracks.map((_, ids) => ids.size) == [1, 1, 3, 2, 2]
+  expect reading.without_short_tracks(3) == reading
+  expect_only_noise(reading.without_short_tracks(4), 9)
 }
 
-test "a tentative division is left out if too little of its mother is tentative" {
-  tentative = tracker_after(parting, Dividing { is_five_within: false }).tentative()
-  expect described(tentative, parting)[0] == "0: [60] into [1, 2]"
+test "a family stays for its longest track, and its lengths aren't added together" {
+  frames: List<List<F64>> = List.filled(3, [60.0, 90.0].list())
+    + List.filled(3, [60.0].list())
+    + List.filled(3, [56.0, 64.0].list())
+    + List.filled(5, [56.0].list())
+  reading = reading_of(frames)
+  expect reading.tracks.map((_, ids) => ids.size) == [6, 3, 8, 3]
 
-  long = tentative.without_short_tracks(2)
-  expect described(long, parting) == ["1: [58, 57]", "2: [63, 64]"] and long.daughters.is_empty()
+  least_length = each(4, 8)
+  long = reading.without_short_tracks(least_length)
+  expect long.tracks.keys() == [0, 2, 3] and long.daughters[0] == [2, 3]
+  expect long.noise == [id(0, 1), id(1, 1), id(2, 1)]
+  expect long.without_short_tracks(least_length) == long
+  expect_only_noise(reading.without_short_tracks(9), 20)
+}
+
+const late_parting: List<List<F64>> =
+  List.filled(6, [60.0].list()) + List.filled(3, [56.0, 64.0].list())
+
+test "a tentative division stays, however little of its mother is tentative" {
+  tentative = tracker_after(late_parting[..8], readme_costs).tentative()
+  expect described(tentative, late_parting)
+    == ["0: [60] into [1, 2]", "1: [56, 56] from 0", "2: [64, 64] from 0"]
+  expect tentative.without_short_tracks(2) == tentative
+  expect_only_noise(tentative.without_short_tracks(3), 5)
+}
+
+test "a mother who's only in the settled reading doesn't count as long" {
+  tentative = tracker_after(late_parting, readme_costs).tentative()
+  expect described(tentative, late_parting) == ["1: [56, 56, 56] from 0", "2: [64, 64, 64] from 0"]
+  expect tentative.without_short_tracks(each(0..=3)) == tentative
+  expect_only_noise(tentative.without_short_tracks(4), 6)
+}
+
+test "a mother who's only in the settled reading joins her daughters into one family" {
+  frames: List<List<F64>> = (copy late_parting[..8]) + [[56.0].list()]
+  tentative = tracker_after(frames, readme_costs).tentative()
+  expect described(tentative, frames) == ["1: [56, 56, 56] from 0", "2: [64, 64] from 0"]
+  expect tentative.without_short_tracks(3) == tentative
 }
