@@ -108,6 +108,12 @@ pub fn Reading.without_short_tracks(self, least_length: Size) -> Reading {
     }
   }
 
+  // A track that stays never gains, loses or changes its mother or its daughters.
+  claim every track, _ in result.tracks {
+    result.mothers.get(track) == @mothers.get(track)
+      and result.daughters.get(track) == @daughters.get(track)
+  }
+
   // It has no link and no division that this one lacks.
   claim every track, ids in result.tracks { @tracks.get(track) == ids }
   claim every mother, pair in result.daughters { @daughters.get(mother) == pair }

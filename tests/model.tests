@@ -582,12 +582,25 @@ test "with any limits, a reading is no dearer than the last with the new frame a
   }
 }
 
+// All the tracks that are joined to this one by divisions, however distantly.
+fn family_of(reading: Reading, track: Size) -> Set<Size> {
+  var family = Set.of([track])
+  for _ in 0..reading.daughters.size {
+    for mother, pair in reading.daughters {
+      three = [mother, pair[0], pair[1]]
+      if three.any(each => family.has(each)) { family.extend(three) }
+    }
+  }
+
+  family
+}
+
 // Works a detection at a time, and counts a track's length from the labels.
 fn expect_short_tracks_left_out(first: Reading, least_length: Size) {
   all_labels = first.labels.flat_map(labels => labels)
-  short = Set.of(
-    first.tracks.keys().filter(track => all_labels.count(label => label == track) < least_length)
-  )
+  short = Set.of(first.tracks.keys().filter(track => {
+    family_of(first, track).all(each => all_labels.count(label => label == each) < least_length)
+  }))
 
   long = first.without_short_tracks(least_length)
   expect long.first_frame == first.first_frame and long.max_missed == first.max_missed
