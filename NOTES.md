@@ -1,12 +1,7 @@
 # Notes
 
 ## Open questions about the spec
-- What becomes of a division when the mother or a daughter is too short? The ticket on short tracks
-  doesn't say, and rule 10 forbids a mother with one daughter. For now the short track is noise like
-  any other, and the new reading leaves out the whole division. So a track that stays keeps its
-  number and its detections, but may lose its mother or its daughters there. The first reading still
-  has them, under the same numbers. The other choice is to keep short relatives, but on a film of
-  100 cells like the demo's, 39 of the 43 tracks under five detections are mothers or daughters.
+None.
 
 ## Rules that must always hold
 1. Each of my detections belongs to exactly one track or to noise.
@@ -28,6 +23,8 @@
 12. Leaving out short tracks never leaves out or changes a track that's long enough.
 13. The reading without short tracks has the same detections as the old one, each listed once, and
     no link that the old one lacks.
+14. When short tracks are left out, a track that stays never gains, loses or changes its mother or
+    its daughters.
 
 Rules 3, 5 and 11 are about what a tracker or `link` gives me. Leaving out short tracks changes none
 of that. It makes a separate reading, which may lack links and divisions that were settled.
@@ -49,8 +46,6 @@ of that. It makes a separate reading, which may lack links and divisions that we
   frames, even if that's longer than the delay.
 - Tracks are numbered from 0, in the order of their first detections, and so are daughters. Leaving
   out short tracks keeps the numbers and their order, so there may then be gaps.
-- A mother who has no detections in a tentative reading isn't one of its tracks, so she's never left
-  out as short, and her division stays if both daughters do. One who has a few there is short.
 - A track may have just one detection, if that's cheaper than noise, if it's a mother or a daughter,
   or if the links or the division that it was started for were given up after its start was settled.
 - Costs are compared as the floats that they are, so 0.1 and 0.2 together cost a little more than

@@ -138,8 +138,9 @@ takes about 100 ms. In both films, some families come to crowd together so much 
 
 ## Leaving out short tracks
 `reading.without_short_tracks(least_length)` gives a new reading, in which each track with fewer
-detections than that is noise. The first reading and its tracker don't change, and your costs aren't
-asked anything. A million detections take from about 10 to 150 ms.
+detections than that is noise, unless it has a relative that's long enough. The first reading and
+its tracker don't change, and your costs aren't asked anything. A million detections take from about 10
+to 300 ms.
 
 ```stet
 pub fn lengths_of_long_tracks(reading: tracklink.Reading) -> List<Text> {
@@ -153,9 +154,11 @@ For the first example, that's just `track 0: 4`, and 67, 68 and 69 join the nois
 - The tracks that stay keep their numbers, so there may be gaps.
 - Missed frames don't count, and nor do detections outside that reading. So a track may be short in
   `settled` or in `tentative()`, and long enough in `reading()`.
-- **If a mother or either daughter is short, their division is left out too,** since a track has no
-  daughters or exactly two. The others stay if they're long enough, and you can still look up their
-  family in the first reading. A mother who's only in `settled` isn't short in `tentative()`.
+- **A family stays whole if any of its tracks is long enough, and otherwise goes whole,** divisions
+  included. A family is all the tracks that the reading's divisions join, however distantly, and
+  their lengths aren't added together.
+- In `tentative()`, a mother who's only in `settled` joins her daughters into one family, but doesn't
+  count as long.
 
 ## Going on after a refusal
 A frame that's refused with `BadNumber` changes nothing, and no track is ended unless you ask. The
@@ -269,14 +272,13 @@ be unable to rest on these.
   own.
 
 These hold of `without_short_tracks`, for any reading and any least length.
-- A track that's long enough keeps its number and exactly its detections. A short one is gone, and
-  its detections are noise.
+- A track that's long enough keeps its number and exactly its detections, and so does every track of
+  its family. Any other is gone, and its detections are noise.
 - The new reading has the same frames and the same detections, each listed once, where its label
   says. It has no link and no division that the old one lacks.
 - Its noise is listed by frame and then in the frame's order, as every reading's is.
-- A division is left out if the mother or either daughter is, and otherwise it stays. So a long
-  track may lose its mother or its daughters. It still has at most one mother, and no daughters or
-  exactly two, who are both in the new reading.
+- A track that stays never gains, loses or changes its mother or its daughters. A division stays just
+  if its family does.
 - A least length of 0 or 1 gives an equal reading.
 
 It isn't proved that you get the cheapest reading, but two steps on the way are. A history is one

@@ -52,6 +52,13 @@ pub type Reading {
     if @label(id) is some(track) { @tracks.has(track) and @tracks[track].has(id) }
   }
 
+  // Each label is a track's.
+  claim every frame in @labels {
+    every label in frame {
+      if label is some(track) { @tracks.has(track) }
+    }
+  }
+
   // No track takes two detections from one frame, or bridges too many missed frames.
   claim every _, ids in @tracks { is_track(ids, @max_missed) }
 
@@ -91,17 +98,23 @@ internal fn Reading.new(first_frame: Size, max_missed: Size) -> Reading {
 // The first frame after those that this reading covers.
 pub fn Reading.end_frame(self) -> Int { @first_frame + @labels.size }
 
-// A new reading, in which each track with fewer detections than this is noise. The others keep
-// their numbers. A division is left out if the mother or either daughter is.
+// A new reading, in which each family whose tracks all have fewer detections than this is noise. A
+// family is all the tracks that this reading's divisions join, or one that has no relatives. The
+// others stay whole, and keep their numbers.
 pub fn Reading.without_short_tracks(self, least_length: Size) -> Reading {
   // It has the same frames, and the same detections, each listed once.
   claim result.first_frame == @first_frame and result.max_missed == @max_missed
   claim result.labels.size == @labels.size
   claim every id: DetectionId { result.times_listed(id) == @times_listed(id) }
 
-  // A track that's long enough is never left out or changed, and a short one becomes noise.
+  // A track that's long enough is never left out or changed.
   claim every track, ids in @tracks {
-    if ids.size >= least_length {
+    if ids.size >= least_length { result.tracks.get(track) == ids }
+  }
+
+  // Nor is the rest of its family, and any other track becomes noise.
+  claim every track, ids in @tracks {
+    if @is_in_long_family(track, least_length) {
       result.tracks.get(track) == ids
     } else {
       not result.tracks.has(track) and every id in ids { result.noise.has(id) }
@@ -119,24 +132,22 @@ pub fn Reading.without_short_tracks(self, least_length: Size) -> Reading {
   claim every mother, pair in result.daughters { @daughters.get(mother) == pair }
   claim every daughter, mother in result.mothers { @mothers.get(daughter) == mother }
 
-  // A division stays just if none of its tracks is left out.
-  claim every mother, pair in @daughters {
-    result.daughters.has(mother)
-      == (result.tracks.has(pair[0])
-        and result.tracks.has(pair[1])
-        and result.tracks.has(mother) == @tracks.has(mother))
+  // A division stays just if its family does.
+  claim every mother, _ in @daughters {
+    result.daughters.has(mother) == @is_in_long_family(mother, least_length)
   }
 
   claim if least_length <= 1 { result == self }
 
+  kept = @members_of_long_families(least_length)
   var reading = copy self
-  reading.drop_divisions_of_short_tracks(least_length)
-  reading.drop_short_tracks(least_length)
+  reading.keep_divisions_of(kept)
+  reading.keep_tracks(kept)
   proof noise_is_in_labels(reading)
 
   // No track is empty, so with 0 or 1 none is short, and the same labels give the same noise.
   prove if least_length <= 1 { reading == self } by {
-    prove every track: TrackId { not is_short(@tracks, track, least_length) }
+    prove every track, _ in @tracks { kept.has(track) }
     prove reading.daughters == @daughters
     prove reading.mothers == @mothers
     labels_decide_noise(reading, self)
@@ -145,14 +156,55 @@ pub fn Reading.without_short_tracks(self, least_length: Size) -> Reading {
   reading
 }
 
-fn Reading.drop_divisions_of_short_tracks(edit self, least_length: Size) {
-  claim @has_tracks_of(old self)
-  claim every mother, pair in @daughters { (old @daughters).get(mother) == pair }
-  claim every mother, pair in old @daughters {
-    @daughters.has(mother) == not has_short(@tracks, mother, pair, least_length)
+// A mother from before a reading's frames isn't one of its tracks, so she's never long herself, but
+// she's a member of her daughters' family.
+fn Reading.members_of_long_families(self, least_length: Size) -> Set<TrackId> {
+  claim every track: TrackId { result.has(track) == @is_in_long_family(track, least_length) }
+  claim every track, ids in @tracks {
+    if ids.size >= least_length { result.has(track) }
   }
 
-  @daughters.retain((mother, pair) => not has_short(@tracks, mother, pair, least_length))
+  claim @has_whole_families_in(result)
+
+  var members = Set<TrackId>()
+  var reached = @tracks.keys().filter(track => @tracks[track].size >= least_length)
+  proof daughters_share_founder(self)
+  while reached.pop() is some(track) {
+    // Only relatives of long tracks are reached, and each long track and each member's nearest
+    // relatives are.
+    invariant every each: TrackId {
+      if members.has(each) or reached.has(each) { @is_in_long_family(each, least_length) }
+    }
+
+    invariant every long, ids in @tracks {
+      if ids.size >= least_length { members.has(long) or reached.has(long) }
+    }
+
+    invariant every daughter, mother in @mothers {
+      (not members.has(daughter) or members.has(mother) or reached.has(mother))
+        and (not members.has(mother) or members.has(daughter) or reached.has(daughter))
+    }
+
+    if not members.add(track) { continue }
+    if @mothers.get(track) is some(mother) { reached.push(mother) }
+    if @daughters.get(track) is some(pair) { reached.extend(pair) }
+  }
+
+  prove every track: TrackId { members.has(track) == members.has(@founder(track)) } by {
+    founder_goes_with_family(self, members, track)
+  }
+
+  members
+}
+
+fn Reading.keep_divisions_of(edit self, kept: Set<TrackId>) {
+  claim @has_tracks_of(old self)
+  claim every mother, pair in @daughters { (old @daughters).get(mother) == pair }
+  claim every mother, _ in old @daughters { @daughters.has(mother) == kept.has(mother) }
+  claim every daughter, mother in @mothers { (old @mothers).get(daughter) == mother }
+  claim every daughter, mother in old @mothers { @mothers.has(daughter) == kept.has(mother) }
+
+  @daughters.retain((mother, _) => kept.has(mother))
   @mothers.retain((_, mother) => @daughters.has(mother))
 
   // Each division that stays is still given both ways.
@@ -163,9 +215,10 @@ fn Reading.drop_divisions_of_short_tracks(edit self, least_length: Size) {
   prove every mother, pair in @daughters { (old @daughters).get(mother) == pair }
 }
 
-fn Reading.drop_short_tracks(edit self, least_length: Size) {
+// The other tracks become noise.
+fn Reading.keep_tracks(edit self, kept: Set<TrackId>) {
   proved require every mother, pair in @daughters {
-    not has_short(@tracks, mother, pair, least_length)
+    kept.has(mother) and kept.has(pair[0]) and kept.has(pair[1])
   }
 
   claim @first_frame == old @first_frame and @max_missed == old @max_missed
@@ -173,41 +226,21 @@ fn Reading.drop_short_tracks(edit self, least_length: Size) {
   claim @labels.size == old @labels.size
     and every id: DetectionId { @has(id) == (old self).has(id) }
   claim every track: TrackId {
-    @tracks.get(track)
-      == if is_short(old @tracks, track, least_length) { none } else { (old @tracks).get(track) }
+    @tracks.get(track) == if kept.has(track) { (old @tracks).get(track) } else { none }
   }
 
   claim every id: DetectionId {
-    @label(id)
-      == if (old self).label(id) is some(track) and not is_short(old @tracks, track, least_length) {
-        track
-      } else {
-        none
-      }
+    @label(id) == if (old self).label(id) is some(track) and kept.has(track) { track } else { none }
   }
 
+  claim if every track, _ in old @tracks { kept.has(track) } { @labels == old @labels }
+
   @labels = @labels.map(frame => frame.map(label => {
-    if label is some(track) and is_short(@tracks, track, least_length) { none } else { label }
+    if label is some(track) and kept.has(track) { label } else { none }
   }))
 
   @noise = noise_in(@first_frame, @labels)
-  @tracks.retain((_, ids) => ids.size >= least_length)
-}
-
-// A mother from before a reading's frames isn't one of its tracks, so she isn't short.
-fn is_short(tracks: Map<TrackId, List<DetectionId>>, track: TrackId, least_length: Size) -> Bool {
-  tracks.get(track) is some(ids) and ids.size < least_length
-}
-
-fn has_short(
-  tracks: Map<TrackId, List<DetectionId>>,
-  mother: TrackId,
-  pair: [TrackId; 2],
-  least_length: Size,
-) -> Bool {
-  is_short(tracks, mother, least_length)
-    or is_short(tracks, pair[0], least_length)
-    or is_short(tracks, pair[1], least_length)
+  @tracks.retain((track, _) => kept.has(track))
 }
 
 // The detections that have no track, by frame and then in the frame's order.
@@ -352,6 +385,30 @@ pub spec fn Reading.extends(self, earlier: Reading) -> Bool {
         and @mothers.get(track) == earlier.mothers.get(track)
     })
     and every mother, pair in earlier.daughters { @daughters.get(mother) == pair }
+}
+
+// Whether a track or any of its relatives has at least this many detections.
+pub spec fn Reading.is_in_long_family(self, track: TrackId, least_length: Int) -> Bool {
+  any long, ids in @tracks {
+    ids.size >= least_length and @founder(long) == @founder(track)
+  }
+}
+
+// A track's earliest ancestor, or itself if it has no mother. Relatives are those who have the same
+// one. A mother always begins before her daughters, which is why this ends.
+pub spec fn Reading.founder(self, track: TrackId) -> TrackId {
+  decreases @beginning(track)
+
+  if @mothers.get(track) is some(mother) and @beginning(mother) < @beginning(track) {
+    @founder(mother)
+  } else {
+    track
+  }
+}
+
+// One more than the frame of a track's first detection, or 0 if it has none in this reading.
+pub spec fn Reading.beginning(self, track: TrackId) -> Int {
+  if first_seen(@tracks, track) is some(frame) { frame + 1 } else { 0 }
 }
 
 // The frame of a track's first detection.

@@ -42,6 +42,28 @@ pub proof fn later_reading_continues(earlier: Reading, later: Reading) {
   claim later.continues(earlier)
 }
 
+// Whether a set has each mother just if it has her daughters.
+spec fn Reading.has_whole_families_in(self, members: Set<TrackId>) -> Bool {
+  every daughter, mother in @mothers { members.has(daughter) == members.has(mother) }
+}
+
+proof fn daughters_share_founder(reading: Reading) {
+  claim every daughter, mother in reading.mothers {
+    reading.founder(daughter) == reading.founder(mother)
+  }
+}
+
+proof fn founder_goes_with_family(reading: Reading, members: Set<TrackId>, track: TrackId) {
+  require reading.has_whole_families_in(members)
+  claim members.has(track) == members.has(reading.founder(track))
+  decreases reading.beginning(track)
+
+  if reading.mothers.get(track) is some(mother)
+      and reading.beginning(mother) < reading.beginning(track) {
+    founder_goes_with_family(reading, members, mother)
+  }
+}
+
 // A detection with no track is in none, so the one place where it's listed is the noise.
 proof fn noise_is_in_labels(reading: Reading) {
   claim every id: DetectionId {

@@ -73,16 +73,17 @@ pub fn families_of(frames: [List<F64>]) -> Reading {
   link(frames, Cells {}, Settings { max_missed: 1 }).0
 }
 
-pub fn long_families_of(frames: [List<F64>]) -> Reading {
+pub fn long_families_of(frames: [List<F64>]) -> (Reading, Reading) {
   claim if succeeds {
-    every mother, pair in result.daughters {
-      result.tracks[mother].size >= 4
-        and result.tracks[pair[0]].size >= 4
-        and result.tracks[pair[1]].size >= 4
+    every mother, pair in result.0.daughters {
+      if result.0.tracks[mother].size >= 4 {
+        result.1.daughters.get(mother) == pair and result.1.tracks.has(pair[1])
+      }
     }
   }
 
-  families_of(frames).without_short_tracks(4)
+  all = families_of(frames)
+  (all, all.without_short_tracks(4))
 }
 END
 stet prove --thorough

@@ -64,4 +64,8 @@ fn main() {
   families =
     List.filled_by(668, at => row(1000, if at % 2 == 0 { [0.0].list() } else { [1.0, 2.0].list() }))
   check("334,000 families of three", families, 1, 334_000)
+
+  // The second daughter divides again in each frame.
+  lineage = List.filled_by(500_000, at => row(1, [F64(2 * at + 1), F64(2 * at + 2)]))
+  check("one family of a million", [row(1, [0.0])] + lineage, 1, 500_000)
 }
