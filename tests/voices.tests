@@ -4,7 +4,7 @@ import tracklink { Costs, DetectionId, NumberSource, Settings }
 
 // `continue_cost` is NaN for a pitch of NaN, as it is in README.md. If there's a faulty member,
 // that's NaN too: `noise_cost` for a pitch of NaN, or `miss_cost` or `reach` after a pitch of 90.
-pub data Voices { faulty: NumberSource? = none }
+pub data Voices { faulty: NumberSource? = none, start: F64 = 6.0 }
 
 pub const nan = 0.0 / 0.0
 pub const readme_settings = Settings { delay: 3, max_missed: 1 }
@@ -12,7 +12,7 @@ pub const readme_settings = Settings { delay: 3, max_missed: 1 }
 pub Voices is Costs {
   fn first_state(self, pitch: F64) -> F64 { pitch }
   fn next_state(self, _last: F64, pitch: F64, _missed: Size) -> F64 { pitch }
-  fn start_cost(self, _pitch: F64) -> F64? { 6.0 }
+  fn start_cost(self, _pitch: F64) -> F64? { @start }
 
   fn continue_cost(self, last: F64, pitch: F64, _missed: Size) -> F64? {
     leap = (pitch - last).abs()
