@@ -1,7 +1,10 @@
 # Notes
 
 ## Open questions about the spec
-None.
+- Should a unison be broken up when that's cheaper? Each voice of one should be unbroken if one voice
+  alone is, but with costs that remember a heading, three tracks of two detections can be cheaper
+  than two of three. Rule 5 comes first, so a frame that reaches no limit gives the cheaper reading,
+  and later frames may carry that on. Otherwise the voices stay whole.
 
 ## Rules that must always hold
 1. Each of my detections belongs to exactly one track or to noise.
@@ -57,8 +60,9 @@ of that. It makes a separate reading, which may lack links and divisions that we
   infinity.
 - When a track has more than `max_branches` links in a frame, half of the places, rounded up, go
   first to the history that was last chosen, if any was. The rest go to the histories that save
-  most, and among equal ones to the earliest. So a heap of more tied detections than half of
-  `max_branches` may be broken into short tracks.
+  most, and among equal ones to the earliest. But tracks that are alike take turns at detections that
+  are tied, and a history that takes another track's only gets a place that's left over.
+- Once histories have been dropped, a unison's voices are searched one at a time, and not together.
 - A track has another `max_branches` places for its divisions, which are given out in the same way,
   so divisions never crowd out its links. For each of those places, 100 pairs may be tried, starting
   with those of the history that was last chosen, and then of those that save most.

@@ -235,9 +235,19 @@ get tracks that keep the rules below, and the certainty is `:histories_dropped` 
 A track tries at most 100 times `max_branches` pairs of daughters in a frame. Its possible daughters
 who weren't in the last reading, and theirs, count as one more track for these limits.
 
-A heap of more tied detections than half of `max_branches`, which is 100 by default, may break into
-short tracks, with one of those two certainties. Set `max_branches` to at least twice the number of
-detections that can be in one place.
+Set `max_branches` to at least twice the number of detections that can be in one place. With costs
+that don't divide, if one voice alone comes back as one unbroken track, then so does each voice of a
+unison of up to half of `max_branches`, which is 100 by default. There are two rare exceptions. If a
+state remembers more than its last detection, a unison may have a cheaper reading than that, and
+you get it if no limit was reached. And if even one voice reaches the limit on branches, each voice
+of a unison has fewer places than it had.
+
+Other heaps may break into short tracks and noise, with one of those two certainties:
+- One of more than half of `max_branches`.
+- One whose detections are very close, but whose costs aren't exactly the same.
+- **With costs that divide, even a small heap may break.** With the costs of the example of dividing
+  and a `max_missed` of 1, ten cells in one place that divide together come back right, but twenty
+  don't.
 
 With the bubbles' costs and these defaults, a frame of 1,000 takes about 10 ms on one core, and
 one of 100,000 about 2 s, both solved exactly. A scene so crowded that every link is in doubt takes
@@ -310,6 +320,7 @@ cheaper take the arithmetic in total.stet as given.
   history's state through pruning.
 - That each division which is chosen is given by the readings, and is settled with its frame.
 - That histories are only dropped beyond `max_branches`, and that the most promising are kept.
+- That each voice of a unison goes as one would alone. tests/unison.tests draws melodies and settings.
 - That a limit never makes a reading dearer than the one before it with the new frame as noise.
 - That a frame is refused only for a bad number, and that the error names the very detections that
   were asked about.

@@ -1,12 +1,14 @@
 import ./frame { prepare }
 import ./sample_costs { Line, Motion }
 import ./tree { growth_of, plant }
+import ./twins { Twins }
 
 // Two tracks start in frame 0. Each one's history 1 takes the only detection of frame 1.
 fn rivals() -> List<Tree<Motion>> {
   List.filled_by(2, index => {
     var tree = plant(Line {}, prepare(Line {}, 0, [0.0, 2.0]), index) else panic("it can start")
-    tree.grow(growth_of(tree, Line {}, prepare(Line {}, 1, [1.0]), 0, 100, Map()))
+    var twins = Twins(1)
+    tree.grow(growth_of(edit twins, tree, Line {}, prepare(Line {}, 1, [1.0]), 0, 100, Map()))
     tree
   })
 }

@@ -20,6 +20,7 @@ import ./tree {
   Growth, History, Tree, begins, has_every_link, has_no_closed_link, history_respects_closings,
   has_short_gaps, history_is_a_track, history_is_of_nodes, is_allowed, plant, saving_alone, takes,
 }
+import ./twins { Twins }
 
 pub type Forest<State: Owned> {
   pub readonly max_missed: Size,
@@ -214,7 +215,7 @@ fn growths_of<C: Costs>(
     nursery.fits(frame.number, frame.detections.size, forest.max_missed, forest.closed)
   }
 
-  var growths = List<Growth<C.State>>()
+  var growths = List<Growth<C.State>>(), twins = Twins(frame.detections.size)
   var shared = growths_of_unchosen_daughters(forest, edit nursery, costs, frame)
   for at, tree in forest.trees {
     invariant growths.size == at
@@ -228,6 +229,7 @@ fn growths_of<C: Costs>(
       shared.swap_remove(at) else growth_within(
         edit allowance,
         edit nursery,
+        edit twins,
         at,
         tree,
         costs,
@@ -265,13 +267,14 @@ fn growths_of_unchosen_daughters<C: Costs>(
     nursery.fits(frame.number, frame.detections.size, forest.max_missed, forest.closed)
   }
 
-  var growths = Map<Size, Growth<C.State>>()
+  var growths = Map<Size, Growth<C.State>>(), twins = Twins(frame.detections.size)
   for group in unchosen_daughters(forest.forks, forest.trees) {
     var allowance = Allowance(forest.max_branches)
     for at in group {
       growths[at] = growth_within(
         edit allowance,
         edit nursery,
+        edit twins,
         at,
         forest.trees[at],
         costs,
@@ -319,8 +322,12 @@ internal fn Forest.relabel(edit self, edit labels: List<List<Label>>, effort: Si
   var problem = Problem<Total>.new(items.count(with_births: not @forks.is_empty()))
   (histories, has_doubtful_gain) = @add_histories(edit problem, edit items)
   families = add_families(edit problem, edit items, @trees, @forks, newest, @max_missed, @closed)
-  answer =
-    best_packing(problem, effort, name => families.is_fallback(name, histories, @trees, newest))
+  answer = best_packing(
+    problem,
+    effort,
+    @is_complete(),
+    name => families.is_fallback(name, histories, @trees, newest),
+  )
   var proposal = families.proposal(answer.names, @trees)
   proposal.histories.append(answer.names.filter_map(name => histories.get(name)))
   forks = proposal.forks.map(at => @forks[at])
@@ -502,7 +509,7 @@ fn Forest.add_histories(
         == before + worthwhile[..done].map(each => History { tree: at, node: each })
 
       items.list(tree, at, node, edit used)
-      problem.add(histories.size, gains[node], used)
+      problem.add(histories.size, gains[node], used, is_spare: tree.nodes[node].is_spare)
       histories.push(History { tree: at, node })
     }
   }

@@ -10,6 +10,7 @@ import ./total { Total }
 import ./tree {
   Growth, History, Link, Node, PossibleDaughter, Tree, growth_of, has_every_link, plant_daughter,
 }
+import ./twins { Twins }
 
 // How many more links and divisions may be kept in this frame, and how many more pairs tried.
 pub data Allowance { links: Size, divisions: Size, pairs: Int }
@@ -73,6 +74,7 @@ data Pairing { links: List<Link> = [], pairs: List<[Size; 2]> = [], is_trimmed: 
 pub fn growth_within<C: Costs>(
   edit allowance: Allowance,
   edit nursery: Nursery<C.State>,
+  edit twins: Twins,
   at: Size,
   tree: Tree<C.State>,
   costs: C,
@@ -99,7 +101,7 @@ pub fn growth_within<C: Costs>(
       and any node in tree.nodes { node.detection == id }
   }
 
-  var growth = growth_of(tree, costs, frame, max_missed, allowance.links, closed)
+  var growth = growth_of(edit twins, tree, costs, frame, max_missed, allowance.links, closed)
   allowance.links -= growth.link_count()
   add_forks(edit nursery, at, tree, growth.possible_daughters.take(), costs, frame, edit allowance)
   growth

@@ -7,13 +7,15 @@ const line = Line { division: 1.0 }
 // A track starts at 0, and may be seen next at 0 or 4. Its histories are then 0, 1 and 2.
 fn mother() -> Tree<Motion> {
   var tree = plant(line, prepare(line, 0, [0.0]), 0) else panic("a track can start anywhere")
-  tree.grow(growth_of(tree, line, prepare(line, 1, [0.0, 4.0]), 1, 100, Map()))
+  var twins = Twins(2)
+  tree.grow(growth_of(edit twins, tree, line, prepare(line, 1, [0.0, 4.0]), 1, 100, Map()))
   tree
 }
 
 fn nursery_of(tree: Tree<Motion>, points: [F64], take allowance: Allowance) -> Nursery<Motion> {
-  var nursery = Nursery<Motion>.new()
-  _ = growth_within(edit allowance, edit nursery, 7, tree, line, prepare(line, 2, points), 1, Map())
+  var nursery = Nursery<Motion>.new(), twins = Twins(points.size)
+  frame = prepare(line, 2, points)
+  _ = growth_within(edit allowance, edit nursery, edit twins, 7, tree, line, frame, 1, Map())
   nursery
 }
 
@@ -40,7 +42,7 @@ test "the most promising divisions are kept, and some of the chosen history's" {
   var tree = mother()
   tree.choose(0, 7)
   nursery = nursery_of(tree, [2.0, -2.0, -4.0], Allowance(3))
-  expect forks(nursery) == ["1ab", "0ab", "0ac"] and nursery.is_trimmed
+  expect forks(nursery) == ["0ab", "0ac", "1ab"] and nursery.is_trimmed
 }
 
 test "if not all pairs may be tried, the chosen history's go first, and then the most promising" {
@@ -54,8 +56,8 @@ test "if not all pairs may be tried, the chosen history's go first, and then the
 }
 
 test "links, divisions and the pairs that are tried come out of the allowance" {
-  var allowance = Allowance(10), nursery = Nursery<Motion>.new()
+  var allowance = Allowance(10), nursery = Nursery<Motion>.new(), twins = Twins(2)
   frame = prepare(line, 2, [-2.0, -4.0])
-  _ = growth_within(edit allowance, edit nursery, 7, mother(), line, frame, 1, Map())
+  _ = growth_within(edit allowance, edit nursery, edit twins, 7, mother(), line, frame, 1, Map())
   expect allowance == Allowance { links: 6, divisions: 8, pairs: 998 }
 }

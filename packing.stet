@@ -20,6 +20,8 @@ pub type Candidate<Gain: Plain> {
   pub readonly gain: Gain,
   // A hint that it's usually taken, and that most of its gain is the price of its last item.
   pub readonly is_usual: Bool,
+  // A hint that another is just as good, and that without such spares its cluster may fall apart.
+  pub readonly is_spare: Bool,
   start: Size,
   end: Size,
 }
@@ -32,12 +34,19 @@ pub fn Problem.new(item_count: Size) -> Problem<Gain> {
 }
 
 // Adds a candidate. Its gain has to be positive, and its items different from each other.
-pub fn Problem.add(edit self, name: Size, gain: Gain, items: [u32], is_usual: Bool = false) {
+pub fn Problem.add(
+  edit self,
+  name: Size,
+  gain: Gain,
+  items: [u32],
+  is_usual: Bool = false,
+  is_spare: Bool = false,
+) {
   require items.size > 0
 
   start = @items.size
   @items.extend(items)
-  @candidates.push(Candidate { name, gain, is_usual, start, end: @items.size })
+  @candidates.push(Candidate { name, gain, is_usual, is_spare, start, end: @items.size })
 }
 
 pub fn Problem.items_of(self, candidate: Candidate<Gain>) -> [u32] {
@@ -106,6 +115,7 @@ pub fn with_gains<Old: Plain, New: Plain>(
       name: each.name,
       gain: convert(each.gain),
       is_usual: each.is_usual,
+      is_spare: each.is_spare,
       start: each.start,
       end: each.end,
     }),

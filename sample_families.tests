@@ -5,6 +5,7 @@ import ./frame { prepare }
 import ./nursery { Allowance, Nursery, growth_within }
 import ./sample_costs { Line, Motion }
 import ./tree { Tree, plant }
+import ./twins { Twins }
 
 // The tree of a track that starts at position 0 in frame 0, and then those of its descendants,
 // after these further frames. No frame may be missed.
@@ -15,8 +16,10 @@ pub fn family_after(frames: [List<F64>], line: Line) -> (List<Tree<Motion>>, Lis
     frame = prepare(line, done + 1, detections)
     var nursery = Nursery<Motion>.new(), daughters = List<Tree<Motion>>()
     for at, edit tree in trees {
-      var allowance = Allowance(100)
-      tree.grow(growth_within(edit allowance, edit nursery, at, tree, line, frame, 0, Map()))
+      var allowance = Allowance(100), twins = Twins(detections.size)
+      tree.grow(
+        growth_within(edit allowance, edit nursery, edit twins, at, tree, line, frame, 0, Map())
+      )
     }
 
     forks.append(nursery.move_out(edit daughters, trees.size))

@@ -16,10 +16,12 @@ const smallest_budgeted_size = 10_000
 const share_precision = 0.001
 
 // The search of each cluster may take about as long as reading it `effort` times. If it gives up,
-// it also tries packing greedily from the candidates whose names `is_fallback` accepts.
+// it also tries packing greedily from the candidates whose names `is_fallback` accepts. A problem
+// `is_complete` if no candidates were left out of it, so that its best is the best of all.
 pub fn best_packing(
   problem: Problem<Total>,
   effort: Size,
+  is_complete: Bool,
   is_fallback: fn(Size) -> Bool,
 ) -> Answer {
   var answer = Answer {}
@@ -30,22 +32,76 @@ pub fn best_packing(
     }
 
     (cluster, is_exact) = in_whole_numbers(given)
-
-    // A budget that's too large for an Int could never be spent anyway.
-    steps_left = Int(effort).saturating_mul(max(cluster.size(), smallest_budgeted_size))
-    var search = Search { steps_left, grain: grain_of(cluster) }
-    var packing = search.pack_by_regions(cluster)
-    if search.gave_up {
-      shares = cluster.candidates.map(each => if is_fallback(each.name) { 1.0 } else { 0.0 })
-      packing.keep_better(rounded(cluster, shares))
-      answer.gave_up = true
-    }
-
+    (packing, gave_up) = best_packing_of_cluster(cluster, effort, is_complete, is_fallback)
     answer.names.extend(packing.names)
+    if gave_up { answer.gave_up = true }
     if not is_exact { answer.is_rounded = true }
   }
 
   answer
+}
+
+// It also says whether it gave up. The lanes go first and win ties, so that each voice of a unison
+// goes as one would alone. Breaking those up to share out their items may gain a little more, but
+// that's only done if it's sure to be the best of all.
+fn best_packing_of_cluster(
+  cluster: Problem<i128>,
+  effort: Size,
+  is_complete: Bool,
+  is_fallback: fn(Size) -> Bool,
+) -> (Packing, Bool) {
+  lanes = lanes_of(cluster)
+  is_unison = is_unison_of(cluster, lanes)
+  var (best, gave_up) = pack_each(lanes, effort)
+  if is_complete or not is_unison {
+    (whole, is_cut_short) = pack_within(cluster, effort)
+    if not (is_unison and is_cut_short) { best.keep_better(whole) }
+    if not is_cut_short { return (best, false) }
+    gave_up = true
+  }
+
+  shares = cluster.candidates.map(each => if is_fallback(each.name) { 1.0 } else { 0.0 })
+  best.keep_better(rounded(cluster, shares))
+  (best, gave_up)
+}
+
+// What a cluster falls into without its spares. There are none if most of it stays in one piece, as
+// a crowd with a few ties does, since that would be as much work again.
+fn lanes_of(cluster: Problem<i128>) -> List<Problem<i128>> {
+  if not cluster.candidates.any(each => each.is_spare) { return [] }
+  lanes = cluster.clusters(at => not cluster.candidates[at].is_spare)
+  if lanes.all(lane => 2 * lane.size() <= cluster.size()) { lanes } else { [] }
+}
+
+// Whether the lanes are all alike, and have all of the cluster's items between them.
+fn is_unison_of(cluster: Problem<i128>, lanes: [Problem<i128>]) -> Bool {
+  gains = lanes.map(lane => lane.candidates.map(each => each.gain))
+  gains.all(each => each == gains[0]) and lanes.sum(lane => lane.item_count) == cluster.item_count
+}
+
+// Packs clusters that share no item, and says whether it gave up on any.
+fn pack_each(clusters: [Problem<i128>], effort: Size) -> (Packing, Bool) {
+  var packing = Packing {}, gave_up = false
+  for cluster in clusters {
+    (part, is_cut_short) = pack_within(cluster, effort)
+    packing.add(part)
+    if is_cut_short { gave_up = true }
+  }
+
+  (packing, gave_up)
+}
+
+// Packs one cluster with this effort, and says whether it gave up.
+fn pack_within(cluster: Problem<i128>, effort: Size) -> (Packing, Bool) {
+  if cluster.candidates is [only] {
+    return (Packing { names: [only.name], gain: only.gain }, false)
+  }
+
+  // A budget that's too large for an Int could never be spent anyway.
+  steps_left = Int(effort).saturating_mul(max(cluster.size(), smallest_budgeted_size))
+  var search = Search { steps_left, grain: grain_of(cluster) }
+  packing = search.pack_by_regions(cluster)
+  (packing, search.gave_up)
 }
 
 // Scales the gains by a power of two, and says whether that left them exact. The top bits are kept

@@ -13,7 +13,7 @@ fn valid_gain(problem: Problem<i128>, names: [Size]) -> i128 {
 
 fn solve(problem: Problem<i128>, effort: Size) -> Answer {
   totals = with_gains(problem, gain => Total(F64(gain)).plus(Total(F64(gain - i128(F64(gain))))))
-  best_packing(totals, effort, _ => false)
+  best_packing(totals, effort, true, _ => false)
 }
 
 // The gain of the search's answer, which it has to be sure of.
@@ -47,6 +47,7 @@ test "it says when a cluster's gains are too far apart, which spoils no other cl
   answer = best_packing(
     with_gains(problem, gain => Total(if gain == whole(2.0) { 1e100 } else { F64(gain) })),
     ample_effort,
+    true,
     _ => false,
   )
   expect answer.is_rounded and answer.names.sorted() == [1, 3, 4]
@@ -57,6 +58,7 @@ test "it says when a cluster's gains are too far apart, which spoils no other cl
       gain => Total(F64(gain).ldexp(if gain > whole(2.0) { 200 } else { 0 })),
     ),
     ample_effort,
+    true,
     _ => false,
   )
   expect apart == Answer { names: [1, 3] }
@@ -77,6 +79,19 @@ test "a search that's cut short still packs, and only says that it's best when i
 test "with no effort it says that it gave up" {
   problem = problem_of(4, [(2.0, [0, 1]), (3.0, [1, 2]), (2.0, [2, 3])])
   expect solve(problem, 0) == Answer { names: [1], gave_up: true }
+}
+
+// Each voice is three items. Three pairs can cover two voices' items, and gain more than they do.
+test "a unison is only broken up for a packing that's sure to be the best of all" {
+  var problem = Problem<Total>.new(6)
+  problem.add(0, Total(10.0), [0, 1, 2])
+  problem.add(1, Total(10.0), [3, 4, 5])
+  for at in 0..3 {
+    problem.add(2 + at, Total(7.0), [u32(at), u32(3 + at)], is_spare: true)
+  }
+
+  expect best_packing(problem, ample_effort, true, _ => false).names.sorted() == [2, 3, 4]
+  expect best_packing(problem, ample_effort, false, _ => false) == Answer { names: [0, 1] }
 }
 
 test "candidates that use the same items can be told apart" {

@@ -6,6 +6,7 @@ import ./costs { BadNumber, Costs, checked }
 import ./frame { Frame, is_placed_by }
 import ./reading { Closings, DetectionId, TrackId, can_link }
 import ./total { Total }
+import ./twins { Twins }
 
 // Each node stands for the history that leads from the root to it, and takes no detection after
 // that. The root is nodes[0], and a parent comes before its children.
@@ -39,6 +40,8 @@ pub data Node<State: Owned> {
   // The cost of all the frames that have been missed since the detection.
   missed_cost: Total = Total(0.0),
   end_cost: F64,
+  // Whether the history is a spare, as twins.stet describes.
+  is_spare: Bool = false,
 }
 
 // What a frame adds to a tree. It's worked out before anything changes, since a number may be bad.
@@ -53,7 +56,7 @@ pub type Growth<State: Owned> {
 pub fn Growth.link_count(self) -> Size { @sprouts.size }
 
 // A way for a node to take the detection at this index in a new frame, and what that would save.
-pub data Link { parent: Size, index: Size, saving: Total }
+pub data Link { parent: Size, index: Size, saving: Total, is_spare: Bool = false }
 
 // The detection at this index in a new frame could be a node's daughter.
 pub data PossibleDaughter { parent: Size, index: Size }
@@ -122,6 +125,7 @@ pub fn plant_daughter<C: Costs>(
 
 // Works out the ways for each history to take a detection from the next frame, or to miss it.
 pub fn growth_of<C: Costs>(
+  edit twins: Twins,
   tree: Tree<C.State>,
   costs: C,
   frame: Frame<C.Detection>,
@@ -185,8 +189,15 @@ pub fn growth_of<C: Costs>(
     }
   }
 
+  twins.mark_spares(tree, edit links)
   is_trimmed = links.size > max_branches
-  if is_trimmed { tree.keep_most_promising(edit links, max_branches) }
+  if is_trimmed {
+    tree.keep_most_promising(edit links, max_branches)
+
+    // Ties in the search go by this order, so a lane has to have the same one as a voice alone.
+    links.sort_by_int(link => link.parent)
+  }
+
   var sprouts = List<Node<C.State>>()
   sprouts.reserve(links.size)
   for done, link in links {
@@ -260,7 +271,7 @@ fn add_links<C: Costs>(
 
 // Keeps the links whose histories save most. Up to half of the places go first to the history that
 // was last chosen, if any was, since those that look better alone may all need a detection that a
-// rival has won.
+// rival has won. Spares only get the other places if there are some left over.
 pub fn Tree.keep_most_promising(self, edit links: List<Link>, count: Size) {
   claim every link in links { has_link(old links, link.parent, link.index) }
 
@@ -268,13 +279,19 @@ pub fn Tree.keep_most_promising(self, edit links: List<Link>, count: Size) {
   links.sort_by(link => savings[link.parent].plus(link.saving).negated().sort_key())
 
   favorite = @favorite()
-  var reserved = min(links.count(link => link.parent == favorite), count.ceil_div(2))
-  var unreserved = count - reserved
-  links.retain(link => {
-    edit places = if link.parent == favorite and reserved > 0 { reserved } else { unreserved }
-    places -= 1
-    places >= 0
-  })
+  var favored = List<Link>(), others = List<Link>(), spares = List<Link>()
+  for link in links {
+    if link.parent == favorite and favored.size < count.ceil_div(2) {
+      favored.push(link)
+    } else if link.is_spare {
+      spares.push(link)
+    } else {
+      others.push(link)
+    }
+  }
+
+  links = favored + others + spares
+  links.truncate(count)
 }
 
 // The history that the last search chose, if it chose the track.
@@ -290,7 +307,8 @@ fn sprout<C: Costs>(
   missed = parent.missed_before(frame.number)
   state = costs.next_state(parent.state, frame.detections[link.index], missed)
   end_cost = checked(costs.end_cost(state), :end_cost, detection, earlier: parent.detection)
-  Node { parent: link.parent, detection, state, saving: link.saving, end_cost }
+  Link { saving, is_spare, .. } = link
+  Node { parent: link.parent, detection, state, saving, end_cost, is_spare }
 }
 
 pub fn Node.missed_before(self, frame: Size) -> Size { frame - @detection.frame - 1 }

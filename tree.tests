@@ -4,13 +4,25 @@ import ./sample_costs { Line, Motion }
 
 const max_missed = 1
 
+// How a tree grows if it's the first to have a turn, and nothing is closed.
+fn first_growth<C: Costs>(
+  tree: Tree<C.State>,
+  costs: C,
+  frame: Frame<C.Detection>,
+  most_missed: Size,
+  max_branches: Size,
+) -> Growth<C.State> {
+  var twins = Twins(frame.detections.size)
+  growth_of(edit twins, tree, costs, frame, most_missed, max_branches, Map())
+}
+
 // The tree of a track that starts at position 0 in frame 0, after these further frames.
 fn tree_after(frames: [List<F64>]) -> Tree<Motion> {
   first = prepare(Line {}, 0, [0.0])
   var tree = plant(Line {}, first, 0) else panic("a track can start anywhere")
   for at, detections in frames {
     frame = prepare(Line {}, at + 1, detections)
-    tree.grow(growth_of(tree, Line {}, frame, max_missed, 100, Map()))
+    tree.grow(first_growth(tree, Line {}, frame, max_missed, 100))
   }
 
   tree
@@ -62,7 +74,7 @@ test "a tree keeps its most promising links, and some of the chosen history's" {
   var tree = tree_after([[0.0, 4.0]])
   frame = prepare(Line {}, 2, [0.0, 1.0, 2.0, 4.5])
   tree.choose(2, 7)
-  growth = growth_of(tree, Line {}, frame, max_missed, 3, Map())
+  growth = first_growth(tree, Line {}, frame, max_missed, 3)
   expect growth.is_trimmed
   tree.grow(growth)
   expect histories(tree)[3..] == ["0a 1a 2a", "0a 1a 2b", "0a 1b 2d"]
@@ -112,14 +124,15 @@ test "the histories that are kept save the most, with costs that span up to 28 d
     tree.choose(chosen else 0, chosen.map(_ => 7))
     detections = List.filled_by(rng.between(0, 5), _ => random_prices(edit rng, huge))
     frame = prepare(Priced {}, number, detections)
-    possible = best_first(growth_of(tree, Priced {}, frame, 2, 1000, Map()).sprouts)
-    growth = growth_of(tree, Priced {}, frame, 2, max_branches, Map())
+    possible = best_first(first_growth(tree, Priced {}, frame, 2, 1000).sprouts)
+    growth = first_growth(tree, Priced {}, frame, 2, max_branches)
     expect growth.is_trimmed == (possible.size > max_branches)
 
-    // If a history was chosen, its best come first, in up to half of the places.
+    // If a history was chosen, its best come first, in up to half of the places. Spares come last.
     of_chosen = possible.filter(node => node.parent == chosen)
     favored = of_chosen.first_items(max_branches.ceil_div(2))
-    in_turn = (copy favored) + possible.filter(node => not favored.has(node))
+    rest = possible.filter(node => not favored.has(node))
+    in_turn = (copy favored) + rest.sorted_by(node => node.is_spare)
     expect best_first(growth.sprouts).map(node => node.state.saving)
       == best_first(in_turn.first_items(max_branches)).map(node => node.state.saving)
 

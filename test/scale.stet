@@ -63,6 +63,15 @@ fn check_row(name: Str, count: Size, spacing: F64, costs: Ungated) {
   }
 }
 
+// A heap that moves, and whose tracks take the whole delay to repay their starts.
+fn check_unison(name: Str, count: Size) {
+  frames = List.filled_by(8, at => List.filled(count, 3.0 * F64(at)))
+  (reading, _) = timed(name, frames, Ungated { noise: 150.0 }, Settings {})
+  if reading.tracks.size != count or not reading.noise.is_empty() {
+    fail Failed { check: "{name}: {reading.tracks.size} tracks" }
+  }
+}
+
 // Closes every detection so far after the first half of a film, which cuts each track in two there.
 fn check_closing(name: Str, film: Film) {
   cut = film.frames.size / 2
@@ -98,4 +107,5 @@ fn main() {
   check_row("noise 18 digits above the links", 20, 1.0, Ungated { noise: 1e18 })
   check_row("the same, with more links than a track may keep", 120, 1.0, Ungated { noise: 1e18 })
   check_row("every link tied", 100, 0.0, Ungated {})
+  check_unison("a unison of half of max_branches", 100)
 }
