@@ -300,3 +300,32 @@ test "a mother who's only in the settled reading joins her daughters into one fa
   expect described(tentative, frames) == ["1: [56, 56, 56] from 0", "2: [64, 64] from 0"]
   expect tentative.without_short_tracks(3) == tentative
 }
+
+// Cells in a row that stand still, and then all divide at once, to this far on either side.
+fn row_in_step(count: Size, gap: F64, side: F64, frames_before: Size) -> List<List<F64>> {
+  mothers = List.filled_by(count, at => 60.0 + gap * F64(at))
+  daughters = mothers.flat_map(place => [place - side, place + side].list()).sorted_by(each => each)
+  List.filled(frames_before, mothers) + List.filled(6, daughters)
+}
+
+// Whether each cell is one track up to her division, and each daughter is one track after it.
+fn has_every_division(reading: Reading, frames: [List<F64>]) -> Bool {
+  count = frames[0].size
+  reading.tracks.size == 3 * count
+    and reading.daughters.size == count
+    and reading.noise.is_empty()
+    and reading.tracks.all((_, ids) => {
+      ids.all(each => frames[each.frame][each.index] == frames[ids[0].frame][ids[0].index])
+    })
+    and reading.daughters.all((mother, pair) => {
+      (first, second) = (reading.tracks[pair[0]][0], reading.tracks[pair[1]][0])
+      frames[first.frame][first.index] + frames[second.frame][second.index]
+        == 2.0 * frames[0][reading.tracks[mother][0].index]
+    })
+}
+
+test "twelve neighbors that divide together keep their divisions" {
+  set_time_limit(120s)
+  frames = row_in_step(12, 4.0, 4.0, 4)
+  expect has_every_division(link(frames, readme_costs).0, frames)
+}
