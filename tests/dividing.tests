@@ -1,3 +1,4 @@
+import random
 import tracklink { Costs, Reading, Settings, Tracker, link }
 import ./going_on { add_anyway }
 import ./voices { Voices, id, nan, readme_settings }
@@ -327,5 +328,16 @@ fn has_every_division(reading: Reading, frames: [List<F64>]) -> Bool {
 test "twelve neighbors that divide together keep their divisions" {
   set_time_limit(120s)
   frames = row_in_step(12, 4.0, 4.0, 4)
+  expect has_every_division(link(frames, readme_costs).0, frames)
+}
+
+test "in any row, the defaults find the divisions that a delay of 1 does" {
+  set_time_limit(120s)
+  var rng = random.new(each(0..6))
+  (gap, side) = (F64(rng.between(7, 9)) / 2.0, F64(rng.between(6, 8)) / 2.0)
+  var frames = row_in_step(rng.between(6, 12), gap, side, rng.between(2, 6))
+  for edit frame in frames { rng.shuffle(edit frame) }
+
+  expect has_every_division(link(frames, readme_costs, Settings { delay: 1 }).0, frames)
   expect has_every_division(link(frames, readme_costs).0, frames)
 }
