@@ -39,7 +39,8 @@ of that. It makes a separate reading, which may lack links and divisions that we
   that's missing from the last frames pays for those misses or for ending, whichever is less, unless
   its last detection is closed.
 - The search is bounded by two settings, and the caller is told whenever one was reached. Raising
-  both far enough always finishes it.
+  both far enough always finishes it. Each of the smaller searches that may go with it, of a
+  unison's voices or with a shorter delay, gets the same effort for its size.
 - Rule 5 allows no tolerance. The caller is told by `:costs_rounded` whenever rounding might have
   mattered, however small the doubt.
 - A bad number refuses the frame, and never ends a track or closes a detection by itself. If a frame

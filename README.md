@@ -232,6 +232,10 @@ Finding the cheapest set is NP-hard, so the last two bound the work. If either i
 get tracks that keep the rules below, and the certainty is `:histories_dropped` or
 `:search_cut_short` in place of `:cheapest`.
 
+A search that's cut short is tried again on just the histories that a delay of 0 or 1 would have
+left, and the cheapest answer is kept. Even so, **a shorter delay may do better when the search is
+cut short,** and is much quicker.
+
 A track tries at most 100 times `max_branches` pairs of daughters in a frame. Its possible daughters
 who weren't in the last reading, and theirs, count as one more track for these limits.
 
@@ -321,6 +325,7 @@ cheaper take the arithmetic in total.stet as given.
 - That each division which is chosen is given by the readings, and is settled with its frame.
 - That histories are only dropped beyond `max_branches`, and that the most promising are kept.
 - That each voice of a unison goes as one would alone. tests/unison.tests draws melodies and settings.
+- That neighbors which divide together keep their divisions. tests/dividing.tests draws rows of them.
 - That a limit never makes a reading dearer than the one before it with the new frame as noise.
 - That a frame is refused only for a bad number, and that the error names the very detections that
   were asked about.

@@ -18,6 +18,8 @@ import ./tree { History, Tree }
 pub type Families {
   first_name: Size,
   candidates: List<Candidate> = [],
+  // For the tree of each daughter who may be born, the history of her mother.
+  mothers: Map<Size, History> = Map(),
   // The trees of the divisions that were last chosen, as far as they're still worthwhile.
   carried_mothers: Set<Size> = Set(),
   carried_daughters: Set<Size> = Set(),
@@ -81,12 +83,12 @@ pub fn add_families<State: Owned>(
   }
 
   var families = Families { first_name: problem.candidates.size, has_doubtful_gain }
-  var may_be_born = Set<Size>(), used = List<u32>()
+  var used = List<u32>()
   for split in reverse splits {
     fork = split.fork
     mother = fork.mother.tree
-    if trees[mother].is_daughter and not may_be_born.has(mother) { continue }
-    may_be_born.extend(fork.daughters)
+    if trees[mother].is_daughter and not families.mothers.has(mother) { continue }
+    for at in fork.daughters { families.mothers[at] = fork.mother }
     if fork.is_chosen(trees) and families.is_carried(trees, mother) {
       families.carried_mothers.add(mother)
       families.carried_daughters.extend(fork.daughters)
@@ -102,7 +104,7 @@ pub fn add_families<State: Owned>(
     families.add(edit problem, :divide(split), at_best, used)
   }
 
-  for at in may_be_born {
+  for at in families.mothers.keys() {
     Outlook { gains, best } = outlooks[at]
     if not best.exceeds(Total(0.0)) { continue }
     families.add(edit problem, :stay_unborn(at), best, [items.of_tree(at), items.of_birth(at)])
@@ -155,6 +157,31 @@ pub fn Families.is_fallback<State: Owned>(
   @is_carried(trees, history.tree)
     and not @carried_mothers.has(history.tree)
     and trees[history.tree].agrees_with_choice(history.node, newest_frame)
+}
+
+// The first frame in which a candidate, or the ancestors that it needs, has a detection that the
+// last choice didn't give that track. `histories` are the problem's other candidates.
+pub fn Families.departure<State: Owned>(
+  self,
+  name: Size,
+  histories: [History],
+  trees: [Tree<State>],
+) -> Size? {
+  var history = histories.get(name) else match @candidates[name - @first_name] {
+    // If the division is new, so is one of the daughters.
+    :divide(split) => {
+      [first, second] = split.fork.daughters
+      History { tree: if trees[first].track is none { first } else { second }, node: 0 }
+    }
+    :stay_unborn(_) => return none
+    :go_on(of_daughter, _) => of_daughter
+  }
+
+  var frame: Size? = none
+  loop {
+    frame = trees[history.tree].departure(history.node) else frame
+    history = @mothers.get(history.tree) else return frame
+  }
 }
 
 // Reads the search's answer, passing over the names of the problem's other candidates.

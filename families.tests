@@ -40,6 +40,20 @@ test "the fallback has the chosen division, its daughters' links, and the others
   expect fallback.sorted() == ["0 into [1, 3]", "1 goes on", "2 unborn"]
 }
 
+test "a daughter's candidates depart from the last choice as early as her birth does" {
+  var (trees, forks) = family_after(parting, Line { division: 1.0 })
+  choose_division(edit trees, [1, 3])
+
+  families = families_of(trees, forks, parting)
+  departures = ["0 into [1, 3]", "0 into [1, 2]", "1 goes on", "2 goes on", "2 unborn"].map(
+    text => {
+      name = families.described().find_where(each => each == text) else panic("it's there")
+      families.departure(name, [History { tree: 0, node: 0 }], trees)
+    }
+  )
+  expect departures == [none, 1, 2, 1, none]
+}
+
 test "a daughter who isn't born doesn't go on" {
   (trees, forks) = family_after(parting, Line { division: 1.0 })
   taken = ["0 into [1, 3]", "1 goes on", "2 goes on"]

@@ -327,6 +327,7 @@ internal fn Forest.relabel(edit self, edit labels: List<List<Label>>, effort: Si
     effort,
     @is_complete(),
     name => families.is_fallback(name, histories, @trees, newest),
+    name => newest - (families.departure(name, histories, @trees) else newest),
   )
   var proposal = families.proposal(answer.names, @trees)
   proposal.histories.append(answer.names.filter_map(name => histories.get(name)))

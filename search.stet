@@ -16,13 +16,15 @@ const smallest_budgeted_size = 10_000
 const share_precision = 0.001
 
 // The search of each cluster may take about as long as reading it `effort` times. If it gives up,
-// it also tries packing greedily from the candidates whose names `is_fallback` accepts. A problem
-// `is_complete` if no candidates were left out of it, so that its best is the best of all.
+// it tries again with the candidates whose `delay_needed` is short, and also packs greedily from
+// those that `is_fallback` accepts. Both are given a candidate's name. A problem `is_complete` if
+// no candidates were left out of it, so that its best is the best of all.
 pub fn best_packing(
   problem: Problem<Total>,
   effort: Size,
   is_complete: Bool,
   is_fallback: fn(Size) -> Bool,
+  delay_needed: fn(Size) -> Int,
 ) -> Answer {
   var answer = Answer {}
   for given in take problem.clusters(_ => true) {
@@ -32,7 +34,8 @@ pub fn best_packing(
     }
 
     (cluster, is_exact) = in_whole_numbers(given)
-    (packing, gave_up) = best_packing_of_cluster(cluster, effort, is_complete, is_fallback)
+    (packing, gave_up) =
+      best_packing_of_cluster(cluster, effort, is_complete, is_fallback, delay_needed)
     answer.names.extend(packing.names)
     if gave_up { answer.gave_up = true }
     if not is_exact { answer.is_rounded = true }
@@ -49,6 +52,7 @@ fn best_packing_of_cluster(
   effort: Size,
   is_complete: Bool,
   is_fallback: fn(Size) -> Bool,
+  delay_needed: fn(Size) -> Int,
 ) -> (Packing, Bool) {
   lanes = lanes_of(cluster)
   is_unison = is_unison_of(cluster, lanes)
@@ -57,12 +61,33 @@ fn best_packing_of_cluster(
     (whole, is_cut_short) = pack_within(cluster, effort)
     if not (is_unison and is_cut_short) { best.keep_better(whole) }
     if not is_cut_short { return (best, false) }
+    if not is_unison {
+      best.keep_better(pack_with_short_delays(cluster, effort, delay_needed))
+    }
+
     gave_up = true
   }
 
   shares = cluster.candidates.map(each => if is_fallback(each.name) { 1.0 } else { 0.0 })
   best.keep_better(rounded(cluster, shares))
   (best, gave_up)
+}
+
+// Searches just the candidates that a delay of 0 would have left, and then those that 1 would.
+// They're far fewer, so this often finishes where the search of them all couldn't.
+fn pack_with_short_delays(
+  cluster: Problem<i128>,
+  effort: Size,
+  delay_needed: fn(Size) -> Int,
+) -> Packing {
+  needed = cluster.candidates.map(each => delay_needed(each.name))
+  var best = Packing {}
+  for delay in 0..=1 {
+    if needed.all(each => each <= delay) { break }
+    best.keep_better(pack_each(cluster.clusters(at => needed[at] <= delay), effort).0)
+  }
+
+  best
 }
 
 // What a cluster falls into without its spares. There are none if most of it stays in one piece, as

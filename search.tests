@@ -13,7 +13,7 @@ fn valid_gain(problem: Problem<i128>, names: [Size]) -> i128 {
 
 fn solve(problem: Problem<i128>, effort: Size) -> Answer {
   totals = with_gains(problem, gain => Total(F64(gain)).plus(Total(F64(gain - i128(F64(gain))))))
-  best_packing(totals, effort, true, _ => false)
+  best_packing(totals, effort, true, _ => false, _ => 0)
 }
 
 // The gain of the search's answer, which it has to be sure of.
@@ -49,6 +49,7 @@ test "it says when a cluster's gains are too far apart, which spoils no other cl
     ample_effort,
     true,
     _ => false,
+    _ => 0,
   )
   expect answer.is_rounded and answer.names.sorted() == [1, 3, 4]
 
@@ -60,6 +61,7 @@ test "it says when a cluster's gains are too far apart, which spoils no other cl
     ample_effort,
     true,
     _ => false,
+    _ => 0,
   )
   expect apart == Answer { names: [1, 3] }
 }
@@ -90,8 +92,8 @@ test "a unison is only broken up for a packing that's sure to be the best of all
     problem.add(2 + at, Total(7.0), [u32(at), u32(3 + at)], is_spare: true)
   }
 
-  expect best_packing(problem, ample_effort, true, _ => false).names.sorted() == [2, 3, 4]
-  expect best_packing(problem, ample_effort, false, _ => false) == Answer { names: [0, 1] }
+  expect best_packing(problem, ample_effort, true, _ => false, _ => 0).names.sorted() == [2, 3, 4]
+  expect best_packing(problem, ample_effort, false, _ => false, _ => 0) == Answer { names: [0, 1] }
 }
 
 test "candidates that use the same items can be told apart" {

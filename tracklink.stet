@@ -34,7 +34,7 @@ pub data Settings {
   // there are more, it keeps the most promising. It tries 100 times this many pairs of daughters.
   max_branches: Size = 200,
   // The search of each group of rival histories stops after about as long as it would take to read
-  // them this many times.
+  // them this many times. It then tries again with just those that a shorter delay would have left.
   search_effort: Size = 1000,
 }
 

@@ -494,6 +494,20 @@ pub fn Tree.agrees_with_choice(self, history: Size, newest_frame: Size) -> Bool 
   at == history
 }
 
+// The frame of a history's first detection that the last choice didn't give this track, if any.
+pub fn Tree.departure(self, history: Size) -> Size? {
+  if @track is none { return @root().frame }
+
+  var at = history, chosen = @chosen, frame: Size? = none
+  while at != chosen {
+    if at > chosen { frame = @nodes[at].detection.frame }
+    edit later = if at > chosen { at } else { chosen }
+    later = @nodes[later].parent else panic("only the root has no parent")
+  }
+
+  frame
+}
+
 // Records what a search decided. The track is only for a tree that isn't settled.
 pub fn Tree.choose(edit self, history: Size, track: TrackId?) {
   require history < @nodes.size

@@ -70,6 +70,15 @@ test "settling a frame drops the histories that disagree" {
   expect histories(tree) == ["", "2a"] and tree.root() == DetectionId { frame: 1, index: 1 }
 }
 
+test "a history departs from the last choice at its first detection that the choice hasn't" {
+  var tree = tree_after([[1.0, -1.0], [0.0]])
+  expect histories(tree) == ["0a", "0a 1a", "0a 1b", "0a 2a", "0a 1a 2a", "0a 1b 2a"]
+  expect List.filled_by(6, at => tree.departure(at)) == [0, 0, 0, 0, 0, 0]
+
+  tree.choose(1, 7)
+  expect List.filled_by(6, at => tree.departure(at)) == [none, none, 1, 2, 2, 1]
+}
+
 test "a tree keeps its most promising links, and some of the chosen history's" {
   var tree = tree_after([[0.0, 4.0]])
   frame = prepare(Line {}, 2, [0.0, 1.0, 2.0, 4.5])
