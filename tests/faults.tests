@@ -2,7 +2,7 @@
 
 import random
 import tracklink { Costs, DetectionId, NumberSource, Settings, Tracker, link }
-import ./going_on { add_anyway }
+import ./going_on { add_anyway, refusals_before_adding }
 import ./voices { id, nan }
 
 // A detection is just a name for itself. `earlier` is the last detection from an earlier frame in
@@ -161,5 +161,31 @@ test "however many numbers are bad, acting on the errors gets each frame taken" 
     expect frame == offered.filter(detection => {
       not costs.faults.any(fault => fault.detection == detection and fault.earlier is none)
     })
+  }
+}
+
+test "however many numbers are bad, README.md's loop is refused at most twice a frame" (seed: Int) {
+  var rng = random.new(seed)
+  frames = random_frames(edit rng, 6)
+  chance = rng.float().powi(3)
+  divides = each(false, true)
+  faults = Set.of(questions_about(frames, divides).filter(_ => rng.chance(chance)))
+
+  // No limit is reached, so closing one detection doesn't make room for questions about another.
+  settings = Settings {
+    delay: rng.between(0, 2),
+    max_missed: rng.between(0, 3),
+    max_branches: 9999,
+  }
+
+  var tracker = Tracker<Faulty>.new(Faulty { faults, divides }, settings)
+  var one_at_a_time = copy tracker
+  for offered in frames {
+    var frame = copy offered, same_frame = copy offered
+    expect refusals_before_adding(edit tracker, edit frame) <= 2
+
+    // It closes and leaves out just what acting on each error in turn does.
+    _ = add_anyway(edit one_at_a_time, edit same_frame)
+    expect frame == same_frame and tracker.reading() == one_at_a_time.reading()
   }
 }
