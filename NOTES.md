@@ -44,7 +44,8 @@ of that. It makes a separate reading, which may lack links and divisions that we
 - Rule 5 allows no tolerance. The caller is told by `:costs_rounded` whenever rounding might have
   mattered, however small the doubt.
 - A bad number refuses the frame, and never ends a track or closes a detection by itself. If a frame
-  has several, the error gives only one.
+  has several, the error gives only one. While `noise_cost` or `position` has one, `bad_numbers` lists
+  only those, and if a limit is reached, it may list a few more or fewer than the errors would.
 - Settling a frame decides its detections and the divisions whose daughters begin there, and nothing
   else. Whether an unseen track was missed, had ended or has divided stays open for `max_missed`
   frames, even if that's longer than the delay.

@@ -52,6 +52,7 @@ For frames that arrive one at a time, make a `Tracker<Voices>.new(Voices {}, set
 | Use | To |
 |-|-|
 | `tracker.add_frame(detections)` | Take the next frame, and get a `Certainty` |
+| `tracker.bad_numbers(detections)` | List all that's wrong with a frame that was refused |
 | `tracker.close(id)` | Stop later frames from continuing a detection |
 | `tracker.settled` | Read the tracks and the noise that will never change, apart from growing |
 | `tracker.tentative()` | Get those of the last `delay` frames. A track whose id is also in `settled` continues that one |
@@ -174,11 +175,15 @@ pub fn add_anyway(
   edit frame: List<F64>,
 ) -> tracklink.Certainty {
   loop {
-    return tracker.add_frame(frame) catch bad {
-      Log.line("{bad}")
-      match bad.earlier {
-        some(earlier) => tracker.close(earlier)
-        none => _ = frame.remove(bad.detection.index)
+    return tracker.add_frame(frame) catch first {
+      var all = tracker.bad_numbers(frame)
+      if all.is_empty() { all.push(first) }  // Your costs may not give the same answer twice.
+      for bad in all {
+        Log.line("{bad}")
+        match bad.earlier {
+          some(earlier) => tracker.close(earlier)
+          none => _ = frame.remove(bad.detection.index)
+        }
       }
 
       continue
@@ -186,6 +191,12 @@ pub fn add_anyway(
   }
 }
 ```
+
+An error gives one bad number. `tracker.bad_numbers(frame)` lists those that you'd meet by acting on
+each in turn, and changes nothing. Each has a different detection to close or leave out, and those
+to leave out are in reverse order, so that removing one doesn't move the next. With it, a large
+frame with a NaN takes up to about twice as long as a clean one. Acting on one error at a time works
+too, but may take hundreds of times as long.
 
 A link's or a division's bad number may be any of its detections' fault. If it's a new one's, this
 closes every good detection that's in reach of it. So if you can tell that a detection is bad by
@@ -329,6 +340,8 @@ cheaper take the arithmetic in total.stet as given.
 - That a limit never makes a reading dearer than the one before it with the new frame as noise.
 - That a frame is refused only for a bad number, and that the error names the very detections that
   were asked about.
+- That `bad_numbers` lists what acting on each error in turn would meet, if no limit is reached.
+  test/refusals.stet times going on after a NaN among 30,000 bubbles.
 - That your costs are asked nothing more about a history that stops at a closed detection.
 - That tracks are numbered in order, and stay in that order when short ones are left out.
 - That nothing panics. test/scale.stet runs large, crowded and tied input, and many closings.

@@ -5,7 +5,7 @@ part proofs/forest
 import ./choice { Choice, have_same_sizes }
 import ./costs { BadNumber, Costs }
 import ./families { add_families }
-import ./frame { Frame, is_placed_by, prepare }
+import ./frame { Frame, is_placed_by, measure, prepare }
 import ./items { Items }
 import ./fork { Fork, settle_forks, unchosen_daughters }
 import ./nursery { Allowance, Nursery, growth_within, is_seedling }
@@ -286,6 +286,85 @@ fn growths_of_unchosen_daughters<C: Costs>(
   }
 
   growths
+}
+
+// The bad numbers that `grow` would fail with one after another, if each was acted on. Those that
+// name no earlier detection come last, in reverse order. If the frame can't even be prepared, there
+// are only those that say why.
+pub fn bad_numbers_of<C: Costs>(
+  forest: Forest<C.State>,
+  costs: C,
+  detections: [C.Detection],
+) -> List<BadNumber> {
+  var found = List<BadNumber>()
+  frame = prepare(costs, forest.frame_count, detections) catch _ {
+    for index, detection in reverse detections {
+      id = DetectionId { frame: forest.frame_count, index }
+      _ = measure(costs, detection, id) catch bad { found.push(bad) }
+    }
+
+    return found
+  }
+
+  found = bad_numbers_of_histories(forest, costs, frame)
+  for index in reverse 0..detections.size {
+    _ = plant(costs, frame, index) catch bad { found.push(bad) }
+  }
+
+  found
+}
+
+// Works out how each tree would grow. After a bad number, it counts the earlier detection as
+// closed, and only has to start that one tree again.
+fn bad_numbers_of_histories<C: Costs>(
+  forest: Forest<C.State>,
+  costs: C,
+  frame: Frame<C.Detection>,
+) -> List<BadNumber> {
+  // A long recording may have far more closings than these.
+  var closed: Closings = Map()
+  for tree in forest.trees {
+    for node in tree.nodes {
+      if forest.closed.get(node.detection) is some(since) { closed[node.detection] = since }
+    }
+  }
+
+  // The trees of a group share an allowance, as they do when they grow.
+  var groups = unchosen_daughters(forest.forks, forest.trees)
+  grouped = Set.of(groups.flat_map(group => group))
+  for at in 0..forest.trees.size {
+    if not grouped.has(at) { groups.push([at]) }
+  }
+
+  var found = List<BadNumber>(), twins = Twins(frame.detections.size)
+  for group in groups {
+    var allowance = Allowance(forest.max_branches)
+    for at in group {
+      loop {
+        var left = allowance, nursery = Nursery<C.State>.new()
+        _ = growth_within(
+          edit left,
+          edit nursery,
+          edit twins,
+          at,
+          forest.trees[at],
+          costs,
+          frame,
+          forest.max_missed,
+          closed,
+        ) catch bad {
+          closed[bad.earlier else panic("a history has an earlier detection")] = frame.number
+          found.push(bad)
+          continue
+        }
+
+        allowance = left
+        break
+      }
+    }
+  }
+
+  found
 }
 
 // Searches for the cheapest set of histories that share no detection, and gives the detections of

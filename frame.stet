@@ -43,13 +43,23 @@ pub fn prepare<C: Costs>(costs: C, number: Size, detections: [C.Detection]) -> F
         and not place.position.is_nan()
     }
 
-    id = DetectionId { frame: number, index }
-    noise_costs.push(checked(costs.noise_cost(detection), :noise_cost, id))
-    places.push(Place { position: checked(costs.position(detection), :position, id), index })
+    (noise_cost, place) = measure(costs, detection, DetectionId { frame: number, index })
+    noise_costs.push(noise_cost)
+    places.push(place)
   }
 
   places.sort_by(place => place.position)
   Frame { number, detections, noise_costs, places }
+}
+
+// A detection's cost as noise, and its place.
+pub fn measure<C: Costs>(costs: C, detection: C.Detection, id: DetectionId) -> (F64, Place)
+    fails BadNumber {
+  noise_cost = checked(costs.noise_cost(detection), :noise_cost, id)
+  (
+    noise_cost,
+    Place { position: checked(costs.position(detection), :position, id), index: id.index },
+  )
 }
 
 // The detections whose positions are from low to high, including both.

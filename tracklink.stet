@@ -7,7 +7,7 @@
 pub module
 
 import ./costs as costs_module
-import ./forest as forest_module { Forest, grow }
+import ./forest as forest_module { Forest, bad_numbers_of, grow }
 import ./reading as reading_module {
   first_frames_keep_track_rules, first_seen, last_frames_keep_track_rules, last_of,
   later_reading_continues,
@@ -88,7 +88,7 @@ pub fn Tracker.new(take costs: C, settings: Settings = Settings {}) -> Tracker<C
 // Takes the next frame, which may be empty, reconsiders all the frames that are open, and settles
 // the oldest if its delay is over. If a number is bad, nothing changes. To go on, close the earlier
 // detection that the error names, or leave out the new one if it names none, and add the frame
-// again.
+// again. `bad_numbers` lists them all at once, which is far quicker if there are many.
 pub fn Tracker.add_frame(edit self, detections: [C.Detection]) -> Certainty fails BadNumber {
   claim if fails { identical(self, old self) }
   claim if succeeds {
@@ -128,6 +128,14 @@ pub fn Tracker.add_frame(edit self, detections: [C.Detection]) -> Certainty fail
   }
 
   certainty
+}
+
+// The errors that this frame would be refused with, if each was acted on in turn, in about the time
+// that it takes to add it once. Each names a different detection to close or leave out, and the
+// ones to leave out are in reverse order, so that removing one doesn't move the next. Acting on
+// them all may bring more to light.
+pub fn Tracker.bad_numbers(self, detections: [C.Detection]) -> List<BadNumber> {
+  bad_numbers_of(@forest, @costs, detections)
 }
 
 // Closes a detection, settled or not, so that none from a frame that's added later comes straight

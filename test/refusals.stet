@@ -12,13 +12,17 @@ const nan = 0.0 / 0.0
 fn add_anyway(edit tracker: Tracker<Bubbles>, edit frame: List<Point>) -> Int {
   var closed = 0
   loop {
-    _ = tracker.add_frame(frame) catch bad {
-      match bad.earlier {
-        some(earlier) => tracker.close(earlier)
-        none => _ = frame.remove(bad.detection.index)
+    _ = tracker.add_frame(frame) catch first {
+      var all = tracker.bad_numbers(frame)
+      if all.is_empty() { all.push(first) }
+      for bad in all {
+        match bad.earlier {
+          some(earlier) => tracker.close(earlier)
+          none => _ = frame.remove(bad.detection.index)
+        }
       }
 
-      if bad.earlier is not none { closed += 1 }
+      closed += all.count(bad => bad.earlier is not none)
       continue
     }
 
@@ -52,4 +56,8 @@ fn check(name: Str, film: Film, points: [Point], expected_closed: Int, expected_
 fn main() {
   film = Film(10_000, 7, 3000.0)
   check("one NaN among 10,000 bubbles", film, [Point { x: 1500.0, y: nan }], 790)
+  check("10,000 NaNs to leave out", film, List.filled(10_000, Point { x: nan, y: 0.0 }), 0, 10_000)
+
+  larger = Film(30_000, 7, 5200.0)
+  check("one NaN among 30,000 bubbles", larger, [Point { x: 2600.0, y: nan }], 1230)
 }

@@ -124,6 +124,24 @@ test "a number that's only about a new detection has no earlier one" {
     and bad.earlier is none
 }
 
+test "all of a frame's bad numbers can be listed, which closes nothing" {
+  var tracker = Tracker<Voices>.new(Voices {}, readme_settings)
+  expect tracker.bad_numbers([60.0, nan]).is_empty()
+
+  _ = tracker.add_frame([60.0, 70.0, 80.0])
+  tracker.close(id(0, 1))
+  expect tracker.bad_numbers([60.0]).is_empty()
+  expect tracker.bad_numbers([60.0, nan]).map(bad => (bad.source, bad.earlier, bad.detection))
+    == [(:continue_cost, id(0, 0), id(1, 1)), (:continue_cost, id(0, 2), id(1, 1))]
+  expect tracker.add_frame([60.0, nan]) fails bad and bad.earlier == id(0, 0)
+}
+
+test "detections that are bad by themselves are listed last first, and before any link is tried" {
+  var tracker = Tracker<Voices>.new(Voices { faulty: :noise_cost }, readme_settings)
+  _ = tracker.add_frame([60.0])
+  expect tracker.bad_numbers([nan, 60.0, nan]).map(bad => bad.detection) == [id(1, 2), id(1, 0)]
+}
+
 test "the text names a detection once, even if it's the earlier one too" {
   bad = BadNumber { source: :miss_cost, detection: id(4, 2), number: nan, earlier: id(4, 2) }
   expect "{bad}" == "miss_cost returned NaN for detection 2 of frame 4"

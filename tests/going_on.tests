@@ -20,17 +20,22 @@ pub fn add_anyway<C: Costs>(edit tracker: Tracker<C>, edit frame: List<C.Detecti
   panic("the frame is still refused")
 }
 
-// README.md's loop. It returns how many times the frame was refused.
+// README.md's loop, for costs that always give the same answer. It returns how many times the frame
+// was refused.
 pub fn refusals_before_adding<C: Costs>(
   edit tracker: Tracker<C>,
   edit frame: List<C.Detection>,
 ) -> Int {
   var refusals = 0
   loop {
-    _ = tracker.add_frame(frame) catch bad {
-      match bad.earlier {
-        some(earlier) => tracker.close(earlier)
-        none => _ = frame.remove(bad.detection.index)
+    _ = tracker.add_frame(frame) catch _ {
+      all = tracker.bad_numbers(frame)
+      expect not all.is_empty()
+      for bad in all {
+        match bad.earlier {
+          some(earlier) => tracker.close(earlier)
+          none => _ = frame.remove(bad.detection.index)
+        }
       }
 
       refusals += 1
