@@ -226,8 +226,12 @@ end, and each detection that's in no track costs its noise.
 - **Costs are added and compared exactly,** as long as those of rival tracks span no more than about
   28 digits, or a few less in a large crowd. That's counted from the first digit of the largest to
   the last of any, and a fraction such as 0.1 has 17. So 1e18 can stand for "never" beside whole
-  numbers, but beside fractions keep it nearer 1e6. Beyond that, a close choice may go the wrong
-  way, and the certainty is `:costs_rounded`, however small the doubt.
+  numbers, but beside fractions keep it nearer 1e6. Beyond that limit, any choice among the
+  smaller costs may go wrong, however clear it is. The certainty is then `:costs_rounded`, however
+  small the doubt.
+- **1e100 is no way to say "never",** although it's accepted. As an end cost or a noise cost, it
+  swamps the others, and can break even a lone point that stands still into many tracks and noise.
+  Return none for a start, a link or a division, and keep any other cost within the limit above.
 - **Tiny costs cause `:costs_rounded` too.** The squared error of a near-perfect prediction may be
   1e-33 and not 0, which is too far below a start cost of 6. To avoid that, round such a cost to the
   precision that matters to you, as in `(cost * 1e6).round() / 1e6`.

@@ -70,8 +70,8 @@ pub type Forest<State: Owned> {
 // them.
 pub type Certainty =
   | cheapest
-  // The costs span too many digits to add up exactly, so a close choice may have gone the wrong
-  // way.
+  // The costs span too many digits to add up exactly, so any choice among the smaller ones may have
+  // gone wrong, however clear it was.
   | costs_rounded
   // Histories were dropped because of Settings.max_branches.
   | histories_dropped

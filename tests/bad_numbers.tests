@@ -63,6 +63,18 @@ test "the largest costs are accepted" {
   expect link([[large, good], [good, large], [large], [], [large]], Spoilable {}) succeeds
 }
 
+test "a lone point is one track with 1e18 for \"never\", and with 1e100 that or marked as rounded" {
+  huge = each(1e18, 1e100)
+  costs = each(Voices { end: huge }, Voices { noise: huge })
+  (reading, certainty) = link(List.filled(100, [60.0].list()), costs)
+  is_whole = reading.tracks.size == 1 and reading.noise.is_empty()
+  if huge == 1e18 {
+    expect is_whole and certainty == :cheapest
+  } else {
+    expect is_whole or certainty == :costs_rounded
+  }
+}
+
 test "a huge cost leaves no doubt once its frame is settled" {
   var tracker = Tracker<Spoilable>.new(Spoilable {}, Settings { delay: 0 })
   for number in [1e100, 1e20, 3.0] {

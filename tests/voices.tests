@@ -4,7 +4,7 @@ import tracklink { Costs, DetectionId, NumberSource, Settings }
 
 // `continue_cost` is NaN for a pitch of NaN, as it is in README.md. If there's a faulty member,
 // that's NaN too: `noise_cost` for a pitch of NaN, or `miss_cost` or `reach` after a pitch of 90.
-pub data Voices { faulty: NumberSource? = none, start: F64 = 6.0 }
+pub data Voices { faulty: NumberSource? = none, start: F64 = 6.0, end: F64 = 2.0, noise: F64 = 4.0 }
 
 pub const nan = 0.0 / 0.0
 pub const readme_settings = Settings { delay: 3, max_missed: 1 }
@@ -23,10 +23,10 @@ pub Voices is Costs {
     if @faulty == :miss_cost and last == 90.0 { nan } else { 1.0 }
   }
 
-  fn end_cost(self, _last: F64) -> F64 { 2.0 }
+  fn end_cost(self, _last: F64) -> F64 { @end }
 
   fn noise_cost(self, pitch: F64) -> F64 {
-    if @faulty == :noise_cost and pitch.is_nan() { nan } else { 4.0 }
+    if @faulty == :noise_cost and pitch.is_nan() { nan } else { @noise }
   }
 
   fn reach(self, last: F64, _missed: Size) -> (F64, F64) {
