@@ -189,6 +189,7 @@ pub fn growth_of<C: Costs>(
     }
   }
 
+  spec unmarked = links
   twins.mark_spares(tree, edit links)
   is_trimmed = links.size > max_branches
   if is_trimmed {
@@ -210,6 +211,13 @@ pub fn growth_of<C: Costs>(
     }
 
     sprouts.push(sprout(tree.nodes[link.parent], link, costs, frame))
+  }
+
+  // Unless some were dropped, each link has a sprout.
+  prove is_trimmed or every link in unmarked {
+    any node in sprouts {
+      node.parent == link.parent and node.detection.index == link.index
+    }
   }
 
   Growth { missed_costs, sprouts, is_trimmed, possible_daughters }
@@ -281,6 +289,10 @@ pub fn Tree.keep_most_promising(self, edit links: List<Link>, count: Size) {
   favorite = @favorite()
   var favored = List<Link>(), others = List<Link>(), spares = List<Link>()
   for link in links {
+    invariant every each in favored + others + spares {
+      has_link(old links, each.parent, each.index)
+    }
+
     if link.parent == favorite and favored.size < count.ceil_div(2) {
       favored.push(link)
     } else if link.is_spare {

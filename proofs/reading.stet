@@ -75,9 +75,6 @@ proof fn labels_decide_noise(a: Reading, b: Reading) {
   require a.first_frame == b.first_frame, a.labels == b.labels
   claim a.noise == b.noise
 
-  noise_is_in_labels(a)
-  noise_is_in_labels(b)
-
   // Both lists are in order, and have the same members.
   same_members_sorted(a.noise, b.noise, (id, next) => is_before(id, next.frame, next.index))
 }
