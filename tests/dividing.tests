@@ -341,3 +341,10 @@ test "in any row, the defaults find the divisions that a delay of 1 does" {
   expect has_every_division(link(frames, readme_costs, Settings { delay: 1 }).0, frames)
   expect has_every_division(link(frames, readme_costs).0, frames)
 }
+
+test "ten cells in one place that divide together come back right, as README.md says" {
+  set_time_limit(120s)
+  daughters = List.filled(10, 56.0) + List.filled(10, 64.0)
+  frames = List.filled(4, List.filled(10, 60.0)) + List.filled(4, daughters)
+  expect has_every_division(link(frames, readme_costs, readme_settings).0, frames)
+}

@@ -10,7 +10,8 @@ fn lengths(reading: Reading) -> List<Size> {
 }
 
 test "voices that rise in unison are each a track" {
-  count: Size = each(8, 20)
+  set_time_limit(120s)
+  count: Size = each(8, 20, 100)
   frames = List.filled_by(8, at => List.filled(count, 60.0 + 3.0 * F64(at)))
   expect lengths(link(frames, Voices {}).0) == List.filled(count, 8)
 }
