@@ -1,10 +1,10 @@
 # Notes
 
 ## Open questions about the spec
-- Should a unison be broken up when that's cheaper? Each voice of one should be unbroken if one voice
-  alone is, but with costs that remember a heading, three tracks of two detections can be cheaper
-  than two of three. Rule 5 comes first, so a frame that reaches no limit gives the cheaper reading,
-  and later frames may carry that on. Otherwise the voices stay whole.
+- Should a unison be broken up when that's cheaper? Each voice of one should be unbroken if one
+  voice alone is, but with costs that remember a heading, three tracks of two detections can be
+  cheaper than two of three. Rule 5 comes first, so a frame that reaches no limit gives the cheaper
+  reading, and later frames may carry that on. Otherwise the voices stay whole.
 
 ## Rules that must always hold
 1. Each of my detections belongs to exactly one track or to noise.
@@ -44,8 +44,9 @@ of that. It makes a separate reading, which may lack links and divisions that we
 - Rule 5 allows no tolerance. The caller is told by `:costs_rounded` whenever rounding might have
   mattered, however small the doubt.
 - A bad number refuses the frame, and never ends a track or closes a detection by itself. If a frame
-  has several, the error gives only one. While `noise_cost` or `position` has one, `bad_numbers` lists
-  only those, and if a limit is reached, it may list a few more or fewer than the errors would.
+  has several, the error gives only one. While `noise_cost` or `position` has one, `bad_numbers`
+  lists only those, and if a limit is reached, it may list a few more or fewer than the errors
+  would.
 - Settling a frame decides its detections and the divisions whose daughters begin there, and nothing
   else. Whether an unseen track was missed, had ended or has divided stays open for `max_missed`
   frames, even if that's longer than the delay.
@@ -62,8 +63,8 @@ of that. It makes a separate reading, which may lack links and divisions that we
   infinity.
 - When a track has more than `max_branches` links in a frame, half of the places, rounded up, go
   first to the history that was last chosen, if any was. The rest go to the histories that save
-  most, and among equal ones to the earliest. But tracks that are alike take turns at detections that
-  are tied, and a history that takes another track's only gets a place that's left over.
+  most, and among equal ones to the earliest. But tracks that are alike take turns at detections
+  that are tied, and a history that takes another track's only gets a place that's left over.
 - Once histories have been dropped, a unison's voices are searched one at a time, and not together.
 - A track has another `max_branches` places for its divisions, which are given out in the same way,
   so divisions never crowd out its links. For each of those places, 100 pairs may be tried, starting

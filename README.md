@@ -140,8 +140,8 @@ takes about 100 ms. In both films, some families come to crowd together so much 
 ## Leaving out short tracks
 `reading.without_short_tracks(least_length)` gives a new reading, in which each track with fewer
 detections than that is noise, unless it has a relative that's long enough. The first reading and
-its tracker don't change, and your costs aren't asked anything. A million detections take from about 10
-to 300 ms.
+its tracker don't change, and your costs aren't asked anything. A million detections take from about
+10 to 300 ms.
 
 ```stet
 pub fn lengths_of_long_tracks(reading: tracklink.Reading) -> List<Text> {
@@ -158,8 +158,8 @@ For the first example, that's just `track 0: 4`, and 67, 68 and 69 join the nois
 - **A family stays whole if any of its tracks is long enough, and otherwise goes whole,** divisions
   included. A family is all the tracks that the reading's divisions join, however distantly, and
   their lengths aren't added together.
-- In `tentative()`, a mother who's only in `settled` joins her daughters into one family, but doesn't
-  count as long.
+- In `tentative()`, a mother who's only in `settled` joins her daughters into one family, but
+  doesn't count as long.
 
 ## Going on after a refusal
 A frame that's refused with `BadNumber` changes nothing, and no track is ended unless you ask. The
@@ -257,11 +257,12 @@ who weren't in the last reading, and theirs, count as one more track for these l
 Set `max_branches` to at least twice the number of detections that can be in one place. With costs
 that don't divide, if one voice alone comes back as one unbroken track, then so does each voice of a
 unison of up to half of `max_branches`, which is 100 by default. There are two rare exceptions. If a
-state remembers more than its last detection, a unison may have a cheaper reading than that, and
-you get it if no limit was reached. And if even one voice reaches the limit on branches, each voice
-of a unison has fewer places than it had.
+state remembers more than its last detection, a unison may have a cheaper reading than that, and you
+get it if no limit was reached. And if even one voice reaches the limit on branches, each voice of a
+unison has fewer branches to itself than that one had, and may go another way.
 
-Other heaps may break into short tracks and noise, with one of those two certainties:
+Other heaps may break into short tracks and noise, marked `:histories_dropped` or
+`:search_cut_short`:
 - One of more than half of `max_branches`.
 - One whose detections are very close, but whose costs aren't exactly the same.
 - **With costs that divide, even a small heap may break.** With the costs of the example of dividing
@@ -306,8 +307,8 @@ These hold of `without_short_tracks`, for any reading and any least length.
 - The new reading has the same frames and the same detections, each listed once, where its label
   says. It has no link and no division that the old one lacks.
 - Its noise is listed by frame and then in the frame's order, as every reading's is.
-- A track that stays never gains, loses or changes its mother or its daughters. A division stays just
-  if its family does.
+- A track that stays never gains, loses or changes its mother or its daughters. A division stays
+  just if its family does.
 - A least length of 0 or 1 gives an equal reading.
 
 It isn't proved that you get the cheapest reading, but two steps on the way are. A history is one
@@ -339,8 +340,10 @@ cheaper take the arithmetic in total.stet as given.
   history's state through pruning.
 - That each division which is chosen is given by the readings, and is settled with its frame.
 - That histories are only dropped beyond `max_branches`, and that the most promising are kept.
-- That each voice of a unison goes as one would alone. tests/unison.tests draws melodies and settings.
-- That neighbors which divide together keep their divisions. tests/dividing.tests draws rows of them.
+- That each voice of a unison is unbroken if one alone is. tests/unison.tests draws melodies and
+  settings.
+- That neighbors which divide together keep their divisions. tests/dividing.tests draws rows of
+  them.
 - That a limit never makes a reading dearer than the one before it with the new frame as noise.
 - That a frame is refused only for a bad number, and that the error names the very detections that
   were asked about.
