@@ -66,6 +66,7 @@ of that. It makes a separate reading, which may lack links and divisions that we
   most, and among equal ones to the earliest. But tracks that are alike take turns at detections
   that are tied, and a history that takes another track's only gets a place that's left over.
 - Once histories have been dropped, a unison's voices are searched one at a time, and not together.
+  Doubled parts that meet or pass close by aren't a unison, and are searched together.
 - A track has another `max_branches` places for its divisions, which are given out in the same way,
   so divisions never crowd out its links. For each of those places, 100 pairs may be tried, starting
   with those of the history that was last chosen, and then of those that save most.

@@ -407,6 +407,7 @@ internal fn Forest.relabel(edit self, edit labels: List<List<Label>>, effort: Si
     @is_complete(),
     name => families.is_fallback(name, histories, @trees, newest),
     name => newest - (families.departure(name, histories, @trees) else newest),
+    item => items.frame_of(item),
   )
   var proposal = families.proposal(answer.names, @trees)
   proposal.histories.append(answer.names.filter_map(name => histories.get(name)))

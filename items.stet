@@ -32,6 +32,12 @@ pub fn Items.of_detection(self, id: DetectionId) -> u32 {
   u32(@first_items[id.frame - @first_open] + id.index)
 }
 
+// The frame of the detection that an item stands for, or none if it's a tree or a birth.
+pub fn Items.frame_of(self, item: u32) -> Size? {
+  if item >= @detection_count { return none }
+  @first_open + @first_items.partition_point(first => first <= item) - 1
+}
+
 pub fn Items.of_tree(self, at: Size) -> u32 { u32(@detection_count + at) }
 pub fn Items.of_birth(self, at: Size) -> u32 { u32(@detection_count + @tree_count + at) }
 

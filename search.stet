@@ -18,13 +18,15 @@ const share_precision = 0.001
 // The search of each cluster may take about as long as reading it `effort` times. If it gives up,
 // it tries again with the candidates whose `delay_needed` is short, and also packs greedily from
 // those that `is_fallback` accepts. Both are given a candidate's name. A problem `is_complete` if
-// no candidates were left out of it, so that its best is the best of all.
+// no candidates were left out of it, so that its best is the best of all. `frame_of` gives an
+// item's frame, if it's a detection.
 pub fn best_packing(
   problem: Problem<Total>,
   effort: Size,
   is_complete: Bool,
   is_fallback: fn(Size) -> Bool,
   delay_needed: fn(Size) -> Int,
+  frame_of: fn(u32) -> Size?,
 ) -> Answer {
   var answer = Answer {}
   for given in take problem.clusters(_ => true) {
@@ -35,7 +37,7 @@ pub fn best_packing(
 
     (cluster, is_exact) = in_whole_numbers(given)
     (packing, gave_up) =
-      best_packing_of_cluster(cluster, effort, is_complete, is_fallback, delay_needed)
+      best_packing_of_cluster(cluster, effort, is_complete, is_fallback, delay_needed, frame_of)
     answer.names.extend(packing.names)
     if gave_up { answer.gave_up = true }
     if not is_exact { answer.is_rounded = true }
@@ -53,9 +55,10 @@ fn best_packing_of_cluster(
   is_complete: Bool,
   is_fallback: fn(Size) -> Bool,
   delay_needed: fn(Size) -> Int,
+  frame_of: fn(u32) -> Size?,
 ) -> (Packing, Bool) {
   lanes = lanes_of(cluster)
-  is_unison = is_unison_of(cluster, lanes)
+  is_unison = is_unison_of(cluster, lanes, frame_of)
   var (best, gave_up) = pack_each(lanes, effort)
   if is_complete or not is_unison {
     (whole, is_cut_short) = pack_within(cluster, effort)
@@ -98,10 +101,21 @@ fn lanes_of(cluster: Problem<i128>) -> List<Problem<i128>> {
   if lanes.all(lane => 2 * lane.size() <= cluster.size()) { lanes } else { [] }
 }
 
-// Whether the lanes are all alike, and have all of the cluster's items between them.
-fn is_unison_of(cluster: Problem<i128>, lanes: [Problem<i128>]) -> Bool {
+// Whether the lanes are all alike, have all of the cluster's items between them, and are each one
+// voice, with at most one detection in a frame. A lane with several parts in it won't do, since
+// they may have been given the same twin where they meet, and then one of them needs a spare.
+fn is_unison_of(
+  cluster: Problem<i128>,
+  lanes: [Problem<i128>],
+  frame_of: fn(u32) -> Size?,
+) -> Bool {
   gains = lanes.map(lane => lane.candidates.map(each => each.gain))
-  gains.all(each => each == gains[0]) and lanes.sum(lane => lane.item_count) == cluster.item_count
+  gains.all(each => each == gains[0])
+    and lanes.sum(lane => lane.item_count) == cluster.item_count
+    and lanes.all(lane => {
+      frames = lane.outer_items.filter_map(item => frame_of(cluster.outer_items[item]))
+      Set.of(frames).size == frames.size
+    })
 }
 
 // Packs clusters that share no item, and says whether it gave up on any.

@@ -13,7 +13,7 @@ fn valid_gain(problem: Problem<i128>, names: [Size]) -> i128 {
 
 fn solve(problem: Problem<i128>, effort: Size) -> Answer {
   totals = with_gains(problem, gain => Total(F64(gain)).plus(Total(F64(gain - i128(F64(gain))))))
-  best_packing(totals, effort, true, _ => false, _ => 0)
+  best_packing(totals, effort, true, _ => false, _ => 0, _ => none)
 }
 
 // The gain of the search's answer, which it has to be sure of.
@@ -50,6 +50,7 @@ test "it says when a cluster's gains are too far apart, which spoils no other cl
     true,
     _ => false,
     _ => 0,
+    _ => none,
   )
   expect answer.is_rounded and answer.names.sorted() == [1, 3, 4]
 
@@ -62,6 +63,7 @@ test "it says when a cluster's gains are too far apart, which spoils no other cl
     true,
     _ => false,
     _ => 0,
+    _ => none,
   )
   expect apart == Answer { names: [1, 3] }
 }
@@ -83,8 +85,9 @@ test "with no effort it says that it gave up" {
   expect solve(problem, 0) == Answer { names: [1], gave_up: true }
 }
 
-// Each voice is three items. Three pairs can cover two voices' items, and gain more than they do.
-test "a unison is only broken up for a packing that's sure to be the best of all" {
+// Each lane is three items. Three spare pairs can cover two lanes' items, and gain more than they
+// do.
+fn best_of_two_lanes(is_complete: Bool, frames: [Size]) -> Answer {
   var problem = Problem<Total>.new(6)
   problem.add(0, Total(10.0), [0, 1, 2])
   problem.add(1, Total(10.0), [3, 4, 5])
@@ -92,8 +95,16 @@ test "a unison is only broken up for a packing that's sure to be the best of all
     problem.add(2 + at, Total(7.0), [u32(at), u32(3 + at)], is_spare: true)
   }
 
-  expect best_packing(problem, ample_effort, true, _ => false, _ => 0).names.sorted() == [2, 3, 4]
-  expect best_packing(problem, ample_effort, false, _ => false, _ => 0) == Answer { names: [0, 1] }
+  best_packing(problem, ample_effort, is_complete, _ => false, _ => 0, item => frames[item % 3])
+}
+
+test "a unison is only broken up for a packing that's sure to be the best of all" {
+  expect best_of_two_lanes(true, [0, 1, 2]).names.sorted() == [2, 3, 4]
+  expect best_of_two_lanes(false, [0, 1, 2]) == Answer { names: [0, 1] }
+}
+
+test "lanes that are alike aren't a unison if each has two detections in one frame" {
+  expect best_of_two_lanes(false, [0, 1, 1]).names.sorted() == [2, 3, 4]
 }
 
 test "candidates that use the same items can be told apart" {
