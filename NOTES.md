@@ -63,8 +63,9 @@ of that. It makes a separate reading, which may lack links and divisions that we
   infinity.
 - When a track has more than `max_branches` links in a frame, half of the places, rounded up, go
   first to the history that was last chosen, if any was. The rest go to the histories that save
-  most, and among equal ones to the earliest. But tracks that are alike take turns at detections
-  that are tied, and a history that takes another track's only gets a place that's left over.
+  most, and among equal ones to the earliest. But tracks take turns at detections that are tied,
+  with a different one for each of those that are alike, and a history that takes another track's
+  only gets a place that's left over.
 - Once histories have been dropped, a unison's voices are searched one at a time, and not together.
   Doubled parts that meet or pass close by aren't a unison, and are searched together.
 - A track has another `max_branches` places for its divisions, which are given out in the same way,

@@ -2,7 +2,8 @@
 // follow them. Left to themselves, those would all keep the same few of their many tied histories,
 // which only one of them can have. So they take turns, and each has its own twin in every frame. A
 // history that takes another's is a spare, for as long as it's tied with one that isn't. Without
-// the spares, a unison falls into lanes, each of which is just like one voice alone.
+// the spares, a unison falls into lanes, each of which is just like one voice alone. Parts that
+// meet on one note share its twins out between them, as far as those go.
 //
 // Likeness is judged by hashes. If two collide, that only changes which histories are preferred.
 
@@ -12,8 +13,10 @@ import ./tree { Link, Tree }
 
 // It serves for one new frame.
 pub type Twins {
-  // How many trees have had a turn, by the hash of what they could do in this frame.
-  turns: Map<u64, Size> = Map(),
+  // How many trees have been given a twin as their own, by its index and the hash of what they
+  // could do in this frame, and by its index and the frame of their roots.
+  owners_by_likeness: Map<(Size, u64), Int> = Map(),
+  owners_by_root: Map<(Size, Size), Int> = Map(),
   // Scratch space. By detection, the hash of one tree's links to it, or 0 if it has none, and then
   // the detections that have one.
   hashes: List<u64>,
@@ -41,11 +44,10 @@ pub fn Twins.mark_spares<State: Owned>(edit self, tree: Tree<State>, edit links:
     likeness = mixed(likeness, outcome)
   }
 
-  turn = @turns.get(likeness) else 0
-  @turns[likeness] = turn + 1
   var of_others = Set<Size>()
   for group in groups {
-    of_others.extend(group.filter(index => index != group[turn % group.size]))
+    own = @take_turn(group, likeness, tree.root().frame)
+    of_others.extend(group.filter(index => index != own))
   }
 
   for edit link in links {
@@ -53,6 +55,20 @@ pub fn Twins.mark_spares<State: Owned>(edit self, tree: Tree<State>, edit links:
       or (tree.nodes[link.parent].is_spare
         and outcomes.has(hash_of(link.index, savings[link.parent].plus(link.saving))))
   }
+}
+
+// Gives a tree the twin that the fewest trees like it have, and among those the one that the fewest
+// of its rivals do. Only those with roots in the same frame count, since one voice has a tree for
+// each open frame, and they should all be in one lane.
+fn Twins.take_turn(edit self, group: [Size], likeness: u64, root_frame: Size) -> Size {
+  own = group.min_by(index => {
+    alike = @owners_by_likeness.get((index, likeness)) else 0
+    (alike, @owners_by_root.get((index, root_frame)) else 0)
+  }) else panic("a group has twins")
+
+  @owners_by_likeness.increment((own, likeness))
+  @owners_by_root.increment((own, root_frame))
+  own
 }
 
 // The groups of twins: detections that have links from the same histories, which save the same.

@@ -39,7 +39,12 @@ test "twin trees take turns" {
 
 test "a tree that's different doesn't take one of their turns" {
   expect trees_after([0.0, 3.0, 0.0], [[1.0, 1.0]]).map(lane)
-    == [["0", "0 0"], ["1", "1 0"], ["2", "2 1"]]
+    == [["0", "0 0"], ["1", "1 1"], ["2", "2 1"]]
+}
+
+test "parts that meet share out the twins" {
+  expect trees_after([0.0, 3.0, 0.0, 3.0], [[1.0, 1.0, 1.0, 1.0]]).map(lane)
+    == [["0", "0 0"], ["1", "1 1"], ["2", "2 2"], ["3", "3 3"]]
 }
 
 test "spares stay spares when the twins part" {
