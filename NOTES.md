@@ -67,7 +67,8 @@ of that. It makes a separate reading, which may lack links and divisions that we
   with a different one for each of those that are alike, and a history that takes another track's
   only gets a place that's left over.
 - Once histories have been dropped, a unison's voices are searched one at a time, and not together.
-  Doubled parts that meet or pass close by aren't a unison, and are searched together.
+  Doubled parts that meet or pass close by aren't a unison, and are searched together. But a history
+  that takes another voice's tied detection is then only tried if a delay of 1 would have left it.
 - A track has another `max_branches` places for its divisions, which are given out in the same way,
   so divisions never crowd out its links. For each of those places, 100 pairs may be tried, starting
   with those of the history that was last chosen, and then of those that save most.

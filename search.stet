@@ -46,9 +46,7 @@ pub fn best_packing(
   answer
 }
 
-// It also says whether it gave up. The lanes go first and win ties, so that each voice of a unison
-// goes as one would alone. Breaking those up to share out their items may gain a little more, but
-// that's only done if it's sure to be the best of all.
+// It also says whether it gave up.
 fn best_packing_of_cluster(
   cluster: Problem<i128>,
   effort: Size,
@@ -59,21 +57,53 @@ fn best_packing_of_cluster(
 ) -> (Packing, Bool) {
   lanes = lanes_of(cluster)
   is_unison = is_unison_of(cluster, lanes, frame_of)
-  var (best, gave_up) = pack_each(lanes, effort)
-  if is_complete or not is_unison {
-    (whole, is_cut_short) = pack_within(cluster, effort)
-    if not (is_unison and is_cut_short) { best.keep_better(whole) }
-    if not is_cut_short { return (best, false) }
-    if not is_unison {
-      best.keep_better(pack_with_short_delays(cluster, effort, delay_needed))
-    }
-
-    gave_up = true
+  var (best, gave_up) = if is_unison {
+    pack_unison(cluster, lanes, effort, is_complete)
+  } else if is_complete or lanes.is_empty() {
+    pack_within(cluster, effort)
+  } else {
+    pack_with_recent_spares(cluster, effort, delay_needed)
   }
 
-  shares = cluster.candidates.map(each => if is_fallback(each.name) { 1.0 } else { 0.0 })
-  best.keep_better(rounded(cluster, shares))
+  if gave_up and not is_unison {
+    best.keep_better(pack_each(lanes, effort).0)
+    best.keep_better(pack_with_short_delays(cluster, effort, delay_needed))
+  }
+
+  if gave_up or (is_unison and not is_complete) {
+    shares = cluster.candidates.map(each => if is_fallback(each.name) { 1.0 } else { 0.0 })
+    best.keep_better(rounded(cluster, shares))
+  }
+
   (best, gave_up)
+}
+
+// The lanes go first and win ties, so that each voice goes as one would alone. Breaking those up to
+// share out their items may gain a little more, but that's only done if it's sure to be the best of
+// all. It also says whether it gave up.
+fn pack_unison(
+  cluster: Problem<i128>,
+  lanes: [Problem<i128>],
+  effort: Size,
+  is_complete: Bool,
+) -> (Packing, Bool) {
+  var (best, gave_up) = pack_each(lanes, effort)
+  if not is_complete { return (best, gave_up) }
+
+  (whole, is_cut_short) = pack_within(cluster, effort)
+  if not is_cut_short { best.keep_better(whole) }
+  (best, is_cut_short)
+}
+
+// Searches without the spares that need a longer delay than 1. Among doubled parts those are about
+// half of the work and seldom any help, so they're only worth it to be sure of the best of all.
+fn pack_with_recent_spares(
+  cluster: Problem<i128>,
+  effort: Size,
+  delay_needed: fn(Size) -> Int,
+) -> (Packing, Bool) {
+  is_kept = cluster.candidates.map(each => not each.is_spare or delay_needed(each.name) <= 1)
+  pack_each(cluster.clusters(at => is_kept[at]), effort)
 }
 
 // Searches just the candidates that a delay of 0 would have left, and then those that 1 would.

@@ -87,7 +87,7 @@ test "with no effort it says that it gave up" {
 
 // Each lane is three items. Three spare pairs can cover two lanes' items, and gain more than they
 // do.
-fn best_of_two_lanes(is_complete: Bool, frames: [Size]) -> Answer {
+fn best_of_two_lanes(is_complete: Bool, frames: [Size], delay_needed: Int = 0) -> Answer {
   var problem = Problem<Total>.new(6)
   problem.add(0, Total(10.0), [0, 1, 2])
   problem.add(1, Total(10.0), [3, 4, 5])
@@ -95,7 +95,14 @@ fn best_of_two_lanes(is_complete: Bool, frames: [Size]) -> Answer {
     problem.add(2 + at, Total(7.0), [u32(at), u32(3 + at)], is_spare: true)
   }
 
-  best_packing(problem, ample_effort, is_complete, _ => false, _ => 0, item => frames[item % 3])
+  best_packing(
+    problem,
+    ample_effort,
+    is_complete,
+    _ => false,
+    _ => delay_needed,
+    item => frames[item % 3],
+  )
 }
 
 test "a unison is only broken up for a packing that's sure to be the best of all" {
@@ -105,6 +112,12 @@ test "a unison is only broken up for a packing that's sure to be the best of all
 
 test "lanes that are alike aren't a unison if each has two detections in one frame" {
   expect best_of_two_lanes(false, [0, 1, 1]).names.sorted() == [2, 3, 4]
+}
+
+test "spares that need a longer delay than 1 are only searched to be sure of the best of all" {
+  expect best_of_two_lanes(false, [0, 1, 1], delay_needed: 1).names.sorted() == [2, 3, 4]
+  expect best_of_two_lanes(false, [0, 1, 1], delay_needed: 2) == Answer { names: [0, 1] }
+  expect best_of_two_lanes(true, [0, 1, 1], delay_needed: 2).names.sorted() == [2, 3, 4]
 }
 
 test "candidates that use the same items can be told apart" {
