@@ -4,19 +4,22 @@ import random
 import tracklink { Reading, link }
 import ./voices { Voices }
 
+const costs = Voices {}
+
 // Repeats each pitch for each voice of its part.
 fn doubled(count: Size, parts: [List<F64>]) -> List<List<F64>> {
   parts.map(frame => frame.flat_map(pitch => List.filled(count, pitch)))
 }
 
-fn cost_of(reading: Reading, frames: [List<F64>], voices: Voices = Voices {}) -> F64 {
-  var cost = voices.noise * F64(reading.noise.size)
+// Each missed frame costs 1, and a track that stops early pays for its misses or its end.
+fn cost_of(reading: Reading, frames: [List<F64>]) -> F64 {
+  var cost = costs.noise * F64(reading.noise.size)
   for _, ids in reading.tracks {
     pitches = ids.map(id => frames[id.frame][id.index])
     (first, last) = (ids[0].frame, ids[ids.size - 1].frame)
     missed = last - first + 1 - ids.size
-    cost += voices.start + leaps_in(pitches) + F64(missed)
-    cost += min(F64(frames.size - 1 - last), voices.end)
+    cost += costs.start + leaps_in(pitches) + F64(missed)
+    cost += min(F64(frames.size - 1 - last), costs.end)
   }
 
   cost
@@ -30,7 +33,7 @@ fn leaps_in(pitches: [F64]) -> F64 {
 
 // Expects a track for each voice, from the first frame to the last.
 fn expect_whole(frames: [List<F64>], cost: F64) {
-  (reading, _) = link(frames, Voices {})
+  (reading, _) = link(frames, costs)
   expect reading.tracks.map((_, ids) => ids.size) == List.filled(frames[0].size, frames.size)
   expect cost_of(reading, frames) == cost
 }
@@ -111,9 +114,9 @@ fn random_song(edit rng: random.Rng, take pitches: List<F64>, length: Size) -> L
   })
 }
 
-fn cost_when_shuffled(edit rng: random.Rng, take frames: List<List<F64>>, voices: Voices) -> F64 {
+fn cost_when_shuffled(edit rng: random.Rng, take frames: List<List<F64>>) -> F64 {
   for edit frame in frames { rng.shuffle(edit frame) }
-  cost_of(link(frames, voices).0, frames, voices)
+  cost_of(link(frames, costs).0, frames)
 }
 
 // Larger choirs take longer, so they sing fewer songs.
@@ -123,8 +126,8 @@ test "drawn songs cost hardly more for each voice when their parts are doubled" 
   var rng = random.new(count), alone = 0.0, together = 0.0
   for _ in 0..song_count {
     song = random_song(edit rng, [55.0, 60.0, 64.0, 67.0], 30)
-    alone += cost_when_shuffled(edit rng, song, Voices {})
-    together += cost_when_shuffled(edit rng, doubled(count, song), Voices {})
+    alone += cost_when_shuffled(edit rng, song)
+    together += cost_when_shuffled(edit rng, doubled(count, song))
   }
 
   expect together <= alone * F64(count) * (1.0 + margin)
@@ -132,11 +135,11 @@ test "drawn songs cost hardly more for each voice when their parts are doubled" 
 
 // What it costs if each voice is a whole track, and they never cross. No other whole tracks are
 // cheaper.
-fn cost_if_whole(frames: [List<F64>], voices: Voices) -> F64 {
+fn cost_if_whole(frames: [List<F64>]) -> F64 {
   in_order = frames.map(frame => frame.sorted_by(pitch => pitch))
   var cost = 0.0
   for voice in 0..frames[0].size {
-    cost += voices.start + leaps_in(in_order.map(frame => frame[voice]))
+    cost += costs.start + leaps_in(in_order.map(frame => frame[voice]))
   }
 
   cost
@@ -156,8 +159,8 @@ test "close parts of any sizes cost hardly more than whole tracks would" {
         .flat_map(each => each)
     })
 
-    whole += cost_if_whole(frames, Voices {})
-    found += cost_when_shuffled(edit rng, frames, Voices {})
+    whole += cost_if_whole(frames)
+    found += cost_when_shuffled(edit rng, frames)
   }
 
   expect found <= whole * 1.005
