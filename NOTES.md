@@ -1,10 +1,7 @@
 # Notes
 
 ## Open questions about the spec
-- Should a unison be broken up when that's cheaper? Each voice of one should be unbroken if one
-  voice alone is, but with costs that remember a heading, three tracks of two detections can be
-  cheaper than two of three. Rule 5 comes first, so a frame that reaches no limit gives the cheaper
-  reading, and later frames may carry that on. Otherwise the voices stay whole.
+None.
 
 ## Rules that must always hold
 1. Each of my detections belongs to exactly one track or to noise.
@@ -66,6 +63,8 @@ of that. It makes a separate reading, which may lack links and divisions that we
   most, and among equal ones to the earliest. But tracks take turns at detections that are tied,
   with a different one for each of those that are alike, and a history that takes another track's
   only gets a place that's left over.
+- Rule 5 comes before keeping a unison whole. A frame that reaches no limit breaks one up if that's
+  cheaper, and later frames may carry that on.
 - Once histories have been dropped, a unison's voices are searched one at a time, and not together.
   Doubled parts that meet or pass close by aren't a unison, and are searched together. But a history
   that takes another voice's tied detection is then only tried if a delay of 1 would have left it.

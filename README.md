@@ -261,6 +261,12 @@ state remembers more than its last detection, a unison may have a cheaper readin
 get it if no limit was reached. And if even one voice reaches the limit on branches, each voice of a
 unison has fewer branches to itself than that one had, and may go another way.
 
+Parts that are each sung by several voices nearly always stay whole when they meet on one note or
+pass close by. They soon reach `max_branches`, though, and **once a limit is reached, parts that
+meet aren't promised the cheapest reading.** Now and then they lose a note as noise or gain a track.
+With the first example's costs and the defaults, drawn songs of four wandering parts cost under 0.1%
+more for each voice with two or four voices to a part than with one, and under 0.2% with eight.
+
 Other heaps may break into short tracks and noise, marked `:histories_dropped` or
 `:search_cut_short`:
 - One of more than half of `max_branches`.
@@ -342,6 +348,8 @@ cheaper take the arithmetic in total.stet as given.
 - That histories are only dropped beyond `max_branches`, and that the most promising are kept.
 - That each voice of a unison is unbroken if one alone is. tests/unison.tests draws melodies and
   settings.
+- That doubled parts which meet are tracked nearly as cheaply as single ones. tests/choirs.tests
+  draws songs, and allows 0.5% more with two or four voices to a part, and 1% with eight.
 - That neighbors which divide together keep their divisions. tests/dividing.tests draws rows of
   them.
 - That a limit never makes a reading dearer than the one before it with the new frame as noise.
