@@ -1,4 +1,4 @@
-fn id(frame: Size, index: Size) -> DetectionId { DetectionId { frame, index } }
+import ./sample_ids { id }
 
 test "labels are gathered into tracks and noise" {
   var reading = Reading.new(5, 1)

@@ -1,7 +1,6 @@
 import random
 import ./sample_costs { Line, Motion }
-
-fn id(frame: Size, index: Size) -> DetectionId { DetectionId { frame, index } }
+import ./sample_ids { id }
 
 // The positions along each track.
 fn paths(

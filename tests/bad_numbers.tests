@@ -1,6 +1,8 @@
 import tracklink { BadNumber, NumberSource, Costs, DetectionId, Settings, Tracker, link }
+import ../sample_ids { id }
 import ./going_on { add_anyway }
-import ./voices { Voices, id, nan, readme_settings }
+import ./tracking { readme_settings }
+import ./voices { Voices, nan }
 
 // Each detection can spoil one kind of number.
 data Spoiler { source: NumberSource? = none, number: F64 = 0.0 }

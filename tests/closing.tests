@@ -1,23 +1,11 @@
 import random
 import tracklink { Costs, DetectionId, Settings, Tracker, UnknownDetection }
-import ./voices { Voices, id, nan, readme_settings }
-
-fn add(edit tracker: Tracker<Voices>, frames: [List<F64>]) {
-  for frame in frames { expect tracker.add_frame(frame) == :cheapest }
-}
-
-fn tracker_after(
-  frames: [List<F64>],
-  costs: Voices = Voices {},
-  settings: Settings = readme_settings,
-) -> Tracker<Voices> {
-  var tracker = Tracker<Voices>.new(costs, settings)
-  add(edit tracker, frames)
-  tracker
-}
+import ../sample_ids { id }
+import ./tracking { add, tracker_after }
+import ./voices { Voices, nan }
 
 test "closing a NaN lets in the frames that it refused" {
-  var tracker = tracker_after([[60.0, nan]])
+  var tracker = tracker_after([[60.0, nan]], Voices {})
   expect tracker.add_frame([61.0]) fails bad and bad.earlier == id(0, 1)
 
   tracker.close(id(0, 1))
@@ -42,7 +30,7 @@ test "closing gets past a bad miss_cost or reach, which refuses even an empty fr
 }
 
 test "a track can go round an open detection that's closed" {
-  var tracker = tracker_after([[60.0], [60.0], [60.0]])
+  var tracker = tracker_after([[60.0], [60.0], [60.0]], Voices {})
   tracker.close(id(2, 0))
   add(edit tracker, [[60.0], [60.0], [60.0]])
   expect tracker.reading().labels == [[0], [0], [none], [0], [0], [0]]
@@ -50,7 +38,7 @@ test "a track can go round an open detection that's closed" {
 
 test "closing a track's last settled detection ends it" {
   var tracker =
-    tracker_after([[60.0], [60.0], [60.0], []], settings: Settings { delay: 1, max_missed: 1 })
+    tracker_after([[60.0], [60.0], [60.0], []], Voices {}, Settings { delay: 1, max_missed: 1 })
   expect tracker.settled.tracks[0] == [id(0, 0), id(1, 0), id(2, 0)]
 
   closings = each(0, 1, 2)
@@ -61,14 +49,14 @@ test "closing a track's last settled detection ends it" {
 }
 
 test "a link to a frame that was already added stays possible" {
-  var tracker = tracker_after([[60.0], [61.0]])
+  var tracker = tracker_after([[60.0], [61.0]], Voices {})
   tracker.close(id(0, 0))
   add(edit tracker, [[62.0]])
   expect tracker.reading().labels == [[0], [0], [0]]
 }
 
 test "a track that stops at a closed detection pays for ending, from the next frame on" {
-  var tracker = tracker_after([[60.0], [60.5]])
+  var tracker = tracker_after([[60.0], [60.5]], Voices {})
   is_closed = each(true, false)
   if is_closed { tracker.close(id(1, 0)) }
   expect tracker.reading().labels == [[0], [0]]
@@ -78,7 +66,7 @@ test "a track that stops at a closed detection pays for ending, from the next fr
 }
 
 test "closing a detection that the tracker doesn't have is an error, and changes nothing" {
-  var tracker = tracker_after([[60.0, nan]])
+  var tracker = tracker_after([[60.0, nan]], Voices {})
   expect tracker.add_frame([61.0]) fails bad and bad.detection == id(1, 0)
   for unknown in [id(1, 0), id(0, 2), id(5, 0), id(1 << 56, 1 << 56)] {
     expect tracker.close(unknown) fails error and error.detection == unknown

@@ -1,7 +1,9 @@
 import random
-import tracklink { Costs, Reading, Settings, Tracker, link }
+import tracklink { Costs, Reading, Settings, link }
+import ../sample_ids { id }
 import ./going_on { add_anyway }
-import ./voices { Voices, id, nan, readme_settings }
+import ./tracking { add, reading_of, readme_settings, tracker_after }
+import ./voices { Voices, nan }
 
 // The costs of README.md's first example, with divisions.
 data Dividing {
@@ -61,20 +63,6 @@ fn dividing() -> Dividing { Dividing { is_five_within: each(false, true) } }
 const hasty = Settings { ..readme_settings, delay: 1 }
 const parting: List<List<F64>> = [[60.0], [60.0], [58.0, 63.0], [57.0, 64.0]]
 
-fn add(edit tracker: Tracker<Dividing>, frames: [List<F64>]) {
-  for frame in frames { expect tracker.add_frame(frame) == :cheapest }
-}
-
-fn tracker_after(
-  frames: [List<F64>],
-  costs: Dividing,
-  settings: Settings = readme_settings,
-) -> Tracker<Dividing> {
-  var tracker = Tracker<Dividing>.new(costs, settings)
-  add(edit tracker, frames)
-  tracker
-}
-
 // Each track's pitches, its mother and its daughters.
 fn described(reading: Reading, frames: [List<F64>]) -> List<Text> {
   reading.tracks.map((track, ids) => {
@@ -89,9 +77,7 @@ fn tracks_of(
   costs: Dividing,
   settings: Settings = readme_settings,
 ) -> List<Text> {
-  (reading, certainty) = link(frames, costs, settings)
-  expect certainty == :cheapest
-  described(reading, frames)
+  described(reading_of(frames, costs, settings), frames)
 }
 
 test "a track divides, even where its daughters couldn't start" {
@@ -100,8 +86,7 @@ test "a track divides, even where its daughters couldn't start" {
 }
 
 test "nothing divides with costs that say nothing of it" {
-  (reading, certainty) = link(parting, Voices {}, readme_settings)
-  expect certainty == :cheapest
+  reading = reading_of(parting, Voices {})
   expect described(reading, parting) == ["0: [60, 60, 58, 57]", "1: [63, 64]"]
 }
 
@@ -214,10 +199,8 @@ test "a bad end cost for a newborn names her mother, so she isn't left out" {
 
 const readme_costs = Dividing { is_five_within: false }
 
-fn reading_of(frames: [List<F64>]) -> Reading { tracker_after(frames, readme_costs).reading() }
-
 fn long_tracks_of(frames: [List<F64>], least_length: Size) -> List<Text> {
-  described(reading_of(frames).without_short_tracks(least_length), frames)
+  described(reading_of(frames, readme_costs).without_short_tracks(least_length), frames)
 }
 
 fn expect_only_noise(reading: Reading, count: Size) {
@@ -236,12 +219,13 @@ test "a family of long tracks stays when a short track is left out" {
   ]
   expect long_tracks_of(frames, 0) == ["0: [40, 40, 40]"] + family
   expect long_tracks_of(frames, 4) == family
-  expect reading_of(frames).without_short_tracks(4).noise == [id(0, 0), id(1, 0), id(2, 0)]
+  expect reading_of(frames, readme_costs).without_short_tracks(4).noise
+    == [id(0, 0), id(1, 0), id(2, 0)]
 }
 
 test "a short daughter stays with her mother and sister, and goes when they do" {
   frames: List<List<F64>> = [[60.0], [60.0], [60.0], [58.0, 63.0], [57.0, 64.0], [57.0]]
-  reading = reading_of(frames)
+  reading = reading_of(frames, readme_costs)
   expect described(reading, frames)
     == ["0: [60, 60, 60] into [1, 2]", "1: [58, 57, 57] from 0", "2: [63, 64] from 0"]
   expect reading.without_short_tracks(each(2, 3)) == reading
@@ -255,7 +239,7 @@ test "a short mother stays with her daughters" {
 }
 
 test "a long track keeps her mother, her sister and her sister's daughters" {
-  reading = reading_of([[60.0], [56.0, 64.0], [54.0, 59.0, 64.0], [54.0, 59.0, 64.0]])
+  reading = reading_of([[60.0], [56.0, 64.0], [54.0, 59.0, 64.0], [54.0, 59.0, 64.0]], readme_costs)
   expect reading.tracks.map((_, ids) => ids.size) == [1, 1, 3, 2, 2]
   expect reading.without_short_tracks(3) == reading
   expect_only_noise(reading.without_short_tracks(4), 9)
@@ -266,7 +250,7 @@ test "a family stays for its longest track, and its lengths aren't added togethe
     + List.filled(3, [60.0].list())
     + List.filled(3, [56.0, 64.0].list())
     + List.filled(5, [56.0].list())
-  reading = reading_of(frames)
+  reading = reading_of(frames, readme_costs)
   expect reading.tracks.map((_, ids) => ids.size) == [6, 3, 8, 3]
 
   least_length = each(4, 8)

@@ -2,8 +2,9 @@
 
 import random
 import tracklink { Costs, DetectionId, NumberSource, Settings, Tracker, link }
+import ../sample_ids { id }
 import ./going_on { add_anyway, refusals_before_adding }
-import ./voices { id, nan }
+import ./voices { nan }
 
 // A detection is just a name for itself. `earlier` is the last detection from an earlier frame in
 // the history that's asked about.

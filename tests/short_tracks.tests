@@ -1,5 +1,8 @@
-import tracklink { Reading, Tracker, link }
-import ./voices { Voices, id, readme_settings }
+import ../sample_ids { id }
+import ./tracking { add, reading_of, tracker_after }
+import ./voices { Voices }
+
+const costs = Voices {}
 
 const film: List<List<F64>> = [
   [60.0, 80.0],
@@ -11,16 +14,8 @@ const film: List<List<F64>> = [
   [64.0, 70.0],
 ]
 
-fn reading_of(frames: [List<F64>]) -> Reading { link(frames, Voices {}, readme_settings).0 }
-
-fn tracker_after(frames: [List<F64>]) -> Tracker<Voices> {
-  var tracker = Tracker<Voices>.new(Voices {}, readme_settings)
-  for frame in frames { expect tracker.add_frame(frame) == :cheapest }
-  tracker
-}
-
 test "a short track becomes noise, and the others keep their numbers" {
-  first = reading_of(film)
+  first = reading_of(film, costs)
   expect first.tracks.map((track, ids) => (track, ids.size)) == [(0, 7), (1, 3), (2, 4)]
 
   long = first.without_short_tracks(4)
@@ -32,20 +27,20 @@ test "a short track becomes noise, and the others keep their numbers" {
 }
 
 test "the reading is equal if no track is short" {
-  expect reading_of(film).without_short_tracks(each(0, 1, 3)) == reading_of(film)
-  expect reading_of([]).without_short_tracks(each(0, 1, 4, 1 << 56)) == reading_of([])
+  expect reading_of(film, costs).without_short_tracks(each(0, 1, 3)) == reading_of(film, costs)
+  expect reading_of([], costs).without_short_tracks(each(0, 1, 4, 1 << 56)) == reading_of([], costs)
 }
 
 test "a track of just the least length stays" {
-  expect reading_of(film).without_short_tracks(each(5, 7)).tracks.keys() == [0]
+  expect reading_of(film, costs).without_short_tracks(each(5, 7)).tracks.keys() == [0]
 
-  long = reading_of(film).without_short_tracks(each(8, 1 << 56))
+  long = reading_of(film, costs).without_short_tracks(each(8, 1 << 56))
   expect long.tracks.is_empty() and long.noise.size == 15
   expect long.labels == film.map(frame => List<Size?>.filled(frame.size, none))
 }
 
 test "missed frames don't count" {
-  first = reading_of([[60.0], [60.0], [], [60.0], [60.0]])
+  first = reading_of([[60.0], [60.0], [], [60.0], [60.0]], costs)
   expect first.tracks.size == 1 and first.without_short_tracks(4) == first
 
   long = first.without_short_tracks(5)
@@ -53,16 +48,17 @@ test "missed frames don't count" {
 }
 
 test "the tracker keeps its short tracks, which may grow long enough" {
-  var tracker = tracker_after(film[..5])
+  var tracker = tracker_after(film[..5], costs)
   expect tracker.reading().without_short_tracks(4).tracks.keys() == [0]
   expect tracker.reading().tracks.size == 3
 
-  for frame in film[5..] { expect tracker.add_frame(frame) == :cheapest }
-  expect tracker.reading().without_short_tracks(4) == reading_of(film).without_short_tracks(4)
+  add(edit tracker, film[5..])
+  expect tracker.reading().without_short_tracks(4)
+    == reading_of(film, costs).without_short_tracks(4)
 }
 
 test "detections outside the reading don't count" {
-  tracker = tracker_after(film)
+  tracker = tracker_after(film, costs)
   tentative = tracker.tentative()
   expect tentative.tracks.map((track, ids) => (track, ids.size)) == [(0, 3), (2, 3)]
   expect tentative.without_short_tracks(3) == tentative

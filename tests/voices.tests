@@ -1,13 +1,12 @@
 // The costs of README.md's example, for tests.
 
-import tracklink { Costs, DetectionId, NumberSource, Settings }
+import tracklink { Costs, NumberSource }
 
 // `continue_cost` is NaN for a pitch of NaN, as it is in README.md. If there's a faulty member,
 // that's NaN too: `noise_cost` for a pitch of NaN, or `miss_cost` or `reach` after a pitch of 90.
 pub data Voices { faulty: NumberSource? = none, start: F64 = 6.0, end: F64 = 2.0, noise: F64 = 4.0 }
 
 pub const nan = 0.0 / 0.0
-pub const readme_settings = Settings { delay: 3, max_missed: 1 }
 
 pub Voices is Costs {
   fn first_state(self, pitch: F64) -> F64 { pitch }
@@ -33,5 +32,3 @@ pub Voices is Costs {
     if @faulty == :reach and last == 90.0 { (nan, nan) } else { (-F64.infinity(), F64.infinity()) }
   }
 }
-
-pub fn id(frame: Size, index: Size) -> DetectionId { DetectionId { frame, index } }
