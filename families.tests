@@ -1,5 +1,5 @@
 import ./sample_costs { Line, Motion }
-import ./sample_families { choose_division, family_after }
+import ./sample_trees { choose_division, trees_and_forks_after }
 
 // The problem has one other candidate, which stands for the first track's stopping at once.
 fn families_of(trees: [Tree<Motion>], forks: [Fork], frames: [List<F64>]) -> Families {
@@ -28,7 +28,7 @@ fn Families.proposal_of(self, taken: [Str], trees: [Tree<Motion>]) -> Proposal {
 const parting: List<List<F64>> = [[-4.0, 4.0, 0.0], [-8.0, 8.0]]
 
 test "the fallback has the chosen division, its daughters' links, and the others' staying unborn" {
-  var (trees, forks) = family_after(parting, Line { division: 1.0 })
+  var (trees, forks) = trees_and_forks_after([0.0], parting, Line { division: 1.0 })
   choose_division(edit trees, [1, 3])
 
   families = families_of(trees, forks, parting)
@@ -41,7 +41,7 @@ test "the fallback has the chosen division, its daughters' links, and the others
 }
 
 test "a daughter's candidates depart from the last choice as early as her birth does" {
-  var (trees, forks) = family_after(parting, Line { division: 1.0 })
+  var (trees, forks) = trees_and_forks_after([0.0], parting, Line { division: 1.0 })
   choose_division(edit trees, [1, 3])
 
   families = families_of(trees, forks, parting)
@@ -55,7 +55,7 @@ test "a daughter's candidates depart from the last choice as early as her birth 
 }
 
 test "a daughter who isn't born doesn't go on" {
-  (trees, forks) = family_after(parting, Line { division: 1.0 })
+  (trees, forks) = trees_and_forks_after([0.0], parting, Line { division: 1.0 })
   taken = ["0 into [1, 3]", "1 goes on", "2 goes on"]
   proposal = families_of(trees, forks, parting).proposal_of(taken, trees)
   expect proposal.forks.map(at => forks[at].daughters) == [[1, 3]]
@@ -65,14 +65,14 @@ test "a daughter who isn't born doesn't go on" {
 // With one daughter going on, the family saves 20, and costs 10 and the division.
 test "a family that's no cheaper than noise isn't proposed" {
   division = each(9.0, 10.0, 11.0)
-  (trees, forks) = family_after(parting, Line { division })
+  (trees, forks) = trees_and_forks_after([0.0], parting, Line { division })
   proposal = families_of(trees, forks, parting).proposal_of(["0 into [1, 2]", "1 goes on"], trees)
   expect proposal.forks.size == Int(division < 10.0)
   expect proposal.histories.size == 2 * proposal.forks.size
 }
 
 test "a mother whose division doesn't pay keeps what she'd gain without it" {
-  (trees, forks) = family_after(parting, Line { start: 1.0, division: 11.0 })
+  (trees, forks) = trees_and_forks_after([0.0], parting, Line { start: 1.0, division: 11.0 })
   proposal = families_of(trees, forks, parting).proposal_of(["0 into [1, 2]"], trees)
   expect proposal.forks.is_empty() and proposal.histories == [History { tree: 0, node: 0 }]
 }
@@ -82,6 +82,6 @@ test "rounding is reported, whether it's of a division's gain or of a daughter's
     (Line { noise: 1e60, start: 1.0, division: 1e30 }, [[-4.0, 4.0]]),
     (Line { noise: 1e60, end: 1e30, division: 1e100 }, parting),
   )
-  (trees, forks) = family_after(frames, line)
+  (trees, forks) = trees_and_forks_after([0.0], frames, line)
   expect families_of(trees, forks, frames).has_doubtful_gain
 }

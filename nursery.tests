@@ -1,16 +1,11 @@
 import ./frame { prepare }
 import ./sample_costs { Line, Motion }
-import ./tree { plant }
+import ./sample_trees { trees_after }
 
 const line = Line { division: 1.0 }
 
 // A track starts at 0, and may be seen next at 0 or 4. Its histories are then 0, 1 and 2.
-fn mother() -> Tree<Motion> {
-  var tree = plant(line, prepare(line, 0, [0.0]), 0) else panic("a track can start anywhere")
-  var twins = Twins(2)
-  tree.grow(growth_of(edit twins, tree, line, prepare(line, 1, [0.0, 4.0]), 1, 100, Map()))
-  tree
-}
+fn mother() -> Tree<Motion> { trees_after([0.0], [[0.0, 4.0]], line, max_missed: 1)[0] }
 
 fn nursery_of(tree: Tree<Motion>, points: [F64], take allowance: Allowance) -> Nursery<Motion> {
   var nursery = Nursery<Motion>.new(), twins = Twins(points.size)

@@ -1,6 +1,7 @@
 import random
 import ./frame { prepare }
 import ./sample_costs { Line, Motion }
+import ./sample_trees { open_detections, trees_after }
 
 const max_missed = 1
 
@@ -18,22 +19,13 @@ fn first_growth<C: Costs>(
 
 // The tree of a track that starts at position 0 in frame 0, after these further frames.
 fn tree_after(frames: [List<F64>]) -> Tree<Motion> {
-  first = prepare(Line {}, 0, [0.0])
-  var tree = plant(Line {}, first, 0) else panic("a track can start anywhere")
-  for at, detections in frames {
-    frame = prepare(Line {}, at + 1, detections)
-    tree.grow(first_growth(tree, Line {}, frame, max_missed, 100))
-  }
-
-  tree
+  trees_after([0.0], frames, Line {}, max_missed)[0]
 }
 
 // Each history as its open detections, where "2b" is the second detection of frame 2.
 fn histories(tree: Tree<Motion>) -> List<Text> {
   List.filled_by(tree.nodes.size, at => {
-    var ids = List<DetectionId>()
-    tree.list_open_detections(at, edit ids)
-    ids.reversed().map(id => "{id.frame}{Char(u8('a' + id.index))}").join(" ")
+    open_detections(tree, at).map(id => "{id.frame}{Char(u8('a' + id.index))}").join(" ")
   })
 }
 
@@ -126,8 +118,7 @@ test "the histories that are kept save the most, with costs that span up to 28 d
   var rng = random.new(seed)
   huge = F64(rng.between(-9, 9)) * 10.0.powi(rng.between(0, 27))
   max_branches: Size = rng.between(0, 8)
-  first = [random_prices(edit rng, huge)]
-  var tree = plant(Priced {}, prepare(Priced {}, 0, first), 0) else panic("it can start")
+  var tree = copy trees_after([random_prices(edit rng, huge)], [], Priced {})[0]
   for number in 1..6 {
     chosen: Size? = if rng.chance(0.3) { none } else { rng.below(tree.nodes.size) }
     tree.choose(chosen else 0, chosen.map(_ => 7))
