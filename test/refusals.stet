@@ -3,8 +3,7 @@
 import tracklink { Tracker }
 import ../demo/bubbles { Bubbles, Point }
 import ../demo/film { Film }
-
-data Failed { check: Text }
+import ./checks { Failed }
 
 const nan = 0.0 / 0.0
 

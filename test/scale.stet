@@ -1,39 +1,9 @@
 // Runs the package at real sizes, and on the kinds of input that are hardest for its search.
 
-import tracklink { Certainty, Costs, DetectionId, Reading, Settings, Tracker, link }
+import tracklink { Certainty, DetectionId, Settings, Tracker }
 import ../demo/bubbles { Bubbles }
 import ../demo/film { Film }
-
-data Failed { check: Text }
-
-// Points on a line, with no link ruled out. Every track is worth far more than its links cost.
-data Ungated { noise: F64 = 1000.0 }
-
-Ungated is Costs {
-  fn first_state(self, position: F64) -> F64 { position }
-  fn next_state(self, _last: F64, position: F64, _missed: Size) -> F64 { position }
-  fn start_cost(self, _position: F64) -> F64? { 500.0 }
-
-  fn continue_cost(self, last: F64, position: F64, _missed: Size) -> F64? {
-    (position - last).abs()
-  }
-
-  fn miss_cost(self, _last: F64, _missed: Size) -> F64 { 50.0 }
-  fn end_cost(self, _last: F64) -> F64 { 100.0 }
-  fn noise_cost(self, _position: F64) -> F64 { @noise }
-}
-
-fn timed<C: Costs>(
-  name: Str,
-  frames: [List<C.Detection>],
-  take costs: C,
-  settings: Settings,
-) -> (Reading, Certainty) {
-  start = Clock.monotonic()
-  answer = link(frames, costs, settings)
-  Console.print("{name}: {(Clock.monotonic() - start) / frames.size} a frame, {answer.1.name}")
-  answer
-}
+import ./checks { Failed, Ungated, check_row, timed }
 
 fn check_film(
   name: Str,
@@ -48,19 +18,6 @@ fn check_film(
   }
 
   certainty
-}
-
-// Points that stand still at even spacing should each be one track.
-fn check_row(name: Str, count: Size, spacing: F64, costs: Ungated) {
-  frames = List.filled(8, List.filled_by(count, at => F64(at) * spacing))
-  (reading, _) = timed(name, frames, costs, Settings {})
-  is_right = reading.tracks.size == count
-    and reading.tracks.all(
-      (_, ids) => ids.size == 8 and ids.all(id => frames[0][id.index] == frames[0][ids[0].index])
-    )
-  if not is_right {
-    fail Failed { check: "{name}: {reading.tracks.size} tracks" }
-  }
 }
 
 // A heap that moves, and whose tracks take the whole delay to repay their starts.

@@ -1,8 +1,7 @@
 // Leaves the short tracks out of readings of a million detections, in under a second each.
 
 import tracklink { Costs, Settings, link }
-
-data Failed { check: Text }
+import ./checks { Failed }
 
 // Points on a line. A track stays where it is, or divides into the points 1 and 2 beyond it.
 data Still {}
