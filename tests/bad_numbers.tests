@@ -1,6 +1,6 @@
 import tracklink { BadNumber, NumberSource, Costs, DetectionId, Settings, Tracker, link }
 import ../sample_ids { id }
-import ./going_on { add_anyway }
+import ./going_on { add_error_by_error }
 import ./tracking { readme_settings }
 import ./voices { Voices, nan }
 
@@ -166,7 +166,9 @@ test "tracking goes on after one bad detection" {
     each((Voices {}, nan), (Voices { faulty: :miss_cost }, 90.0), (Voices { faulty: :reach }, 90.0))
   var tracker = Tracker<Voices>.new(costs, readme_settings)
   var frames: List<List<F64>> = [[60.0, bad_pitch], [61.0], [62.0]]
-  for edit frame in frames { expect add_anyway(edit tracker, edit frame) == :cheapest }
+  for edit frame in frames {
+    expect add_error_by_error(edit tracker, edit frame) == :cheapest
+  }
 
   expect tracker.reading().labels == [[0, none], [0], [0]]
 }

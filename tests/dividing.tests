@@ -1,7 +1,7 @@
 import random
 import tracklink { Costs, Reading, Settings, link }
 import ../sample_ids { id }
-import ./going_on { add_anyway }
+import ./going_on { add_error_by_error }
 import ./tracking { add, reading_of, readme_settings, tracker_after }
 import ./voices { Voices, nan }
 
@@ -194,7 +194,7 @@ test "a bad end cost for a newborn names her mother, so she isn't left out" {
     and bad.detection == id(1, 0)
     and bad.earlier == id(0, 0)
 
-  expect add_anyway(edit tracker, edit frame) == :cheapest and frame.size == 2
+  expect add_error_by_error(edit tracker, edit frame) == :cheapest and frame.size == 2
 }
 
 const readme_costs = Dividing { is_five_within: false }

@@ -3,7 +3,7 @@
 import random
 import tracklink { Costs, DetectionId, NumberSource, Settings, Tracker, link }
 import ../sample_ids { id }
-import ./going_on { add_anyway, refusals_before_adding }
+import ./going_on { add_anyway, add_error_by_error }
 import ./voices { nan }
 
 // A detection is just a name for itself. `earlier` is the last detection from an earlier frame in
@@ -155,7 +155,7 @@ test "however many numbers are bad, acting on the errors gets each frame taken" 
   var tracker = Tracker<Faulty>.new(costs, settings)
   for number, offered in frames {
     var frame = copy offered
-    _ = add_anyway(edit tracker, edit frame)
+    _ = add_error_by_error(edit tracker, edit frame)
     expect tracker.reading().labels[number].size == frame.size
 
     // Only a detection that's bad by itself is left out.
@@ -183,10 +183,11 @@ test "however many numbers are bad, README.md's loop is refused at most twice a 
   var one_at_a_time = copy tracker
   for offered in frames {
     var frame = copy offered, same_frame = copy offered
-    expect refusals_before_adding(edit tracker, edit frame) <= 2
+    refusals = add_anyway(edit tracker, edit frame)
+    expect refusals <= 2
 
     // It closes and leaves out just what acting on each error in turn does.
-    _ = add_anyway(edit one_at_a_time, edit same_frame)
+    _ = add_error_by_error(edit one_at_a_time, edit same_frame)
     expect frame == same_frame and tracker.reading() == one_at_a_time.reading()
   }
 }
