@@ -7,9 +7,6 @@ import ./voices { Voices, nan }
 
 // The costs of README.md's first example, with divisions.
 data Dividing {
-  // Whether a pitch that's exactly 5 from the mother's could be her daughter. In README.md and in
-  // the owner's cases, it can't.
-  is_five_within: Bool,
   highest_start: F64 = 1000.0,
   may_newborn_divide: Bool = true,
   // Dividing into a pair that has this pitch costs NaN.
@@ -43,9 +40,7 @@ Dividing is Costs {
   fn noise_cost(self, pitch: F64) -> F64 { plain.noise_cost(pitch) }
 
   fn could_be_daughter(self, mother: Voice, pitch: F64, _missed: Size) -> Bool {
-    leap = (pitch - mother.last).abs()
-    (leap < 5.0 or (leap == 5.0 and @is_five_within))
-      and (@may_newborn_divide or not mother.is_newborn)
+    (pitch - mother.last).abs() < 5.0 and (@may_newborn_divide or not mother.is_newborn)
   }
 
   fn division_cost(self, mother: Voice, first: F64, second: F64, _missed: Size) -> F64? {
@@ -58,8 +53,7 @@ Dividing is Costs {
   }
 }
 
-fn dividing() -> Dividing { Dividing { is_five_within: each(false, true) } }
-
+const readme_costs = Dividing {}
 const hasty = Settings { ..readme_settings, delay: 1 }
 const parting: List<List<F64>> = [[60.0], [60.0], [58.0, 63.0], [57.0, 64.0]]
 
@@ -81,7 +75,7 @@ fn tracks_of(
 }
 
 test "a track divides, even where its daughters couldn't start" {
-  expect tracks_of(parting, Dividing { ..dividing(), highest_start: each(1000.0, 60.0) })
+  expect tracks_of(parting, Dividing { highest_start: each(1000.0, 60.0) })
     == ["0: [60, 60] into [1, 2]", "1: [58, 57] from 0", "2: [63, 64] from 0"]
 }
 
@@ -91,7 +85,7 @@ test "nothing divides with costs that say nothing of it" {
 }
 
 test "a division is tentative until its daughters' frame is settled" {
-  var tracker = tracker_after(parting[..3], dividing(), hasty)
+  var tracker = tracker_after(parting[..3], readme_costs, hasty)
   expect described(tracker.settled, parting) == ["0: [60, 60]"]
   expect described(tracker.tentative(), parting) == ["1: [58] from 0", "2: [63] from 0"]
   expect tracker.tentative().daughters[0] == [1, 2]
@@ -105,29 +99,29 @@ test "a division is tentative until its daughters' frame is settled" {
 
 test "a daughter may divide at once, unless her state says that she's too young" {
   frames: List<List<F64>> = [[60.0], [56.0, 64.0], [54.0, 59.0, 64.0], [54.0, 59.0, 64.0]]
-  expect tracks_of(frames, dividing()) == [
+  expect tracks_of(frames, readme_costs) == [
     "0: [60] into [1, 2]",
     "1: [56] from 0 into [3, 4]",
     "2: [64, 64, 64] from 0",
     "3: [54, 54] from 1",
     "4: [59, 59] from 1",
   ]
-  expect tracks_of(frames, Dividing { ..dividing(), may_newborn_divide: false })
+  expect tracks_of(frames, Dividing { may_newborn_divide: false })
     == ["0: [60] into [1, 2]", "1: [56, 54, 54] from 0", "2: [64, 64, 64] from 0", "3: [59, 59]"]
 }
 
 test "a division bridges as many missed frames as a link may" {
   var frames: List<List<F64>> = [[60.0], [60.0], [60.0], [], [58.0, 63.0], [58.0, 63.0]]
-  expect tracks_of(frames, dividing(), hasty)
+  expect tracks_of(frames, readme_costs, hasty)
     == ["0: [60, 60, 60] into [1, 2]", "1: [58, 58] from 0", "2: [63, 63] from 0"]
 
   frames.insert(3, [])
-  expect tracks_of(frames, dividing(), hasty) == ["0: [60, 60, 60]", "1: [58, 58]", "2: [63, 63]"]
+  expect tracks_of(frames, readme_costs, hasty) == ["0: [60, 60, 60]", "1: [58, 58]", "2: [63, 63]"]
 }
 
 test "a division may be withdrawn until it's settled" {
   frames: List<List<F64>> = [[60.0], [60.0], [59.0, 62.0], [59.0], [59.0]]
-  var tracker = tracker_after(frames[..4], dividing())
+  var tracker = tracker_after(frames[..4], readme_costs)
   expect described(tracker.reading(), frames)
     == ["0: [60, 60] into [1, 2]", "1: [59, 59] from 0", "2: [62] from 0"]
 
@@ -135,33 +129,33 @@ test "a division may be withdrawn until it's settled" {
   expect described(tracker.reading(), frames) == ["0: [60, 60, 59, 59, 59]"]
   expect tracker.reading().noise == [id(2, 1)]
 
-  expect tracks_of(frames, dividing(), hasty)
+  expect tracks_of(frames, readme_costs, hasty)
     == ["0: [60, 60] into [1, 2]", "1: [59, 59, 59] from 0", "2: [62] from 0"]
 }
 
 test "daughters are numbered like any other tracks" {
   frames: List<List<F64>> = [[60.0], [60.0], [57.0, 60.0, 63.0], [57.0, 60.0, 63.0]]
-  expect tracks_of(frames, dividing())
+  expect tracks_of(frames, readme_costs)
     == ["0: [60, 60] into [1, 3]", "1: [57, 57] from 0", "2: [60, 60]", "3: [63, 63] from 0"]
 }
 
 test "a track can't divide at a closed detection, unless the frame was already added" {
-  var tracker = tracker_after(parting[..2], dividing())
+  var tracker = tracker_after(parting[..2], readme_costs)
   tracker.close(id(1, 0))
   add(edit tracker, parting[2..])
   expect described(tracker.reading(), parting)
     == ["0: [60] into [1, 2]", "1: [58, 57] from 0", "2: [63, 64] from 0"]
   expect tracker.reading().noise == [id(1, 0)]
 
-  tracker = tracker_after(parting[..3], dividing())
+  tracker = tracker_after(parting[..3], readme_costs)
   tracker.close(id(1, 0))
   add(edit tracker, parting[3..])
-  expect tracker.reading() == tracker_after(parting, dividing()).reading()
+  expect tracker.reading() == tracker_after(parting, readme_costs).reading()
 }
 
 test "a division's bad number names the mother and both daughters, and closing gets past it" {
   frames: List<List<F64>> = [[60.0], [58.0, 63.0], [58.0, 63.0]]
-  var tracker = tracker_after(frames[..1], Dividing { is_five_within: false, bad_pitch: 63.0 })
+  var tracker = tracker_after(frames[..1], Dividing { bad_pitch: 63.0 })
   before = tracker.reading()
   expect tracker.add_frame(frames[1]) fails bad
     and bad.source == :division_cost
@@ -179,15 +173,15 @@ test "a division's bad number names the mother and both daughters, and closing g
   expect tracker.reading().noise == [id(0, 0)]
 }
 
-test "if 63 could be a daughter of 58, that division's bad number refuses the next frame too" {
-  var tracker = tracker_after([[60.0]], Dividing { is_five_within: true, bad_pitch: 63.0 })
+test "a division's bad number refuses a later frame too, if another mother could divide so" {
+  var tracker = tracker_after([[60.0]], Dividing { bad_pitch: 63.0 })
   tracker.close(id(0, 0))
-  add(edit tracker, [[58.0, 63.0]])
-  expect tracker.add_frame([58.0, 63.0]) fails bad and bad.earlier == id(1, 0)
+  add(edit tracker, [[59.0, 63.0]])
+  expect tracker.add_frame([59.0, 63.0]) fails bad and bad.earlier == id(1, 0)
 }
 
 test "a bad end cost for a newborn names her mother, so she isn't left out" {
-  var tracker = tracker_after([[60.0]], Dividing { ..dividing(), is_newborn_bad: true })
+  var tracker = tracker_after([[60.0]], Dividing { is_newborn_bad: true })
   var frame: List<F64> = [58.0, 63.0]
   expect tracker.add_frame(frame) fails bad
     and bad.source == :end_cost
@@ -196,8 +190,6 @@ test "a bad end cost for a newborn names her mother, so she isn't left out" {
 
   expect add_error_by_error(edit tracker, edit frame) == :cheapest and frame.size == 2
 }
-
-const readme_costs = Dividing { is_five_within: false }
 
 fn long_tracks_of(frames: [List<F64>], least_length: Size) -> List<Text> {
   described(reading_of(frames, readme_costs).without_short_tracks(least_length), frames)
