@@ -1,70 +1,14 @@
 import random
-import tracklink { Costs, Reading, Settings, link }
+import tracklink { Reading, Settings, link }
 import ../sample_ids { id }
+import ./dividing_voices { Dividing }
 import ./going_on { add_error_by_error }
-import ./tracking { add, reading_of, readme_settings, tracker_after }
-import ./voices { Voices, nan }
-
-// The costs of README.md's first example, with divisions.
-data Dividing {
-  highest_start: F64 = 1000.0,
-  may_newborn_divide: Bool = true,
-  // Dividing into a pair that has this pitch costs NaN.
-  bad_pitch: F64? = none,
-  // A newborn's end cost is NaN.
-  is_newborn_bad: Bool = false,
-}
-
-data Voice { last: F64, is_newborn: Bool = false }
-
-const plain = Voices {}
-
-Dividing is Costs {
-  fn first_state(self, pitch: F64) -> Voice { Voice { last: pitch } }
-  fn next_state(self, _voice: Voice, pitch: F64, _missed: Size) -> Voice { Voice { last: pitch } }
-
-  fn start_cost(self, pitch: F64) -> F64? {
-    if pitch > @highest_start { none } else { plain.start_cost(pitch) }
-  }
-
-  fn continue_cost(self, voice: Voice, pitch: F64, missed: Size) -> F64? {
-    plain.continue_cost(voice.last, pitch, missed)
-  }
-
-  fn miss_cost(self, voice: Voice, missed: Size) -> F64 { plain.miss_cost(voice.last, missed) }
-
-  fn end_cost(self, voice: Voice) -> F64 {
-    if @is_newborn_bad and voice.is_newborn { nan } else { plain.end_cost(voice.last) }
-  }
-
-  fn noise_cost(self, pitch: F64) -> F64 { plain.noise_cost(pitch) }
-
-  fn could_be_daughter(self, mother: Voice, pitch: F64, _missed: Size) -> Bool {
-    (pitch - mother.last).abs() < 5.0 and (@may_newborn_divide or not mother.is_newborn)
-  }
-
-  fn division_cost(self, mother: Voice, first: F64, second: F64, _missed: Size) -> F64? {
-    if @bad_pitch == first or @bad_pitch == second { return nan }
-    3.0 + (mother.last - (first + second) / 2.0).abs()
-  }
-
-  fn daughter_state(self, _mother: Voice, pitch: F64, _missed: Size) -> Voice {
-    Voice { last: pitch, is_newborn: true }
-  }
-}
+import ./tracking { add, described, reading_of, readme_settings, tracker_after }
+import ./voices { Voices }
 
 const readme_costs = Dividing {}
 const hasty = Settings { ..readme_settings, delay: 1 }
 const parting: List<List<F64>> = [[60.0], [60.0], [58.0, 63.0], [57.0, 64.0]]
-
-// Each track's pitches, its mother and its daughters.
-fn described(reading: Reading, frames: [List<F64>]) -> List<Text> {
-  reading.tracks.map((track, ids) => {
-    mother = if reading.mothers.get(track) is some(one) { " from {one}" } else { "" }
-    daughters = if reading.daughters.get(track) is some(two) { " into {two}" } else { "" }
-    "{track}: {ids.map(each => frames[each.frame][each.index])}{mother}{daughters}"
-  })
-}
 
 fn tracks_of(
   frames: [List<F64>],
@@ -189,93 +133,6 @@ test "a bad end cost for a newborn names her mother, so she isn't left out" {
     and bad.earlier == id(0, 0)
 
   expect add_error_by_error(edit tracker, edit frame) == :cheapest and frame.size == 2
-}
-
-fn long_tracks_of(frames: [List<F64>], least_length: Size) -> List<Text> {
-  described(reading_of(frames, readme_costs).without_short_tracks(least_length), frames)
-}
-
-fn expect_only_noise(reading: Reading, count: Size) {
-  expect reading.tracks.is_empty() and reading.noise.size == count
-  expect reading.mothers.is_empty() and reading.daughters.is_empty()
-}
-
-test "a family of long tracks stays when a short track is left out" {
-  frames: List<List<F64>> = List.filled(3, [40.0, 60.0].list())
-    + [[60.0].list(), [58.0, 63.0].list()]
-    + List.filled(3, [57.0, 64.0].list())
-  family: List<Text> = [
-    "1: [60, 60, 60, 60] into [2, 3]",
-    "2: [58, 57, 57, 57] from 1",
-    "3: [63, 64, 64, 64] from 1",
-  ]
-  expect long_tracks_of(frames, 0) == ["0: [40, 40, 40]"] + family
-  expect long_tracks_of(frames, 4) == family
-  expect reading_of(frames, readme_costs).without_short_tracks(4).noise
-    == [id(0, 0), id(1, 0), id(2, 0)]
-}
-
-test "a short daughter stays with her mother and sister, and goes when they do" {
-  frames: List<List<F64>> = [[60.0], [60.0], [60.0], [58.0, 63.0], [57.0, 64.0], [57.0]]
-  reading = reading_of(frames, readme_costs)
-  expect described(reading, frames)
-    == ["0: [60, 60, 60] into [1, 2]", "1: [58, 57, 57] from 0", "2: [63, 64] from 0"]
-  expect reading.without_short_tracks(each(2, 3)) == reading
-  expect_only_noise(reading.without_short_tracks(4), 8)
-}
-
-test "a short mother stays with her daughters" {
-  frames: List<List<F64>> = parting + [[57.0, 64.0].list()]
-  expect long_tracks_of(frames, each(2, 3))
-    == ["0: [60, 60] into [1, 2]", "1: [58, 57, 57] from 0", "2: [63, 64, 64] from 0"]
-}
-
-test "a long track keeps her mother, her sister and her sister's daughters" {
-  reading = reading_of([[60.0], [56.0, 64.0], [54.0, 59.0, 64.0], [54.0, 59.0, 64.0]], readme_costs)
-  expect reading.tracks.map((_, ids) => ids.size) == [1, 1, 3, 2, 2]
-  expect reading.without_short_tracks(3) == reading
-  expect_only_noise(reading.without_short_tracks(4), 9)
-}
-
-test "a family stays for its longest track, and its lengths aren't added together" {
-  frames: List<List<F64>> = List.filled(3, [60.0, 90.0].list())
-    + List.filled(3, [60.0].list())
-    + List.filled(3, [56.0, 64.0].list())
-    + List.filled(5, [56.0].list())
-  reading = reading_of(frames, readme_costs)
-  expect reading.tracks.map((_, ids) => ids.size) == [6, 3, 8, 3]
-
-  least_length = each(4, 8)
-  long = reading.without_short_tracks(least_length)
-  expect long.tracks.keys() == [0, 2, 3] and long.daughters[0] == [2, 3]
-  expect long.noise == [id(0, 1), id(1, 1), id(2, 1)]
-  expect long.without_short_tracks(least_length) == long
-  expect_only_noise(reading.without_short_tracks(9), 20)
-}
-
-const late_parting: List<List<F64>> =
-  List.filled(6, [60.0].list()) + List.filled(3, [56.0, 64.0].list())
-
-test "a tentative division stays, however little of its mother is tentative" {
-  tentative = tracker_after(late_parting[..8], readme_costs).tentative()
-  expect described(tentative, late_parting)
-    == ["0: [60] into [1, 2]", "1: [56, 56] from 0", "2: [64, 64] from 0"]
-  expect tentative.without_short_tracks(2) == tentative
-  expect_only_noise(tentative.without_short_tracks(3), 5)
-}
-
-test "a mother who's only in the settled reading doesn't count as long" {
-  tentative = tracker_after(late_parting, readme_costs).tentative()
-  expect described(tentative, late_parting) == ["1: [56, 56, 56] from 0", "2: [64, 64, 64] from 0"]
-  expect tentative.without_short_tracks(each(0..=3)) == tentative
-  expect_only_noise(tentative.without_short_tracks(4), 6)
-}
-
-test "a mother who's only in the settled reading joins her daughters into one family" {
-  frames: List<List<F64>> = (copy late_parting[..8]) + [[56.0].list()]
-  tentative = tracker_after(frames, readme_costs).tentative()
-  expect described(tentative, frames) == ["1: [56, 56, 56] from 0", "2: [64, 64] from 0"]
-  expect tentative.without_short_tracks(3) == tentative
 }
 
 // Cells in a row that stand still, and then all divide at once, to this far on either side.

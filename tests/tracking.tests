@@ -28,3 +28,12 @@ pub fn reading_of<C: Costs>(
   expect certainty == :cheapest
   reading
 }
+
+// Each track's pitches, its mother and its daughters.
+pub fn described(reading: Reading, frames: [List<F64>]) -> List<Text> {
+  reading.tracks.map((track, ids) => {
+    mother = if reading.mothers.get(track) is some(one) { " from {one}" } else { "" }
+    daughters = if reading.daughters.get(track) is some(two) { " into {two}" } else { "" }
+    "{track}: {ids.map(each => frames[each.frame][each.index])}{mother}{daughters}"
+  })
+}
