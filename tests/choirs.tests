@@ -1,8 +1,8 @@
 // Parts that are each sung by several voices, and that meet on one note or pass close by.
 
 import random
-import tracklink { Reading, link }
-import ./voices { Voices }
+import tracklink { link }
+import ./voices { Voices, leaps_in }
 
 const costs = Voices {}
 
@@ -11,31 +11,11 @@ fn doubled(count: Size, parts: [List<F64>]) -> List<List<F64>> {
   parts.map(frame => frame.flat_map(pitch => List.filled(count, pitch)))
 }
 
-// Each missed frame costs 1, and a track that stops early pays for its misses or its end.
-fn cost_of(reading: Reading, frames: [List<F64>]) -> F64 {
-  var cost = costs.noise * F64(reading.noise.size)
-  for _, ids in reading.tracks {
-    pitches = ids.map(id => frames[id.frame][id.index])
-    (first, last) = (ids[0].frame, ids[ids.size - 1].frame)
-    missed = last - first + 1 - ids.size
-    cost += costs.start + leaps_in(pitches) + F64(missed)
-    cost += min(F64(frames.size - 1 - last), costs.end)
-  }
-
-  cost
-}
-
-fn leaps_in(pitches: [F64]) -> F64 {
-  var total = 0.0
-  for at in 1..pitches.size { total += (pitches[at] - pitches[at - 1]).abs() }
-  total
-}
-
 // Expects a track for each voice, from the first frame to the last.
 fn expect_whole(frames: [List<F64>], cost: F64) {
   (reading, _) = link(frames, costs)
   expect reading.tracks.map((_, ids) => ids.size) == List.filled(frames[0].size, frames.size)
-  expect cost_of(reading, frames) == cost
+  expect costs.cost_of(reading, frames) == cost
 }
 
 const meeting: List<List<F64>> = [
@@ -116,7 +96,7 @@ fn random_song(edit rng: random.Rng, take pitches: List<F64>, length: Size) -> L
 
 fn cost_when_shuffled(edit rng: random.Rng, take frames: List<List<F64>>) -> F64 {
   for edit frame in frames { rng.shuffle(edit frame) }
-  cost_of(link(frames, costs).0, frames)
+  costs.cost_of(link(frames, costs).0, frames)
 }
 
 // Larger choirs take longer, so they sing fewer songs.

@@ -36,6 +36,18 @@ test "a track can go round an open detection that's closed" {
   expect tracker.reading().labels == [[0], [0], [none], [0], [0], [0]]
 }
 
+test "one voice of a unison goes round a closed detection, and the others aren't disturbed" {
+  frames = List.filled(6, List.filled(3, 60.0))
+  var tracker = tracker_after(frames[..3], Voices {}, Settings {})
+  tracker.close(id(2, 0))
+  add(edit tracker, frames[3..])
+
+  reading = tracker.reading()
+  expect reading.noise == [id(2, 0)]
+  expect reading.tracks.map((_, ids) => ids.size).sorted() == [5, 6, 6]
+  expect Voices {}.cost_of(reading, frames) == 23.0
+}
+
 test "closing a track's last settled detection ends it" {
   var tracker =
     tracker_after([[60.0], [60.0], [60.0], []], Voices {}, Settings { delay: 1, max_missed: 1 })

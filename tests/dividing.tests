@@ -63,6 +63,16 @@ test "a division bridges as many missed frames as a link may" {
   expect tracks_of(frames, readme_costs, hasty) == ["0: [60, 60, 60]", "1: [58, 58]", "2: [63, 63]"]
 }
 
+// That costs 14: 6 to start, 1 for the miss, 3 to divide and 4 for the noise.
+test "a division is found a frame late if one daughter is unseen at first" {
+  frames: List<List<F64>> =
+    List.filled(3, [60.0].list()) + [[56.0].list()] + List.filled(3, [56.0, 64.0].list())
+  reading = reading_of(frames, readme_costs)
+  expect described(reading, frames)
+    == ["0: [60, 60, 60] into [1, 2]", "1: [56, 56, 56] from 0", "2: [64, 64, 64] from 0"]
+  expect reading.noise == [id(3, 0)]
+}
+
 test "a division may be withdrawn until it's settled" {
   frames: List<List<F64>> = [[60.0], [60.0], [59.0, 62.0], [59.0], [59.0]]
   var tracker = tracker_after(frames[..4], readme_costs)
