@@ -8,9 +8,9 @@
 // never better than staying unborn, and such histories can be dropped from any answer at no loss.
 
 import ./fork { Fork }
+import ./horizon { Horizon }
 import ./items { Items }
 import ./packing { Problem }
-import ./reading { Closings }
 import ./total { Total, greatest_or_zero }
 import ./tree { History, Tree }
 
@@ -46,15 +46,13 @@ pub fn add_families<State: Owned>(
   edit items: Items,
   trees: [Tree<State>],
   forks: [Fork],
-  newest_frame: Size,
-  max_missed: Size,
-  closed: Closings,
+  horizon: Horizon,
 ) -> Families {
   var outlooks = Map<Size, Outlook>()
   for fork in forks {
     for at in [fork.mother.tree, fork.daughters[0], fork.daughters[1]] {
       if outlooks.has(at) { continue }
-      gains = trees[at].gains(newest_frame, max_missed, closed)
+      gains = trees[at].gains(horizon)
       outlooks[at] = Outlook { best: greatest_or_zero(gains), gains }
     }
   }
@@ -65,10 +63,10 @@ pub fn add_families<State: Owned>(
   var splits = List<Split>()
   for position, fork in reverse forks {
     mother = trees[fork.mother.tree]
-    var gain = mother.gain_before_ending(fork.mother.node, newest_frame, max_missed, closed)
+    var gain = mother.gain_before_ending(fork.mother.node, horizon)
     gain = gain.plus(fork.saving)
     for at in fork.daughters {
-      gain = gain.minus(trees[at].nodes[0].cost_of_stopping(newest_frame, max_missed, closed))
+      gain = gain.minus(trees[at].nodes[0].cost_of_stopping(horizon))
     }
 
     at_best = with_daughters(gain, fork, at => outlooks[at].best)

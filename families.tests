@@ -6,7 +6,10 @@ fn families_of(trees: [Tree<Motion>], forks: [Fork], frames: [List<F64>]) -> Fam
   var items = Items(0, [Size(1)] + frames.map(frame => frame.size), trees.size)
   var problem = Problem<Total>.new(items.count(with_births: true))
   problem.add(0, Total(1.0), [0])
-  add_families(edit problem, edit items, trees, forks, frames.size, 0, Map())
+  add_families(edit problem, edit items, trees, forks, Horizon {
+    frame_count: frames.size + 1,
+    max_missed: 0,
+  })
 }
 
 // The candidates, in the order of their names, by the positions of their trees.

@@ -6,13 +6,14 @@ import ./choice { Choice, have_same_sizes }
 import ./costs { BadNumber, Costs }
 import ./families { add_families }
 import ./frame { Frame, is_placed_by, measure, prepare }
+import ./horizon { Horizon }
 import ./items { Items }
 import ./fork { Fork, settle_forks, unchosen_daughters }
 import ./nursery { Allowance, Nursery, growth_within, is_seedling }
 import ./packing { Problem }
 import ./reading {
-  Closings, DetectionId, Division, Label, TrackId, can_link, has_detection, keeps_track_rules,
-  label_in, respects_closings, was_seen_lately,
+  DetectionId, Division, Label, TrackId, can_link, has_detection, keeps_track_rules, label_in,
+  respects_closings, was_seen_lately,
 }
 import ./search { best_packing }
 import ./total { Total }
@@ -23,7 +24,7 @@ import ./tree {
 import ./twins { Twins }
 
 pub type Forest<State: Owned> {
-  pub readonly max_missed: Size,
+  pub readonly horizon: Horizon,
   max_branches: Size,
   // These are in the order of their tracks' first detections, which is also that of their ids.
   trees: List<Tree<State>> = [],
@@ -31,26 +32,23 @@ pub type Forest<State: Owned> {
   forks: List<Fork> = [],
   // Those that the last search chose.
   pub readonly divisions: List<Division> = [],
-  // The frames that are open are first_open..frame_count.
+  // The frames that are open are first_open..horizon.frame_count.
   pub readonly first_open: Size = 0,
-  frame_count: Size = 0,
   next_track: TrackId = 0,
   // The latest frame in which a tree had more ways to grow or to divide than max_branches allows.
   last_trimmed: Size? = none,
-  pub readonly closed: Closings = Map(),
   // The labels of every frame so far, settled or not.
   pub readonly labels: ProofOnly<List<List<Label>>> = proof_only([]),
 }
-  claim @first_open <= @frame_count and @frame_count == @labels.size
-  claim keeps_track_rules(0, @labels, @max_missed) and respects_closings(@labels, @closed)
-  claim every tree in @trees { is_sound(tree, @labels, @first_open, @max_missed, @closed) }
-  claim every id, frame in @closed { id.frame < frame <= @frame_count }
+  claim @first_open <= @horizon.frame_count and @horizon.frame_count == @labels.size
+  claim keeps_track_rules(0, @labels, @horizon.max_missed)
+    and respects_closings(@labels, @horizon.closed)
+  claim every tree in @trees { is_sound(tree, @labels, @first_open, @horizon) }
+  claim every id, frame in @horizon.closed { id.frame < frame <= @horizon.frame_count }
 
-  claim every fork in @forks {
-    is_timely(fork.last, fork.frame, @first_open, @frame_count, @max_missed, @closed)
-  }
+  claim every fork in @forks { is_timely(fork.last, fork.frame, @first_open, @horizon) }
   claim every division in @divisions {
-    is_timely(division.last, division.frame, @first_open, @frame_count, @max_missed, @closed)
+    is_timely(division.last, division.frame, @first_open, @horizon)
   }
 
   // A settled track has at most one tree, and its id is never given out again.
@@ -79,10 +77,12 @@ pub type Certainty =
   | search_cut_short
 
 pub fn Forest.new(max_missed: Size, max_branches: Size) -> Forest<State> {
-  claim result.max_missed == max_missed and result.first_open == 0 and result.labels.is_empty()
-  claim result.closed.is_empty()
+  claim result.horizon.max_missed == max_missed
+    and result.first_open == 0
+    and result.labels.is_empty()
+  claim result.horizon.closed.is_empty()
 
-  Forest { max_missed, max_branches }
+  Forest { horizon: Horizon { max_missed }, max_branches }
 }
 
 // Whether the trees have every possible history of the open frames.
@@ -92,18 +92,19 @@ fn Forest.is_complete(self) -> Bool { not (@last_trimmed is some(frame) and fram
 internal fn Forest.close(edit self, id: DetectionId) {
   proved require id.frame < @labels.size
 
-  if not @closed.has(id) { @closed[id] = @frame_count }
+  @horizon.close(id)
 }
 
 // Opens the next frame.
 pub fn grow<C: Costs>(edit forest: Forest<C.State>, costs: C, detections: [C.Detection])
     fails BadNumber {
   claim if fails { identical(forest, old forest) }
-  claim forest.max_missed == old forest.max_missed and forest.first_open == old forest.first_open
-  claim identical(forest.closed, old forest.closed)
+  claim forest.horizon.max_missed == old forest.horizon.max_missed
+    and forest.first_open == old forest.first_open
+  claim identical(forest.horizon.closed, old forest.horizon.closed)
   claim if fails bad {
     if bad.earlier is some(id) {
-      has_detection(0, forest.labels, id) and not forest.closed.has(id)
+      has_detection(0, forest.labels, id) and not forest.horizon.closed.has(id)
     } else {
       bad.detection.frame == forest.labels.size and bad.detection.index < detections.size
     }
@@ -117,7 +118,7 @@ pub fn grow<C: Costs>(edit forest: Forest<C.State>, costs: C, detections: [C.Det
   claim if succeeds {
     every index, detection in detections {
       if saving_alone(costs, detection, costs.noise_cost(detection)).exceeds(Total(0.0)) {
-        forest.has_start_that_gains(old forest.labels.size, index)
+        forest.has_start_that_gains(index)
       }
     }
   }
@@ -128,26 +129,33 @@ pub fn grow<C: Costs>(edit forest: Forest<C.State>, costs: C, detections: [C.Det
     every at, tree in old forest.trees {
       every parent, node in tree.nodes {
         every index, detection in detections {
-          if is_allowed(costs, node, old forest.frame_count, detection, forest.max_missed)
-              and not forest.closed.has(node.detection) {
-            forest.has_child(at, parent, DetectionId { frame: old forest.frame_count, index })
+          if is_allowed(
+            costs,
+            node,
+            old forest.horizon.frame_count,
+            detection,
+            forest.horizon.max_missed,
+          ) and not forest.horizon.closed.has(node.detection) {
+            forest.has_child(at, parent, DetectionId {
+              frame: old forest.horizon.frame_count,
+              index,
+            })
           }
         }
       }
     }
   }
 
-  frame = prepare(costs, forest.frame_count, detections)
+  frame = prepare(costs, forest.horizon.frame_count, detections)
   var nursery = Nursery<C.State>.new()
   growths = growths_of(forest, edit nursery, costs, frame)
+  spec next = Horizon { ..forest.horizon, frame_count: frame.number + 1 }
   var seedlings = List<Tree<C.State>>()
   for index in 0..detections.size {
     invariant every tree in seedlings { is_seedling(tree, frame.number, detections.size) }
     invariant every done in 0..index {
       if saving_alone(costs, detections[done], frame.noise_costs[done]).exceeds(Total(0.0)) {
-        any tree in seedlings {
-          is_start_that_gains(tree, frame.number, done, forest.max_missed, forest.closed)
-        }
+        any tree in seedlings { is_start_that_gains(tree, done, next) }
       }
     }
 
@@ -177,7 +185,7 @@ pub fn grow<C: Costs>(edit forest: Forest<C.State>, costs: C, detections: [C.Det
 
     // The trees that have grown are sound for the new frame, and belong to the same tracks.
     invariant every done in 0..at {
-      is_sound(forest.trees[done], labels, forest.first_open, forest.max_missed, forest.closed)
+      is_sound(forest.trees[done], labels, forest.first_open, forest.horizon)
         and forest.trees[done].track == before[done].track
         and forest.trees[done].is_settled == before[done].is_settled
     }
@@ -187,7 +195,7 @@ pub fn grow<C: Costs>(edit forest: Forest<C.State>, costs: C, detections: [C.Det
 
   forest.trees.append(seedlings)
   forest.forks.append(forks)
-  forest.frame_count += 1
+  forest.horizon.frame_count += 1
   forest.labels = proof_only(labels)
 }
 
@@ -198,21 +206,20 @@ fn growths_of<C: Costs>(
   costs: C,
   frame: Frame<C.Detection>,
 ) -> List<Growth<C.State>> fails BadNumber {
-  proved require is_placed_by(frame, costs)
+  proved require is_placed_by(frame, costs) and frame.number == forest.horizon.frame_count
   claim if succeeds {
     result.size == forest.trees.size
       and every at, growth in result { is_growth_of(growth, forest, at, costs, frame) }
   }
 
   claim if fails bad {
-    bad.earlier is some(id) and has_detection(0, forest.labels, id) and not forest.closed.has(id)
+    bad.earlier is some(id)
+      and has_detection(0, forest.labels, id)
+      and not forest.horizon.closed.has(id)
   }
 
-  claim if succeeds
-      and (old nursery).fits(
-        frame.number, frame.detections.size, forest.max_missed, forest.closed,
-      ) {
-    nursery.fits(frame.number, frame.detections.size, forest.max_missed, forest.closed)
+  claim if succeeds and (old nursery).fits(frame.detections.size, forest.horizon) {
+    nursery.fits(frame.detections.size, forest.horizon)
   }
 
   var growths = List<Growth<C.State>>(), twins = Twins(frame.detections.size)
@@ -234,8 +241,7 @@ fn growths_of<C: Costs>(
         tree,
         costs,
         frame,
-        forest.max_missed,
-        forest.closed,
+        forest.horizon,
       )
     )
   }
@@ -251,20 +257,19 @@ fn growths_of_unchosen_daughters<C: Costs>(
   costs: C,
   frame: Frame<C.Detection>,
 ) -> Map<Size, Growth<C.State>> fails BadNumber {
-  proved require is_placed_by(frame, costs)
+  proved require is_placed_by(frame, costs) and frame.number == forest.horizon.frame_count
   claim if succeeds {
     every at, growth in result { is_growth_of(growth, forest, at, costs, frame) }
   }
 
   claim if fails bad {
-    bad.earlier is some(id) and has_detection(0, forest.labels, id) and not forest.closed.has(id)
+    bad.earlier is some(id)
+      and has_detection(0, forest.labels, id)
+      and not forest.horizon.closed.has(id)
   }
 
-  claim if succeeds
-      and (old nursery).fits(
-        frame.number, frame.detections.size, forest.max_missed, forest.closed,
-      ) {
-    nursery.fits(frame.number, frame.detections.size, forest.max_missed, forest.closed)
+  claim if succeeds and (old nursery).fits(frame.detections.size, forest.horizon) {
+    nursery.fits(frame.detections.size, forest.horizon)
   }
 
   var growths = Map<Size, Growth<C.State>>(), twins = Twins(frame.detections.size)
@@ -279,8 +284,7 @@ fn growths_of_unchosen_daughters<C: Costs>(
         forest.trees[at],
         costs,
         frame,
-        forest.max_missed,
-        forest.closed,
+        forest.horizon,
       )
     }
   }
@@ -297,9 +301,9 @@ pub fn bad_numbers_of<C: Costs>(
   detections: [C.Detection],
 ) -> List<BadNumber> {
   var found = List<BadNumber>()
-  frame = prepare(costs, forest.frame_count, detections) catch _ {
+  frame = prepare(costs, forest.horizon.frame_count, detections) catch _ {
     for index, detection in reverse detections {
-      id = DetectionId { frame: forest.frame_count, index }
+      id = DetectionId { frame: forest.horizon.frame_count, index }
       _ = measure(costs, detection, id) catch bad { found.push(bad) }
     }
 
@@ -322,10 +326,10 @@ fn bad_numbers_of_histories<C: Costs>(
   frame: Frame<C.Detection>,
 ) -> List<BadNumber> {
   // A long recording may have far more closings than these.
-  var closed: Closings = Map()
+  var horizon = Horizon { frame_count: frame.number, max_missed: forest.horizon.max_missed }
   for tree in forest.trees {
     for node in tree.nodes {
-      if forest.closed.get(node.detection) is some(since) { closed[node.detection] = since }
+      if forest.horizon.closed.has(node.detection) { horizon.close(node.detection) }
     }
   }
 
@@ -350,10 +354,9 @@ fn bad_numbers_of_histories<C: Costs>(
           forest.trees[at],
           costs,
           frame,
-          forest.max_missed,
-          closed,
+          horizon,
         ) catch bad {
-          closed[bad.earlier else panic("a history has an earlier detection")] = frame.number
+          horizon.close(bad.earlier else panic("a history has an earlier detection"))
           found.push(bad)
           continue
         }
@@ -372,8 +375,7 @@ fn bad_numbers_of_histories<C: Costs>(
 internal fn Forest.relabel(edit self, edit labels: List<List<Label>>, effort: Size) -> Certainty {
   proved require have_same_sizes(labels, @labels[@first_open..])
   claim have_same_sizes(labels, old labels) and @labels == (old @labels)[..old @first_open] + labels
-  claim @max_missed == old @max_missed and @first_open == old @first_open
-  claim identical(@closed, old @closed)
+  claim identical(@horizon, old @horizon) and @first_open == old @first_open
   claim @is_labeled()
   claim if result is :cheapest | :costs_rounded { @is_complete() }
 
@@ -381,7 +383,7 @@ internal fn Forest.relabel(edit self, edit labels: List<List<Label>>, effort: Si
   // it's of a daughter who isn't born.
   claim every tree in @trees {
     every at in 0..tree.nodes.size {
-      if tree.gain(at, @labels.size - 1, @max_missed, @closed).exceeds(Total(0.0))
+      if tree.gain(at, @horizon).exceeds(Total(0.0))
           and not (tree.is_daughter and tree.track is none) {
         tree.chosen != 0 or @has_labeled_detection(tree, at) or @divides(tree)
       }
@@ -390,17 +392,16 @@ internal fn Forest.relabel(edit self, edit labels: List<List<Label>>, effort: Si
 
   // So a start that gains something by itself isn't left as noise.
   claim every index: Size {
-    if (old self).has_start_that_gains(old @labels.size - 1, index)
-        and old @first_open < old @labels.size {
+    if (old self).has_start_that_gains(index) and old @first_open < old @labels.size {
       index < labels[labels.size - 1].size and labels[labels.size - 1][index] is not none
     }
   }
 
-  newest = @frame_count - 1
+  newest = @horizon.newest_frame()
   var items = Items(@first_open, labels.map(frame => frame.size), @trees.size)
   var problem = Problem<Total>.new(items.count(with_births: not @forks.is_empty()))
   (histories, has_doubtful_gain) = @add_histories(edit problem, edit items)
-  families = add_families(edit problem, edit items, @trees, @forks, newest, @max_missed, @closed)
+  families = add_families(edit problem, edit items, @trees, @forks, @horizon)
   answer = best_packing(
     problem,
     effort,
@@ -419,8 +420,7 @@ internal fn Forest.relabel(edit self, edit labels: List<List<Label>>, effort: Si
   spec trees = @trees
   prove every at, tree in trees {
     every node in 0..tree.nodes.size {
-      if tree.gain(node, @labels.size - 1, @max_missed, @closed).exceeds(Total(0.0))
-          and not tree.is_daughter {
+      if tree.gain(node, @horizon).exceeds(Total(0.0)) and not tree.is_daughter {
         choice.is_in_the_way(trees, at, node)
       }
     }
@@ -492,8 +492,7 @@ fn Forest.adopt(edit self, choice: Choice) -> List<List<Label>> {
   proved require @can_adopt(choice, @labels[@first_open..])
   claim have_same_sizes(result, choice.owners)
     and @labels == (old @labels)[..old @first_open] + result
-  claim @max_missed == old @max_missed and @first_open == old @first_open
-  claim identical(@closed, old @closed)
+  claim identical(@horizon, old @horizon) and @first_open == old @first_open
   claim @is_labeled()
   claim @trees.size == old @trees.size and @last_trimmed == old @last_trimmed
   claim every at, tree in @trees {
@@ -554,12 +553,12 @@ fn Forest.adopt(edit self, choice: Choice) -> List<List<Label>> {
     }
   }
 
-  prove every tree in @trees { is_sound(tree, all, @first_open, @max_missed, @closed) }
+  prove every tree in @trees { is_sound(tree, all, @first_open, @horizon) }
   prove every tree in @trees { labels_its_history(tree, all) } by {
     history_is_of_nodes(tree.nodes, tree.chosen)
   }
 
-  proof histories_keep_track_rules(@trees, @labels, all, @first_open, @max_missed, @closed)
+  proof histories_keep_track_rules(@trees, @labels, all, @first_open, @horizon)
   @labels = proof_only(all)
   labels
 }
@@ -581,7 +580,7 @@ fn Forest.add_histories(
     invariant every done in 0..at { @has_gainful_histories(histories, done) }
 
     if tree.is_daughter { continue }
-    gains = tree.gains(@frame_count - 1, @max_missed, @closed)
+    gains = tree.gains(@horizon)
     if gains.any(gain => gain.is_doubtful_gain()) { has_doubtful_gain = true }
     worthwhile = tree.worthwhile_histories(gains)
     spec before = histories
@@ -603,9 +602,8 @@ fn Forest.add_histories(
 internal fn Forest.settle(edit self, labels: [Label]) {
   proved require @is_labeled() and @first_open < @labels.size and labels == @labels[@first_open]
   claim @labels == old @labels
-    and @max_missed == old @max_missed
     and @first_open == old @first_open + 1
-    and identical(@closed, old @closed)
+    and identical(@horizon, old @horizon)
 
   var node_moves = Map<Size, List<Size?>>()
   spec before = @trees
@@ -615,7 +613,7 @@ internal fn Forest.settle(edit self, labels: [Label]) {
       now = @trees[done]
       now.track == before[done].track
         and if now.is_settled or now.root().frame > @first_open {
-          is_sound(now, @labels, @first_open + 1, @max_missed, @closed)
+          is_sound(now, @labels, @first_open + 1, @horizon)
         }
     }
 
@@ -637,7 +635,7 @@ internal fn Forest.settle(edit self, labels: [Label]) {
   @first_open += 1
   var is_kept = @trees.map(tree => {
     tree.root().frame >= @first_open
-      or (tree.is_settled and can_link(tree.root().frame, @first_open, @max_missed))
+      or (tree.is_settled and can_link(tree.root().frame, @first_open, @horizon.max_missed))
   })
 
   @forks = settle_forks(@forks, @trees, @first_open, node_moves, edit is_kept)

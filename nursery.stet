@@ -5,7 +5,8 @@ part proofs/nursery
 import ./costs { BadNumber, Costs, checked }
 import ./fork { Fork }
 import ./frame { Frame, is_placed_by }
-import ./reading { Closings, DetectionId }
+import ./horizon { Horizon }
+import ./reading { DetectionId }
 import ./total { Total }
 import ./tree {
   Growth, History, Link, Node, PossibleDaughter, Tree, growth_of, has_every_link, plant_daughter,
@@ -79,29 +80,26 @@ pub fn growth_within<C: Costs>(
   tree: Tree<C.State>,
   costs: C,
   frame: Frame<C.Detection>,
-  max_missed: Size,
-  closed: Closings,
+  horizon: Horizon,
 ) -> Growth<C.State> fails BadNumber {
-  claim if succeeds {
-    result.fits(tree.nodes, frame.number, frame.detections.size, max_missed, closed)
-  }
+  require frame.number == horizon.frame_count
+  claim if succeeds { result.fits(tree.nodes, frame.detections.size, horizon) }
 
   claim if succeeds and is_placed_by(frame, costs) {
-    has_every_link(result, tree.nodes, costs, frame, max_missed, closed)
+    has_every_link(result, tree.nodes, costs, frame, horizon)
   }
 
-  claim if succeeds
-      and (old nursery).fits(frame.number, frame.detections.size, max_missed, closed) {
-    nursery.fits(frame.number, frame.detections.size, max_missed, closed)
+  claim if succeeds and (old nursery).fits(frame.detections.size, horizon) {
+    nursery.fits(frame.detections.size, horizon)
   }
 
   claim if fails bad {
     bad.earlier is some(id)
-      and not closed.has(id)
+      and not horizon.closed.has(id)
       and any node in tree.nodes { node.detection == id }
   }
 
-  var growth = growth_of(edit twins, tree, costs, frame, max_missed, allowance.links, closed)
+  var growth = growth_of(edit twins, tree, costs, frame, horizon, allowance.links)
   allowance.links -= growth.link_count()
   add_forks(edit nursery, at, tree, growth.possible_daughters.take(), costs, frame, edit allowance)
   growth

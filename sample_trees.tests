@@ -3,6 +3,7 @@
 import ./costs { Costs }
 import ./fork { Fork }
 import ./frame { prepare }
+import ./horizon { Horizon }
 import ./nursery { Allowance, Nursery, growth_within }
 import ./reading { DetectionId }
 import ./tree { Tree, plant }
@@ -21,22 +22,13 @@ pub fn trees_and_forks_after<C: Costs>(
   var forks = List<Fork>()
   for done, detections in frames {
     frame = prepare(costs, done + 1, detections)
+    horizon = Horizon { frame_count: frame.number, max_missed }
     var nursery = Nursery<C.State>.new(), daughters = List<Tree<C.State>>()
     var twins = Twins(detections.size)
     for at, edit tree in trees {
       var allowance = Allowance(100)
       tree.grow(
-        growth_within(
-          edit allowance,
-          edit nursery,
-          edit twins,
-          at,
-          tree,
-          costs,
-          frame,
-          max_missed,
-          Map(),
-        )
+        growth_within(edit allowance, edit nursery, edit twins, at, tree, costs, frame, horizon)
       )
     }
 

@@ -58,10 +58,11 @@ pub type Tracker<C: Costs> {
 
   // The forest proves that these labels keep the rules about tracks.
   claim @forest.labels == @settled.labels + @open
-  claim @forest.first_open == @settled.labels.size and @forest.max_missed == @settings.max_missed
+  claim @forest.first_open == @settled.labels.size
+    and @forest.horizon.max_missed == @settings.max_missed
 
   // The settled divisions respect what's closed, as the forest proves of the open ones.
-  claim @settled.divides_before(@forest.closed)
+  claim @settled.divides_before(@forest.horizon.closed)
 
   // A frame is settled exactly when its delay is over.
   claim @open.size == min(@settled.labels.size + @open.size, @settings.delay)
@@ -214,9 +215,9 @@ pub fn Tracker.reading(self) -> Reading {
 
   var reading = copy @settled
   reading.add_frames(@open)
-  prove reading.divides_before(@forest.closed)
+  prove reading.divides_before(@forest.horizon.closed)
   reading.add_divisions(@forest.divisions)
-  prove reading.divides_before(@forest.closed)
+  prove reading.divides_before(@forest.horizon.closed)
   reading
 }
 
@@ -258,7 +259,7 @@ pub spec fn Tracker.frame_sizes(self) -> [Int] {
 }
 
 // How many frames there were when a detection was first closed, or none if it never was.
-pub spec fn Tracker.closed_from(self, id: DetectionId) -> Size? { @forest.closed.get(id) }
+pub spec fn Tracker.closed_from(self, id: DetectionId) -> Size? { @forest.horizon.closed.get(id) }
 
 // A track's daughters, if she divides in a frame that isn't settled.
 pub spec fn Tracker.open_daughters(self, mother: TrackId) -> [TrackId; 2]? {

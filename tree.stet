@@ -4,7 +4,8 @@ part proofs/tree
 
 import ./costs { BadNumber, Costs, checked }
 import ./frame { Frame, is_placed_by }
-import ./reading { Closings, DetectionId, TrackId, can_link }
+import ./horizon { Horizon }
+import ./reading { Closings, DetectionId, TrackId }
 import ./total { Total }
 import ./twins { Twins }
 
@@ -80,13 +81,12 @@ pub fn plant<C: Costs>(costs: C, frame: Frame<C.Detection>, index: Size) -> Tree
   }
 
   claim if succeeds and result is some(tree) {
-    every max_missed: Size {
-      every closed: Closings {
-        closed.has(tree.root())
-          or identical(
-            tree.gain(0, frame.number, max_missed, closed),
-            saving_alone(costs, frame.detections[index], frame.noise_costs[index]),
-          )
+    every horizon: Horizon {
+      if horizon.frame_count == frame.number + 1 and not horizon.closed.has(tree.root()) {
+        identical(
+          tree.gain(0, horizon),
+          saving_alone(costs, frame.detections[index], frame.noise_costs[index]),
+        )
       }
     }
   }
@@ -129,28 +129,24 @@ pub fn growth_of<C: Costs>(
   tree: Tree<C.State>,
   costs: C,
   frame: Frame<C.Detection>,
-  max_missed: Size,
+  horizon: Horizon,
   max_branches: Size,
-  closed: Closings,
 ) -> Growth<C.State> {
-  claim if succeeds {
-    result.fits(tree.nodes, frame.number, frame.detections.size, max_missed, closed)
-  }
+  require frame.number == horizon.frame_count
+  claim if succeeds { result.fits(tree.nodes, frame.detections.size, horizon) }
 
   claim if succeeds and is_placed_by(frame, costs) {
-    has_every_link(result, tree.nodes, costs, frame, max_missed, closed)
+    has_every_link(result, tree.nodes, costs, frame, horizon)
   }
 
   claim if fails bad {
     bad.earlier is some(id)
-      and not closed.has(id)
+      and not horizon.closed.has(id)
       and any node in tree.nodes { node.detection == id }
   }
 
   claim if succeeds {
-    every each in result.possible_daughters {
-      may_go_on(tree.nodes, each.parent, frame.number, max_missed, closed)
-    }
+    every each in result.possible_daughters { may_go_on(tree.nodes, each.parent, horizon) }
   }
 
   // No link is grown that `continue_cost` rules out.
@@ -163,26 +159,25 @@ pub fn growth_of<C: Costs>(
   for at, node in tree.nodes {
     invariant every link in links {
       link.parent < at
-        and can_link(tree.nodes[link.parent].detection.frame, frame.number, max_missed)
-        and not closed.has(tree.nodes[link.parent].detection)
+        and may_go_on(tree.nodes, link.parent, horizon)
         and has_cost(costs, tree.nodes[link.parent], frame, link.index)
     }
 
     invariant if is_placed_by(frame, costs) {
       every done in 0..at {
         every index, detection in frame.detections {
-          if is_allowed(costs, tree.nodes[done], frame.number, detection, max_missed)
-              and not closed.has(tree.nodes[done].detection) {
+          if is_allowed(costs, tree.nodes[done], frame.number, detection, horizon.max_missed)
+              and not horizon.closed.has(tree.nodes[done].detection) {
             has_link(links, done, index)
           }
         }
       }
     }
 
-    if not node.can_continue(frame.number, max_missed, closed) { continue }
+    if not horizon.can_continue(node.detection) { continue }
     add_links(edit links, edit possible_daughters, at, node, costs, frame)
     missed = node.missed_before(frame.number)
-    if missed < max_missed {
+    if missed < horizon.max_missed {
       last = node.detection
       cost = checked(costs.miss_cost(node.state, missed), :miss_cost, last, earlier: last)
       missed_costs[at] = node.missed_cost.plus(Total(cost))
@@ -325,11 +320,6 @@ fn sprout<C: Costs>(
 
 pub fn Node.missed_before(self, frame: Size) -> Size { frame - @detection.frame - 1 }
 
-// Whether a history may take a detection from this frame, which is one that hasn't been added yet.
-fn Node.can_continue(self, frame: Size, max_missed: Size, closed: Closings) -> Bool {
-  can_link(@detection.frame, frame, max_missed) and not closed.has(@detection)
-}
-
 internal fn Tree.grow(edit self, take growth: Growth<State>) {
   proved require growth.is_rooted_in(@nodes)
   claim @track == old @track and @is_settled == old @is_settled
@@ -349,13 +339,13 @@ internal fn Tree.grow(edit self, take growth: Growth<State>) {
 // division.
 pub fn Tree.is_root_given(self) -> Bool { @is_settled or @is_daughter }
 
-// What each history gains up to the end of this frame over choosing none, which leaves its open
+// What each history gains up to the horizon over choosing none, which leaves its open
 // detections as noise, and a settled track or a daughter at its root.
-pub fn Tree.gains(self, newest_frame: Size, max_missed: Size, closed: Closings) -> List<Total> {
+pub fn Tree.gains(self, horizon: Horizon) -> List<Total> {
   claim result.size == @nodes.size
-  claim every at, gain in result { identical(gain, @gain(at, newest_frame, max_missed, closed)) }
+  claim every at, gain in result { identical(gain, @gain(at, horizon)) }
 
-  var gains = @savings(newest_frame, max_missed, closed)
+  var gains = @savings(horizon)
   if @is_root_given() {
     baseline = gains[0]
     for edit gain in gains { gain = gain.minus(baseline) }
@@ -366,16 +356,10 @@ pub fn Tree.gains(self, newest_frame: Size, max_missed: Size, closed: Closings) 
 }
 
 // What a history would gain if there were nothing to pay after its last detection.
-pub fn Tree.gain_before_ending(
-  self,
-  history: Size,
-  newest_frame: Size,
-  max_missed: Size,
-  closed: Closings,
-) -> Total {
+pub fn Tree.gain_before_ending(self, history: Size, horizon: Horizon) -> Total {
   saving = @saving_up_to(history)
   if not @is_root_given() { return saving }
-  saving.plus(@nodes[0].cost_of_stopping(newest_frame, max_missed, closed))
+  saving.plus(@nodes[0].cost_of_stopping(horizon))
 }
 
 // What a history's links save, and its start.
@@ -431,30 +415,23 @@ pub fn Tree.worthwhile_histories(self, gains: [Total]) -> List<Size> {
   histories
 }
 
-// What each history saves up to the end of this frame, compared with leaving its detections as
+// What each history saves up to the horizon, compared with leaving its detections as
 // noise.
-fn Tree.savings(self, newest_frame: Size, max_missed: Size, closed: Closings) -> List<Total> {
+fn Tree.savings(self, horizon: Horizon) -> List<Total> {
   claim result.size == @nodes.size
-  claim every at, saving in result {
-    identical(saving, saving_of(@nodes, at, newest_frame, max_missed, closed))
-  }
+  claim every at, saving in result { identical(saving, saving_of(@nodes, at, horizon)) }
 
   var savings = @savings_of_links()
   for at, node in @nodes {
-    savings[at] = savings[at].minus(node.cost_of_stopping(newest_frame, max_missed, closed))
+    savings[at] = savings[at].minus(node.cost_of_stopping(horizon))
   }
 
   savings
 }
 
 // A track that may yet be seen again has either ended or gone unseen, whichever is cheaper.
-pub fn Node.cost_of_stopping(
-  self,
-  newest_frame: Size,
-  max_missed: Size,
-  closed: Closings,
-) -> Total {
-  may_return = @can_continue(newest_frame + 1, max_missed, closed)
+pub fn Node.cost_of_stopping(self, horizon: Horizon) -> Total {
+  may_return = horizon.can_continue(@detection)
   if may_return { @missed_cost.least(Total(@end_cost)) } else { Total(@end_cost) }
 }
 

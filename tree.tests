@@ -14,7 +14,8 @@ fn first_growth<C: Costs>(
   max_branches: Size,
 ) -> Growth<C.State> {
   var twins = Twins(frame.detections.size)
-  growth_of(edit twins, tree, costs, frame, most_missed, max_branches, Map())
+  horizon = Horizon { frame_count: frame.number, max_missed: most_missed }
+  growth_of(edit twins, tree, costs, frame, horizon, max_branches)
 }
 
 // The tree of a track that starts at position 0 in frame 0, after these further frames.
@@ -39,10 +40,14 @@ test "a history may skip as many frames as are allowed, and no more" {
   expect histories(tree_after([[], [], [0.0]])) == ["0a"]
 }
 
+fn savings_after(frames: [List<F64>]) -> List<Total> {
+  tree_after(frames).savings(Horizon { frame_count: frames.size + 1, max_missed })
+}
+
 test "a history pays for its misses until it has to have ended" {
-  expect tree_after([]).savings(0, max_missed, Map()) == [Total(-1.0)]
-  expect tree_after([[]]).savings(1, max_missed, Map()) == [Total(-3.0)]
-  expect tree_after([[], [4.0]]).savings(2, max_missed, Map()) == [Total(-4.0), Total(1.0)]
+  expect savings_after([]) == [Total(-1.0)]
+  expect savings_after([[]]) == [Total(-3.0)]
+  expect savings_after([[], [4.0]]) == [Total(-4.0), Total(1.0)]
 }
 
 test "settling a frame drops the histories that disagree" {

@@ -17,12 +17,11 @@ spec fn is_sound<State: Owned>(
   tree: Tree<State>,
   labels: [List<Label>],
   first_open: Int,
-  max_missed: Int,
-  closed: Closings,
+  horizon: Horizon,
 ) -> Bool {
   tree.has_settled_before(first_open)
-    and has_short_gaps(tree.nodes, max_missed)
-    and has_no_closed_link(tree.nodes, closed)
+    and has_short_gaps(tree.nodes, horizon.max_missed)
+    and has_no_closed_link(tree.nodes, horizon.closed)
     and (every node in tree.nodes { has_detection(0, labels, node.detection) })
     and (not tree.is_settled or label_in(0, labels, tree.nodes[0].detection) == tree.track)
     and every id: DetectionId {
@@ -67,17 +66,17 @@ proof fn histories_keep_track_rules<State: Owned>(
   before: [List<Label>],
   after: [List<Label>],
   first_open: Int,
-  max_missed: Int,
-  closed: Closings,
+  horizon: Horizon,
 ) {
-  require keeps_track_rules(0, before, max_missed), have_different_tracks(trees)
-  require respects_closings(before, closed), every id, frame in closed { id.frame < frame }
+  require keeps_track_rules(0, before, horizon.max_missed), have_different_tracks(trees)
+  require respects_closings(before, horizon.closed),
+    every id, frame in horizon.closed { id.frame < frame }
   require every id: DetectionId {
     if id.frame < first_open { label_in(0, after, id) == label_in(0, before, id) }
   }
 
   require every tree in trees {
-    is_sound(tree, after, first_open, max_missed, closed) and labels_its_history(tree, after)
+    is_sound(tree, after, first_open, horizon) and labels_its_history(tree, after)
   }
 
   require every id: DetectionId {
@@ -95,7 +94,7 @@ proof fn histories_keep_track_rules<State: Owned>(
     }
   }
 
-  claim keeps_track_rules(0, after, max_missed) and respects_closings(after, closed)
+  claim keeps_track_rules(0, after, horizon.max_missed) and respects_closings(after, horizon.closed)
 
   prove every tree in trees {
     every id: DetectionId {
@@ -106,12 +105,13 @@ proof fn histories_keep_track_rules<State: Owned>(
             and label_in(0, after, earlier) == track
             and earlier != id
             and earlier.frame <= id.frame {
-          earlier.frame < id.frame and was_seen_lately(0, after, track, id.frame, max_missed)
+          earlier.frame < id.frame
+            and was_seen_lately(0, after, track, id.frame, horizon.max_missed)
         }
       }
     }
   } by {
-    history_is_a_track(tree.nodes, tree.chosen, max_missed)
+    history_is_a_track(tree.nodes, tree.chosen, horizon.max_missed)
   }
 
   // A closed detection with an open one after it is either in the chosen history, or before its
@@ -121,7 +121,7 @@ proof fn histories_keep_track_rules<State: Owned>(
       every later: DetectionId {
         if tree.track is some(track)
             and takes(tree.nodes, tree.chosen, later)
-            and closed.get(id) is some(frame)
+            and horizon.closed.get(id) is some(frame)
             and label_in(0, after, id) == track
             and later.frame >= frame {
           any next: DetectionId {
@@ -131,9 +131,9 @@ proof fn histories_keep_track_rules<State: Owned>(
       }
     }
   } by {
-    history_is_a_track(tree.nodes, tree.chosen, max_missed)
+    history_is_a_track(tree.nodes, tree.chosen, horizon.max_missed)
     history_is_of_nodes(tree.nodes, tree.chosen)
-    history_respects_closings(tree.nodes, tree.chosen, closed)
+    history_respects_closings(tree.nodes, tree.chosen, horizon.closed)
   }
 }
 
@@ -141,7 +141,7 @@ proof fn histories_keep_track_rules<State: Owned>(
 spec fn Forest.has_gainful_histories(self, histories: [History], at: Int) -> Bool {
   tree = @trees.get(at) else return true
   tree.is_daughter or every node in 0..tree.nodes.size {
-    if tree.gain(node, @labels.size - 1, @max_missed, @closed).exceeds(Total(0.0)) {
+    if tree.gain(node, @horizon).exceeds(Total(0.0)) {
       any history in histories {
         history.tree == at and begins(tree.nodes, history.node, node)
       }
@@ -156,17 +156,10 @@ spec fn Forest.divides(self, tree: Tree<State>) -> Bool {
 
 // Daughters are first seen in an open frame that's in reach of their mother's last detection, and
 // that was added before any closing of it.
-spec fn is_timely(
-  last: DetectionId,
-  frame: Int,
-  first_open: Int,
-  frame_count: Int,
-  max_missed: Int,
-  closed: Closings,
-) -> Bool {
-  first_open <= frame < frame_count
-    and 0 <= frame - last.frame - 1 <= max_missed
-    and if closed.get(last) is some(closing) { frame < closing }
+spec fn is_timely(last: DetectionId, frame: Int, first_open: Int, horizon: Horizon) -> Bool {
+  first_open <= frame < horizon.frame_count
+    and 0 <= frame - last.frame - 1 <= horizon.max_missed
+    and if horizon.closed.get(last) is some(closing) { frame < closing }
 }
 
 // Whether one of a history's open detections is in some track.
@@ -178,24 +171,16 @@ spec fn Forest.has_labeled_detection(self, tree: Tree<State>, history: Int) -> B
   }
 }
 
-// Whether a tree has nothing but this detection, and gains by taking it.
-pub spec fn Forest.has_start_that_gains(self, frame: Int, index: Int) -> Bool {
-  any tree in @trees {
-    is_start_that_gains(tree, frame, index, @max_missed, @closed)
-  }
+// Whether a tree has nothing but this detection of the newest frame, and gains by taking it.
+pub spec fn Forest.has_start_that_gains(self, index: Int) -> Bool {
+  any tree in @trees { is_start_that_gains(tree, index, @horizon) }
 }
 
-spec fn is_start_that_gains<State: Owned>(
-  tree: Tree<State>,
-  frame: Int,
-  index: Int,
-  max_missed: Int,
-  closed: Closings,
-) -> Bool {
+spec fn is_start_that_gains<State: Owned>(tree: Tree<State>, index: Int, horizon: Horizon) -> Bool {
   tree.nodes is [root]
-    and root.detection.frame == frame
+    and root.detection.frame == horizon.frame_count - 1
     and root.detection.index == index
-    and tree.gain(0, frame, max_missed, closed).exceeds(Total(0.0))
+    and tree.gain(0, horizon).exceeds(Total(0.0))
 }
 
 spec fn Forest.has_child(self, at: Int, parent: Size, id: DetectionId) -> Bool {
@@ -228,6 +213,6 @@ spec fn is_growth_of<C: Costs>(
   frame: Frame<C.Detection>,
 ) -> Bool {
   tree = forest.trees.get(at) else return false
-  growth.fits(tree.nodes, frame.number, frame.detections.size, forest.max_missed, forest.closed)
-    and has_every_link(growth, tree.nodes, costs, frame, forest.max_missed, forest.closed)
+  growth.fits(tree.nodes, frame.detections.size, forest.horizon)
+    and has_every_link(growth, tree.nodes, costs, frame, forest.horizon)
 }

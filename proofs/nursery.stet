@@ -2,19 +2,14 @@
 
 part of nursery
 
-// All that it has begins in this frame, and is in reach of a mother who isn't closed.
-pub spec fn Nursery.fits(
-  self,
-  frame: Int,
-  frame_size: Int,
-  max_missed: Int,
-  closed: Closings,
-) -> Bool {
-  (every tree in @daughters { is_seedling(tree, frame, frame_size) }) and every fork in @forks {
-    fork.frame == frame
-      and 0 <= frame - fork.last.frame - 1 <= max_missed
-      and not closed.has(fork.last)
-  }
+// All that it has begins in the next frame, and is in reach of a mother who isn't closed.
+pub spec fn Nursery.fits(self, frame_size: Int, horizon: Horizon) -> Bool {
+  (every tree in @daughters { is_seedling(tree, horizon.frame_count, frame_size) })
+    and every fork in @forks {
+      fork.frame == horizon.frame_count
+        and 0 <= fork.frame - fork.last.frame - 1 <= horizon.max_missed
+        and not horizon.closed.has(fork.last)
+    }
 }
 
 // Whether a tree has nothing but a detection from this frame, and hasn't been chosen.

@@ -66,35 +66,20 @@ pub spec fn Growth.is_rooted_in(self, nodes: [Node<State>]) -> Bool {
 }
 
 // Each sprout takes a detection of the new frame, which is in reach of a parent that isn't closed.
-pub spec fn Growth.fits(
-  self,
-  nodes: [Node<State>],
-  frame: Int,
-  frame_size: Int,
-  max_missed: Int,
-  closed: Closings,
-) -> Bool {
+pub spec fn Growth.fits(self, nodes: [Node<State>], frame_size: Int, horizon: Horizon) -> Bool {
   every node in @sprouts {
-    node.detection.frame == frame
+    node.detection.frame == horizon.frame_count
       and node.detection.index < frame_size
       and node.parent is some(parent)
-      and parent < nodes.size
-      and 0 <= frame - nodes[parent].detection.frame - 1 <= max_missed
-      and not closed.has(nodes[parent].detection)
+      and may_go_on(nodes, parent, horizon)
   }
 }
 
-// Whether this frame is in reach of a node that isn't closed.
-pub spec fn may_go_on<State: Owned>(
-  nodes: [Node<State>],
-  at: Int,
-  frame: Int,
-  max_missed: Int,
-  closed: Closings,
-) -> Bool {
+// Whether the next frame is in reach of a node that isn't closed.
+pub spec fn may_go_on<State: Owned>(nodes: [Node<State>], at: Int, horizon: Horizon) -> Bool {
   0 <= at < nodes.size
-    and 0 <= frame - nodes[at].detection.frame - 1 <= max_missed
-    and not closed.has(nodes[at].detection)
+    and 0 <= horizon.frame_count - nodes[at].detection.frame - 1 <= horizon.max_missed
+    and not horizon.closed.has(nodes[at].detection)
 }
 
 // The root is settled if it's from before this frame, and no other node is from before it.
@@ -196,34 +181,21 @@ pub spec fn begins<State: Owned>(nodes: [Node<State>], start: Int, history: Int)
 }
 
 // What a history gains over choosing none.
-pub spec fn Tree.gain(
-  self,
-  history: Int,
-  newest_frame: Int,
-  max_missed: Int,
-  closed: Closings,
-) -> Total {
-  saving = saving_of(@nodes, history, newest_frame, max_missed, closed)
+pub spec fn Tree.gain(self, history: Int, horizon: Horizon) -> Total {
+  saving = saving_of(@nodes, history, horizon)
   if not (@is_settled or @is_daughter) {
     saving
   } else if history == 0 {
     Total(0.0)
   } else {
-    saving.minus(saving_of(@nodes, 0, newest_frame, max_missed, closed))
+    saving.minus(saving_of(@nodes, 0, horizon))
   }
 }
 
-spec fn saving_of<State: Owned>(
-  nodes: [Node<State>],
-  history: Int,
-  newest_frame: Int,
-  max_missed: Int,
-  closed: Closings,
-) -> Total {
+spec fn saving_of<State: Owned>(nodes: [Node<State>], history: Int, horizon: Horizon) -> Total {
   node = nodes.get(history) else return Total(0.0)
   ending = Total(node.end_cost)
-  may_return =
-    0 <= newest_frame - node.detection.frame <= max_missed and not closed.has(node.detection)
+  may_return = may_go_on(nodes, history, horizon)
   saving_of_links(nodes, history)
     .minus(if may_return { node.missed_cost.least(ending) } else { ending })
 }
@@ -309,13 +281,12 @@ pub spec fn has_every_link<C: Costs>(
   nodes: [Node<C.State>],
   costs: C,
   frame: Frame<C.Detection>,
-  max_missed: Int,
-  closed: Closings,
+  horizon: Horizon,
 ) -> Bool {
   growth.is_trimmed or every at, node in nodes {
     every index, detection in frame.detections {
-      if is_allowed(costs, node, frame.number, detection, max_missed)
-          and not closed.has(node.detection) {
+      if is_allowed(costs, node, frame.number, detection, horizon.max_missed)
+          and not horizon.closed.has(node.detection) {
         growth.has_sprout(at, index)
       }
     }
