@@ -9,7 +9,7 @@ import ./horizon { Horizon }
 import ./reading { DetectionId }
 import ./total { Total }
 import ./tree {
-  Growth, History, Link, Node, PossibleDaughter, Tree, growth_of, has_every_link, plant_daughter,
+  Branch, Growth, History, Node, PossibleDaughter, Tree, growth_of, has_every_link, plant_daughter,
 }
 import ./twins { Twins }
 
@@ -66,9 +66,8 @@ pub fn Nursery.move_out(take self, edit seedlings: List<Tree<State>>, first: Siz
   })
 }
 
-// The divisions that the costs allow. Each is a link whose index is a position in `pairs`, so that
-// they're trimmed just as links are.
-data Pairing { links: List<Link> = [], pairs: List<[Size; 2]> = [], is_trimmed: Bool = false }
+// The divisions that the costs allow. Each goes to the indexes of two detections.
+data Pairing { divisions: List<Branch<[Size; 2]>> = [], is_trimmed: Bool = false }
 
 // Works out how the tree at this position grows in a new frame, and adds its divisions to the
 // nursery. Both come out of the allowance.
@@ -132,19 +131,19 @@ fn add_forks<C: Costs>(
   if possible.size < 2 { return }
 
   var pairing = try_pairs(tree, possible, costs, frame, edit allowance.pairs)
-  if pairing.is_trimmed or pairing.links.size > allowance.divisions {
+  if pairing.is_trimmed or pairing.divisions.size > allowance.divisions {
     nursery.is_trimmed = true
-    tree.keep_most_promising(edit pairing.links, allowance.divisions)
+    tree.keep_most_promising(edit pairing.divisions, allowance.divisions)
   }
 
-  allowance.divisions -= pairing.links.size
+  allowance.divisions -= pairing.divisions.size
   var planted = Map<PossibleDaughter, Size>()
-  for link in pairing.links {
-    mother = tree.nodes[link.parent]
+  for division in pairing.divisions {
+    mother = tree.nodes[division.parent]
     var daughters: [Size; 2] = [0, 0]
-    for side, index in pairing.pairs[link.index] {
+    for side, index in division.to {
       daughters[side] = planted.get_or_insert(
-        PossibleDaughter { parent: link.parent, index },
+        PossibleDaughter { parent: division.parent, index },
         nursery.daughters.size,
       )
       if daughters[side] == nursery.daughters.size {
@@ -153,11 +152,11 @@ fn add_forks<C: Costs>(
     }
 
     nursery.forks.push(Fork {
-      mother: History { tree: at, node: link.parent },
+      mother: History { tree: at, node: division.parent },
       last: mother.detection,
       frame: frame.number,
       daughters,
-      saving: link.saving,
+      saving: division.saving,
     })
   }
 }
@@ -176,8 +175,8 @@ fn try_pairs<C: Costs>(
   }
 
   claim if succeeds {
-    every link in result.links {
-      any each in possible { each.parent == link.parent }
+    every division in result.divisions {
+      any each in possible { each.parent == division.parent }
     }
   }
 
@@ -197,8 +196,7 @@ fn try_pairs<C: Costs>(
         if tries_left == 0 { return Pairing { ..pairing, is_trimmed: true } }
         tries_left -= 1
         saving = saving_of_pair(tree.nodes[parent], first, second, costs, frame) else continue
-        pairing.links.push(Link { parent, index: pairing.pairs.size, saving })
-        pairing.pairs.push([first, second])
+        pairing.divisions.push(Branch { parent, to: [first, second], saving })
       }
     }
   }

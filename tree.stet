@@ -56,8 +56,11 @@ pub type Growth<State: Owned> {
 
 pub fn Growth.link_count(self) -> Size { @sprouts.size }
 
-// A way for a node to take the detection at this index in a new frame, and what that would save.
-pub data Link { parent: Size, index: Size, saving: Total, is_spare: Bool = false }
+// A way for a node to go on in a new frame, by a link or a division, and what that would save.
+pub data Branch<To: Plain> { parent: Size, to: To, saving: Total, is_spare: Bool = false }
+
+// It goes to the detection at this index.
+pub type Link = Branch<Size>
 
 // The detection at this index in a new frame could be a node's daughter.
 pub data PossibleDaughter { parent: Size, index: Size }
@@ -160,7 +163,7 @@ pub fn growth_of<C: Costs>(
     invariant every link in links {
       link.parent < at
         and may_go_on(tree.nodes, link.parent, horizon)
-        and has_cost(costs, tree.nodes[link.parent], frame, link.index)
+        and has_cost(costs, tree.nodes[link.parent], frame, link.to)
     }
 
     invariant if is_placed_by(frame, costs) {
@@ -168,7 +171,7 @@ pub fn growth_of<C: Costs>(
         every index, detection in frame.detections {
           if is_allowed(costs, tree.nodes[done], frame.number, detection, horizon.max_missed)
               and not horizon.closed.has(tree.nodes[done].detection) {
-            has_link(links, done, index)
+            has_branch(links, done, index)
           }
         }
       }
@@ -200,8 +203,8 @@ pub fn growth_of<C: Costs>(
     invariant sprouts.size == done
     invariant every at, node in sprouts {
       node.parent == links[at].parent
-        and node.detection == DetectionId { frame: frame.number, index: links[at].index }
-        and links[at].index < frame.detections.size
+        and node.detection == DetectionId { frame: frame.number, index: links[at].to }
+        and links[at].to < frame.detections.size
         and follows_by(costs, tree.nodes, frame, node)
     }
 
@@ -211,7 +214,7 @@ pub fn growth_of<C: Costs>(
   // Unless some were dropped, each link has a sprout.
   prove is_trimmed or every link in unmarked {
     any node in sprouts {
-      node.parent == link.parent and node.detection.index == link.index
+      node.parent == link.parent and node.detection.index == link.to
     }
   }
 
@@ -228,8 +231,8 @@ fn add_links<C: Costs>(
   frame: Frame<C.Detection>,
 ) {
   claim every link in links {
-    (link.parent == parent and has_cost(costs, node, frame, link.index))
-      or has_link(old links, link.parent, link.index)
+    (link.parent == parent and has_cost(costs, node, frame, link.to))
+      or has_branch(old links, link.parent, link.to)
   }
 
   claim every each in possible_daughters {
@@ -237,11 +240,11 @@ fn add_links<C: Costs>(
   }
 
   claim if fails bad { bad.earlier == node.detection }
-  claim every link in old links { has_link(links, link.parent, link.index) }
+  claim every link in old links { has_branch(links, link.parent, link.to) }
   claim if succeeds and is_placed_by(frame, costs) {
     every index, detection in frame.detections {
       if is_allowed(costs, node, frame.number, detection, frame.number) {
-        has_link(links, parent, index)
+        has_branch(links, parent, index)
       }
     }
   }
@@ -256,7 +259,7 @@ fn add_links<C: Costs>(
     invariant every each in places[..done] {
       each.index < frame.detections.size
         and (costs.continue_cost(node.state, frame.detections[each.index], missed) is none
-          or has_link(links, parent, each.index))
+          or has_branch(links, parent, each.index))
     }
 
     index = place.index
@@ -268,37 +271,41 @@ fn add_links<C: Costs>(
     detection = DetectionId { frame: frame.number, index }
     link_cost = checked(cost, :continue_cost, detection, earlier: last)
     saving = Total(frame.noise_costs[index]).minus(Total(link_cost)).minus(node.missed_cost)
-    links.push(Link { parent, index, saving })
+    links.push(Link { parent, to: index, saving })
   }
 }
 
-// Keeps the links whose histories save most. Up to half of the places go first to the history that
-// was last chosen, if any was, since those that look better alone may all need a detection that a
-// rival has won. Spares only get the other places if there are some left over.
-pub fn Tree.keep_most_promising(self, edit links: List<Link>, count: Size) {
-  claim every link in links { has_link(old links, link.parent, link.index) }
+// Keeps the branches whose histories save most. Up to half of the places go first to the history
+// that was last chosen, if any was, since those that look better alone may all need a detection
+// that a rival has won. Spares only get the other places if there are some left over.
+pub fn Tree.keep_most_promising<State: Owned, To: Plain + Equal>(
+  self,
+  edit branches: List<Branch<To>>,
+  count: Size,
+) {
+  claim every branch in branches { has_branch(old branches, branch.parent, branch.to) }
 
   savings = @savings_of_links()
-  links.sort_by(link => savings[link.parent].plus(link.saving).negated().sort_key())
+  branches.sort_by(branch => savings[branch.parent].plus(branch.saving).negated().sort_key())
 
   favorite = @favorite()
-  var favored = List<Link>(), others = List<Link>(), spares = List<Link>()
-  for link in links {
+  var favored = List<Branch<To>>(), others = List<Branch<To>>(), spares = List<Branch<To>>()
+  for branch in branches {
     invariant every each in favored + others + spares {
-      has_link(old links, each.parent, each.index)
+      has_branch(old branches, each.parent, each.to)
     }
 
-    if link.parent == favorite and favored.size < count.ceil_div(2) {
-      favored.push(link)
-    } else if link.is_spare {
-      spares.push(link)
+    if branch.parent == favorite and favored.size < count.ceil_div(2) {
+      favored.push(branch)
+    } else if branch.is_spare {
+      spares.push(branch)
     } else {
-      others.push(link)
+      others.push(branch)
     }
   }
 
-  links = favored + others + spares
-  links.truncate(count)
+  branches = favored + others + spares
+  branches.truncate(count)
 }
 
 // The history that the last search chose, if it chose the track.
@@ -310,9 +317,9 @@ fn sprout<C: Costs>(
   costs: C,
   frame: Frame<C.Detection>,
 ) -> Node<C.State> {
-  detection = DetectionId { frame: frame.number, index: link.index }
+  detection = DetectionId { frame: frame.number, index: link.to }
   missed = parent.missed_before(frame.number)
-  state = costs.next_state(parent.state, frame.detections[link.index], missed)
+  state = costs.next_state(parent.state, frame.detections[link.to], missed)
   end_cost = checked(costs.end_cost(state), :end_cost, detection, earlier: parent.detection)
   Link { saving, is_spare, .. } = link
   Node { parent: link.parent, detection, state, saving, end_cost, is_spare }

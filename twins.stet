@@ -28,7 +28,7 @@ pub fn Twins.new(frame_size: Size) -> Twins { Twins { hashes: List.filled(frame_
 // Marks the spares among all of a tree's links to the frame.
 pub fn Twins.mark_spares<State: Owned>(edit self, tree: Tree<State>, edit links: [Link]) {
   claim every at, link in links {
-    link.parent == (old links)[at].parent and link.index == (old links)[at].index
+    link.parent == (old links)[at].parent and link.to == (old links)[at].to
   }
 
   groups = @groups_in(links)
@@ -39,7 +39,7 @@ pub fn Twins.mark_spares<State: Owned>(edit self, tree: Tree<State>, edit links:
   var outcomes = Set<u64>(), likeness = u64(tree.root().frame)
   for link in links {
     if tree.nodes[link.parent].is_spare { continue }
-    outcome = hash_of(link.index, savings[link.parent].plus(link.saving))
+    outcome = hash_of(link.to, savings[link.parent].plus(link.saving))
     outcomes.add(outcome)
     likeness = mixed(likeness, outcome)
   }
@@ -51,9 +51,9 @@ pub fn Twins.mark_spares<State: Owned>(edit self, tree: Tree<State>, edit links:
   }
 
   for edit link in links {
-    link.is_spare = of_others.has(link.index)
+    link.is_spare = of_others.has(link.to)
       or (tree.nodes[link.parent].is_spare
-        and outcomes.has(hash_of(link.index, savings[link.parent].plus(link.saving))))
+        and outcomes.has(hash_of(link.to, savings[link.parent].plus(link.saving))))
   }
 }
 
@@ -75,8 +75,8 @@ fn Twins.take_turn(edit self, group: [Size], likeness: u64, root_frame: Size) ->
 // Each is in the frame's order.
 fn Twins.groups_in(edit self, links: [Link]) -> List<List<Size>> {
   for link in links {
-    edit hash = @hashes[link.index]
-    if hash == 0 { @indexes.push(link.index) }
+    edit hash = @hashes[link.to]
+    if hash == 0 { @indexes.push(link.to) }
     hash = mixed(hash, hash_of(link.parent, link.saving)) | 1
   }
 

@@ -264,8 +264,8 @@ spec fn follows_by<C: Costs>(
   identical(node.state, costs.next_state(nodes[at].state, detection, missed))
 }
 
-spec fn has_link(links: [Link], parent: Int, index: Int) -> Bool {
-  any link in links { link.parent == parent and link.index == index }
+spec fn has_branch<To: Plain + Equal>(branches: [Branch<To>], parent: Int, to: To) -> Bool {
+  any branch in branches { branch.parent == parent and branch.to == to }
 }
 
 pub spec fn Growth.has_sprout(self, parent: Int, index: Int) -> Bool {
