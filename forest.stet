@@ -2,14 +2,16 @@
 
 part proofs/forest
 
+import ./allowance { rounds_of }
 import ./choice { Choice, have_same_sizes }
 import ./costs { BadNumber, Costs }
 import ./families { add_families }
 import ./frame { Frame, is_placed_by, measure, prepare }
+import ./grower { Grower }
 import ./horizon { Horizon }
 import ./items { Items }
-import ./fork { Fork, settle_forks, unchosen_daughters }
-import ./nursery { Allowance, Nursery, growth_within, is_seedling }
+import ./fork { Fork, settle_forks }
+import ./nursery { Nursery, is_seedling }
 import ./packing { Problem }
 import ./reading {
   DetectionId, Division, Label, TrackId, can_link, has_detection, keeps_track_rules, label_in,
@@ -21,7 +23,6 @@ import ./tree {
   Growth, History, Tree, begins, has_every_link, has_no_closed_link, history_respects_closings,
   has_short_gaps, history_is_a_track, history_is_of_nodes, is_allowed, plant, saving_alone, takes,
 }
-import ./twins { Twins }
 
 pub type Forest<State: Owned> {
   pub readonly horizon: Horizon,
@@ -222,73 +223,18 @@ fn growths_of<C: Costs>(
     nursery.fits(frame.detections.size, forest.horizon)
   }
 
-  var growths = List<Growth<C.State>>(), twins = Twins(frame.detections.size)
-  var shared = growths_of_unchosen_daughters(forest, edit nursery, costs, frame)
-  for at, tree in forest.trees {
-    invariant growths.size == at
-
-    // Each growth is that of the tree at its position, whichever allowance it came out of.
-    invariant every done, growth in growths { is_growth_of(growth, forest, done, costs, frame) }
-    invariant every later, growth in shared { is_growth_of(growth, forest, later, costs, frame) }
-
-    var allowance = Allowance(forest.max_branches)
-    growths.push(
-      shared.swap_remove(at) else growth_within(
-        edit allowance,
-        edit nursery,
-        edit twins,
-        at,
-        tree,
-        costs,
-        frame,
-        forest.horizon,
-      )
-    )
-  }
-
-  growths
-}
-
-// By position. Those who descend from the same track share one allowance, or each generation would
-// multiply the work. The chosen ones needn't, since there are no more of them than detections.
-fn growths_of_unchosen_daughters<C: Costs>(
-  forest: Forest<C.State>,
-  edit nursery: Nursery<C.State>,
-  costs: C,
-  frame: Frame<C.Detection>,
-) -> Map<Size, Growth<C.State>> fails BadNumber {
-  proved require is_placed_by(frame, costs) and frame.number == forest.horizon.frame_count
-  claim if succeeds {
-    every at, growth in result { is_growth_of(growth, forest, at, costs, frame) }
-  }
-
-  claim if fails bad {
-    bad.earlier is some(id)
-      and has_detection(0, forest.labels, id)
-      and not forest.horizon.closed.has(id)
-  }
-
-  claim if succeeds and (old nursery).fits(frame.detections.size, forest.horizon) {
-    nursery.fits(frame.detections.size, forest.horizon)
-  }
-
-  var growths = Map<Size, Growth<C.State>>(), twins = Twins(frame.detections.size)
-  for group in unchosen_daughters(forest.forks, forest.trees) {
-    var allowance = Allowance(forest.max_branches)
-    for at in group {
-      growths[at] = growth_within(
-        edit allowance,
-        edit nursery,
-        edit twins,
-        at,
-        forest.trees[at],
-        costs,
-        frame,
-        forest.horizon,
-      )
+  var by_tree = List<Growth<C.State>?>.filled_by(forest.trees.size, _ => none)
+  for round in rounds_of(forest.forks, forest.trees) {
+    var grower = Grower<C>.new(costs, frame, forest.max_branches)
+    for turn in round {
+      by_tree[turn.tree] =
+        grower.take_turn(turn, forest.trees[turn.tree], forest.horizon, edit nursery)
     }
   }
 
+  var growths = List<Growth<C.State>>()
+  growths.reserve(by_tree.size)
+  for growth in take by_tree { growths.push(growth else panic("each tree has a turn")) }
   growths
 }
 
@@ -333,35 +279,17 @@ fn bad_numbers_of_histories<C: Costs>(
     }
   }
 
-  // The trees of a group share an allowance, as they do when they grow.
-  var groups = unchosen_daughters(forest.forks, forest.trees)
-  grouped = Set.of(groups.flat_map(group => group))
-  for at in 0..forest.trees.size {
-    if not grouped.has(at) { groups.push([at]) }
-  }
-
-  var found = List<BadNumber>(), twins = Twins(frame.detections.size)
-  for group in groups {
-    var allowance = Allowance(forest.max_branches)
-    for at in group {
+  var found = List<BadNumber>(), grower = Grower<C>.new(costs, frame, forest.max_branches)
+  for round in rounds_of(forest.forks, forest.trees) {
+    for turn in round {
       loop {
-        var left = allowance, nursery = Nursery<C.State>.new()
-        _ = growth_within(
-          edit left,
-          edit nursery,
-          edit twins,
-          at,
-          forest.trees[at],
-          costs,
-          frame,
-          horizon,
-        ) catch bad {
+        var nursery = Nursery<C.State>.new()
+        _ = grower.take_turn(turn, forest.trees[turn.tree], horizon, edit nursery) catch bad {
           horizon.close(bad.earlier else panic("a history has an earlier detection"))
           found.push(bad)
           continue
         }
 
-        allowance = left
         break
       }
     }

@@ -1,7 +1,7 @@
 // The divisions that are still possible, which tie a forest's trees together into families.
 
 import ./reading { DetectionId, Division, TrackId }
-import ./total { Total, greatest_or_zero }
+import ./total { Total }
 import ./tree { History, Tree }
 
 // A way for a history to end by dividing. Each daughter has a tree of her own, which is shared by
@@ -35,34 +35,6 @@ pub fn Fork.as_division<State: Owned>(self, trees: [Tree<State>]) -> Division {
 fn track_of<State: Owned>(tree: Tree<State>) -> TrackId {
   tree.track else panic("a chosen fork's trees are chosen")
 }
-
-// The daughters who weren't in the last reading, in groups that descend from the same track. In
-// each, those come first whose histories save most, counting their ancestors'.
-pub fn unchosen_daughters<State: Owned>(forks: [Fork], trees: [Tree<State>]) -> List<List<Size>> {
-  var descents = Map<Size, Descent>()
-  for fork in forks {
-    History { tree, node } = fork.mother
-    var descent = descents.get(tree) else Descent { ancestor: tree, saving: Total(0.0) }
-    descent.saving = descent.saving.plus(trees[tree].saving_up_to(node)).plus(fork.saving)
-    for at in fork.daughters {
-      if trees[at].track is not none { continue }
-      edit best = descents.get_or_insert(at, descent)
-      if descent.saving.exceeds(best.saving) { best = descent }
-    }
-  }
-
-  var ranks = descents.map((at, descent) => {
-    saving = descent.saving.plus(greatest_or_zero(trees[at].savings_of_links()))
-    (descent.ancestor, saving.negated().sort_key(), at)
-  })
-
-  ranks.sort_by(rank => rank)
-  ranks.chunks_by(rank => rank.0).map(group => group.map(rank => rank.2))
-}
-
-// A daughter's nearest ancestor that isn't an unchosen daughter, and what's saved from there to her
-// birth.
-data Descent { ancestor: Size, saving: Total }
 
 // Gives the forks that are left once the trees have settled the frame before `first_open`, which
 // moved their nodes. Of the trees that are marked in `is_kept`, it unmarks each mother whose

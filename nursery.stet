@@ -2,26 +2,14 @@
 
 part proofs/nursery
 
+import ./allowance { Allowance }
 import ./costs { BadNumber, Costs, checked }
 import ./fork { Fork }
-import ./frame { Frame, is_placed_by }
+import ./frame { Frame }
 import ./horizon { Horizon }
 import ./reading { DetectionId }
 import ./total { Total }
-import ./tree {
-  Branch, Growth, History, Node, PossibleDaughter, Tree, growth_of, has_every_link, plant_daughter,
-}
-import ./twins { Twins }
-
-// How many more links and divisions may be kept in this frame, and how many more pairs tried.
-pub data Allowance { links: Size, divisions: Size, pairs: Int }
-
-// The pairs go up as the square of the possible daughters, so even trying them needs a limit.
-const pairs_per_branch = 100
-
-pub fn Allowance.new(max_branches: Size) -> Allowance {
-  Allowance { links: max_branches, divisions: max_branches, pairs: max_branches * pairs_per_branch }
-}
+import ./tree { Branch, History, Node, PossibleDaughter, Tree, plant_daughter }
 
 // It's filled before anything else changes, since a number may be bad. Until the daughters join a
 // forest, the forks give their positions here.
@@ -69,43 +57,8 @@ pub fn Nursery.move_out(take self, edit seedlings: List<Tree<State>>, first: Siz
 // The divisions that the costs allow. Each goes to the indexes of two detections.
 data Pairing { divisions: List<Branch<[Size; 2]>> = [], is_trimmed: Bool = false }
 
-// Works out how the tree at this position grows in a new frame, and adds its divisions to the
-// nursery. Both come out of the allowance.
-pub fn growth_within<C: Costs>(
-  edit allowance: Allowance,
-  edit nursery: Nursery<C.State>,
-  edit twins: Twins,
-  at: Size,
-  tree: Tree<C.State>,
-  costs: C,
-  frame: Frame<C.Detection>,
-  horizon: Horizon,
-) -> Growth<C.State> fails BadNumber {
-  require frame.number == horizon.frame_count
-  claim if succeeds { result.fits(tree.nodes, frame.detections.size, horizon) }
-
-  claim if succeeds and is_placed_by(frame, costs) {
-    has_every_link(result, tree.nodes, costs, frame, horizon)
-  }
-
-  claim if succeeds and (old nursery).fits(frame.detections.size, horizon) {
-    nursery.fits(frame.detections.size, horizon)
-  }
-
-  claim if fails bad {
-    bad.earlier is some(id)
-      and not horizon.closed.has(id)
-      and any node in tree.nodes { node.detection == id }
-  }
-
-  var growth = growth_of(edit twins, tree, costs, frame, horizon, allowance.links)
-  allowance.links -= growth.link_count()
-  add_forks(edit nursery, at, tree, growth.possible_daughters.take(), costs, frame, edit allowance)
-  growth
-}
-
-// Adds the most promising ways for the tree at this position to divide.
-fn add_forks<C: Costs>(
+// Adds the most promising ways for the tree at this position to divide, out of the allowance.
+pub fn add_forks<C: Costs>(
   edit nursery: Nursery<C.State>,
   at: Size,
   tree: Tree<C.State>,

@@ -1,9 +1,10 @@
 import ./frame { prepare }
 import ./sample_costs { Line, Motion }
 import ./sample_trees { trees_after }
+import ./tree { growth_of }
+import ./twins { Twins }
 
 const line = Line { division: 1.0 }
-const before_frame_2 = Horizon { frame_count: 2, max_missed: 1 }
 
 // A track starts at 0, and may be seen next at 0 or 4. Its histories are then 0, 1 and 2.
 fn mother() -> Tree<Motion> { trees_after([0.0], [[0.0, 4.0]], line, max_missed: 1)[0] }
@@ -11,7 +12,8 @@ fn mother() -> Tree<Motion> { trees_after([0.0], [[0.0, 4.0]], line, max_missed:
 fn nursery_of(tree: Tree<Motion>, points: [F64], take allowance: Allowance) -> Nursery<Motion> {
   var nursery = Nursery<Motion>.new(), twins = Twins(points.size)
   frame = prepare(line, 2, points)
-  _ = growth_within(edit allowance, edit nursery, edit twins, 7, tree, line, frame, before_frame_2)
+  growth = growth_of(edit twins, tree, line, frame, Horizon { frame_count: 2, max_missed: 1 }, 100)
+  add_forks(edit nursery, 7, tree, growth.possible_daughters, line, frame, edit allowance)
   nursery
 }
 
@@ -49,20 +51,4 @@ test "if not all pairs may be tried, the chosen history's go first, and then the
   in_turn: List<Text> = ["2ab", "1ab", "0ab"]
   expect forks(nursery).sorted() == in_turn.first_items(allowance.pairs).sorted()
   expect nursery.is_trimmed == (allowance.pairs < 3)
-}
-
-test "links, divisions and the pairs that are tried come out of the allowance" {
-  var allowance = Allowance(10), nursery = Nursery<Motion>.new(), twins = Twins(2)
-  frame = prepare(line, 2, [-2.0, -4.0])
-  _ = growth_within(
-    edit allowance,
-    edit nursery,
-    edit twins,
-    7,
-    mother(),
-    line,
-    frame,
-    before_frame_2,
-  )
-  expect allowance == Allowance { links: 6, divisions: 8, pairs: 998 }
 }

@@ -1,13 +1,14 @@
 // Trees and forks for tests.
 
+import ./allowance { Turn }
 import ./costs { Costs }
 import ./fork { Fork }
 import ./frame { prepare }
+import ./grower { Grower }
 import ./horizon { Horizon }
-import ./nursery { Allowance, Nursery, growth_within }
+import ./nursery { Nursery }
 import ./reading { DetectionId }
 import ./tree { Tree, plant }
-import ./twins { Twins }
 
 // The trees of the tracks that start with these detections in frame 0, and then those of their
 // descendants, after these further frames. No other track starts.
@@ -24,12 +25,9 @@ pub fn trees_and_forks_after<C: Costs>(
     frame = prepare(costs, done + 1, detections)
     horizon = Horizon { frame_count: frame.number, max_missed }
     var nursery = Nursery<C.State>.new(), daughters = List<Tree<C.State>>()
-    var twins = Twins(detections.size)
+    var grower = Grower<C>.new(costs, frame, 100)
     for at, edit tree in trees {
-      var allowance = Allowance(100)
-      tree.grow(
-        growth_within(edit allowance, edit nursery, edit twins, at, tree, costs, frame, horizon)
-      )
+      tree.grow(grower.take_turn(Turn { tree: at }, tree, horizon, edit nursery))
     }
 
     forks.append(nursery.move_out(edit daughters, trees.size))

@@ -10,4 +10,10 @@ test "unchosen daughters go best first, with those who have the same nearest cho
 
   choose_division(edit trees, [1, 3])
   expect unchosen_daughters(forks, trees) == [[2, 4, 6], [5, 7]]
+
+  // Each group shares an allowance, and the other trees follow with one each.
+  rounds = rounds_of(forks, trees)
+  expect rounds[0].map(turn => (turn.tree, turn.has_new_allowance))
+    == [(2, true), (4, false), (6, false), (5, true), (7, false)]
+  expect rounds[1] == [Turn { tree: 0 }, Turn { tree: 1 }, Turn { tree: 3 }]
 }
