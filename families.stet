@@ -11,30 +11,22 @@ import ./fork { Fork }
 import ./horizon { Horizon }
 import ./items { Items }
 import ./packing { Problem }
-import ./total { Total, greatest_or_zero }
+import ./splits { Outlook, Prospects, Split }
+import ./total { Total }
 import ./tree { History, Tree }
 
 // The candidates that are about divisions. Their names follow on from the problem's others.
 pub type Families {
   first_name: Size,
-  candidates: List<Candidate> = [],
-  // For the tree of each daughter who may be born, the history of her mother.
-  mothers: Map<Size, History> = Map(),
-  // The trees of the divisions that were last chosen, as far as they're still worthwhile.
-  carried_mothers: Set<Size> = Set(),
-  carried_daughters: Set<Size> = Set(),
-  pub readonly has_doubtful_gain: Bool,
+  candidates: List<Candidate>,
+  pub readonly prospects: Prospects,
+  carried: Carried,
 }
 
+// The trees of the divisions that were last chosen, as far as they could still pay.
+data Carried { mothers: Set<Size> = Set(), daughters: Set<Size> = Set() }
+
 type Candidate = divide(Split) | go_on(History, Total) | stay_unborn(Size)
-
-// A fork and its position, and what it gains if both daughters stop at once. It has to beat the
-// mother's stopping at the best beginning of her history, or none if no beginning gains anything.
-data Split { position: Size, fork: Fork, gain: Total, beginning: Size?, to_beat: Total }
-
-// What each history of a tree gains, and the most that it and its descendants could if they had no
-// rivals.
-data Outlook { gains: List<Total>, best: Total }
 
 // The positions of the forks that the search chose, and the daughters' histories that don't end in
 // one. If a mother turns out to be better off not dividing, her history is among those.
@@ -48,91 +40,92 @@ pub fn add_families<State: Owned>(
   forks: [Fork],
   horizon: Horizon,
 ) -> Families {
-  var outlooks = Map<Size, Outlook>()
-  for fork in forks {
-    for at in [fork.mother.tree, fork.daughters[0], fork.daughters[1]] {
-      if outlooks.has(at) { continue }
-      gains = trees[at].gains(horizon)
-      outlooks[at] = Outlook { best: greatest_or_zero(gains), gains }
-    }
-  }
+  prospects = Prospects(trees, forks, horizon)
+  first_name = problem.candidates.size
+  var candidates = List<Candidate>()
+  add_divisions(edit candidates, edit problem, edit items, trees, prospects)
+  add_daughters(edit candidates, edit problem, edit items, trees, prospects)
+  Families { first_name, candidates, carried: Carried(trees, prospects.splits), prospects }
+}
 
-  var has_doubtful_gain = outlooks.any((_, each) => each.gains.any(gain => gain.is_doubtful_gain()))
-
-  // The latest come first, so that a daughter's best is known by the time that her mother needs it.
-  var splits = List<Split>()
-  for position, fork in reverse forks {
-    mother = trees[fork.mother.tree]
-    var gain = mother.gain_before_ending(fork.mother.node, horizon)
-    gain = gain.plus(fork.saving)
-    for at in fork.daughters {
-      gain = gain.minus(trees[at].nodes[0].cost_of_stopping(horizon))
-    }
-
-    at_best = with_daughters(gain, fork, at => outlooks[at].best)
-    if at_best.is_doubtful_gain() { has_doubtful_gain = true }
-    edit outlook = outlooks[fork.mother.tree]
-    (beginning, to_beat) = mother.best_beginning(fork.mother.node, outlook.gains)
-    if at_best.exceeds(to_beat) {
-      splits.push(Split { position, fork, gain, beginning, to_beat })
-    }
-
-    if at_best.exceeds(outlook.best) { outlook.best = at_best }
-  }
-
-  var families = Families { first_name: problem.candidates.size, has_doubtful_gain }
+fn add_divisions<State: Owned>(
+  edit candidates: List<Candidate>,
+  edit problem: Problem<Total>,
+  edit items: Items,
+  trees: [Tree<State>],
+  prospects: Prospects,
+) {
   var used = List<u32>()
-  for split in reverse splits {
-    fork = split.fork
-    mother = fork.mother.tree
-    if trees[mother].is_daughter and not families.mothers.has(mother) { continue }
-    for at in fork.daughters { families.mothers[at] = fork.mother }
-    if fork.is_chosen(trees) and families.is_carried(trees, mother) {
-      families.carried_mothers.add(mother)
-      families.carried_daughters.extend(fork.daughters)
-    }
-
-    items.list(trees[mother], mother, fork.mother.node, edit used)
-    for at in fork.daughters {
+  for split in prospects.splits {
+    History { tree, node } = split.fork.mother
+    items.list(trees[tree], tree, node, edit used)
+    for at in split.fork.daughters {
       used.push(items.of_detection(trees[at].root()))
-      if outlooks[at].best.exceeds(Total(0.0)) { used.push(items.of_birth(at)) }
+      if prospects.outlooks[at].best.exceeds(Total(0.0)) { used.push(items.of_birth(at)) }
     }
 
-    at_best = with_daughters(split.gain, fork, at => outlooks[at].best)
-    families.add(edit problem, :divide(split), at_best, used)
+    add(edit candidates, edit problem, :divide(split), prospects.gain_at_best(split), used)
   }
+}
 
-  for at in families.mothers.keys() {
-    Outlook { gains, best } = outlooks[at]
+fn add_daughters<State: Owned>(
+  edit candidates: List<Candidate>,
+  edit problem: Problem<Total>,
+  edit items: Items,
+  trees: [Tree<State>],
+  prospects: Prospects,
+) {
+  var used = List<u32>()
+  for at, _ in prospects.mothers {
+    Outlook { gains, best } = prospects.outlooks[at]
     if not best.exceeds(Total(0.0)) { continue }
-    families.add(edit problem, :stay_unborn(at), best, [items.of_tree(at), items.of_birth(at)])
+    add(edit candidates, edit problem, :stay_unborn(at), best, [
+      items.of_tree(at),
+      items.of_birth(at),
+    ])
     for node in trees[at].worthwhile_histories(gains) {
       items.list(trees[at], at, node, edit used)
-      families.add(edit problem, :go_on(History { tree: at, node }, gains[node]), gains[node], used)
+      add(
+        edit candidates,
+        edit problem,
+        :go_on(History { tree: at, node }, gains[node]),
+        gains[node],
+        used,
+      )
     }
   }
-
-  families
 }
 
-fn with_daughters(gain: Total, fork: Fork, gain_of: fn(Size) -> Total) -> Total {
-  gain.plus(gain_of(fork.daughters[0])).plus(gain_of(fork.daughters[1]))
-}
-
-fn Families.add(
-  edit self,
+fn add(
+  edit candidates: List<Candidate>,
   edit problem: Problem<Total>,
   candidate: Candidate,
   gain: Total,
   items: [u32],
 ) {
-  problem.add(@first_name + @candidates.size, gain, items, is_usual: candidate is :stay_unborn(_))
-  @candidates.push(candidate)
+  problem.add(problem.candidates.size, gain, items, is_usual: candidate is :stay_unborn(_))
+  candidates.push(candidate)
+}
+
+// The splits have to be in order of frame.
+fn Carried.new<State: Owned>(trees: [Tree<State>], splits: [Split]) -> Carried {
+  var carried = Carried {}
+  for split in splits {
+    if not carried.has_fork(trees, split.fork) { continue }
+    carried.mothers.add(split.fork.mother.tree)
+    carried.daughters.extend(split.fork.daughters)
+  }
+
+  carried
 }
 
 // Whether a tree needs no division to start, or has one that's carried on from the last choice.
-fn Families.is_carried<State: Owned>(self, trees: [Tree<State>], at: Size) -> Bool {
-  not trees[at].is_daughter or @carried_daughters.has(at)
+fn Carried.has_start<State: Owned>(self, trees: [Tree<State>], at: Size) -> Bool {
+  not trees[at].is_daughter or @daughters.has(at)
+}
+
+fn Carried.has_fork<State: Owned>(self, trees: [Tree<State>], fork: Fork) -> Bool {
+  fork.is_chosen(trees) and @has_start(trees, fork.mother.tree)
 }
 
 // Whether a candidate is part of carrying on the last choice. Those of different trees can only
@@ -145,15 +138,13 @@ pub fn Families.is_fallback<State: Owned>(
   newest_frame: Size,
 ) -> Bool {
   history = histories.get(name) else match @candidates[name - @first_name] {
-    :divide(split) => {
-      return split.fork.is_chosen(trees) and @is_carried(trees, split.fork.mother.tree)
-    }
-    :stay_unborn(at) => return not @is_carried(trees, at)
+    :divide(split) => return @carried.has_fork(trees, split.fork)
+    :stay_unborn(at) => return not @carried.has_start(trees, at)
     :go_on(of_daughter, _) => of_daughter
   }
 
-  @is_carried(trees, history.tree)
-    and not @carried_mothers.has(history.tree)
+  @carried.has_start(trees, history.tree)
+    and not @carried.mothers.has(history.tree)
     and trees[history.tree].agrees_with_choice(history.node, newest_frame)
 }
 
@@ -178,7 +169,7 @@ pub fn Families.departure<State: Owned>(
   var frame: Size? = none
   loop {
     frame = trees[history.tree].departure(history.node) else frame
-    history = @mothers.get(history.tree) else return frame
+    history = @prospects.mothers.get(history.tree) else return frame
   }
 }
 
@@ -197,7 +188,7 @@ pub fn Families.proposal<State: Owned>(self, names: [Size], trees: [Tree<State>]
   var paying = List<Split>()
   for split in reverse splits {
     mother = split.fork.mother.tree
-    gain = with_daughters(split.gain, split.fork, at => gains.get(at) else Total(0.0))
+    gain = split.gain_with(at => gains.get(at) else Total(0.0))
     if gain.exceeds(split.to_beat) {
       paying.push(split)
       gains[mother] = gain

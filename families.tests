@@ -86,5 +86,5 @@ test "rounding is reported, whether it's of a division's gain or of a daughter's
     (Line { noise: 1e60, end: 1e30, division: 1e100 }, parting),
   )
   (trees, forks) = trees_and_forks_after([0.0], frames, line)
-  expect families_of(trees, forks, frames).has_doubtful_gain
+  expect families_of(trees, forks, frames).prospects.has_doubtful_gain
 }

@@ -373,7 +373,7 @@ internal fn Forest.relabel(edit self, edit labels: List<List<Label>>, effort: Si
     :search_cut_short
   } else if not @is_complete() {
     :histories_dropped
-  } else if answer.is_rounded or has_doubtful_gain or families.has_doubtful_gain {
+  } else if answer.is_rounded or has_doubtful_gain or families.prospects.has_doubtful_gain {
     :costs_rounded
   } else {
     :cheapest
