@@ -5,12 +5,12 @@ part proofs/forest
 import ./allowance { rounds_of }
 import ./choice { Choice, have_same_sizes }
 import ./costs { BadNumber, Costs }
-import ./families { add_families }
 import ./frame { Frame, is_placed_by, measure, prepare }
 import ./grower { Grower }
 import ./horizon { Horizon }
 import ./items { Items }
 import ./fork { Fork, settle_forks }
+import ./moves { Moves, Proposal }
 import ./nursery { Nursery, is_seedling }
 import ./packing { Problem }
 import ./reading {
@@ -325,21 +325,7 @@ internal fn Forest.relabel(edit self, edit labels: List<List<Label>>, effort: Si
     }
   }
 
-  newest = @horizon.newest_frame()
-  var items = Items(@first_open, labels.map(frame => frame.size), @trees.size)
-  var problem = Problem<Total>.new(items.count(with_births: not @forks.is_empty()))
-  (histories, has_doubtful_gain) = @add_histories(edit problem, edit items)
-  families = add_families(edit problem, edit items, @trees, @forks, @horizon)
-  answer = best_packing(
-    problem,
-    effort,
-    @is_complete(),
-    name => families.is_fallback(name, histories, @trees, newest),
-    name => newest - (families.departure(name, histories, @trees) else newest),
-    item => items.frame_of(item),
-  )
-  var proposal = families.proposal(answer.names, @trees)
-  proposal.histories.append(answer.names.filter_map(name => histories.get(name)))
+  (histories, proposal, certainty) = @search(labels, effort)
   forks = proposal.forks.map(at => @forks[at])
   choice = @choose(histories, proposal.histories, forks, labels)
 
@@ -368,16 +354,44 @@ internal fn Forest.relabel(edit self, edit labels: List<List<Label>>, effort: Si
 
   labels = @adopt(choice)
   @divisions = forks.map(fork => fork.as_division(@trees))
+  certainty
+}
 
-  if answer.gave_up {
+// Gives the histories that could be in a cheapest reading, apart from daughters', and what the
+// search chose.
+fn Forest.search(
+  self,
+  labels: [List<Label>],
+  effort: Size,
+) -> (List<History>, Proposal, Certainty) {
+  claim @are_candidates(result.0)
+  claim every at in 0..@trees.size { @has_gainful_histories(result.0, at) }
+  claim if result.2 is :cheapest | :costs_rounded { @is_complete() }
+
+  var items = Items(@first_open, labels.map(frame => frame.size), @trees.size)
+  var problem = Problem<Total>.new(items.count(with_births: not @forks.is_empty()))
+  (histories, has_doubtful_gain) = @add_histories(edit problem, edit items)
+  moves = Moves<State>.new(edit problem, items, histories, @trees, @forks, @horizon)
+  answer = best_packing(
+    problem,
+    effort,
+    @is_complete(),
+    name => moves.is_fallback(name),
+    name => moves.delay_needed(name),
+    item => moves.frame_of(item),
+  )
+  certainty: Certainty = if answer.gave_up {
     :search_cut_short
   } else if not @is_complete() {
     :histories_dropped
-  } else if answer.is_rounded or has_doubtful_gain or families.prospects.has_doubtful_gain {
+  } else if answer.is_rounded or has_doubtful_gain or moves.prospects.has_doubtful_gain {
     :costs_rounded
   } else {
     :cheapest
   }
+
+  proposal = moves.proposal(answer.names)
+  (histories, proposal, certainty)
 }
 
 // Takes the histories that the search proposed and those that lead to its forks, and then any

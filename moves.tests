@@ -1,30 +1,35 @@
 import ./sample_costs { Line, Motion }
 import ./sample_trees { choose_division, trees_and_forks_after }
 
-// The problem has one other candidate, which stands for the first track's stopping at once.
-fn families_of(trees: [Tree<Motion>], forks: [Fork], frames: [List<F64>]) -> Families {
-  var items = Items(0, [Size(1)] + frames.map(frame => frame.size), trees.size)
+// The only history that isn't a daughter's is the first track's stopping at once.
+const stopping = [History { tree: 0, node: 0 }]
+
+fn moves_of(trees: [Tree<Motion>], forks: [Fork], frames: [List<F64>]) -> Moves<Motion> {
+  items = Items(0, [Size(1)] + frames.map(frame => frame.size), trees.size)
   var problem = Problem<Total>.new(items.count(with_births: true))
   problem.add(0, Total(1.0), [0])
-  add_families(edit problem, edit items, trees, forks, Horizon {
-    frame_count: frames.size + 1,
-    max_missed: 0,
-  })
+  horizon = Horizon { frame_count: frames.size + 1, max_missed: 0 }
+  Moves<Motion>.new(edit problem, items, stopping, trees, forks, horizon)
 }
 
-// The candidates, in the order of their names, by the positions of their trees.
-fn Families.described(self) -> List<Text> {
-  ["0 stops"].map(text => copy text) + @candidates.map(candidate => match candidate {
-    :divide(split) => "{split.fork.mother.tree} into {split.fork.daughters}"
-    :go_on(history, _) => "{history.tree} goes on"
+// The moves, in the order of their names, by the positions of their trees.
+fn Moves.described(self) -> List<Text> {
+  ["0 stops"].map(text => copy text) + @added.map(move => match move {
+    :follow(history) => "{history.tree} goes on"
+    :divide(at) => {
+      fork = @prospects.splits[at].fork
+      "{fork.mother.tree} into {fork.daughters}"
+    }
     :stay_unborn(at) => "{at} unborn"
   })
 }
 
-fn Families.proposal_of(self, taken: [Str], trees: [Tree<Motion>]) -> Proposal {
-  names: List<Size> =
-    taken.map(text => @described().find_where(each => each == text) else panic("it's there"))
-  @proposal(names, trees)
+fn Moves.name_of(self, text: Str) -> Size {
+  @described().find_where(each => each == text) else panic("it's there")
+}
+
+fn Moves.proposal_of(self, taken: [Str]) -> Proposal {
+  @proposal(taken.map(text => @name_of(text)))
 }
 
 // Trees 1 and 2 may go on to frame 2, and tree 3 may not.
@@ -34,10 +39,10 @@ test "the fallback has the chosen division, its daughters' links, and the others
   var (trees, forks) = trees_and_forks_after([0.0], parting, Line { division: 1.0 })
   choose_division(edit trees, [1, 3])
 
-  families = families_of(trees, forks, parting)
+  moves = moves_of(trees, forks, parting)
   var fallback = List<Text>()
-  for name, text in families.described() {
-    if families.is_fallback(name, [History { tree: 0, node: 0 }], trees, 2) { fallback.push(text) }
+  for name, text in moves.described() {
+    if moves.is_fallback(name) { fallback.push(text) }
   }
 
   expect fallback.sorted() == ["0 into [1, 3]", "1 goes on", "2 unborn"]
@@ -47,20 +52,15 @@ test "a daughter's candidates depart from the last choice as early as her birth 
   var (trees, forks) = trees_and_forks_after([0.0], parting, Line { division: 1.0 })
   choose_division(edit trees, [1, 3])
 
-  families = families_of(trees, forks, parting)
-  departures = ["0 into [1, 3]", "0 into [1, 2]", "1 goes on", "2 goes on", "2 unborn"].map(
-    text => {
-      name = families.described().find_where(each => each == text) else panic("it's there")
-      families.departure(name, [History { tree: 0, node: 0 }], trees)
-    }
-  )
-  expect departures == [none, 1, 2, 1, none]
+  moves = moves_of(trees, forks, parting)
+  texts = ["0 into [1, 3]", "0 into [1, 2]", "1 goes on", "2 goes on", "2 unborn"]
+  expect texts.map(text => moves.departure(moves.name_of(text))) == [none, 1, 2, 1, none]
 }
 
 test "a daughter who isn't born doesn't go on" {
   (trees, forks) = trees_and_forks_after([0.0], parting, Line { division: 1.0 })
   taken = ["0 into [1, 3]", "1 goes on", "2 goes on"]
-  proposal = families_of(trees, forks, parting).proposal_of(taken, trees)
+  proposal = moves_of(trees, forks, parting).proposal_of(taken)
   expect proposal.forks.map(at => forks[at].daughters) == [[1, 3]]
   expect proposal.histories == [History { tree: 1, node: 1 }, History { tree: 3, node: 0 }]
 }
@@ -69,14 +69,14 @@ test "a daughter who isn't born doesn't go on" {
 test "a family that's no cheaper than noise isn't proposed" {
   division = each(9.0, 10.0, 11.0)
   (trees, forks) = trees_and_forks_after([0.0], parting, Line { division })
-  proposal = families_of(trees, forks, parting).proposal_of(["0 into [1, 2]", "1 goes on"], trees)
+  proposal = moves_of(trees, forks, parting).proposal_of(["0 into [1, 2]", "1 goes on"])
   expect proposal.forks.size == Int(division < 10.0)
   expect proposal.histories.size == 2 * proposal.forks.size
 }
 
 test "a mother whose division doesn't pay keeps what she'd gain without it" {
   (trees, forks) = trees_and_forks_after([0.0], parting, Line { start: 1.0, division: 11.0 })
-  proposal = families_of(trees, forks, parting).proposal_of(["0 into [1, 2]"], trees)
+  proposal = moves_of(trees, forks, parting).proposal_of(["0 into [1, 2]"])
   expect proposal.forks.is_empty() and proposal.histories == [History { tree: 0, node: 0 }]
 }
 
@@ -86,5 +86,5 @@ test "rounding is reported, whether it's of a division's gain or of a daughter's
     (Line { noise: 1e60, end: 1e30, division: 1e100 }, parting),
   )
   (trees, forks) = trees_and_forks_after([0.0], frames, line)
-  expect families_of(trees, forks, frames).prospects.has_doubtful_gain
+  expect moves_of(trees, forks, frames).prospects.has_doubtful_gain
 }
