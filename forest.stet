@@ -17,7 +17,7 @@ import ./reading {
   DetectionId, Division, Label, TrackId, can_link, has_detection, keeps_track_rules, label_in,
   respects_closings, was_seen_lately,
 }
-import ./search { best_packing }
+import ./strategy { Strategy }
 import ./total { Total }
 import ./tree {
   Growth, History, Tree, begins, has_every_link, has_no_closed_link, history_respects_closings,
@@ -372,14 +372,7 @@ fn Forest.search(
   var problem = Problem<Total>.new(items.count(with_births: not @forks.is_empty()))
   (histories, has_doubtful_gain) = @add_histories(edit problem, edit items)
   moves = Moves<State>.new(edit problem, items, histories, @trees, @forks, @horizon)
-  answer = best_packing(
-    problem,
-    effort,
-    @is_complete(),
-    name => moves.is_fallback(name),
-    name => moves.delay_needed(name),
-    item => moves.frame_of(item),
-  )
+  answer = Strategy { hints: moves, effort, is_complete: @is_complete() }.best_packing(problem)
   certainty: Certainty = if answer.gave_up {
     :search_cut_short
   } else if not @is_complete() {

@@ -13,6 +13,7 @@ import ./horizon { Horizon }
 import ./items { Items }
 import ./packing { Problem }
 import ./splits { Outlook, Prospects, Split }
+import ./strategy { Hints }
 import ./total { Total }
 import ./tree { History, Tree }
 
@@ -105,25 +106,24 @@ fn Moves.named(self, name: Size) -> Move {
   @added[name - @histories.size]
 }
 
-// Whether a candidate is part of carrying on the last choice. Those of different trees can only
-// clash in the newest frame.
-pub fn Moves.is_fallback(self, name: Size) -> Bool {
-  match @named(name) {
-    :follow(History { tree, node }) => {
-      @carried.has_start(@trees, tree)
-        and not @carried.mothers.has(tree)
-        and @trees[tree].agrees_with_choice(node, @newest_frame)
+pub Moves<State: Owned> is Hints {
+  // The fallbacks of different trees can only clash in the newest frame.
+  fn is_fallback(self, name: Size) -> Bool {
+    match @named(name) {
+      :follow(History { tree, node }) => {
+        @carried.has_start(@trees, tree)
+          and not @carried.mothers.has(tree)
+          and @trees[tree].agrees_with_choice(node, @newest_frame)
+      }
+      :divide(at) => @carried.has_fork(@trees, @prospects.splits[at].fork)
+      :stay_unborn(tree) => not @carried.has_start(@trees, tree)
     }
-    :divide(at) => @carried.has_fork(@trees, @prospects.splits[at].fork)
-    :stay_unborn(tree) => not @carried.has_start(@trees, tree)
   }
-}
 
-pub fn Moves.delay_needed(self, name: Size) -> Int {
-  @newest_frame - (@departure(name) else @newest_frame)
-}
+  fn delay_needed(self, name: Size) -> Int { @newest_frame - (@departure(name) else @newest_frame) }
 
-pub fn Moves.frame_of(self, item: u32) -> Size? { @items.frame_of(item) }
+  fn frame_of(self, item: u32) -> Size? { @items.frame_of(item) }
+}
 
 // The first frame in which a candidate, or the ancestors that it needs, has a detection that the
 // last choice didn't give that track.

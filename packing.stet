@@ -1,6 +1,7 @@
 // A weighted set packing problem. Each candidate uses some items and has a gain, and a packing is a
-// choice of candidates in which no item is used twice. For the tracker, the candidates are possible
-// histories, and the items are detections and settled tracks.
+// choice of candidates in which no item is used twice. For the tracker, a candidate is a history, a
+// division or a daughter's staying unborn (moves.stet), and an item is a detection, the tree of a
+// settled track or a daughter, or a daughter's birth (items.stet).
 
 import graph { UnionFind }
 

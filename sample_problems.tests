@@ -1,7 +1,9 @@
-// Packing problems for tests, and a slow way to solve them.
+// Packing problems for tests, and a quick and a slow way to solve them.
 
 import random
 import ./packing { Problem }
+import ./strategy { Answer, Hints, Strategy }
+import ./total { Total }
 
 // The search's whole number for a gain. It has room for all of the digits of those in these tests.
 pub fn whole(gain: F64) -> i128 { i128(gain.ldexp(70)) }
@@ -25,6 +27,25 @@ pub fn random_problem(seed: Int) -> Problem<i128> {
   }
 
   problem
+}
+
+pub const ample_effort = 1_000_000
+
+// No candidate is a fallback, and all need this delay. The items go round these frames, if any.
+pub data FixedHints { frames: List<Size> = [], delay: Int = 0 }
+
+pub FixedHints is Hints {
+  fn is_fallback(self, _name: Size) -> Bool { false }
+  fn delay_needed(self, _name: Size) -> Int { @delay }
+
+  fn frame_of(self, item: u32) -> Size? {
+    if @frames.is_empty() { none } else { @frames[item % @frames.size] }
+  }
+}
+
+pub fn solve(problem: Problem<Total>, effort: Size = ample_effort) -> Answer {
+  hints = FixedHints {}
+  Strategy { hints, effort, is_complete: true }.best_packing(problem)
 }
 
 // The greatest gain of any packing, found by working it out for every subset of the items.

@@ -5,9 +5,8 @@ import ./packing { Packing, Problem, pack_greedily, with_gains }
 import ./simplex { Relaxation, relax }
 import ./total { Total }
 
-// The names of some candidates that share no item. No others gain more, unless the search gave up
-// before it could rule that out, or some gains had to be rounded.
-pub data Answer { names: List<Size> = [], gave_up: Bool = false, is_rounded: Bool = false }
+// No packing gains more, unless the search gave up before it could rule that out.
+pub data Outcome { packing: Packing = Packing {}, gave_up: Bool = false }
 
 // A small cluster gets as many steps as one of this size, since they cost little.
 const smallest_budgeted_size = 10_000
@@ -15,168 +14,31 @@ const smallest_budgeted_size = 10_000
 // The relaxation leaves a trace of noise in its shares, which is less than this.
 const share_precision = 0.001
 
-// The search of each cluster may take about as long as reading it `effort` times. If it gives up,
-// it tries again with the candidates whose `delay_needed` is short, and also packs greedily from
-// those that `is_fallback` accepts. Both are given a candidate's name. A problem `is_complete` if
-// no candidates were left out of it, so that its best is the best of all. `frame_of` gives an
-// item's frame, if it's a detection.
-pub fn best_packing(
-  problem: Problem<Total>,
-  effort: Size,
-  is_complete: Bool,
-  is_fallback: fn(Size) -> Bool,
-  delay_needed: fn(Size) -> Int,
-  frame_of: fn(u32) -> Size?,
-) -> Answer {
-  var answer = Answer {}
-  for given in take problem.clusters(_ => true) {
-    if given.candidates is [only] {
-      answer.names.push(only.name)
-      continue
-    }
-
-    (cluster, is_exact) = in_whole_numbers(given)
-    (packing, gave_up) =
-      best_packing_of_cluster(cluster, effort, is_complete, is_fallback, delay_needed, frame_of)
-    answer.names.extend(packing.names)
-    if gave_up { answer.gave_up = true }
-    if not is_exact { answer.is_rounded = true }
-  }
-
-  answer
-}
-
-// It also says whether it gave up.
-fn best_packing_of_cluster(
-  cluster: Problem<i128>,
-  effort: Size,
-  is_complete: Bool,
-  is_fallback: fn(Size) -> Bool,
-  delay_needed: fn(Size) -> Int,
-  frame_of: fn(u32) -> Size?,
-) -> (Packing, Bool) {
-  lanes = lanes_of(cluster)
-  is_unison = is_unison_of(cluster, lanes, frame_of)
-  var (best, gave_up) = if is_unison {
-    pack_unison(cluster, lanes, effort, is_complete)
-  } else if is_complete or lanes.is_empty() {
-    pack_within(cluster, effort)
-  } else {
-    pack_with_recent_spares(cluster, effort, delay_needed)
-  }
-
-  if gave_up and not is_unison {
-    best.keep_better(pack_each(lanes, effort).0)
-    best.keep_better(pack_with_short_delays(cluster, effort, delay_needed))
-  }
-
-  if gave_up or (is_unison and not is_complete) {
-    shares = cluster.candidates.map(each => if is_fallback(each.name) { 1.0 } else { 0.0 })
-    best.keep_better(rounded(cluster, shares))
-  }
-
-  (best, gave_up)
-}
-
-// The lanes go first and win ties, so that each voice goes as one would alone. Breaking those up to
-// share out their items may gain a little more, but that's only done if it's sure to be the best of
-// all. It also says whether it gave up.
-fn pack_unison(
-  cluster: Problem<i128>,
-  lanes: [Problem<i128>],
-  effort: Size,
-  is_complete: Bool,
-) -> (Packing, Bool) {
-  var (best, gave_up) = pack_each(lanes, effort)
-  if not is_complete { return (best, gave_up) }
-
-  (whole, is_cut_short) = pack_within(cluster, effort)
-  if not is_cut_short { best.keep_better(whole) }
-  (best, is_cut_short)
-}
-
-// Searches without the spares that need a longer delay than 1. Among doubled parts those are about
-// half of the work and seldom any help, so they're only worth it to be sure of the best of all.
-fn pack_with_recent_spares(
-  cluster: Problem<i128>,
-  effort: Size,
-  delay_needed: fn(Size) -> Int,
-) -> (Packing, Bool) {
-  is_kept = cluster.candidates.map(each => not each.is_spare or delay_needed(each.name) <= 1)
-  pack_each(cluster.clusters(at => is_kept[at]), effort)
-}
-
-// Searches just the candidates that a delay of 0 would have left, and then those that 1 would.
-// They're far fewer, so this often finishes where the search of them all couldn't.
-fn pack_with_short_delays(
-  cluster: Problem<i128>,
-  effort: Size,
-  delay_needed: fn(Size) -> Int,
-) -> Packing {
-  needed = cluster.candidates.map(each => delay_needed(each.name))
-  var best = Packing {}
-  for delay in 0..=1 {
-    if needed.all(each => each <= delay) { break }
-    best.keep_better(pack_each(cluster.clusters(at => needed[at] <= delay), effort).0)
-  }
-
-  best
-}
-
-// What a cluster falls into without its spares. There are none if most of it stays in one piece, as
-// a crowd with a few ties does, since that would be as much work again.
-fn lanes_of(cluster: Problem<i128>) -> List<Problem<i128>> {
-  if not cluster.candidates.any(each => each.is_spare) { return [] }
-  lanes = cluster.clusters(at => not cluster.candidates[at].is_spare)
-  if lanes.all(lane => 2 * lane.size() <= cluster.size()) { lanes } else { [] }
-}
-
-// Whether the lanes are all alike, have all of the cluster's items between them, and are each one
-// voice, with at most one detection in a frame. A lane with several parts in it won't do, since
-// they may have been given the same twin where they meet, and then one of them needs a spare.
-fn is_unison_of(
-  cluster: Problem<i128>,
-  lanes: [Problem<i128>],
-  frame_of: fn(u32) -> Size?,
-) -> Bool {
-  gains = lanes.map(lane => lane.candidates.map(each => each.gain))
-  gains.all(each => each == gains[0])
-    and lanes.sum(lane => lane.item_count) == cluster.item_count
-    and lanes.all(lane => {
-      frames = lane.outer_items.filter_map(item => frame_of(cluster.outer_items[item]))
-      Set.of(frames).size == frames.size
-    })
-}
-
-// Packs clusters that share no item, and says whether it gave up on any.
-fn pack_each(clusters: [Problem<i128>], effort: Size) -> (Packing, Bool) {
-  var packing = Packing {}, gave_up = false
-  for cluster in clusters {
-    (part, is_cut_short) = pack_within(cluster, effort)
-    packing.add(part)
-    if is_cut_short { gave_up = true }
-  }
-
-  (packing, gave_up)
-}
-
-// Packs one cluster with this effort, and says whether it gave up.
-fn pack_within(cluster: Problem<i128>, effort: Size) -> (Packing, Bool) {
-  if cluster.candidates is [only] {
-    return (Packing { names: [only.name], gain: only.gain }, false)
-  }
-
+// It may take about as long as reading the cluster `effort` times.
+pub fn search_cluster(cluster: Problem<i128>, effort: Size) -> Outcome {
   // A budget that's too large for an Int could never be spent anyway.
   steps_left = Int(effort).saturating_mul(max(cluster.size(), smallest_budgeted_size))
   var search = Search { steps_left, grain: grain_of(cluster) }
-  packing = search.pack_by_regions(cluster)
-  (packing, search.gave_up)
+  packing = search.pack(cluster, :by_regions)
+  Outcome { packing, gave_up: search.gave_up }
+}
+
+// Searches clusters that share no item, each with this effort.
+pub fn search_each(clusters: [Problem<i128>], effort: Size) -> Outcome {
+  var outcome = Outcome {}
+  for cluster in clusters {
+    part = search_cluster(cluster, effort)
+    outcome.packing.add(part.packing)
+    if part.gave_up { outcome.gave_up = true }
+  }
+
+  outcome
 }
 
 // Scales the gains by a power of two, and says whether that left them exact. The top bits are kept
 // clear so that all the items' prices can be added up, and the bottom ones so that rounding those
 // prices adds far less than a grain to their sum.
-fn in_whole_numbers(take cluster: Problem<Total>) -> (Problem<i128>, Bool) {
+pub fn in_whole_numbers(take cluster: Problem<Total>) -> (Problem<i128>, Bool) {
   top_bits = cluster.item_count.bit_width() + 2
   bottom_bits = cluster.item_count.bit_width() + 6
   largest = cluster.candidates.max_by(candidate => candidate.gain.sort_key())?.gain
@@ -203,6 +65,20 @@ fn grain_of(problem: Problem<i128>) -> i128 {
 // packing if none gains more than that.
 type Search { steps_left: Int, grain: i128, gave_up: Bool = false }
 
+// A search starts by regions, and goes on by branching, with a gain to beat.
+type Method = by_regions | by_branching(i128)
+
+// A candidate with no rivals is taken without spending any steps.
+// allow(may-not-terminate): each level has fewer candidates than the last, and spends some steps.
+fn Search.pack(edit self, cluster: Problem<i128>, method: Method) -> Packing {
+  if cluster.candidates is [only] { return Packing { names: [only.name], gain: only.gain } }
+
+  match method {
+    :by_regions => @pack_by_regions(cluster)
+    :by_branching(to_beat) => @pack_by_branching(cluster, to_beat)
+  }
+}
+
 // A large cluster has doubts in many places, and branching on all of them together takes too long.
 // So this starts with only the candidates that the relaxation uses, which fall into small regions,
 // and packs each alone. It lets in other candidates until none could help.
@@ -225,7 +101,7 @@ fn Search.pack_by_regions(edit self, cluster: Problem<i128>) -> Packing {
     var packing = Packing {}, gains = List<i128>()
     for region in regions {
       key = (region.candidates[0].name, region.candidates.size)
-      part = solved.get_or_insert_by(key, () => @pack_cluster(region, 0))
+      part = solved.get_or_insert_by(key, () => @pack(region, :by_branching(0)))
       packing.add(part)
       gains.push(part.gain)
     }
@@ -280,17 +156,14 @@ fn Search.pack_subset(edit self, problem: Problem<i128>, to_beat: i128, keep: [B
   for at, cluster in clusters {
     // Only the last cluster, which is the largest, can know how much is needed of it.
     needed = if at == clusters.size - 1 { to_beat - packing.gain } else { 0 }
-    packing.add(@pack_cluster(cluster, needed))
+    packing.add(@pack(cluster, :by_branching(needed)))
   }
 
   packing
 }
 
 // Branches until no packing that's left could be better.
-// allow(may-not-terminate): each level has fewer candidates than the last, and spends some steps.
-fn Search.pack_cluster(edit self, cluster: Problem<i128>, to_beat: i128) -> Packing {
-  if cluster.candidates is [only] { return Packing { names: [only.name], gain: only.gain } }
-
+fn Search.pack_by_branching(edit self, cluster: Problem<i128>, to_beat: i128) -> Packing {
   relaxation = relax(cluster, @grain, edit @steps_left)
   var best = rounded(cluster, relaxation.shares)
   room = @room_above(max(to_beat, best.gain), relaxation.bound)
@@ -325,7 +198,7 @@ fn Search.has_to_give_up(edit self) -> Bool {
 fn Search.room_above(self, gain: i128, bound: i128) -> i128 { bound - gain - @grain + 1 }
 
 // Packs greedily, starting with the largest shares, and among equal shares the greatest gains.
-fn rounded(cluster: Problem<i128>, shares: [F64]) -> Packing {
+pub fn rounded(cluster: Problem<i128>, shares: [F64]) -> Packing {
   rank = shares.map(share => (share / share_precision + 0.5).to_int_clamped())
   var is_used = List.filled(cluster.item_count, false), packing = Packing {}
 

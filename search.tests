@@ -1,7 +1,6 @@
 import random
-import ./sample_problems { greatest_gain, problem_of, random_problem, whole }
-
-const ample_effort = 1_000_000
+import ./sample_problems { ample_effort, greatest_gain, problem_of, random_problem, solve, whole }
+import ./strategy { Answer }
 
 // The gain of some candidates, which mustn't share an item.
 fn valid_gain(problem: Problem<i128>, names: [Size]) -> i128 {
@@ -11,14 +10,14 @@ fn valid_gain(problem: Problem<i128>, names: [Size]) -> i128 {
   chosen.sum(candidate => candidate.gain)
 }
 
-fn solve(problem: Problem<i128>, effort: Size) -> Answer {
+fn answer_to(problem: Problem<i128>, effort: Size) -> Answer {
   totals = with_gains(problem, gain => Total(F64(gain)).plus(Total(F64(gain - i128(F64(gain))))))
-  best_packing(totals, effort, true, _ => false, _ => 0, _ => none)
+  solve(totals, effort)
 }
 
 // The gain of the search's answer, which it has to be sure of.
 fn best_gain(problem: Problem<i128>, effort: Size = ample_effort) -> i128 {
-  answer = solve(problem, effort)
+  answer = answer_to(problem, effort)
   expect not answer.gave_up and not answer.is_rounded
   valid_gain(problem, answer.names)
 }
@@ -42,32 +41,6 @@ test "it finds the greatest gain when only the last digits differ" {
   expect best_gain(problem) == greatest_gain(problem)
 }
 
-test "it says when a cluster's gains are too far apart, which spoils no other cluster" {
-  problem = problem_of(4, [(1.0, [0]), (2.0, [0]), (3.0, [1, 2]), (4.0, [2, 3]), (2.0, [1])])
-  answer = best_packing(
-    with_gains(problem, gain => Total(if gain == whole(2.0) { 1e100 } else { F64(gain) })),
-    ample_effort,
-    true,
-    _ => false,
-    _ => 0,
-    _ => none,
-  )
-  expect answer.is_rounded and answer.names.sorted() == [1, 3, 4]
-
-  apart = best_packing(
-    with_gains(
-      problem_of(2, [(1.0, [0]), (2.0, [0]), (3.0, [1]), (4.0, [1])]),
-      gain => Total(F64(gain).ldexp(if gain > whole(2.0) { 200 } else { 0 })),
-    ),
-    ample_effort,
-    true,
-    _ => false,
-    _ => 0,
-    _ => none,
-  )
-  expect apart == Answer { names: [1, 3] }
-}
-
 test "a search that's cut short still packs, and only says that it's best when it is" {
   problem = random_problem(each(0..60))
   for cluster in problem.clusters(_ => true) {
@@ -82,42 +55,7 @@ test "a search that's cut short still packs, and only says that it's best when i
 
 test "with no effort it says that it gave up" {
   problem = problem_of(4, [(2.0, [0, 1]), (3.0, [1, 2]), (2.0, [2, 3])])
-  expect solve(problem, 0) == Answer { names: [1], gave_up: true }
-}
-
-// Each lane is three items. Three spare pairs can cover two lanes' items, and gain more than they
-// do.
-fn best_of_two_lanes(is_complete: Bool, frames: [Size], delay_needed: Int = 0) -> Answer {
-  var problem = Problem<Total>.new(6)
-  problem.add(0, Total(10.0), [0, 1, 2])
-  problem.add(1, Total(10.0), [3, 4, 5])
-  for at in 0..3 {
-    problem.add(2 + at, Total(7.0), [u32(at), u32(3 + at)], is_spare: true)
-  }
-
-  best_packing(
-    problem,
-    ample_effort,
-    is_complete,
-    _ => false,
-    _ => delay_needed,
-    item => frames[item % 3],
-  )
-}
-
-test "a unison is only broken up for a packing that's sure to be the best of all" {
-  expect best_of_two_lanes(true, [0, 1, 2]).names.sorted() == [2, 3, 4]
-  expect best_of_two_lanes(false, [0, 1, 2]) == Answer { names: [0, 1] }
-}
-
-test "lanes that are alike aren't a unison if each has two detections in one frame" {
-  expect best_of_two_lanes(false, [0, 1, 1]).names.sorted() == [2, 3, 4]
-}
-
-test "spares that need a longer delay than 1 are only searched to be sure of the best of all" {
-  expect best_of_two_lanes(false, [0, 1, 1], delay_needed: 1).names.sorted() == [2, 3, 4]
-  expect best_of_two_lanes(false, [0, 1, 1], delay_needed: 2) == Answer { names: [0, 1] }
-  expect best_of_two_lanes(true, [0, 1, 1], delay_needed: 2).names.sorted() == [2, 3, 4]
+  expect answer_to(problem, 0) == Answer { names: [1], gave_up: true }
 }
 
 test "candidates that use the same items can be told apart" {
