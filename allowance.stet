@@ -21,17 +21,31 @@ pub data Turn { tree: Size, has_new_allowance: Bool = true }
 // Those who descend from the same track share one allowance, or each generation would multiply the
 // work. The other trees needn't share, since there are no more of them than detections.
 pub fn rounds_of<State: Owned>(forks: [Fork], trees: [Tree<State>]) -> [List<Turn>; 2] {
-  var first = List<Turn>(), has_turn = List.filled(trees.size, false)
+  claim every tree in 0..trees.size {
+    any round in result { has_turn(round, tree) }
+  }
+
+  var first = List<Turn>(), is_in_first = List.filled(trees.size, false)
   for group in unchosen_daughters(forks, trees) {
+    invariant every at, is_in in is_in_first {
+      if is_in { has_turn(first, at) }
+    }
+
     for done, tree in group {
+      invariant every at, is_in in is_in_first {
+        if is_in { has_turn(first, at) }
+      }
+
       first.push(Turn { tree, has_new_allowance: done == 0 })
-      has_turn[tree] = true
+      is_in_first[tree] = true
     }
   }
 
   var second = List<Turn>()
   for tree in 0..trees.size {
-    if not has_turn[tree] { second.push(Turn { tree }) }
+    invariant every done in 0..tree { is_in_first[done] or has_turn(second, done) }
+
+    if not is_in_first[tree] { second.push(Turn { tree }) }
   }
 
   [first, second]
@@ -64,3 +78,8 @@ fn unchosen_daughters<State: Owned>(forks: [Fork], trees: [Tree<State>]) -> List
 // A daughter's nearest ancestor that isn't an unchosen daughter, and what's saved from there to her
 // birth.
 data Descent { ancestor: Size, saving: Total }
+
+// The claims are written in terms of this definition, which is never compiled.
+pub spec fn has_turn(round: [Turn], tree: Int) -> Bool {
+  any turn in round { turn.tree == tree }
+}

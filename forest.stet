@@ -3,7 +3,7 @@
 
 part forest/growing, forest/bad_numbers, forest/choosing, forest/settling, proofs/forest
 
-import ./allowance { rounds_of }
+import ./allowance { Turn, rounds_of }
 import ./choice { Choice, have_same_sizes }
 import ./costs { BadNumber, Costs }
 import ./fork { Fork, settle_forks }

@@ -56,7 +56,8 @@ pub fn grow<C: Costs>(edit forest: Forest<C.State>, costs: C, detections: [C.Det
   frame = prepare(costs, forest.horizon.frame_count, detections)
   var nursery = Nursery<C.State>.new()
   growths = growths_of(forest, edit nursery, costs, frame)
-  spec next = Horizon { ..forest.horizon, frame_count: frame.number + 1 }
+  frame_count: Size = frame.number + 1
+  spec next = Horizon { ..forest.horizon, frame_count }
   var seedlings = List<Tree<C.State>>()
   for index in 0..detections.size {
     invariant every tree in seedlings { is_seedling(tree, frame.number, detections.size) }
@@ -102,7 +103,7 @@ pub fn grow<C: Costs>(edit forest: Forest<C.State>, costs: C, detections: [C.Det
 
   forest.trees.append(seedlings)
   forest.forks.append(forks)
-  forest.horizon.frame_count += 1
+  forest.horizon.frame_count = frame_count
   forest.labels = proof_only(labels)
 }
 
@@ -130,16 +131,33 @@ fn growths_of<C: Costs>(
   }
 
   var by_tree = List<Growth<C.State>?>.filled_by(forest.trees.size, _ => none)
-  for round in rounds_of(forest.forks, forest.trees) {
+  rounds = rounds_of(forest.forks, forest.trees)
+  for done, round in rounds {
+    invariant are_growths_of(by_tree, forest, costs, frame)
+    invariant every earlier in 0..done { have_grown(by_tree, rounds[earlier]) }
+
     var grower = Grower<C>.new(costs, frame, forest.max_branches)
-    for turn in round {
+    for taken, turn in round {
+      invariant every earlier in 0..done { have_grown(by_tree, rounds[earlier]) }
+      invariant have_grown(by_tree, round[..taken])
+      invariant are_growths_of(by_tree, forest, costs, frame)
+      invariant identical(grower.costs, costs) and identical(grower.frame, frame)
+
       by_tree[turn.tree] =
         grower.take_turn(turn, forest.trees[turn.tree], forest.horizon, edit nursery)
     }
   }
 
+  // So the panic below never happens.
+  prove every place in by_tree { place is not none }
   var growths = List<Growth<C.State>>()
   growths.reserve(by_tree.size)
-  for growth in take by_tree { growths.push(growth else panic("each tree has a turn")) }
+  for at, growth in take by_tree {
+    invariant growths.size == at
+    invariant every done, each in growths { is_growth_of(each, forest, done, costs, frame) }
+
+    growths.push(growth else panic("each tree has a turn"))
+  }
+
   growths
 }

@@ -216,3 +216,19 @@ spec fn is_growth_of<C: Costs>(
   growth.fits(tree.nodes, frame.detections.size, forest.horizon)
     and has_every_link(growth, tree.nodes, costs, frame, forest.horizon)
 }
+
+// There's a place for each tree, and those that are filled have its growth.
+spec fn are_growths_of<C: Costs>(
+  by_tree: [Growth<C.State>?],
+  forest: Forest<C.State>,
+  costs: C,
+  frame: Frame<C.Detection>,
+) -> Bool {
+  by_tree.size == forest.trees.size and every at, place in by_tree {
+    if place is some(growth) { is_growth_of(growth, forest, at, costs, frame) }
+  }
+}
+
+spec fn have_grown<State: Owned>(by_tree: [Growth<State>?], turns: [Turn]) -> Bool {
+  every turn in turns { turn.tree < by_tree.size and by_tree[turn.tree] is not none }
+}
