@@ -84,14 +84,10 @@ pub fn plant<C: Costs>(costs: C, frame: Frame<C.Detection>, index: Size) -> Tree
   }
 
   claim if succeeds and result is some(tree) {
-    every horizon: Horizon {
-      if horizon.frame_count == frame.number + 1 and not horizon.closed.has(tree.root()) {
-        identical(
-          tree.gain(0, horizon),
-          saving_alone(costs, frame.detections[index], frame.noise_costs[index]),
-        )
-      }
-    }
+    identical(
+      tree.gain_as_start(),
+      saving_alone(costs, frame.detections[index], frame.noise_costs[index]),
+    )
   }
 
   detection = DetectionId { frame: frame.number, index }

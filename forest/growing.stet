@@ -56,20 +56,7 @@ pub fn grow<C: Costs>(edit forest: Forest<C.State>, costs: C, detections: [C.Det
   frame = prepare(costs, forest.horizon.frame_count, detections)
   var nursery = Nursery<C.State>.new()
   growths = growths_of(forest, edit nursery, costs, frame)
-  frame_count: Size = frame.number + 1
-  spec next = Horizon { ..forest.horizon, frame_count }
-  var seedlings = List<Tree<C.State>>()
-  for index in 0..detections.size {
-    invariant every tree in seedlings { is_seedling(tree, frame.number, detections.size) }
-    invariant every done in 0..index {
-      if saving_alone(costs, detections[done], frame.noise_costs[done]).exceeds(Total(0.0)) {
-        any tree in seedlings { is_start_that_gains(tree, done, next) }
-      }
-    }
-
-    if take plant(costs, frame, index) is some(tree) { seedlings.push(tree) }
-  }
-
+  var seedlings = seedlings_of(costs, frame)
   if nursery.is_trimmed or growths.any(growth => growth.is_trimmed) {
     forest.last_trimmed = frame.number
   }
@@ -103,8 +90,44 @@ pub fn grow<C: Costs>(edit forest: Forest<C.State>, costs: C, detections: [C.Det
 
   forest.trees.append(seedlings)
   forest.forks.append(forks)
-  forest.horizon.frame_count = frame_count
+  forest.horizon.frame_count += 1
   forest.labels = proof_only(labels)
+}
+
+// The trees of the tracks that could start in a new frame, in the frame's order.
+fn seedlings_of<C: Costs>(costs: C, frame: Frame<C.Detection>) -> List<Tree<C.State>>
+    fails BadNumber {
+  claim if fails bad {
+    bad.earlier is none
+      and bad.detection.frame == frame.number
+      and bad.detection.index < frame.detections.size
+  }
+
+  claim if succeeds {
+    every tree in result { is_seedling(tree, frame.number, frame.detections.size) }
+  }
+
+  claim if succeeds {
+    every index, detection in frame.detections {
+      if saving_alone(costs, detection, frame.noise_costs[index]).exceeds(Total(0.0)) {
+        any tree in result { is_start_that_gains(tree, frame.number, index) }
+      }
+    }
+  }
+
+  var seedlings = List<Tree<C.State>>()
+  for index in 0..frame.detections.size {
+    invariant every tree in seedlings { is_seedling(tree, frame.number, frame.detections.size) }
+    invariant every done in 0..index {
+      if saving_alone(costs, frame.detections[done], frame.noise_costs[done]).exceeds(Total(0.0)) {
+        any tree in seedlings { is_start_that_gains(tree, frame.number, done) }
+      }
+    }
+
+    if take plant(costs, frame, index) is some(tree) { seedlings.push(tree) }
+  }
+
+  seedlings
 }
 
 // Works out how each tree grows in a new frame, and adds their divisions to the nursery.

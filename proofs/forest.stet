@@ -172,15 +172,17 @@ spec fn Forest.has_labeled_detection(self, tree: Tree<State>, history: Int) -> B
 }
 
 // Whether a tree has nothing but this detection of the newest frame, and gains by taking it.
+// Nothing in that frame is closed yet.
 pub spec fn Forest.has_start_that_gains(self, index: Int) -> Bool {
-  any tree in @trees { is_start_that_gains(tree, index, @horizon) }
+  (any tree in @trees { is_start_that_gains(tree, @labels.size - 1, index) })
+    and every id, _ in @horizon.closed { id.frame < @labels.size - 1 }
 }
 
-spec fn is_start_that_gains<State: Owned>(tree: Tree<State>, index: Int, horizon: Horizon) -> Bool {
+spec fn is_start_that_gains<State: Owned>(tree: Tree<State>, frame: Int, index: Int) -> Bool {
   tree.nodes is [root]
-    and root.detection.frame == horizon.frame_count - 1
+    and root.detection.frame == frame
     and root.detection.index == index
-    and tree.gain(0, horizon).exceeds(Total(0.0))
+    and tree.gain_as_start().exceeds(Total(0.0))
 }
 
 spec fn Forest.has_child(self, at: Int, parent: Size, id: DetectionId) -> Bool {

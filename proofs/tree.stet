@@ -192,6 +192,13 @@ pub spec fn Tree.gain(self, history: Int, horizon: Horizon) -> Total {
   }
 }
 
+// What the root gains while it's in the newest frame and isn't closed, if the track starts there.
+pub spec fn Tree.gain_as_start(self) -> Total {
+  if @is_settled or @is_daughter { return Total(0.0) }
+  root = @nodes[0]
+  root.saving.minus(root.missed_cost.least(Total(root.end_cost)))
+}
+
 spec fn saving_of<State: Owned>(nodes: [Node<State>], history: Int, horizon: Horizon) -> Total {
   node = nodes.get(history) else return Total(0.0)
   ending = Total(node.end_cost)
