@@ -18,7 +18,10 @@ import ./total { Total }
 import ./tree { History, Tree }
 
 type Move =
+  // A history of a tree that isn't a daughter's.
   | follow(History)
+  // A daughter's history, and what it gains.
+  | go_on(History, Total)
   // By the position of the split.
   | divide(Size)
   // By the position of the daughter's tree.
@@ -31,8 +34,11 @@ pub type Moves<State: Owned> {
   items: Items,
   histories: [History],
   added: List<Move>,
-  pub readonly prospects: Prospects,
+  splits: List<Split>,
+  // For the tree of each daughter who may be born, the history of her mother.
+  mothers: Map<Size, History>,
   carried: Carried,
+  pub readonly has_doubtful_gain: Bool,
 }
 
 // Completes a problem that has the histories of the trees that aren't daughters. The forks have to
@@ -50,8 +56,22 @@ pub fn Moves.new(
   prospects = Prospects(trees, forks, horizon)
   var added = add_divisions(edit problem, edit items, trees, prospects)
   added.append(add_daughters(edit problem, edit items, trees, prospects))
-  carried = Carried(trees, prospects.splits)
-  Moves { trees, newest_frame: horizon.newest_frame(), items, histories, added, prospects, carried }
+
+  // The outlooks are large, so they aren't kept during the search.
+  Prospects { splits, mothers, has_doubtful_gain, .. } = take prospects
+  carried = Carried(trees, splits)
+  newest_frame = horizon.newest_frame()
+  Moves {
+    trees,
+    newest_frame,
+    items,
+    histories,
+    added,
+    splits,
+    mothers,
+    carried,
+    has_doubtful_gain,
+  }
 }
 
 // Adds a candidate for each split, and returns their moves.
@@ -94,7 +114,7 @@ fn add_daughters<State: Owned>(
     for node in trees[at].worthwhile_histories(gains) {
       items.list(trees[at], at, node, edit used)
       problem.add(problem.candidates.size, gains[node], used)
-      moves.push(:follow(History { tree: at, node }))
+      moves.push(:go_on(History { tree: at, node }, gains[node]))
     }
   }
 
@@ -110,12 +130,12 @@ pub Moves<State: Owned> is Hints {
   // The fallbacks of different trees can only clash in the newest frame.
   fn is_fallback(self, name: Size) -> Bool {
     match @named(name) {
-      :follow(History { tree, node }) => {
+      :follow(History { tree, node }) | :go_on(History { tree, node }, _) => {
         @carried.has_start(@trees, tree)
           and not @carried.mothers.has(tree)
           and @trees[tree].agrees_with_choice(node, @newest_frame)
       }
-      :divide(at) => @carried.has_fork(@trees, @prospects.splits[at].fork)
+      :divide(at) => @carried.has_fork(@trees, @splits[at].fork)
       :stay_unborn(tree) => not @carried.has_start(@trees, tree)
     }
   }
@@ -129,10 +149,10 @@ pub Moves<State: Owned> is Hints {
 // last choice didn't give that track.
 fn Moves.departure(self, name: Size) -> Size? {
   var history = match @named(name) {
-    :follow(own) => own
+    :follow(own) | :go_on(own, _) => own
     // If the division is new, so is one of the daughters.
     :divide(at) => {
-      [first, second] = @prospects.splits[at].fork.daughters
+      [first, second] = @splits[at].fork.daughters
       History { tree: if @trees[first].track is none { first } else { second }, node: 0 }
     }
     :stay_unborn(_) => return none
@@ -141,7 +161,7 @@ fn Moves.departure(self, name: Size) -> Size? {
   var frame: Size? = none
   loop {
     frame = @trees[history.tree].departure(history.node) else frame
-    history = @prospects.mothers.get(history.tree) else return frame
+    history = @mothers.get(history.tree) else return frame
   }
 }
 
@@ -179,10 +199,8 @@ pub fn Moves.proposal(self, names: [Size]) -> Proposal {
   var stops = Map<Size, Size>(), gains = Map<Size, Total>()
   for name in names {
     match @named(name) {
-      :follow(History { tree, node }) if @trees[tree].is_daughter => {
-        (stops[tree], gains[tree]) = (node, @prospects.outlooks[tree].gains[node])
-      }
       :follow(history) => proposal.histories.push(history)
+      :go_on(History { tree, node }, gain) => (stops[tree], gains[tree]) = (node, gain)
       :divide(at) => chosen_splits.push(at)
       :stay_unborn(_) => {}
     }
@@ -191,7 +209,7 @@ pub fn Moves.proposal(self, names: [Size]) -> Proposal {
   // A division that doesn't pay can be in the answer if it's tied, or if the search was cut short.
   var paying = List<Split>()
   for position in reverse chosen_splits.sorted() {
-    split = @prospects.splits[position]
+    split = @splits[position]
     mother = split.fork.mother.tree
     gain = split.gain_with(at => gains.get(at) else Total(0.0))
     if gain.exceeds(split.to_beat) {

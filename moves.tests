@@ -15,9 +15,9 @@ fn moves_of(trees: [Tree<Motion>], forks: [Fork], frames: [List<F64>]) -> Moves<
 // The moves, in the order of their names, by the positions of their trees.
 fn Moves.described(self) -> List<Text> {
   ["0 stops"].map(text => copy text) + @added.map(move => match move {
-    :follow(history) => "{history.tree} goes on"
+    :follow(history) | :go_on(history, _) => "{history.tree} goes on"
     :divide(at) => {
-      fork = @prospects.splits[at].fork
+      fork = @splits[at].fork
       "{fork.mother.tree} into {fork.daughters}"
     }
     :stay_unborn(at) => "{at} unborn"
@@ -86,5 +86,5 @@ test "rounding is reported, whether it's of a division's gain or of a daughter's
     (Line { noise: 1e60, end: 1e30, division: 1e100 }, parting),
   )
   (trees, forks) = trees_and_forks_after([0.0], frames, line)
-  expect moves_of(trees, forks, frames).prospects.has_doubtful_gain
+  expect moves_of(trees, forks, frames).has_doubtful_gain
 }

@@ -18,14 +18,14 @@ pub fn Split.gain_with(self, gain_of: fn(Size) -> Total) -> Total {
 // rivals.
 pub data Outlook { gains: List<Total>, best: Total }
 
-pub type Prospects {
+pub data Prospects {
   // For the tree of each mother and daughter.
-  pub readonly outlooks: Map<Size, Outlook>,
+  outlooks: Map<Size, Outlook>,
   // Those that could pay, and whose mothers may be born, in order of frame.
-  pub readonly splits: List<Split> = [],
+  splits: List<Split> = [],
   // For the tree of each of their daughters, the history of her mother.
-  pub readonly mothers: Map<Size, History> = Map(),
-  pub readonly has_doubtful_gain: Bool,
+  mothers: Map<Size, History> = Map(),
+  has_doubtful_gain: Bool,
 }
 
 // The forks have to be in order of frame.

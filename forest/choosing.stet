@@ -81,7 +81,7 @@ fn Forest.search(
     :search_cut_short
   } else if not @is_complete() {
     :histories_dropped
-  } else if answer.is_rounded or has_doubtful_gain or moves.prospects.has_doubtful_gain {
+  } else if answer.is_rounded or has_doubtful_gain or moves.has_doubtful_gain {
     :costs_rounded
   } else {
     :cheapest
