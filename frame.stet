@@ -10,6 +10,7 @@ pub type Frame<Detection> {
   // In order of position.
   pub readonly places: List<Place>,
 }
+  claim @noise_costs.size == @detections.size
   claim every later in 0..@places.size {
     every at in 0..later { @places[at].position <= @places[later].position }
   }
