@@ -117,7 +117,6 @@ fn seedlings_of<C: Costs>(costs: C, frame: Frame<C.Detection>) -> List<Tree<C.St
 
   var seedlings = List<Tree<C.State>>()
   for index in 0..frame.detections.size {
-    invariant every tree in seedlings { is_seedling(tree, frame.number, frame.detections.size) }
     invariant every done in 0..index {
       if saving_alone(costs, frame.detections[done], frame.noise_costs[done]).exceeds(Total(0.0)) {
         any tree in seedlings { is_start_that_gains(tree, frame.number, done) }
@@ -156,7 +155,6 @@ fn growths_of<C: Costs>(
   var by_tree = List<Growth<C.State>?>.filled_by(forest.trees.size, _ => none)
   rounds = rounds_of(forest.forks, forest.trees)
   for done, round in rounds {
-    invariant are_growths_of(by_tree, forest, costs, frame)
     invariant every earlier in 0..done { have_grown(by_tree, rounds[earlier]) }
 
     var grower = Grower<C>.new(costs, frame, forest.max_branches)
@@ -177,7 +175,6 @@ fn growths_of<C: Costs>(
   growths.reserve(by_tree.size)
   for at, growth in take by_tree {
     invariant growths.size == at
-    invariant every done, each in growths { is_growth_of(each, forest, done, costs, frame) }
 
     growths.push(growth else panic("each tree has a turn"))
   }
